@@ -1,0 +1,49 @@
+# Notes
+
+## Open questions about the spec
+1. **Can someone win back the points of their own failed repair?** The spec offers them to "whoever repairs it next", so today they can, on top of the new repair's grade. Mending an item twice then pays more than mending it well once. The standings show how many of each person's repairs came back, but nothing stops it.
+2. **How late may a return be written down?** The spec goes by the return's date, so today there's no limit. A return that's dated day 28 and recorded on day 40 cancels points that were being shown as secure. The checker is warned first.
+3. **When do the thirty days start?** Today, on the day that the repair passes inspection, since it has no points until then. That's day 0. A repair that passes on 1 March has its thirtieth day on 31 March, and is safe on 1 April.
+4. **Does the league have seasons?** Today it doesn't, and points add up for good.
+
+## Rules that must always hold
+From the spec:
+- Nobody inspects their own repair.
+- An item holds provisional points for only one repair at a time.
+- Points are provisional through the thirtieth day, and secure from the day after.
+- A return dated on or before the thirtieth day cancels the repair's points. A later one leaves them alone.
+- Cancelled points go to the item's next repair that passes inspection.
+
+So that nobody is cheated:
+- No point is lost or counted twice. Each one that was graded is held by one repair, or is on offer.
+- Only a checker passes, regrades or sends back a repair, or records its return, and never for their own repair.
+- Nobody logs a repair in someone else's name, and a repair that has been inspected is never reworded or removed.
+- An inspection is dated the day it's recorded. A return isn't dated in the future, or before the inspection.
+- Nothing in the logbook is ever changed or removed.
+- Only people who were invited see anything, and only coordinators see email addresses.
+
+## Other rules
+Who may do what:
+- A **volunteer** sees the standings, all equipment and every repair. They book items in and log repairs, and can reword or withdraw their own until it's inspected.
+- A **checker** is a volunteer who also inspects repairs, records returns and retires equipment.
+- A **coordinator** is a checker who also invites people, gives roles, disables accounts and sets the workshop's time zone.
+- An item's details can be corrected by a checker, or by whoever booked it in.
+
+Points:
+- The grades are Quick fix (5 points), Routine (10), Tricky (20) and Rebuild (40).
+- Points taken from an offer are provisional again. If that repair fails too, they go back on offer with its own.
+- A repair that's sent back earns nothing, and leaves any offer standing. The checker has to say why.
+- Places go by secure points alone, and ties share a place. Someone with no secure points has no place yet.
+- Someone whose account is disabled keeps their points and their place.
+
+Equipment:
+- Each item has its own tag. Capitals, and spaces at either end, don't make a tag different.
+- A repair can only be logged for an item that needs one. If it's out in use, a checker records its return first.
+- Only an item that needs repair can be retired. Its offer is held until it's brought back.
+
+Mistakes:
+- A grade can be changed while the points are provisional. The safe date stays.
+- An inspection can be undone on the day it was made, and a return at any time, if nothing has happened to the item since.
+
+Dates:
+- A day ends at midnight in the workshop's time zone, which is UTC until a coordinator sets it.
