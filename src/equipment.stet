@@ -2,7 +2,8 @@
 import calls
 import unicode
 import server/backend { Tx, User }
-import ./model/item { Details, Fault, Item, Tag }
+import ./model/item { Details, Item, Tag }
+import ./model/repair { Fault }
 import ./state { State }
 
 pub data ListedItem { key id: Text, details: Details, fault: Text }
@@ -23,7 +24,13 @@ export mutation book_in(
 ) -> Text {
   id = tx.new_id()
   checked = with_free_tag(db, id, details)
-  db.items.insert(id, Item { details: checked, booked_in_by: user.id, first_fault: fault })
+  db.items.insert(id, Item {
+    details: checked,
+    booked_in_by: user.id,
+    booked_in_on: db.today(tx.now),
+    first_fault: fault,
+  })
+
   id
 }
 

@@ -1,5 +1,7 @@
 // What the server saves, and the rules that it follows. Rows are held in memory, and each change is
 // synced to a log on disk before the reply is sent.
+import time { Date }
+import tzdata
 import unicode
 import server/members
 import server/saved_state
@@ -24,9 +26,16 @@ pub type State {
   // By user id. Show these to others, and not email addresses.
   pub names: store.Table<Text, UserName> = store.Table(),
   pub items: store.Table<Text, Item, store.InMemory, ItemIndexes> = store.Table(),  // by id
+  pub time_zone: Text = "UTC",  // the workshop's, by its IANA name
 }
 
 pub State is store.Tables
+
+pub fn State.today(self, now: Moment) -> Date { date_in(@time_zone, now) }
+
+fn date_in(zone_name: Str, now: Moment) -> Date {
+  tzdata.load(zone_name)?.to_local(now).date else panic("only a known time zone is saved")
+}
 
 pub const database = saved_state.Database<State>.new()
 
@@ -49,7 +58,7 @@ pub State is saved_state.Stored {
   // nothing is saved.
   fn rules(before: State, after: State, edit tx: saved_state.Tx) {
     // A new table won't compile until it's listed here. Give it a rule, or write `name: _`.
-    State { names, items: _ } = after
+    State { names, items: _, time_zone: _ } = after
 
     only_own_name = names.all_changes(before.names, (member_id, _, _) => member_id == tx.user_id)
     tx.guard_rule(
