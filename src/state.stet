@@ -6,6 +6,7 @@ import unicode
 import server/members
 import server/saved_state
 import server/store
+import ./league_rules
 import ./model/item { Item }
 import ./roles { Role }
 
@@ -58,12 +59,45 @@ pub State is saved_state.Stored {
   // nothing is saved.
   fn rules(before: State, after: State, edit tx: saved_state.Tx) {
     // A new table won't compile until it's listed here. Give it a rule, or write `name: _`.
-    State { names, items: _, time_zone: _ } = after
+    State { names, items: _, time_zone } = after
+    is_coordinator = tx.role >= Role.coordinator.rank()
+    today = before.today(tx.now)
 
     only_own_name = names.all_changes(before.names, (member_id, _, _) => member_id == tx.user_id)
+    tx.guard_rule("only a coordinator can set someone else's name", only_own_name or is_coordinator)
     tx.guard_rule(
-      "only a coordinator can set someone else's name",
-      only_own_name or tx.role >= Role.coordinator.rank(),
+      "only a coordinator sets the time zone",
+      time_zone == before.time_zone or is_coordinator,
     )
+
+    kept_own_work = tx.keeps_rule(
+      "only its repairer logs, rewords or removes a repair, and not once it's inspected",
+      league_rules.logs_only_own_work(before, after, tx),
+    )
+    proved require kept_own_work
+
+    kept_fair_judging = tx.keeps_rule(
+      "only a checker inspects a repair or records its return, and never their own",
+      league_rules.is_judged_by_another_checker(before, after, tx),
+    )
+    proved require kept_fair_judging
+
+    kept_inspections = tx.keeps_rule(
+      "an inspection is in its checker's name, and dated the day it's recorded",
+      league_rules.signs_and_dates_inspections(before, after, tx, today),
+    )
+    proved require kept_inspections
+
+    kept_returns = tx.keeps_rule(
+      "a return is in its checker's name, and dated between the inspection and today",
+      league_rules.signs_and_dates_returns(before, after, tx, today),
+    )
+    proved require kept_returns
+
+    kept_secure_grades = tx.keeps_rule(
+      "a secure repair isn't regraded or removed",
+      league_rules.keeps_secure_grades(before, after, today),
+    )
+    proved require kept_secure_grades
   }
 }

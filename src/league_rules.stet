@@ -1,0 +1,68 @@
+// The tests behind `State.rules`. Each compares the items before a change with those after it. They
+// don't call access.stet, so that a slip there can't get past them too.
+import time { Date }
+import server/saved_state { Tx }
+import ./model/item { Item }
+import ./model/repair { Repair }
+import ./roles { Role }
+import ./state { State }
+
+pub fn logs_only_own_work(before: State, after: State, tx: Tx) -> Bool {
+  all_repair_changes(before, after, (was, now) => {
+    is_same_work =
+      was?.repairer_id == now?.repairer_id and was?.work == now?.work and was?.date == now?.date
+    is_same_work or (is_absent_or_own(was, tx) and is_absent_or_own(now, tx))
+  })
+}
+
+// A repair is only its repairer's to change until it's inspected.
+fn is_absent_or_own(found: Repair?, tx: Tx) -> Bool {
+  repair = found else return true
+  repair.repairer_id == tx.user_id and repair.inspection is none
+}
+
+pub fn is_judged_by_another_checker(before: State, after: State, tx: Tx) -> Bool {
+  all_repair_changes(before, after, (was, now) => {
+    is_same_judgement = was?.inspection == now?.inspection and was?.comeback == now?.comeback
+    is_own = was?.repairer_id == tx.user_id or now?.repairer_id == tx.user_id
+    is_same_judgement or (tx.role >= Role.checker.rank() and not is_own)
+  })
+}
+
+pub fn signs_and_dates_inspections(before: State, after: State, tx: Tx, today: Date) -> Bool {
+  all_repair_changes(before, after, (was, now) => {
+    inspection = now?.inspection else return true
+    match was?.inspection {
+      some(first) => inspection.checker_id == first.checker_id and inspection.date == first.date
+      none => inspection.checker_id == tx.user_id and inspection.date == today
+    }
+  })
+}
+
+pub fn signs_and_dates_returns(before: State, after: State, tx: Tx, today: Date) -> Bool {
+  all_repair_changes(before, after, (was, now) => {
+    comeback = now?.comeback else return true
+    if was?.comeback == comeback { return true }
+    passed_on = now?.passed_on() else return false
+    comeback.checker_id == tx.user_id and passed_on <= comeback.date <= today
+  })
+}
+
+pub fn keeps_secure_grades(before: State, after: State, today: Date) -> Bool {
+  all_repair_changes(before, after, (was, now) => {
+    was?.status(today) != :secure or was?.inspection == now?.inspection
+  })
+}
+
+// Tests each repair that has changed. It's none before it's added, and after it's removed.
+fn all_repair_changes(before: State, after: State, rule: fn(Repair?, Repair?) -> Bool) -> Bool {
+  after.items.all_changes(before.items, (_, old_item, new_item) => {
+    every i in 0..max(repair_count(old_item), repair_count(new_item)) {
+      repair_at(old_item, i) == repair_at(new_item, i)
+        or rule(repair_at(old_item, i), repair_at(new_item, i))
+    }
+  })
+}
+
+fn repair_count(item: Item?) -> Size { item?.repairs.size else 0 }
+fn repair_at(item: Item?, index: Int) -> Repair? { item?.repairs.get(index) }
