@@ -1,9 +1,12 @@
+import calls { Edit }
 import server/access_test { Customer }
 import server/scenarios { anonymous }
 import server/two_worlds
 import ./account { joined, signed_in }
 import ./main { play }
 import ./people { invited }
+import ./workshop { mend_new, seen_by }
+import ./repairs
 
 // This fails if a user can see or change what's another's, or use what's only for coordinators. It
 // finds each export by itself, so what the whole workshop shares has to be listed.
@@ -13,6 +16,7 @@ test "each route keeps users apart" with scenarios {
     :shared("/_calls/account/join"),
     :shared("/_calls/reset/*"),
     :shared("/_calls/equipment/*"),
+    :shared("/_calls/repairs/log"),
   ])
 }
 
@@ -38,6 +42,10 @@ fn set_up_users(name: Str) -> Customer {
   expect signed_out.post("/_calls/sign_out", "").status() == 204
   ((checker, _), (leaver, leaver_id)) =
     (invited("checker-{name}", :checker), invited("left-{name}", :checker))
+  id = mend_new(user, "{name}-1")
+  _ = user.send(Server.repairs.reword(id, Edit.of("New tube", "New tyre")))
+  user.send(Server.repairs.withdraw(seen_by(user, mend_new(user, "{name}-2"))))
+  _ = mend_new(leaver, "{name}-3")
   Customer {
     people: [user],
     staff: [copy admin],  // They may see every user's data.

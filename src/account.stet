@@ -18,8 +18,8 @@ export query me(user: User, db: State) -> Me {
     id: user.id,
     name: name_of(db, user.id),
     role: roles.with_rank(user.role),
-    is_checker: access.is_checker(user),
-    is_coordinator: access.is_coordinator(user),
+    is_checker: access.is_checker(user.role),
+    is_coordinator: access.is_coordinator(user.role),
   }
 }
 

@@ -1,36 +1,52 @@
 // The register of equipment.
 import calls
 import unicode
-import server/backend { Tx, User }
+import server/backend { Now, Tx, User }
+import ../share/stages { Stage }
+import ./access
 import ./model/item { Details, Item, Tag }
+import ./model/points
 import ./model/repair { Fault }
+import ./shown { ShownItem }
 import ./state { State }
 
-pub data ListedItem { key id: Text, details: Details, fault: Text }
+pub data ListedItem { key id: Text, details: Details, stage: Stage, repair_count: Int, offer: Int }
+
+fn ListedItem.new(id: Str, item: Item) -> ListedItem {
+  offer = points.ledger(item.repairs).offer
+  ListedItem {
+    id,
+    details: item.details,
+    stage: item.stage(),
+    repair_count: item.repairs.size,
+    offer,
+  }
+}
 
 export query list(_user: User, db: State) -> List<ListedItem> {
-  db.items.all().map(row => {
-    ListedItem { id: row.key(), details: row.value().details, fault: row.value().first_fault }
-  })
+  db.items.all().map(row => ListedItem(row.key(), row.value()))
+}
+
+export query one(user: User, db: State, now: Now, id: Text) -> ShownItem {
+  shown.item_of(db, access.viewer(db, user, now), id, access.existing_item(db, id))
+}
+
+export mutation book_in(edit db: State, edit tx: Tx, details: Details, fault: Fault) -> Text {
+  add_item(edit db, edit tx, details, fault)
 }
 
 // Adds an item that needs repair, and returns its id.
-export mutation book_in(
-  user: User,
-  edit db: State,
-  edit tx: Tx,
-  details: Details,
-  fault: Fault,
-) -> Text {
+pub fn add_item(edit db: State, edit tx: Tx, details: Details, fault: Fault) -> Text {
   id = tx.new_id()
-  checked = with_free_tag(db, id, details)
-  db.items.insert(id, Item {
-    details: checked,
-    booked_in_by: user.id,
+  if db.items.has(id) { panic("a new id is never in use") }
+  item = Item {
+    details: with_free_tag(db, id, details),
+    booked_in_by: tx.user_id,
     booked_in_on: db.today(tx.now),
     first_fault: fault,
-  })
+  }
 
+  db.save_item(edit tx, id, item, :booked_in)
   id
 }
 

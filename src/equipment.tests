@@ -2,8 +2,7 @@ import test_tabs { css }
 import server/scenarios
 import ./account { joined }
 import ./main { play }
-
-fn wheelchair(tag: Tag) -> Details { Details { tag, kind: :manual_wheelchair, model: "" } }
+import ./workshop { wheelchair }
 
 test "a volunteer books an item in, and everyone sees it" with scenarios, test_tabs {
   play(() => {

@@ -7,6 +7,7 @@ import server/members
 import server/saved_state
 import server/store
 import ./league_rules
+import ./model/entry { Entry, Event }
 import ./model/item { Item }
 import ./roles { Role }
 
@@ -22,15 +23,29 @@ pub ItemIndexes is store.Indexes<Text, Item> {
   }
 }
 
+pub data EntryIndexes { item: store.Index<Text> }
+
+pub EntryIndexes is store.Indexes<Text, Entry> {
+  fn add_keys(edit self, _id: Text, entry: Entry) { @item.add(entry.item_id) }
+}
+
 // Everyone who can sign in may see all of these rows. Email addresses are kept apart, by the store.
 pub type State {
   // By user id. Show these to others, and not email addresses.
   pub names: store.Table<Text, UserName> = store.Table(),
   pub items: store.Table<Text, Item, store.InMemory, ItemIndexes> = store.Table(),  // by id
+  pub logbook: store.Table<Text, Entry, store.InMemory, EntryIndexes> = store.Table(),
   pub time_zone: Text = "UTC",  // the workshop's, by its IANA name
 }
 
 pub State is store.Tables
+
+// Every change to an item goes through here, so that each has a new revision and a logbook entry.
+pub fn State.save_item(edit self, edit tx: saved_state.Tx, id: Str, item: Item, event: Event) {
+  entry = Entry { item_id: id, author_id: tx.user_id, date: @today(tx.now), event }
+  @logbook.insert(tx.new_id(), entry)
+  @items.put(id, Item { ..item, revision: item.revision +% 1 })
+}
 
 pub fn State.today(self, now: Moment) -> Date { date_in(@time_zone, now) }
 
@@ -59,7 +74,7 @@ pub State is saved_state.Stored {
   // nothing is saved.
   fn rules(before: State, after: State, edit tx: saved_state.Tx) {
     // A new table won't compile until it's listed here. Give it a rule, or write `name: _`.
-    State { names, items: _, time_zone } = after
+    State { names, items: _, logbook, time_zone } = after
     is_coordinator = tx.role >= Role.coordinator.rank()
     today = before.today(tx.now)
 
@@ -99,5 +114,11 @@ pub State is saved_state.Stored {
       league_rules.keeps_secure_grades(before, after, today),
     )
     proved require kept_secure_grades
+
+    kept_logbook = tx.keeps_rule(
+      "the logbook is never changed",
+      logbook.all_old_rows(before.logbook, _ => false),
+    )
+    proved require kept_logbook
   }
 }

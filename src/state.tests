@@ -99,11 +99,16 @@ test "a return is in its checker's name, and dated between the inspection and to
   expect may_change("cy", :checker, [passed()], [came_back(passed(), dated)], on_day: 5)
     == (dated is 0 | 5)
   expect not may_change("di", :checker, [passed()], [came_back(passed(), 0)])
-  expect not may_change("cy", :checker, [waiting()], [came_back(waiting(), 0)])
 }
 
 test "a secure repair isn't regraded" {
   (today, regraded) = (each(30, 31), inspected(waiting(), :passed(:quick_fix)))
   expect may_change("cy", :checker, [passed()], [each(regraded, waiting())], on_day: today)
     == (today == 30)
+}
+
+test "the logbook is never changed" {
+  var before = State {}
+  before.logbook.insert("1", Entry { item_id: "1", author_id: "ann", date: day(0), event: :logged })
+  expect not is_allowed("ann", :coordinator, before, current => current.logbook.remove("1"))
 }

@@ -1,6 +1,7 @@
 // A piece of equipment, as it's saved.
 import time { Date }
 import ../../share/kinds { Kind }
+import ../../share/stages { Stage }
 import ./repair { Fault, Repair }
 
 // A form shows the message that follows each `where`.
@@ -18,10 +19,37 @@ pub data Item {
   booked_in_on: Date,
   first_fault: Fault,
   repairs: List<Repair> = [],
+  revision: Int = 0,  // goes up with each change
 } where every i in 0..repairs.size - 1 { repairs[i].is_over() }
 
 pub proof fn only_one_repair_is_provisional(item: Item, today: Date) {
   claim every i in 0..item.repairs.size {
     if item.repairs[i].status(today) is :provisional { i == item.repairs.size - 1 }
   }
+}
+
+pub fn Item.latest(self) -> Repair? { @repairs.last() }
+
+pub fn Item.with_latest(self, repair: Repair) -> Item {
+  require not @repairs.is_empty()
+
+  var repairs = copy @repairs
+  repairs[repairs.size - 1] = repair
+  Item { ..self, repairs }
+}
+
+pub fn Item.stage(self) -> Stage {
+  latest = @repairs.last() else return :needs_repair
+  if latest.is_over() { return :needs_repair }
+  if latest.has_passed() { :in_use } else { :awaiting_inspection }
+}
+
+pub fn Item.stage_began(self) -> Date {
+  latest = @repairs.last() else return @booked_in_on
+  latest.comeback?.date else latest.inspection?.date else latest.date
+}
+
+// What was wrong when it last came in.
+pub fn Item.latest_fault(self) -> Text {
+  @repairs.last_where(repair => repair.comeback is not none)?.comeback?.fault else @first_fault
 }

@@ -22,7 +22,7 @@ pub data Repair {
   work: Work,
   inspection: Inspection? = none,
   comeback: Return? = none,
-}
+} where comeback is none or inspection?.verdict is some(:passed(_))
 
 pub fn Repair.grade(self) -> Grade? {
   if @inspection?.verdict is some(:passed(grade)) { grade } else { none }

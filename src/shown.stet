@@ -1,0 +1,86 @@
+// Items and repairs as the page gets them, with names in place of ids and the points worked out.
+import time { Date }
+import ../share/grades { Grade }
+import ../share/ripening
+import ../share/stages { Stage }
+import ./access { Action, Actor, Version }
+import ./account { name_of }
+import ./model/item { Details, Item }
+import ./model/points
+import ./model/repair { Status, Work }
+import ./state { State }
+
+pub data Person { id: Text, name: Text }
+
+// What someone wrote as they booked an item in, inspected it or recorded its return.
+pub data Finding { author: Text, date: Date, note: Text }
+
+pub data ShownRepair {
+  item_id: Text,
+  details: Details,
+  number: Int,  // counted from 1 for each item
+  repairer: Person,
+  date: Date,
+  work: Work,
+  status: Status,
+  grade: Grade?,
+  points: Int,
+  inherited: Int,  // the part of `points` that came from an offer
+  safe_on: Date?,
+  inspection: Finding?,
+  comeback: Finding?,
+}
+
+pub data ShownItem {
+  key id: Text,
+  version: Version,
+  details: Details,
+  stage: Stage,
+  booking: Finding,
+  fault: Text,
+  since: Date,
+  offer: Int,
+  repairs: List<ShownRepair>,
+  allowed: List<Action>,
+}
+
+pub fn item_of(db: State, viewer: Actor, id: Str, item: Item) -> ShownItem {
+  ShownItem {
+    id,
+    version: Version { item_id: id, revision: item.revision },
+    details: item.details,
+    stage: item.stage(),
+    booking: finding(db, item.booked_in_by, item.booked_in_on, item.first_fault),
+    fault: item.latest_fault(),
+    since: item.stage_began(),
+    offer: points.ledger(item.repairs).offer,
+    repairs: repairs_of(db, viewer.today, id, item),
+    allowed: access.allowed(viewer, item),
+  }
+}
+
+pub fn repairs_of(db: State, today: Date, item_id: Str, item: Item) -> List<ShownRepair> {
+  awards = points.ledger(item.repairs).awards
+  List.filled_by(item.repairs.size, i => {
+    repair = item.repairs[i]
+    ShownRepair {
+      item_id,
+      details: item.details,
+      number: i + 1,
+      repairer: Person { id: repair.repairer_id, name: name_of(db, repair.repairer_id) },
+      date: repair.date,
+      work: repair.work,
+      status: repair.status(today),
+      grade: repair.grade(),
+      points: awards[i].total(),
+      inherited: awards[i].inherited,
+      safe_on: repair.passed_on().map(ripening.safe_date),
+      inspection: repair.inspection.map(it => finding(db, it.checker_id, it.date, it.note)),
+      comeback: repair.comeback.map(it => finding(db, it.checker_id, it.date, it.fault)),
+    }
+  })
+}
+
+fn finding(db: State, author_id: Str, date: Date, note: Str) -> Finding {
+  Finding { author: name_of(db, author_id), date, note }
+}
