@@ -19,13 +19,16 @@ pub fn viewer(db: State, user: User, now: Moment) -> Actor {
 }
 
 // Those that are about a repair apply to the item's latest.
-pub type Action = log_repair | amend_repair
+pub type Action = log_repair | amend_repair | inspect | regrade | undo_inspection
 
 // Returns why the actor may not do this to the item, or none if they may.
 pub fn refusal(actor: Actor, item: Item, action: Action) -> Text? {
   match action {
     :log_repair => logging_refusal(item)
     :amend_repair => amending_refusal(actor, item.latest())
+    :inspect => judging_refusal(actor, item, inspecting_refusal)
+    :regrade => judging_refusal(actor, item, repair => regrading_refusal(repair, actor.today))
+    :undo_inspection => judging_refusal(actor, item, repair => undoing_refusal(repair, actor.today))
   }
 }
 
@@ -67,11 +70,41 @@ fn logging_refusal(item: Item) -> Text? {
 fn amending_refusal(actor: Actor, latest: Repair?) -> Text? {
   repair = latest else return no_repair
   if repair.repairer_id != actor.id { return "That isn't your repair." }
-  if repair.inspection is not none {
-    "That repair has been inspected, so it can't be changed."
-  } else {
-    none
+  unless(repair.inspection is none, "That repair has been inspected, so it can't be changed.")
+}
+
+// Whatever decides a repair's points takes a checker who has no stake in them.
+fn judging_refusal(actor: Actor, item: Item, repair_refusal: fn(Repair) -> Text?) -> Text? {
+  if not actor.is_checker { return "Only a checker can do that." }
+  repair = item.latest() else return no_repair
+  if repair.repairer_id == actor.id {
+    return "That's your own repair, so another checker has to do this."
   }
+
+  repair_refusal(repair)
+}
+
+fn inspecting_refusal(repair: Repair) -> Text? {
+  unless(repair.inspection is none, "That repair has already been inspected.")
+}
+
+fn regrading_refusal(repair: Repair, today: Date) -> Text? {
+  unless(
+    repair.status(today) is :provisional,
+    "A repair can only be regraded while its points are provisional.",
+  )
+}
+
+fn undoing_refusal(repair: Repair, today: Date) -> Text? {
+  if repair.comeback is not none { return "The item has come back since that inspection." }
+  unless(
+    repair.inspection?.date == today,
+    "An inspection can only be undone on the day it was made.",
+  )
+}
+
+fn unless(is_allowed: Bool, reason: Str) -> Text? {
+  if is_allowed { none } else { Text(reason) }
 }
 
 const no_repair = "This item has no repair logged. It may have been withdrawn."

@@ -5,8 +5,9 @@ import server/two_worlds
 import ./account { joined, signed_in }
 import ./main { play }
 import ./people { invited }
-import ./workshop { mend_new, seen_by }
+import ./workshop { mend_new, pass_as, seen_by }
 import ./repairs
+import ./inspections
 
 // This fails if a user can see or change what's another's, or use what's only for coordinators. It
 // finds each export by itself, so what the whole workshop shares has to be listed.
@@ -46,10 +47,13 @@ fn set_up_users(name: Str) -> Customer {
   _ = user.send(Server.repairs.reword(id, Edit.of("New tube", "New tyre")))
   user.send(Server.repairs.withdraw(seen_by(user, mend_new(user, "{name}-2"))))
   _ = mend_new(leaver, "{name}-3")
+  pass_as(checker, id, :routine)
+  checker.send(Server.inspections.regrade(seen_by(checker, id), :tricky))
+  checker.send(Server.inspections.undo(seen_by(checker, id)))
   Customer {
     people: [user],
-    staff: [copy admin],  // They may see every user's data.
-    staff_only: ["/_calls/people/*"],
+    staff: [copy admin, copy checker],  // They may see every user's data.
+    staff_only: ["/_calls/people/*", "/_calls/inspections/*"],
     refused: [(signed_out, "/_calls/account/me"), (checker, "/_calls/people/*")],
     leavers: [(leaver, admin.new_call(Server.people.set_disabled(leaver_id, true)))],
   }

@@ -1,8 +1,10 @@
 // The steps that scenes share. Each makes the call that the page would.
 import calls { Seen }
 import server/scenarios { TestClient, wait }
+import ../share/grades { Grade }
 import ./access { Version }
 import ./equipment
+import ./inspections
 import ./model/item { Details, Tag }
 import ./people { invited }
 import ./repairs
@@ -24,5 +26,9 @@ pub fn mend_new(volunteer: TestClient, tag: Tag) -> Text {
 }
 
 pub fn mend(volunteer: TestClient, id: Str) { volunteer.send(Server.repairs.log(id, "New tyre")) }
+
+pub fn pass_as(inspector: TestClient, id: Str, grade: Grade) {
+  inspector.send(Server.inspections.pass(seen_by(inspector, id), grade, ""))
+}
 
 pub fn wait_days(count: Int) { wait(24h * count) }

@@ -1,6 +1,15 @@
 // A line in the logbook, which keeps who did what even if it's later corrected or undone.
 import time
+import ../../share/grades { Grade }
+import ./repair { Verdict }
 
-pub type Event = booked_in | logged | reworded | withdrawn
+pub type Event =
+  | booked_in
+  | logged
+  | reworded
+  | withdrawn
+  | inspected(Verdict)
+  | regraded(Grade)
+  | inspection_undone
 
 pub data Entry { item_id: Text, author_id: Text, date: time.Date, event: Event }
