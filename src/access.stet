@@ -19,7 +19,14 @@ pub fn viewer(db: State, user: User, now: Moment) -> Actor {
 }
 
 // Those that are about a repair apply to the item's latest.
-pub type Action = log_repair | amend_repair | inspect | regrade | undo_inspection
+pub type Action =
+  | log_repair
+  | amend_repair
+  | inspect
+  | regrade
+  | undo_inspection
+  | record_return
+  | undo_return
 
 // Returns why the actor may not do this to the item, or none if they may.
 pub fn refusal(actor: Actor, item: Item, action: Action) -> Text? {
@@ -29,6 +36,8 @@ pub fn refusal(actor: Actor, item: Item, action: Action) -> Text? {
     :inspect => judging_refusal(actor, item, inspecting_refusal)
     :regrade => judging_refusal(actor, item, repair => regrading_refusal(repair, actor.today))
     :undo_inspection => judging_refusal(actor, item, repair => undoing_refusal(repair, actor.today))
+    :record_return => judging_refusal(actor, item, returning_refusal)
+    :undo_return => judging_refusal(actor, item, unreturning_refusal)
   }
 }
 
@@ -100,6 +109,20 @@ fn undoing_refusal(repair: Repair, today: Date) -> Text? {
   unless(
     repair.inspection?.date == today,
     "An inspection can only be undone on the day it was made.",
+  )
+}
+
+fn returning_refusal(repair: Repair) -> Text? {
+  unless(
+    repair.has_passed() and repair.comeback is none,
+    "This item is already back in the workshop.",
+  )
+}
+
+fn unreturning_refusal(repair: Repair) -> Text? {
+  unless(
+    repair.comeback is not none,
+    "That return has been undone already, or another repair has been logged since.",
   )
 }
 

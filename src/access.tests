@@ -5,8 +5,9 @@ import server/two_worlds
 import ./account { joined, signed_in }
 import ./main { play }
 import ./people { invited }
-import ./workshop { mend_new, pass_as, seen_by }
+import ./workshop { mend_new, pass_as, return_as, seen_by }
 import ./repairs
+import ./returns
 import ./inspections
 
 // This fails if a user can see or change what's another's, or use what's only for coordinators. It
@@ -45,15 +46,17 @@ fn set_up_users(name: Str) -> Customer {
     (invited("checker-{name}", :checker), invited("left-{name}", :checker))
   id = mend_new(user, "{name}-1")
   _ = user.send(Server.repairs.reword(id, Edit.of("New tube", "New tyre")))
-  user.send(Server.repairs.withdraw(seen_by(user, mend_new(user, "{name}-2"))))
-  _ = mend_new(leaver, "{name}-3")
-  pass_as(checker, id, :routine)
-  checker.send(Server.inspections.regrade(seen_by(checker, id), :tricky))
-  checker.send(Server.inspections.undo(seen_by(checker, id)))
+  ids = [2, 3, 4, 5].map(number => mend_new(leaver, "{name}-{number}"))
+  for passed_id in ids { pass_as(checker, passed_id, :routine) }
+  return_as(checker, ids[0], 0)
+  seen = ids.map(it => seen_by(checker, it))
+  checker.send(Server.returns.undo(seen[0]))
+  checker.send(Server.inspections.regrade(seen[1], :tricky))
+  checker.send(Server.inspections.undo(seen[2]))
   Customer {
     people: [user],
     staff: [copy admin, copy checker],  // They may see every user's data.
-    staff_only: ["/_calls/people/*", "/_calls/inspections/*"],
+    staff_only: ["/_calls/people/*", "/_calls/inspections/*", "/_calls/returns/*"],
     refused: [(signed_out, "/_calls/account/me"), (checker, "/_calls/people/*")],
     leavers: [(leaver, admin.new_call(Server.people.set_disabled(leaver_id, true)))],
   }

@@ -6,8 +6,10 @@ import ./access { Version }
 import ./equipment
 import ./inspections
 import ./model/item { Details, Tag }
+import ./model/repair { day }
 import ./people { invited }
 import ./repairs
+import ./returns
 import ./shown { ShownItem }
 
 pub fn checker(name: Str) -> TestClient { invited(name, :checker).0 }
@@ -29,6 +31,10 @@ pub fn mend(volunteer: TestClient, id: Str) { volunteer.send(Server.repairs.log(
 
 pub fn pass_as(inspector: TestClient, id: Str, grade: Grade) {
   inspector.send(Server.inspections.pass(seen_by(inspector, id), grade, ""))
+}
+
+pub fn return_as(inspector: TestClient, id: Str, on_day: Int) {
+  inspector.send(Server.returns.record(seen_by(inspector, id), day(on_day), "Flat again"))
 }
 
 pub fn wait_days(count: Int) { wait(24h * count) }

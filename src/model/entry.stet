@@ -11,5 +11,7 @@ pub type Event =
   | inspected(Verdict)
   | regraded(Grade)
   | inspection_undone
+  | returned(time.Date)
+  | return_undone
 
 pub data Entry { item_id: Text, author_id: Text, date: time.Date, event: Event }

@@ -1,0 +1,32 @@
+// Recording that a repaired item has come back.
+import calls { Seen }
+import time { Date }
+import server/backend { Tx }
+import ./access { Version }
+import ./model/repair { Fault, Repair, Return }
+import ./state { State }
+
+// `date` is the day that the item came back, which may be some time before a checker records it.
+export mutation record(edit db: State, edit tx: Tx, seen: Seen<Version>, date: Date, fault: Fault) {
+  (id, item) = access.seen_item_for(db, tx, seen, :record_return)
+  repair = item.latest() else never
+  if date > db.today(tx.now) {
+    fail calls.invalid("A return can't be dated in the future.", field: "date")
+  }
+
+  if date < (repair.passed_on() else never) {
+    fail calls.invalid(
+      "A return can't be dated before the repair passed inspection.",
+      field: "date",
+    )
+  }
+
+  comeback = Return { checker_id: tx.user_id, date, fault }
+  db.save_item(edit tx, id, item.with_latest(Repair { ..repair, comeback }), :returned(date))
+}
+
+export mutation undo(edit db: State, edit tx: Tx, seen: Seen<Version>) {
+  (id, item) = access.seen_item_for(db, tx, seen, :undo_return)
+  repair = Repair { ..(item.latest() else never), comeback: none }
+  db.save_item(edit tx, id, item.with_latest(repair), :return_undone)
+}
