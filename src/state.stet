@@ -47,7 +47,18 @@ pub fn State.save_item(edit self, edit tx: saved_state.Tx, id: Str, item: Item, 
   @items.put(id, Item { ..item, revision: item.revision +% 1 })
 }
 
-pub fn State.today(self, now: Moment) -> Date { date_in(@time_zone, now) }
+pub fn State.today(self, now: Moment) -> Date {
+  claim result == local_date(@time_zone, now)
+
+  date_in(@time_zone, now)
+}
+
+// The rules' proofs only need each call to give the same day, and would get lost in the zone's data.
+spec fn local_date(zone_name: Str, now: Moment) -> Date {
+  opaque
+
+  date_in(zone_name, now)
+}
 
 fn date_in(zone_name: Str, now: Moment) -> Date {
   tzdata.load(zone_name)?.to_local(now).date else panic("only a known time zone is saved")
