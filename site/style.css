@@ -1,8 +1,18 @@
 @import "stet/look";
 
-/* The build works out the page's colors from this one. `stet doc PAGE-PARTS.look` has the other settings, and the classes. */
-@palette { color: #0f766e }
+@palette { color: #1f6b52; gray: warm }
 
+/* Points have the same three colors on every screen. */
+:root {
+  --font-size: 15px;
+  --radius: .7rem;
+  --secure: light-dark(#1f7a55, #5fcf9c);
+  --provisional: light-dark(#e9a322, #e0a63a);
+  --provisional-text: light-dark(#8f5a00, #f0c060);
+  --offer: light-dark(#6d3fc0, #c3a6ff);
+}
+
+/* Signing in */
 .sign-in { width: 100%; max-width: 24rem; margin-inline: auto }
 .signed-out { visibility: hidden }
 .sign-in-again { width: 26rem; border: 0; background: none; box-shadow: none }
@@ -11,6 +21,30 @@
 .sign-in-again::backdrop { background: var(--background) }
 fieldset[name=code] { display: contents }
 
+/* The frame */
 .account-links { flex-wrap: nowrap; justify-content: space-between }
-.account-links a { display: flex; align-items: center; gap: .6rem; min-width: 0; color: inherit; text-decoration: none; line-height: 1.25 }
+.account-links a {
+  display: flex; align-items: center; gap: .6rem; min-width: 0;
+  color: inherit; text-decoration: none; line-height: 1.25;
+}
 .account-links small { display: block; color: var(--muted-foreground); text-transform: capitalize }
+
+/* Items and repairs */
+.cards { display: grid; grid-template-columns: minmax(0, 1fr); gap: 1rem; padding: 0; list-style: none }
+.written { white-space: pre-line; overflow-wrap: anywhere }
+.item-heading { flex: 1 1 auto; flex-wrap: nowrap; min-width: 0; --gap: .8rem }
+.kind-icon {
+  display: grid; flex: none; place-items: center; width: 2.75rem; height: 2.75rem;
+  border-radius: var(--radius); font-size: 1.3rem;
+  color: var(--primary-text); background: color-mix(in srgb, var(--primary) 11%, transparent);
+}
+.stage > .stack { flex: 1 1 16rem; --gap: .4rem }
+.stage .fault { font-size: 1.1rem }
+.offer { display: inline-flex; align-items: center; gap: .4rem; color: var(--offer); font-weight: 600 }
+
+.ripening-bar {
+  display: flex; width: 100%; min-width: 10rem; max-width: 24rem; height: .8rem;
+  background: var(--border);
+  mask: linear-gradient(to right, #000 70%, transparent 0) 0 0 / calc(100% / 30);
+}
+.ripening-bar > span { background: var(--provisional) }

@@ -15,7 +15,8 @@ test "a volunteer books an item in, and everyone sees it" with scenarios, test_t
     ann.type("What's wrong with it?", "The brakes slip.")
     ann.click("Book it in")
     scenarios.wait(2s)
-    expect bo.texts(css("tbody :is(th, td)")) == ["WK-7", "Wheeled walker", "Topro Troja"]
+    expect bo.texts(css("tbody :is(th, td)"))
+      == ["WK-7", "Wheeled walker", "Topro Troja", "Needs repair", "0", "–"]
   })
 }
 

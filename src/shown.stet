@@ -26,6 +26,7 @@ pub data ShownRepair {
   grade: Grade?,
   points: Int,
   inherited: Int,  // the part of `points` that came from an offer
+  day: Int,        // how many days ago it passed, or 0 if it hasn't
   safe_on: Date?,
   inspection: Finding?,
   comeback: Finding?,
@@ -74,6 +75,7 @@ pub fn repairs_of(db: State, today: Date, item_id: Str, item: Item) -> List<Show
       grade: repair.grade(),
       points: awards[i].total(),
       inherited: awards[i].inherited,
+      day: ripening.days_since(repair.passed_on() else today, today),
       safe_on: repair.passed_on().map(ripening.safe_date),
       inspection: repair.inspection.map(it => finding(db, it.checker_id, it.date, it.note)),
       comeback: repair.comeback.map(it => finding(db, it.checker_id, it.date, it.fault)),

@@ -53,7 +53,8 @@ pub fn State.today(self, now: Moment) -> Date {
   date_in(@time_zone, now)
 }
 
-// The rules' proofs only need each call to give the same day, and would get lost in the zone's data.
+// The rules' proofs only need each call to give the same day, and would get lost in the zone's
+// data.
 spec fn local_date(zone_name: Str, now: Moment) -> Date {
   opaque
 

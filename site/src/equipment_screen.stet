@@ -1,16 +1,34 @@
 // Every item that the charity has, to search and filter.
 import fields
-import extra/data_table { DataTable, column }
+import extra/data_table { DataTable, FilterOption, column }
+import ../../share/stages { Stage }
 import ../../src/equipment { ListedItem }
 import ./item_forms { BookInButton }
 import ./shell { Shell }
 
-pub data EquipmentRow { id: Text, tag: Text, kind: Text, model: Text }
+pub data EquipmentRow {
+  id: Text,
+  tag: Text,
+  kind: Text,
+  model: Text,
+  stage: Stage,
+  repair_count: Int,
+  offer: Int,
+}
+
 pub EquipmentRow is fields.Fields
 
 fn EquipmentRow.new(item: ListedItem) -> EquipmentRow {
   details = item.details
-  EquipmentRow { id: item.id, tag: details.tag, kind: details.kind.label, model: details.model }
+  EquipmentRow {
+    id: item.id,
+    tag: details.tag,
+    kind: details.kind.label,
+    model: details.model,
+    stage: item.stage,
+    repair_count: item.repair_count,
+    offer: item.offer,
+  }
 }
 
 view EquipmentScreen() at "/" in Shell {
@@ -20,6 +38,12 @@ view EquipmentScreen() at "/" in Shell {
     column("tag", "Tag"),
     column("kind", "Kind", filter: true),
     column("model", "Make and model"),
+    column("stage", "Status", options: Stage.all.map(it => FilterOption {
+      value: it.name,
+      label: it.label,
+    })),
+    column("repair_count", "Repairs"),
+    column("offer", "On offer"),
   ]
   live table = data_table.table(@rows, row => row.id, @columns, default_sort: "tag")
 
@@ -28,5 +52,14 @@ view EquipmentScreen() at "/" in Shell {
     <hgroup><h1>"Equipment"</h1><p>"Everything that has been through the workshop."</p></hgroup>
     <BookInButton/>
   </header>
-  <DataTable table={@table} label="Equipment" empty="Nothing has been booked in yet."/>
+  <DataTable table={@table} label="Equipment" empty="Nothing has been booked in yet.">
+    view cell(row, field) {
+      match field {
+        "tag" => <a class="row-link" href="/equipment/{row.id}">{row.tag}</a>
+        "stage" => <span class="status {row.stage.tone}">{row.stage.label}</span>
+        "offer" => if row.offer > 0 { <span class="offer">"+{row.offer}"</span> } else { "–" }
+        else => "{@table.cell_text(row, field)}"
+      }
+    }
+  </DataTable>
 }

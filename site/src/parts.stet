@@ -1,0 +1,53 @@
+// Small pieces that several screens draw.
+import icons { Icon }
+import ../../share/kinds { Kind }
+import ../../share/ripening { provisional_days }
+import ../../src/model/item { Details }
+import ../../src/model/repair { Status }
+
+pub fn points_text(points: Int) -> Text { points.with_noun("point", "points") }
+
+pub fn describe(details: Details) -> Text {
+  if details.model.is_blank() {
+    details.kind.label
+  } else {
+    "{details.kind.label} · {details.model}"
+  }
+}
+
+pub view KindIcon(kind: Kind) {
+  <span class="kind-icon">
+    match kind {
+      :manual_wheelchair => <Icon name={icons.accessibility}/>
+      :powered_wheelchair => <Icon name={icons.battery_charging}/>
+      :wheeled_walker | :walking_frame => <Icon name={icons.footprints}/>
+      :other => <Icon name={icons.package}/>
+    }
+  </span>
+}
+
+pub table status_label(status: Status) -> Str {
+  :waiting     => "Awaiting inspection"
+  :sent_back   => "Sent back"
+  :provisional => "Provisional"
+  :secure      => "Secure"
+  :cancelled   => "Cancelled"
+}
+
+table status_tone(status: Status) -> Literal {
+  :waiting or :sent_back => ""
+  :provisional           => "warning"
+  :secure                => "success"
+  :cancelled             => "danger"
+}
+
+pub view StatusBadge(status: Status) {
+  <span class="badge {status_tone(status)}">{status_label(status)}</span>
+}
+
+// A notch for each of the thirty days, filled for those that have come.
+pub view RipeningBar(day: Int) {
+  <span class="ripening-bar" role="img" aria-label="Day {day} of {provisional_days}">
+    <span style.width="{F64(day.clamp(0, provisional_days)) * 100.0 / F64(provisional_days)}%"></span>
+  </span>
+}

@@ -1,0 +1,83 @@
+// One repair in an item's history: what was done, what the checker found, and how it has lasted.
+import avatar { Avatar }
+import icons { Icon }
+import locale
+import ../../share/ripening { days_since, provisional_days }
+import ../../src/shown { Finding, ShownRepair }
+import ./parts { RipeningBar, StatusBadge, points_text }
+
+// The children are its buttons.
+pub view RepairCard(repair: ShownRepair, children: view()) {
+  <li class="card stack repair">
+    <header class="row">
+      <Avatar name={repair.repairer.name}/>
+      <hgroup>
+        <h3>{repair.repairer.name}</h3>
+        <p>"Repair {repair.number}, logged {locale.date(repair.date)}"</p>
+      </hgroup>
+      <div class="row end">
+        if repair.grade is not none {
+          <strong class="points {repair.status.name}">{points_text(repair.points)}</strong>
+        }
+        <StatusBadge status={repair.status}/>
+      </div>
+    </header>
+    <p class="written">{repair.work}</p>
+    if repair.inspection is some(inspection) {
+      <ul class="findings">
+        <InspectionLine repair={repair} inspection={inspection}/>
+        <OutcomeLine repair={repair} inspection={inspection}/>
+      </ul>
+    }
+    children()
+  </li>
+}
+
+view InspectionLine(repair: ShownRepair, inspection: Finding) {
+  live signature = "by {inspection.author} on {locale.date(inspection.date)}"
+
+  <li>
+    <Icon name={if repair.grade is none { icons.clipboard_x } else { icons.clipboard_check }}/>
+    <div>
+      <p>
+        if repair.grade is some(grade) {
+          "Passed {@signature}. {grade.label}: {points_text(grade.points)}"
+          if repair.inherited > 0 { ", plus {repair.inherited} from the offer." } else { "." }
+        } else {
+          "Sent back {@signature}."
+        }
+      </p>
+      if not inspection.note.is_blank() { <q class="written">{inspection.note}</q> }
+    </div>
+  </li>
+}
+
+view OutcomeLine(repair: ShownRepair, inspection: Finding) {
+  safe_on = locale.date(repair.safe_on else return)
+
+  <li>
+    if repair.comeback is some(comeback) {
+      <Icon name={icons.undo_2}/>
+      <div>
+        <p>
+          "Came back on {locale.date(comeback.date)}, day {days_since(inspection.date, comeback.date)}, "
+          if repair.status is :cancelled {
+            "so its points went on offer."
+          } else {
+            "and kept its points."
+          }
+        </p>
+        <q class="written">{comeback.note}</q>
+      </div>
+    } else if repair.status is :provisional {
+      <Icon name={icons.hourglass}/>
+      <div>
+        <p>"Day {repair.day} of {provisional_days}. Safe on " <strong>{safe_on}</strong> "."</p>
+        <RipeningBar day={repair.day}/>
+      </div>
+    } else {
+      <Icon name={icons.shield_check}/>
+      <p>"Safe since {safe_on}."</p>
+    }
+  </li>
+}
