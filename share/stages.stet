@@ -4,3 +4,9 @@ pub table Stage       | label: Str            | tone: Literal {
   awaiting_inspection | "Awaiting inspection" | "primary"
   in_use              | "In use"              | "success"
 }
+
+pub table Stage.why_no_repair(self) -> Text? {
+  :needs_repair        => none
+  :awaiting_inspection => "A repair of this item is already waiting for inspection."
+  :in_use              => "This item is marked as in use. Ask a checker to record its return first."
+}

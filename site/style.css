@@ -31,8 +31,20 @@ fieldset[name=code] { display: contents }
 
 /* Items and repairs */
 .cards { display: grid; grid-template-columns: minmax(0, 1fr); gap: 1rem; padding: 0; list-style: none }
+.tiles { grid-template-columns: repeat(auto-fill, minmax(min(19rem, 100%), 1fr)) }
+.tiles footer { margin-top: auto }
+.has-offer {
+  border-color: color-mix(in srgb, var(--offer) 45%, transparent);
+  background: color-mix(in srgb, var(--offer) 5%, var(--card));
+}
+.short-form { max-width: 38rem }
 .written { white-space: pre-line; overflow-wrap: anywhere }
 .item-heading { flex: 1 1 auto; flex-wrap: nowrap; min-width: 0; --gap: .8rem }
+.item-heading hgroup { overflow-wrap: anywhere }
+.item-heading h3 { font-size: 1.05rem }
+.item-heading p { margin: 0 }
+h3 a { color: inherit; text-decoration: none }
+h3 a:hover { text-decoration: underline }
 .kind-icon {
   display: grid; flex: none; place-items: center; width: 2.75rem; height: 2.75rem;
   border-radius: var(--radius); font-size: 1.3rem;

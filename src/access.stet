@@ -31,7 +31,7 @@ pub type Action =
 // Returns why the actor may not do this to the item, or none if they may.
 pub fn refusal(actor: Actor, item: Item, action: Action) -> Text? {
   match action {
-    :log_repair => logging_refusal(item)
+    :log_repair => item.stage().why_no_repair()
     :amend_repair => amending_refusal(actor, item.latest())
     :inspect => judging_refusal(actor, item, inspecting_refusal)
     :regrade => judging_refusal(actor, item, repair => regrading_refusal(repair, actor.today))
@@ -66,14 +66,6 @@ pub fn seen_item_for(db: State, tx: Tx, seen: Seen<Version>, action: Action) -> 
 
 pub fn existing_item(db: State, id: Str) -> Item {
   db.items.get(id) else fail calls.not_found("There's no such item.")
-}
-
-fn logging_refusal(item: Item) -> Text? {
-  match item.stage() {
-    :needs_repair => none
-    :awaiting_inspection => "A repair of this item is already waiting for inspection."
-    :in_use => "This item is still marked as in use. Ask a checker to record its return first."
-  }
 }
 
 fn amending_refusal(actor: Actor, latest: Repair?) -> Text? {

@@ -31,6 +31,19 @@ export query one(user: User, db: State, now: Now, id: Text) -> ShownItem {
   shown.item_of(db, access.viewer(db, user, now), id, access.existing_item(db, id))
 }
 
+export query needing_repair(user: User, db: State, now: Now) -> List<ShownItem> {
+  in_stage(user, db, now, :needs_repair).sorted_by(item => -item.offer)
+}
+
+// Those that have waited longest come first.
+pub fn in_stage(user: User, db: State, now: Moment, stage: Stage) -> List<ShownItem> {
+  viewer = access.viewer(db, user, now)
+  db.items
+    .all_with_key(it => it.stage, stage.name)
+    .map(row => shown.item_of(db, viewer, row.key(), row.value()))
+    .sorted_by(item => item.since)
+}
+
 export mutation book_in(edit db: State, edit tx: Tx, details: Details, fault: Fault) -> Text {
   add_item(edit db, edit tx, details, fault)
 }

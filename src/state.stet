@@ -15,11 +15,12 @@ import ./roles { Role }
 pub type UserName = Text
   where not it.is_blank() and it.char_count() <= 100, "Enter a name of up to 100 characters."
 
-pub data ItemIndexes { tag: store.Index<Text> }
+pub data ItemIndexes { tag: store.Index<Text>, stage: store.Index<Text> }
 
 pub ItemIndexes is store.Indexes<Text, Item> {
   fn add_keys(edit self, _id: Text, item: Item) {
     @tag.add_unique(unicode.name_key(item.details.tag))
+    @stage.add(item.stage().name)
   }
 }
 

@@ -6,9 +6,11 @@ import ./layout { Layout }
 import ./account_screen
 import ./equipment_screen
 import ./item_screen
+import ./log_screen
 import ./people_screen
 import ./reset_screens
 import ./sign_in { SignInForm }
+import ./workbench_screen
 
 // The page's settings, which an ordinary app leaves as they are.
 const config = site.Config {}

@@ -1,9 +1,8 @@
 // One item: what it needs now, and every repair that it has had.
-import icons { Icon }
 import locale
 import ../../src/equipment
 import ../../src/shown { ShownItem }
-import ./parts { KindIcon, describe, points_text }
+import ./parts { KindIcon, Offer, describe }
 import ./repair_card { RepairCard }
 import ./shell { Shell }
 
@@ -39,12 +38,7 @@ view CurrentStage(item: ShownItem) {
     <div class="stack">
       <p class="status {item.stage.tone}">"{item.stage.label} since {locale.date(item.since)}"</p>
       if item.stage is not :in_use { <p class="written fault">{item.fault}</p> }
-      if item.offer > 0 {
-        <p class="offer">
-          <Icon name={icons.gift}/>
-          "{points_text(item.offer)} on offer to the next repair that passes"
-        </p>
-      }
+      <Offer points={item.offer}/>
     </div>
   </div>
 }

@@ -26,6 +26,22 @@ pub view KindIcon(kind: Kind) {
   </span>
 }
 
+pub view ItemHeading(id: Str, details: Details) {
+  <div class="row item-heading">
+    <KindIcon kind={details.kind}/>
+    <hgroup>
+      <h3><a href="/equipment/{id}">{details.tag}</a></h3>
+      <p>{describe(details)}</p>
+    </hgroup>
+  </div>
+}
+
+pub view Offer(points: Int) {
+  if points > 0 {
+    <p class="offer"><Icon name={icons.gift}/>"{points_text(points)} on offer"</p>
+  }
+}
+
 pub table status_label(status: Status) -> Str {
   :waiting     => "Awaiting inspection"
   :sent_back   => "Sent back"

@@ -16,6 +16,7 @@ pub view Shell(children: view()) in Layout {
     <header>
       <a class="brand" href="/"><Icon name={icons.wrench}/>"Repairs That Last"</a>
       <nav>
+        <NavLink section="workbench"><Icon name={icons.hammer}/>"Workbench"</NavLink>
         <NavLink section=""><Icon name={icons.accessibility}/>"Equipment"</NavLink>
         if @me.is_coordinator {
           <NavLink section="people"><Icon name={icons.users}/>"People"</NavLink>

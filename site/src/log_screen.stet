@@ -1,0 +1,72 @@
+// Logging a repair. A tag that isn't in the register books its item in too.
+import router
+import widgets/toasts
+import ../../src/equipment { ListedItem }
+import ../../src/repairs
+import ./item_forms { NewItemFields }
+import ./parts { ItemHeading, Offer }
+import ./shell { Shell }
+import ./tag_field { TagField, item_with_tag }
+
+view LogScreen(edit tag: Text = "") at "/log" in Shell {
+  live items = await Server.equipment.list()
+  live chosen = item_with_tag(@items, @tag)
+  live obstacle = @chosen?.stage.why_no_repair()
+
+  fn show_logged(id: Text) {
+    toasts.show("Logged. Its thirty days start when a checker passes it.", kind: :success)
+    router.push("/equipment/{id}")
+  }
+
+  <title>"Log a repair"</title>
+  <hgroup>
+    <h1>"Log a repair"</h1>
+    <p>"A checker will inspect it and grade how hard it was."</p>
+  </hgroup>
+  <form
+    class="card short-form"
+    on.submit={
+      if @chosen?.id is some(id) {
+        await Server.repairs.log(id, form)
+        show_logged(id)
+      } else {
+        show_logged(await Server.repairs.log_for_new_item(form))
+      }
+    }
+  >
+    <TagField
+      tag={edit @tag}
+      suggested={@items.filter(item => item.stage is :needs_repair)}
+      name="tag"
+      placeholder="The label on the frame, such as WC-104"
+      required
+    />
+    if @chosen is some(item) {
+      <ChosenItem item={item}/>
+    } else if not @tag.is_blank() {
+      <p class="muted">"That tag is new, so this will book the item in too."</p>
+      <NewItemFields/>
+    }
+    if @obstacle is some(reason) { <p class="alert warning">{reason}</p> }
+    <label>
+      "What did you do?"
+      <textarea
+        name="work"
+        rows="4"
+        required
+        placeholder="The parts you changed, and how you tested it."
+      ></textarea>
+    </label>
+    <footer>
+      <button type="button" on.click={router.push("/workbench")}>"Cancel"</button>
+      <button class="primary" disabled={@obstacle is not none}>"Send for inspection"</button>
+    </footer>
+  </form>
+}
+
+view ChosenItem(item: ListedItem) {
+  <div class="row">
+    <ItemHeading id={item.id} details={item.details}/>
+    <Offer points={item.offer}/>
+  </div>
+}
