@@ -38,6 +38,7 @@ fieldset[name=code] { display: contents }
   background: color-mix(in srgb, var(--offer) 5%, var(--card));
 }
 .short-form { max-width: 38rem }
+.report { --gap: .75rem }
 .written { white-space: pre-line; overflow-wrap: anywhere }
 .item-heading { flex: 1 1 auto; flex-wrap: nowrap; min-width: 0; --gap: .8rem }
 .item-heading hgroup { overflow-wrap: anywhere }

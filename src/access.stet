@@ -11,6 +11,10 @@ import ./state { State }
 pub fn is_checker(rank: Int) -> Bool { rank >= Role.checker.rank() }
 pub fn is_coordinator(rank: Int) -> Bool { rank >= Role.coordinator.rank() }
 
+pub fn require_checker(user: User) {
+  if not is_checker(user.role) { fail calls.forbidden(only_checkers) }
+}
+
 // Who is asking, and on what day.
 pub data Actor { id: Text, is_checker: Bool, today: Date }
 
@@ -76,7 +80,7 @@ fn amending_refusal(actor: Actor, latest: Repair?) -> Text? {
 
 // Whatever decides a repair's points takes a checker who has no stake in them.
 fn judging_refusal(actor: Actor, item: Item, repair_refusal: fn(Repair) -> Text?) -> Text? {
-  if not actor.is_checker { return "Only a checker can do that." }
+  if not actor.is_checker { return only_checkers }
   repair = item.latest() else return no_repair
   if repair.repairer_id == actor.id {
     return "That's your own repair, so another checker has to do this."
@@ -122,4 +126,5 @@ fn unless(is_allowed: Bool, reason: Str) -> Text? {
   if is_allowed { none } else { Text(reason) }
 }
 
+const only_checkers = "Only a checker can do that."
 const no_repair = "This item has no repair logged. It may have been withdrawn."

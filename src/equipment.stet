@@ -12,7 +12,7 @@ import ./state { State }
 
 pub data ListedItem { key id: Text, details: Details, stage: Stage, repair_count: Int, offer: Int }
 
-fn ListedItem.new(id: Str, item: Item) -> ListedItem {
+pub fn ListedItem.new(id: Str, item: Item) -> ListedItem {
   offer = points.ledger(item.repairs).offer
   ListedItem {
     id,
@@ -33,6 +33,11 @@ export query one(user: User, db: State, now: Now, id: Text) -> ShownItem {
 
 export query needing_repair(user: User, db: State, now: Now) -> List<ShownItem> {
   in_stage(user, db, now, :needs_repair).sorted_by(item => -item.offer)
+}
+
+// How many of the waiting repairs this person could inspect.
+export query count_to_inspect(user: User, db: State, now: Now) -> Int {
+  in_stage(user, db, now, :awaiting_inspection).count(item => item.allowed.has(:inspect))
 }
 
 // Those that have waited longest come first.

@@ -1,10 +1,17 @@
 // What a checker does with a repair that has been logged.
 import calls { Seen }
-import server/backend { Tx }
+import server/backend { Now, Tx, User }
 import ../share/grades { Grade }
 import ./access { Version }
+import ./equipment
 import ./model/repair { Inspection, Remark, Repair, Verdict }
+import ./shown { ShownItem }
 import ./state { State }
+
+export query queue(user: User, db: State, now: Now) -> List<ShownItem> {
+  access.require_checker(user)
+  equipment.in_stage(user, db, now, :awaiting_inspection)
+}
 
 export mutation pass(edit db: State, edit tx: Tx, seen: Seen<Version>, grade: Grade, note: Remark) {
   inspect(edit db, edit tx, seen, :passed(grade), note)

@@ -1,10 +1,20 @@
 // Recording that a repaired item has come back.
 import calls { Seen }
 import time { Date }
-import server/backend { Tx }
+import server/backend { Tx, User }
+import ../share/stages { Stage }
 import ./access { Version }
+import ./equipment { ListedItem }
 import ./model/repair { Fault, Repair, Return }
 import ./state { State }
+
+// The items that could come back.
+export query in_use(user: User, db: State) -> List<ListedItem> {
+  access.require_checker(user)
+  db.items
+    .all_with_key(it => it.stage, Stage.in_use.name)
+    .map(row => ListedItem(row.key(), row.value()))
+}
 
 // `date` is the day that the item came back, which may be some time before a checker records it.
 export mutation record(edit db: State, edit tx: Tx, seen: Seen<Version>, date: Date, fault: Fault) {

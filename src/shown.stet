@@ -43,6 +43,7 @@ pub data ShownItem {
   offer: Int,
   repairs: List<ShownRepair>,
   allowed: List<Action>,
+  today: Date,
 }
 
 pub fn item_of(db: State, viewer: Actor, id: Str, item: Item) -> ShownItem {
@@ -56,6 +57,7 @@ pub fn item_of(db: State, viewer: Actor, id: Str, item: Item) -> ShownItem {
     since: item.stage_began(),
     offer: points.ledger(item.repairs).offer,
     repairs: repairs_of(db, viewer.today, id, item),
+    today: viewer.today,
     allowed: access.allowed(viewer, item),
   }
 }

@@ -5,10 +5,12 @@ import site
 import ./layout { Layout }
 import ./account_screen
 import ./equipment_screen
+import ./inspections_screen
 import ./item_screen
 import ./log_screen
 import ./people_screen
 import ./reset_screens
+import ./return_screen
 import ./sign_in { SignInForm }
 import ./workbench_screen
 

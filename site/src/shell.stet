@@ -4,19 +4,36 @@ import icons { Icon }
 import router
 import widgets/toasts
 import ../../src/account { Me }
+import ../../src/equipment
 import ./layout { Layout }
 
 pub view Shell(children: view()) in Layout {
   live me = await Server.account.me()
+  live to_inspect = await Server.equipment.count_to_inspect()
 
   // Shows what the rest of the workshop does, as they do it.
   task live { await Server.follow_changes() }
+
+  // Nothing is saved when the day changes, so a screen that's left open has to ask again.
+  task follow_calendar {
+    loop {
+      await sleep(1m)
+      Server.refresh()
+    }
+  }
 
   <div class="shell side">
     <header>
       <a class="brand" href="/"><Icon name={icons.wrench}/>"Repairs That Last"</a>
       <nav>
         <NavLink section="workbench"><Icon name={icons.hammer}/>"Workbench"</NavLink>
+        if @me.is_checker {
+          <NavLink section="inspections">
+            <Icon name={icons.clipboard_check}/>
+            "Inspections"
+            if @to_inspect > 0 { <span class="badge primary">"{@to_inspect}"</span> }
+          </NavLink>
+        }
         <NavLink section=""><Icon name={icons.accessibility}/>"Equipment"</NavLink>
         if @me.is_coordinator {
           <NavLink section="people"><Icon name={icons.users}/>"People"</NavLink>

@@ -1,0 +1,102 @@
+// Recording a return. The checker sees what it will do to the points before they save it.
+import calls
+import locale
+import router
+import time { Date }
+import widgets/toasts
+import ../../share/ripening
+import ../../src/equipment
+import ../../src/returns
+import ../../src/shown { ShownItem, ShownRepair }
+import ./layout { Field }
+import ./parts { ItemHeading, points_text }
+import ./shell { Shell }
+import ./tag_field { TagField, item_with_tag }
+
+view ReturnScreen(edit tag: Text = "") at "/return" in Shell {
+  live in_use = await Server.returns.in_use()
+
+  <title>"Record a return"</title>
+  <hgroup>
+    <h1>"Record a return"</h1>
+    <p>"For an item that has come back needing another repair."</p>
+  </hgroup>
+  <div class="card stack short-form">
+    <TagField tag={edit @tag} suggested={@in_use} placeholder="Search by tag, kind or model"/>
+    if item_with_tag(@in_use, @tag) is some(item) {
+      <ChosenItem id={item.id} key={item.id}/>
+    } else {
+      <p class="muted">
+        "Choose an item that's in use. Those already back in the workshop aren't listed."
+      </p>
+    }
+  </div>
+}
+
+view ChosenItem(id: Text) {
+  live found = Server.equipment.one(id)
+
+  item = @found else return
+  repair = item.repairs.last() else return
+
+  <ItemHeading id={id} details={item.details}/>
+  if item.allowed.has(:record_return) {
+    <ReturnForm item={item} repair={repair}/>
+  } else {
+    <p class="alert">"This was your own repair, so another checker has to record its return."</p>
+  }
+}
+
+view ReturnForm(item: ShownItem, repair: ShownRepair) {
+  live decision = calls.deciding_on(item.version)
+  var typed_date: Text? = none
+  live date = if @typed_date is some(typed) { Date.parse(typed) } else { item.today }
+
+  <form
+    on.submit={
+      id = item.id
+      await Server.returns.record(@decision.seen, form)
+      toasts.show("Recorded. It's back on the workbench.")
+      router.push("/equipment/{id}")
+    }
+  >
+    <Field
+      label="Came back on"
+      name="date"
+      type="date"
+      value="{item.today}"
+      required
+      on.input={@typed_date = value}
+    />
+    if @date is some(date) and date <= item.today { <Consequence repair={repair} date={date}/> }
+    <label>
+      "What's wrong with it?"
+      <textarea
+        name="fault"
+        required
+        placeholder="Describe the fault, but don't name the borrower."
+      ></textarea>
+    </label>
+    <footer>
+      <button type="button" on.click={router.push("/inspections")}>"Cancel"</button>
+      <button class="primary">"Record the return"</button>
+    </footer>
+  </form>
+}
+
+view Consequence(repair: ShownRepair, date: Date) {
+  passed_on = repair.inspection?.date else return
+  day = ripening.days_since(passed_on, date)
+  points = "{repair.repairer.name}'s {points_text(repair.points)}"
+
+  if day < 0 {
+    <p class="alert danger">"This repair didn't pass inspection until {locale.date(passed_on)}."</p>
+  } else if ripening.is_within_term(passed_on, date) {
+    <p class="alert warning">
+      "That's day {day}, so {points} will be cancelled and go on offer."
+      if repair.status is :secure { " They're already showing as secure, so check the date." }
+    </p>
+  } else {
+    <p class="alert success">"That's day {day}, so {points} stay secure."</p>
+  }
+}

@@ -1,0 +1,77 @@
+import test_tabs { css }
+import server/scenarios { wait }
+import ./account { joined, signed_in }
+import ./main { play }
+import ./workshop { checker, look_at, mend_new, pass_as, wait_days }
+
+test "a checker works through the queue, apart from their own repair" with scenarios, test_tabs {
+  play(() => {
+    (ann, cy) = (joined("ann"), checker("cy"))
+    (first, _, third) = (mend_new(ann, "WC-1"), mend_new(cy, "WC-2"), mend_new(ann, "WC-3"))
+    tab = cy.open_tab("/inspections")
+    expect tab.texts(css("main h3")) == ["WC-1", "WC-2", "WC-3"]
+      and tab.texts(css("nav .badge")) == ["2"]
+    expect not tab.is_visible("Pass WC-2")
+
+    tab.click("Pass WC-1")
+    expect look_at(cy, first).stage is :awaiting_inspection  // No grade has been chosen.
+    tab.click("Tricky: WC-1")
+    tab.click("Pass WC-1")
+    expect look_at(cy, first).repairs[0].points == 20
+
+    tab.click("Not ready: WC-3")
+    tab.click("Send WC-3 back")
+    expect tab.is_visible("Say what still needs doing.")
+    tab.type("What still needs doing?", "The valve leaks")
+    tab.click("Send WC-3 back")
+    expect look_at(cy, third).stage is :needs_repair
+    expect tab.texts(css("main h3")) == ["WC-2"] and tab.count(css("nav .badge")) == 0
+    tab.click("Workbench")
+    expect tab.is_visible("ann's repair was sent back: The valve leaks")
+  })
+}
+
+test "a checker is shown what a return's date will do" with scenarios, test_tabs {
+  play(() => {
+    id = mend_new(joined("ann"), "WC-1")
+    pass_as(checker("cy"), id, :tricky)
+    wait_days(31)
+    tab = signed_in("cy").open_tab("/inspections")
+    tab.click("Record a return")
+    tab.type("Tag", "wc-1")
+    expect tab.is_visible("That's day 31, so ann's 20 points stay secure.")
+
+    tab.type("What's wrong with it?", "Flat again")
+    tab.type("Came back on", "2027-04-02")
+    tab.click("Record the return")
+    expect tab.is_visible("A return can't be dated in the future.")
+
+    tab.type("Came back on", "2027-03-31")
+    expect tab.has_text(css(".alert"), "That's day 30, so ann's 20 points will be cancelled")
+    expect tab.has_text(css(".alert"), "already showing as secure")
+    tab.click("Record the return")
+    expect tab.address() == "/equipment/{id}" and tab.is_visible("20 points on offer")
+  })
+}
+
+test "a return form that's left open overnight moves on to the new day" with scenarios, test_tabs {
+  play(() => {
+    pass_as(checker("cy"), mend_new(joined("ann"), "WC-1"), :tricky)
+    wait(24h * 30 + 14h + 50m)
+    tab = signed_in("cy").open_tab("/return?tag=WC-1")
+    expect tab.value("Came back on") == "2027-03-31"
+    wait(15m)
+    expect tab.value("Came back on") == "2027-04-01"
+    expect tab.is_visible("That's day 31, so ann's 20 points stay secure.")
+  })
+}
+
+test "a volunteer isn't offered the checkers' screens, and can't open them"
+    with scenarios, test_tabs {
+  play(() => {
+    tab = joined("ann").open_tab("/")
+    expect not tab.is_visible("Inspections")
+    tab.visit(each("/inspections", "/return"))
+    expect tab.is_visible("Only a checker can do that.")
+  })
+}
