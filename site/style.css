@@ -61,3 +61,26 @@ h3 a:hover { text-decoration: underline }
   mask: linear-gradient(to right, #000 70%, transparent 0) 0 0 / calc(100% / 30);
 }
 .ripening-bar > span { background: var(--provisional) }
+.progress { display: flex; align-items: center; gap: .6rem; white-space: nowrap; color: var(--muted-foreground) }
+.progress .ripening-bar { flex: none; width: 180px }
+
+/* Standings */
+.swatch { display: inline-block; width: .7rem; height: .7rem; margin-inline-end: .45rem; border-radius: 3px }
+.swatch.secure { background: var(--secure) }
+.swatch.offered { background: var(--offer) }
+.swatch.provisional {
+  background: repeating-linear-gradient(
+    -45deg, var(--provisional) 0 3px, color-mix(in srgb, var(--provisional) 40%, transparent) 0 6px
+  );
+}
+.points-bar { display: flex; gap: 2px; width: clamp(5rem, 100vw - 68rem, 22rem) }
+.points-bar .swatch { height: 1rem; margin: 0 }
+.secure-points { color: var(--secure); font-size: 1.1rem }
+.provisional-points { color: var(--provisional-text); font-weight: 600 }
+
+.entrant, .person { display: inline-flex; align-items: center; gap: .6rem; vertical-align: middle }
+tr:has(.me) { --row-background: color-mix(in srgb, var(--primary) 6%, var(--background)) }
+.place { display: grid; place-items: center; width: 1.7rem; height: 1.7rem; border-radius: 50%; font-weight: 700 }
+.place[data-place="1"] { background: #f3cb4e; color: #4a3500 }
+.place[data-place="2"] { background: #d5d9de; color: #2d3339 }
+.place[data-place="3"] { background: #e6b58c; color: #4d2708 }

@@ -19,6 +19,7 @@ test "each route keeps users apart" with scenarios {
     :shared("/_calls/reset/*"),
     :shared("/_calls/equipment/*"),
     :shared("/_calls/repairs/log"),
+    :shared("/_calls/standings/*"),
   ])
 }
 

@@ -6,7 +6,7 @@ import ./workshop { wheelchair }
 
 test "a volunteer books an item in, and everyone sees it" with scenarios, test_tabs {
   play(() => {
-    (ann, bo) = (joined("ann").open_tab("/"), joined("bo").open_tab("/"))
+    (ann, bo) = (joined("ann").open_tab("/equipment"), joined("bo").open_tab("/equipment"))
     expect bo.is_visible("Nothing has been booked in yet.")
     ann.click("Book in an item")
     ann.type("Tag", " WK-7 ")

@@ -12,6 +12,7 @@ import ./people_screen
 import ./reset_screens
 import ./return_screen
 import ./sign_in { SignInForm }
+import ./standings_screen
 import ./workbench_screen
 
 // The page's settings, which an ordinary app leaves as they are.

@@ -31,7 +31,7 @@ fn EquipmentRow.new(item: ListedItem) -> EquipmentRow {
   }
 }
 
-view EquipmentScreen() at "/" in Shell {
+view EquipmentScreen() at "/equipment" in Shell {
   live items = await Server.equipment.list()
   live rows = @items.map(item => EquipmentRow(item))
   live columns = [

@@ -1,9 +1,12 @@
 // Small pieces that several screens draw.
+import avatar { Avatar }
 import icons { Icon }
 import ../../share/kinds { Kind }
 import ../../share/ripening { provisional_days }
 import ../../src/model/item { Details }
 import ../../src/model/repair { Status }
+import ../../src/shown { Person }
+import ../../src/standings { Score }
 
 pub fn points_text(points: Int) -> Text { points.with_noun("point", "points") }
 
@@ -13,6 +16,16 @@ pub fn describe(details: Details) -> Text {
   } else {
     "{details.kind.label} · {details.model}"
   }
+}
+
+// Repairs that are still ripening aren't counted either way.
+pub fn lasted_text(score: Score) -> Text {
+  decided = score.lasted_count + score.failed_count
+  if decided == 0 { "–" } else { "{score.lasted_count} of {decided}" }
+}
+
+pub view PersonLink(person: Person) {
+  <span class="person"><Avatar name={person.name}/><span class="name">{person.name}</span></span>
 }
 
 pub view KindIcon(kind: Kind) {

@@ -26,6 +26,7 @@ pub view Shell(children: view()) in Layout {
     <header>
       <a class="brand" href="/"><Icon name={icons.wrench}/>"Repairs That Last"</a>
       <nav>
+        <NavLink section=""><Icon name={icons.trophy}/>"Standings"</NavLink>
         <NavLink section="workbench"><Icon name={icons.hammer}/>"Workbench"</NavLink>
         if @me.is_checker {
           <NavLink section="inspections">
@@ -34,7 +35,7 @@ pub view Shell(children: view()) in Layout {
             if @to_inspect > 0 { <span class="badge primary">"{@to_inspect}"</span> }
           </NavLink>
         }
-        <NavLink section=""><Icon name={icons.accessibility}/>"Equipment"</NavLink>
+        <NavLink section="equipment"><Icon name={icons.accessibility}/>"Equipment"</NavLink>
         if @me.is_coordinator {
           <NavLink section="people"><Icon name={icons.users}/>"People"</NavLink>
         }

@@ -1,0 +1,91 @@
+// The league table, worked out afresh from every item's history.
+import time { Date }
+import server/backend { Now, User }
+import ../share/stages { Stage }
+import ./model/points
+import ./shown { Person, ShownRepair }
+import ./state { State }
+
+pub data Score {
+  secure: Int = 0,
+  provisional: Int = 0,
+  lasted_count: Int = 0,
+  failed_count: Int = 0,
+  next_safe_on: Date? = none,
+}
+
+// `place` is none until they have some secure points.
+pub data Standing { person: Person, place: Int?, score: Score }
+
+pub data League {
+  today: Date,
+  standings: List<Standing>,
+  total: Score,
+  on_offer: Int,
+  ripening: List<ShownRepair>,  // the soonest to be safe first
+}
+
+export query league(_user: User, db: State, now: Now) -> League {
+  today = db.today(now)
+  repairs = all_repairs(db, today)
+  League {
+    today,
+    standings: standings_of(repairs),
+    total: score_of(repairs),
+    on_offer: total_on_offer(db),
+    ripening: repairs
+      .filter(repair => repair.status is :provisional)
+      .sorted_by(repair => -repair.day),
+  }
+}
+
+fn all_repairs(db: State, today: Date) -> List<ShownRepair> {
+  var repairs = List<ShownRepair>()
+  for row in db.items.all() {
+    repairs.append(shown.repairs_of(db, today, row.key(), row.value()))
+  }
+
+  repairs
+}
+
+fn total_on_offer(db: State) -> Int {
+  on_bench = db.items.all_with_key(it => it.stage, Stage.needs_repair.name).values()
+  on_bench.sum(item => points.ledger(item.repairs).offer)
+}
+
+// Everyone who has had a repair pass. Provisional points only order those who share a place.
+fn standings_of(repairs: [ShownRepair]) -> List<Standing> {
+  var scores = Map<Person, Score>()
+  for repair in repairs {
+    if repair.grade is not none { scores.get_or_insert(repair.repairer, Score {}).add(repair) }
+  }
+
+  standings = scores.map((person, score) => {
+    ahead = scores.count((_, other) => other.secure > score.secure)
+    Standing { person, score, place: if score.secure > 0 { ahead + 1 } else { none } }
+  })
+
+  standings.sorted_by(it => (-it.score.secure, -it.score.provisional, it.person.name[..]))
+}
+
+fn score_of(repairs: [ShownRepair]) -> Score {
+  var score = Score {}
+  for repair in repairs { score.add(repair) }
+  score
+}
+
+fn Score.add(edit self, repair: ShownRepair) {
+  match repair.status {
+    :secure => {
+      @secure += repair.points
+      @lasted_count += 1
+    }
+    :provisional => {
+      safe_on = repair.safe_on else panic("a repair that has passed has a safe date")
+      @provisional += repair.points
+      @next_safe_on = min(@next_safe_on else safe_on, safe_on)
+    }
+    :cancelled => @failed_count += 1
+    :waiting | :sent_back => {}
+  }
+}

@@ -1,0 +1,80 @@
+import test_tabs { BrowserTab, css }
+import server/scenarios { wait }
+import ./account { joined, signed_in }
+import ./main { play }
+import ./workshop { checker, mend, mend_new, pass_as, return_as, wait_days }
+
+// The text of a table's column, which is counted from 1.
+pub fn column_of(tab: BrowserTab, table_class: Str, number: Int) -> List<Text> {
+  tab.texts(css(".{table_class} tbody tr > :nth-child({number})"))
+}
+
+// Plays 35 days, which ends on 5 April.
+pub fn play_a_month() {
+  (ann, bo, di, ed, cy) = (joined("ann"), joined("bo"), joined("di"), joined("ed"), checker("cy"))
+  (failed, late, unclaimed) =
+    (mend_new(ann, "FAILED"), mend_new(bo, "LATE"), mend_new(ann, "UNCLAIMED"))
+  pass_as(cy, failed, :rebuild)
+  pass_as(cy, late, :tricky)
+  pass_as(cy, unclaimed, :routine)
+  pass_as(cy, mend_new(ann, "LASTED"), :tricky)
+  pass_as(cy, mend_new(ed, "SMALL"), :quick_fix)
+  wait_days(10)
+  pass_as(cy, mend_new(bo, "SOONER"), :routine)
+  return_as(cy, failed, 10)
+  return_as(cy, unclaimed, 10)
+  wait_days(10)
+  mend(di, failed)
+  pass_as(cy, failed, :routine)
+  wait_days(3)
+  pass_as(cy, mend_new(bo, "LATER"), :quick_fix)
+  _ = mend_new(cy, "WAITING")
+  wait_days(12)
+  return_as(signed_in("cy"), late, 31)
+}
+
+test "the standings keep secure and provisional points apart" with scenarios, test_tabs {
+  play(() => {
+    play_a_month()
+    tab = signed_in("ann").open_tab("/")
+    expect tab.texts(css(".stats dd")) == ["45", "65", "10", "3 of 5"]
+    expect tab.texts(css(".league .place")) == ["1", "1", "3", "–"]
+    expect tab.texts(css(".league .name")) == ["bo", "ann", "ed", "di"]
+    expect tab.texts(css(".league .me .name")) == ["ann"]
+    expect column_of(tab, "league", 3) == ["20", "20", "5", "0"]
+    expect column_of(tab, "league", 4) == ["15", "0", "0", "50"]
+    expect column_of(tab, "league", 5) == ["Apr 11", "–", "–", "Apr 21"]
+    expect column_of(tab, "league", 6) == ["1 of 1", "1 of 3", "1 of 1", "–"]
+
+    // Di's 50 points make the longest bar.
+    first_bar = ".league tr:has(.me) .points-bar"
+    expect tab.attribute(css("{first_bar} .secure"), "style")?.contains("width: 40") == true
+    expect tab.attribute(css("{first_bar} .provisional"), "style")?.contains("width: 0") == true
+
+    expect tab.texts(css(".ripening a[href^='/equipment']")) == ["SOONER", "FAILED", "LATER"]
+    expect tab.texts(css(".ripening .name")) == ["bo", "di", "bo"]
+    expect column_of(tab, "ripening", 3) == ["10", "50", "5"]
+    expect column_of(tab, "ripening", 4) == ["Day 25", "Day 15", "Day 12"]
+    expect column_of(tab, "ripening", 5) == ["Apr 11, 2027", "Apr 21, 2027", "Apr 24, 2027"]
+  })
+}
+
+test "points ripen at midnight on a screen that's left open" with scenarios, test_tabs {
+  play(() => {
+    pass_as(checker("cy"), mend_new(joined("ann"), "WC-1"), :tricky)
+    wait(24h * 30 + 14h + 50m)
+    tab = signed_in("ann").open_tab("/")
+    expect tab.texts(css(".stats dd")) == ["0", "20", "0", "–"]
+    wait(15m)
+    expect tab.texts(css(".stats dd")) == ["20", "0", "0", "1 of 1"]
+    expect tab.is_visible("No points are ripening just now.")
+  })
+}
+
+test "a new league says how it begins" with scenarios, test_tabs {
+  play(() => {
+    expect joined("ann")
+      .open_tab("/")
+      .is_visible("The league begins when the first repair passes inspection.")
+  })
+}
