@@ -40,3 +40,55 @@ test "an address with no item says so" with scenarios, test_tabs {
     expect joined("ann").open_tab("/equipment/gone").is_visible("There's no such item.")
   })
 }
+
+test "a volunteer rewords their repair, and then withdraws it" with scenarios, test_tabs {
+  play(() => {
+    ann = joined("ann")
+    address = "/equipment/{mend_new(ann, "WC-1")}"
+    expect joined("bo").open_tab(address).count(css(".repair button")) == 0
+
+    tab = ann.open_tab(address)
+    tab.click("Reword")
+    tab.type("What did you do?", "New tube and rim tape")
+    tab.click("Save")
+    expect tab.texts(css(".repair .written")) == ["New tube and rim tape"]
+    tab.click("Withdraw")
+    tab.click("Withdraw it")
+    expect tab.is_visible("Nobody has repaired this item yet.")
+    tab.click("Log a repair")
+    expect tab.value("Tag") == "WC-1"
+  })
+}
+
+test "a checker puts their mistakes right, and the logbook keeps them all"
+    with scenarios, test_tabs {
+  play(() => {
+    (ann, cy) = (joined("ann"), checker("cy"))
+    (id, _) = (mend_new(ann, "WC-1"), mend_new(ann, "WC-2"))
+    pass_as(cy, id, :rebuild)
+    tab = cy.open_tab("/equipment/{id}")
+    tab.click("Undo inspection")
+    tab.click("Undo it")
+    tab.click("Routine: WC-1")
+    tab.click("Pass WC-1")
+    tab.click("Change grade")
+    tab.click("Tricky, 20 points")
+    tab.click("Record a return")
+    tab.type("What's wrong with it?", "Flat again")
+    tab.click("Record the return")
+    tab.click("Undo return")
+    tab.click("Undo it")
+
+    expect tab.texts(css(".repair :is(.points, .badge)")) == ["20 points", "Provisional"]
+    expect tab.texts(css(".logbook span")) == [
+      "cy undid the return",
+      "cy recorded a return dated Mar 1, 2027",
+      "cy changed the grade to Tricky",
+      "cy passed the repair as Routine",
+      "cy undid the inspection",
+      "cy passed the repair as Rebuild",
+      "ann logged a repair",
+      "ann booked it in",
+    ]
+  })
+}

@@ -5,6 +5,7 @@ import ./account
 import ./account_mail
 import ./equipment
 import ./inspections
+import ./logbook
 import ./people
 import ./repairs
 import ./reset
@@ -24,6 +25,7 @@ pub fn add(edit router: backend.Router) {
   account.add_routes(edit router)
   equipment.add_routes(edit router)
   inspections.add_routes(edit router)
+  logbook.add_routes(edit router)
   people.add_routes(edit router)
   repairs.add_routes(edit router)
   reset.add_routes(edit router)

@@ -1,13 +1,19 @@
 // One item: what it needs now, and every repair that it has had.
+import icons { Icon }
 import locale
 import ../../src/equipment
+import ../../src/logbook
 import ../../src/shown { ShownItem }
+import ./corrections { Corrections }
+import ./inspection_form { InspectionForm }
+import ./logbook_list { LogbookList }
 import ./parts { KindIcon, Offer, describe }
 import ./repair_card { RepairCard }
 import ./shell { Shell }
 
 view ItemScreen(id: Text) at "/equipment/{id}" in Shell {
   live item = await Server.equipment.one(id)
+  live entries = await Server.logbook.of_item(id)
 
   <title>{@item.details.tag}</title>
   <header>
@@ -26,9 +32,18 @@ view ItemScreen(id: Text) at "/equipment/{id}" in Shell {
       if @item.repairs.is_empty() { <p class="empty">"Nobody has repaired this item yet."</p> }
       <ul class="cards">
         for repair in @item.repairs.reversed() key repair.number {
-          <RepairCard repair={repair}/>
+          <RepairCard repair={repair}>
+            if repair.number == @item.repairs.size {
+              if @item.allowed.has(:inspect) { <InspectionForm item={@item}/> }
+              <Corrections item={@item} repair={repair}/>
+            }
+          </RepairCard>
         }
       </ul>
+    </section>
+    <section>
+      <h2>"Logbook"</h2>
+      <LogbookList entries={@entries}/>
     </section>
   </div>
 }
@@ -40,5 +55,15 @@ view CurrentStage(item: ShownItem) {
       if item.stage is not :in_use { <p class="written fault">{item.fault}</p> }
       <Offer points={item.offer}/>
     </div>
+    if item.allowed.has(:log_repair) {
+      <a class="button primary" href="/log?tag={item.details.tag}">
+        <Icon name={icons.wrench}/>"Log a repair"
+      </a>
+    }
+    if item.allowed.has(:record_return) {
+      <a class="button" href="/return?tag={item.details.tag}">
+        <Icon name={icons.undo_2}/>"Record a return"
+      </a>
+    }
   </div>
 }
