@@ -31,6 +31,9 @@ pub type Action =
   | undo_inspection
   | record_return
   | undo_return
+  | edit_details
+  | retire
+  | bring_back
 
 // Returns why the actor may not do this to the item, or none if they may.
 pub fn refusal(actor: Actor, item: Item, action: Action) -> Text? {
@@ -42,6 +45,11 @@ pub fn refusal(actor: Actor, item: Item, action: Action) -> Text? {
     :undo_inspection => judging_refusal(actor, item, repair => undoing_refusal(repair, actor.today))
     :record_return => judging_refusal(actor, item, returning_refusal)
     :undo_return => judging_refusal(actor, item, unreturning_refusal)
+    :edit_details => editing_refusal(actor, item)
+    :retire | :bring_back if not actor.is_checker => only_checkers
+    :retire =>
+      unless(item.stage() is :needs_repair, "Only an item that needs repair can be retired.")
+    :bring_back => unless(item.stage() is :retired, "This item isn't retired.")
   }
 }
 
@@ -72,6 +80,13 @@ pub fn existing_item(db: State, id: Str) -> Item {
   db.items.get(id) else fail calls.not_found("There's no such item.")
 }
 
+fn editing_refusal(actor: Actor, item: Item) -> Text? {
+  unless(
+    actor.is_checker or item.booked_in_by == actor.id,
+    "Only a checker, or whoever booked this item in, can change its details.",
+  )
+}
+
 fn amending_refusal(actor: Actor, latest: Repair?) -> Text? {
   repair = latest else return no_repair
   if repair.repairer_id != actor.id { return "That isn't your repair." }
@@ -81,6 +96,7 @@ fn amending_refusal(actor: Actor, latest: Repair?) -> Text? {
 // Whatever decides a repair's points takes a checker who has no stake in them.
 fn judging_refusal(actor: Actor, item: Item, repair_refusal: fn(Repair) -> Text?) -> Text? {
   if not actor.is_checker { return only_checkers }
+  if item.stage() is :retired { return "This item has been retired. Bring it back first." }
   repair = item.latest() else return no_repair
   if repair.repairer_id == actor.id {
     return "That's your own repair, so another checker has to do this."

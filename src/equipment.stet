@@ -1,9 +1,9 @@
 // The register of equipment.
-import calls
+import calls { Edit, Seen }
 import unicode
 import server/backend { Now, Tx, User }
 import ../share/stages { Stage }
-import ./access
+import ./access { Version }
 import ./model/item { Details, Item, Tag }
 import ./model/points
 import ./model/repair { Fault }
@@ -66,6 +66,33 @@ pub fn add_item(edit db: State, edit tx: Tx, details: Details, fault: Fault) -> 
 
   db.save_item(edit tx, id, item, :booked_in)
   id
+}
+
+export mutation edit_details(
+  edit db: State,
+  edit tx: Tx,
+  id: Text,
+  change: Edit<Details>,
+) -> Details {
+  item = access.item_for(db, tx, id, :edit_details)
+  details = with_free_tag(db, id, change.over(item.details))
+  if details != item.details {
+    db.save_item(edit tx, id, Item { ..item, details }, :details_changed)
+  }
+
+  details
+}
+
+// For an item that's beyond repair. It leaves the workbench, and its history stays.
+export mutation retire(edit db: State, edit tx: Tx, seen: Seen<Version>) {
+  (id, item) = access.seen_item_for(db, tx, seen, :retire)
+  retired = Item { ..item, retired_on: db.today(tx.now) }
+  db.save_item(edit tx, id, retired, :retired)
+}
+
+export mutation bring_back(edit db: State, edit tx: Tx, seen: Seen<Version>) {
+  (id, item) = access.seen_item_for(db, tx, seen, :bring_back)
+  db.save_item(edit tx, id, Item { ..item, retired_on: none }, :brought_back)
 }
 
 // Trims the tag, and refuses it if an item other than `id` has it.

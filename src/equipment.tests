@@ -2,7 +2,9 @@ import test_tabs { css }
 import server/scenarios
 import ./account { joined }
 import ./main { play }
-import ./workshop { wheelchair }
+import ./workshop { checker, mend, mend_new, pass_as, return_as, seen_by, wheelchair }
+import ./standings
+import ./returns
 
 test "a volunteer books an item in, and everyone sees it" with scenarios, test_tabs {
   play(() => {
@@ -28,5 +30,52 @@ test "no two items have the same tag, however it's typed" with scenarios {
       expect ann.send(Server.equipment.book_in(wheelchair(tag), "Flat tyre")) fails e
         and e.message == "Another item already has that tag."
     }
+  })
+}
+
+test "details are corrected by a checker or by whoever booked the item in"
+    with scenarios, test_tabs {
+  play(() => {
+    ann = joined("ann")
+    (id, _) = (mend_new(ann, "WC-1"), mend_new(ann, "WC-2"))
+    renaming = Server.equipment.edit_details(id, Edit.of(wheelchair("WC-1"), wheelchair("WC-9")))
+    expect joined("bo").send(renaming) fails e and e.kind is :forbidden
+    _ = checker("cy").send(renaming)
+
+    tab = ann.open_tab("/equipment/{id}")
+    tab.click("Edit details")
+    tab.type("Tag", "wc-2")
+    tab.click("Save")
+    expect tab.is_visible("Another item already has that tag.")
+    tab.type("Tag", "wc-9")
+    tab.type("Kind", "Walking frame")
+    tab.click("Save")
+    expect tab.texts(css(".item-heading :is(h1, p)")) == ["wc-9", "Walking frame"]
+  })
+}
+
+test "a retired item leaves the workbench, and brings its offer back with it"
+    with scenarios, test_tabs {
+  play(() => {
+    (ann, cy) = (joined("ann"), checker("cy"))
+    id = mend_new(ann, "WC-1")
+    pass_as(cy, id, :tricky)
+    expect cy.send(Server.equipment.retire(seen_by(cy, id))) fails e
+      and e.message.contains("needs repair")
+    return_as(cy, id, 0)
+    expect ann.send(Server.equipment.retire(seen_by(ann, id))) fails e and e.kind is :forbidden
+
+    tab = cy.open_tab("/equipment/{id}")
+    tab.click("Retire it")
+    expect ann.send(Server.equipment.needing_repair()).is_empty()
+    expect ann.send(Server.standings.league()).on_offer == 0
+    expect mend(ann, id) fails e and e.message.contains("has been retired")
+    expect cy.send(Server.returns.undo(seen_by(cy, id))) fails e
+      and e.message.contains("has been retired")
+    expect ann.send(Server.equipment.bring_back(seen_by(ann, id))) fails e and e.kind is :forbidden
+
+    tab.click("Bring it back")
+    tab.click("Equipment")
+    expect tab.texts(css("tbody :is(th, td)"))[3..] == ["Needs repair", "1", "+20"]
   })
 }

@@ -1,9 +1,11 @@
 // The forms that describe an item.
+import editing { Draft }
 import icons { Icon }
 import widgets/dialog { Dialog }
 import widgets/toasts
 import ../../share/kinds { Kind }
 import ../../src/equipment
+import ../../src/shown { ShownItem }
 import ./layout { Field }
 
 pub view BookInButton() {
@@ -45,6 +47,30 @@ pub view NewItemFields() {
       placeholder="Describe the fault, but don't name the borrower."
     ></textarea>
   </label>
+}
+
+pub view DetailsDialog(item: ShownItem, on.close) {
+  var draft = Draft.of(item.details)
+
+  <Dialog aria-label="Item details" on.close={on.close()}>
+    <form
+      edits={edit @draft}
+      key={item.id}
+      on.submit={
+        await Server.equipment.edit_details(item.id, form)
+        await on.close()
+      }
+    >
+      <h2>"Item details"</h2>
+      <Field label="Tag" value={edit @draft.tag} required autofocus/>
+      <label>"Kind" <select value={edit @draft.kind}><KindOptions/></select></label>
+      <Field label="Make and model" value={edit @draft.model}/>
+      <footer>
+        <button type="button" on.click={on.close()}>"Cancel"</button>
+        <button class="primary">"Save"</button>
+      </footer>
+    </form>
+  </Dialog>
 }
 
 view KindOptions() {

@@ -1,4 +1,5 @@
 // One item: what it needs now, and every repair that it has had.
+import calls
 import icons { Icon }
 import locale
 import ../../src/equipment
@@ -6,6 +7,7 @@ import ../../src/logbook
 import ../../src/shown { ShownItem }
 import ./corrections { Corrections }
 import ./inspection_form { InspectionForm }
+import ./item_forms { DetailsDialog }
 import ./logbook_list { LogbookList }
 import ./parts { KindIcon, Offer, describe }
 import ./repair_card { RepairCard }
@@ -24,6 +26,7 @@ view ItemScreen(id: Text) at "/equipment/{id}" in Shell {
         <p>{describe(@item.details)}</p>
       </hgroup>
     </div>
+    <ItemButtons item={@item}/>
   </header>
   <CurrentStage item={@item}/>
   <div class="columns">
@@ -48,12 +51,34 @@ view ItemScreen(id: Text) at "/equipment/{id}" in Shell {
   </div>
 }
 
+view ItemButtons(item: ShownItem) {
+  live decision = calls.deciding_on(item.version)
+  var is_editing = false
+
+  if item.allowed.has(:edit_details) {
+    <button class="ghost" on.click={@is_editing = true}>
+      <Icon name={icons.pencil}/>"Edit details"
+    </button>
+  }
+  if item.allowed.has(:retire) {
+    <button class="ghost" on.click={await Server.equipment.retire(@decision.seen)}>
+      <Icon name={icons.archive}/>"Retire it"
+    </button>
+  }
+  if item.allowed.has(:bring_back) {
+    <button on.click={await Server.equipment.bring_back(@decision.seen)}>"Bring it back"</button>
+  }
+  if @is_editing {
+    <DetailsDialog item={item} on.close={@is_editing = false}/>
+  }
+}
+
 view CurrentStage(item: ShownItem) {
   <div class="card row stage">
     <div class="stack">
       <p class="status {item.stage.tone}">"{item.stage.label} since {locale.date(item.since)}"</p>
       if item.stage is not :in_use { <p class="written fault">{item.fault}</p> }
-      <Offer points={item.offer}/>
+      if item.stage is not :retired { <Offer points={item.offer}/> }
     </div>
     if item.allowed.has(:log_repair) {
       <a class="button primary" href="/log?tag={item.details.tag}">

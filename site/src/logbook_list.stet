@@ -27,5 +27,8 @@ fn deed(done: entry.Event) -> Text {
     :inspection_undone => "undid the inspection"
     :returned(date) => "recorded a return dated {locale.date(date)}"
     :return_undone => "undid the return"
+    :details_changed => "corrected its details"
+    :retired => "retired it"
+    :brought_back => "brought it back"
   }
 }

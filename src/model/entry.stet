@@ -13,5 +13,8 @@ pub type Event =
   | inspection_undone
   | returned(time.Date)
   | return_undone
+  | details_changed
+  | retired
+  | brought_back
 
 pub data Entry { item_id: Text, author_id: Text, date: time.Date, event: Event }

@@ -19,6 +19,7 @@ pub data Item {
   booked_in_on: Date,
   first_fault: Fault,
   repairs: List<Repair> = [],
+  retired_on: Date? = none,
   revision: Int = 0,  // goes up with each change
 } where every i in 0..repairs.size - 1 { repairs[i].is_over() }
 
@@ -39,12 +40,14 @@ pub fn Item.with_latest(self, repair: Repair) -> Item {
 }
 
 pub fn Item.stage(self) -> Stage {
+  if @retired_on is not none { return :retired }
   latest = @repairs.last() else return :needs_repair
   if latest.is_over() { return :needs_repair }
   if latest.has_passed() { :in_use } else { :awaiting_inspection }
 }
 
 pub fn Item.stage_began(self) -> Date {
+  if @retired_on is some(date) { return date }
   latest = @repairs.last() else return @booked_in_on
   latest.comeback?.date else latest.inspection?.date else latest.date
 }
