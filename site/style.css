@@ -53,6 +53,7 @@ h3 a:hover { text-decoration: underline }
 }
 .stage > .stack { flex: 1 1 16rem; --gap: .4rem }
 .stage .fault { font-size: 1.1rem }
+.points.cancelled { color: var(--muted-foreground); text-decoration: line-through }
 .offer { display: inline-flex; align-items: center; gap: .4rem; color: var(--offer); font-weight: 600 }
 
 .ripening-bar {

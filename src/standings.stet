@@ -1,4 +1,5 @@
 // The league table, worked out afresh from every item's history.
+import calls
 import time { Date }
 import server/backend { Now, User }
 import ../share/stages { Stage }
@@ -37,6 +38,18 @@ export query league(_user: User, db: State, now: Now) -> League {
       .filter(repair => repair.status is :provisional)
       .sorted_by(repair => -repair.day),
   }
+}
+
+// The newest repair comes first.
+pub data TrackRecord { standing: Standing, repairs: List<ShownRepair> }
+
+export query volunteer(_user: User, db: State, now: Now, id: Text) -> TrackRecord {
+  name = db.names.get(id) else fail calls.not_found("There's no such volunteer.")
+  repairs = all_repairs(db, db.today(now))
+  standing = standings_of(repairs).first_where(it => it.person.id == id)
+    else Standing { person: Person { id, name }, place: none, score: Score {} }
+  theirs = repairs.filter(repair => repair.repairer.id == id)
+  TrackRecord { standing, repairs: theirs.sorted_by(repair => repair.date).reversed() }
 }
 
 fn all_repairs(db: State, today: Date) -> List<ShownRepair> {

@@ -78,3 +78,30 @@ test "a new league says how it begins" with scenarios, test_tabs {
       .is_visible("The league begins when the first repair passes inspection.")
   })
 }
+
+test "a volunteer's screen has the repairs behind their points" with scenarios, test_tabs {
+  play(() => {
+    play_a_month()
+    tab = signed_in("ann").open_tab("/")
+    tab.click(css(".league .name", text: "bo"))
+    expect tab.texts(css(".stats dd")) == ["20", "15", "1", "1 of 1"]
+    expect column_of(tab, "repairs", 1) == ["LATER", "SOONER", "LATE"]
+    expect column_of(tab, "repairs", 3) == ["Mar 24, 2027", "Mar 11, 2027", "Mar 1, 2027"]
+    expect column_of(tab, "repairs", 4) == ["Provisional", "Provisional", "Secure"]
+    expect column_of(tab, "repairs", 5) == ["5", "10", "20"]
+    expect column_of(tab, "repairs", 6) == ["Apr 24, 2027", "Apr 11, 2027", "Apr 1, 2027"]
+
+    tab.click("My repairs")
+    expect column_of(tab, "repairs", 4) == ["Secure", "Cancelled", "Cancelled"]
+    expect column_of(tab, "repairs", 6) == ["Apr 1, 2027", "–", "–"]
+  })
+}
+
+test "someone who hasn't logged a repair has an empty record" with scenarios, test_tabs {
+  play(() => {
+    tab = joined("ann").open_tab("/")
+    tab.click("My repairs")
+    expect tab.texts(css(".stats dd")) == ["0", "0", "–", "–"]
+    expect tab.is_visible("No repairs have been logged yet.")
+  })
+}

@@ -13,6 +13,7 @@ import ./reset_screens
 import ./return_screen
 import ./sign_in { SignInForm }
 import ./standings_screen
+import ./volunteer_screen
 import ./workbench_screen
 
 // The page's settings, which an ordinary app leaves as they are.

@@ -25,7 +25,20 @@ pub fn lasted_text(score: Score) -> Text {
 }
 
 pub view PersonLink(person: Person) {
-  <span class="person"><Avatar name={person.name}/><span class="name">{person.name}</span></span>
+  <a class="person" href="/volunteers/{person.id}">
+    <Avatar name={person.name}/><span class="name">{person.name}</span>
+  </a>
+}
+
+// One figure in a `dl.stats`. Its swatch is the key to the colors of the bars below.
+pub view Stat(label: Str, swatch: Literal? = none, children: view()) {
+  <div>
+    <dt>
+      if swatch is some(color) { <span class="swatch {color}"></span> }
+      {label}
+    </dt>
+    <dd>children()</dd>
+  </div>
 }
 
 pub view KindIcon(kind: Kind) {

@@ -37,6 +37,13 @@ pub view Shell(children: view()) in Layout {
           </NavLink>
         }
         <NavLink section="equipment"><Icon name={icons.accessibility}/>"Equipment"</NavLink>
+        <a
+          href="/volunteers/{@me.id}"
+          aria-current={if router.segments().last() == @me.id { "page" }}
+        >
+          <Icon name={icons.medal}/>
+          "My repairs"
+        </a>
         if @me.is_coordinator {
           <NavLink section="people"><Icon name={icons.users}/>"People"</NavLink>
         }

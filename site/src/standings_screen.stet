@@ -3,7 +3,7 @@ import icons { Icon }
 import locale
 import ../../src/standings { League }
 import ./league_table { LeagueTable }
-import ./parts { lasted_text }
+import ./parts { Stat, lasted_text }
 import ./ripening_table { RipeningTable }
 import ./shell { Shell }
 import ../../src/account
@@ -39,18 +39,11 @@ view StandingsScreen() at "/" in Shell {
 
 view Totals(league: League) {
   <dl class="stats">
-    <div>
-      <dt><span class="swatch secure"></span>"Secure points"</dt>
-      <dd>{league.total.secure.with_commas()}</dd>
-    </div>
-    <div>
-      <dt><span class="swatch provisional"></span>"Provisional points"</dt>
-      <dd>{league.total.provisional.with_commas()}</dd>
-    </div>
-    <div>
-      <dt><span class="swatch offered"></span><a href="/workbench">"Points on offer"</a></dt>
-      <dd>{league.on_offer.with_commas()}</dd>
-    </div>
-    <div><dt>"Repairs that lasted"</dt><dd>{lasted_text(league.total)}</dd></div>
+    <Stat label="Secure points" swatch="secure">{league.total.secure.with_commas()}</Stat>
+    <Stat label="Provisional points" swatch="provisional">
+      {league.total.provisional.with_commas()}
+    </Stat>
+    <Stat label="Points on offer" swatch="offered">{league.on_offer.with_commas()}</Stat>
+    <Stat label="Repairs that lasted">{lasted_text(league.total)}</Stat>
   </dl>
 }
