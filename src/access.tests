@@ -58,8 +58,14 @@ fn set_up_users(name: Str) -> Customer {
   Customer {
     people: [user],
     staff: [copy admin, copy checker],  // They may see every user's data.
-    staff_only: ["/_calls/people/*", "/_calls/inspections/*", "/_calls/returns/*"],
-    refused: [(signed_out, "/_calls/account/me"), (checker, "/_calls/people/*")],
+    staff_only: [
+      "/_calls/people/*", "/_calls/inspections/*", "/_calls/returns/*", "/_calls/time_zone/choices",
+      "/_calls/time_zone/change",
+    ],
+    refused: [
+      (signed_out, "/_calls/account/me"),
+      (checker, "/_calls/people/* /_calls/time_zone/change"),
+    ],
     leavers: [(leaver, admin.new_call(Server.people.set_disabled(leaver_id, true)))],
   }
 }

@@ -4,10 +4,17 @@ import ./layout { Field }
 import ./shell { Shell }
 
 view AccountScreen() at "/account" in Shell {
+  live me = await Server.account.me()
   var is_changed = false
 
   <title>"Your account"</title>
   <h1>"Your account"</h1>
+
+  // A phone's nav has no room for these.
+  <nav class="row narrow-only" aria-label="More">
+    <a class="button" href="/rules">"Read how it works"</a>
+    if @me.is_coordinator { <a class="button" href="/people">"Manage people"</a> }
+  </nav>
   <form
     class="card"
     on.submit={

@@ -11,6 +11,7 @@ import ./log_screen
 import ./people_screen
 import ./reset_screens
 import ./return_screen
+import ./rules_screen
 import ./sign_in { SignInForm }
 import ./standings_screen
 import ./volunteer_screen

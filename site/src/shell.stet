@@ -45,8 +45,11 @@ pub view Shell(children: view()) in Layout {
           "My repairs"
         </a>
         if @me.is_coordinator {
-          <NavLink section="people"><Icon name={icons.users}/>"People"</NavLink>
+          <NavLink section="people" class="wide-only"><Icon name={icons.users}/>"People"</NavLink>
         }
+        <NavLink section="rules" class="wide-only">
+          <Icon name={icons.book_open}/>"How it works"
+        </NavLink>
       </nav>
       <AccountLinks me={@me}/>
     </header>

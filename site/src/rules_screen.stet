@@ -1,0 +1,111 @@
+// The rules of the contest, for someone who is new to it.
+import editing { Draft }
+import icons { Icon }
+import widgets/dialog { Dialog }
+import ../../share/grades { Grade }
+import ../../src/account
+import ../../src/time_zone
+import ./parts { points_text }
+import ./shell { Shell }
+
+view RulesScreen() at "/rules" in Shell {
+  <title>"How it works"</title>
+  <hgroup><h1>"How it works"</h1><p>"A repair only counts once it has lasted."</p></hgroup>
+  <Steps/>
+  <div class="columns">
+    <section>
+      <h2>"Grades"</h2>
+      <ul class="list">
+        for grade in Grade.all {
+          <li>
+            <div>{grade.label}<small>{grade.examples}</small></div>
+            <strong>{points_text(grade.points)}</strong>
+          </li>
+        }
+      </ul>
+    </section>
+    <section>
+      <h2>"The small print"</h2>
+      <ul class="list">
+        <li><p>"Nobody inspects their own repair, or records its return."</p></li>
+        <li><p>"An item holds provisional points for one repair at a time."</p></li>
+        <li>
+          <p>
+            "A repair that passes on March 1 has its thirtieth day on March 31. A return dated then cancels its points, even if it's recorded later. One dated April 1 doesn't."
+          </p>
+        </li>
+        <WorkshopClock/>
+      </ul>
+    </section>
+  </div>
+}
+
+pub view Steps() {
+  <ol class="steps">
+    <li>
+      <span class="kind-icon"><Icon name={icons.wrench}/></span>
+      <div>
+        <strong>"Mend it"</strong>
+        <p>"Log your repair. A checker inspects it and grades how hard it was."</p>
+      </div>
+    </li>
+    <li>
+      <span class="kind-icon provisional"><Icon name={icons.hourglass}/></span>
+      <div>
+        <strong>"Let it ripen"</strong>
+        <p>"Your points are provisional for thirty days. If the repair holds, they're secure."</p>
+      </div>
+    </li>
+    <li>
+      <span class="kind-icon offered"><Icon name={icons.gift}/></span>
+      <div>
+        <strong>"Or pass them on"</strong>
+        <p>"If it comes back in that time, they go on offer to whoever mends it next."</p>
+      </div>
+    </li>
+  </ol>
+}
+
+view WorkshopClock() {
+  live me = Server.account.me()
+  live current = Server.time_zone.current()
+  var is_editing = false
+
+  zone = @current else return
+
+  <li>
+    <p>"Each day ends at midnight, {zone} time."</p>
+    if @me?.is_coordinator == true {
+      <button class="small" on.click={@is_editing = true}>"Change time zone"</button>
+    }
+    if @is_editing { <ZoneDialog zone={zone} on.close={@is_editing = false}/> }
+  </li>
+}
+
+view ZoneDialog(zone: Text, on.close) {
+  live choices = Server.time_zone.choices()
+  var draft = Draft.of(zone)
+
+  <Dialog aria-label="The workshop's clock" on.close={on.close()}>
+    <form
+      edits={edit @draft}
+      key={1}
+      on.submit={
+        await Server.time_zone.change(form)
+        await on.close()
+      }
+    >
+      <h2>"The workshop's clock"</h2>
+      <label>
+        "Time zone"
+        <select value={edit @draft}>
+          for name in (@choices else [zone]) { <option value={name}>{name}</option> }
+        </select>
+      </label>
+      <footer>
+        <button type="button" on.click={on.close()}>"Cancel"</button>
+        <button class="primary">"Save"</button>
+      </footer>
+    </form>
+  </Dialog>
+}
