@@ -64,3 +64,16 @@ test "nobody joins without the code that was mailed to their address" with scena
     expect anonymous().send(Server.account.sign_in("bo@example.com", "a-password")) fails _
   })
 }
+
+test "someone changes the name that others see" with scenarios, test_tabs {
+  play(() => {
+    admin = signed_in("admin")
+    tab = admin.open_tab("/account")
+    tab.type("Your name in the standings", " ")
+    tab.click("Save name")
+    expect tab.is_visible("Enter a name of up to 100 characters.")
+    tab.type("Your name in the standings", "Ruth")
+    tab.click("Save name")
+    expect admin.send(Server.account.me()).name == "Ruth"
+  })
+}

@@ -1,11 +1,12 @@
 // A user's own account.
+import editing { Draft }
+import widgets/toasts
 import ../../src/account
 import ./layout { Field }
 import ./shell { Shell }
 
 view AccountScreen() at "/account" in Shell {
   live me = await Server.account.me()
-  var is_changed = false
 
   <title>"Your account"</title>
   <h1>"Your account"</h1>
@@ -15,8 +16,32 @@ view AccountScreen() at "/account" in Shell {
     <a class="button" href="/rules">"Read how it works"</a>
     if @me.is_coordinator { <a class="button" href="/people">"Manage people"</a> }
   </nav>
+  <div class="columns">
+    <section><h2>"Name"</h2><NameForm name={@me.name}/></section>
+    <section><h2>"Password"</h2><PasswordForm/></section>
+  </div>
+}
+
+view NameForm(name: Text) {
+  var draft = Draft.of(name)
+
   <form
-    class="card"
+    edits={edit @draft}
+    key={1}
+    on.submit={
+      await Server.account.rename(form)
+      toasts.show("Your name has been saved.", kind: :success)
+    }
+  >
+    <Field label="Your name in the standings" value={edit @draft} required autocomplete="name"/>
+    <button>"Save name"</button>
+  </form>
+}
+
+view PasswordForm() {
+  var is_changed = false
+
+  <form
     on.submit={
       @is_changed = false
       await Server.account.change_password(form)
@@ -38,7 +63,7 @@ view AccountScreen() at "/account" in Shell {
       required
       autocomplete="new-password"
     />
-    <button class="primary">"Change password"</button>
+    <button>"Change password"</button>
     <p role="status">
       if @is_changed { "Your password has been changed." }
     </p>

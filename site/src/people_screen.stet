@@ -1,5 +1,8 @@
-// The coordinators' list of accounts. For anyone else the query is refused, and they get the error
-// page.
+// The coordinators' list of accounts. For anyone else the query is refused.
+import avatar { Avatar }
+import icons { Icon }
+import widgets/menus { Menu, MenuItem }
+import widgets/toasts
 import ../../src/people { Person }
 import ../../src/roles { Role }
 import ./layout { Field }
@@ -9,16 +12,30 @@ view PeopleScreen() at "/people" in Shell {
   live everyone = await Server.people.list()
 
   <title>"People"</title>
-  <h1>"People"</h1>
-  <ul class="list">
-    for person in @everyone { <PersonRow person={person}/> }
-  </ul>
-  <h2>"Invite someone"</h2>
+  <hgroup>
+    <h1>"People"</h1>
+    <p>"Have at least two checkers, so that each can inspect the other's repairs."</p>
+  </hgroup>
+  <div class="columns">
+    <section class="wide">
+      <h2>"In the league"</h2>
+      <ul class="list">
+        for person in @everyone.sorted_by(it => it.name[..]) { <PersonRow person={person}/> }
+      </ul>
+    </section>
+    <section>
+      <h2>"Invite someone"</h2>
+      <InvitationForm/>
+    </section>
+  </div>
+}
+
+view InvitationForm() {
   <form
-    class="card"
     on.submit={
       await Server.people.invite(form)
       form.reset()
+      toasts.show("Their invitation is on its way.", kind: :success)
     }
   >
     <Field label="Their name" name="name" required autocomplete="off"/>
@@ -26,49 +43,38 @@ view PeopleScreen() at "/people" in Shell {
     <label>
       "Their role"
       <select name="role">
-        for role in Role.all key role {
-          <option value={role}>{role.name}</option>
-        }
+        for role in Role.all key role { <option value={role}>{role.name}</option> }
       </select>
     </label>
-    <p class="muted">"A coordinator can demote or disable any other, including you."</p>
+    <small class="muted">
+      "Checkers inspect repairs and record returns. Coordinators also manage people, and can demote or disable you."
+    </small>
     <button class="primary">"Invite"</button>
   </form>
 }
 
 view PersonRow(person: Person) {
   <li tabindex="-1">
-    <div>
-      "{person.name} ({person.email})"
-      <small>
-        {person.role.name}
-        if person.is_invited { ", invited" }
-      </small>
-    </div>
-    if person.may_change {
+    <Avatar name={person.name}/>
+    <div>{person.name}<small>{person.email}</small></div>
+    if person.is_invited { <span class="badge warning">"invited"</span> }
+    if person.is_disabled { <span class="badge danger">"disabled"</span> }
+    <span class="badge" class.primary={person.role is not :volunteer}>{person.role.name}</span>
+    <Menu class="ghost icon" aria-label="Manage {person.email}" disabled={not person.may_change}>
+      view label() { <Icon name={icons.ellipsis}/> }
       for role in Role.all.filter(it => it != person.role) key role {
-        <button
-          aria-label="Make {person.email} {role.name}"
-          on.click={await Server.people.set_role(person.id, role)}
-        >
+        <MenuItem on.click={await Server.people.set_role(person.id, role)}>
           "Make {role.name}"
-        </button>
+        </MenuItem>
       }
-      verb = if person.is_disabled { "Enable" } else { "Disable" }
-      <button
-        aria-label="{verb} {person.email}"
-        on.click={await Server.people.set_disabled(person.id, not person.is_disabled)}
-      >
-        {verb}
-      </button>
+      <MenuItem on.click={await Server.people.set_disabled(person.id, not person.is_disabled)}>
+        if person.is_disabled { "Enable account" } else { "Disable account" }
+      </MenuItem>
       if person.is_invited {
-        <button
-          aria-label="Delete {person.email}"
-          on.click={await Server.people.withdraw(person.id)}
-        >
-          "Delete"
-        </button>
+        <MenuItem on.click={await Server.people.withdraw(person.id)}>
+          "Withdraw invitation"
+        </MenuItem>
       }
-    }
+    </Menu>
   </li>
 }
