@@ -11,7 +11,7 @@ import ./log_screen
 import ./people_screen
 import ./reset_screens
 import ./return_screen
-import ./rules_screen
+import ./rules_screen { Steps }
 import ./sign_in { SignInForm }
 import ./standings_screen
 import ./volunteer_screen
@@ -25,11 +25,22 @@ const config = site.Config {}
 view ErrorPage(error: CallError) at else in Layout {
   // If a session has just ended, the layout is already offering a sign-in.
   if error.kind is :signed_out and not Server.session_ended {
-    <main class="flow narrow"><SignInForm/></main>
+    <Welcome/>
   } else {
     <main class="flow narrow">
       <h1>{error.message}</h1>
       <a href="/">"Back to the league"</a>
     </main>
   }
+}
+
+view Welcome() {
+  <main class="welcome">
+    <div class="stack dark pitch">
+      <h1>"Repairs That Last League"</h1>
+      <p>"Points for every wheelchair and walker that stays mended."</p>
+      <Steps/>
+    </div>
+    <SignInForm/>
+  </main>
 }

@@ -34,16 +34,14 @@ fn EquipmentRow.new(item: ListedItem) -> EquipmentRow {
 view EquipmentScreen() at "/equipment" in Shell {
   live items = await Server.equipment.list()
   live rows = @items.map(item => EquipmentRow(item))
+  live statuses = Stage.all.map(it => FilterOption { value: it.name, label: it.label })
   live columns = [
     column("tag", "Tag"),
     column("kind", "Kind", filter: true),
     column("model", "Make and model"),
-    column("stage", "Status", options: Stage.all.map(it => FilterOption {
-      value: it.name,
-      label: it.label,
-    })),
-    column("repair_count", "Repairs"),
-    column("offer", "On offer"),
+    column("stage", "Status", options: @statuses, cell_class: "card-top"),
+    column("repair_count", "Repairs", cell_class: "wide-only"),
+    column("offer", "On offer", cell_class: "wide-only"),
   ]
   live table = data_table.table(@rows, row => row.id, @columns, default_sort: "tag")
 
@@ -56,7 +54,7 @@ view EquipmentScreen() at "/equipment" in Shell {
     view cell(row, field) {
       match field {
         "tag" => <a class="row-link" href="/equipment/{row.id}">{row.tag}</a>
-        "stage" => <span class="status {row.stage.tone}">{row.stage.label}</span>
+        "stage" => <span class="badge {row.stage.tone}">{row.stage.label}</span>
         "offer" => if row.offer > 0 { <span class="offer">"+{row.offer}"</span> } else { "–" }
         else => "{@table.cell_text(row, field)}"
       }

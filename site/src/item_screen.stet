@@ -8,8 +8,9 @@ import ../../src/shown { ShownItem }
 import ./corrections { Corrections }
 import ./inspection_form { InspectionForm }
 import ./item_forms { DetailsDialog }
+import ./kind_icon { KindIcon }
 import ./logbook_list { LogbookList }
-import ./parts { KindIcon, Offer, describe }
+import ./parts { Offer, describe }
 import ./repair_card { RepairCard }
 import ./shell { Shell }
 

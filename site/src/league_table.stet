@@ -37,7 +37,7 @@ pub view LeagueTable(standings: List<Standing>, my_id: Text) {
   live most_points = @rows.map(row => row.secure + row.provisional).max() else 1
   live columns = [
     column("name", "Volunteer"),
-    column("bar", "Points", cell_class: "wide-only", has_data: false),
+    column("bar", "Points", has_data: false),
     column("secure", "Secure"),
     column("provisional", "Provisional"),
     column("next_safe_on", "Next safe"),
@@ -49,6 +49,7 @@ pub view LeagueTable(standings: List<Standing>, my_id: Text) {
     table={@table}
     label="The league"
     class="league"
+    cards={false}
     empty="The league begins when the first repair passes inspection."
   >
     view cell(row, field) {

@@ -1,12 +1,12 @@
 // Small pieces that several screens draw.
 import avatar { Avatar }
 import icons { Icon }
-import ../../share/kinds { Kind }
 import ../../share/ripening { provisional_days }
 import ../../src/model/item { Details }
 import ../../src/model/repair { Status }
 import ../../src/shown { Person }
 import ../../src/standings { Score }
+import ./kind_icon { KindIcon }
 
 pub fn points_text(points: Int) -> Text { points.with_noun("point", "points") }
 
@@ -39,17 +39,6 @@ pub view Stat(label: Str, swatch: Literal? = none, children: view()) {
     </dt>
     <dd>children()</dd>
   </div>
-}
-
-pub view KindIcon(kind: Kind) {
-  <span class="kind-icon">
-    match kind {
-      :manual_wheelchair => <Icon name={icons.accessibility}/>
-      :powered_wheelchair => <Icon name={icons.battery_charging}/>
-      :wheeled_walker | :walking_frame => <Icon name={icons.footprints}/>
-      :other => <Icon name={icons.package}/>
-    }
-  </span>
 }
 
 pub view ItemHeading(id: Str, details: Details) {

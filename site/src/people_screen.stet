@@ -46,9 +46,9 @@ view InvitationForm() {
         for role in Role.all key role { <option value={role}>{role.name}</option> }
       </select>
     </label>
-    <small class="muted">
+    <p class="muted">
       "Checkers inspect repairs and record returns. Coordinators also manage people, and can demote or disable you."
-    </small>
+    </p>
     <button class="primary">"Invite"</button>
   </form>
 }

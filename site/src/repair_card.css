@@ -5,3 +5,5 @@ hgroup p { font-size: .875rem; margin: 0 }
 .findings li > :global(svg) { margin-top: .2em; color: var(--muted-foreground) }
 .findings div { display: grid; gap: .25rem }
 q { color: var(--muted-foreground) }
+.findings p { margin: 0 }
+.findings :global(.ripening-bar) { width: 270px }

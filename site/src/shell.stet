@@ -24,7 +24,7 @@ pub view Shell(children: view()) in Layout {
   }
 
   <div class="shell side">
-    <header>
+    <header class="dark">
       <a class="brand" href="/"><Icon name={icons.wrench}/>"Repairs That Last"</a>
       <nav>
         <NavLink section=""><Icon name={icons.trophy}/>"Standings"</NavLink>
