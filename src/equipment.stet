@@ -5,7 +5,6 @@ import server/backend { Now, Tx, User }
 import ../share/stages { Stage }
 import ./access { Version }
 import ./model/item { Details, Item, Tag }
-import ./model/points
 import ./model/repair { Fault }
 import ./shown { ShownItem }
 import ./state { State }
@@ -13,13 +12,12 @@ import ./state { State }
 pub data ListedItem { key id: Text, details: Details, stage: Stage, repair_count: Int, offer: Int }
 
 pub fn ListedItem.new(id: Str, item: Item) -> ListedItem {
-  offer = points.ledger(item.repairs).offer
   ListedItem {
     id,
     details: item.details,
     stage: item.stage(),
     repair_count: item.repairs.size,
-    offer,
+    offer: item.offer(),
   }
 }
 

@@ -6,6 +6,7 @@ import ./main { play }
 import ./model/repair { Status, day }
 import ./repairs
 import ./workshop { checker, look_at, mend, mend_new, pass_as, return_as, seen_by, wait_days }
+import ./standings
 
 // Each repair's status and points, and then what's on offer.
 fn points_of(person: TestClient, id: Str) -> (List<(Status, Int)>, Int) {
@@ -45,6 +46,7 @@ test "cancelled points go to the next repair that passes, even after a restart" 
     kill()
     start([])
     expect points_of(cy, id) == ([(:cancelled, 20), (:waiting, 0)], 20)
+    expect cy.send(Server.standings.league()).on_offer == 20
     pass_as(cy, id, :quick_fix)
     expect points_of(cy, id) == ([(:cancelled, 20), (:provisional, 25)], 0)
   })

@@ -55,7 +55,7 @@ pub fn item_of(db: State, viewer: Actor, id: Str, item: Item) -> ShownItem {
     booking: finding(db, item.booked_in_by, item.booked_in_on, item.first_fault),
     fault: item.latest_fault(),
     since: item.stage_began(),
-    offer: points.ledger(item.repairs).offer,
+    offer: item.offer(),
     repairs: repairs_of(db, viewer.today, id, item),
     today: viewer.today,
     allowed: access.allowed(viewer, item),

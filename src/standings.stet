@@ -2,8 +2,6 @@
 import calls
 import time { Date }
 import server/backend { Now, User }
-import ../share/stages { Stage }
-import ./model/points
 import ./shown { Person, ShownRepair }
 import ./state { State }
 
@@ -33,7 +31,7 @@ export query league(_user: User, db: State, now: Now) -> League {
     today,
     standings: standings_of(repairs),
     total: score_of(repairs),
-    on_offer: total_on_offer(db),
+    on_offer: db.items.all().values().sum(item => item.offer()),
     ripening: repairs
       .filter(repair => repair.status is :provisional)
       .sorted_by(repair => -repair.day),
@@ -59,11 +57,6 @@ fn all_repairs(db: State, today: Date) -> List<ShownRepair> {
   }
 
   repairs
-}
-
-fn total_on_offer(db: State) -> Int {
-  on_bench = db.items.all_with_key(it => it.stage, Stage.needs_repair.name).values()
-  on_bench.sum(item => points.ledger(item.repairs).offer)
 }
 
 // Everyone who has had a repair pass. Provisional points only order those who share a place.

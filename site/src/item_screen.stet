@@ -79,7 +79,7 @@ view CurrentStage(item: ShownItem) {
     <div class="stack">
       <p class="status {item.stage.tone}">"{item.stage.label} since {locale.date(item.since)}"</p>
       if item.stage is not :in_use { <p class="written fault">{item.fault}</p> }
-      if item.stage is not :retired { <Offer points={item.offer}/> }
+      <Offer points={item.offer}/>
     </div>
     if item.allowed.has(:log_repair) {
       <a class="button primary" href="/log?tag={item.details.tag}">

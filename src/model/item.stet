@@ -2,6 +2,7 @@
 import time { Date }
 import ../../share/kinds { Kind }
 import ../../share/stages { Stage }
+import ./points
 import ./repair { Fault, Repair }
 
 // A form shows the message that follows each `where`.
@@ -50,6 +51,12 @@ pub fn Item.stage_began(self) -> Date {
   if @retired_on is some(date) { return date }
   latest = @repairs.last() else return @booked_in_on
   latest.comeback?.date else latest.inspection?.date else latest.date
+}
+
+// What the next repair that passes will get. A retired item's offer is held until it's brought
+// back.
+pub fn Item.offer(self) -> Int {
+  if @retired_on is none { points.ledger(@repairs).offer } else { 0 }
 }
 
 // What was wrong when it last came in.
