@@ -37,6 +37,21 @@ pub type Action =
 
 // Returns why the actor may not do this to the item, or none if they may.
 pub fn refusal(actor: Actor, item: Item, action: Action) -> Text? {
+  // The league's rules would all hold if everything were refused, so these say what never is.
+  spec is_open = item.retired_on is none
+  spec is_judge = is_open and actor.is_checker and item.latest()?.repairer_id != actor.id
+  claim if action is :log_repair and is_open and item.latest()?.is_over() != false {
+    result is none
+  }
+
+  claim if action is :inspect and is_judge and item.latest() is some(repair) {
+    (result is none) == (repair.inspection is none)
+  }
+
+  claim if action is :record_return and is_judge and item.latest() is some(repair) {
+    (result is none) == (repair.has_passed() and repair.comeback is none)
+  }
+
   match action {
     :log_repair => item.stage().why_no_repair()
     :amend_repair => amending_refusal(actor, item.latest())
@@ -117,6 +132,7 @@ fn regrading_refusal(repair: Repair, today: Date) -> Text? {
 }
 
 fn undoing_refusal(repair: Repair, today: Date) -> Text? {
+  if repair.inspection is none { return "The latest repair hasn't been inspected." }
   if repair.comeback is not none { return "The item has come back since that inspection." }
   unless(
     repair.inspection?.date == today,

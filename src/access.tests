@@ -1,17 +1,20 @@
 import calls { Edit }
 import server/access_test { Customer }
-import server/scenarios { anonymous }
+import server/scenarios { TestClient, anonymous }
 import server/two_worlds
 import ./account { joined, signed_in }
+import ./equipment
+import ./inspections
 import ./main { play }
 import ./people { invited }
-import ./workshop { mend_new, pass_as, return_as, seen_by }
 import ./repairs
 import ./returns
-import ./inspections
+import ./shown { ShownItem }
+import ./time_zone
+import ./workshop { look_at, mend_new, pass_as, return_as, seen_by }
 
-// This fails if a user can see or change what's another's, or use what's only for coordinators. It
-// finds each export by itself, so what the whole workshop shares has to be listed.
+// This fails if a user can see or change what's another's, or use what's above their role. It finds
+// each export by itself, so what the whole workshop shares has to be listed.
 test "each route keeps users apart" with scenarios {
   set_time_limit(5m)
   access_test.run(play, set_up_users, [
@@ -30,6 +33,7 @@ test "only a coordinator can tell what a member's email address is" with scenari
   set_time_limit(5m)
   two_worlds.run(play, worlds => {
     (admin, (bo, _)) = (signed_in("admin"), invited("bo"))
+    expect bo.send(Server.time_zone.change(Edit.of("UTC", "Asia/Tokyo"))) fails _
     _ = worlds.secretly_either(
       owner: admin,
       outsiders: [bo, anonymous()],
@@ -39,10 +43,16 @@ test "only a coordinator can tell what a member's email address is" with scenari
   })
 }
 
+const only_for_members = """
+  /_calls/* except /_calls/account/join /_calls/account/sign_in /_calls/reset/* /_calls/session
+  /_calls/sign_out
+  """
+
 // This is called for each of two users, on one server. If the test can't make an export work, it
 // prints a line to add here, and a release waits for that.
 fn set_up_users(name: Str) -> Customer {
-  (user, signed_out, admin) = (joined(name), joined("old-{name}"), signed_in("admin"))
+  joined(name).send(Server.account.change_password("a-password", "a-password"))
+  (user, signed_out, admin) = (signed_in(name), joined("old-{name}"), signed_in("admin"))
   expect signed_out.post("/_calls/sign_out", "").status() == 204
   ((checker, _), (leaver, leaver_id)) =
     (invited("checker-{name}", :checker), invited("left-{name}", :checker))
@@ -51,21 +61,75 @@ fn set_up_users(name: Str) -> Customer {
   ids = [2, 3, 4, 5].map(number => mend_new(leaver, "{name}-{number}"))
   for passed_id in ids { pass_as(checker, passed_id, :routine) }
   return_as(checker, ids[0], 0)
+  return_as(checker, ids[3], 0)
+  checker.send(Server.equipment.retire(seen_by(checker, ids[3])))
   seen = ids.map(it => seen_by(checker, it))
   checker.send(Server.returns.undo(seen[0]))
   checker.send(Server.inspections.regrade(seen[1], :tricky))
   checker.send(Server.inspections.undo(seen[2]))
+  checker.send(Server.equipment.bring_back(seen[3]))
   Customer {
     people: [user],
     staff: [copy admin, copy checker],  // They may see every user's data.
     staff_only: [
       "/_calls/people/*", "/_calls/inspections/*", "/_calls/returns/*", "/_calls/time_zone/choices",
-      "/_calls/time_zone/change",
+      "/_calls/time_zone/change", "/_calls/equipment/retire", "/_calls/equipment/bring_back",
     ],
     refused: [
-      (signed_out, "/_calls/account/me"),
+      (signed_out, only_for_members),
       (checker, "/_calls/people/* /_calls/time_zone/change"),
     ],
     leavers: [(leaver, admin.new_call(Server.people.set_disabled(leaver_id, true)))],
+  }
+}
+
+test "at each stage, the server refuses whatever the page doesn't offer" with scenarios {
+  play(() => {
+    // Ann did the repair and is a checker too, Bo is a volunteer, and Cy is another checker.
+    (ann, bo, cy) = (workshop.checker("ann"), joined("bo"), workshop.checker("cy"))
+    id = mend_new(ann, "WC-1")
+    expect_only(ann, id, [:amend_repair, :edit_details])
+    expect_only(bo, id, [])
+    expect_only(cy, id, [:inspect, :edit_details])
+
+    pass_as(cy, id, :routine)
+    expect_only(ann, id, [:edit_details])
+    expect_only(bo, id, [])
+    expect_only(cy, id, [:regrade, :undo_inspection, :record_return, :edit_details])
+
+    return_as(cy, id, 0)
+    expect_only(ann, id, [:log_repair, :edit_details, :retire])
+    expect_only(bo, id, [:log_repair])
+    expect_only(cy, id, [:log_repair, :undo_return, :edit_details, :retire])
+
+    cy.send(Server.equipment.retire(seen_by(cy, id)))
+    expect_only(bo, id, [])
+    expect_only(cy, id, [:edit_details, :bring_back])
+  })
+}
+
+fn expect_only(person: TestClient, id: Str, offered: [Action]) {
+  item = look_at(person, id)
+  expect item.allowed == offered
+  for action in Action.all.filter(it => not offered.has(it)) {
+    expect attempt(person, item, action) fails e and e.kind is :forbidden
+  }
+}
+
+fn attempt(person: TestClient, item: ShownItem, action: Action) {
+  (id, seen) = (item.id, Seen.of(item.version))
+  match action {
+    :log_repair => person.send(Server.repairs.log(id, "New tyre"))
+    :amend_repair => person.send(Server.repairs.withdraw(seen))
+    :inspect => person.send(Server.inspections.pass(seen, :routine, ""))
+    :regrade => person.send(Server.inspections.regrade(seen, :rebuild))
+    :undo_inspection => person.send(Server.inspections.undo(seen))
+    :record_return => person.send(Server.returns.record(seen, item.today, "Flat again"))
+    :undo_return => person.send(Server.returns.undo(seen))
+    :edit_details => {
+      _ = person.send(Server.equipment.edit_details(id, Edit.of(item.details, item.details)))
+    }
+    :retire => person.send(Server.equipment.retire(seen))
+    :bring_back => person.send(Server.equipment.bring_back(seen))
   }
 }

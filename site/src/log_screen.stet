@@ -27,9 +27,11 @@ view LogScreen(edit tag: Text = "") at "/log" in Shell {
     class="card short-form"
     on.submit={
       if @chosen?.id is some(id) {
+        // allow(unchecked-edit): this only adds, so it replaces nobody's change.
         await Server.repairs.log(id, form)
         show_logged(id)
       } else {
+        // allow(unchecked-edit): this only adds, so it replaces nobody's change.
         show_logged(await Server.repairs.log_for_new_item(form))
       }
     }

@@ -42,7 +42,7 @@ view ChosenItem(id: Text) {
   <ItemHeading id={id} details={item.details}/>
   if item.allowed.has(:record_return) {
     <ReturnForm item={item} repair={repair}/>
-  } else {
+  } else if item.stage is :in_use {
     <p class="alert">"This was your own repair, so another checker has to record its return."</p>
   }
 }

@@ -28,7 +28,11 @@ pub fn Repair.grade(self) -> Grade? {
   if @inspection?.verdict is some(:passed(grade)) { grade } else { none }
 }
 
-pub fn Repair.has_passed(self) -> Bool { @grade() is not none }
+pub fn Repair.has_passed(self) -> Bool {
+  claim result == (@inspection?.verdict is some(:passed(_)))
+
+  @grade() is not none
+}
 
 pub fn Repair.passed_on(self) -> Date? {
   if @has_passed() { @inspection?.date } else { none }
@@ -40,6 +44,11 @@ pub fn Repair.is_over(self) -> Bool {
 }
 
 pub fn Repair.is_cancelled(self) -> Bool {
+  claim result
+    == (@inspection is some(pass)
+      and @comeback is some(back)
+      and back.date.day_number() <= pass.date.day_number() + 30)
+
   @passed_on() is some(passed_on)
     and @comeback is some(comeback)
     and ripening.is_within_term(passed_on, comeback.date)
