@@ -1,0 +1,76 @@
+#!/bin/sh
+# Gives the built server years of work, 2,000 items with two repairs each, and checks its totals.
+exec node --input-type=module <<'SCRIPT'
+import assert from "node:assert/strict";
+import { spawn } from "node:child_process";
+import { randomUUID } from "node:crypto";
+import { once } from "node:events";
+import { setTimeout as sleep } from "node:timers/promises";
+
+const itemCount = 2000, password = "a-long-password";
+const { PORT, PROGRAM, URL: site } = process.env;
+
+const server = spawn(PROGRAM, {
+  timeout: 300_000,
+  env: {
+    PORT, SMTP: "log", ADMIN_EMAIL: "ruth@example.com", ADMIN_PASSWORD: password,
+  },
+});
+let log = "";
+for (const stream of [server.stdout, server.stderr]) stream.on("data", text => log += text);
+
+async function eventually(attempt) {
+  for (let tries = 0; tries < 300; tries++, await sleep(100)) {
+    const found = await attempt();
+    if (found) return found;
+  }
+  assert.fail(`The server didn't get there. It logged:\n${log}`);
+}
+
+async function post(name, body, cookie = "") {
+  const headers = { cookie, origin: site, "content-type": "application/json", "idempotency-key": randomUUID() };
+  const reply = await fetch(`${site}/_calls/${name}`, { method: "POST", headers, body: JSON.stringify(body) });
+  if (!reply.ok) assert.fail(`${name}: ${reply.status} ${await reply.text()}`);
+  return reply;
+}
+
+async function signIn(email) {
+  const cookie = (await post("account/sign_in", { email, password })).headers.getSetCookie()
+    .map(line => line.split(";")[0]).join("; ");
+  return async (name, body = {}) => (await post(name, body, cookie)).json();
+}
+
+try {
+  await eventually(() => fetch(`${site}/healthz`).catch(() => false));
+  const ruth = await signIn("ruth@example.com");
+  await ruth("people/invite", { name: "Tom", email: "tom@example.com", role: "volunteer" });
+  const code = await eventually(() => log.match(/\/reset#([\w.-]+)/)?.[1]);
+  await post("reset/set_password", { code, password });
+  const tom = await signIn("tom@example.com");
+
+  // A repair worth 10 points fails, and one worth 20 takes them over.
+  async function mendTwice(number) {
+    const details = { tag: `WC-${number}`, kind: "manual_wheelchair", model: "Action 3" };
+    const work = "Replaced the tube and the rim tape. ".repeat(5);
+    const id = await tom("repairs/log_for_new_item", { details, fault: "Flat tyre", work });
+    const seen = revision => ({ item_id: id, revision });
+    await ruth("inspections/pass", { seen: seen(2), grade: "routine", note: "" });
+    const { today } = await ruth("equipment/one", { id });
+    await ruth("returns/record", { seen: seen(3), date: today, fault: "Flat again" });
+    await tom("repairs/log", { id, work });
+    await ruth("inspections/pass", { seen: seen(5), grade: "tricky", note: "" });
+  }
+
+  for (let first = 0; first < itemCount; first += 20) {
+    await Promise.all(Array.from({ length: 20 }, (_, i) => mendTwice(first + i)));
+  }
+
+  console.time("standings");
+  const league = await tom("standings/league");
+  console.timeEnd("standings");
+  assert.deepEqual([league.total.provisional, league.total.failed_count, league.on_offer], [30 * itemCount, itemCount, 0]);
+  assert.equal((await tom("equipment/list")).length, itemCount);
+} finally {
+  if (server.kill()) await once(server, "exit");
+}
+SCRIPT
