@@ -2,7 +2,7 @@
 
 ## Open questions about the spec
 1. **Can someone win back the points of their own failed repair?** The spec offers them to "whoever repairs it next", so today they can, on top of the new repair's grade. Mending an item twice then pays more than mending it well once. The standings show how many of each person's repairs came back, but nothing stops it.
-2. **How late may a return be written down?** The spec goes by the return's date, so today there's no limit. A return that's dated day 28 and recorded on day 40 cancels points that were being shown as secure. The checker is warned first.
+2. **How late may a return be written down?** The spec goes by the return's date, so today there's no limit. A return that's dated day 28 and recorded on day 40 cancels points that were being shown as secure. The checker is warned first, and the logbook keeps both dates.
 3. **When do the thirty days start?** Today, on the day that the repair passes inspection, since it has no points until then. That's day 0. A repair that passes on 1 March has its thirtieth day on 31 March, and is safe on 1 April.
 4. **Does the league have seasons?** Today it doesn't, and points add up for good.
 
@@ -17,8 +17,9 @@ From the spec:
 So that nobody is cheated:
 - No point is lost or counted twice. Each one that was graded is held by one repair, or is on offer.
 - Only a checker passes, regrades or sends back a repair, or records its return, and never for their own repair.
-- Nobody logs a repair in someone else's name, and a repair that has been inspected is never reworded or removed.
+- Nobody logs a repair in someone else's name, and a repair can't be reworded or removed while its inspection stands.
 - An inspection is dated the day it's recorded. A return isn't dated in the future, or before the inspection.
+- A repair whose points are secure is never regraded or removed.
 - Nothing in the logbook is ever changed or removed.
 - Only people who were invited see anything, and only coordinators see email addresses.
 
@@ -27,6 +28,7 @@ Who may do what:
 - A **volunteer** sees the standings, all equipment and every repair. They book items in and log repairs, and can reword or withdraw their own until it's inspected.
 - A **checker** is a volunteer who also inspects repairs, records returns and retires equipment.
 - A **coordinator** is a checker who also invites people, gives roles, disables accounts and sets the workshop's time zone.
+- Everyone can change their own name.
 - An item's details can be corrected by a checker, or by whoever booked it in.
 
 Points:
@@ -34,6 +36,7 @@ Points:
 - Points taken from an offer are provisional again. If that repair fails too, they go back on offer with its own.
 - A repair that's sent back earns nothing, and leaves any offer standing. The checker has to say why.
 - Places go by secure points alone, and ties share a place. Someone with no secure points has no place yet.
+- "Lasted" counts secure repairs out of those that are secure or cancelled.
 - Someone whose account is disabled keeps their points and their place.
 
 Equipment:
@@ -43,7 +46,7 @@ Equipment:
 
 Mistakes:
 - A grade can be changed while the points are provisional. The safe date stays.
-- An inspection can be undone on the day it was made, and a return at any time, if nothing has happened to the item since.
+- An inspection can be undone on the day it was made, and a return at any time, as long as it's still the latest step in the item's repairs.
 
 Dates:
 - A day ends at midnight in the workshop's time zone, which is UTC until a coordinator sets it.
