@@ -30,6 +30,7 @@ test "an item's screen follows its points from one repair to the next" with scen
       "Passed by cy on Mar 1, 2027. Tricky: 20 points.",
       "Came back on Mar 5, 2027, day 4, so its points went on offer.",
     ]
+    expect tab.texts(css(".booking")) == ["Booked in by ann on Mar 1, 2027: Flat tyre"]
     expect tab.texts(css(".findings q")) == ["The valve leaks", "Flat again"]
     expect tab.attribute(css(".ripening-bar span"), "style")?.contains("width: 20") == true
   })

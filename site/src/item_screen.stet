@@ -44,6 +44,10 @@ view ItemScreen(id: Text) at "/equipment/{id}" in Shell {
           </RepairCard>
         }
       </ul>
+      <p class="muted written booking">
+        "Booked in by {@item.booking.author} on {locale.date(@item.booking.date)}: "
+        <q>{@item.booking.note}</q>
+      </p>
     </section>
     <section>
       <h2>"Logbook"</h2>
