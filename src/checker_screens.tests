@@ -2,7 +2,7 @@ import test_tabs { css }
 import server/scenarios { wait }
 import ./account { joined, signed_in }
 import ./main { play }
-import ./workshop { checker, look_at, mend_new, pass_as, wait_days }
+import ./workshop { checker, look_at, mend, mend_new, pass_as, wait_days }
 
 test "a checker works through the queue, apart from their own repair" with scenarios, test_tabs {
   play(() => {
@@ -73,5 +73,28 @@ test "a volunteer isn't offered the checkers' screens, and can't open them"
     expect not tab.is_visible("Inspections")
     tab.visit(each("/inspections", "/return"))
     expect tab.is_visible("Only a checker can do that.")
+  })
+}
+
+test "the queue goes by when a repair was logged, and shows the latest fault"
+    with scenarios, test_tabs {
+  play(() => {
+    (ann, cy) = (joined("ann"), checker("cy"))
+    (id, _) = (mend_new(ann, "WC-1"), mend_new(ann, "WC-2"))
+    wait_days(1)
+    tab = cy.open_tab("/")
+    for fault in ["Flat again", "The rim has split"] {
+      pass_as(cy, id, :routine)
+      tab.visit("/return?tag=WC-1")
+      expect tab.has_text(css(".alert"), "That's day 0, so")
+      tab.type("What's wrong with it?", fault)
+      tab.click("Record the return")
+      mend(ann, id)
+    }
+
+    tab.visit("/inspections")
+    expect tab.texts(css("main h3")) == ["WC-2", "WC-1"]
+    expect tab.texts(css(".report p")) == ["Flat tyre", "New tube", "The rim has split", "New tyre"]
+    expect tab.texts(css(".offer")) == ["20 points on offer"]
   })
 }

@@ -46,10 +46,10 @@ test "the standings keep secure and provisional points apart" with scenarios, te
     expect column_of(tab, "league", 5) == ["Apr 11", "–", "–", "Apr 21"]
     expect column_of(tab, "league", 6) == ["1 of 1", "1 of 3", "1 of 1", "–"]
 
-    // Di's 50 points make the longest bar.
-    first_bar = ".league tr:has(.me) .points-bar"
-    expect tab.attribute(css("{first_bar} .secure"), "style")?.contains("width: 40") == true
-    expect tab.attribute(css("{first_bar} .provisional"), "style")?.contains("width: 0") == true
+    // Bo's 20 and 15 points are drawn against Di's 50, which make the longest bar.
+    bar = ".league tbody tr:first-child .points-bar"
+    expect tab.attribute(css("{bar} .secure"), "style")?.contains("width: 40") == true
+    expect tab.attribute(css("{bar} .provisional"), "style")?.contains("width: 30") == true
 
     expect tab.texts(css(".ripening a[href^='/equipment']")) == ["SOONER", "FAILED", "LATER"]
     expect tab.texts(css(".ripening .name")) == ["bo", "di", "bo"]
