@@ -121,10 +121,17 @@ tr:has(.me) { --row-background: color-mix(in srgb, var(--primary) 6%, var(--back
 .place[data-place="2"] { background: #d5d9de; color: #2d3339 }
 .place[data-place="3"] { background: #e6b58c; color: #4d2708 }
 
-/* On a phone the league stays a table, with just the names and the two kinds of points. */
-@media (width < 44rem) {
-  .league tr > :is(:nth-child(2), :nth-child(n + 5)), .person .avatar { display: none }
-  .league .name { white-space: normal }
+/* As the window narrows, the tables give up their extras, so that no points or dates are cut off. */
+@media (30rem < width < 76rem) {
+  .ripening :is(.muted, .ripening-bar) { display: none }
+}
+@media (width < 68rem) {
+  .stats { grid-template-columns: 1fr 1fr }
+  .league tr > :nth-child(2), .person .avatar { display: none }
+  .person .name { white-space: normal }
+}
+@media (width < 56rem) {
+  .league tr > :nth-child(n + 5) { display: none }
 }
 
 /* How it works */

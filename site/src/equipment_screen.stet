@@ -50,7 +50,12 @@ view EquipmentScreen() at "/equipment" in Shell {
     <hgroup><h1>"Equipment"</h1><p>"Everything that has been through the workshop."</p></hgroup>
     <BookInButton/>
   </header>
-  <DataTable table={@table} label="Equipment" empty="Nothing has been booked in yet.">
+  <DataTable
+    table={@table}
+    label="Equipment"
+    class="in-pane"
+    empty="Nothing has been booked in yet."
+  >
     view cell(row, field) {
       match field {
         "tag" => <a class="row-link" href="/equipment/{row.id}">{row.tag}</a>

@@ -27,7 +27,7 @@ view ItemScreen(id: Text) at "/equipment/{id}" in Shell {
         <p>{describe(@item.details)}</p>
       </hgroup>
     </div>
-    <ItemButtons item={@item}/>
+    <div class="row"><ItemButtons item={@item}/></div>
   </header>
   <CurrentStage item={@item}/>
   <div class="columns">
@@ -81,7 +81,10 @@ view ItemButtons(item: ShownItem) {
 view CurrentStage(item: ShownItem) {
   <div class="card row stage">
     <div class="stack">
-      <p class="status {item.stage.tone}">"{item.stage.label} since {locale.date(item.since)}"</p>
+      <p>
+        <span class="badge {item.stage.tone}">{item.stage.label}</span>
+        " since {locale.date(item.since)}"
+      </p>
       if item.stage is not :in_use { <p class="written fault">{item.fault}</p> }
       <Offer points={item.offer}/>
     </div>

@@ -44,7 +44,12 @@ pub view RipeningTable(repairs: List<ShownRepair>) {
   // An item has only one provisional repair, so its id tells the rows apart.
   live table = data_table.table(@rows, row => row.item_id, @columns)
 
-  <Table table={@table} label="Ripening" class="ripening" empty="No points are ripening just now.">
+  <Table
+    table={@table}
+    label="Ripening"
+    class="ripening in-pane"
+    empty="No points are ripening just now."
+  >
     view cell(row, field) {
       match field {
         "tag" => <span>

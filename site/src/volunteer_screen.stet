@@ -69,7 +69,7 @@ view RepairTable(repairs: List<ShownRepair>) {
   <DataTable
     table={@table}
     label="Repairs"
-    class="repairs"
+    class="repairs in-pane"
     empty="No repairs have been logged yet."
   >
     view cell(row, field) {
