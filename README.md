@@ -6,7 +6,7 @@ A repair contest for the volunteers at an equipment charity. They log each wheel
 
     ADMIN_EMAIL=you@example.com ADMIN_PASSWORD=a-long-password stet run --watch
 
-Open http://127.0.0.1:8081 and sign in with those, as the coordinator. Set the workshop's time zone under **How it works**, and invite volunteers and checkers under **People**. Nobody can join without an invitation, and `stet run` prints each one in place of mailing it. Any coordinator can demote or disable another. `stet run --watch` and the tests need Node 22.15 or later.
+Open http://127.0.0.1:8081 and sign in with those, as the coordinator. Set the workshop's time zone under **How it works**, and invite volunteers and checkers under **People**. Nobody can join without an invitation, and `stet run` prints each one in place of mailing it. Any coordinator can demote or disable another. `stet run --watch` and the tests need Node 22.15 or later, and a few tests need Chromium.
 
     stet prove --thorough              # proves the claims
     stet test --thorough --scripts     # runs the tests, and tries the built server
