@@ -19,7 +19,8 @@ So that nobody is cheated:
 - Only a checker passes, regrades or sends back a repair, or records its return, and never for their own repair.
 - Nobody logs a repair in someone else's name, and a repair can't be reworded or removed while its inspection stands.
 - An inspection is dated the day it's recorded. A return isn't dated in the future, or before the inspection.
-- A repair whose points are secure is never regraded or removed.
+- A repair whose points are secure is never regraded or removed, and what it took from an offer never changes.
+- A repair doesn't change while another follows it.
 - Nothing in the logbook is ever changed or removed.
 - Only people who were invited see anything, and only coordinators see email addresses.
 

@@ -3,6 +3,7 @@
 import time { Date }
 import server/saved_state { Tx }
 import ./model/item { Item }
+import ./model/points
 import ./model/repair { Repair }
 import ./roles { Role }
 import ./state { State }
@@ -54,6 +55,22 @@ pub fn keeps_secure_grades(before: State, after: State, today: Date) -> Bool {
   })
 }
 
+// A repair's points also depend on the repairs before it, through the offer that it took.
+pub fn keeps_secure_points(before: State, after: State, today: Date) -> Bool {
+  after.items.all_changes(before.items, (_, old_item, new_item) => {
+    every i in 0..repair_count(old_item) {
+      repair_at(old_item, i)?.status(today) != :secure
+        or points_at(old_item, i) == points_at(new_item, i)
+    }
+  })
+}
+
+pub fn keeps_earlier_repairs(before: State, after: State) -> Bool {
+  after.items.all_changes(before.items, (_, old_item, new_item) => {
+    every i in 0..repair_count(old_item) - 1 { repair_at(old_item, i) == repair_at(new_item, i) }
+  })
+}
+
 // Tests each repair that has changed. It's none before it's added, and after it's removed.
 fn all_repair_changes(before: State, after: State, rule: fn(Repair?, Repair?) -> Bool) -> Bool {
   after.items.all_changes(before.items, (_, old_item, new_item) => {
@@ -66,3 +83,7 @@ fn all_repair_changes(before: State, after: State, rule: fn(Repair?, Repair?) ->
 
 fn repair_count(item: Item?) -> Size { item?.repairs.size else 0 }
 fn repair_at(item: Item?, index: Int) -> Repair? { item?.repairs.get(index) }
+
+fn points_at(item: Item?, index: Int) -> Int? {
+  points.ledger(try item?.repairs).awards.get(index)?.total()
+}

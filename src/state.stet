@@ -128,6 +128,18 @@ pub State is saved_state.Stored {
     )
     proved require kept_secure_grades
 
+    kept_secure_points = tx.keeps_rule(
+      "a secure repair's points stay the same, including any that it took from an offer",
+      league_rules.keeps_secure_points(before, after, today),
+    )
+    proved require kept_secure_points
+
+    kept_earlier_repairs = tx.keeps_rule(
+      "a repair doesn't change once another has followed it",
+      league_rules.keeps_earlier_repairs(before, after),
+    )
+    proved require kept_earlier_repairs
+
     kept_logbook = tx.keeps_rule(
       "the logbook is never changed",
       logbook.all_old_rows(before.logbook, _ => false),

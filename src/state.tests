@@ -22,10 +22,15 @@ fn item_with(repairs: [Repair]) -> Item {
   Item { details, booked_in_by: "ann", booked_in_on: day(0), first_fault: "Flat tyre", repairs }
 }
 
+fn state_with(repairs: [Repair]) -> State {
+  var state = State {}
+  state.items.insert("1", item_with(repairs))
+  state
+}
+
 // Whether the rules let someone change an item's repairs from one list to another.
 fn may_change(user_id: Str, role: Role, from: [Repair], to: [Repair], on_day: Int = 0) -> Bool {
-  var before = State {}
-  before.items.insert("1", item_with(from))
+  before = state_with(from)
   is_allowed(user_id, role, before, on_day, current => current.items.put("1", item_with(to)))
 }
 
@@ -105,6 +110,35 @@ test "a secure repair isn't regraded" {
   (today, regraded) = (each(30, 31), inspected(waiting(), :passed(:quick_fix)))
   expect may_change("cy", :checker, [passed()], [each(regraded, waiting())], on_day: today)
     == (today == 30)
+}
+
+// Ann's repair came back on day 5, and Bo's took its points on day 6.
+fn failed() -> Repair { came_back(passed(), 5) }
+
+fn taken_over() -> Repair {
+  inspected(logged_by("bo", on_day: 6), :passed(:tricky), on_day: 6)
+}
+
+// Each of these changes what Ann's repair puts on offer.
+fn rewritings(checker_id: Str) -> List<Repair> {
+  [came_back(inspected(waiting(), :passed(:rebuild)), 5), came_back(passed(), 40, checker_id)]
+}
+
+test "a secure repair keeps the points that it took from an offer" {
+  (user_id, today) = (each("bo", "cy"), each(36, 37, 90))
+  before = state_with([failed(), taken_over()])
+  for rewritten in rewritings(user_id) {
+    var after = copy before
+    after.items.put("1", item_with([rewritten, taken_over()]))
+    expect league_rules.keeps_secure_points(before, after, day(today)) == (today == 36)
+  }
+}
+
+test "a repair doesn't change once another has followed it" {
+  (user_id, next) = (each("bo", "cy"), each(logged_by("bo", on_day: 6), taken_over()))
+  for rewritten in rewritings(user_id) {
+    expect not may_change(user_id, :checker, [failed(), next], [rewritten, next], on_day: 90)
+  }
 }
 
 test "the logbook is never changed" {
