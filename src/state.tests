@@ -1,20 +1,22 @@
 // These tests break each rule in `State.rules` on purpose. The mutations never do, so nothing else
-// would notice if a rule were weakened or removed.
+// would notice if a rule were weakened or removed. Each names the rule that has to refuse it, since
+// otherwise one rule could hide the loss of another.
 import ./model/item { Details }
 import ./model/repair { Repair, came_back, day, inspected, logged_by }
 
-fn is_allowed(
+// The name of the first rule that an edit breaks, or none if it's allowed.
+fn broken_by(
   user_id: Str,
   role: Role,
   before: State,
   on_day: Int = 0,
-  make_edit: fn(edit State),
-) -> Bool {
+  make_edit: fn(edit State, edit saved_state.Tx),
+) -> Text? {
   var after = copy before
   var tx = saved_state.fake_tx(user_id, day(on_day).start_of_day(), role.rank())
-  make_edit(edit after)
+  make_edit(edit after, edit tx)
   saved_state.run_rules(before, after, edit tx)
-  tx.broken_rule is none
+  tx.broken_rule.map(rule => "{rule.text()}")
 }
 
 fn item_with(repairs: [Repair]) -> Item {
@@ -28,91 +30,93 @@ fn state_with(repairs: [Repair]) -> State {
   state
 }
 
-// Whether the rules let someone change an item's repairs from one list to another.
-fn may_change(user_id: Str, role: Role, from: [Repair], to: [Repair], on_day: Int = 0) -> Bool {
-  before = state_with(from)
-  is_allowed(user_id, role, before, on_day, current => current.items.put("1", item_with(to)))
+// The rule that someone breaks by changing an item's repairs from one list to another.
+fn changing(
+  from: [Repair],
+  to: [Repair],
+  user_id: Str = "cy",
+  role: Role = :coordinator,
+  on_day: Int = 0,
+) -> Text? {
+  broken_by(user_id, role, state_with(from), on_day, (db, tx) => {
+    db.save_item(edit tx, "1", item_with(to), :logged)
+  })
+}
+
+fn unless(is_allowed: Bool, rule: Str) -> Text? {
+  if is_allowed { none } else { Text(rule) }
 }
 
 fn waiting() -> Repair { logged_by("ann") }
 fn passed() -> Repair { inspected(waiting(), :passed(:routine)) }
+fn regraded() -> Repair { inspected(waiting(), :passed(:rebuild)) }
 
 test "only a coordinator can set someone else's name, or the time zone" {
-  expect is_allowed("ann", :volunteer, State {}, current => current.names.put("ann", "Ann"))
+  expect broken_by("ann", :volunteer, State {}, (db, _) => db.names.put("ann", "Ann")) is none
   role = each(Role.checker, Role.coordinator)
-  expect is_allowed("bo", role, State {}, current => current.names.put("ann", "Ann"))
-    == (role is :coordinator)
-  expect is_allowed("bo", role, State {}, current => { current.time_zone = "Asia/Tokyo" })
-    == (role is :coordinator)
+  expect broken_by("bo", role, State {}, (db, _) => db.names.put("ann", "Ann"))
+    == unless(role is :coordinator, "only a coordinator can set someone else's name")
+  expect broken_by("bo", role, State {}, (db, _) => { db.time_zone = "Asia/Tokyo" })
+    == unless(role is :coordinator, "only a coordinator sets the time zone")
 }
+
+const own_work = "only its repairer logs, rewords or removes a repair, and not once it's inspected"
 
 test "only its repairer logs, rewords or removes a repair" {
   (user_id, reworded) = (each("ann", "bo"), Repair { ..waiting(), work: "New tube" })
-  expect may_change(user_id, :coordinator, [], [waiting()]) == (user_id == "ann")
-  expect may_change(user_id, :coordinator, [waiting()], [reworded]) == (user_id == "ann")
-  expect may_change(user_id, :coordinator, [waiting()], []) == (user_id == "ann")
-  expect not may_change(user_id, :coordinator, [waiting()], [logged_by("bo")])
+  expected = unless(user_id == "ann", own_work)
+  expect changing([], [waiting()], user_id) == expected
+  expect changing([waiting()], [reworded], user_id) == expected
+  expect changing([waiting()], [], user_id) == expected
+  expect changing([waiting()], [logged_by("bo")], user_id) == own_work
 }
 
 test "an inspected repair isn't reworded or removed" {
-  expect not may_change(
-    each("ann", "cy"),
-    :coordinator,
-    [passed()],
-    [Repair { ..passed(), work: "New tube" }],
-  )
-  expect not may_change(each("ann", "cy"), :coordinator, [passed()], [])
+  user_id = each("ann", "cy")
+  expect changing([passed()], [Repair { ..passed(), work: "New tube" }], user_id) == own_work
+  expect changing([passed()], [], user_id) == own_work
 }
+
+const fair_judging = "only a checker inspects a repair or records its return, and never their own"
 
 test "only a checker inspects a repair or records its return" {
   role = each(Role.volunteer, Role.checker)
-  expect may_change("cy", role, [waiting()], [passed()]) == (role is :checker)
-  expect may_change("cy", role, [passed()], [came_back(passed(), 0)]) == (role is :checker)
+  expected = unless(role is :checker, fair_judging)
+  expect changing([waiting()], [passed()], "cy", role) == expected
+  expect changing([passed()], [came_back(passed(), 0)], "cy", role) == expected
 }
 
 test "nobody inspects or regrades their own repair, or records or undoes its return" {
-  expect not may_change(
-    "ann",
-    :coordinator,
-    [waiting()],
-    [inspected(waiting(), :passed(:routine), checker_id: "ann")],
-  )
-  expect not may_change("ann", :coordinator, [passed()], [inspected(waiting(), :passed(:rebuild))])
-  expect not may_change(
-    "ann",
-    :coordinator,
-    [passed()],
-    [came_back(passed(), 0, checker_id: "ann")],
-  )
-  expect not may_change("ann", :coordinator, [came_back(passed(), 0)], [passed()])
+  self_passed = inspected(waiting(), :passed(:routine), checker_id: "ann")
+  expect changing([waiting()], [self_passed], "ann") == fair_judging
+  expect changing([passed()], [regraded()], "ann") == fair_judging
+  expect changing([passed()], [came_back(passed(), 0, checker_id: "ann")], "ann") == fair_judging
+  expect changing([came_back(passed(), 0)], [passed()], "ann") == fair_judging
 }
 
 test "an inspection is in its checker's name, and dated the day it's recorded" {
-  expect not may_change("di", :checker, [waiting()], [passed()])
-  expect not may_change("cy", :checker, [waiting()], [passed()], on_day: each(-1, 1))
-  expect not may_change(
-    "cy",
-    :checker,
-    [passed()],
-    [inspected(waiting(), :passed(:routine), on_day: 5)],
-    on_day: 5,
-  )
+  rule = "an inspection is in its checker's name, and dated the day it's recorded"
+  expect changing([waiting()], [passed()], "di") == rule
+  expect changing([waiting()], [passed()], on_day: each(-1, 1)) == rule
+  redated = inspected(waiting(), :passed(:routine), on_day: 5)
+  expect changing([passed()], [redated], on_day: 5) == rule
 }
 
 test "a return is in its checker's name, and dated between the inspection and today" {
+  rule = "a return is in its checker's name, and dated between the inspection and today"
   dated = each(-1, 0, 5, 6)
-  expect may_change("cy", :checker, [passed()], [came_back(passed(), dated)], on_day: 5)
-    == (dated is 0 | 5)
-  expect not may_change("di", :checker, [passed()], [came_back(passed(), 0)])
+  expect changing([passed()], [came_back(passed(), dated)], on_day: 5)
+    == unless(dated is 0 | 5, rule)
+  expect changing([passed()], [came_back(passed(), 0)], "di") == rule
 }
 
 test "a secure repair isn't regraded" {
-  (today, regraded) = (each(30, 31), inspected(waiting(), :passed(:quick_fix)))
-  expect may_change("cy", :checker, [passed()], [each(regraded, waiting())], on_day: today)
-    == (today == 30)
+  expect changing([passed()], [each(regraded(), waiting())], on_day: 30) is none
+  expect changing([passed()], [each(regraded(), waiting())], on_day: 31)
+    == "a secure repair isn't regraded or removed"
 }
 
-// Ann's repair came back on day 5, and Bo's took its points on day 6.
+// Ann's repair came back on day 5, and Bo's took its points on day 6, so his are safe on day 37.
 fn failed() -> Repair { came_back(passed(), 5) }
 
 fn taken_over() -> Repair {
@@ -121,28 +125,31 @@ fn taken_over() -> Repair {
 
 // Each of these changes what Ann's repair puts on offer.
 fn rewritings(checker_id: Str) -> List<Repair> {
-  [came_back(inspected(waiting(), :passed(:rebuild)), 5), came_back(passed(), 40, checker_id)]
+  [came_back(regraded(), 5), came_back(passed(), 35, checker_id)]
 }
 
 test "a secure repair keeps the points that it took from an offer" {
-  (user_id, today) = (each("bo", "cy"), each(36, 37, 90))
-  before = state_with([failed(), taken_over()])
+  (user_id, today) = (each("bo", "cy"), each(37, 90))
   for rewritten in rewritings(user_id) {
-    var after = copy before
-    after.items.put("1", item_with([rewritten, taken_over()]))
-    expect league_rules.keeps_secure_points(before, after, day(today)) == (today == 36)
+    expect changing([failed(), taken_over()], [rewritten, taken_over()], user_id, on_day: today)
+      == "a secure repair's points stay the same, including any that it took from an offer"
   }
 }
 
 test "a repair doesn't change once another has followed it" {
   (user_id, next) = (each("bo", "cy"), each(logged_by("bo", on_day: 6), taken_over()))
   for rewritten in rewritings(user_id) {
-    expect not may_change(user_id, :checker, [failed(), next], [rewritten, next], on_day: 90)
+    expect changing([failed(), next], [rewritten, next], user_id, on_day: 36)
+      == "a repair doesn't change once another has followed it"
   }
 }
 
 test "the logbook is never changed" {
   var before = State {}
-  before.logbook.insert("1", Entry { item_id: "1", author_id: "ann", date: day(0), event: :logged })
-  expect not is_allowed("ann", :coordinator, before, current => current.logbook.remove("1"))
+  entry = Entry { item_id: "1", author_id: "ann", date: day(0), event: :logged }
+  before.logbook.insert("1", entry)
+  rule = "the logbook is never changed"
+  expect broken_by("ann", :coordinator, before, (db, _) => db.logbook.remove("1")) == rule
+  edited = Entry { ..entry, event: :reworded }
+  expect broken_by("ann", :coordinator, before, (db, _) => db.logbook.put("1", edited)) == rule
 }
