@@ -19,6 +19,7 @@ So that nobody is cheated:
 - Only a checker passes, regrades or sends back a repair, or records its return, and never for their own repair.
 - Nobody logs a repair in someone else's name, and a repair can't be reworded or removed while its inspection stands.
 - An inspection is dated the day it's recorded. A return isn't dated in the future, or before the inspection.
+- An inspection is only undone on the day it was made. While it stands, only its grade can change, and only while the points are provisional.
 - A repair whose points are secure is never regraded or removed, and what it took from an offer never changes.
 - A repair doesn't change while another follows it.
 - Nothing in the logbook is ever changed or removed.

@@ -17,6 +17,7 @@ For every mutation, including any that's added later (src/state.stet and src/lea
 - Only a checker inspects or regrades a repair, or records or undoes its return, and never for their own repair.
 - Only its repairer logs, rewords or withdraws a repair, and not while it has an inspection.
 - An inspection is in its checker's name and dated today. A return is in its checker's name, and dated between the inspection and today. Working out today's date in the workshop's time zone is only tested.
+- An inspection is only undone on the day it was made. While it stands, only its grade can change, and only while the points are provisional.
 - A repair whose points are secure isn't regraded or removed, and what it took from an offer doesn't change.
 - A repair doesn't change while another follows it.
 - No logbook entry is changed or removed. That each change writes one is only tested.

@@ -55,6 +55,24 @@ pub fn keeps_secure_grades(before: State, after: State, today: Date) -> Bool {
   })
 }
 
+// Passing a repair again on a later day would start its thirty days again.
+pub fn undoes_inspections_that_day(before: State, after: State, today: Date) -> Bool {
+  all_repair_changes(before, after, (was, now) => {
+    first = was?.inspection else return true
+    now?.inspection is not none or first.date == today
+  })
+}
+
+// An inspection keeps its date, so a repair that became a pass later would skip some of its days.
+pub fn only_regrades_provisional_points(before: State, after: State, today: Date) -> Bool {
+  all_repair_changes(before, after, (was, now) => {
+    first = was?.inspection else return true
+    second = now?.inspection else return true
+    is_regrade = second.verdict is :passed(_) and second.note == first.note
+    second == first or (is_regrade and was?.status(today) == :provisional)
+  })
+}
+
 // A repair's points also depend on the repairs before it, through the offer that it took.
 pub fn keeps_secure_points(before: State, after: State, today: Date) -> Bool {
   after.items.all_changes(before.items, (_, old_item, new_item) => {

@@ -140,6 +140,18 @@ pub State is saved_state.Stored {
     )
     proved require kept_earlier_repairs
 
+    kept_same_day_undoing = tx.keeps_rule(
+      "an inspection is only undone on the day it was made",
+      league_rules.undoes_inspections_that_day(before, after, today),
+    )
+    proved require kept_same_day_undoing
+
+    kept_verdicts = tx.keeps_rule(
+      "an inspection only changes its grade, and only while the points are provisional",
+      league_rules.only_regrades_provisional_points(before, after, today),
+    )
+    proved require kept_verdicts
+
     kept_logbook = tx.keeps_rule(
       "the logbook is never changed",
       logbook.all_old_rows(before.logbook, _ => false),

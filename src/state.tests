@@ -2,7 +2,7 @@
 // would notice if a rule were weakened or removed. Each names the rule that has to refuse it, since
 // otherwise one rule could hide the loss of another.
 import ./model/item { Details }
-import ./model/repair { Repair, came_back, day, inspected, logged_by }
+import ./model/repair { Inspection, Repair, came_back, day, inspected, logged_by }
 
 // The name of the first rule that an edit breaks, or none if it's allowed.
 fn broken_by(
@@ -49,6 +49,7 @@ fn unless(is_allowed: Bool, rule: Str) -> Text? {
 
 fn waiting() -> Repair { logged_by("ann") }
 fn passed() -> Repair { inspected(waiting(), :passed(:routine)) }
+fn sent_back() -> Repair { inspected(waiting(), :sent_back) }
 fn regraded() -> Repair { inspected(waiting(), :passed(:rebuild)) }
 
 test "only a coordinator can set someone else's name, or the time zone" {
@@ -111,9 +112,24 @@ test "a return is in its checker's name, and dated between the inspection and to
 }
 
 test "a secure repair isn't regraded" {
-  expect changing([passed()], [each(regraded(), waiting())], on_day: 30) is none
+  expect changing([passed()], [regraded()], on_day: 30) is none
   expect changing([passed()], [each(regraded(), waiting())], on_day: 31)
     == "a secure repair isn't regraded or removed"
+}
+
+test "an inspection is only undone on the day it was made" {
+  today = each(-1, 0, 1, 29, 30)
+  expect changing([each(passed(), sent_back())], [waiting()], on_day: today)
+    == unless(today == 0, "an inspection is only undone on the day it was made")
+}
+
+test "an inspection only changes its grade, and only while the points are provisional" {
+  rule = "an inspection only changes its grade, and only while the points are provisional"
+  expect changing([sent_back()], [passed()], on_day: each(0, 60)) == rule
+  expect changing([passed()], [sent_back()], on_day: 29) == rule
+  expect changing([failed()], [came_back(regraded(), 5)], on_day: 5) == rule
+  inspection = Inspection { ..(passed().inspection else never), note: "Well done" }
+  expect changing([passed()], [Repair { ..passed(), inspection }], "di") == rule
 }
 
 // Ann's repair came back on day 5, and Bo's took its points on day 6, so his are safe on day 37.
