@@ -22,6 +22,7 @@ So that nobody is cheated:
 - An inspection is only undone on the day it was made. While it stands, only its grade can change, and only while the points are provisional.
 - A repair whose points are secure is never regraded or removed, and what it took from an offer never changes.
 - A repair doesn't change while another follows it.
+- Each change to an item adds a logbook entry, in the name of whoever made it and dated that day.
 - Nothing in the logbook is ever changed or removed.
 - Only people who were invited see anything, and only coordinators see email addresses.
 

@@ -20,7 +20,7 @@ For every mutation, including any that's added later (src/state.stet and src/lea
 - An inspection is only undone on the day it was made. While it stands, only its grade can change, and only while the points are provisional.
 - A repair whose points are secure isn't regraded or removed, and what it took from an offer doesn't change.
 - A repair doesn't change while another follows it.
-- No logbook entry is changed or removed. That each change writes one is only tested.
+- Each change to an item gives it another revision, and adds an entry to its logbook, in the caller's name and dated today. No entry is changed or removed.
 
 For any item's history (src/model/ and share/ripening.stet):
 - Points are provisional through the thirtieth day, and secure from the safe date.

@@ -1,4 +1,4 @@
-// The tests behind `State.rules`. Each compares the items before a change with those after it. They
+// The tests behind `State.rules`. Each compares the rows before a change with those after it. They
 // don't call access.stet, so that a slip there can't get past them too.
 import time { Date }
 import server/saved_state { Tx }
@@ -87,6 +87,24 @@ pub fn keeps_earlier_repairs(before: State, after: State) -> Bool {
   after.items.all_changes(before.items, (_, old_item, new_item) => {
     every i in 0..repair_count(old_item) - 1 { repair_at(old_item, i) == repair_at(new_item, i) }
   })
+}
+
+pub fn logs_each_change(before: State, after: State) -> Bool {
+  after.items.all_changes(before.items, (id, _, _) => {
+    after.logbook.total_change(before.logbook, entry => if entry.item_id == id { 1 } else { 0 }) > 0
+  })
+}
+
+pub fn signs_and_dates_entries(before: State, after: State, tx: Tx, today: Date) -> Bool {
+  after.logbook.all_changes(before.logbook, (_, _, new_entry) => {
+    entry = new_entry else return true
+    entry.author_id == tx.user_id and entry.date == today
+  })
+}
+
+// The revision is how a decision from an out-of-date screen is noticed.
+pub fn revises_each_change(before: State, after: State) -> Bool {
+  after.items.all_changes(before.items, (_, was, now) => was?.revision != now?.revision)
 }
 
 // Tests each repair that has changed. It's none before it's added, and after it's removed.

@@ -157,5 +157,23 @@ pub State is saved_state.Stored {
       logbook.all_old_rows(before.logbook, _ => false),
     )
     proved require kept_logbook
+
+    kept_logging = tx.keeps_rule(
+      "each change to an item adds an entry to its logbook",
+      league_rules.logs_each_change(before, after),
+    )
+    proved require kept_logging
+
+    kept_entries = tx.keeps_rule(
+      "a logbook entry is in its author's name, and dated today",
+      league_rules.signs_and_dates_entries(before, after, tx, today),
+    )
+    proved require kept_entries
+
+    kept_revisions = tx.keeps_rule(
+      "each change to an item gives it another revision",
+      league_rules.revises_each_change(before, after),
+    )
+    proved require kept_revisions
   }
 }

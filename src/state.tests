@@ -169,3 +169,37 @@ test "the logbook is never changed" {
   edited = Entry { ..entry, event: :reworded }
   expect broken_by("ann", :coordinator, before, (db, _) => db.logbook.put("1", edited)) == rule
 }
+
+test "each change to an item adds an entry to its logbook" {
+  (before, rule) = (state_with([]), "each change to an item adds an entry to its logbook")
+  mended = Item { ..item_with([waiting()]), revision: 1 }
+  id = each("1", "new")
+  expect broken_by("ann", :coordinator, before, (db, _) => db.items.put(id, mended)) == rule
+  expect broken_by("ann", :coordinator, before, (db, _) => db.items.remove("1")) == rule
+
+  logged_for_another_item = broken_by("ann", :coordinator, before, (db, tx) => {
+    db.items.put(id, mended)
+    db.save_item(edit tx, "other", item_with([]), :booked_in)
+  })
+
+  expect logged_for_another_item == rule
+}
+
+test "a logbook entry is in its author's name, and dated today" {
+  (author_id, dated) = (each("ann", "bo"), each(-1, 0, 1))
+  entry = Entry { item_id: "1", author_id, date: day(dated), event: :logged }
+  expect broken_by("ann", :coordinator, state_with([]), (db, _) => db.logbook.insert("1", entry))
+    == unless(
+      author_id == "ann" and dated == 0,
+      "a logbook entry is in its author's name, and dated today",
+    )
+}
+
+test "each change to an item gives it another revision" {
+  broken = broken_by("ann", :coordinator, state_with([]), (db, tx) => {
+    db.save_item(edit tx, "1", item_with([waiting()]), :logged)
+    db.items.put("1", item_with([waiting()]))
+  })
+
+  expect broken == "each change to an item gives it another revision"
+}
