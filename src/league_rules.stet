@@ -83,6 +83,15 @@ pub fn keeps_secure_points(before: State, after: State, today: Date) -> Bool {
   })
 }
 
+// A status depends on the date, and so on the time zone. Only a change of zone reads every item.
+pub fn keeps_points_ripe(before: State, after: State, tx: Tx, today: Date) -> Bool {
+  if after.time_zone == before.time_zone { return true }
+  new_date = after.today(tx.now)
+  before.items.all().values().all(item => {
+    item.repairs.all(it => it.status(today) != :secure or it.status(new_date) == :secure)
+  })
+}
+
 pub fn keeps_earlier_repairs(before: State, after: State) -> Bool {
   after.items.all_changes(before.items, (_, old_item, new_item) => {
     every i in 0..repair_count(old_item) - 1 { repair_at(old_item, i) == repair_at(new_item, i) }

@@ -134,6 +134,12 @@ pub State is saved_state.Stored {
     )
     proved require kept_secure_points
 
+    kept_points_ripe = tx.keeps_rule(
+      "a change of time zone leaves secure points secure",
+      league_rules.keeps_points_ripe(before, after, tx, today),
+    )
+    proved require kept_points_ripe
+
     kept_earlier_repairs = tx.keeps_rule(
       "a repair doesn't change once another has followed it",
       league_rules.keeps_earlier_repairs(before, after),

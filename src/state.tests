@@ -117,6 +117,15 @@ test "a secure repair isn't regraded" {
     == "a secure repair isn't regraded or removed"
 }
 
+test "a change of time zone leaves secure points secure" {
+  today = each(30, 31, 32)
+  broken = broken_by("cy", :coordinator, state_with([passed()]), today, (db, _) => {
+    db.time_zone = "Pacific/Honolulu"
+  })
+
+  expect broken == unless(today != 31, "a change of time zone leaves secure points secure")
+}
+
 test "an inspection is only undone on the day it was made" {
   today = each(-1, 0, 1, 29, 30)
   expect changing([each(passed(), sent_back())], [waiting()], on_day: today)

@@ -1,8 +1,11 @@
 import test_tabs
 import server/scenarios { wait }
 import ./account { joined, signed_in }
+import ./inspections
 import ./main { play }
-import ./workshop { checker, look_at, mend_new, pass_as }
+import ./model/repair { day }
+import ./standings
+import ./workshop { checker, look_at, mend_new, pass_as, seen_by, wait_days }
 
 test "the thirtieth day ends at the workshop's midnight" with scenarios, test_tabs {
   play(() => {
@@ -29,5 +32,35 @@ test "only a coordinator sets the time zone, and only to a real one" with scenar
       and e.kind is :forbidden
     expect signed_in("admin").send(Server.time_zone.change(Edit.of("UTC", "Narnia"))) fails e
       and e.message == "That isn't a time zone."
+  })
+}
+
+test "a change of time zone doesn't make secure points provisional again" with scenarios {
+  play(() => {
+    id = mend_new(joined("ann"), "WC-1")
+    pass_as(checker("cy"), id, :rebuild)
+    wait_days(31)
+
+    // It's 09:00 UTC on the safe date, and still 23:00 on the thirtieth day in Honolulu.
+    (admin, moving) =
+      (signed_in("admin"), Server.time_zone.change(Edit.of("UTC", "Pacific/Honolulu")))
+    expect admin.send(moving) fails e and e.message.contains("provisional again")
+
+    wait(1h)
+    expect admin.send(moving) == "Pacific/Honolulu"
+    expect admin.send(Server.inspections.regrade(seen_by(admin, id), :quick_fix)) fails e
+      and e.message.contains("while its points are provisional")
+    expect look_at(admin, id).repairs.map(it => (it.status, it.points)) == [(:secure, 40)]
+  })
+}
+
+test "a change of time zone may turn the date back if secure points stay secure" with scenarios {
+  play(() => {
+    pass_as(checker("cy"), mend_new(joined("ann"), "WC-1"), :rebuild)
+    today = each(30, 32)
+    wait_days(today)
+    admin = signed_in("admin")
+    _ = admin.send(Server.time_zone.change(Edit.of("UTC", "Pacific/Honolulu")))
+    expect admin.send(Server.standings.league()).today == day(today - 1)
   })
 }
