@@ -12,6 +12,8 @@ import ./state { State }
 pub data ListedItem { key id: Text, details: Details, stage: Stage, repair_count: Int, offer: Int }
 
 pub fn ListedItem.new(id: Str, item: Item) -> ListedItem {
+  claim result.id == id and result.offer == item.offer()
+
   ListedItem {
     id,
     details: item.details,
@@ -22,14 +24,26 @@ pub fn ListedItem.new(id: Str, item: Item) -> ListedItem {
 }
 
 export query list(_user: User, db: State) -> List<ListedItem> {
+  claim succeeds and result.size == db.items.entries().size
+  claim succeeds and every it in result {
+    db.items.row(it.id) is some(item) and it.offer == item.offer()
+  }
+
   db.items.all().map(row => ListedItem(row.key(), row.value()))
 }
 
 export query one(user: User, db: State, now: Now, id: Text) -> ShownItem {
+  claim succeeds == (db.items.row(id) is not none)
+  claim if succeeds and db.items.row(id) is some(item) { result.shows(item, db.today(now)) }
+
   shown.item_of(db, access.viewer(db, user, now), id, access.existing_item(db, id))
 }
 
 export query needing_repair(user: User, db: State, now: Now) -> List<ShownItem> {
+  claim succeeds and every it in result {
+    db.items.row(it.id) is some(item) and it.shows(item, db.today(now))
+  }
+
   in_stage(user, db, now, :needs_repair).sorted_by(item => -item.offer)
 }
 

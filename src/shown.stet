@@ -6,6 +6,7 @@ import ../share/stages { Stage }
 import ./access { Action, Actor, Version }
 import ./account { name_of }
 import ./model/item { Details, Item }
+import ./model/outcome { Outcome, outcomes }
 import ./model/points
 import ./model/repair { Status, Work }
 import ./state { State }
@@ -32,6 +33,16 @@ pub data ShownRepair {
   comeback: Finding?,
 }
 
+pub spec fn ShownRepair.outcome(self) -> Outcome {
+  Outcome {
+    repairer_id: @repairer.id,
+    status: @status,
+    points: @points,
+    inherited: @inherited,
+    safe_day: if @safe_on is some(date) { date.day_number() } else { none },
+  }
+}
+
 pub data ShownItem {
   key id: Text,
   version: Version,
@@ -46,7 +57,14 @@ pub data ShownItem {
   today: Date,
 }
 
+// Whether it has the item's offer, and each repair's status, points and safe date.
+pub spec fn ShownItem.shows(self, item: Item, today: Date) -> Bool {
+  @offer == item.offer() and @repairs.map(it => it.outcome()) == outcomes(item.repairs, today)
+}
+
 pub fn item_of(db: State, viewer: Actor, id: Str, item: Item) -> ShownItem {
+  claim result.id == id and result.shows(item, viewer.today)
+
   ShownItem {
     id,
     version: Version { item_id: id, revision: item.revision },
@@ -63,6 +81,14 @@ pub fn item_of(db: State, viewer: Actor, id: Str, item: Item) -> ShownItem {
 }
 
 pub fn repairs_of(db: State, today: Date, item_id: Str, item: Item) -> List<ShownRepair> {
+  claim result.map(it => it.outcome()) == outcomes(item.repairs, today)
+
+  // No point is lost or counted twice.
+  claim result.sum(it => it.outcome().held()) + points.offer_after(item.repairs)
+    == item.repairs.sum(points.graded_points)
+
+  claim result.count(it => it.status is :provisional) <= 1
+
   awards = points.ledger(item.repairs).awards
   List.filled_by(item.repairs.size, i => {
     repair = item.repairs[i]

@@ -56,6 +56,11 @@ pub fn Item.stage_began(self) -> Date {
 // What the next repair that passes will get. A retired item's offer is held until it's brought
 // back.
 pub fn Item.offer(self) -> Int {
+  claim result == if @retired_on is none { points.offer_after(@repairs) } else { 0 }
+
+  // Points are never offered while the repair that took them is out in use.
+  claim if @stage() is :in_use { result == 0 }
+
   if @retired_on is none { points.ledger(@repairs).offer } else { 0 }
 }
 

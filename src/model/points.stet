@@ -37,7 +37,7 @@ pub fn ledger(repairs: [Repair]) -> Ledger {
   Ledger { awards, offer }
 }
 
-spec fn graded_points(repair: Repair) -> Int {
+pub spec fn graded_points(repair: Repair) -> Int {
   if repair.inspection?.verdict is some(:passed(grade)) { grade.points } else { 0 }
 }
 
@@ -46,7 +46,7 @@ spec fn held(award: Award) -> Int {
 }
 
 // All that has been cancelled since the last repair that kept its points.
-spec fn offer_after(repairs: [Repair]) -> Int {
+pub spec fn offer_after(repairs: [Repair]) -> Int {
   claim result >= 0
 
   last = repairs.last() else return 0

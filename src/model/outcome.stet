@@ -1,0 +1,42 @@
+// What has come of each repair, by the league's rules. This is only for claims, which compare it
+// with what people are shown. It's never built, so keep it plain, and apart from the code.
+import time { Date }
+import ./points { graded_points, offer_after }
+import ./repair { Repair, Status }
+
+// `safe_day` is a day's number, and is none unless the repair has passed.
+pub spec data Outcome {
+  repairer_id: Text,
+  status: Status,
+  points: Int,
+  inherited: Int,
+  safe_day: Int?,
+}
+
+// There's one for each of an item's repairs, in the same order.
+pub spec fn outcomes(repairs: [Repair], today: Date) -> [Outcome] {
+  range_list(0, repairs.size).map(i => outcome_at(repairs, i, today))
+}
+
+spec fn outcome_at(repairs: [Repair], i: Int, today: Date) -> Outcome {
+  require 0 <= i < repairs.size
+
+  repair = repairs[i]
+  inherited = if repair.has_passed() { offer_after(repairs[..i]) } else { 0 }
+  Outcome {
+    repairer_id: repair.repairer_id,
+    status: repair.status(today),
+    points: graded_points(repair) + inherited,
+    inherited,
+    safe_day: if repair.has_passed() and repair.inspection is some(pass) {
+      pass.date.day_number() + 31
+    } else {
+      none
+    },
+  }
+}
+
+// The points that count for its repairer.
+pub spec fn Outcome.held(self) -> Int {
+  if @status is :provisional | :secure { @points } else { 0 }
+}
