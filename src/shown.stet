@@ -37,11 +37,14 @@ pub spec fn ShownRepair.outcome(self) -> Outcome {
   Outcome {
     repairer_id: @repairer.id,
     status: @status,
+    grade: @grade,
     points: @points,
     inherited: @inherited,
     safe_day: if @safe_on is some(date) { date.day_number() } else { none },
   }
 }
+
+pub spec fn outcomes_shown(repairs: [ShownRepair]) -> [Outcome] { repairs.map(it => it.outcome()) }
 
 pub data ShownItem {
   key id: Text,
@@ -59,7 +62,7 @@ pub data ShownItem {
 
 // Whether it has the item's offer, and each repair's status, points and safe date.
 pub spec fn ShownItem.shows(self, item: Item, today: Date) -> Bool {
-  @offer == item.offer() and @repairs.map(it => it.outcome()) == outcomes(item.repairs, today)
+  @offer == item.offer() and outcomes_shown(@repairs) == outcomes(item.repairs, today)
 }
 
 pub fn item_of(db: State, viewer: Actor, id: Str, item: Item) -> ShownItem {
@@ -81,7 +84,9 @@ pub fn item_of(db: State, viewer: Actor, id: Str, item: Item) -> ShownItem {
 }
 
 pub fn repairs_of(db: State, today: Date, item_id: Str, item: Item) -> List<ShownRepair> {
-  claim result.map(it => it.outcome()) == outcomes(item.repairs, today)
+  claim outcomes_shown(result) == outcomes(item.repairs, today)
+  claim every it in result { it.repairer.name == name_of(db, it.repairer.id) }
+  claim every it in result { (it.grade is none) == (it.status is :waiting | :sent_back) }
 
   // No point is lost or counted twice.
   claim result.sum(it => it.outcome().held()) + points.offer_after(item.repairs)

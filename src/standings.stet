@@ -2,8 +2,15 @@
 import calls
 import time { Date }
 import server/backend { Now, User }
-import ./shown { Person, ShownRepair }
+import ./account { name_of }
+import ./model/outcome { Outcome }
+import ./model/points
+import ./shown { Person, ShownRepair, outcomes_shown }
 import ./state { State }
+import ./true_standings {
+  adds_up, all_outcomes, by_repairer, has_each_entrant_once, has_true_places, has_true_scores,
+  is_entrant, is_in_order,
+}
 
 pub data Score {
   secure: Int = 0,
@@ -25,6 +32,22 @@ pub data League {
 }
 
 export query league(_user: User, db: State, now: Now) -> League {
+  spec all = all_outcomes(db, db.today(now))
+  claim succeeds
+    and has_each_entrant_once(result.standings, all)
+    and has_true_scores(result.standings, all)
+  claim succeeds and has_true_places(result.standings) and is_in_order(result.standings)
+  claim succeeds and adds_up(result.total, all)
+  claim succeeds
+    and result.on_offer == db.items.entries().sum(((_, item)) => if item.retired_on is none {
+      points.offer_after(item.repairs)
+    } else {
+      0
+    })
+
+  claim succeeds
+    and is_permutation(outcomes_shown(result.ripening), all.filter(it => it.status is :provisional))
+
   today = db.today(now)
   repairs = all_repairs(db, today)
   League {
@@ -32,9 +55,7 @@ export query league(_user: User, db: State, now: Now) -> League {
     standings: standings_of(repairs),
     total: score_of(repairs),
     on_offer: db.items.all().values().sum(item => item.offer()),
-    ripening: repairs
-      .filter(repair => repair.status is :provisional)
-      .sorted_by(repair => -repair.day),
+    ripening: ripening_of(repairs),
   }
 }
 
@@ -51,21 +72,44 @@ export query volunteer(_user: User, db: State, now: Now, id: Text) -> TrackRecor
 }
 
 fn all_repairs(db: State, today: Date) -> List<ShownRepair> {
-  var repairs = List<ShownRepair>()
-  for row in db.items.all() {
-    repairs.append(shown.repairs_of(db, today, row.key(), row.value()))
-  }
+  claim outcomes_shown(result) == all_outcomes(db, today)
+  claim are_consistent(result)
 
-  repairs
+  db.items.all().to_list().flat_map(((id, item)) => shown.repairs_of(db, today, id, item))
+}
+
+// Each person has one name throughout, and a repair has a grade if it has passed.
+spec fn are_consistent(repairs: [ShownRepair]) -> Bool {
+  every it in repairs {
+    (it.grade is none) == (it.status is :waiting | :sent_back) and every other in repairs {
+      if other.repairer.id == it.repairer.id { other.repairer == it.repairer }
+    }
+  }
+}
+
+fn ripening_of(repairs: [ShownRepair]) -> List<ShownRepair> {
+  claim is_permutation(
+    outcomes_shown(result),
+    outcomes_shown(repairs).filter(it => it.status is :provisional),
+  )
+
+  soonest_first =
+    repairs.filter(repair => repair.status is :provisional).sorted_by(repair => -repair.day)
+  spec unsorted = repairs.filter(repair => repair.status is :provisional)
+  prove outcomes_shown(unsorted) == outcomes_shown(repairs).filter(it => it.status is :provisional)
+  proof permutation_map(soonest_first, unsorted, it => it.outcome())
+  soonest_first
 }
 
 // Everyone who has had a repair pass. Provisional points only order those who share a place.
 fn standings_of(repairs: [ShownRepair]) -> List<Standing> {
-  var scores = Map<Person, Score>()
-  for repair in repairs {
-    if repair.grade is not none { scores.get_or_insert(repair.repairer, Score {}).add(repair) }
-  }
+  proved require are_consistent(repairs)
+  claim has_each_entrant_once(result, outcomes_shown(repairs))
+  claim has_true_scores(result, outcomes_shown(repairs))
+  claim has_true_places(result)
+  claim is_in_order(result)
 
+  scores = scores_of(repairs)
   standings = scores.map((person, score) => {
     ahead = scores.count((_, other) => other.secure > score.secure)
     Standing { person, score, place: if score.secure > 0 { ahead + 1 } else { none } }
@@ -74,13 +118,65 @@ fn standings_of(repairs: [ShownRepair]) -> List<Standing> {
   standings.sorted_by(it => (-it.score.secure, -it.score.provisional, it.person.name[..]))
 }
 
+fn scores_of(repairs: [ShownRepair]) -> Map<Person, Score> {
+  proved require are_consistent(repairs)
+  claim every id: Text {
+    result.keys().count(person => person.id == id)
+      == if is_entrant(id, outcomes_shown(repairs)) { 1 } else { 0 }
+  }
+
+  claim every person, score in result {
+    adds_up(score, by_repairer(outcomes_shown(repairs), person.id))
+  }
+
+  var scores = Map<Person, Score>()
+  for at, repair in repairs {
+    invariant every person: Person {
+      scores.has(person) == repairs[..at].any(it => it.repairer == person and it.grade is not none)
+    }
+
+    invariant every id: Text {
+      scores.keys().count(person => person.id == id)
+        == if is_entrant(id, outcomes_shown(repairs[..at])) { 1 } else { 0 }
+    }
+
+    invariant every it in repairs {
+      adds_up(
+        scores.get(it.repairer) else Score {},
+        by_repairer(outcomes_shown(repairs[..at]), it.repairer.id),
+      )
+    }
+
+    prove every id: Text {
+      by_repairer(outcomes_shown(repairs[..at + 1]), id)
+        == by_repairer(outcomes_shown(repairs[..at]), id)
+          + if id == repair.repairer.id { [repair.outcome()] } else { [] }
+    }
+
+    if repair.grade is not none { scores.get_or_insert(repair.repairer, Score {}).add(repair) }
+  }
+
+  scores
+}
+
 fn score_of(repairs: [ShownRepair]) -> Score {
+  claim adds_up(result, outcomes_shown(repairs))
+
   var score = Score {}
-  for repair in repairs { score.add(repair) }
+  for at, repair in repairs {
+    invariant adds_up(score, outcomes_shown(repairs[..at]))
+
+    score.add(repair)
+  }
+
   score
 }
 
 fn Score.add(edit self, repair: ShownRepair) {
+  claim every earlier: List<Outcome> {
+    if adds_up(old self, earlier) { adds_up(self, earlier + [repair.outcome()]) }
+  }
+
   match repair.status {
     :secure => {
       @secure += repair.points

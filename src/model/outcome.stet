@@ -1,6 +1,7 @@
 // What has come of each repair, by the league's rules. This is only for claims, which compare it
 // with what people are shown. It's never built, so keep it plain, and apart from the code.
 import time { Date }
+import ../../share/grades { Grade }
 import ./points { graded_points, offer_after }
 import ./repair { Repair, Status }
 
@@ -8,6 +9,7 @@ import ./repair { Repair, Status }
 pub spec data Outcome {
   repairer_id: Text,
   status: Status,
+  grade: Grade?,
   points: Int,
   inherited: Int,
   safe_day: Int?,
@@ -26,6 +28,7 @@ spec fn outcome_at(repairs: [Repair], i: Int, today: Date) -> Outcome {
   Outcome {
     repairer_id: repair.repairer_id,
     status: repair.status(today),
+    grade: if repair.inspection?.verdict is some(:passed(grade)) { grade } else { none },
     points: graded_points(repair) + inherited,
     inherited,
     safe_day: if repair.has_passed() and repair.inspection is some(pass) {

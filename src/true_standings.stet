@@ -1,0 +1,60 @@
+// What the standings have to show, given the outcome of every repair. standings.stet claims these.
+// Nothing here is built, so keep it plain, and apart from the code.
+import time { Date }
+import ./model/outcome { Outcome, outcomes }
+import ./standings { Score, Standing }
+import ./state { State }
+
+pub spec fn all_outcomes(db: State, today: Date) -> [Outcome] {
+  db.items.entries().flat_map(((_, item)) => outcomes(item.repairs, today))
+}
+
+pub spec fn by_repairer(all: [Outcome], id: Text) -> [Outcome] {
+  all.filter(it => it.repairer_id == id)
+}
+
+pub spec fn adds_up(score: Score, all: [Outcome]) -> Bool {
+  score.secure == all.sum(it => if it.status is :secure { it.points } else { 0 })
+    and score.provisional == all.sum(it => if it.status is :provisional { it.points } else { 0 })
+    and score.lasted_count == all.count(it => it.status is :secure)
+    and score.failed_count == all.count(it => it.status is :cancelled)
+    and is_soonest(score.next_safe_on, all)
+}
+
+spec fn is_soonest(safe_on: Date?, all: [Outcome]) -> Bool {
+  date = safe_on else return all.all(it => it.status is not :provisional)
+  all.any(it => it.status is :provisional and it.safe_day == date.day_number())
+    and every it in all {
+      if it.status is :provisional { it.safe_day is some(day) and date.day_number() <= day }
+    }
+}
+
+// An entrant is someone who has had a repair pass.
+pub spec fn is_entrant(id: Text, all: [Outcome]) -> Bool {
+  all.any(it => it.repairer_id == id and it.grade is not none)
+}
+
+pub spec fn has_each_entrant_once(table: [Standing], all: [Outcome]) -> Bool {
+  every id: Text {
+    table.count(row => row.person.id == id) == if is_entrant(id, all) { 1 } else { 0 }
+  }
+}
+
+pub spec fn has_true_scores(table: [Standing], all: [Outcome]) -> Bool {
+  every row in table { adds_up(row.score, by_repairer(all, row.person.id)) }
+}
+
+pub spec fn has_true_places(table: [Standing]) -> Bool {
+  every row in table {
+    ahead = table.count(other => other.score.secure > row.score.secure)
+    row.place == if row.score.secure > 0 { some(ahead + 1) } else { none }
+  }
+}
+
+pub spec fn is_in_order(table: [Standing]) -> Bool {
+  every i in 1..table.size {
+    (above, below) = (table[i - 1].score, table[i].score)
+    above.secure > below.secure
+      or (above.secure == below.secure and above.provisional >= below.provisional)
+  }
+}
