@@ -4,12 +4,11 @@ import time { Date }
 import server/backend { Now, User }
 import ./account { name_of }
 import ./model/outcome { Outcome }
-import ./model/points
 import ./shown { Person, ShownRepair, outcomes_shown }
 import ./state { State }
 import ./true_standings {
-  adds_up, all_outcomes, by_repairer, has_each_entrant_once, has_true_places, has_true_scores,
-  is_entrant, is_in_order,
+  adds_up, all_graded_points, all_outcomes, by_repairer, is_entrant, is_placed_by, is_true_table,
+  offers,
 }
 
 pub data Score {
@@ -32,24 +31,24 @@ pub data League {
 }
 
 export query league(_user: User, db: State, now: Now) -> League {
-  spec all = all_outcomes(db, db.today(now))
-  claim succeeds
-    and has_each_entrant_once(result.standings, all)
-    and has_true_scores(result.standings, all)
-  claim succeeds and has_true_places(result.standings) and is_in_order(result.standings)
+  spec items = db.items.entries()
+  spec all = all_outcomes(items, db.today(now))
+  claim succeeds and is_true_table(result.standings, all)
   claim succeeds and adds_up(result.total, all)
-  claim succeeds
-    and result.on_offer == db.items.entries().sum(((_, item)) => if item.retired_on is none {
-      points.offer_after(item.repairs)
-    } else {
-      0
-    })
-
+  claim succeeds and result.on_offer == offers(items, is_retired: false)
   claim succeeds
     and is_permutation(outcomes_shown(result.ripening), all.filter(it => it.status is :provisional))
 
+  // Each point that was graded is in someone's row, on offer, or held by a retired item.
+  claim succeeds
+    and result.standings.sum(row => row.score.secure + row.score.provisional)
+        + result.on_offer
+        + offers(items, is_retired: true)
+      == all_graded_points(items)
+
   today = db.today(now)
   repairs = all_repairs(db, today)
+  proof true_standings.no_point_is_lost(items, today)
   League {
     today,
     standings: standings_of(repairs),
@@ -63,16 +62,56 @@ export query league(_user: User, db: State, now: Now) -> League {
 pub data TrackRecord { standing: Standing, repairs: List<ShownRepair> }
 
 export query volunteer(_user: User, db: State, now: Now, id: Text) -> TrackRecord {
+  spec all = all_outcomes(db.items.entries(), db.today(now))
+  claim succeeds == (db.names.row(id) is not none)
+  claim if succeeds {
+    result.standing.person.id == id and adds_up(result.standing.score, by_repairer(all, id))
+  }
+
+  claim if succeeds {
+    is_permutation(outcomes_shown(result.repairs), by_repairer(all, id))
+  }
+
+  // Their place is the one that they have in the league table.
+  claim if succeeds {
+    any table: List<Standing> {
+      is_true_table(table, all) and is_placed_by(result.standing, table)
+    }
+  }
+
   name = db.names.get(id) else fail calls.not_found("There's no such volunteer.")
   repairs = all_repairs(db, db.today(now))
-  standing = standings_of(repairs).first_where(it => it.person.id == id)
-    else Standing { person: Person { id, name }, place: none, score: Score {} }
-  theirs = repairs.filter(repair => repair.repairer.id == id)
-  TrackRecord { standing, repairs: theirs.sorted_by(repair => repair.date).reversed() }
+  TrackRecord {
+    standing: standing_of(Person { id, name }, repairs),
+    repairs: logged_by(id, repairs),
+  }
+}
+
+fn standing_of(person: Person, repairs: [ShownRepair]) -> Standing {
+  proved require are_consistent(repairs)
+  spec all = outcomes_shown(repairs)
+  claim result.person.id == person.id and adds_up(result.score, by_repairer(all, person.id))
+  claim any table: List<Standing> { is_true_table(table, all) and is_placed_by(result, table) }
+
+  table = standings_of(repairs)
+  if table.first_where(it => it.person.id == person.id) is some(standing) { return standing }
+  prove not is_entrant(person.id, all)
+  prove every it in by_repairer(all, person.id) { it.status is :waiting | :sent_back }
+  Standing { person, place: none, score: Score {} }
+}
+
+fn logged_by(id: Text, repairs: [ShownRepair]) -> List<ShownRepair> {
+  claim is_permutation(outcomes_shown(result), by_repairer(outcomes_shown(repairs), id))
+
+  newest_first = repairs.filter(it => it.repairer.id == id).sorted_by(it => it.date).reversed()
+  spec unsorted = repairs.filter(it => it.repairer.id == id)
+  prove outcomes_shown(unsorted) == by_repairer(outcomes_shown(repairs), id)
+  proof permutation_map(newest_first, unsorted, it => it.outcome())
+  newest_first
 }
 
 fn all_repairs(db: State, today: Date) -> List<ShownRepair> {
-  claim outcomes_shown(result) == all_outcomes(db, today)
+  claim outcomes_shown(result) == all_outcomes(db.items.entries(), today)
   claim are_consistent(result)
 
   db.items.all().to_list().flat_map(((id, item)) => shown.repairs_of(db, today, id, item))
@@ -104,10 +143,12 @@ fn ripening_of(repairs: [ShownRepair]) -> List<ShownRepair> {
 // Everyone who has had a repair pass. Provisional points only order those who share a place.
 fn standings_of(repairs: [ShownRepair]) -> List<Standing> {
   proved require are_consistent(repairs)
-  claim has_each_entrant_once(result, outcomes_shown(repairs))
-  claim has_true_scores(result, outcomes_shown(repairs))
-  claim has_true_places(result)
-  claim is_in_order(result)
+  claim true_standings.has_each_entrant_once(result, outcomes_shown(repairs))
+  claim true_standings.has_true_scores(result, outcomes_shown(repairs))
+  claim true_standings.has_true_places(result)
+  claim true_standings.is_in_order(result)
+  claim result.sum(row => row.score.secure + row.score.provisional)
+    == outcomes_shown(repairs).sum(it => it.held())
 
   scores = scores_of(repairs)
   standings = scores.map((person, score) => {
@@ -128,6 +169,9 @@ fn scores_of(repairs: [ShownRepair]) -> Map<Person, Score> {
   claim every person, score in result {
     adds_up(score, by_repairer(outcomes_shown(repairs), person.id))
   }
+
+  claim result.values().sum(score => score.secure + score.provisional)
+    == outcomes_shown(repairs).sum(it => it.held())
 
   var scores = Map<Person, Score>()
   for at, repair in repairs {

@@ -1,12 +1,24 @@
 // What the standings have to show, given the outcome of every repair. standings.stet claims these.
 // Nothing here is built, so keep it plain, and apart from the code.
 import time { Date }
+import ./model/item { Item }
 import ./model/outcome { Outcome, outcomes }
+import ./model/points
 import ./standings { Score, Standing }
-import ./state { State }
 
-pub spec fn all_outcomes(db: State, today: Date) -> [Outcome] {
-  db.items.entries().flat_map(((_, item)) => outcomes(item.repairs, today))
+pub spec fn all_outcomes(items: [(Text, Item)], today: Date) -> [Outcome] {
+  items.flat_map(((_, item)) => outcomes(item.repairs, today))
+}
+
+pub spec fn all_graded_points(items: [(Text, Item)]) -> Int {
+  items.sum(((_, item)) => item.repairs.sum(points.graded_points))
+}
+
+// The points that no repair has taken yet, on the items that are retired or on those that aren't.
+pub spec fn offers(items: [(Text, Item)], is_retired: Bool) -> Int {
+  items.sum(((_, item)) => {
+    if (item.retired_on is not none) == is_retired { points.offer_after(item.repairs) } else { 0 }
+  })
 }
 
 pub spec fn by_repairer(all: [Outcome], id: Text) -> [Outcome] {
@@ -34,6 +46,13 @@ pub spec fn is_entrant(id: Text, all: [Outcome]) -> Bool {
   all.any(it => it.repairer_id == id and it.grade is not none)
 }
 
+pub spec fn is_true_table(table: [Standing], all: [Outcome]) -> Bool {
+  has_each_entrant_once(table, all)
+    and has_true_scores(table, all)
+    and has_true_places(table)
+    and is_in_order(table)
+}
+
 pub spec fn has_each_entrant_once(table: [Standing], all: [Outcome]) -> Bool {
   every id: Text {
     table.count(row => row.person.id == id) == if is_entrant(id, all) { 1 } else { 0 }
@@ -56,5 +75,22 @@ pub spec fn is_in_order(table: [Standing]) -> Bool {
     (above, below) = (table[i - 1].score, table[i].score)
     above.secure > below.secure
       or (above.secure == below.secure and above.provisional >= below.provisional)
+  }
+}
+
+// Someone who isn't in the table has no place.
+pub spec fn is_placed_by(standing: Standing, table: [Standing]) -> Bool {
+  standing.place == table.first_where(row => row.person.id == standing.person.id)?.place
+}
+
+pub proof fn no_point_is_lost(items: [(Text, Item)], today: Date) {
+  claim all_outcomes(items, today).sum(it => it.held())
+      + offers(items, is_retired: false)
+      + offers(items, is_retired: true)
+    == all_graded_points(items)
+
+  if items.last() is some((_, last)) {
+    outcome.no_point_is_lost(last.repairs, today)
+    no_point_is_lost(items[..items.size - 1], today)
   }
 }

@@ -43,3 +43,15 @@ spec fn outcome_at(repairs: [Repair], i: Int, today: Date) -> Outcome {
 pub spec fn Outcome.held(self) -> Int {
   if @status is :provisional | :secure { @points } else { 0 }
 }
+
+pub proof fn no_point_is_lost(repairs: [Repair], today: Date) {
+  claim outcomes(repairs, today).sum(it => it.held()) + offer_after(repairs)
+    == repairs.sum(graded_points)
+
+  if repairs.size > 0 {
+    last = repairs.size - 1
+    no_point_is_lost(repairs[..last], today)
+    prove outcomes(repairs, today)
+      == outcomes(repairs[..last], today) + [outcome_at(repairs, last, today)]
+  }
+}
