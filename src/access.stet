@@ -52,6 +52,8 @@ pub fn refusal(actor: Actor, item: Item, action: Action) -> Text? {
     (result is none) == (repair.has_passed() and repair.comeback is none)
   }
 
+  claim (result is none) == may(actor, item, action)
+
   match action {
     :log_repair => item.stage().why_no_repair()
     :amend_repair => amending_refusal(actor, item.latest())
@@ -68,7 +70,47 @@ pub fn refusal(actor: Actor, item: Item, action: Action) -> Text? {
   }
 }
 
+// The same rules without their messages, as NOTES.md gives them.
+spec fn may(actor: Actor, item: Item, action: Action) -> Bool {
+  (latest, is_open) = (item.repairs.last(), item.retired_on is none)
+  (inspection, is_back) = (latest?.inspection, latest?.comeback is not none)
+  is_in_use = inspection?.verdict is some(:passed(_)) and not is_back
+  needs_repair = is_open and (latest is none or is_back or inspection?.verdict is some(:sent_back))
+  is_judge =
+    is_open and actor.is_checker and latest is some(repair) and repair.repairer_id != actor.id
+  match action {
+    :log_repair => needs_repair
+    :amend_repair => latest?.repairer_id == actor.id and inspection is none
+    :inspect => is_judge and inspection is none
+    :regrade => is_judge and latest?.status(actor.today) == :provisional
+    :undo_inspection => is_judge and inspection?.date == actor.today and not is_back
+    :record_return => is_judge and is_in_use
+    :undo_return => is_judge and is_back
+    :edit_details => actor.is_checker or item.booked_in_by == actor.id
+    :retire => actor.is_checker and needs_repair
+    :bring_back => actor.is_checker and not is_open
+  }
+}
+
+pub spec fn caller_may(db: State, tx: Tx, id: Str, action: Action) -> Bool {
+  actor = Actor {
+    id: tx.user_id,
+    is_checker: tx.role >= Role.checker.rank(),
+    today: db.today(tx.now),
+  }
+
+  db.items.row(id) is some(item) and may(actor, item, action)
+}
+
+// Whether they may do it, and their screen is up to date.
+pub spec fn caller_may_decide(db: State, tx: Tx, seen: Seen<Version>, action: Action) -> Bool {
+  Version { item_id, revision } = seen.value
+  caller_may(db, tx, item_id, action) and db.items.row(item_id)?.revision == revision
+}
+
 pub fn allowed(actor: Actor, item: Item) -> List<Action> {
+  claim every action: Action { result.has(action) == may(actor, item, action) }
+
   Action.all.filter(action => refusal(actor, item, action) is none)
 }
 

@@ -14,10 +14,17 @@ export query queue(user: User, db: State, now: Now) -> List<ShownItem> {
 }
 
 export mutation pass(edit db: State, edit tx: Tx, seen: Seen<Version>, grade: Grade, note: Remark) {
+  claim succeeds == access.caller_may_decide(old db, old tx, seen, :inspect)
+  claim if succeeds { has_verdict(db, seen, :passed(grade)) }
+
   inspect(edit db, edit tx, seen, :passed(grade), note)
 }
 
 export mutation send_back(edit db: State, edit tx: Tx, seen: Seen<Version>, note: Remark) {
+  claim succeeds
+    == (access.caller_may_decide(old db, old tx, seen, :inspect) and not note.is_blank())
+  claim if succeeds { has_verdict(db, seen, :sent_back) }
+
   inspect(edit db, edit tx, seen, :sent_back, note)
 }
 
@@ -34,6 +41,9 @@ fn inspect(edit db: State, edit tx: Tx, seen: Seen<Version>, verdict: Verdict, n
 
 // The inspection keeps its date, so the repair is safe no later than it would have been.
 export mutation regrade(edit db: State, edit tx: Tx, seen: Seen<Version>, grade: Grade) {
+  claim succeeds == access.caller_may_decide(old db, old tx, seen, :regrade)
+  claim if succeeds { has_verdict(db, seen, :passed(grade)) }
+
   (id, item) = access.seen_item_for(db, tx, seen, :regrade)
   repair = item.latest() else never
   if repair.grade() == grade { return }
@@ -45,4 +55,8 @@ export mutation undo(edit db: State, edit tx: Tx, seen: Seen<Version>) {
   (id, item) = access.seen_item_for(db, tx, seen, :undo_inspection)
   repair = Repair { ..(item.latest() else never), inspection: none }
   db.save_item(edit tx, id, item.with_latest(repair), :inspection_undone)
+}
+
+spec fn has_verdict(db: State, seen: Seen<Version>, verdict: Verdict) -> Bool {
+  db.latest_repair(seen.value.item_id)?.inspection?.verdict == verdict
 }

@@ -8,6 +8,11 @@ import ./model/repair { Fault, Repair, Work }
 import ./state { State }
 
 export mutation log(edit db: State, edit tx: Tx, id: Text, work: Work) {
+  claim succeeds == access.caller_may(old db, old tx, id, :log_repair)
+  claim if succeeds {
+    db.latest_repair(id) == Repair { repairer_id: tx.user_id, date: db.today(tx.now), work }
+  }
+
   add_repair(edit db, edit tx, id, work)
 }
 

@@ -18,6 +18,14 @@ export query in_use(user: User, db: State) -> List<ListedItem> {
 
 // `date` is the day that the item came back, which may be some time before a checker records it.
 export mutation record(edit db: State, edit tx: Tx, seen: Seen<Version>, date: Date, fault: Fault) {
+  spec passed_on = (old db).latest_repair(seen.value.item_id)?.passed_on()
+  spec is_fair_date = passed_on is some(first) and first <= date <= (old db).today(old tx.now)
+  claim succeeds
+    == (access.caller_may_decide(old db, old tx, seen, :record_return) and is_fair_date)
+  claim if succeeds {
+    db.latest_repair(seen.value.item_id)?.comeback == Return { checker_id: tx.user_id, date, fault }
+  }
+
   (id, item) = access.seen_item_for(db, tx, seen, :record_return)
   repair = item.latest() else never
   if date > db.today(tx.now) {

@@ -10,6 +10,7 @@ import ./league_rules
 import ./model/entry { Entry, Event }
 import ./model/item { Item }
 import ./roles { Role }
+import ./model/repair { Repair }
 
 // A form shows the message that follows each `where`.
 pub type UserName = Text
@@ -47,6 +48,8 @@ pub fn State.save_item(edit self, edit tx: saved_state.Tx, id: Str, item: Item, 
   @logbook.insert(tx.new_id(), entry)
   @items.put(id, Item { ..item, revision: item.revision +% 1 })
 }
+
+pub spec fn State.latest_repair(self, id: Str) -> Repair? { @items.row(id)?.repairs.last() }
 
 pub fn State.today(self, now: Moment) -> Date {
   claim result == local_date(@time_zone, now)
