@@ -1,10 +1,17 @@
-// Plays generated seasons against the server, and compares its standings with a scorekeeper's. The
-// server works points out from each item's history, but the scorekeeper moves them as they happen.
-import server/scenarios
+// Plays generated seasons against the server, and compares what it shows with a scorekeeper's
+// books. The server works points out from each item's history, but the scorekeeper moves them as
+// they happen, and undoes a step by going back a page.
+import server/scenarios { TestClient }
+import ../share/grades { Grade }
 import ./account { joined, signed_in }
 import ./equipment
 import ./inspections
+import ./logbook
 import ./main { play }
+import ./model/entry { Event }
+import ./model/repair { day }
+import ./repairs
+import ./returns
 import ./workshop { checker, mend, pass_as, return_as, seen_by, wait_days, wheelchair }
 
 type Volunteer = ann | bo | di
@@ -18,7 +25,7 @@ table Pause       | days: Int {
   thirty_one_days | 31
 }
 
-// Whatever a chair needs next happens to it, with the choices that are given here.
+// Something happens to a chair, with the choices that are given here.
 data Turn {
   pause: Pause,
   chair: Chair,
@@ -28,65 +35,229 @@ data Turn {
   luck: u8,
 }
 
-fn Turn.goes_wrong(self) -> Bool { @luck % 4 == 3 }
+// A detour is sending a repair back, regrading it or retiring the chair.
+type Move = onward | detour | undo
 
-data Ticket { owner: Volunteer, points: Int, passed_on_day: Int }
-type Whereabouts = on_bench | logged(Volunteer) | out(Ticket)
+table move_for(luck: Int) -> Move {
+  3    => :detour
+  4    => :undo
+  else => :onward
+}
+
+// With only two grades, people often tie.
+fn Turn.grade(self) -> Grade {
+  if @is_hard { :rebuild } else { :quick_fix }
+}
+
+fn Turn.graded_points(self) -> Int {
+  if @is_hard { 40 } else { 5 }
+}
+
+data Ticket { owner: Volunteer, chair: Chair, graded: Int, inherited: Int, passed_on_day: Int }
+
+fn Ticket.points(self) -> Int { @graded + @inherited }
+fn Ticket.safe_day(self) -> Int { @passed_on_day + 31 }
+
+type Whereabouts =
+  | booked_in
+  | logged(Volunteer)
+  | sent_back(on_day: Int)
+  | out(Ticket)
+  | returned
+  | retired
+
+// How one chair stands after a step.
+data Page {
+  whereabouts: Whereabouts = :booked_in,
+  offer: Int = 0,
+  banked: List<Ticket> = [],
+  cancelled: List<Ticket> = [],
+}
+
+data Line { chair: Chair, author: Text, date: Date, event: Event }
 
 data Scorekeeper {
   today: Int = 0,
-  chairs: List<Whereabouts> = [:on_bench, :on_bench],
-  offers: List<Int> = [0, 0],
-  banked: List<Int> = [0, 0, 0],
+  books: List<List<Page>> = [[Page {}], [Page {}]],
+  diary: List<Line> = [],
 }
 
-fn Scorekeeper.take_turn(edit self, turn: Turn, id: Str) {
-  wait_days(turn.pause.days)
-  @today += turn.pause.days
-  (chair, cy) = (Int(turn.chair), signed_in("cy"))
-  match copy @chairs[chair] {
-    :on_bench => {
-      mend(signed_in(turn.volunteer.name), id)
-      @chairs[chair] = :logged(turn.volunteer)
-    }
-    :logged(_) if turn.goes_wrong() => {
+fn Scorekeeper.page(self, chair: Chair) -> Page { @books[Int(chair)].last() else never }
+
+fn Scorekeeper.note(edit self, chair: Chair, event: Event, author: Str = "cy") {
+  @diary.push(Line { chair, author, date: day(@today), event })
+}
+
+fn Scorekeeper.take_turn(edit self, turn: Turn, cy: TestClient, id: Str) {
+  move = move_for(turn.luck % 6)
+  match (@page(turn.chair).whereabouts, move) {
+    (:retired, _) | (_, :undo) => @undo(turn.chair, cy, id)
+    (:out(ticket), :detour) => @regrade(turn, ticket, cy, id)
+    else => @add_page(turn, move is :detour, cy, id)
+  }
+}
+
+fn Scorekeeper.add_page(edit self, turn: Turn, is_detour: Bool, cy: TestClient, id: Str) {
+  chair = turn.chair
+  var page = @page(chair)
+  match copy page.whereabouts {
+    :logged(_) if is_detour => {
       cy.send(Server.inspections.send_back(seen_by(cy, id), "Try again"))
-      @chairs[chair] = :on_bench
+      @note(chair, :inspected(:sent_back))
+      page.whereabouts = :sent_back(@today)
     }
     :logged(owner) => {
-      pass_as(cy, id, if turn.is_hard { :rebuild } else { :quick_fix })
-      points = @offers[chair] + (if turn.is_hard { 40 } else { 5 })
-      @chairs[chair] = :out(Ticket { owner, points, passed_on_day: @today })
-      @offers[chair] = 0
+      pass_as(cy, id, turn.grade())
+      @note(chair, :inspected(:passed(turn.grade())))
+      (graded, inherited) = (turn.graded_points(), replace(edit page.offer, 0))
+      page.whereabouts = :out(Ticket { owner, chair, graded, inherited, passed_on_day: @today })
     }
     :out(ticket) => {
       dated = max(ticket.passed_on_day, if turn.is_backdated { @today - 1 } else { @today })
       return_as(cy, id, dated)
-      if dated - ticket.passed_on_day < 31 {
-        @offers[chair] = ticket.points
+      @note(chair, :returned(day(dated)))
+      page.whereabouts = :returned
+      if dated < ticket.safe_day() {
+        page.offer = ticket.points()
+        page.cancelled.push(ticket)
       } else {
-        @banked[Int(ticket.owner)] += ticket.points
+        page.banked.push(ticket)
+      }
+    }
+    _ if is_detour => {
+      cy.send(Server.equipment.retire(seen_by(cy, id)))
+      @note(chair, :retired)
+      page.whereabouts = :retired
+    }
+    else => {
+      mend(signed_in(turn.volunteer.name), id)
+      @note(chair, :logged, author: turn.volunteer.name)
+      page.whereabouts = :logged(turn.volunteer)
+    }
+  }
+
+  @books[Int(chair)].push(page)
+}
+
+fn Scorekeeper.regrade(edit self, turn: Turn, ticket: Ticket, cy: TestClient, id: Str) {
+  regrading = Server.inspections.regrade(seen_by(cy, id), turn.grade())
+  if @today >= ticket.safe_day() {
+    expect cy.send(regrading) fails e and e.message.contains("while its points are provisional")
+    return
+  }
+
+  cy.send(regrading)
+  if turn.graded_points() != ticket.graded { @note(turn.chair, :regraded(turn.grade())) }
+  edit book = @books[Int(turn.chair)]
+  book[book.size - 1].whereabouts = :out(Ticket { ..ticket, graded: turn.graded_points() })
+}
+
+fn Scorekeeper.undo(edit self, chair: Chair, cy: TestClient, id: Str) {
+  seen = seen_by(cy, id)
+  match @page(chair).whereabouts {
+    :booked_in => return
+    :logged(owner) => {
+      signed_in(owner.name).send(Server.repairs.withdraw(seen))
+      @note(chair, :withdrawn, author: owner.name)
+    }
+    :sent_back(on_day) | :out(Ticket { passed_on_day: on_day, .. }) => {
+      if on_day != @today {
+        expect cy.send(Server.inspections.undo(seen)) fails e and e.message.contains("on the day")
+        return
       }
 
-      @chairs[chair] = :on_bench
+      cy.send(Server.inspections.undo(seen))
+      @note(chair, :inspection_undone)
     }
+    :returned => {
+      cy.send(Server.returns.undo(seen))
+      @note(chair, :return_undone)
+    }
+    :retired => {
+      cy.send(Server.equipment.bring_back(seen))
+      @note(chair, :brought_back)
+    }
+  }
+
+  _ = @books[Int(chair)].pop()
+}
+
+fn Scorekeeper.tickets_out(self) -> List<Ticket> {
+  Chair.all.filter_map(chair => if @page(chair).whereabouts is :out(ticket) {
+    some(ticket)
+  } else {
+    none
+  })
+}
+
+fn Scorekeeper.ripening(self) -> List<Ticket> {
+  @tickets_out().filter(it => @today < it.safe_day()).sorted_by(it => it.safe_day())
+}
+
+fn Scorekeeper.score_for(self, owners: [Volunteer]) -> Score {
+  ripe = @tickets_out().filter(it => @today >= it.safe_day())
+  secure =
+    (Chair.all.flat_map(chair => @page(chair).banked) + ripe).filter(it => owners.has(it.owner))
+  provisional = @ripening().filter(it => owners.has(it.owner))
+  Score {
+    secure: secure.sum(it => it.points()),
+    provisional: provisional.sum(it => it.points()),
+    lasted_count: secure.size,
+    failed_count: Chair.all.sum(chair => @page(chair).cancelled.count(it => owners.has(it.owner))),
+    next_safe_on: provisional.first().map(it => day(it.safe_day())),
   }
 }
 
-// Their secure points, and their provisional ones.
-fn Scorekeeper.points_of(self, volunteer: Volunteer) -> (Int, Int) {
-  var secure = @banked[Int(volunteer)], provisional = 0
-  for chair in @chairs {
-    if chair is :out(ticket) and ticket.owner == volunteer {
-      if @today - ticket.passed_on_day < 31 {
-        provisional += ticket.points
-      } else {
-        secure += ticket.points
-      }
-    }
+data Row { name: Text, place: Int?, score: Score }
+
+// Going down the table, someone who is level with the row above gets that row's place.
+fn Scorekeeper.rows(self) -> List<Row> {
+  var rows = Volunteer.all
+    .map(volunteer => Row { name: volunteer.name, place: none, score: @score_for([volunteer]) })
+    .filter(row => row.score != Score {})
+    .sorted_by(row => (-row.score.secure, -row.score.provisional))
+  for i in 0..rows.count(row => row.score.secure > 0) {
+    is_level = i > 0 and rows[i - 1].score.secure == rows[i].score.secure
+    rows[i].place = if is_level { rows[i - 1].place } else { i + 1 }
   }
 
-  (secure, provisional)
+  rows
+}
+
+fn row_of(standing: Standing) -> Row {
+  Row { name: standing.person.name, place: standing.place, score: standing.score }
+}
+
+// Each chair that needs repair, with its offer.
+fn Scorekeeper.workbench(self) -> List<(Text, Int)> {
+  Chair.all
+    .filter(chair => @page(chair).whereabouts is :booked_in | :sent_back(_) | :returned)
+    .map(chair => (Text(chair.name), @page(chair).offer))
+}
+
+fn Scorekeeper.check_league(self, cy: TestClient) {
+  found = cy.send(Server.standings.league())
+  expect found.standings.map(row_of) == @rows()
+  expect found.total == @score_for(Volunteer.all)
+  in_service = Chair.all.map(chair => @page(chair)).filter(it => it.whereabouts is not :retired)
+  expect found.on_offer == in_service.sum(it => it.offer)
+  expect found.ripening.map(it => (it.details.tag[..], it.repairer.name[..], it.points, it.safe_on))
+    == @ripening().map(it => (it.chair.name, it.owner.name, it.points(), some(day(it.safe_day()))))
+}
+
+fn Scorekeeper.check_other_screens(self, cy: TestClient, ids: [Text]) {
+  on_bench = cy.send(Server.equipment.needing_repair())
+  expect on_bench.map(it => (Text(it.details.tag), it.offer)).sorted() == @workbench().sorted()
+  expect on_bench.map(it => it.offer) == @workbench().map(((_, offer)) => offer).sorted().reversed()
+
+  people = cy.send(Server.standings.league()).standings.map(it => it.person)
+  expect people.map(it => row_of(cy.send(Server.standings.volunteer(it.id)).standing)) == @rows()
+
+  for chair in Chair.all {
+    entries = cy.send(Server.logbook.of_item(ids[Int(chair)]))
+    expect entries.map(it => Line { chair, author: it.author, date: it.date, event: it.event })
+      == @diary.filter(line => line.chair == chair).reversed()
+  }
 }
 
 test "the standings agree with a scorekeeper's after every turn" (turns: [Turn; 24])
@@ -94,20 +265,19 @@ test "the standings agree with a scorekeeper's after every turn" (turns: [Turn; 
   set_time_limit(5m)
   play(() => {
     _ = Volunteer.all.map(volunteer => joined(volunteer.name))
-    cy = checker("cy")
+    var cy = checker("cy"), keeper = Scorekeeper {}
     ids = Chair.all.map(
       chair => cy.send(Server.equipment.book_in(wheelchair(chair.name), "Flat tyre"))
     )
-    var keeper = Scorekeeper {}
+    for chair in Chair.all { keeper.note(chair, :booked_in) }
     for turn in turns {
-      keeper.take_turn(turn, ids[Int(turn.chair)])
-      found = signed_in("cy").send(Server.standings.league())
-      expect found.on_offer == keeper.offers.sum()
-      for volunteer in Volunteer.all {
-        score = found.standings.first_where(it => it.person.name == volunteer.name)?.score
-          else Score {}
-        expect (score.secure, score.provisional) == keeper.points_of(volunteer)
-      }
+      wait_days(turn.pause.days)
+      keeper.today += turn.pause.days
+      cy = signed_in("cy")
+      keeper.take_turn(turn, cy, ids[Int(turn.chair)])
+      keeper.check_league(cy)
     }
+
+    keeper.check_other_screens(cy, ids)
   })
 }
