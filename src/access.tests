@@ -1,13 +1,14 @@
 import calls { Edit }
 import server/access_test { Customer }
-import server/scenarios { TestClient, anonymous }
+import server/scenarios { Reply, TestClient, anonymous, checkpoint }
 import server/two_worlds
-import ./account { joined, signed_in }
+import ./account { joined, mailed_code, signed_in }
 import ./equipment
 import ./inspections
 import ./main { play }
 import ./people { invited }
 import ./repairs
+import ./reset
 import ./returns
 import ./shown { ShownItem }
 import ./time_zone
@@ -41,6 +42,38 @@ test "only a coordinator can tell what a member's email address is" with scenari
       () => admin.post_call(Server.people.invite("Ann", "amy@example.com", :volunteer)),
     )
   })
+}
+
+// The member above has done nothing, so they're in no item, logbook or standings.
+test "a member's work doesn't give away their email address, even to a checker" with scenarios {
+  set_time_limit(5m)
+
+  // Outsiders would repeat Ann's own sign-in, password and all, so the scene has Bo guess at it.
+  two_worlds.run(play, except: ["POST /_calls/account/sign_in"], worlds => {
+    (admin, bo, cy) = (signed_in("admin"), joined("bo"), workshop.checker("cy"))
+    id = mend_new(bo, "WC-1")
+    expect bo.send(Server.time_zone.change(Edit.of("UTC", "Asia/Tokyo"))) fails _
+    _ = worlds.secretly_either(
+      owner: admin,
+      outsiders: [bo, cy, anonymous()],
+      () => join_and_work(admin, "ann", id),
+      () => join_and_work(admin, "zoe", id),
+    )
+    _ = bo.post_call(Server.account.sign_in("ann@example.com", "a-wrong-one"))
+    _ = bo.post_call(Server.repairs.withdraw(seen_by(bo, id)))
+    pass_as(cy, id, :routine)
+  })
+}
+
+// Ann is invited at this mailbox. She passes the item, records its return, and mends it herself.
+fn join_and_work(admin: TestClient, mailbox: Str, id: Str) -> Reply {
+  since = checkpoint()
+  admin.send(Server.people.invite("Ann", "{mailbox}@example.com", :checker))
+  anonymous().send(Server.reset.set_password(mailed_code(mailbox, since), "a-password"))
+  ann = signed_in(mailbox)
+  pass_as(ann, id, :tricky)
+  return_as(ann, id, 0)
+  ann.post_call(Server.repairs.log(id, "New tyre"))
 }
 
 const only_for_members = """
