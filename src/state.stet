@@ -95,11 +95,17 @@ pub State is saved_state.Stored {
     today = before.today(tx.now)
 
     only_own_name = names.all_changes(before.names, (member_id, _, _) => member_id == tx.user_id)
-    tx.guard_rule("only a coordinator can set someone else's name", only_own_name or is_coordinator)
-    tx.guard_rule(
+    kept_names = tx.keeps_rule(
+      "only a coordinator can set someone else's name",
+      only_own_name or is_coordinator,
+    )
+    proved require kept_names
+
+    kept_time_zone = tx.keeps_rule(
       "only a coordinator sets the time zone",
       time_zone == before.time_zone or is_coordinator,
     )
+    proved require kept_time_zone
 
     kept_own_work = tx.keeps_rule(
       "only its repairer logs, rewords or removes a repair, and not once it's inspected",
