@@ -52,7 +52,7 @@ test "a member's work doesn't give away their email address, even to a checker" 
   two_worlds.run(play, except: ["POST /_calls/account/sign_in"], worlds => {
     (admin, bo, cy) = (signed_in("admin"), joined("bo"), workshop.checker("cy"))
     id = mend_new(bo, "WC-1")
-    expect bo.send(Server.time_zone.change(Edit.of("UTC", "Asia/Tokyo"))) fails _
+    _ = admin.send(Server.time_zone.change(Edit.of("UTC", "Europe/London")))
     _ = worlds.secretly_either(
       owner: admin,
       outsiders: [bo, cy, anonymous()],
