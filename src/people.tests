@@ -1,3 +1,4 @@
+import calls { Edit }
 import test_tabs { open_tab }
 import server/scenarios { TestClient, anonymous, checkpoint }
 import ./account { mailed_code, signed_in }
@@ -5,6 +6,8 @@ import ./main { play }
 import ./people
 import ./reset
 import ./roles { Role }
+import ./standings
+import ./workshop { mend_new, pass_as, wait_days }
 
 // Returns someone whom the coordinator has invited, and their account's id.
 pub fn invited(name: Str, role: Role = :volunteer) -> (TestClient, Text) {
@@ -59,5 +62,44 @@ test "a coordinator can disable another, even the first, but not themselves" wit
     ann.send(Server.people.set_disabled(id_of(ann, "admin"), true))
     expect first.send(Server.people.list()) fails e and e.kind is :signed_out
     expect ann.send(Server.people.set_disabled(ann_id, true)) fails e and e.kind is :forbidden
+  })
+}
+
+test "someone who has left keeps their name, their points and their place" with scenarios {
+  play(() => {
+    ((ann, ann_id), admin) = (invited("ann"), signed_in("admin"))
+    pass_as(admin, mend_new(ann, "WC-1"), :tricky)
+    pass_as(admin, mend_new(invited("bo").0, "WC-2"), :routine)
+    admin.send(Server.people.set_disabled(ann_id, true))
+    expect admin.send(Server.people.withdraw(ann_id)) fails _
+    expect ripened_standings() == [("ann", 20, some(1)), ("bo", 10, some(2))]
+  })
+}
+
+test "taking someone's name doesn't take their points" with scenarios {
+  play(() => {
+    ((bo, _), admin) = (invited("bo"), signed_in("admin"))
+    pass_as(admin, mend_new(invited("ann").0, "WC-1"), :tricky)
+    pass_as(admin, mend_new(bo, "WC-2"), :routine)
+    _ = bo.send(Server.account.rename(Edit.of("bo", "ann")))
+    expect ripened_standings() == [("ann", 20, some(1)), ("ann", 10, some(2))]
+  })
+}
+
+// Waits until every repair is safe, and returns each row's name, secure points and place.
+fn ripened_standings() -> List<(Text, Int, Int?)> {
+  wait_days(31)
+  league = signed_in("admin").send(Server.standings.league())
+  league.standings.map(row => (row.person.name, row.score.secure, row.place))
+}
+
+test "a withdrawn invitation lets nobody in" with scenarios {
+  play(() => {
+    (admin, since) = (signed_in("admin"), checkpoint())
+    admin.send(Server.people.invite("ann", "ann@example.com", :checker))
+    code = mailed_code("ann", since)
+    admin.send(Server.people.withdraw(id_of(admin, "ann")))
+    expect anonymous().send(Server.reset.set_password(code, "a-password")) fails _
+    expect anonymous().send(Server.account.sign_in("ann@example.com", "a-password")) fails _
   })
 }
