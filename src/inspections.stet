@@ -15,7 +15,9 @@ export query queue(user: User, db: State, now: Now) -> List<ShownItem> {
 
 export mutation pass(edit db: State, edit tx: Tx, seen: Seen<Version>, grade: Grade, note: Remark) {
   claim succeeds == access.caller_may_decide(old db, old tx, seen, :inspect)
-  claim if succeeds { has_verdict(db, seen, :passed(grade)) }
+  claim if succeeds {
+    inspection_of(db, seen) is some(it) and it.verdict == :passed(grade) and it.note == note
+  }
 
   inspect(edit db, edit tx, seen, :passed(grade), note)
 }
@@ -23,7 +25,9 @@ export mutation pass(edit db: State, edit tx: Tx, seen: Seen<Version>, grade: Gr
 export mutation send_back(edit db: State, edit tx: Tx, seen: Seen<Version>, note: Remark) {
   claim succeeds
     == (access.caller_may_decide(old db, old tx, seen, :inspect) and not note.is_blank())
-  claim if succeeds { has_verdict(db, seen, :sent_back) }
+  claim if succeeds {
+    inspection_of(db, seen) is some(it) and it.verdict == :sent_back and it.note == note
+  }
 
   inspect(edit db, edit tx, seen, :sent_back, note)
 }
@@ -42,7 +46,7 @@ fn inspect(edit db: State, edit tx: Tx, seen: Seen<Version>, verdict: Verdict, n
 // The inspection keeps its date, so the repair is safe no later than it would have been.
 export mutation regrade(edit db: State, edit tx: Tx, seen: Seen<Version>, grade: Grade) {
   claim succeeds == access.caller_may_decide(old db, old tx, seen, :regrade)
-  claim if succeeds { has_verdict(db, seen, :passed(grade)) }
+  claim if succeeds { inspection_of(db, seen)?.verdict == :passed(grade) }
 
   (id, item) = access.seen_item_for(db, tx, seen, :regrade)
   repair = item.latest() else never
@@ -57,6 +61,6 @@ export mutation undo(edit db: State, edit tx: Tx, seen: Seen<Version>) {
   db.save_item(edit tx, id, item.with_latest(repair), :inspection_undone)
 }
 
-spec fn has_verdict(db: State, seen: Seen<Version>, verdict: Verdict) -> Bool {
-  db.latest_repair(seen.value.item_id)?.inspection?.verdict == verdict
+spec fn inspection_of(db: State, seen: Seen<Version>) -> Inspection? {
+  db.latest_repair(seen.value.item_id)?.inspection
 }

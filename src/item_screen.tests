@@ -1,9 +1,13 @@
+import calls { Edit }
 import test_tabs { css }
 import server/scenarios
 import ./account { joined }
+import ./equipment
 import ./inspections
+import ./logbook
 import ./main { play }
-import ./workshop { checker, mend, mend_new, pass_as, return_as, seen_by, wait_days }
+import ./repairs
+import ./workshop { checker, mend, mend_new, pass_as, return_as, seen_by, wait_days, wheelchair }
 
 test "an item's screen follows its points from one repair to the next" with scenarios, test_tabs {
   play(() => {
@@ -91,5 +95,16 @@ test "a checker puts their mistakes right, and the logbook keeps them all"
       "ann logged a repair",
       "ann booked it in",
     ]
+  })
+}
+
+test "the logbook has a rewording and a change of details" with scenarios {
+  play(() => {
+    (ann, cy) = (joined("ann"), checker("cy"))
+    id = mend_new(ann, "WC-1")
+    _ = ann.send(Server.repairs.reword(id, Edit.of("New tube", "New tyre")))
+    _ = cy.send(Server.equipment.edit_details(id, Edit.of(wheelchair("WC-1"), wheelchair("WC-9"))))
+    expect ann.send(Server.logbook.of_item(id)).map(it => (it.author, it.event))
+      == [("cy", :details_changed), ("ann", :reworded), ("ann", :logged), ("ann", :booked_in)]
   })
 }

@@ -97,6 +97,23 @@ test "a volunteer's screen has the repairs behind their points" with scenarios, 
   })
 }
 
+test "a volunteer's newest repair comes first, even if it's of their oldest item"
+    with scenarios, test_tabs {
+  play(() => {
+    (ann, cy) = (joined("ann"), checker("cy"))
+    id = mend_new(ann, "OLD")
+    pass_as(cy, id, :routine)
+    wait_days(1)
+    _ = mend_new(ann, "NEW")
+    wait_days(1)
+    return_as(cy, id, 2)
+    mend(ann, id)
+    tab = ann.open_tab("/")
+    tab.click("My repairs")
+    expect column_of(tab, "repairs", 3) == ["Mar 3, 2027", "Mar 2, 2027", "Mar 1, 2027"]
+  })
+}
+
 test "someone who hasn't logged a repair has an empty record" with scenarios, test_tabs {
   play(() => {
     tab = joined("ann").open_tab("/")
