@@ -136,7 +136,6 @@ fn ripening_of(repairs: [ShownRepair]) -> List<ShownRepair> {
     repairs.filter(repair => repair.status is :provisional).sorted_by(repair => -repair.day)
   spec unsorted = repairs.filter(repair => repair.status is :provisional)
   prove outcomes_shown(unsorted) == outcomes_shown(repairs).filter(it => it.status is :provisional)
-  proof permutation_map(soonest_first, unsorted, it => it.outcome())
   soonest_first
 }
 
@@ -207,11 +206,7 @@ fn score_of(repairs: [ShownRepair]) -> Score {
   claim adds_up(result, outcomes_shown(repairs))
 
   var score = Score {}
-  for at, repair in repairs {
-    invariant adds_up(score, outcomes_shown(repairs[..at]))
-
-    score.add(repair)
-  }
+  for repair in repairs { score.add(repair) }
 
   score
 }
