@@ -53,4 +53,4 @@ Mistakes:
 
 Dates:
 - A day ends at midnight in the workshop's time zone, which is UTC until a coordinator sets it.
-- A change of time zone is refused while it would make secure points provisional again. It can be made after midnight in the new zone.
+- A change of time zone is refused while it would turn the date back into thirty days that have ended, even for a repair that has come back. It can be made once the date there has caught up.

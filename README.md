@@ -19,7 +19,7 @@ For every mutation, including any that's added later (src/state.stet and src/lea
 - An inspection is in its checker's name and dated today. A return is in its checker's name, and dated between the inspection and today. Working out today's date in the workshop's time zone is only tested.
 - An inspection is only undone on the day it was made. While it stands, only its grade can change, and only while the points are provisional.
 - A repair whose points are secure isn't regraded or removed, and what it took from an offer doesn't change.
-- A change of time zone leaves secure points secure.
+- A change of time zone doesn't reopen a repair's thirty days.
 - A repair doesn't change while another follows it.
 - Each change to an item gives it another revision, and adds an entry to its logbook, in the caller's name and dated today. No entry is changed or removed.
 

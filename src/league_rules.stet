@@ -2,6 +2,7 @@
 // don't call access.stet, so that a slip there can't get past them too.
 import time { Date }
 import server/saved_state { Tx }
+import ../share/ripening { is_within_term }
 import ./model/item { Item }
 import ./model/points
 import ./model/repair { Repair }
@@ -83,12 +84,16 @@ pub fn keeps_secure_points(before: State, after: State, today: Date) -> Bool {
   })
 }
 
-// A status depends on the date, and so on the time zone. Only a change of zone reads every item.
-pub fn keeps_points_ripe(before: State, after: State, tx: Tx, today: Date) -> Bool {
+// A status depends on the date, and so on the time zone. This ignores returns, since they can be
+// undone. Only a change of zone reads every item.
+pub fn keeps_terms_ended(before: State, after: State, tx: Tx, today: Date) -> Bool {
   if after.time_zone == before.time_zone { return true }
   new_date = after.today(tx.now)
   before.items.all().values().all(item => {
-    item.repairs.all(it => it.status(today) != :secure or it.status(new_date) == :secure)
+    item.repairs.all(repair => {
+      passed_on = repair.passed_on() else return true
+      is_within_term(passed_on, today) or not is_within_term(passed_on, new_date)
+    })
   })
 }
 

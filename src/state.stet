@@ -143,11 +143,11 @@ pub State is saved_state.Stored {
     )
     proved require kept_secure_points
 
-    kept_points_ripe = tx.keeps_rule(
-      "a change of time zone leaves secure points secure",
-      league_rules.keeps_points_ripe(before, after, tx, today),
+    kept_terms_ended = tx.keeps_rule(
+      "a change of time zone doesn't reopen a repair's thirty days",
+      league_rules.keeps_terms_ended(before, after, tx, today),
     )
-    proved require kept_points_ripe
+    proved require kept_terms_ended
 
     kept_earlier_repairs = tx.keeps_rule(
       "a repair doesn't change once another has followed it",

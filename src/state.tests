@@ -117,13 +117,14 @@ test "a secure repair isn't regraded" {
     == "a secure repair isn't regraded or removed"
 }
 
-test "a change of time zone leaves secure points secure" {
-  today = each(30, 31, 32)
-  broken = broken_by("cy", :coordinator, state_with([passed()]), today, (db, _) => {
+test "a change of time zone doesn't reopen a repair's thirty days" {
+  (today, repair) = (each(30, 31, 32), each(passed(), failed()))
+  broken = broken_by("cy", :coordinator, state_with([repair]), today, (db, _) => {
     db.time_zone = "Pacific/Honolulu"
   })
 
-  expect broken == unless(today != 31, "a change of time zone leaves secure points secure")
+  expect broken
+    == unless(today != 31, "a change of time zone doesn't reopen a repair's thirty days")
 }
 
 test "an inspection is only undone on the day it was made" {

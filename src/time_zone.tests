@@ -5,7 +5,7 @@ import ./inspections
 import ./main { play }
 import ./model/repair { day }
 import ./standings
-import ./workshop { checker, look_at, mend_new, pass_as, seen_by, wait_days }
+import ./workshop { checker, look_at, mend_new, pass_as, return_as, seen_by, wait_days }
 
 test "the thirtieth day ends at the workshop's midnight" with scenarios, test_tabs {
   play(() => {
@@ -44,13 +44,26 @@ test "a change of time zone doesn't make secure points provisional again" with s
     // It's 09:00 UTC on the safe date, and still 23:00 on the thirtieth day in Honolulu.
     (admin, moving) =
       (signed_in("admin"), Server.time_zone.change(Edit.of("UTC", "Pacific/Honolulu")))
-    expect admin.send(moving) fails e and e.message.contains("provisional again")
+    expect admin.send(moving) fails e and e.message.contains("thirty days")
 
     wait(1h)
     expect admin.send(moving) == "Pacific/Honolulu"
     expect admin.send(Server.inspections.regrade(seen_by(admin, id), :quick_fix)) fails e
       and e.message.contains("while its points are provisional")
     expect look_at(admin, id).repairs.map(it => (it.status, it.points)) == [(:secure, 40)]
+  })
+}
+
+test "a return, which could be undone afterwards, doesn't let the thirty days be reopened"
+    with scenarios {
+  play(() => {
+    id = mend_new(joined("ann"), "WC-1")
+    pass_as(checker("cy"), id, :rebuild)
+    wait_days(31)
+    admin = signed_in("admin")
+    return_as(admin, id, each(30, 31))
+    expect admin.send(Server.time_zone.change(Edit.of("UTC", "Pacific/Honolulu"))) fails e
+      and e.message.contains("thirty days")
   })
 }
 

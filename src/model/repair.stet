@@ -35,6 +35,8 @@ pub fn Repair.has_passed(self) -> Bool {
 }
 
 pub fn Repair.passed_on(self) -> Date? {
+  claim result == if @inspection?.verdict is some(:passed(_)) { @inspection?.date } else { none }
+
   if @has_passed() { @inspection?.date } else { none }
 }
 
