@@ -5,6 +5,7 @@
 2. **How late may a return be written down?** The spec goes by the return's date, so today there's no limit. A return that's dated day 28 and recorded on day 40 cancels points that were being shown as secure. The checker is warned first, and the logbook keeps both dates.
 3. **When do the thirty days start?** Today, on the day that the repair passes inspection, since it has no points until then. That's day 0. A repair that passes on 1 March has its thirtieth day on 31 March, and is safe on 1 April.
 4. **Does the league have seasons?** Today it doesn't, and points add up for good.
+5. **May a checker take points that they put on offer?** The spec only stops them inspecting their own repair. So today a checker can raise someone's grade, record that repair's return, and then mend the item themselves. Another checker has to pass their repair, and the logbook shows each step.
 
 ## Rules that must always hold
 From the spec:

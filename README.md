@@ -13,33 +13,51 @@ Open http://127.0.0.1:8081 and sign in with those, as the coordinator. Set the w
     stet accept                        # records the saved types, after they change
 
 ## What's proved
-For every mutation, including any that's added later (src/state.stet and src/league_rules.stet):
+For every change to the saved data, including by a mutation that's added later (src/state.stet and src/league_rules.stet). No change may skip these proofs, and each rule is also checked as the server runs:
 - Only a checker inspects or regrades a repair, or records or undoes its return, and never for their own repair.
 - Only its repairer logs, rewords or withdraws a repair, and not while it has an inspection.
-- An inspection is in its checker's name and dated today. A return is in its checker's name, and dated between the inspection and today. Working out today's date in the workshop's time zone is only tested.
+- An inspection is in its checker's name and dated today. A return is in its checker's name, and dated between the inspection and today.
 - An inspection is only undone on the day it was made. While it stands, only its grade can change, and only while the points are provisional.
-- A repair whose points are secure isn't regraded or removed, and what it took from an offer doesn't change.
-- A change of time zone doesn't reopen a repair's thirty days.
+- A repair whose points are secure isn't regraded or removed, and what it took from an offer doesn't change. A return that's recorded late can still cancel them (NOTES.md, question 2).
 - A repair doesn't change while another follows it.
-- Each change to an item gives it another revision, and adds an entry to its logbook, in the caller's name and dated today. No entry is changed or removed.
+- Only a coordinator sets the time zone or someone else's name. A change of zone doesn't reopen a repair's thirty days.
+- Each change to an item gives it another revision, and adds an entry to its logbook, in the caller's name and dated today. No entry is changed or removed. That the entry names the right deed is only tested.
 
 For any item's history (src/model/ and share/ripening.stet):
 - Points are provisional through the thirtieth day, and secure from the safe date.
 - A return dated on or before the thirtieth day cancels them, and a later one leaves them secure.
-- Cancelled points go to the next repair that passes, and none is lost or counted twice.
-- Only its latest repair can be provisional. That follows from each earlier repair having been sent back or returned, which is checked whenever an item is made or changed.
+- Cancelled points go to the next repair that passes, and none is lost or counted twice. An item that's in use or retired offers nothing.
+- Only its latest repair can be provisional. That follows from each earlier repair having been sent back or returned, which is checked at run time whenever an item is made or changed.
 
-It's also proved that the permission check lets anyone log a repair of an item that needs one, and any other checker inspect it and record its return (src/access.stet). That these are then saved as asked is only tested.
+For the figures that the server sends, whatever is saved (src/standings.stet, src/shown.stet and src/equipment.stet):
+- An item's screen and the workbench get the item's true offer, and each repair's true status, points and safe date. The equipment list gets true offers.
+- The league has one row for each person who has had a repair pass, and no others. A row has their secure and provisional points, how many of their repairs lasted and failed, and their next safe date. The totals and the points on offer are right too.
+- Places go by secure points alone, ties share a place, and someone with no secure points has none. Rows are in order of secure points, and then provisional ones.
+- Every point that was graded is in someone's row, on offer, or held by a retired item.
+- The ripening list has just the provisional repairs. A volunteer's screen gets just their repairs, and the score and place that they have in the league.
+
+For a request (src/access.stet and the mutations):
+- The permission check allows just what NOTES.md says, for each thing that can be done to an item.
+- Logging a repair of a known item, passing it, sending it back, regrading it and recording its return each succeed just when they should, and save what was asked. For the other mutations, that's only tested.
+
+### Where the proofs stop
+- They take the caller, their role and the time as given, and trust Stet's store. If the machine's clock is set back, points can become provisional again.
+- They're about calls that return. The server isn't proved free of panics, and a request that panics saves nothing.
+- The first list is about changes, so it says nothing of rows that an earlier release saved.
+- They end at what a query returns. Nothing that the page draws is proved.
 
 ## What's only tested
-- Adding points up into the standings. Generated seasons are compared with a separate scorekeeper's totals.
+- Working out today's date in the workshop's time zone, and how many points each grade is worth.
+- Whole seasons. Generated ones log, pass, send back, return, regrade, undo, withdraw and retire. Their scores, places, safe dates, offers and logbooks are compared with a separate scorekeeper's.
+- Which items are on the workbench and in the checkers' lists, the names and tags beside the figures, and the order of every list but the league.
 - Everything on the page. Its figures and lists are compared with answers worked out by hand.
-- That visitors see nothing, and only coordinators see email addresses.
-- Out-of-date screens, people acting at once, lost replies, restarts, and a workshop of 2,000 items.
-- Accounts, unique tags, and who may edit or retire an item or set the time zone.
+- That visitors see nothing, and only coordinators see email addresses. A scene is played twice with one address changed, and the replies to volunteers, checkers and visitors have to be the same.
+- People acting at once, lost replies, restarts, and a workshop of 2,000 items.
+- Accounts and invitations. Unique tags are tested too, and the store checks them at run time.
 
 ## Finding your way
 - src/model/ has what's saved, and how points are worked out from it. Start with repair.stet.
+- src/model/outcome.stet and src/true_standings.stet say what the figures have to be. Only claims use them.
 - src/access.stet says who may do what, and the other files in src/ export what the page calls.
 - site/src/ has a file for each screen, and share/ has what both sides use.
 
