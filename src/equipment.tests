@@ -54,6 +54,18 @@ test "details are corrected by a checker or by whoever booked the item in"
   })
 }
 
+test "a volunteer can't dodge a return by changing the tag of an item that they mended"
+    with scenarios {
+  play(() => {
+    ann = joined("ann")
+    id = mend_new(ann, "WC-1")
+    pass_as(checker("cy"), id, :rebuild)
+    retagging = Server.equipment.edit_details(id, Edit.of(wheelchair("WC-1"), wheelchair("OLD")))
+    expect ann.send(retagging) fails e and e.kind is :forbidden
+    expect mend_new(ann, "WC-1") fails e and e.message == "Another item already has that tag."
+  })
+}
+
 test "a retired item leaves the workbench, and brings its offer back with it"
     with scenarios, test_tabs {
   play(() => {
