@@ -103,6 +103,18 @@ pub fn keeps_earlier_repairs(before: State, after: State) -> Bool {
   })
 }
 
+// People find an item by its tag, so the tag decides whose points a return cancels, and which chair
+// has an offer.
+pub fn keeps_points_with_their_tag(before: State, after: State, tx: Tx) -> Bool {
+  after.items.all_changes(before.items, (_, old_item, new_item) => {
+    was = old_item else return true
+    is_judge = tx.role >= Role.checker.rank() and was.repairs.last()?.repairer_id != tx.user_id
+    new_item?.details.tag == was.details.tag
+      or is_judge
+      or not was.repairs.any(repair => repair.has_passed())
+  })
+}
+
 pub fn logs_each_change(before: State, after: State) -> Bool {
   after.items.all_changes(before.items, (id, _, _) => {
     after.logbook.total_change(before.logbook, entry => if entry.item_id == id { 1 } else { 0 }) > 0

@@ -167,6 +167,12 @@ pub State is saved_state.Stored {
     )
     proved require kept_verdicts
 
+    kept_tags = tx.keeps_rule(
+      "once a repair has passed, only a checker who didn't do the latest one changes the tag",
+      league_rules.keeps_points_with_their_tag(before, after, tx),
+    )
+    proved require kept_tags
+
     kept_logbook = tx.keeps_rule(
       "the logbook is never changed",
       logbook.all_old_rows(before.logbook, _ => false),

@@ -170,6 +170,26 @@ test "a repair doesn't change once another has followed it" {
   }
 }
 
+// The rule that someone breaks by giving an item with these repairs another tag.
+fn retagging(repairs: [Repair], user_id: Str, role: Role) -> Text? {
+  item = item_with(repairs)
+  retagged = Item { ..item, details: Details { ..item.details, tag: "WC-2" } }
+  broken_by(user_id, role, state_with(repairs), (db, tx) => {
+    db.save_item(edit tx, "1", retagged, :details_changed)
+  })
+}
+
+test "once a repair has passed, only a checker who didn't do the latest one changes the tag" {
+  rule = "once a repair has passed, only a checker who didn't do the latest one changes the tag"
+  expect retagging([sent_back(), waiting()], "ann", :volunteer) is none
+  histories: List<List<Repair>> = [[passed()], [failed()], [failed(), waiting()]]
+  for repairs in histories {
+    expect retagging(repairs, "ann", :coordinator) == rule
+    expect retagging(repairs, "bo", :volunteer) == rule
+    expect retagging(repairs, "cy", :checker) is none
+  }
+}
+
 test "the logbook is never changed" {
   var before = State {}
   entry = Entry { item_id: "1", author_id: "ann", date: day(0), event: :logged }
