@@ -23,6 +23,7 @@ So that nobody is cheated:
 - An inspection is only undone on the day it was made. While it stands, only its grade can change, and only while the points are provisional.
 - A repair whose points are secure is never regraded or removed, and what it took from an offer never changes.
 - A repair doesn't change while another follows it.
+- Once one of an item's repairs has passed, only a checker changes its tag, and not if the latest repair is their own.
 - Each change to an item adds a logbook entry, in the name of whoever made it and dated that day.
 - Nothing in the logbook is ever changed or removed.
 - Only people who were invited see anything, and only coordinators see email addresses.
@@ -33,7 +34,7 @@ Who may do what:
 - A **checker** is a volunteer who also inspects repairs, records returns and retires equipment.
 - A **coordinator** is a checker who also invites people, gives roles, disables accounts and sets the workshop's time zone.
 - Everyone can change their own name.
-- An item's details can be corrected by a checker, or by whoever booked it in.
+- An item's details can be corrected by a checker, or by whoever booked it in. Its tag has the stricter rule above.
 
 Points:
 - The grades are Quick fix (5 points), Routine (10), Tricky (20) and Rebuild (40).

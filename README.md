@@ -20,6 +20,7 @@ For every change to the saved data, including by a mutation that's added later (
 - An inspection is only undone on the day it was made. While it stands, only its grade can change, and only while the points are provisional.
 - A repair whose points are secure isn't regraded or removed, and what it took from an offer doesn't change. A return that's recorded late can still cancel them (NOTES.md, question 2).
 - A repair doesn't change while another follows it.
+- Once one of an item's repairs has passed, only a checker changes its tag, and not if the latest repair is their own.
 - Only a coordinator sets the time zone or someone else's name. A change of zone doesn't reopen a repair's thirty days.
 - Each change to an item gives it another revision, and adds an entry to its logbook, in the caller's name and dated today. No entry is changed or removed. That the entry names the right deed is only tested.
 

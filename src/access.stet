@@ -32,6 +32,7 @@ pub type Action =
   | record_return
   | undo_return
   | edit_details
+  | retag
   | retire
   | bring_back
 
@@ -63,6 +64,7 @@ pub fn refusal(actor: Actor, item: Item, action: Action) -> Text? {
     :record_return => judging_refusal(actor, item, returning_refusal)
     :undo_return => judging_refusal(actor, item, unreturning_refusal)
     :edit_details => editing_refusal(actor, item)
+    :retag => retagging_refusal(actor, item)
     :retire | :bring_back if not actor.is_checker => only_checkers
     :retire =>
       unless(item.stage() is :needs_repair, "Only an item that needs repair can be retired.")
@@ -87,6 +89,11 @@ spec fn may(actor: Actor, item: Item, action: Action) -> Bool {
     :record_return => is_judge and is_in_use
     :undo_return => is_judge and is_back
     :edit_details => actor.is_checker or item.booked_in_by == actor.id
+    :retag => if item.repairs.any(it => it.has_passed()) {
+      actor.is_checker and latest?.repairer_id != actor.id
+    } else {
+      actor.is_checker or item.booked_in_by == actor.id
+    }
     :retire => actor.is_checker and needs_repair
     :bring_back => actor.is_checker and not is_open
   }
@@ -141,6 +148,15 @@ fn editing_refusal(actor: Actor, item: Item) -> Text? {
   unless(
     actor.is_checker or item.booked_in_by == actor.id,
     "Only a checker, or whoever booked this item in, can change its details.",
+  )
+}
+
+// Returns are recorded by tag, so changing one decides points too.
+fn retagging_refusal(actor: Actor, item: Item) -> Text? {
+  if not item.repairs.any(repair => repair.has_passed()) { return editing_refusal(actor, item) }
+  unless(
+    actor.is_checker and item.latest()?.repairer_id != actor.id,
+    "This item has earned points, so only a checker who didn't do its latest repair can change its tag.",
   )
 }
 

@@ -6,6 +6,7 @@ import ./account { joined, mailed_code, signed_in }
 import ./equipment
 import ./inspections
 import ./main { play }
+import ./model/item { Details }
 import ./people { invited }
 import ./repairs
 import ./reset
@@ -121,23 +122,23 @@ test "at each stage, the server refuses whatever the page doesn't offer" with sc
     // Ann did the repair and is a checker too, Bo is a volunteer, and Cy is another checker.
     (ann, bo, cy) = (workshop.checker("ann"), joined("bo"), workshop.checker("cy"))
     id = mend_new(ann, "WC-1")
-    expect_only(ann, id, [:amend_repair, :edit_details])
+    expect_only(ann, id, [:amend_repair, :edit_details, :retag])
     expect_only(bo, id, [])
-    expect_only(cy, id, [:inspect, :edit_details])
+    expect_only(cy, id, [:inspect, :edit_details, :retag])
 
     pass_as(cy, id, :routine)
     expect_only(ann, id, [:edit_details])
     expect_only(bo, id, [])
-    expect_only(cy, id, [:regrade, :undo_inspection, :record_return, :edit_details])
+    expect_only(cy, id, [:regrade, :undo_inspection, :record_return, :edit_details, :retag])
 
     return_as(cy, id, 0)
     expect_only(ann, id, [:log_repair, :edit_details, :retire])
     expect_only(bo, id, [:log_repair])
-    expect_only(cy, id, [:log_repair, :undo_return, :edit_details, :retire])
+    expect_only(cy, id, [:log_repair, :undo_return, :edit_details, :retag, :retire])
 
     cy.send(Server.equipment.retire(seen_by(cy, id)))
     expect_only(bo, id, [])
-    expect_only(cy, id, [:edit_details, :bring_back])
+    expect_only(cy, id, [:edit_details, :retag, :bring_back])
   })
 }
 
@@ -161,6 +162,10 @@ fn attempt(person: TestClient, item: ShownItem, action: Action) {
     :undo_return => person.send(Server.returns.undo(seen))
     :edit_details => {
       _ = person.send(Server.equipment.edit_details(id, Edit.of(item.details, item.details)))
+    }
+    :retag => {
+      retagged = Details { ..item.details, tag: "WC-9" }
+      _ = person.send(Server.equipment.edit_details(id, Edit.of(item.details, retagged)))
     }
     :retire => person.send(Server.equipment.retire(seen))
     :bring_back => person.send(Server.equipment.bring_back(seen))

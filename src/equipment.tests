@@ -66,6 +66,23 @@ test "a volunteer can't dodge a return by changing the tag of an item that they 
   })
 }
 
+test "an item that has earned points can still have its details corrected"
+    with scenarios, test_tabs {
+  play(() => {
+    (ann, cy) = (joined("ann"), checker("cy"))
+    id = mend_new(ann, "WC-1")
+    pass_as(cy, id, :rebuild)
+    _ = cy.send(Server.equipment.edit_details(id, Edit.of(wheelchair("WC-1"), wheelchair("WC-9"))))
+
+    tab = ann.open_tab("/equipment/{id}")
+    tab.click("Edit details")
+    expect tab.attribute("Tag", "readonly") is not none
+    tab.type("Kind", "Walking frame")
+    tab.click("Save")
+    expect tab.texts(css(".item-heading :is(h1, p)")) == ["WC-9", "Walking frame"]
+  })
+}
+
 test "a retired item leaves the workbench, and brings its offer back with it"
     with scenarios, test_tabs {
   play(() => {

@@ -51,6 +51,7 @@ pub view NewItemFields() {
 
 pub view DetailsDialog(item: ShownItem, on.close) {
   var draft = Draft.of(item.details)
+  live may_retag = item.allowed.has(:retag)
 
   <Dialog aria-label="Item details" on.close={on.close()}>
     <form
@@ -62,7 +63,10 @@ pub view DetailsDialog(item: ShownItem, on.close) {
       }
     >
       <h2>"Item details"</h2>
-      <Field label="Tag" value={edit @draft.tag} required autofocus/>
+      <Field label="Tag" value={edit @draft.tag} required readonly={not @may_retag} autofocus/>
+      if not @may_retag {
+        <p class="muted">"Only a checker who didn't do its latest repair can change the tag now."</p>
+      }
       <label>"Kind" <select value={edit @draft.kind}><KindOptions/></select></label>
       <Field label="Make and model" value={edit @draft.model}/>
       <footer>
