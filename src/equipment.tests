@@ -33,6 +33,20 @@ test "no two items have the same tag, however it's typed" with scenarios {
   })
 }
 
+test "a tag that's pasted with an invisible space finds the item that's in use"
+    with scenarios, test_tabs {
+  play(() => {
+    ann = joined("ann")
+    pass_as(checker("cy"), mend_new(ann, "WC-1"), :rebuild)
+    expect mend_new(ann, "WC-1\u{200b}") fails e
+      and e.message == "Another item already has that tag."
+
+    tab = ann.open_tab("/log")
+    tab.type("Tag", "WC-1\u{200b}")
+    expect tab.has_text(css(".alert"), "This item is marked as in use.")
+  })
+}
+
 test "details are corrected by a checker or by whoever booked the item in"
     with scenarios, test_tabs {
   play(() => {
