@@ -1,8 +1,8 @@
 import test_tabs { css }
 import server/scenarios
-import ./account { joined }
+import ./account { joined, signed_in }
 import ./main { play }
-import ./workshop { checker, mend, mend_new, pass_as, return_as, seen_by, wheelchair }
+import ./workshop { checker, look_at, mend, mend_new, pass_as, return_as, seen_by, wheelchair }
 import ./standings
 import ./returns
 
@@ -30,6 +30,44 @@ test "no two items have the same tag, however it's typed" with scenarios {
       expect ann.send(Server.equipment.book_in(wheelchair(tag), "Flat tyre")) fails e
         and e.message == "Another item already has that tag."
     }
+  })
+}
+
+table Unseen         | text: Str {
+  nothing            | ""
+  zero_width_space   | "\u{200b}"
+  joiner             | "\u{200d}"
+  word_joiner        | "\u{2060}"
+  byte_order_mark    | "\u{feff}"
+  soft_hyphen        | "\u{ad}"
+  direction_mark     | "\u{200e}"
+  direction_override | "\u{202d}"
+  variation_selector | "\u{fe0f}"
+  filler             | "\u{3164}"
+  control            | "\u{1}"
+}
+
+table Gap  | text: Str {
+  space    | " "
+  double   | "  "
+  no_break | "\u{a0}"
+  thin     | "\u{2009}"
+  tab      | "\t"
+  new_line | "\n"
+}
+
+test "a tag is saved and compared as it reads" (marks: [Unseen; 4], gaps: [Gap; 3]) with scenarios {
+  set_time_limit(2m)
+  (mark, gap) = (marks.map(it => it.text), gaps.map(it => it.text))
+  typed = "{mark[0]}{gap[0]}W{mark[1]}C{gap[1]}{mark[2]}1{gap[2]}{mark[3]}"
+  play(() => {
+    admin = signed_in("admin")
+    expect look_at(admin, mend_new(admin, typed)).details.tag == "WC 1"
+    expect mend_new(admin, "wc 1") fails e and e.message == "Another item already has that tag."
+    expect mend_new(admin, typed) fails e and e.message == "Another item already has that tag."
+    expect mend_new(admin, "\u{200e}{mark.join(gap[0])}") fails e
+      and e.message == "Enter the item's tag."
+    _ = mend_new(admin, "WC 11")
   })
 }
 
