@@ -45,7 +45,7 @@ Points:
 - Someone whose account is disabled keeps their points and their place.
 
 Equipment:
-- Each item has its own tag. Capitals, and spaces at either end, don't make a tag different.
+- Each item has its own tag. Capitals, invisible characters and extra spaces don't make a tag different.
 - A repair can only be logged for an item that needs one. If it's out in use, a checker records its return first.
 - Only an item that needs repair can be retired. Its offer is held until it's brought back.
 

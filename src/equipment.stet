@@ -3,6 +3,7 @@ import calls { Edit, Seen }
 import unicode
 import server/backend { Now, Tx, User }
 import ../share/stages { Stage }
+import ../share/tags
 import ./access { Version }
 import ./model/item { Details, Item, Tag }
 import ./model/repair { Fault }
@@ -108,9 +109,9 @@ export mutation bring_back(edit db: State, edit tx: Tx, seen: Seen<Version>) {
   db.save_item(edit tx, id, Item { ..item, retired_on: none }, :brought_back)
 }
 
-// Trims the tag, and refuses it if an item other than `id` has it.
+// Tidies the tag, and refuses it if an item other than `id` has it.
 fn with_free_tag(db: State, id: Str, details: Details) -> Details {
-  tag = Tag.of(unicode.trim(details.tag))
+  tag = Tag.of(tags.tidied(details.tag))
     else fail calls.invalid("Enter the item's tag.", field: "tag")
   if db.items.find(it => it.tag, unicode.name_key(tag)) is some((owner_id, _)) and owner_id != id {
     fail calls.invalid("Another item already has that tag.", field: "tag")

@@ -2,19 +2,21 @@
 import text_search
 import unicode
 import widgets/combobox { Combobox }
+import ../../share/tags
 import ../../src/equipment { ListedItem }
 import ./parts { describe }
 
 const most_suggestions = 8
 
 pub fn item_with_tag(items: [ListedItem], tag: Str) -> ListedItem? {
-  wanted = unicode.name_key(tag)
-  items.first_where(item => unicode.name_key(item.details.tag) == wanted)
+  wanted = unicode.name_key(tags.tidied(tag))
+  items.first_where(item => unicode.name_key(tags.tidied(item.details.tag)) == wanted)
 }
 
 pub view TagField(edit tag: Text, suggested: List<ListedItem>, ...Combobox) {
+  live wanted = tags.tidied(@tag)
   live matches = suggested.filter(
-    item => text_search.contains("{item.details.tag} {describe(item.details)}", @tag.trim())
+    item => text_search.contains("{item.details.tag} {describe(item.details)}", @wanted)
   )
 
   <div>
