@@ -67,6 +67,28 @@ test "a return, which could be undone afterwards, doesn't let the thirty days be
   })
 }
 
+test "a change of time zone doesn't let yesterday's inspection be undone" with scenarios {
+  play(() => {
+    id = mend_new(joined("ann"), "WC-1")
+    pass_as(checker("cy"), id, :rebuild)
+    wait_days(1)
+    admin = signed_in("admin")
+    _ = admin.post_call(Server.time_zone.change(Edit.of("UTC", "Pacific/Honolulu")))
+    expect admin.send(Server.inspections.undo(seen_by(admin, id))) fails e
+      and e.message.contains("on the day")
+  })
+}
+
+test "a change of time zone doesn't stop a return from being recorded" with scenarios {
+  play(() => {
+    (id, cy) = (mend_new(joined("ann"), "WC-1"), checker("cy"))
+    pass_as(cy, id, :rebuild)
+    _ = signed_in("admin").post_call(Server.time_zone.change(Edit.of("UTC", "Pacific/Honolulu")))
+    expect look_at(cy, id).repairs[0].day == 0
+    return_as(cy, id, 0)
+  })
+}
+
 test "a change of time zone may turn the date back if secure points stay secure" with scenarios {
   play(() => {
     pass_as(checker("cy"), mend_new(joined("ann"), "WC-1"), :rebuild)
