@@ -2,7 +2,6 @@
 // don't call access.stet, so that a slip there can't get past them too.
 import time { Date }
 import server/saved_state { Tx }
-import ../share/ripening { is_within_term }
 import ./model/item { Item }
 import ./model/points
 import ./model/repair { Repair }
@@ -84,17 +83,9 @@ pub fn keeps_secure_points(before: State, after: State, today: Date) -> Bool {
   })
 }
 
-// A status depends on the date, and so on the time zone. This ignores returns, since they can be
-// undone. Only a change of zone reads every item.
-pub fn keeps_terms_ended(before: State, after: State, tx: Tx, today: Date) -> Bool {
-  if after.time_zone == before.time_zone { return true }
-  new_date = after.today(tx.now)
-  before.items.all().values().all(item => {
-    item.repairs.all(repair => {
-      passed_on = repair.passed_on() else return true
-      is_within_term(passed_on, today) or not is_within_term(passed_on, new_date)
-    })
-  })
+// The other rules go by today's date, so whatever one day closes would reopen if it went back.
+pub fn keeps_past_days_over(before: State, after: State, tx: Tx, today: Date) -> Bool {
+  after.time_zone == before.time_zone or before.items.size() == 0 or after.today(tx.now) >= today
 }
 
 pub fn keeps_earlier_repairs(before: State, after: State) -> Bool {

@@ -143,11 +143,11 @@ pub State is saved_state.Stored {
     )
     proved require kept_secure_points
 
-    kept_terms_ended = tx.keeps_rule(
-      "a change of time zone doesn't reopen a repair's thirty days",
-      league_rules.keeps_terms_ended(before, after, tx, today),
+    kept_past_days = tx.keeps_rule(
+      "a change of time zone doesn't turn the date back once an item is booked in",
+      league_rules.keeps_past_days_over(before, after, tx, today),
     )
-    proved require kept_terms_ended
+    proved require kept_past_days
 
     kept_earlier_repairs = tx.keeps_rule(
       "a repair doesn't change once another has followed it",

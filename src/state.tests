@@ -117,14 +117,12 @@ test "a secure repair isn't regraded" {
     == "a secure repair isn't regraded or removed"
 }
 
-test "a change of time zone doesn't reopen a repair's thirty days" {
-  (today, repair) = (each(30, 31, 32), each(passed(), failed()))
-  broken = broken_by("cy", :coordinator, state_with([repair]), today, (db, _) => {
-    db.time_zone = "Pacific/Honolulu"
-  })
-
-  expect broken
-    == unless(today != 31, "a change of time zone doesn't reopen a repair's thirty days")
+test "a change of time zone doesn't turn the date back once an item is booked in" {
+  rule = "a change of time zone doesn't turn the date back once an item is booked in"
+  (today, zone) = (each(0, 1, 30, 31, 32), each("Pacific/Honolulu", "Asia/Tokyo"))
+  before = each(State {}, state_with([]), state_with([passed()]), state_with([failed()]))
+  expect broken_by("cy", :coordinator, before, today, (db, _) => { db.time_zone = zone })
+    == unless(before.items.size() == 0 or zone == "Asia/Tokyo", rule)
 }
 
 test "an inspection is only undone on the day it was made" {
