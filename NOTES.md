@@ -23,6 +23,7 @@ So that nobody is cheated:
 - An inspection is only undone on the day it was made. While it stands, only its grade can change, and only while the points are provisional.
 - A repair whose points are secure is never regraded or removed, and what it took from an offer never changes.
 - A repair doesn't change while another follows it.
+- Once an item has been booked in, a change of time zone never turns the date back.
 - Once one of an item's repairs has passed, only a checker changes its tag, and not if the latest repair is their own.
 - Each change to an item adds a logbook entry, in the name of whoever made it and dated that day.
 - Nothing in the logbook is ever changed or removed.
@@ -55,4 +56,4 @@ Mistakes:
 
 Dates:
 - A day ends at midnight in the workshop's time zone, which is UTC until a coordinator sets it.
-- A change of time zone is refused while it would turn the date back into thirty days that have ended, even for a repair that has come back. It can be made once the date there has caught up.
+- Once an item has been booked in, a change of time zone is refused while the date there is earlier. It can be made once that date has caught up. A zone that's a whole day behind takes two changes.

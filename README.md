@@ -6,7 +6,7 @@ A repair contest for the volunteers at an equipment charity. They log each wheel
 
     ADMIN_EMAIL=you@example.com ADMIN_PASSWORD=a-long-password stet run --watch
 
-Open http://127.0.0.1:8081 and sign in with those, as the coordinator. Set the workshop's time zone under **How it works**, and invite volunteers and checkers under **People**. Nobody can join without an invitation, and `stet run` prints each one in place of mailing it. Any coordinator can demote or disable another. `stet run --watch` and the tests need Node 22.15 or later, and a few tests need Chromium.
+Open http://127.0.0.1:8081 and sign in with those, as the coordinator. Before anything is booked in, set the workshop's time zone under **How it works**, and invite volunteers and checkers under **People**. Nobody can join without an invitation, and `stet run` prints each one in place of mailing it. Any coordinator can demote or disable another. `stet run --watch` and the tests need Node 22.15 or later, and a few tests need Chromium.
 
     stet prove --thorough              # proves the claims
     stet test --thorough --scripts     # runs the tests, and tries the built server
@@ -21,7 +21,7 @@ For every change to the saved data, including by a mutation that's added later (
 - A repair whose points are secure isn't regraded or removed, and what it took from an offer doesn't change. A return that's recorded late can still cancel them (NOTES.md, question 2).
 - A repair doesn't change while another follows it.
 - Once one of an item's repairs has passed, only a checker changes its tag, and not if the latest repair is their own.
-- Only a coordinator sets the time zone or someone else's name. A change of zone doesn't reopen a repair's thirty days.
+- Only a coordinator sets the time zone or someone else's name. Once an item has been booked in, a change of zone doesn't turn the date back.
 - Each change to an item gives it another revision, and adds an entry to its logbook, in the caller's name and dated today. No entry is changed or removed. That the entry names the right deed is only tested.
 
 For any item's history (src/model/ and share/ripening.stet):

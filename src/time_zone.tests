@@ -89,13 +89,21 @@ test "a change of time zone doesn't stop a return from being recorded" with scen
   })
 }
 
-test "a change of time zone may turn the date back if secure points stay secure" with scenarios {
+test "a change of time zone may only turn the date back until an item is booked in" with scenarios {
+  play(() => {
+    (admin, has_item) = (signed_in("admin"), each(false, true))
+    if has_item { _ = mend_new(admin, "WC-1") }
+    _ = admin.post_call(Server.time_zone.change(Edit.of("UTC", "Pacific/Honolulu")))
+    expect admin.send(Server.standings.league()).today == day(if has_item { 0 } else { -1 })
+  })
+}
+
+test "a change of time zone may move the date on" with scenarios {
   play(() => {
     pass_as(checker("cy"), mend_new(joined("ann"), "WC-1"), :rebuild)
-    today = each(30, 32)
-    wait_days(today)
+    wait(3h)
     admin = signed_in("admin")
-    _ = admin.send(Server.time_zone.change(Edit.of("UTC", "Pacific/Honolulu")))
-    expect admin.send(Server.standings.league()).today == day(today - 1)
+    _ = admin.send(Server.time_zone.change(Edit.of("UTC", "Pacific/Auckland")))
+    expect admin.send(Server.standings.league()).today == day(1)
   })
 }
