@@ -66,6 +66,19 @@ test "a return form that's left open overnight moves on to the new day" with sce
   })
 }
 
+test "a return that's begun on the thirtieth day and saved after midnight cancels the points"
+    with scenarios, test_tabs {
+  play(() => {
+    pass_as(checker("cy"), mend_new(joined("ann"), "WC-1"), :tricky)
+    wait(24h * 30 + 14h + 50m)
+    tab = signed_in("cy").open_tab("/return?tag=WC-1")
+    tab.type("What's wrong with it?", "Flat again")
+    wait(15m)
+    tab.click("Record the return")
+    expect tab.texts(css(".repair .badge")) == ["Cancelled"]
+  })
+}
+
 test "a volunteer isn't offered the checkers' screens, and can't open them"
     with scenarios, test_tabs {
   play(() => {
