@@ -79,6 +79,35 @@ test "a return that's begun on the thirtieth day and saved after midnight cancel
   })
 }
 
+test "once a return is begun, it's saved with the date and the outcome that were shown"
+    with scenarios, test_tabs {
+  set_time_limit(2m)
+  play(() => {
+    id = mend_new(joined("ann"), "WC-1")
+    pass_as(checker("cy"), id, :tricky)
+    wait(24h * 30 + 14h + 55m)
+    cy = signed_in("cy")
+    tab = cy.open_tab("/return?tag=WC-1")
+
+    // Midnight comes before, between or after the checker's steps.
+    (midnight, typed_date) = (each(0..=3), each("", "2027-03-20"))
+    if midnight == 0 { wait(7m) }
+    if not typed_date.is_empty() { tab.type("Came back on", typed_date) }
+    tab.type("What's wrong with it?", "Flat")
+    (shown_date, will_cancel) =
+      (tab.value("Came back on"), tab.has_text(css(".alert"), "will be cancelled"))
+    if midnight == 1 { wait(7m) }
+    tab.type("What's wrong with it?", "Flat again")
+    if midnight == 2 { wait(7m) }
+    expect tab.has_text(css(".alert"), "will be cancelled") == will_cancel
+    tab.click("Record the return")
+
+    repair = copy look_at(cy, id).repairs[0]
+    expect repair.comeback.map(it => "{it.date}") == shown_date
+    expect (repair.status is :cancelled) == will_cancel
+  })
+}
+
 test "a volunteer isn't offered the checkers' screens, and can't open them"
     with scenarios, test_tabs {
   play(() => {
