@@ -56,4 +56,5 @@ Mistakes:
 
 Dates:
 - A day ends at midnight in the workshop's time zone, which is UTC until a coordinator sets it.
+- A return's form offers today's date. That stays put once the checker has begun to describe the fault, unless they reload the page.
 - Once an item has been booked in, a change of time zone is refused while the date there is earlier. It can be made once that date has caught up. A zone that's a whole day behind takes two changes.

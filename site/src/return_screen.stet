@@ -50,7 +50,11 @@ view ChosenItem(id: Text) {
 view ReturnForm(item: ShownItem, repair: ShownRepair) {
   live decision = calls.deciding_on(item.version)
   var typed_date: Text? = none
-  live date = if @typed_date is some(typed) { Date.parse(typed) } else { item.today }
+
+  // The item was back by the day that the checker began to describe it, even if midnight follows.
+  var begun_on: Date? = none
+  live default_date = @begun_on else item.today
+  live date = if @typed_date is some(typed) { Date.parse(typed) } else { @default_date }
 
   <form
     on.submit={
@@ -64,7 +68,7 @@ view ReturnForm(item: ShownItem, repair: ShownRepair) {
       label="Came back on"
       name="date"
       type="date"
-      value="{item.today}"
+      value="{@default_date}"
       required
       on.input={@typed_date = value}
     />
@@ -75,6 +79,7 @@ view ReturnForm(item: ShownItem, repair: ShownRepair) {
         name="fault"
         required
         placeholder="Describe the fault, but don't name the borrower."
+        on.input={@begun_on = @default_date}
       ></textarea>
     </label>
     <footer>
