@@ -54,6 +54,19 @@ test "a repair of a new item is logged once, whatever the network does" with sce
   })
 }
 
+test "correcting a new item's tag keeps what was typed about it" with scenarios, test_tabs {
+  play(() => {
+    ann = joined("ann")
+    _ = mend_new(ann, "WK-1")
+    tab = ann.open_tab("/log")
+    tab.type("Tag", "WK-18")
+    tab.type("What's wrong with it?", "The brakes slip")
+    tab.type("Tag", "WK-1")
+    tab.type("Tag", "WK-19")
+    expect tab.value("What's wrong with it?") == "The brakes slip"
+  })
+}
+
 test "someone who is beaten to a repair is told, and keeps what they typed"
     with scenarios, test_tabs {
   play(() => {
