@@ -67,6 +67,34 @@ test "correcting a new item's tag keeps what was typed about it" with scenarios,
   })
 }
 
+test "a repair is saved as it was typed, whatever its tag was on the way"
+    with scenarios, test_tabs {
+  set_time_limit(2m)
+  play(() => {
+    ann = joined("ann")
+    _ = mend_new(ann, "WAITING")
+    _ = ann.send(Server.equipment.book_in(wheelchair("BROKEN"), "Flat tyre"))
+    tab = ann.open_tab("/log?tag=NEW")
+    tab.type("Kind", "Wheeled walker")
+    tab.type("Make and model", "Topro Troja")
+    tab.type("What's wrong with it?", "The brakes slip")
+    tab.type("What did you do?", "New cables")
+    tab.type("Tag", each("", "WAITING", "BROKEN", "OTHER"))
+    tag = each("NEW", "BROKEN")
+    tab.type("Tag", tag)
+    tab.click("Send for inspection")
+
+    item = look_at(ann, tab.address().cut_last('/').1 else never)
+    expect item.details.tag == tag and item.repairs.map(it => it.work) == ["New cables"]
+    if tag == "NEW" {
+      expect item.details.kind is :wheeled_walker and item.details.model == "Topro Troja"
+      expect item.fault == "The brakes slip"
+    } else {
+      expect item.details == wheelchair("BROKEN") and item.fault == "Flat tyre"
+    }
+  })
+}
+
 test "someone who is beaten to a repair is told, and keeps what they typed"
     with scenarios, test_tabs {
   play(() => {
