@@ -62,6 +62,7 @@ main > hgroup { margin-bottom: 1.75rem }
   background: color-mix(in srgb, var(--offer) 5%, var(--card));
 }
 .short-form { max-width: 38rem }
+.new-item:not([hidden]) { display: grid; gap: inherit }
 .short-form p { margin-block: 0 }
 .report { --gap: .75rem }
 .written { white-space: pre-line; overflow-wrap: anywhere }

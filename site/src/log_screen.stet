@@ -11,6 +11,7 @@ import ./tag_field { TagField, item_with_tag }
 view LogScreen(edit tag: Text = "") at "/log" in Shell {
   live items = await Server.equipment.list()
   live chosen = item_with_tag(@items, @tag)
+  live is_new = @chosen is none and not @tag.is_blank()
   live obstacle = @chosen?.stage.why_no_repair()
 
   fn show_logged(id: Text) {
@@ -43,12 +44,13 @@ view LogScreen(edit tag: Text = "") at "/log" in Shell {
       placeholder="The label on the frame, such as WC-104"
       required
     />
-    if @chosen is some(item) {
-      <ChosenItem item={item}/>
-    } else if not @tag.is_blank() {
+    if @chosen is some(item) { <ChosenItem item={item}/> }
+
+    // This is hidden and not removed, so that it keeps its text while the tag is being corrected.
+    <fieldset class="new-item" hidden={not @is_new} disabled={not @is_new}>
       <p class="muted">"That tag is new, so this will book the item in too."</p>
       <NewItemFields/>
-    }
+    </fieldset>
     if @obstacle is some(reason) { <p class="alert warning">{reason}</p> }
     <label>
       "What did you do?"
