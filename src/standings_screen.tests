@@ -79,6 +79,18 @@ test "a new league says how it begins" with scenarios, test_tabs {
   })
 }
 
+test "no bar is drawn if the league's only repair has failed" with scenarios, test_tabs {
+  play(() => {
+    (id, cy) = (mend_new(joined("ann"), "WC-1"), checker("cy"))
+    pass_as(cy, id, :tricky)
+    return_as(cy, id, 0)
+    tab = cy.open_tab("/")
+    for kind in ["secure", "provisional"] {
+      expect tab.attribute(css(".points-bar .{kind}"), "style")?.contains("width: 0") == true
+    }
+  })
+}
+
 test "a volunteer's screen has the repairs behind their points" with scenarios, test_tabs {
   play(() => {
     play_a_month()
