@@ -79,8 +79,11 @@ view Entrant(row: LeagueRow, is_me: Bool) {
   </span>
 }
 
+// The points that fill a whole bar.
+type Scale = Int where it > 0
+
 // Screen readers skip this, since the numbers are in the next two columns.
-view PointsBar(row: LeagueRow, most_points: Int) {
+view PointsBar(row: LeagueRow, most_points: Scale) {
   <span class="points-bar" aria-hidden="true">
     <span class="swatch secure" style.width="{F64(row.secure) * 100.0 / F64(most_points)}%"></span>
     <span
