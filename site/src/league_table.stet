@@ -34,7 +34,7 @@ fn LeagueRow.new(standing: Standing) -> LeagueRow {
 
 pub view LeagueTable(standings: List<Standing>, my_id: Text) {
   live rows = standings.map(standing => LeagueRow(standing))
-  live most_points = @rows.map(row => row.secure + row.provisional).max() else 1
+  live most_points: Scale = max(1, @rows.map(row => row.secure + row.provisional).max() else 0)
   live columns = [
     column("name", "Volunteer"),
     column("bar", "Points", has_data: false),
