@@ -1,3 +1,4 @@
+import calls { Edit }
 import test_tabs { BrowserTab, css }
 import server/scenarios { wait }
 import ./account { joined, signed_in }
@@ -88,6 +89,19 @@ test "no bar is drawn if the league's only repair has failed" with scenarios, te
     for kind in ["secure", "provisional"] {
       expect tab.attribute(css(".points-bar .{kind}"), "style")?.contains("width: 0") == true
     }
+  })
+}
+
+test "one volunteer's long name doesn't push everyone's points off a phone"
+    with scenarios, test_tabs {
+  play(() => {
+    (ann, cy) = (joined("ann"), checker("cy"))
+    _ = ann.send(Server.account.rename(Edit.of("ann", "annabel.featherstonehaugh.cholmondeley")))
+    pass_as(cy, mend_new(ann, "WC-1"), :tricky)
+    tab = cy.open_tab("/")
+    tab.resize(390, 800)
+    points = tab.bounding_box(css(".league .provisional-points"))
+    expect points.x + points.width <= 390.0
   })
 }
 
