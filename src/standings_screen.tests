@@ -2,8 +2,9 @@ import calls { Edit }
 import test_tabs { BrowserTab, css }
 import server/scenarios { wait }
 import ./account { joined, signed_in }
+import ./inspections
 import ./main { play }
-import ./workshop { checker, mend, mend_new, pass_as, return_as, wait_days }
+import ./workshop { checker, mend, mend_new, pass_as, return_as, seen_by, wait_days }
 
 // The text of a table's column, which is counted from 1.
 pub fn column_of(tab: BrowserTab, table_class: Str, number: Int) -> List<Text> {
@@ -102,6 +103,34 @@ test "one volunteer's long name doesn't push everyone's points off a phone"
     tab.resize(390, 800)
     points = tab.bounding_box(css(".league .provisional-points"))
     expect points.x + points.width <= 390.0
+  })
+}
+
+test "each screen that shows a name fits its window, with the longest name"
+    with scenarios, test_tabs {
+  set_time_limit(3m)
+  play(() => {
+    (ann, admin) = (joined("ann"), signed_in("admin"))
+    _ = ann.send(Server.account.rename(Edit.of("ann", "W".repeat(100))))
+    (id, sent_back, _) = (mend_new(ann, "WC-1"), mend_new(ann, "WC-2"), mend_new(ann, "WC-3"))
+    pass_as(admin, id, :tricky)
+    admin.send(Server.inspections.send_back(seen_by(admin, sent_back), "The valve leaks"))
+    screens: List<Text> = [
+      "/",
+      "/workbench",
+      "/inspections",
+      "/people",
+      "/equipment/{id}",
+      "/return?tag=WC-1",
+      "/volunteers/{ann.send(Server.account.me()).id}",
+    ]
+
+    tab = admin.open_tab("/")
+    tab.resize(each(390, 900, 1280), 800)
+    for screen in screens {
+      tab.visit(screen)
+      expect not tab.overflows_horizontally(css("html, main :has(> table)"))
+    }
   })
 }
 
