@@ -40,6 +40,7 @@ fieldset[name=code] { display: contents }
 .shell > header nav a:is(:hover, [aria-current]) { background: #ffffff1c; color: #fff }
 .shell > header nav [aria-current] svg { color: var(--provisional) }
 .shell > header nav .badge { padding-inline: .5em; background: var(--provisional); color: #2e2000; font-weight: 700 }
+main :is(h1, h3, p, small, .name, .logbook) { overflow-wrap: anywhere } /* A name may be one long word. */
 main > hgroup { margin-bottom: 1.75rem }
 .columns > .wide + section { min-width: min(18rem, 100%) }
 .card > header { margin-bottom: 0 }
@@ -49,6 +50,7 @@ main > hgroup { margin-bottom: 1.75rem }
   display: flex; align-items: center; gap: .6rem; min-width: 0;
   color: inherit; text-decoration: none; line-height: 1.25;
 }
+.account-links .wide-only { overflow: hidden; text-overflow: ellipsis }
 .account-links small { display: block; color: var(--muted-foreground); text-transform: capitalize }
 
 /* Items and repairs */
@@ -114,10 +116,14 @@ h3 a:hover { text-decoration: underline }
 .entrant, .person { display: inline-flex; align-items: center; gap: .6rem; vertical-align: middle }
 .entrant { padding-block: .4rem }
 .person { padding-block: .2rem; color: inherit; text-decoration: none }
+.person .name { white-space: normal }
 .person:hover .name { text-decoration: underline }
 .entrant .name { font-weight: 600 }
 tr:has(.me) { --row-background: color-mix(in srgb, var(--primary) 6%, var(--background)) }
-.place { display: grid; place-items: center; width: 1.7rem; height: 1.7rem; border-radius: 50%; font-weight: 700 }
+.place {
+  display: grid; flex: none; place-items: center; width: 1.7rem; height: 1.7rem;
+  border-radius: 50%; font-weight: 700;
+}
 .place[data-place="1"] { background: #f3cb4e; color: #4a3500 }
 .place[data-place="2"] { background: #d5d9de; color: #2d3339 }
 .place[data-place="3"] { background: #e6b58c; color: #4d2708 }
@@ -129,7 +135,6 @@ tr:has(.me) { --row-background: color-mix(in srgb, var(--primary) 6%, var(--back
 @media (width < 68rem) {
   .stats { grid-template-columns: 1fr 1fr }
   .league tr > :nth-child(2), .person .avatar { display: none }
-  .person .name { white-space: normal }
 }
 @media (width < 56rem) {
   .league tr > :nth-child(n + 5) { display: none }
