@@ -1,7 +1,10 @@
+import tasks
 import test_tabs { css }
+import server/backend
 import server/scenarios
 import ./account { joined, signed_in }
 import ./main { play }
+import ./model/repair { Repair, day, logged_by }
 import ./workshop { checker, look_at, mend, mend_new, pass_as, return_as, seen_by, wheelchair }
 import ./standings
 import ./returns
@@ -159,4 +162,27 @@ test "a retired item leaves the workbench, and brings its offer back with it"
     tab.click("Equipment")
     expect tab.texts(css("tbody :is(th, td)"))[3..] == ["Needs repair", "1", "+20"]
   })
+}
+
+test "counting a long queue takes little memory" {
+  var db = State {}
+  for i in 0..1_000 {
+    repair = Repair { ..logged_by("ann"), work: "🔧".repeat(1_000) }
+    item = Item {
+      details: wheelchair("WC-{i}"),
+      booked_in_by: "ann",
+      booked_in_on: day(0),
+      first_fault: "🔧".repeat(500),
+      repairs: [repair],
+    }
+
+    db.items.insert("{i}", item)
+  }
+
+  (user, now) = (backend.fake_user("ann"), day(0).start_of_day())
+  count = tasks.isolated(limits: tasks.Limits { memory: 1 << 20 }, () => {
+    count_to_inspect(user, db, now)
+  })
+
+  expect count == 0
 }
