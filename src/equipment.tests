@@ -4,7 +4,7 @@ import server/backend
 import server/scenarios
 import ./account { joined, signed_in }
 import ./main { play }
-import ./model/repair { Repair, day, logged_by }
+import ./model/repair { Repair, day, inspected, logged_by }
 import ./workshop { checker, look_at, mend, mend_new, pass_as, return_as, seen_by, wheelchair }
 import ./standings
 import ./returns
@@ -164,10 +164,12 @@ test "a retired item leaves the workbench, and brings its offer back with it"
   })
 }
 
-test "counting a long queue takes little memory" {
+// If these failed, no screen would open, and a coordinator couldn't disable whoever was to blame.
+test "the frame's queries take little memory, however many items are at any stage" {
+  logged = Repair { ..logged_by("ann"), work: "🔧".repeat(1_000) }
+  repair = each(logged, inspected(logged, :sent_back), inspected(logged, :passed(:routine)))
   var db = State {}
   for i in 0..1_000 {
-    repair = Repair { ..logged_by("ann"), work: "🔧".repeat(1_000) }
     item = Item {
       details: wheelchair("WC-{i}"),
       booked_in_by: "ann",
@@ -181,6 +183,7 @@ test "counting a long queue takes little memory" {
 
   (user, now) = (backend.fake_user("ann"), day(0).start_of_day())
   count = tasks.isolated(limits: tasks.Limits { memory: 1 << 20 }, () => {
+    _ = account.me(user, db)
     count_to_inspect(user, db, now)
   })
 
