@@ -48,9 +48,16 @@ export query needing_repair(user: User, db: State, now: Now) -> List<ShownItem> 
   in_stage(user, db, now, :needs_repair).sorted_by(item => -item.offer)
 }
 
-// How many of the waiting repairs this person could inspect.
+// How many of the waiting repairs this person could inspect. Every screen awaits this, so it holds
+// only one item at a time.
 export query count_to_inspect(user: User, db: State, now: Now) -> Int {
-  in_stage(user, db, now, :awaiting_inspection).count(item => item.allowed.has(:inspect))
+  viewer = access.viewer(db, user, now)
+  var count = 0
+  for row in db.items.all_with_key(it => it.stage, Stage.awaiting_inspection.name) {
+    if access.refusal(viewer, row.value(), :inspect) is none { count += 1 }
+  }
+
+  count
 }
 
 // Those that have waited longest come first.
