@@ -21,6 +21,7 @@ For every change to the saved data, including by a mutation that's added later (
 - A repair whose points are secure isn't regraded or removed, and what it took from an offer doesn't change. A return that's recorded late can still cancel them (NOTES.md, question 2).
 - A repair doesn't change while another follows it.
 - Once one of an item's repairs has passed, only a checker changes its tag, and not if the latest repair is their own.
+- Only a checker retires an item or brings it back, and an item that's in use or awaiting inspection isn't retired.
 - Only a coordinator sets the time zone or someone else's name. Once an item has been booked in, a change of zone doesn't turn the date back.
 - Each change to an item gives it another revision, and adds an entry to its logbook, in the caller's name and dated today. No entry is changed or removed. That the entry names the right deed is only tested.
 

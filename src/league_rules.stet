@@ -106,6 +106,15 @@ pub fn keeps_points_with_their_tag(before: State, after: State, tx: Tx) -> Bool 
   })
 }
 
+// A retired item takes no return, so retiring one that's in use would let its points ripen anyway.
+pub fn retires_only_broken_items(before: State, after: State, tx: Tx) -> Bool {
+  after.items.all_changes(before.items, (_, was, now) => {
+    is_broken = now?.repairs.last()?.is_over() != false
+    was?.retired_on == now?.retired_on
+      or (tx.role >= Role.checker.rank() and (now?.retired_on is none or is_broken))
+  })
+}
+
 pub fn logs_each_change(before: State, after: State) -> Bool {
   after.items.all_changes(before.items, (id, _, _) => {
     after.logbook.total_change(before.logbook, entry => if entry.item_id == id { 1 } else { 0 }) > 0

@@ -173,6 +173,12 @@ pub State is saved_state.Stored {
     )
     proved require kept_tags
 
+    kept_retirements = tx.keeps_rule(
+      "only a checker retires an item or brings it back, and only one that needs repair is retired",
+      league_rules.retires_only_broken_items(before, after, tx),
+    )
+    proved require kept_retirements
+
     kept_logbook = tx.keeps_rule(
       "the logbook is never changed",
       logbook.all_old_rows(before.logbook, _ => false),

@@ -188,6 +188,26 @@ test "once a repair has passed, only a checker who didn't do the latest one chan
   }
 }
 
+test "only a checker retires an item or brings it back, and only one that needs repair is retired" {
+  rule =
+    "only a checker retires an item or brings it back, and only one that needs repair is retired"
+  role = each(Role.volunteer, Role.checker)
+  (repair, needs_repair) =
+    each((waiting(), false), (passed(), false), (sent_back(), true), (failed(), true))
+  (open, retired) = (item_with([repair]), Item { ..item_with([repair]), retired_on: day(0) })
+  var db = state_with([repair])
+  expect broken_by("cy", role, db, (after, tx) => after.save_item(edit tx, "1", retired, :retired))
+    == unless(role is :checker and needs_repair, rule)
+
+  db.items.put("1", retired)
+  expect broken_by(
+    "cy",
+    role,
+    db,
+    (after, tx) => after.save_item(edit tx, "1", open, :brought_back),
+  ) == unless(role is :checker, rule)
+}
+
 test "the logbook is never changed" {
   var before = State {}
   entry = Entry { item_id: "1", author_id: "ann", date: day(0), event: :logged }
