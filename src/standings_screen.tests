@@ -73,6 +73,14 @@ test "points ripen at midnight on a screen that's left open" with scenarios, tes
   })
 }
 
+test "the menu leads back to the standings" with scenarios, test_tabs {
+  play(() => {
+    tab = joined("ann").open_tab("/workbench")
+    tab.click("Standings")
+    expect tab.texts(css("h1")) == ["Standings"]
+  })
+}
+
 test "a new league says how it begins" with scenarios, test_tabs {
   play(() => {
     expect joined("ann")
