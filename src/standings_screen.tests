@@ -81,6 +81,27 @@ test "the menu leads back to the standings" with scenarios, test_tabs {
   })
 }
 
+test "each link in the menu opens its screen, where every link has an address"
+    with scenarios, test_tabs {
+  set_time_limit(2m)
+  play(() => {
+    play_a_month()
+    tab = signed_in("admin").open_tab("/account")
+    expect tab.count(css("a:not([href])")) == 0
+    headings = [
+      "Standings", "Workbench", "Inspections", "Equipment", "Coordinator", "People", "How it works",
+    ]
+
+    expect tab.count(css("header nav a")) == headings.size
+    for i, heading in headings {
+      link = css("header nav a:nth-of-type({i + 1})")
+      tab.click(link)
+      expect tab.texts(css("h1")) == [heading] and tab.attribute(link, "aria-current") == "page"
+      expect tab.count(css("a:not([href])")) == 0
+    }
+  })
+}
+
 test "a new league says how it begins" with scenarios, test_tabs {
   play(() => {
     expect joined("ann")
