@@ -5,7 +5,11 @@
 2. **How late may a return be written down?** The spec goes by the return's date, so today there's no limit. A return that's dated day 28 and recorded on day 40 cancels points that were being shown as secure. The checker is warned first, and the logbook keeps both dates.
 3. **When do the thirty days start?** Today, on the day that the repair passes inspection, since it has no points until then. That's day 0. A repair that passes on 1 March has its thirtieth day on 31 March, and is safe on 1 April.
 4. **Does the league have seasons?** Today it doesn't, and points add up for good.
-5. **May a checker take points that they put on offer?** The spec only stops them inspecting their own repair. So today a checker can raise someone's grade, record that repair's return, and then mend the item themselves. Another checker has to pass their repair, and the logbook shows each step.
+5. **May a checker take points that they put on offer?** The spec only stops them inspecting their own repair. So today a checker can raise someone's grade, record that repair's return, and then mend the item themselves. They can also send back the next repair of an item that they failed to mend, and win its offer themselves, or retire it so that nobody does. Another checker has to pass their repair, and the logbook shows each step. The alternative is that nobody takes an offer that they had a hand in.
+6. **Should there be a limit on what one person can add?** Today there's none, and nothing is ever deleted. A member with a script can log 40,000 of the largest repairs in 20 seconds. The standings and the inspection queue then fail for everyone. A coordinator can disable the account, but it takes a backup to get the standings back. The alternative is a daily limit for each person, high enough for a stocktake.
+7. **May two people have the same name?** Today they may, and anyone can change theirs. Points stay with the account, but the logbook shows only current names, so a checker can make their entries look like someone else's. The alternative is unique names, or names that only a coordinator sets.
+8. **Who may book in a new tag?** Today anyone. WC1 and WC-1 are different tags, as are letters from other alphabets that look alike, so a chair can be booked in twice and hold provisional points on each record. Only the checker who inspects it would notice. The alternative is that a checker books items in.
+9. **May a change of time zone move the date on?** Today it may, and it isn't in any logbook. That ends everyone's thirty days up to a day early, including the coordinator's own. The alternative is to fix the zone at the first inspection.
 
 ## Rules that must always hold
 From the spec:

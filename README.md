@@ -21,7 +21,7 @@ For every change to the saved data, including by a mutation that's added later (
 - A repair whose points are secure isn't regraded or removed, and what it took from an offer doesn't change. A return that's recorded late can still cancel them (NOTES.md, question 2).
 - A repair doesn't change while another follows it.
 - Once one of an item's repairs has passed, only a checker changes its tag, and not if the latest repair is their own.
-- Only a checker retires an item or brings it back, and an item that's in use or awaiting inspection isn't retired.
+- Only a checker retires an item or brings it back, and it can't be retired while it's in use or awaiting inspection.
 - Only a coordinator sets the time zone or someone else's name. Once an item has been booked in, a change of zone doesn't turn the date back.
 - Each change to an item gives it another revision, and adds an entry to its logbook, in the caller's name and dated today. No entry is changed or removed. That the entry names the right deed is only tested.
 
@@ -45,17 +45,19 @@ For a request (src/access.stet and the mutations):
 ### Where the proofs stop
 - They take the caller, their role and the time as given, and trust Stet's store. If the machine's clock is set back, points can become provisional again.
 - They're about calls that return. The server isn't proved free of panics, and a request that panics saves nothing.
-- The first list is about changes, so it says nothing of rows that an earlier release saved.
+- The first list is about changes, so it says nothing of rows that an earlier release saved. It doesn't cover who corrects an item's kind or model, or its tag before a repair has passed.
+- An item is a record, so they can't tell if one chair has been booked in under two tags (NOTES.md, question 8).
+- A repair saves its grade and not its points. A release that changes what a grade is worth changes secure points too.
 - They end at what a query returns. Nothing that the page draws is proved.
 
 ## What's only tested
 - Working out today's date in the workshop's time zone, and how many points each grade is worth.
 - Whole seasons. Generated ones log, pass, send back, return, regrade, undo, withdraw and retire. Their scores, places, safe dates, offers and logbooks are compared with a separate scorekeeper's.
 - Which items are on the workbench and in the checkers' lists, the names and tags beside the figures, and the order of every list but the league.
-- Everything on the page. Its figures and lists are compared with answers worked out by hand.
+- Everything on the page. Its figures and lists are compared with answers worked out by hand. Each link in the menu is followed, and the screens that show a name are measured with the longest one.
 - That visitors see nothing, and only coordinators see email addresses. A scene is played twice with one address changed, and the replies to volunteers, checkers and visitors have to be the same.
-- People acting at once, lost replies, restarts, and a workshop of 2,000 items.
-- Accounts and invitations. Unique tags are tested too, and the store checks them at run time.
+- People acting at once, lost replies, restarts, and a workshop of 2,000 items. The menu's queries are held to a memory limit, but the lists and the standings aren't (NOTES.md, question 6).
+- Accounts and invitations. Unique tags are tested too, with invisible characters and odd spaces in them, and the store checks them at run time.
 
 ## Finding your way
 - src/model/ has what's saved, and how points are worked out from it. Start with repair.stet.
