@@ -65,7 +65,9 @@ pub view DetailsDialog(item: ShownItem, on.close) {
       <h2>"Item details"</h2>
       <Field label="Tag" value={edit @draft.tag} required readonly={not @may_retag} autofocus/>
       if not @may_retag {
-        <p class="muted">"Only a checker who didn't do its latest repair can change the tag now."</p>
+        <p class="muted">
+          "Only a checker who didn't do its latest repair can change the tag now."
+        </p>
       }
       <label>"Kind" <select value={edit @draft.kind}><KindOptions/></select></label>
       <Field label="Make and model" value={edit @draft.model}/>
