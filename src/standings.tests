@@ -53,9 +53,18 @@ fn Turn.graded_points(self) -> Int {
   if @is_hard { 40 } else { 5 }
 }
 
-data Ticket { owner: Volunteer, chair: Chair, graded: Int, inherited: Int, passed_on_day: Int }
+// Each volunteer's highest grade in a run, in points.
+type Bests = List<Int>
 
-fn Ticket.points(self) -> Int { @graded + @inherited }
+fn no_bests() -> Bests { Volunteer.all.map(_ => 0) }
+
+data Ticket { owner: Volunteer, chair: Chair, graded: Int, inherited: Bests, passed_on_day: Int }
+
+fn Ticket.bests(self) -> Bests {
+  Volunteer.all.map(it => max(@inherited[Int(it)], if it == @owner { @graded } else { 0 }))
+}
+
+fn Ticket.points(self) -> Int { @bests().sum() }
 fn Ticket.safe_day(self) -> Int { @passed_on_day + 31 }
 
 type Whereabouts =
@@ -69,7 +78,7 @@ type Whereabouts =
 // How one chair stands after a step.
 data Page {
   whereabouts: Whereabouts = :booked_in,
-  offer: Int = 0,
+  offer: Bests = no_bests(),
   banked: List<Ticket> = [],
   cancelled: List<Ticket> = [],
 }
@@ -109,7 +118,7 @@ fn Scorekeeper.add_page(edit self, turn: Turn, is_detour: Bool, cy: TestClient, 
     :logged(owner) => {
       pass_as(cy, id, turn.grade())
       @note(chair, :inspected(:passed(turn.grade())))
-      (graded, inherited) = (turn.graded_points(), replace(edit page.offer, 0))
+      (graded, inherited) = (turn.graded_points(), replace(edit page.offer, no_bests()))
       page.whereabouts = :out(Ticket { owner, chair, graded, inherited, passed_on_day: @today })
     }
     :out(ticket) => {
@@ -118,7 +127,7 @@ fn Scorekeeper.add_page(edit self, turn: Turn, is_detour: Bool, cy: TestClient, 
       @note(chair, :returned(day(dated)))
       page.whereabouts = :returned
       if dated < ticket.safe_day() {
-        page.offer = ticket.points()
+        page.offer = ticket.bests()
         page.cancelled.push(ticket)
       } else {
         page.banked.push(ticket)
@@ -232,7 +241,7 @@ fn row_of(standing: Standing) -> Row {
 fn Scorekeeper.workbench(self) -> List<(Text, Int)> {
   Chair.all
     .filter(chair => @page(chair).whereabouts is :booked_in | :sent_back(_) | :returned)
-    .map(chair => (Text(chair.name), @page(chair).offer))
+    .map(chair => (Text(chair.name), @page(chair).offer.sum()))
 }
 
 fn Scorekeeper.check_league(self, cy: TestClient) {
@@ -240,7 +249,7 @@ fn Scorekeeper.check_league(self, cy: TestClient) {
   expect found.standings.map(row_of) == @rows()
   expect found.total == @score_for(Volunteer.all)
   in_service = Chair.all.map(chair => @page(chair)).filter(it => it.whereabouts is not :retired)
-  expect found.on_offer == in_service.sum(it => it.offer)
+  expect found.on_offer == in_service.sum(it => it.offer.sum())
   expect found.ripening.map(it => (it.details.tag[..], it.repairer.name[..], it.points, it.safe_on))
     == @ripening().map(it => (it.chair.name, it.owner.name, it.points(), some(day(it.safe_day()))))
 }

@@ -1,6 +1,7 @@
 // How points move among the repairs of one item. They're worked out from its history and never
 // saved, so correcting a grade or a return corrects them too.
 import ./repair { Repair }
+import ./runs { open_run, worth }
 
 // What a repair was awarded: its grade's points, and any that were on offer when it passed.
 pub data Award { graded: Int, inherited: Int, is_cancelled: Bool }
@@ -14,6 +15,14 @@ pub fn ledger(repairs: [Repair]) -> Ledger {
   claim result.offer == offer_after(repairs)
   claim result.awards.size == repairs.size
   claim every i in 0..repairs.size { is_due(result.awards[i], repairs[i], repairs[..i]) }
+
+  // A repair is worth its run, up to and including itself.
+  claim result.offer == worth(open_run(repairs))
+  claim every i in 0..repairs.size {
+    if repairs[i].has_passed() {
+      result.awards[i].total() == worth(open_run(repairs[..i]) + [repairs[i]])
+    }
+  }
 
   // No point is lost or counted twice, and taking on a failed item never costs anyone points.
   claim result.awards.sum(held) + result.offer == repairs.sum(graded_points)
