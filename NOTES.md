@@ -1,7 +1,6 @@
 # Notes
 
 ## Open questions about the spec
-1. **Can someone win back the points of their own failed repair?** The spec offers them to "whoever repairs it next", so today they can, on top of the new repair's grade. Mending an item twice then pays more than mending it well once. The standings show how many of each person's repairs came back, but nothing stops it.
 2. **How late may a return be written down?** The spec goes by the return's date, so today there's no limit. A return that's dated day 28 and recorded on day 40 cancels points that were being shown as secure. The checker is warned first, and the logbook keeps both dates.
 3. **When do the thirty days start?** Today, on the day that the repair passes inspection, since it has no points until then. That's day 0. A repair that passes on 1 March has its thirtieth day on 31 March, and is safe on 1 April.
 4. **Does the league have seasons?** Today it doesn't, and points add up for good.
@@ -20,7 +19,8 @@ From the spec:
 - Cancelled points go to the item's next repair that passes inspection.
 
 So that nobody is cheated:
-- No point is lost or counted twice. Each one that was graded is held by one repair, or is on offer.
+- In a run, nobody's repairs add more than their highest grade, and the whole offer goes to the next repair that passes.
+- Every point that a grade added is held by one repair or is on offer, exactly once.
 - Only a checker passes, regrades or sends back a repair, or records its return, and never for their own repair.
 - Nobody logs a repair in someone else's name, and a repair can't be reworded or removed while its inspection stands.
 - An inspection is dated the day it's recorded. A return isn't dated in the future, or before the inspection.
@@ -43,7 +43,10 @@ Who may do what:
 
 Points:
 - The grades are Quick fix (5 points), Routine (10), Tricky (20) and Rebuild (40).
-- Points taken from an offer are provisional again. If that repair fails too, they go back on offer with its own.
+- A run is an item's passed repairs since the last one that kept its points. In a run, each repairer counts once, at their highest grade. A repair is worth the sum of those, for the run up to and including itself.
+- So a grade adds only its excess over its repairer's own best in the run. If that's less than its worth, the repair's card says how much and why.
+- Repairs that were saved before runs were counted are scored this way too, secure ones included.
+- Points taken from an offer are provisional again. If that repair fails too, they go back on offer with any that it added.
 - A repair that's sent back earns nothing, and leaves any offer standing. The checker has to say why.
 - Places go by secure points alone, and ties share a place. Someone with no secure points has no place yet.
 - "Lasted" counts secure repairs out of those that are secure or cancelled.

@@ -28,14 +28,15 @@ For every change to the saved data, including by a mutation that's added later (
 For any item's history (src/model/ and share/ripening.stet):
 - Points are provisional through the thirtieth day, and secure from the safe date.
 - A return dated on or before the thirtieth day cancels them, and a later one leaves them secure.
-- Cancelled points go to the next repair that passes, and none is lost or counted twice. An item that's in use or retired offers nothing.
+- A repair is worth the sum of each repairer's highest grade in its run, up to and including itself. In a run, nobody's repairs add more than their highest grade.
+- The whole offer goes to the next repair that passes. Every point that a grade added is held by one repair or is on offer, exactly once. An item that's in use or retired offers nothing.
 - Only its latest repair can be provisional. That follows from each earlier repair having been sent back or returned, which is checked at run time whenever an item is made or changed.
 
 For the figures that the server sends, whatever is saved (src/standings.stet, src/shown.stet and src/equipment.stet):
 - An item's screen and the workbench get the item's true offer, and each repair's true status, points and safe date. The equipment list gets true offers.
 - The league has one row for each person who has had a repair pass, and no others. A row has their secure and provisional points, how many of their repairs lasted and failed, and their next safe date. The totals and the points on offer are right too.
 - Places go by secure points alone, ties share a place, and someone with no secure points has none. Rows are in order of secure points, and then provisional ones.
-- Every point that was graded is in someone's row, on offer, or held by a retired item.
+- Every point that a grade added is in someone's row, on offer, or held by a retired item.
 - The ripening list has just the provisional repairs. A volunteer's screen gets just their repairs, and the score and place that they have in the league.
 
 For a request (src/access.stet and the mutations):
@@ -61,7 +62,7 @@ For a request (src/access.stet and the mutations):
 
 ## Finding your way
 - src/model/ has what's saved, and how points are worked out from it. Start with repair.stet.
-- src/model/outcome.stet and src/true_standings.stet say what the figures have to be. Only claims use them.
+- src/model/runs.stet, src/model/outcome.stet and src/true_standings.stet say what the figures have to be. Only claims use them.
 - src/access.stet says who may do what, and the other files in src/ export what the page calls.
 - site/src/ has a file for each screen, and share/ has what both sides use.
 

@@ -137,6 +137,6 @@ test "the queue goes by when a repair was logged, and shows the latest fault"
     tab.visit("/inspections")
     expect tab.texts(css("main h3")) == ["WC-2", "WC-1"]
     expect tab.texts(css(".report p")) == ["Flat tyre", "New tube", "The rim has split", "New tyre"]
-    expect tab.texts(css(".offer")) == ["20 points on offer"]
+    expect tab.texts(css(".offer")) == ["10 points on offer"]
   })
 }

@@ -68,6 +68,15 @@ test "a grade adds only its excess over its repairer's best in the run" with sce
   })
 }
 
+test "How it works gives the rule" with scenarios, test_tabs {
+  play(() => {
+    expect joined("ann")
+      .open_tab("/rules")
+      .screen()
+      .contains("In a run, each repairer counts once, at their highest grade.")
+  })
+}
+
 test "a repair that keeps its points ends the run" with scenarios {
   play(() => {
     id = mend_new(joined("ann"), "WC-1")

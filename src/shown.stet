@@ -27,6 +27,7 @@ pub data ShownRepair {
   grade: Grade?,
   points: Int,
   inherited: Int,  // the part of `points` that came from an offer
+  own_best: Int,   // the repairer's highest grade in that offer, in points
   day: Int,        // how many days ago it passed, or 0 if it hasn't
   safe_on: Date?,
   inspection: Finding?,
@@ -90,7 +91,7 @@ pub fn repairs_of(db: State, today: Date, item_id: Str, item: Item) -> List<Show
 
   // No point is lost or counted twice.
   claim result.sum(it => it.outcome().held()) + points.offer_after(item.repairs)
-    == item.repairs.sum(points.graded_points)
+    == points.all_added_points(item.repairs)
 
   claim result.count(it => it.status is :provisional) <= 1
 
@@ -108,6 +109,7 @@ pub fn repairs_of(db: State, today: Date, item_id: Str, item: Item) -> List<Show
       grade: repair.grade(),
       points: awards[i].total(),
       inherited: awards[i].inherited,
+      own_best: awards[i].own_best,
       day: ripening.days_since(repair.passed_on() else today, today),
       safe_on: repair.passed_on().map(ripening.safe_date),
       inspection: repair.inspection.map(it => finding(db, it.checker_id, it.date, it.note)),

@@ -7,7 +7,7 @@ import ./model/outcome { Outcome }
 import ./shown { Person, ShownRepair, outcomes_shown }
 import ./state { State }
 import ./true_standings {
-  adds_up, all_graded_points, all_outcomes, by_repairer, is_entrant, is_placed_by, is_true_table,
+  adds_up, all_added_points, all_outcomes, by_repairer, is_entrant, is_placed_by, is_true_table,
   offers,
 }
 
@@ -39,12 +39,12 @@ export query league(_user: User, db: State, now: Now) -> League {
   claim succeeds
     and is_permutation(outcomes_shown(result.ripening), all.filter(it => it.status is :provisional))
 
-  // Each point that was graded is in someone's row, on offer, or held by a retired item.
+  // Each point that a grade added is in someone's row, on offer, or held by a retired item.
   claim succeeds
     and result.standings.sum(row => row.score.secure + row.score.provisional)
         + result.on_offer
         + offers(items, is_retired: true)
-      == all_graded_points(items)
+      == all_added_points(items)
 
   today = db.today(now)
   repairs = all_repairs(db, today)

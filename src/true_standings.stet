@@ -10,8 +10,8 @@ pub spec fn all_outcomes(items: [(Text, Item)], today: Date) -> [Outcome] {
   items.flat_map(((_, item)) => outcomes(item.repairs, today))
 }
 
-pub spec fn all_graded_points(items: [(Text, Item)]) -> Int {
-  items.sum(((_, item)) => item.repairs.sum(points.graded_points))
+pub spec fn all_added_points(items: [(Text, Item)]) -> Int {
+  items.sum(((_, item)) => points.all_added_points(item.repairs))
 }
 
 // The points that no repair has taken yet, on the items that are retired or on those that aren't.
@@ -87,7 +87,7 @@ pub proof fn no_point_is_lost(items: [(Text, Item)], today: Date) {
   claim all_outcomes(items, today).sum(it => it.held())
       + offers(items, is_retired: false)
       + offers(items, is_retired: true)
-    == all_graded_points(items)
+    == all_added_points(items)
 
   if items.last() is some((_, last)) {
     outcome.no_point_is_lost(last.repairs, today)

@@ -48,7 +48,7 @@ try {
   await post("reset/set_password", { code, password });
   const tom = await signIn("tom@example.com");
 
-  // A repair worth 10 points fails, and one worth 20 takes them over.
+  // A repair worth 10 points fails, and its repairer's next is worth 20, which includes those 10.
   async function mendTwice(number) {
     const details = { tag: `WC-${number}`, kind: "manual_wheelchair", model: "Action 3" };
     const work = "Replaced the tube and the rim tape. ".repeat(5);
@@ -68,7 +68,7 @@ try {
   console.time("standings");
   const league = await tom("standings/league");
   console.timeEnd("standings");
-  assert.deepEqual([league.total.provisional, league.total.failed_count, league.on_offer], [30 * itemCount, itemCount, 0]);
+  assert.deepEqual([league.total.provisional, league.total.failed_count, league.on_offer], [20 * itemCount, itemCount, 0]);
   assert.equal((await tom("equipment/list")).length, itemCount);
 } finally {
   if (server.kill()) await once(server, "exit");

@@ -2,6 +2,7 @@
 import avatar { Avatar }
 import icons { Icon }
 import locale
+import ../../share/grades { Grade }
 import ../../share/ripening { days_since, provisional_days }
 import ../../src/shown { Finding, ShownRepair }
 import ./parts { RipeningBar, StatusBadge, points_text }
@@ -39,17 +40,32 @@ view InspectionLine(repair: ShownRepair, inspection: Finding) {
   <li>
     <Icon name={if repair.grade is none { icons.clipboard_x } else { icons.clipboard_check }}/>
     <div>
-      <p>
-        if repair.grade is some(grade) {
-          "Passed {@signature}. {grade.label}: {points_text(grade.points)}"
-          if repair.inherited > 0 { ", plus {repair.inherited} from the offer." } else { "." }
-        } else {
-          "Sent back {@signature}."
-        }
-      </p>
+      if repair.grade is some(grade) {
+        <Grading repair={repair} grade={grade} deed="Passed {@signature}"/>
+      } else {
+        <p>"Sent back {@signature}."</p>
+      }
       if not inspection.note.is_blank() { <q class="written">{inspection.note}</q> }
     </div>
   </li>
+}
+
+// Who gave the repair its grade, and how its points add up.
+view Grading(repair: ShownRepair, grade: Grade, deed: Str) {
+  live added = repair.points - repair.inherited
+
+  <p>
+    "{deed}. {grade.label}: "
+    if @added < grade.points { "{@added} of its " }
+    {points_text(grade.points)}
+    if repair.inherited > 0 { ", plus {repair.inherited} from the offer." } else { "." }
+  </p>
+  if @added < grade.points {
+    <p>
+      if @added == 0 { "The grade added nothing, " } else { "The grade added only {@added}, " }
+      "since {repair.repairer.name}'s own {repair.own_best} was already in the offer."
+    </p>
+  }
 }
 
 view OutcomeLine(repair: ShownRepair, inspection: Finding) {

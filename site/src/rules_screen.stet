@@ -31,6 +31,11 @@ view RulesScreen() at "/rules" in Shell {
         <li><p>"An item holds provisional points for one repair at a time."</p></li>
         <li>
           <p>
+            "An item's passed repairs since the last one that kept its points are a run. In a run, each repairer counts once, at their highest grade. So the next repair to pass gets the whole offer, but its grade adds only any excess over that repairer's own best in the run."
+          </p>
+        </li>
+        <li>
+          <p>
             "A repair that passes on March 1 has its thirtieth day on March 31. A return dated then cancels its points, even if it's recorded later. One dated April 1 doesn't."
           </p>
         </li>

@@ -2,7 +2,7 @@
 // with what people are shown. It's never built, so keep it plain, and apart from the code.
 import time { Date }
 import ../../share/grades { Grade }
-import ./points { graded_points, offer_after }
+import ./points { added_points, all_added_points, offer_after }
 import ./repair { Repair, Status }
 
 // `safe_day` is a day's number, and is none unless the repair has passed.
@@ -29,7 +29,7 @@ spec fn outcome_at(repairs: [Repair], i: Int, today: Date) -> Outcome {
     repairer_id: repair.repairer_id,
     status: repair.status(today),
     grade: if repair.inspection?.verdict is some(:passed(grade)) { grade } else { none },
-    points: graded_points(repair) + inherited,
+    points: added_points(repair, repairs[..i]) + inherited,
     inherited,
     safe_day: if repair.has_passed() and repair.inspection is some(pass) {
       pass.date.day_number() + 31
@@ -46,7 +46,7 @@ pub spec fn Outcome.held(self) -> Int {
 
 pub proof fn no_point_is_lost(repairs: [Repair], today: Date) {
   claim outcomes(repairs, today).sum(it => it.held()) + offer_after(repairs)
-    == repairs.sum(graded_points)
+    == all_added_points(repairs)
 
   if repairs.size > 0 {
     last = repairs.size - 1
