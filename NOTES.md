@@ -7,7 +7,6 @@
 5. **May a checker take points that they put on offer?** The spec only stops them inspecting their own repair. So today a checker can raise someone's grade, record that repair's return, and then mend the item themselves. They can also send back the next repair of an item that they failed to mend, and win its offer themselves, or retire it so that nobody does. Another checker has to pass their repair, and the logbook shows each step. The alternative is that nobody takes an offer that they had a hand in.
 6. **Should there be a limit on what one person can add?** Today there's none, and nothing is ever deleted. A member with a script can log 40,000 of the largest repairs in 20 seconds. The standings and the inspection queue then fail for everyone. A coordinator can disable the account, but it takes a backup to get the standings back. The alternative is a daily limit for each person, high enough for a stocktake.
 7. **May two people have the same name?** Today they may, and anyone can change theirs. Points stay with the account, but the logbook shows only current names, so a checker can make their entries look like someone else's. The alternative is unique names, or names that only a coordinator sets.
-8. **Who may book in a new tag?** Today anyone. WC1 and WC-1 are different tags, as are letters from other alphabets that look alike, so a chair can be booked in twice and hold provisional points on each record. Only the checker who inspects it would notice. The alternative is that a checker books items in.
 9. **May a change of time zone move the date on?** Today it may, and it isn't in any logbook. That ends everyone's thirty days up to a day early, including the coordinator's own. The alternative is to fix the zone at the first inspection.
 
 ## Rules that must always hold
@@ -29,6 +28,7 @@ So that nobody is cheated:
 - A repair doesn't change while another follows it.
 - Once an item has been booked in, a change of time zone never turns the date back.
 - Once one of an item's repairs has passed, only a checker changes its tag, and not if the latest repair is their own.
+- A new or changed tag has a letter or digit, and matches no other item's.
 - Each change to an item adds a logbook entry, in the name of whoever made it and dated that day.
 - Nothing in the logbook is ever changed or removed.
 - Only people who were invited see anything, and only coordinators see email addresses.
@@ -53,7 +53,9 @@ Points:
 - Someone whose account is disabled keeps their points and their place.
 
 Equipment:
-- Each item has its own tag. Capitals, invisible characters and extra spaces don't make a tag different.
+- Two tags match if they have the same letters and digits in the same order, ignoring capitals, full-width forms and every other character. An accented letter is a different letter.
+- A tag is shown as it was entered, less any invisible characters and extra spaces. Any matching spelling finds its item, in a Tag field or a table's search.
+- Saved items whose tags match, or have no letter or digit, stay usable, and each is found by its exact tag. If another spelling fits several, the page lists them and chooses none.
 - A repair can only be logged for an item that needs one. If it's out in use, a checker records its return first.
 - Only an item that needs repair can be retired. Its offer is held until it's brought back.
 

@@ -1,4 +1,4 @@
-// An item's tag is all that ties it to its record, so two that read alike have to be the same.
+// An item's tag is all that ties it to its record, so every spelling of it has to be the same.
 import unicode
 
 // The tag as it reads: nothing invisible, and single spaces between its words.
@@ -10,4 +10,27 @@ pub fn tidied(typed: Str) -> Text {
   }
 
   unicode.words(visible).join(" ")
+}
+
+// A tag's letters and digits in order, without capitals or full-width forms. Two tags are the same
+// if these are.
+pub fn key_of(tag: Str) -> Text {
+  // Symbols go first, or nfkc would make letters of some, such as ™. An accent stays until it has
+  // joined its letter.
+  var words = ""
+  for char in tidied(tag).chars { words.push_char(if unicode.is_word_char(char) { char } else { ' ' }) }
+
+  var found = ""
+  for char in unicode.name_key(unicode.nfkc(words)).chars {
+    if unicode.is_letter(char) or unicode.is_digit(char) { found.push_char(char) }
+  }
+
+  found
+}
+
+// An old tag may have no letter or digit, and then it has no spelling but its own.
+pub fn is_spelled(tag: Str, typed: Str) -> Bool {
+  if typed.is_empty() { return false }
+  wanted = key_of(typed)
+  tag == typed or (not wanted.is_empty() and key_of(tag) == wanted)
 }

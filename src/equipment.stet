@@ -1,6 +1,5 @@
 // The register of equipment.
 import calls { Edit, Seen }
-import unicode
 import server/backend { Now, Tx, User }
 import ../share/stages { Stage }
 import ../share/tags
@@ -116,11 +115,22 @@ export mutation bring_back(edit db: State, edit tx: Tx, seen: Seen<Version>) {
   db.save_item(edit tx, id, Item { ..item, retired_on: none }, :brought_back)
 }
 
-// Tidies the tag, and refuses it if an item other than `id` has it.
+// Tidies a new or changed tag, and refuses it if it matches that of an item other than `id`. An old
+// tag that's left alone is kept, whatever it matches.
 fn with_free_tag(db: State, id: Str, details: Details) -> Details {
+  saved_tag = db.items.get(id)?.details.tag
+  if details.tag == saved_tag { return details }
   tag = Tag.of(tags.tidied(details.tag))
     else fail calls.invalid("Enter the item's tag.", field: "tag")
-  if db.items.find(it => it.tag, unicode.name_key(tag)) is some((owner_id, _)) and owner_id != id {
+  if tag == saved_tag { return Details { ..details, tag } }
+
+  wanted = tags.key_of(tag)
+  if wanted.is_empty() {
+    fail calls.invalid("Enter a tag with a letter or a digit in it.", field: "tag")
+  }
+
+  own_count = if saved_tag is some(own) and tags.key_of(own) == wanted { 1 } else { 0 }
+  if db.items.count_by(it => it.tag, wanted) > own_count {
     fail calls.invalid("Another item already has that tag.", field: "tag")
   }
 

@@ -2,6 +2,7 @@
 // don't call access.stet, so that a slip there can't get past them too.
 import time { Date }
 import server/saved_state { Tx }
+import ../share/tags
 import ./model/item { Item }
 import ./model/points
 import ./model/repair { Repair }
@@ -103,6 +104,14 @@ pub fn keeps_points_with_their_tag(before: State, after: State, tx: Tx) -> Bool 
     new_item?.details.tag == was.details.tag
       or is_judge
       or not was.repairs.any(repair => repair.has_passed())
+  })
+}
+
+// A chair with two records could hold provisional points for two repairs.
+pub fn gives_out_only_free_tags(before: State, after: State) -> Bool {
+  after.items.all_new_values(before.items, item => item.details.tag, tag => {
+    wanted = tags.key_of(tag)
+    not wanted.is_empty() and after.items.count_by(it => it.tag, wanted) == 1
   })
 }
 

@@ -5,11 +5,16 @@
 // - Ann mended WC-1, which Cy passed as Quick fix and Di regraded as Rebuild. It's in use.
 // - Ann mended WC-2 three times as Tricky, and the first two came back that day. It's in use.
 // - Ann booked in WC1, "---" and "#?", which need repair.
+import calls { Edit }
+import test_tabs { css }
 import server/scenarios { TestClient, anonymous, checkpoint }
 import ./account { mailed_code, signed_in }
+import ./equipment
 import ./main { play }
+import ./model/item { Details }
 import ./reset
 import ./standings { Score }
+import ./workshop { mend_new, wheelchair }
 
 const log_start: [u8] = embed "../test/old_data/state.0"
 const log_rest: [u8] = embed "../test/old_data/state.1"
@@ -36,5 +41,59 @@ test "saved repairs are scored by their runs, secure ones included" with scenari
   play_on_old_data(() => {
     expect old_member("ann").send(Server.standings.league()).total
       == Score { secure: 40 + 20, lasted_count: 2, failed_count: 2 }
+  })
+}
+
+fn id_of_tag(person: TestClient, tag: Str) -> Text {
+  items = person.send(Server.equipment.list())
+  copy (items.first_where(it => it.details.tag == tag) else panic("not listed")).id
+}
+
+test "a saved item whose tag matches another's, or has no letter or digit, is found by its exact tag"
+    with scenarios, test_tabs {
+  set_time_limit(2m)
+  play_on_old_data(() => {
+    (cy, tag) = (old_member("cy"), each("WC1", "---", "#?"))
+    tab = cy.open_tab("/equipment/{id_of_tag(cy, tag)}")
+    tab.click("Log a repair")
+    tab.type("What did you do?", "New tyre")
+    tab.click("Send for inspection")
+    expect tab.texts(css("h1")) == [tag]
+  })
+}
+
+test "no other spelling chooses between two saved items" with scenarios, test_tabs {
+  play_on_old_data(() => {
+    question = "More than one item has that tag. Enter one of these exactly: WC-1, WC1"
+    tab = old_member("cy").open_tab("/log?tag=wc1")
+    expect tab.is_visible(question) and tab.is_disabled("Send for inspection")
+    tab.type("Tag", "--")
+    expect tab.count(css(".item-heading")) == 0
+
+    // WC1 is in the workshop, so its tag mustn't find WC-1, which is in use.
+    tab.visit("/return?tag=wc1")
+    expect tab.is_visible(question)
+    tab.type("Tag", "WC1")
+    expect tab.count(css(".item-heading")) == 0
+    tab.type("Tag", "WC-1")
+    expect tab.texts(css(".item-heading h3")) == ["WC-1"] and tab.is_visible("Record the return")
+  })
+}
+
+test "such an item's details can be corrected, but its tag only changes to a free one"
+    with scenarios {
+  play_on_old_data(() => {
+    (cy, tag) = (old_member("cy"), each("WC1", "---"))
+    (id, frame) = (id_of_tag(cy, tag), Details { ..wheelchair(tag), kind: :walking_frame })
+    expect cy.send(Server.equipment.edit_details(id, Edit.of(wheelchair(tag), frame))) == frame
+
+    for refused in ["wc1", "WC-1", "--"] {
+      retagging = Server.equipment.edit_details(id, Edit.of(frame, wheelchair(refused)))
+      expect cy.send(retagging) fails e and e.field == "tag"
+    }
+
+    expect mend_new(cy, "wc 1") fails e and e.field == "tag"
+    retagging = Server.equipment.edit_details(id, Edit.of(frame, wheelchair("WC-3")))
+    expect cy.send(retagging) == wheelchair("WC-3")
   })
 }

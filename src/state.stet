@@ -2,10 +2,10 @@
 // synced to a log on disk before the reply is sent.
 import time { Date }
 import tzdata
-import unicode
 import server/members
 import server/saved_state
 import server/store
+import ../share/tags
 import ./league_rules
 import ./model/entry { Entry, Event }
 import ./model/item { Item }
@@ -20,7 +20,8 @@ pub data ItemIndexes { tag: store.Index<Text>, stage: store.Index<Text> }
 
 pub ItemIndexes is store.Indexes<Text, Item> {
   fn add_keys(edit self, _id: Text, item: Item) {
-    @tag.add_unique(unicode.name_key(item.details.tag))
+    // Old items may share a key, so it's `rules` that keeps new tags unique.
+    @tag.add(tags.key_of(item.details.tag))
     @stage.add(item.stage().name)
   }
 }
@@ -172,6 +173,12 @@ pub State is saved_state.Stored {
       league_rules.keeps_points_with_their_tag(before, after, tx),
     )
     proved require kept_tags
+
+    kept_unique_tags = tx.keeps_rule(
+      "a new or changed tag has a letter or digit, and matches no other item's",
+      league_rules.gives_out_only_free_tags(before, after),
+    )
+    proved require kept_unique_tags
 
     kept_retirements = tx.keeps_rule(
       "only a checker retires an item or brings it back, and only one that needs repair is retired",

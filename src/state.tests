@@ -24,6 +24,10 @@ fn item_with(repairs: [Repair]) -> Item {
   Item { details, booked_in_by: "ann", booked_in_on: day(0), first_fault: "Flat tyre", repairs }
 }
 
+fn tagged(tag: item.Tag) -> Item {
+  Item { ..item_with([]), details: Details { ..item_with([]).details, tag } }
+}
+
 fn state_with(repairs: [Repair]) -> State {
   var state = State {}
   state.items.insert("1", item_with(repairs))
@@ -188,6 +192,16 @@ test "once a repair has passed, only a checker who didn't do the latest one chan
   }
 }
 
+test "a new or changed tag has a letter or digit, and matches no other item's" {
+  rule = "a new or changed tag has a letter or digit, and matches no other item's"
+  var before = state_with([])
+  before.items.insert("2", tagged("WC-2"))
+  (id, tag) = (each("2", "new"), each("WC-1", "wc1", "---", "WC-3"))
+  expect broken_by("cy", :checker, before, (db, tx) => {
+    db.save_item(edit tx, id, tagged(tag), :details_changed)
+  }) == unless(tag == "WC-3", rule)
+}
+
 test "only a checker retires an item or brings it back, and only one that needs repair is retired" {
   rule =
     "only a checker retires an item or brings it back, and only one that needs repair is retired"
@@ -220,14 +234,14 @@ test "the logbook is never changed" {
 
 test "each change to an item adds an entry to its logbook" {
   (before, rule) = (state_with([]), "each change to an item adds an entry to its logbook")
-  mended = Item { ..item_with([waiting()]), revision: 1 }
-  id = each("1", "new")
+  (id, item) = each(("1", tagged("WC-1")), ("new", tagged("WC-2")))
+  mended = Item { ..item, repairs: [waiting()], revision: 1 }
   expect broken_by("ann", :coordinator, before, (db, _) => db.items.put(id, mended)) == rule
   expect broken_by("ann", :coordinator, before, (db, _) => db.items.remove("1")) == rule
 
   logged_for_another_item = broken_by("ann", :coordinator, before, (db, tx) => {
     db.items.put(id, mended)
-    db.save_item(edit tx, "other", item_with([]), :booked_in)
+    db.save_item(edit tx, "other", tagged("WC-3"), :booked_in)
   })
 
   expect logged_for_another_item == rule

@@ -1,7 +1,8 @@
 // Every item that the charity has, to search and filter.
 import fields
-import extra/data_table { DataTable, FilterOption, column }
+import extra/data_table { DataTable, FilterOption, Query, column }
 import ../../share/stages { Stage }
+import ../../share/tags
 import ../../src/equipment { ListedItem }
 import ./item_forms { BookInButton }
 import ./shell { Shell }
@@ -9,6 +10,7 @@ import ./shell { Shell }
 pub data EquipmentRow {
   id: Text,
   tag: Text,
+  tag_as_searched: Text,  // the search itself, if that's a spelling of the tag
   kind: Text,
   model: Text,
   stage: Stage,
@@ -18,11 +20,12 @@ pub data EquipmentRow {
 
 pub EquipmentRow is fields.Fields
 
-fn EquipmentRow.new(item: ListedItem) -> EquipmentRow {
+fn EquipmentRow.new(item: ListedItem, search: Str) -> EquipmentRow {
   details = item.details
   EquipmentRow {
     id: item.id,
     tag: details.tag,
+    tag_as_searched: if tags.is_spelled(details.tag, search) { search } else { "" },
     kind: details.kind.label,
     model: details.model,
     stage: item.stage,
@@ -33,17 +36,19 @@ fn EquipmentRow.new(item: ListedItem) -> EquipmentRow {
 
 view EquipmentScreen() at "/equipment" in Shell {
   live items = await Server.equipment.list()
-  live rows = @items.map(item => EquipmentRow(item))
+  var query = Query {}
+  live search = @query.search
+  live rows = @items.map(item => EquipmentRow(item, @search))
   live statuses = Stage.all.map(it => FilterOption { value: it.name, label: it.label })
   live columns = [
-    column("tag", "Tag"),
+    column("tag", "Tag", also_shows: ["tag_as_searched"]),
     column("kind", "Kind", filter: true),
     column("model", "Make and model"),
     column("stage", "Status", options: @statuses, cell_class: "card-top"),
     column("repair_count", "Repairs", cell_class: "wide-only"),
     column("offer", "On offer", cell_class: "wide-only"),
   ]
-  live table = data_table.table(@rows, row => row.id, @columns, default_sort: "tag")
+  live table = data_table.table(@rows, row => row.id, @columns, @query, default_sort: "tag", on.query: @query = value)
 
   <title>"Equipment"</title>
   <header>

@@ -6,12 +6,13 @@ import ../../src/repairs
 import ./item_forms { NewItemFields }
 import ./parts { ItemHeading, Offer }
 import ./shell { Shell }
-import ./tag_field { TagField, item_with_tag }
+import ./tag_field { SeveralMatches, TagField, look_up }
 
 view LogScreen(edit tag: Text = "") at "/log" in Shell {
   live items = await Server.equipment.list()
-  live chosen = item_with_tag(@items, @tag)
-  live is_new = @chosen is none and not @tag.is_blank()
+  live found = look_up(@items, @tag)
+  live chosen = if @found is :one(item) { some(item) } else { none }
+  live is_new = @found is :nothing and not @tag.is_blank()
   live obstacle = @chosen?.stage.why_no_repair()
 
   fn show_logged(id: Text) {
@@ -45,6 +46,7 @@ view LogScreen(edit tag: Text = "") at "/log" in Shell {
       required
     />
     if @chosen is some(item) { <ChosenItem item={item}/> }
+    if @found is :several(spellings) { <SeveralMatches spellings={spellings}/> }
 
     // This is hidden and not removed, so that it keeps its text while the tag is being corrected.
     <fieldset class="new-item" hidden={not @is_new} disabled={not @is_new}>
@@ -63,7 +65,7 @@ view LogScreen(edit tag: Text = "") at "/log" in Shell {
     </label>
     <footer>
       <button type="button" on.click={router.push("/workbench")}>"Cancel"</button>
-      <button class="primary" disabled={@obstacle is not none}>"Send for inspection"</button>
+      <button class="primary" disabled={@obstacle is not none or @found is :several(_)}>"Send for inspection"</button>
     </footer>
   </form>
 }

@@ -11,10 +11,11 @@ import ../../src/shown { ShownItem, ShownRepair }
 import ./layout { Field }
 import ./parts { ItemHeading, points_text }
 import ./shell { Shell }
-import ./tag_field { TagField, item_with_tag }
+import ./tag_field { SeveralMatches, TagField, look_up }
 
 view ReturnScreen(edit tag: Text = "") at "/return" in Shell {
   live in_use = await Server.returns.in_use()
+  live items = await Server.equipment.list()
 
   <title>"Record a return"</title>
   <hgroup>
@@ -23,10 +24,10 @@ view ReturnScreen(edit tag: Text = "") at "/return" in Shell {
   </hgroup>
   <div class="card stack short-form">
     <TagField tag={edit @tag} suggested={@in_use} placeholder="Search by tag, kind or model"/>
-    if item_with_tag(@in_use, @tag) is some(item) {
-      <ChosenItem id={item.id} key={item.id}/>
-    } else {
-      <p class="muted">
+    match look_up(@items, @tag) {
+      :one(item) if item.stage is :in_use => <ChosenItem id={item.id} key={item.id}/>
+      :several(spellings) => <SeveralMatches spellings={spellings}/>
+      else => <p class="muted">
         "Choose an item that's in use. Those already back in the workshop aren't listed."
       </p>
     }

@@ -1,6 +1,5 @@
 // A field for an item's tag, which suggests items as it's typed.
 import text_search
-import unicode
 import widgets/combobox { Combobox }
 import ../../share/tags
 import ../../src/equipment { ListedItem }
@@ -8,16 +7,32 @@ import ./parts { describe }
 
 const most_suggestions = 8
 
-pub fn item_with_tag(items: [ListedItem], tag: Str) -> ListedItem? {
-  wanted = unicode.name_key(tags.tidied(tag))
-  items.first_where(item => unicode.name_key(tags.tidied(item.details.tag)) == wanted)
+// Old items may have matching tags, and then it takes an exact one to choose between them.
+pub type TagMatch = nothing | one(ListedItem) | several(List<Text>)
+
+// `items` has to be all of them, or one item's exact tag could find another.
+pub fn look_up(items: [ListedItem], typed: Str) -> TagMatch {
+  if items.first_where(item => item.details.tag == typed) is some(exact) { return :one(exact) }
+  alike = items.filter(item => tags.is_spelled(item.details.tag, typed))
+  match alike {
+    [] => :nothing
+    [only] => :one(only)
+    else => :several(alike.map(item => Text(item.details.tag)))
+  }
+}
+
+pub view SeveralMatches(spellings: List<Text>) {
+  <p class="alert warning">
+    "More than one item has that tag. Enter one of these exactly: {spellings.join(", ")}"
+  </p>
 }
 
 pub view TagField(edit tag: Text, suggested: List<ListedItem>, ...Combobox) {
   live wanted = tags.tidied(@tag)
-  live matches = suggested.filter(
-    item => text_search.contains("{item.details.tag} {describe(item.details)}", @wanted)
-  )
+  live matches = suggested.filter(item => {
+    text_search.contains("{item.details.tag} {describe(item.details)}", @wanted)
+      or tags.is_spelled(item.details.tag, @tag)
+  })
 
   <div>
     <label>

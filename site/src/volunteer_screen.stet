@@ -2,7 +2,8 @@
 import fields
 import locale
 import time { Date }
-import extra/data_table { DataTable, FilterOption, column }
+import extra/data_table { DataTable, FilterOption, Query, column }
+import ../../share/tags
 import ../../src/model/repair { Status }
 import ../../src/shown { ShownRepair }
 import ../../src/standings { Standing }
@@ -38,6 +39,7 @@ pub data RepairRow {
   item_id: Text,
   number: Int,
   tag: Text,
+  tag_as_searched: Text,  // the search itself, if that's a spelling of the tag
   work: Text,
   date: Date,
   status: Status,
@@ -47,24 +49,27 @@ pub data RepairRow {
 
 pub RepairRow is fields.Fields
 
-fn RepairRow.new(repair: ShownRepair) -> RepairRow {
+fn RepairRow.new(repair: ShownRepair, search: Str) -> RepairRow {
   ShownRepair { item_id, number, details, work, date, status, points, .. } = repair
   safe_on = if status is :cancelled { none } else { repair.safe_on }
-  RepairRow { item_id, number, tag: details.tag, work, date, status, points, safe_on }
+  tag_as_searched = if tags.is_spelled(details.tag, search) { search } else { "" }
+  RepairRow { item_id, number, tag: details.tag, tag_as_searched, work, date, status, points, safe_on }
 }
 
 view RepairTable(repairs: List<ShownRepair>) {
-  live rows = repairs.map(repair => RepairRow(repair))
+  var query = Query {}
+  live search = @query.search
+  live rows = repairs.map(repair => RepairRow(repair, @search))
   live statuses = Status.all.map(it => FilterOption { value: it.name, label: status_label(it) })
   live columns = [
-    column("tag", "Item"),
+    column("tag", "Item", also_shows: ["tag_as_searched"]),
     column("work", "Work", sortable: false, cell_class: "wrap wide-only"),
     column("date", "Logged"),
     column("status", "Status", options: @statuses, cell_class: "card-top"),
     column("points", "Points"),
     column("safe_on", "Safe on"),
   ]
-  live table = data_table.table(@rows, row => "{row.item_id}/{row.number}", @columns)
+  live table = data_table.table(@rows, row => "{row.item_id}/{row.number}", @columns, @query, on.query: @query = value)
 
   <DataTable
     table={@table}
