@@ -137,6 +137,15 @@ pub fn signs_and_dates_entries(before: State, after: State, tx: Tx, today: Date)
   })
 }
 
+// Every change has an entry that's never removed, so the logbook is the count.
+pub fn keeps_to_daily_limit(before: State, after: State) -> Bool {
+  after.logbook.all_changes(before.logbook, (_, _, new_entry) => {
+    entry = new_entry else return true
+    not entry.event.is_counted()
+      or after.logbook.count_by(it => it.counted, (entry.author_id, entry.date)) <= 500
+  })
+}
+
 // The revision is how a decision from an out-of-date screen is noticed.
 pub fn revises_each_change(before: State, after: State) -> Bool {
   after.items.all_changes(before.items, (_, was, now) => was?.revision != now?.revision)

@@ -26,10 +26,16 @@ pub ItemIndexes is store.Indexes<Text, Item> {
   }
 }
 
-pub data EntryIndexes { item: store.Index<Text> }
+pub data EntryIndexes {
+  item: store.Index<Text>,
+  counted: store.Index<(Text, Date)>,  // by author and day
+}
 
 pub EntryIndexes is store.Indexes<Text, Entry> {
-  fn add_keys(edit self, _id: Text, entry: Entry) { @item.add(entry.item_id) }
+  fn add_keys(edit self, _id: Text, entry: Entry) {
+    @item.add(entry.item_id)
+    if entry.event.is_counted() { @counted.add((entry.author_id, entry.date)) }
+  }
 }
 
 // Everyone who can sign in may see all of these rows. Email addresses are kept apart, by the store.
@@ -203,6 +209,12 @@ pub State is saved_state.Stored {
       league_rules.signs_and_dates_entries(before, after, tx, today),
     )
     proved require kept_entries
+
+    kept_daily_limit = tx.keeps_rule(
+      "nobody makes more than 500 counted changes in a day",
+      league_rules.keeps_to_daily_limit(before, after),
+    )
+    proved require kept_daily_limit
 
     kept_revisions = tx.keeps_rule(
       "each change to an item gives it another revision",

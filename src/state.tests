@@ -257,6 +257,27 @@ test "a logbook entry is in its author's name, and dated today" {
     )
 }
 
+test "nobody makes more than 500 counted changes in a day" {
+  (made, user_id, today) = (each(499, 500, 600), each("ann", "bo"), each(0, 1))
+  (event, is_counted) = each((Event.withdrawn, true), (Event.retired, false))
+  var before = State {}
+  for i in 0..made {
+    before.logbook.insert("{i}", Entry {
+      item_id: "1",
+      author_id: "ann",
+      date: day(0),
+      event: :logged,
+    })
+  }
+
+  entry = Entry { item_id: "1", author_id: user_id, date: day(today), event }
+  expect broken_by(user_id, :coordinator, before, today, (db, _) => db.logbook.insert("new", entry))
+    == unless(
+      made < 500 or user_id == "bo" or today == 1 or not is_counted,
+      "nobody makes more than 500 counted changes in a day",
+    )
+}
+
 test "each change to an item gives it another revision" {
   broken = broken_by("ann", :coordinator, state_with([]), (db, tx) => {
     db.save_item(edit tx, "1", item_with([waiting()]), :logged)
