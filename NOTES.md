@@ -5,7 +5,6 @@
 3. **When do the thirty days start?** Today, on the day that the repair passes inspection, since it has no points until then. That's day 0. A repair that passes on 1 March has its thirtieth day on 31 March, and is safe on 1 April.
 4. **Does the league have seasons?** Today it doesn't, and points add up for good.
 5. **May a checker take points that they put on offer?** The spec only stops them inspecting their own repair. So today a checker can raise someone's grade, record that repair's return, and then mend the item themselves. They can also send back the next repair of an item that they failed to mend, and win its offer themselves, or retire it so that nobody does. Another checker has to pass their repair, and the logbook shows each step. The alternative is that nobody takes an offer that they had a hand in.
-6. **Should there be a limit on what one person can add?** Today there's none, and nothing is ever deleted. A member with a script can log 40,000 of the largest repairs in 20 seconds. The standings and the inspection queue then fail for everyone. A coordinator can disable the account, but it takes a backup to get the standings back. The alternative is a daily limit for each person, high enough for a stocktake.
 7. **May two people have the same name?** Today they may, and anyone can change theirs. Points stay with the account, but the logbook shows only current names, so a checker can make their entries look like someone else's. The alternative is unique names, or names that only a coordinator sets.
 9. **May a change of time zone move the date on?** Today it may, and it isn't in any logbook. That ends everyone's thirty days up to a day early, including the coordinator's own. The alternative is to fix the zone at the first inspection.
 
@@ -30,6 +29,7 @@ So that nobody is cheated:
 - Once one of an item's repairs has passed, only a checker changes its tag, and not if the latest repair is their own.
 - A new or changed tag has a letter or digit, and matches no other item's.
 - Each change to an item adds a logbook entry, in the name of whoever made it and dated that day.
+- Nobody makes more than 500 counted changes in a day.
 - Nothing in the logbook is ever changed or removed.
 - Only people who were invited see anything, and only coordinators see email addresses.
 
@@ -58,6 +58,11 @@ Equipment:
 - Saved items whose tags match, or have no letter or digit, stay usable, and each is found by its exact tag. If another spelling fits several, the page lists them and chooses none.
 - A repair can only be logged for an item that needs one. If it's out in use, a checker records its return first.
 - Only an item that needs repair can be retired. Its offer is held until it's brought back.
+
+The daily limit, which is the same for every role:
+- Booking in, logging, rewording, withdrawing and correcting details count one each, and a repair of a new item counts two. Nothing else is counted or limited.
+- A request that would go over is refused whole, with a message that gives the limit and says to try tomorrow.
+- Refused requests and those that change nothing don't count. Withdrawing gives nothing back, and nor does a restart.
 
 Mistakes:
 - A grade can be changed while the points are provisional. The safe date stays.

@@ -24,6 +24,7 @@ For every change to the saved data, including by a mutation that's added later (
 - A new or changed tag has a letter or digit, and matches no other item's. Which spellings match is only tested.
 - Only a checker retires an item or brings it back, and it can't be retired while it's in use or awaiting inspection.
 - Only a coordinator sets the time zone or someone else's name. Once an item has been booked in, a change of zone doesn't turn the date back.
+- Nobody adds more than 500 counted entries to the logbook in a day. Which deeds count is only tested.
 - Each change to an item gives it another revision, and adds an entry to its logbook, in the caller's name and dated today. No entry is changed or removed. That the entry names the right deed is only tested.
 
 For any item's history (src/model/ and share/ripening.stet):
@@ -42,7 +43,7 @@ For the figures that the server sends, whatever is saved (src/standings.stet, sr
 
 For a request (src/access.stet and the mutations):
 - The permission check allows just what NOTES.md says, for each thing that can be done to an item.
-- Logging a repair of a known item, passing it, sending it back, regrading it and recording its return each succeed just when they should, and save what was asked. For the other mutations, that's only tested.
+- Logging a repair of a known item, passing it, sending it back, regrading it and recording its return each succeed just when they should, and save what was asked. So the daily limit stops the first, and none of the others. For the other mutations, that's only tested.
 
 ### Where the proofs stop
 - They take the caller, their role and the time as given, and trust Stet's store. If the machine's clock is set back, points can become provisional again.
@@ -58,7 +59,7 @@ For a request (src/access.stet and the mutations):
 - Which items are on the workbench and in the checkers' lists, the names and tags beside the figures, and the order of every list but the league.
 - Everything on the page. Its figures and lists are compared with answers worked out by hand. Each link in the menu is followed, and the screens that show a name are measured with the longest one.
 - That visitors see nothing, and only coordinators see email addresses. A scene is played twice with one address changed, and the replies to volunteers, checkers and visitors have to be the same.
-- People acting at once, lost replies, restarts, and a workshop of 2,000 items. The menu's queries are held to a memory limit, but the lists and the standings aren't (NOTES.md, question 6).
+- People acting at once, lost replies, restarts, and a workshop of 2,000 items. The menu's queries are held to a memory limit. The lists and the standings aren't, and the daily limit only slows their growth.
 - Accounts and invitations.
 - Which tags match, on generated spellings, and that each field and search finds an item by them.
 - That data from the last release opens and stays usable (src/old_data.tests).

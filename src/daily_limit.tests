@@ -1,5 +1,6 @@
 // Each person may make 500 counted changes in a workshop day.
 import calls { Edit }
+import tasks
 import test_tabs
 import server/scenarios { TestClient, kill, start, wait }
 import ./account { joined, signed_in }
@@ -71,4 +72,43 @@ test "a checker who has reached the limit can still do a checker's work" with sc
     cy.send(Server.equipment.retire(seen_by(cy, id)))
     cy.send(Server.equipment.bring_back(seen_by(cy, id)))
   })
+}
+
+test "each kind of change counts, unless it's refused or changes nothing" with scenarios {
+  set_time_limit(2m)
+  play(() => {
+    admin = signed_in("admin")
+    [mended, withdrawn, retired, ..] = book_in_many(admin, 490) else panic("too few items")
+
+    // These seven count.
+    mend(admin, mended)
+    _ = admin.send(Server.repairs.reword(mended, Edit.of("New tyre", "New wheel")))
+    mend(admin, withdrawn)
+    admin.send(Server.repairs.withdraw(seen_by(admin, withdrawn)))
+    id = mend_new(admin, "WC-1")
+    _ = retag(admin, id, "WC-1", "WC-2")
+
+    // These don't.
+    expect book_in(admin, "WC-2") fails e and e.field == "tag"
+    _ = admin.send(Server.repairs.reword(mended, Edit.of("New wheel", "New wheel")))
+    _ = retag(admin, id, "WC-2", "WC-2")
+    admin.send(Server.equipment.retire(seen_by(admin, retired)))
+
+    // That leaves three, however many are sent at once.
+    replies = tasks.map_index(8, i => {
+      admin.post_call(Server.equipment.book_in(wheelchair("RUSH-{i}"), "Flat tyre"))
+    })
+
+    expect replies.count(reply => reply.status() == 200) == 3
+    expect replies.count(reply => reply.contains(over_limit)) == 5
+    expect mend(admin, withdrawn) fails e and e.message == over_limit
+    expect retag(admin, id, "WC-2", "WC-3") fails e and e.message == over_limit
+    expect admin.send(Server.repairs.withdraw(seen_by(admin, id))) fails e
+      and e.message == over_limit
+    expect retag(admin, id, "WC-2", "WC-2") == "WC-2"
+  })
+}
+
+fn retag(person: TestClient, id: Str, from: Str, to: Str) -> Text {
+  person.send(Server.equipment.edit_details(id, Edit.of(wheelchair(from), wheelchair(to)))).tag
 }

@@ -8,7 +8,8 @@ import ./model/repair { Fault, Repair, Work }
 import ./state { State }
 
 export mutation log(edit db: State, edit tx: Tx, id: Text, work: Work) {
-  claim succeeds == access.caller_may(old db, old tx, id, :log_repair)
+  spec is_under_limit = (old db).changes_made(old tx.user_id, (old db).today(old tx.now)) < 500
+  claim succeeds == (access.caller_may(old db, old tx, id, :log_repair) and is_under_limit)
   claim if succeeds {
     db.latest_repair(id) == Repair { repairer_id: tx.user_id, date: db.today(tx.now), work }
   }

@@ -1,5 +1,6 @@
 // What the server saves, and the rules that it follows. Rows are held in memory, and each change is
 // synced to a log on disk before the reply is sent.
+import calls
 import time { Date }
 import tzdata
 import server/members
@@ -49,11 +50,25 @@ pub type State {
 
 pub State is store.Tables
 
-// Every change to an item goes through here, so that each has a new revision and a logbook entry.
+const daily_limit = 500
+
+// Every change to an item goes through here, so that each has a new revision and a logbook entry,
+// and is held to its author's daily limit.
 pub fn State.save_item(edit self, edit tx: saved_state.Tx, id: Str, item: Item, event: Event) {
-  entry = Entry { item_id: id, author_id: tx.user_id, date: @today(tx.now), event }
+  today = @today(tx.now)
+  if event.is_counted() and @changes_made(tx.user_id, today) >= daily_limit {
+    fail calls.forbidden(
+      "That would take you over the limit of {daily_limit} changes a day. Try again tomorrow."
+    )
+  }
+
+  entry = Entry { item_id: id, author_id: tx.user_id, date: today, event }
   @logbook.insert(tx.new_id(), entry)
   @items.put(id, Item { ..item, revision: item.revision +% 1 })
+}
+
+pub fn State.changes_made(self, user_id: Text, day: Date) -> Int {
+  @logbook.count_by(it => it.counted, (user_id, day))
 }
 
 pub spec fn State.latest_repair(self, id: Str) -> Repair? { @items.row(id)?.repairs.last() }

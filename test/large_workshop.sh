@@ -1,5 +1,6 @@
 #!/bin/sh
 # Gives the built server years of work, 2,000 items with two repairs each, and checks its totals.
+# Then one volunteer logs as many of the longest repairs as they can.
 exec node --input-type=module <<'SCRIPT'
 import assert from "node:assert/strict";
 import { spawn } from "node:child_process";
@@ -43,21 +44,30 @@ async function signIn(email) {
 try {
   await eventually(() => fetch(`${site}/healthz`).catch(() => false));
   const ruth = await signIn("ruth@example.com");
-  await ruth("people/invite", { name: "Tom", email: "tom@example.com", role: "volunteer" });
-  const code = await eventually(() => log.match(/\/reset#([\w.-]+)/)?.[1]);
-  await post("reset/set_password", { code, password });
-  const tom = await signIn("tom@example.com");
+
+  async function invited(name) {
+    const email = `${name}@example.com`, logged = log.length;
+    await ruth("people/invite", { name, email, role: "volunteer" });
+    const code = await eventually(() => log.slice(logged).match(/\/reset#([\w.-]+)/)?.[1]);
+    await post("reset/set_password", { code, password });
+    return signIn(email);
+  }
+
+  // It takes this many to stay within the daily limit.
+  const crew = [];
+  for (let i = 0; i < 13; i++) crew.push(await invited(`volunteer-${i}`));
 
   // A repair worth 10 points fails, and its repairer's next is worth 20, which includes those 10.
   async function mendTwice(number) {
+    const volunteer = crew[number % crew.length];
     const details = { tag: `WC-${number}`, kind: "manual_wheelchair", model: "Action 3" };
     const work = "Replaced the tube and the rim tape. ".repeat(5);
-    const id = await tom("repairs/log_for_new_item", { details, fault: "Flat tyre", work });
+    const id = await volunteer("repairs/log_for_new_item", { details, fault: "Flat tyre", work });
     const seen = revision => ({ item_id: id, revision });
     await ruth("inspections/pass", { seen: seen(2), grade: "routine", note: "" });
     const { today } = await ruth("equipment/one", { id });
     await ruth("returns/record", { seen: seen(3), date: today, fault: "Flat again" });
-    await tom("repairs/log", { id, work });
+    await volunteer("repairs/log", { id, work });
     await ruth("inspections/pass", { seen: seen(5), grade: "tricky", note: "" });
   }
 
@@ -65,11 +75,25 @@ try {
     await Promise.all(Array.from({ length: 20 }, (_, i) => mendTwice(first + i)));
   }
 
+  const tom = await invited("tom"), longest = { fault: "🔧".repeat(500), work: "🔧".repeat(1000) };
+  let refusedCount = 0;
+  for (let first = 0; first < 300; first += 20) {
+    await Promise.all(Array.from({ length: 20 }, async (_, i) => {
+      const details = { tag: `SPAM-${first + i}`, kind: "other", model: "🔧".repeat(60) };
+      await tom("repairs/log_for_new_item", { details, ...longest }).catch(error => {
+        assert.match(error.message, /limit of 500 changes a day/);
+        refusedCount++;
+      });
+    }));
+  }
+
+  assert.deepEqual([refusedCount, (await ruth("inspections/queue")).length], [50, 250]);
+
   console.time("standings");
   const league = await tom("standings/league");
   console.timeEnd("standings");
   assert.deepEqual([league.total.provisional, league.total.failed_count, league.on_offer], [20 * itemCount, itemCount, 0]);
-  assert.equal((await tom("equipment/list")).length, itemCount);
+  assert.equal((await tom("equipment/list")).length, itemCount + 250);
 } finally {
   if (server.kill()) await once(server, "exit");
 }
