@@ -65,7 +65,7 @@ The daily limit, which is the same for every role:
 - Refused requests and those that change nothing don't count. Withdrawing gives nothing back, and nor does a restart.
 
 Mistakes:
-- A grade can be changed while the points are provisional. The safe date stays.
+- A grade can be changed while the points are provisional. The safe date stays. The repair's card then has the pass with the grade that its checker gave, and the latest regrade with its grade, checker and date.
 - An inspection can be undone on the day it was made, and a return at any time, as long as it's still the latest step in the item's repairs.
 
 Dates:

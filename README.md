@@ -58,6 +58,7 @@ For a request (src/access.stet and the mutations):
 - Whole seasons. Generated ones log, pass, send back, return, regrade, undo, withdraw and retire. Their scores, places, safe dates, offers and logbooks are compared with a separate scorekeeper's.
 - Which items are on the workbench and in the checkers' lists, the names and tags beside the figures, and the order of every list but the league.
 - Everything on the page. Its figures and lists are compared with answers worked out by hand. Each link in the menu is followed, and the screens that show a name are measured with the longest one.
+- Who gave each grade on a repair's card, which is read from the logbook. It's tried on generated histories.
 - That visitors see nothing, and only coordinators see email addresses. A scene is played twice with one address changed, and the replies to volunteers, checkers and visitors have to be the same.
 - People acting at once, lost replies, restarts, and a workshop of 2,000 items. The menu's queries are held to a memory limit. The lists and the standings aren't, and the daily limit only slows their growth.
 - Accounts and invitations.

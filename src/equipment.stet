@@ -4,6 +4,7 @@ import server/backend { Now, Tx, User }
 import ../share/stages { Stage }
 import ../share/tags
 import ./access { Version }
+import ./logbook
 import ./model/item { Details, Item, Tag }
 import ./model/repair { Fault }
 import ./shown { ShownItem }
@@ -36,7 +37,8 @@ export query one(user: User, db: State, now: Now, id: Text) -> ShownItem {
   claim succeeds == (db.items.row(id) is not none)
   claim if succeeds and db.items.row(id) is some(item) { result.shows(item, db.today(now)) }
 
-  shown.item_of(db, access.viewer(db, user, now), id, access.existing_item(db, id))
+  found = shown.item_of(db, access.viewer(db, user, now), id, access.existing_item(db, id))
+  ShownItem { ..found, regrades: logbook.latest_regrades(db, id) }
 }
 
 export query needing_repair(user: User, db: State, now: Now) -> List<ShownItem> {

@@ -97,3 +97,14 @@ test "such an item's details can be corrected, but its tag only changes to a fre
     expect cy.send(retagging) == wheelchair("WC-3")
   })
 }
+
+test "a saved regrade is shown under the checker who made it" with scenarios, test_tabs {
+  play_on_old_data(() => {
+    ann = old_member("ann")
+    expect ann.open_tab("/equipment/{id_of_tag(ann, "WC-1")}").texts(css(".findings p")) == [
+      "Passed as Quick fix by Cy on Jan 8, 2027.",
+      "Regraded by Di on Jan 8, 2027. Rebuild: 40 points.",
+      "Safe since Feb 8, 2027.",
+    ]
+  })
+}

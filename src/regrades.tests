@@ -7,6 +7,7 @@ import ./inspections
 import ./main { play }
 import ./repairs
 import ./workshop { checker, look_at, mend, mend_new, pass_as, return_as, seen_by, wait_days }
+import ./returns
 
 test "a card has the pass as it was given, and then the latest regrade" with scenarios, test_tabs {
   play(() => {
@@ -25,6 +26,26 @@ test "a card has the pass as it was given, and then the latest regrade" with sce
       "Day 3 of 30. Safe on Apr 1, 2027.",
     ]
     expect tab.texts(css(".repair .points")) == ["40 points"]
+  })
+}
+
+test "a pass that was undone and withdrawn leaves no mark on the repair before it"
+    with scenarios, test_tabs {
+  play(() => {
+    (ann, cy, di) = (joined("ann"), checker("cy"), checker("di"))
+    id = mend_new(ann, "WC-1")
+    pass_as(cy, id, :quick_fix)
+    return_as(cy, id, 0)
+    mend(ann, id)
+    pass_as(cy, id, :tricky)
+    cy.send(Server.inspections.undo(seen_by(cy, id)))
+    ann.send(Server.repairs.withdraw(seen_by(ann, id)))
+    cy.send(Server.returns.undo(seen_by(cy, id)))
+    di.send(Server.inspections.regrade(seen_by(di, id), :routine))
+    expect ann.open_tab("/equipment/{id}").texts(css(".findings p"))[..2] == [
+      "Passed as Quick fix by cy on Mar 1, 2027.",
+      "Regraded by di on Mar 1, 2027. Routine: 10 points.",
+    ]
   })
 }
 

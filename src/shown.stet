@@ -5,6 +5,7 @@ import ../share/ripening
 import ../share/stages { Stage }
 import ./access { Action, Actor, Version }
 import ./account { name_of }
+import ./logbook { Regrade }
 import ./model/item { Details, Item }
 import ./model/outcome { Outcome, outcomes }
 import ./model/points
@@ -57,6 +58,7 @@ pub data ShownItem {
   since: Date,
   offer: Int,
   repairs: List<ShownRepair>,
+  regrades: List<Regrade> = [],  // only for the item's own screen, so that lists skip the logbook
   allowed: List<Action>,
   today: Date,
 }

@@ -36,7 +36,8 @@ view ItemScreen(id: Text) at "/equipment/{id}" in Shell {
       if @item.repairs.is_empty() { <p class="empty">"Nobody has repaired this item yet."</p> }
       <ul class="cards">
         for repair in @item.repairs.reversed() key repair.number {
-          <RepairCard repair={repair}>
+          regrade = @item.regrades.first_where(it => it.repair_number == repair.number)
+          <RepairCard repair={repair} regrade={regrade}>
             if repair.number == @item.repairs.size {
               if @item.allowed.has(:inspect) { <InspectionForm item={@item}/> }
               <Corrections item={@item} repair={repair}/>

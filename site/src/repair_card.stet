@@ -4,11 +4,12 @@ import icons { Icon }
 import locale
 import ../../share/grades { Grade }
 import ../../share/ripening { days_since, provisional_days }
+import ../../src/logbook { Regrade }
 import ../../src/shown { Finding, ShownRepair }
 import ./parts { RipeningBar, StatusBadge, points_text }
 
 // The children are its buttons.
-pub view RepairCard(repair: ShownRepair, children: view()) {
+pub view RepairCard(repair: ShownRepair, regrade: Regrade?, children: view()) {
   <li class="card stack repair">
     <header class="row">
       <Avatar name={repair.repairer.name}/>
@@ -26,7 +27,8 @@ pub view RepairCard(repair: ShownRepair, children: view()) {
     <p class="written">{repair.work}</p>
     if repair.inspection is some(inspection) {
       <ul class="findings">
-        <InspectionLine repair={repair} inspection={inspection}/>
+        <InspectionLine repair={repair} inspection={inspection} passed_as={regrade?.passed_as}/>
+        if regrade is some(latest) { <RegradeLine repair={repair} regrade={latest}/> }
         <OutcomeLine repair={repair} inspection={inspection}/>
       </ul>
     }
@@ -34,19 +36,32 @@ pub view RepairCard(repair: ShownRepair, children: view()) {
   </li>
 }
 
-view InspectionLine(repair: ShownRepair, inspection: Finding) {
+// `passed_as` is the inspector's own grade, if the repair has been regraded since.
+view InspectionLine(repair: ShownRepair, inspection: Finding, passed_as: Grade?) {
   live signature = "by {inspection.author} on {locale.date(inspection.date)}"
 
   <li>
     <Icon name={if repair.grade is none { icons.clipboard_x } else { icons.clipboard_check }}/>
     <div>
-      if repair.grade is some(grade) {
+      if passed_as is some(grade) {
+        <p>"Passed as {grade.label} {@signature}."</p>
+      } else if repair.grade is some(grade) {
         <Grading repair={repair} grade={grade} deed="Passed {@signature}"/>
       } else {
         <p>"Sent back {@signature}."</p>
       }
       if not inspection.note.is_blank() { <q class="written">{inspection.note}</q> }
     </div>
+  </li>
+}
+
+view RegradeLine(repair: ShownRepair, regrade: Regrade) {
+  grade = repair.grade else return
+  deed = "Regraded by {regrade.author} on {locale.date(regrade.date)}"
+
+  <li>
+    <Icon name={icons.pencil}/>
+    <div><Grading repair={repair} grade={grade} deed={deed}/></div>
   </li>
 }
 
