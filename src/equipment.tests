@@ -36,7 +36,7 @@ test "no two items have the same tag, however it's typed" with scenarios {
   })
 }
 
-table Unseen         | text: Str {
+pub table Unseen         | text: Str {
   nothing            | ""
   zero_width_space   | "\u{200b}"
   joiner             | "\u{200d}"
@@ -50,7 +50,7 @@ table Unseen         | text: Str {
   control            | "\u{1}"
 }
 
-table Gap  | text: Str {
+pub table Gap  | text: Str {
   space    | " "
   double   | "  "
   no_break | "\u{a0}"

@@ -1,8 +1,10 @@
 // No two people have one name.
 import calls { Edit }
+import tasks
 import test_tabs
-import server/scenarios { TestClient }
+import server/scenarios { TestClient, start }
 import ./account { signed_in }
+import ./equipment { Gap, Unseen }
 import ./main { play }
 import ./people { invited }
 
@@ -39,5 +41,52 @@ test "a name can't be taken until its owner gives it up" with scenarios, test_ta
     rename(ann, "Ann B")
     rename(bo, "Ann")
     expect all_names(admin) == ["Ann", "Ann B", "Coordinator", "Cy", "Di"]
+  })
+}
+
+test "no spelling of a name is given to a second account" (
+  marks: [Unseen; 3],
+  gaps: [Gap; 3],
+  is_upper: Bool,
+) with scenarios {
+  set_time_limit(2m)
+  (mark, gap) = (marks.map(it => it.text), gaps.map(it => it.text))
+  (first, last) = if is_upper { ("ZOE\u{308}", "LEE") } else { ("zoë", "lee") }
+  typed = "{mark[0]}{gap[0]}{first}{mark[1]}{gap[1]}{last}{gap[2]}{mark[2]}"
+  play(() => {
+    admin = signed_in("admin")
+    admin.send(Server.people.invite("Zoë Lee", "zoe@example.com", :volunteer))
+    expect admin.send(Server.people.invite(typed, "bo@example.com", :volunteer)) fails e
+      and e.message == taken
+    expect rename(admin, typed) fails e and e.message == taken
+
+    // Inviting someone again may respell their own name, but not give them another's.
+    admin.send(Server.people.invite("ZoëLee", "bo@example.com", :volunteer))
+    expect admin.send(Server.people.invite(typed, "bo@example.com", :volunteer)) fails e
+      and e.message == taken
+    admin.send(Server.people.invite(typed, "zoe@example.com", :volunteer))
+    expect rename(admin, "Zoë Lee") fails e and e.message == taken
+  })
+}
+
+test "of two people who take one name at once, just one gets it" with scenarios {
+  play(() => {
+    names: List<Text> = ["ann", "bo"]
+    crew = names.map(name => invited(name).0)
+    simulate(only: [], () => {
+      replies = tasks.map_index(2, i => {
+        crew[i].post_call(Server.account.rename(Edit.of(names[i], "Sam")))
+      })
+
+      expect replies.count(reply => reply.status() == 200) == 1
+      expect replies.count(reply => reply.contains(taken)) == 1
+    })
+  })
+}
+
+test "each coordinator who is added at start-up gets a name of their own" with scenarios {
+  play(() => {
+    for mailbox in ["second", "third"] { start(["ADMIN_EMAIL={mailbox}@example.com"]) }
+    expect all_names(signed_in("third")) == ["Coordinator", "Coordinator 2", "Coordinator 3"]
   })
 }
