@@ -109,10 +109,14 @@ pub fn keeps_points_with_their_tag(before: State, after: State, tx: Tx) -> Bool 
 
 // A chair with two records could hold provisional points for two repairs.
 pub fn gives_out_only_free_tags(before: State, after: State) -> Bool {
-  after.items.all_new_values(before.items, item => item.details.tag, tag => {
-    wanted = tags.key_of(tag)
-    not wanted.is_empty() and after.items.count_by(it => it.tag, wanted) == 1
-  })
+  after.items.all_new_values(
+    before.items,
+    item => item.details.tag,
+    tag => {
+      wanted = tags.key_of(tag)
+      not wanted.is_empty() and after.items.count_by(it => it.tag, wanted) == 1
+    },
+  )
 }
 
 // A retired item takes no return, so retiring one that's in use would let its points ripen anyway.

@@ -48,7 +48,14 @@ view EquipmentScreen() at "/equipment" in Shell {
     column("repair_count", "Repairs", cell_class: "wide-only"),
     column("offer", "On offer", cell_class: "wide-only"),
   ]
-  live table = data_table.table(@rows, row => row.id, @columns, @query, default_sort: "tag", on.query: @query = value)
+  live table = data_table.table(
+    @rows,
+    row => row.id,
+    @columns,
+    @query,
+    default_sort: "tag",
+    on.query: @query = value,
+  )
 
   <title>"Equipment"</title>
   <header>

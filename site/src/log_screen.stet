@@ -65,7 +65,9 @@ view LogScreen(edit tag: Text = "") at "/log" in Shell {
     </label>
     <footer>
       <button type="button" on.click={router.push("/workbench")}>"Cancel"</button>
-      <button class="primary" disabled={@obstacle is not none or @found is :several(_)}>"Send for inspection"</button>
+      <button class="primary" disabled={@obstacle is not none or @found is :several(_)}>
+        "Send for inspection"
+      </button>
     </footer>
   </form>
 }

@@ -53,7 +53,17 @@ fn RepairRow.new(repair: ShownRepair, search: Str) -> RepairRow {
   ShownRepair { item_id, number, details, work, date, status, points, .. } = repair
   safe_on = if status is :cancelled { none } else { repair.safe_on }
   tag_as_searched = if tags.is_spelled(details.tag, search) { search } else { "" }
-  RepairRow { item_id, number, tag: details.tag, tag_as_searched, work, date, status, points, safe_on }
+  RepairRow {
+    item_id,
+    number,
+    tag: details.tag,
+    tag_as_searched,
+    work,
+    date,
+    status,
+    points,
+    safe_on,
+  }
 }
 
 view RepairTable(repairs: List<ShownRepair>) {
@@ -69,7 +79,13 @@ view RepairTable(repairs: List<ShownRepair>) {
     column("points", "Points"),
     column("safe_on", "Safe on"),
   ]
-  live table = data_table.table(@rows, row => "{row.item_id}/{row.number}", @columns, @query, on.query: @query = value)
+  live table = data_table.table(
+    @rows,
+    row => "{row.item_id}/{row.number}",
+    @columns,
+    @query,
+    on.query: @query = value,
+  )
 
   <DataTable
     table={@table}
