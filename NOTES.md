@@ -5,7 +5,6 @@
 3. **When do the thirty days start?** Today, on the day that the repair passes inspection, since it has no points until then. That's day 0. A repair that passes on 1 March has its thirtieth day on 31 March, and is safe on 1 April.
 4. **Does the league have seasons?** Today it doesn't, and points add up for good.
 5. **May a checker take points that they put on offer?** The spec only stops them inspecting their own repair. So today a checker can raise someone's grade, record that repair's return, and then mend the item themselves. They can also send back the next repair of an item that they failed to mend, and win its offer themselves, or retire it so that nobody does. Another checker has to pass their repair, and the logbook shows each step. The alternative is that nobody takes an offer that they had a hand in.
-7. **May two people have the same name?** Today they may, and anyone can change theirs. Points stay with the account, but the logbook shows only current names, so a checker can make their entries look like someone else's. The alternative is unique names, or names that only a coordinator sets.
 9. **May a change of time zone move the date on?** Today it may, and it isn't in any logbook. That ends everyone's thirty days up to a day early, including the coordinator's own. The alternative is to fix the zone at the first inspection.
 
 ## Rules that must always hold
@@ -31,6 +30,7 @@ So that nobody is cheated:
 - Each change to an item adds a logbook entry, in the name of whoever made it and dated that day.
 - Nobody makes more than 500 counted changes in a day.
 - Nothing in the logbook is ever changed or removed.
+- A new or changed name matches no other account's, including an invited or disabled one.
 - Only people who were invited see anything, and only coordinators see email addresses.
 
 ## Other rules
@@ -38,7 +38,8 @@ Who may do what:
 - A **volunteer** sees the standings, all equipment and every repair. They book items in and log repairs, and can reword or withdraw their own until it's inspected.
 - A **checker** is a volunteer who also inspects repairs, records returns and retires equipment.
 - A **coordinator** is a checker who also invites people, gives roles, disables accounts and sets the workshop's time zone.
-- Everyone can change their own name.
+- Everyone can change their own name. Two names match if they differ only in capitals, invisible characters and extra spaces. Saved duplicates stay until they're changed, and such a person can be invited again under the name that they have.
+- A coordinator who is added at start-up is called "Coordinator", or if that's taken, "Coordinator 2" and so on.
 - An item's details can be corrected by a checker, or by whoever booked it in. Its tag has the stricter rule above.
 
 Points:

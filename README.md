@@ -23,6 +23,7 @@ For every change to the saved data, including by a mutation that's added later (
 - Once one of an item's repairs has passed, only a checker changes its tag, and not if the latest repair is their own.
 - A new or changed tag has a letter or digit, and matches no other item's. Which spellings match is only tested.
 - Only a checker retires an item or brings it back, and it can't be retired while it's in use or awaiting inspection.
+- A new or changed name matches no other account's. Which spellings match is only tested.
 - Only a coordinator sets the time zone or someone else's name. Once an item has been booked in, a change of zone doesn't turn the date back.
 - Nobody adds more than 500 counted entries to the logbook in a day. Which deeds count is only tested.
 - Each change to an item gives it another revision, and adds an entry to its logbook, in the caller's name and dated today. No entry is changed or removed. That the entry names the right deed is only tested.
@@ -49,7 +50,7 @@ For a request (src/access.stet and the mutations):
 - They take the caller, their role and the time as given, and trust Stet's store. If the machine's clock is set back, points can become provisional again.
 - They're about calls that return. The server isn't proved free of panics, and a request that panics saves nothing.
 - The first list is about changes, so it says nothing of rows that an earlier release saved. It doesn't cover who corrects an item's kind or model, or its tag before a repair has passed.
-- An item is a record, so they can't tell if one chair has been booked in under two tags that don't match. WC-01 and WC-1 differ, as do lookalikes from other alphabets, such as a Latin C and a Cyrillic С.
+- An item is a record, so they can't tell if one chair has been booked in under two tags that don't match. WC-01 and WC-1 differ, as do lookalikes from other alphabets, such as a Latin C and a Cyrillic С. Names with such lookalikes differ too.
 - A repair saves its grade and not its points. A release that changes what a grade is worth changes secure points too.
 - They end at what a query returns. Nothing that the page draws is proved.
 
@@ -62,7 +63,7 @@ For a request (src/access.stet and the mutations):
 - That visitors see nothing, and only coordinators see email addresses. A scene is played twice with one address changed, and the replies to volunteers, checkers and visitors have to be the same.
 - People acting at once, lost replies, restarts, and a workshop of 2,000 items. The menu's queries are held to a memory limit. The lists and the standings aren't, and the daily limit only slows their growth.
 - Accounts and invitations.
-- Which tags match, on generated spellings, and that each field and search finds an item by them.
+- Which tags and names match, on generated spellings, and that each field and search finds an item by any spelling of its tag.
 - That data from the last release opens and stays usable (src/old_data.tests).
 
 ## Finding your way

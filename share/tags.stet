@@ -1,16 +1,6 @@
 // An item's tag is all that ties it to its record, so every spelling of it has to be the same.
 import unicode
-
-// The tag as it reads: nothing invisible, and single spaces between its words.
-pub fn tidied(typed: Str) -> Text {
-  var visible = ""
-  for char in typed.chars {
-    is_control = unicode.category(char) is :control and not char.is_space()
-    if not is_control and not unicode.is_default_ignorable(char) { visible.push_char(char) }
-  }
-
-  unicode.words(visible).join(" ")
-}
+import ./typed_text { tidied }
 
 // A tag's letters and digits in order, without capitals or full-width forms. Two tags are the same
 // if these are.
@@ -18,7 +8,9 @@ pub fn key_of(tag: Str) -> Text {
   // Symbols go first, or nfkc would make letters of some, such as ™. An accent stays until it has
   // joined its letter.
   var words = ""
-  for char in tidied(tag).chars { words.push_char(if unicode.is_word_char(char) { char } else { ' ' }) }
+  for char in tidied(tag).chars {
+    words.push_char(if unicode.is_word_char(char) { char } else { ' ' })
+  }
 
   var found = ""
   for char in unicode.name_key(unicode.nfkc(words)).chars {

@@ -1,5 +1,6 @@
 // Joining, signing in, and a user's own account.
 import calls { Edit }
+import error
 import server/backend { Password, Session, User }
 import ../share/joining { anyone_may_join }
 import ./access
@@ -26,7 +27,7 @@ export query me(user: User, db: State) -> Me {
 export mutation rename(user: User, edit db: State, change: Edit<Text>) -> Text {
   name = UserName.of(change.over(name_of(db, user.id)))
     else fail calls.invalid("Enter a name of up to 100 characters.")
-  db.names.put(user.id, name)
+  db.set_name(user.id, name)
   name
 }
 
@@ -46,7 +47,9 @@ export mutation join(
   if not anyone_may_join { fail calls.forbidden("You need an invitation to join.") }
   account_mail.check_can_send()
   backend.sign_up_with_code(edit session, email, password, code, database, (draft, user) => {
-    draft.state.names.insert(user.id, name)
+    draft.state.set_name(user.id, name) catch _ {
+      fail error.conflict("someone else already has that name")
+    }
   })
 }
 

@@ -3,6 +3,7 @@ import calls { Edit, Seen }
 import server/backend { Now, Tx, User }
 import ../share/stages { Stage }
 import ../share/tags
+import ../share/typed_text { tidied }
 import ./access { Version }
 import ./logbook
 import ./model/item { Details, Item, Tag }
@@ -122,8 +123,7 @@ export mutation bring_back(edit db: State, edit tx: Tx, seen: Seen<Version>) {
 fn with_free_tag(db: State, id: Str, details: Details) -> Details {
   saved_tag = db.items.get(id)?.details.tag
   if details.tag == saved_tag { return details }
-  tag = Tag.of(tags.tidied(details.tag))
-    else fail calls.invalid("Enter the item's tag.", field: "tag")
+  tag = Tag.of(tidied(details.tag)) else fail calls.invalid("Enter the item's tag.", field: "tag")
   if tag == saved_tag { return Details { ..details, tag } }
 
   wanted = tags.key_of(tag)

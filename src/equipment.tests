@@ -36,7 +36,7 @@ test "no two items have the same tag, however it's typed" with scenarios {
   })
 }
 
-pub table Unseen         | text: Str {
+pub table Unseen     | text: Str {
   nothing            | ""
   zero_width_space   | "\u{200b}"
   joiner             | "\u{200d}"
@@ -50,13 +50,13 @@ pub table Unseen         | text: Str {
   control            | "\u{1}"
 }
 
-pub table Gap  | text: Str {
-  space    | " "
-  double   | "  "
-  no_break | "\u{a0}"
-  thin     | "\u{2009}"
-  tab      | "\t"
-  new_line | "\n"
+pub table Gap | text: Str {
+  space       | " "
+  double      | "  "
+  no_break    | "\u{a0}"
+  thin        | "\u{2009}"
+  tab         | "\t"
+  new_line    | "\n"
 }
 
 test "a tag is saved and compared as it reads" (marks: [Unseen; 4], gaps: [Gap; 3]) with scenarios {

@@ -12,6 +12,8 @@ import ./account { mailed_code, signed_in }
 import ./equipment
 import ./main { play }
 import ./model/item { Details }
+import ./names { all_names, rename }
+import ./people
 import ./reset
 import ./standings { Score }
 import ./workshop { mend_new, wheelchair }
@@ -106,5 +108,18 @@ test "a saved regrade is shown under the checker who made it" with scenarios, te
       "Regraded by Di on Jan 8, 2027. Rebuild: 40 points.",
       "Safe since Feb 8, 2027.",
     ]
+  })
+}
+
+test "saved accounts share a name until it's changed" with scenarios {
+  play_on_old_data(() => {
+    (admin, amy) = (old_member("admin"), old_member("amy"))
+    rename(amy, "Ann")
+    admin.send(Server.people.invite("Ann", "ada@example.com", :volunteer))
+    expect all_names(admin) == ["Ann", "Ann", "Ann", "Coordinator", "Cy", "Di"]
+
+    expect rename(amy, "ANN") fails e and e.message.contains("has that name")
+    rename(amy, "Amy")
+    expect rename(amy, "Ann") fails e and e.message.contains("has that name")
   })
 }

@@ -21,8 +21,20 @@ pub fn add_first_coordinator() {
     "ADMIN_PASSWORD",
     database,
     Role.coordinator.rank(),
-    (draft, admin) => { draft.state.names.insert(admin.id, "Coordinator") },
+    (draft, admin) => {
+      draft.state.names.insert(admin.id, unused_coordinator_name(draft.state))
+    },
   )
+}
+
+fn unused_coordinator_name(db: State) -> UserName {
+  var name: UserName = "Coordinator", number = 1
+  while db.has_name(name) {
+    number += 1
+    name = "Coordinator {number}"
+  }
+
+  name
 }
 
 pub data Person {
@@ -61,7 +73,7 @@ Invitation is backend.Change {
   fn save(self, staff: Staff, edit db: State, edit tx: Tx) {
     member = password_reset.invite(edit tx, @email, members.as_staff(staff), database)
     members.set_role(edit tx, member.id, @role.rank(), members.as_staff(staff), database)
-    db.names.put(member.id, @name)
+    db.set_name(member.id, @name)
   }
 }
 

@@ -19,7 +19,8 @@ pub fn invited(name: Str, role: Role = :volunteer) -> (TestClient, Text) {
 
 fn id_of(staff: TestClient, name: Str) -> Text {
   everyone = staff.send(Server.people.list())
-  copy (everyone.first_where(it => it.email == "{name.lower_ascii()}@example.com") else panic("not listed")).id
+  copy (everyone.first_where(it => it.email == "{name.lower_ascii()}@example.com")
+    else panic("not listed")).id
 }
 
 test "a coordinator invites another, demotes them, and disables them" with scenarios, test_tabs {
@@ -78,11 +79,12 @@ test "someone who has left keeps their name, their points and their place" with 
 
 test "taking someone's name doesn't take their points" with scenarios {
   play(() => {
-    ((bo, _), admin) = (invited("bo"), signed_in("admin"))
-    pass_as(admin, mend_new(invited("ann").0, "WC-1"), :tricky)
+    ((ann, _), (bo, _), admin) = (invited("ann"), invited("bo"), signed_in("admin"))
+    pass_as(admin, mend_new(ann, "WC-1"), :tricky)
     pass_as(admin, mend_new(bo, "WC-2"), :routine)
+    _ = ann.send(Server.account.rename(Edit.of("ann", "annie")))
     _ = bo.send(Server.account.rename(Edit.of("bo", "ann")))
-    expect ripened_standings() == [("ann", 20, some(1)), ("ann", 10, some(2))]
+    expect ripened_standings() == [("annie", 20, some(1)), ("ann", 10, some(2))]
   })
 }
 

@@ -3,10 +3,12 @@
 import calls
 import time { Date }
 import tzdata
+import unicode
 import server/members
 import server/saved_state
 import server/store
 import ../share/tags
+import ../share/typed_text { tidied }
 import ./league_rules
 import ./model/entry { Entry, Event }
 import ./model/item { Item }
@@ -16,6 +18,16 @@ import ./model/repair { Repair }
 // A form shows the message that follows each `where`.
 pub type UserName = Text
   where not it.is_blank() and it.char_count() <= 100, "Enter a name of up to 100 characters."
+
+// Two names match if these are the same.
+pub fn name_key(name: Str) -> Text { unicode.name_key(tidied(name)) }
+
+pub data NameIndexes { name: store.Index<Text> }
+
+pub NameIndexes is store.Indexes<Text, UserName> {
+  // Old accounts may share a key, so it's `rules` that keeps new names unique.
+  fn add_keys(edit self, _id: Text, name: UserName) { @name.add(name_key(name)) }
+}
 
 pub data ItemIndexes { tag: store.Index<Text>, stage: store.Index<Text> }
 
@@ -42,13 +54,26 @@ pub EntryIndexes is store.Indexes<Text, Entry> {
 // Everyone who can sign in may see all of these rows. Email addresses are kept apart, by the store.
 pub type State {
   // By user id. Show these to others, and not email addresses.
-  pub names: store.Table<Text, UserName> = store.Table(),
+  pub names: store.Table<Text, UserName, store.InMemory, NameIndexes> = store.Table(),
   pub items: store.Table<Text, Item, store.InMemory, ItemIndexes> = store.Table(),  // by id
   pub logbook: store.Table<Text, Entry, store.InMemory, EntryIndexes> = store.Table(),
   pub time_zone: Text = "UTC",  // the workshop's, by its IANA name
 }
 
 pub State is store.Tables
+
+// An old name that's left alone is kept, whatever it matches.
+pub fn State.set_name(edit self, user_id: Str, name: UserName) {
+  if @names.get(user_id) == name { return }
+  @names.remove(user_id)  // so that they can respell their own
+  if @has_name(name) { fail calls.invalid("Someone else already has that name.") }
+
+  @names.put(user_id, name)
+}
+
+pub fn State.has_name(self, name: Str) -> Bool {
+  @names.count_by(it => it.name, name_key(name)) > 0
+}
 
 const daily_limit = 500
 
@@ -122,6 +147,16 @@ pub State is saved_state.Stored {
       only_own_name or is_coordinator,
     )
     proved require kept_names
+
+    kept_unique_names = tx.keeps_rule(
+      "a new or changed name matches no other account's",
+      names.all_new_values(
+        before.names,
+        name => Text(name),
+        name => names.count_by(it => it.name, name_key(name)) == 1,
+      ),
+    )
+    proved require kept_unique_names
 
     kept_time_zone = tx.keeps_rule(
       "only a coordinator sets the time zone",

@@ -65,6 +65,15 @@ test "only a coordinator can set someone else's name, or the time zone" {
     == unless(role is :coordinator, "only a coordinator sets the time zone")
 }
 
+test "a new or changed name matches no other account's" {
+  var before = State {}
+  before.names.insert("ann", "Ann")
+  before.names.insert("bo", "Bo")
+  (id, name) = (each("ann", "bo", "new"), each("Ann", " ANN\u{200b}", "Ann B"))
+  expect broken_by("cy", :coordinator, before, (db, _) => db.names.put(id, name))
+    == unless(id == "ann" or name == "Ann B", "a new or changed name matches no other account's")
+}
+
 const own_work = "only its repairer logs, rewords or removes a repair, and not once it's inspected"
 
 test "only its repairer logs, rewords or removes a repair" {

@@ -2,6 +2,7 @@
 import text_search
 import widgets/combobox { Combobox }
 import ../../share/tags
+import ../../share/typed_text { tidied }
 import ../../src/equipment { ListedItem }
 import ./parts { describe }
 
@@ -28,7 +29,7 @@ pub view SeveralMatches(spellings: List<Text>) {
 }
 
 pub view TagField(edit tag: Text, suggested: List<ListedItem>, ...Combobox) {
-  live wanted = tags.tidied(@tag)
+  live wanted = tidied(@tag)
   live matches = suggested.filter(item => {
     text_search.contains("{item.details.tag} {describe(item.details)}", @wanted)
       or tags.is_spelled(item.details.tag, @tag)
