@@ -1,11 +1,7 @@
 # Notes
 
 ## Open questions about the spec
-2. **How late may a return be written down?** The spec goes by the return's date, so today there's no limit. A return that's dated day 28 and recorded on day 40 cancels points that were being shown as secure. The checker is warned first, and the logbook keeps both dates.
-3. **When do the thirty days start?** Today, on the day that the repair passes inspection, since it has no points until then. That's day 0. A repair that passes on 1 March has its thirtieth day on 31 March, and is safe on 1 April.
-4. **Does the league have seasons?** Today it doesn't, and points add up for good.
-5. **May a checker take points that they put on offer?** The spec only stops them inspecting their own repair. So today a checker can raise someone's grade, record that repair's return, and then mend the item themselves. They can also send back the next repair of an item that they failed to mend, and win its offer themselves, or retire it so that nobody does. Another checker has to pass their repair, and the logbook shows each step. The alternative is that nobody takes an offer that they had a hand in.
-9. **May a change of time zone move the date on?** Today it may, and it isn't in any logbook. That ends everyone's thirty days up to a day early, including the coordinator's own. The alternative is to fix the zone at the first inspection.
+1. **Should the standings be able to outgrow the server?** The daily limit slows that and doesn't stop it, since nothing is ever deleted. One member can still add 250 of the longest repairs each day, and would reach 30,000 in four months unless a coordinator disables them. Data that already has that many opens, but its standings and inspection queue still fail. The alternative is to send both a page at a time.
 
 ## Rules that must always hold
 From the spec:
@@ -40,6 +36,7 @@ Who may do what:
 - A **coordinator** is a checker who also invites people, gives roles, disables accounts and sets the workshop's time zone.
 - Everyone can change their own name. Two names match if they differ only in capitals, invisible characters and extra spaces. Saved duplicates stay until they're changed, and such a person can be invited again under the name that they have.
 - A coordinator who is added at start-up is called "Coordinator", or if that's taken, "Coordinator 2" and so on.
+- Checkers are trusted, since the logbook shows their steps. So one may win an offer that they had a hand in, such as by regrading a repair, recording its return or sending back a rival's. Another checker still has to pass their repair.
 - An item's details can be corrected by a checker, or by whoever booked it in. Its tag has the stricter rule above.
 
 Points:
@@ -49,6 +46,7 @@ Points:
 - Repairs that were saved before runs were counted are scored this way too, secure ones included.
 - Points taken from an offer are provisional again. If that repair fails too, they go back on offer with any that it added.
 - A repair that's sent back earns nothing, and leaves any offer standing. The checker has to say why.
+- The league has no seasons, and points add up for good.
 - Places go by secure points alone, and ties share a place. Someone with no secure points has no place yet.
 - "Lasted" counts secure repairs out of those that are secure or cancelled.
 - Someone whose account is disabled keeps their points and their place.
@@ -71,5 +69,9 @@ Mistakes:
 
 Dates:
 - A day ends at midnight in the workshop's time zone, which is UTC until a coordinator sets it.
+- The machine's clock is trusted.
+- The thirty days start on the day that a repair passes inspection, which is day 0. One that passes on 1 March has its thirtieth day on 31 March, and is safe on 1 April.
+- A return may be recorded any time after its date. So one that's dated day 28 and recorded on day 40 cancels points that were shown as secure. The checker is warned first, and the logbook keeps both dates.
+- A change of time zone may move the date on, which ends everyone's thirty days up to a day early and starts a new day for the daily limit. It isn't in any logbook.
 - A return's form offers today's date. That stays put once the checker has begun to describe the fault, unless they reload the page.
 - Once an item has been booked in, a change of time zone is refused while the date there is earlier. It can be made once that date has caught up. A zone that's a whole day behind takes two changes.

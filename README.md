@@ -18,7 +18,7 @@ For every change to the saved data, including by a mutation that's added later (
 - Only its repairer logs, rewords or withdraws a repair, and not while it has an inspection.
 - An inspection is in its checker's name and dated today. A return is in its checker's name, and dated between the inspection and today.
 - An inspection is only undone on the day it was made. While it stands, only its grade can change, and only while the points are provisional.
-- A repair whose points are secure isn't regraded or removed, and what it took from an offer doesn't change. A return that's recorded late can still cancel them (NOTES.md, question 2).
+- A repair whose points are secure isn't regraded or removed, and what it took from an offer doesn't change. A return that's recorded late can still cancel them.
 - A repair doesn't change while another follows it.
 - Once one of an item's repairs has passed, only a checker changes its tag, and not if the latest repair is their own.
 - A new or changed tag has a letter or digit, and matches no other item's. Which spellings match is only tested.
@@ -51,7 +51,7 @@ For a request (src/access.stet and the mutations):
 - They're about calls that return. The server isn't proved free of panics, and a request that panics saves nothing.
 - The first list is about changes, so it says nothing of rows that an earlier release saved. It doesn't cover who corrects an item's kind or model, or its tag before a repair has passed.
 - An item is a record, so they can't tell if one chair has been booked in under two tags that don't match. WC-01 and WC-1 differ, as do lookalikes from other alphabets, such as a Latin C and a Cyrillic С. Names with such lookalikes differ too.
-- A repair saves its grade and not its points. A release that changes what a grade is worth changes secure points too.
+- A repair saves its grade and not its points. A release that changes what a grade is worth, or how a run is scored, changes secure points too.
 - They end at what a query returns. Nothing that the page draws is proved.
 
 ## What's only tested
@@ -61,7 +61,7 @@ For a request (src/access.stet and the mutations):
 - Everything on the page. Its figures and lists are compared with answers worked out by hand. Each link in the menu is followed, and the screens that show a name are measured with the longest one.
 - Who gave each grade on a repair's card, which is read from the logbook. It's tried on generated histories.
 - That visitors see nothing, and only coordinators see email addresses. A scene is played twice with one address changed, and the replies to volunteers, checkers and visitors have to be the same.
-- People acting at once, lost replies, restarts, and a workshop of 2,000 items. The menu's queries are held to a memory limit. The lists and the standings aren't, and the daily limit only slows their growth.
+- People acting at once, lost replies, restarts, and a workshop of 2,000 items. The menu's queries are held to a memory limit. The lists and the standings aren't, and the daily limit only slows their growth (NOTES.md, question 1).
 - Accounts and invitations.
 - Which tags and names match, on generated spellings, and that each field and search finds an item by any spelling of its tag.
 - That data from the last release opens and stays usable (src/old_data.tests).
