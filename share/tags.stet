@@ -20,9 +20,5 @@ pub fn key_of(tag: Str) -> Text {
   found
 }
 
-// An old tag may have no letter or digit, and then it has no spelling but its own.
-pub fn is_spelled(tag: Str, typed: Str) -> Bool {
-  if typed.is_empty() { return false }
-  wanted = key_of(typed)
-  tag == typed or (not wanted.is_empty() and key_of(tag) == wanted)
-}
+// Old tags may have no letter or digit, and that doesn't make them the same.
+pub fn keys_match(first: Str, second: Str) -> Bool { not first.is_empty() and first == second }

@@ -11,7 +11,14 @@ import ./model/repair { Fault }
 import ./shown { ShownItem }
 import ./state { State }
 
-pub data ListedItem { key id: Text, details: Details, stage: Stage, repair_count: Int, offer: Int }
+pub data ListedItem {
+  key id: Text,
+  details: Details,
+  tag_key: Text,  // so that the page needn't work it out at each keystroke
+  stage: Stage,
+  repair_count: Int,
+  offer: Int,
+}
 
 pub fn ListedItem.new(id: Str, item: Item) -> ListedItem {
   claim result.id == id and result.offer == item.offer()
@@ -19,6 +26,7 @@ pub fn ListedItem.new(id: Str, item: Item) -> ListedItem {
   ListedItem {
     id,
     details: item.details,
+    tag_key: tags.key_of(item.details.tag),
     stage: item.stage(),
     repair_count: item.repairs.size,
     offer: item.offer(),

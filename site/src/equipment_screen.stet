@@ -20,12 +20,12 @@ pub data EquipmentRow {
 
 pub EquipmentRow is fields.Fields
 
-fn EquipmentRow.new(item: ListedItem, search: Str) -> EquipmentRow {
+fn EquipmentRow.new(item: ListedItem, search: Str, search_key: Str) -> EquipmentRow {
   details = item.details
   EquipmentRow {
     id: item.id,
     tag: details.tag,
-    tag_as_searched: if tags.is_spelled(details.tag, search) { search } else { "" },
+    tag_as_searched: if tags.keys_match(item.tag_key, search_key) { search } else { "" },
     kind: details.kind.label,
     model: details.model,
     stage: item.stage,
@@ -38,7 +38,8 @@ view EquipmentScreen() at "/equipment" in Shell {
   live items = await Server.equipment.list()
   var query = Query {}
   live search = @query.search
-  live rows = @items.map(item => EquipmentRow(item, @search))
+  live search_key = tags.key_of(@search)
+  live rows = @items.map(item => EquipmentRow(item, @search, @search_key))
   live statuses = Stage.all.map(it => FilterOption { value: it.name, label: it.label })
   live columns = [
     column("tag", "Tag", also_shows: ["tag_as_searched"]),

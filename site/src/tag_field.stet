@@ -14,7 +14,8 @@ pub type TagMatch = nothing | one(ListedItem) | several(List<Text>)
 // `items` has to be all of them, or one item's exact tag could find another.
 pub fn look_up(items: [ListedItem], typed: Str) -> TagMatch {
   if items.first_where(item => item.details.tag == typed) is some(exact) { return :one(exact) }
-  alike = items.filter(item => tags.is_spelled(item.details.tag, typed))
+  wanted = tags.key_of(typed)
+  alike = items.filter(item => tags.keys_match(item.tag_key, wanted))
   match alike {
     [] => :nothing
     [only] => :one(only)
@@ -30,9 +31,10 @@ pub view SeveralMatches(spellings: List<Text>) {
 
 pub view TagField(edit tag: Text, suggested: List<ListedItem>, ...Combobox) {
   live wanted = tidied(@tag)
+  live wanted_key = tags.key_of(@tag)
   live matches = suggested.filter(item => {
     text_search.contains("{item.details.tag} {describe(item.details)}", @wanted)
-      or tags.is_spelled(item.details.tag, @tag)
+      or tags.keys_match(item.tag_key, @wanted_key)
   })
 
   <div>

@@ -49,10 +49,10 @@ pub data RepairRow {
 
 pub RepairRow is fields.Fields
 
-fn RepairRow.new(repair: ShownRepair, search: Str) -> RepairRow {
+fn RepairRow.new(repair: ShownRepair, search: Str, search_key: Str) -> RepairRow {
   ShownRepair { item_id, number, details, work, date, status, points, .. } = repair
   safe_on = if status is :cancelled { none } else { repair.safe_on }
-  tag_as_searched = if tags.is_spelled(details.tag, search) { search } else { "" }
+  tag_as_searched = if tags.keys_match(tags.key_of(details.tag), search_key) { search } else { "" }
   RepairRow {
     item_id,
     number,
@@ -69,7 +69,8 @@ fn RepairRow.new(repair: ShownRepair, search: Str) -> RepairRow {
 view RepairTable(repairs: List<ShownRepair>) {
   var query = Query {}
   live search = @query.search
-  live rows = repairs.map(repair => RepairRow(repair, @search))
+  live search_key = tags.key_of(@search)
+  live rows = repairs.map(repair => RepairRow(repair, @search, @search_key))
   live statuses = Status.all.map(it => FilterOption { value: it.name, label: status_label(it) })
   live columns = [
     column("tag", "Item", also_shows: ["tag_as_searched"]),
