@@ -35,6 +35,9 @@ pub fn Item.latest(self) -> Repair? { @repairs.last() }
 pub fn Item.with_latest(self, repair: Repair) -> Item {
   require not @repairs.is_empty()
 
+  // Each repair still follows the same ones, and so takes the same offer.
+  claim every i in 0..@repairs.size { identical(result.repairs[..i], @repairs[..i]) }
+
   var repairs = copy @repairs
   repairs[repairs.size - 1] = repair
   Item { ..self, repairs }
