@@ -1,7 +1,7 @@
 # Notes
 
 ## Open questions about the spec
-1. **Should the standings be able to outgrow the server?** The daily limit slows that and doesn't stop it, since nothing is ever deleted. One member can still add 250 of the longest repairs each day, and would reach 30,000 in four months unless a coordinator disables them. Data that already has that many opens, but its standings and inspection queue still fail. The alternative is to send both a page at a time.
+None.
 
 ## Rules that must always hold
 From the spec:
@@ -29,11 +29,21 @@ So that nobody is cheated:
 - A new or changed name matches no other account's, including an invited or disabled one.
 - Only people who were invited see anything, and only coordinators see email addresses.
 
+Seasons:
+- Declared results never change, and a final season keeps its name and dates.
+- Nothing is declared before all of its repairs have had their thirty days.
+- No two seasons share a day, so a repair counts in one at most.
+- An undeclared season's standings hold exactly its repairs' points.
+- Seasons never change a repair's points, an offer or the all-time league.
+- Only a coordinator adds, changes, removes or declares a season.
+- A season's name matches no other season's.
+- Each change to a season adds an entry to the seasons' logbook, in the name of whoever made it and dated that day. No entry is changed or removed.
+
 ## Other rules
 Who may do what:
 - A **volunteer** sees the standings, all equipment and every repair. They book items in and log repairs, and can reword or withdraw their own until it's inspected.
 - A **checker** is a volunteer who also inspects repairs, records returns and retires equipment.
-- A **coordinator** is a checker who also invites people, gives roles, disables accounts and sets the workshop's time zone.
+- A **coordinator** is a checker who also invites people, gives roles, disables accounts, runs the seasons and sets the workshop's time zone.
 - Everyone can change their own name. Two names match if they differ only in capitals, invisible characters and extra spaces. Saved duplicates stay until they're changed, and such a person can be invited again under the name that they have.
 - A coordinator who is added at start-up is called "Coordinator", or if that's taken, "Coordinator 2" and so on.
 - Checkers are trusted, since the logbook shows their steps. So one may win an offer that they had a hand in, such as by regrading a repair, recording its return or sending back a rival's. Another checker still has to pass their repair.
@@ -46,10 +56,32 @@ Points:
 - Repairs that were saved before runs were counted are scored this way too, secure ones included.
 - Points taken from an offer are provisional again. If that repair fails too, they go back on offer with any that it added.
 - A repair that's sent back earns nothing, and leaves any offer standing. The checker has to say why.
-- The league has no seasons, and points add up for good.
+- In the all-time league, points add up for good.
 - Places go by secure points alone, and ties share a place. Someone with no secure points has no place yet.
 - "Lasted" counts secure repairs out of those that are secure or cancelled.
 - Someone whose account is disabled keeps their points and their place.
+
+Setting seasons:
+- A season has a name, a first day and a last day, both included. The days lie in 2000 to 2099, past or future, and the last isn't before the first. Seasons may leave gaps.
+- Its name has 1 to 40 characters, and is saved less any invisible characters and extra spaces. Two match as people's names do.
+- It can be changed or removed until it's declared. A removed season's name and days are free again.
+- Members see who added, changed, removed or declared a season, on what day, and its name and dates then. A removed season's entries stay under the list of seasons. A save that changes nothing adds none.
+
+Scoring a season:
+- A repair belongs to the season in which it passed, whenever it was logged or comes back. Its whole worth counts there, including what it took from an offer. One that passed in no season counts only toward all time.
+- Offers and runs carry on across seasons. Points on offer are always the whole workshop's as of today, even on a final season's screen.
+- A season's rows, places, totals and ripening list follow the league's rules, on its own repairs alone.
+- Standings opens on the latest season that has begun, or on all time if none has.
+
+Declaring a season:
+- It's Upcoming before its first day, Running through its last, and Ripening for thirty days after that. From the next day it's Ready, until a coordinator declares it. It's then Final, for good.
+- Any coordinator can declare it, even one who wins it, and seasons can be declared in any order.
+- Declaring is refused if its name, dates, rows or totals differ from those that were shown. A person's new name, the points on offer and other seasons make no difference.
+- Everyone in first place wins. If nobody has secure points, there's no winner. Nobody is marked as a winner before it's Final.
+- A final season shows people under their current names, and its rows stay in the order in which they were declared.
+- A return can still be recorded or undone, and acts on the repair, the offer and all time. So points in final results may go on offer, and be won again in a later season.
+- A return's form warns that the results will stand if it would cancel a repair that was secure in them. There's no such warning for one that was cancelled in them.
+- Beneath the results are the season's repairs that were secure when it was declared and are now cancelled, or the reverse.
 
 Equipment:
 - Two tags match if they have the same letters and digits in the same order, ignoring capitals, full-width forms and every other character. An accented letter is a different letter.
