@@ -5,6 +5,7 @@ import time { Date }
 import server/backend { Tx, User }
 import ./model/item { Item }
 import ./model/repair { Repair }
+import ./model/season { SavedSeason }
 import ./roles { Role }
 import ./state { State }
 
@@ -142,6 +143,10 @@ pub fn seen_item_for(db: State, tx: Tx, seen: Seen<Version>, action: Action) -> 
 
 pub fn existing_item(db: State, id: Str) -> Item {
   db.items.get(id) else fail calls.not_found("There's no such item.")
+}
+
+pub fn existing_season(db: State, id: Str) -> SavedSeason {
+  db.seasons.get(id) else fail calls.not_found("There's no such season. It may have been removed.")
 }
 
 fn editing_refusal(actor: Actor, item: Item) -> Text? {

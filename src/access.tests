@@ -7,10 +7,12 @@ import ./equipment
 import ./inspections
 import ./main { play }
 import ./model/item { Details }
+import ./model/season { Season, days }
 import ./people { invited }
 import ./repairs
 import ./reset
 import ./returns
+import ./seasons { add_season, change_season, remove_season }
 import ./shown { ShownItem }
 import ./time_zone
 import ./workshop { look_at, mend_new, pass_as, return_as, seen_by }
@@ -25,6 +27,7 @@ test "each route keeps users apart" with scenarios {
     :shared("/_calls/equipment/*"),
     :shared("/_calls/logbook/*"),
     :shared("/_calls/repairs/log"),
+    :shared("/_calls/seasons/list"),
     :shared("/_calls/standings/*"),
   ])
 }
@@ -102,19 +105,30 @@ fn set_up_users(name: Str) -> Customer {
   checker.send(Server.inspections.regrade(seen[1], :tricky))
   checker.send(Server.inspections.undo(seen[2]))
   checker.send(Server.equipment.bring_back(seen[3]))
+  set_up_seasons(name)
   Customer {
     people: [user],
     staff: [copy admin, copy checker],  // They may see every user's data.
     staff_only: [
       "/_calls/people/*", "/_calls/inspections/*", "/_calls/returns/*", "/_calls/time_zone/choices",
       "/_calls/time_zone/change", "/_calls/equipment/retire", "/_calls/equipment/bring_back",
+      "/_calls/seasons/add", "/_calls/seasons/change", "/_calls/seasons/remove",
     ],
     refused: [
       (signed_out, only_for_members),
       (checker, "/_calls/people/* /_calls/time_zone/change"),
+      (checker, "/_calls/seasons/* except /_calls/seasons/list"),
     ],
     leavers: [(leaver, admin.new_call(Server.people.set_disabled(leaver_id, true)))],
   }
+}
+
+// Each user has days of their own, since seasons can't share any.
+fn set_up_seasons(name: Str) {
+  start = -100 * (1 + (access_test.names.find(name) else never))
+  (first, second) = (days("{name} 1", start, start), days("{name} 2", start + 1, start + 1))
+  _ = change_season(add_season(first), first, Season { ..first, name: "{name} 0" })
+  remove_season(add_season(second), second)
 }
 
 test "at each stage, the server refuses whatever the page doesn't offer" with scenarios {

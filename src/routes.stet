@@ -10,6 +10,7 @@ import ./people
 import ./repairs
 import ./reset
 import ./returns
+import ./seasons
 import ./standings
 import ./state { database }
 import ./time_zone
@@ -31,6 +32,7 @@ pub fn add(edit router: backend.Router) {
   repairs.add_routes(edit router)
   reset.add_routes(edit router)
   returns.add_routes(edit router)
+  seasons.add_routes(edit router)
   standings.add_routes(edit router)
   time_zone.add_routes(edit router)
   backend.add_sign_out(edit router, database)

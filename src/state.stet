@@ -14,6 +14,8 @@ import ./model/entry { Entry, Event }
 import ./model/item { Item }
 import ./roles { Role }
 import ./model/repair { Repair }
+import ./model/season { SavedSeason, Season, SeasonEntry, SeasonEvent }
+import ./season_rules
 
 // A form shows the message that follows each `where`.
 pub type UserName = Text
@@ -51,6 +53,14 @@ pub EntryIndexes is store.Indexes<Text, Entry> {
   }
 }
 
+pub data SeasonIndexes { name: store.Index<Text> }
+
+pub SeasonIndexes is store.Indexes<Text, SavedSeason> {
+  fn add_keys(edit self, _id: Text, season: SavedSeason) {
+    @name.add(name_key(season.details.name))
+  }
+}
+
 // Everyone who can sign in may see all of these rows. Email addresses are kept apart, by the store.
 pub type State {
   // By user id. Show these to others, and not email addresses.
@@ -58,6 +68,9 @@ pub type State {
   pub items: store.Table<Text, Item, store.InMemory, ItemIndexes> = store.Table(),  // by id
   pub logbook: store.Table<Text, Entry, store.InMemory, EntryIndexes> = store.Table(),
   pub time_zone: Text = "UTC",  // the workshop's, by its IANA name
+  // by id
+  pub seasons: store.Table<Text, SavedSeason, store.InMemory, SeasonIndexes> = store.Table(),
+  pub season_logbook: store.Table<Text, SeasonEntry> = store.Table(),
 }
 
 pub State is store.Tables
@@ -94,6 +107,18 @@ pub fn State.save_item(edit self, edit tx: saved_state.Tx, id: Str, item: Item, 
 
 pub fn State.changes_made(self, user_id: Text, day: Date) -> Int {
   @logbook.count_by(it => it.counted, (user_id, day))
+}
+
+// Every change to a season has to call this.
+pub fn State.log_season(
+  edit self,
+  edit tx: saved_state.Tx,
+  id: Str,
+  season: Season,
+  event: SeasonEvent,
+) {
+  entry = SeasonEntry { season_id: id, author_id: tx.user_id, date: @today(tx.now), event, season }
+  @season_logbook.insert(tx.new_id(), entry)
 }
 
 pub spec fn State.latest_repair(self, id: Str) -> Repair? { @items.row(id)?.repairs.last() }
@@ -137,7 +162,7 @@ pub State is saved_state.Stored {
   // nothing is saved.
   fn rules(before: State, after: State, edit tx: saved_state.Tx) {
     // A new table won't compile until it's listed here. Give it a rule, or write `name: _`.
-    State { names, items: _, logbook, time_zone } = after
+    State { names, items: _, logbook, time_zone, seasons: _, season_logbook: _ } = after
     is_coordinator = tx.role >= Role.coordinator.rank()
     today = before.today(tx.now)
 
@@ -271,5 +296,39 @@ pub State is saved_state.Stored {
       league_rules.revises_each_change(before, after),
     )
     proved require kept_revisions
+
+    kept_season_roles = tx.keeps_rule(
+      "only a coordinator changes a season",
+      is_coordinator or season_rules.leaves_seasons_alone(before, after),
+    )
+    proved require kept_season_roles
+
+    kept_items = tx.keeps_rule(
+      "a change to a season changes no item",
+      season_rules.keeps_seasons_from_items(before, after),
+    )
+    proved require kept_items
+
+    kept_seasons_apart =
+      tx.keeps_rule("no two seasons share a day", season_rules.keeps_seasons_apart(before, after))
+    proved require kept_seasons_apart
+
+    kept_season_names = tx.keeps_rule(
+      "a season's name matches no other season's",
+      season_rules.gives_out_only_free_names(before, after),
+    )
+    proved require kept_season_names
+
+    kept_season_logging = tx.keeps_rule(
+      "each change to a season adds an entry with its name and dates",
+      season_rules.logs_each_change(before, after),
+    )
+    proved require kept_season_logging
+
+    kept_season_entries = tx.keeps_rule(
+      "a season's entry is in its author's name, dated today and never changed",
+      season_rules.only_adds_signed_entries(before, after, tx, today),
+    )
+    proved require kept_season_entries
   }
 }

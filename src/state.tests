@@ -3,6 +3,7 @@
 // otherwise one rule could hide the loss of another.
 import ./model/item { Details }
 import ./model/repair { Inspection, Repair, came_back, day, inspected, logged_by }
+import ./model/season { days, round_1 }
 
 // The name of the first rule that an edit breaks, or none if it's allowed.
 fn broken_by(
@@ -294,4 +295,86 @@ test "each change to an item gives it another revision" {
   })
 
   expect broken == "each change to an item gives it another revision"
+}
+
+fn with_round_1() -> State {
+  var state = state_with([])
+  state.seasons.insert("1", SavedSeason { details: round_1() })
+  state
+}
+
+// The rule that someone breaks by saving this season beside Round 1, or in its place.
+fn setting(id: Str, season: Season, role: Role = :coordinator) -> Text? {
+  broken_by("cy", role, with_round_1(), (db, tx) => {
+    db.seasons.put(id, SavedSeason { details: season })
+    db.log_season(edit tx, id, season, :changed)
+  })
+}
+
+test "only a coordinator changes a season" {
+  role = each(Role.checker, Role.coordinator)
+  expected = unless(role is :coordinator, "only a coordinator changes a season")
+  expect setting(each("1", "new"), days("July", 122, 152), role) == expected
+  expect broken_by("cy", role, with_round_1(), (db, tx) => {
+    db.seasons.remove("1")
+    db.log_season(edit tx, "1", round_1(), :removed)
+  }) == expected
+}
+
+test "a change to a season changes no item" {
+  expect broken_by("ann", :coordinator, state_with([]), (db, tx) => {
+    db.seasons.put("1", SavedSeason { details: round_1() })
+    db.log_season(edit tx, "1", round_1(), :added)
+    db.save_item(edit tx, "1", item_with([waiting()]), :logged)
+  }) == "a change to a season changes no item"
+}
+
+test "no two seasons share a day" {
+  (first, last, is_apart) = each(
+    (-9, -1, true),
+    (-9, 0, false),
+    (5, 5, false),
+    (-9, 40, false),
+    (30, 40, false),
+    (31, 40, true),
+  )
+  expect setting("new", days("Spring", first, last))
+    == unless(is_apart, "no two seasons share a day")
+  expect setting("1", days("Spring", first, last)) is none
+}
+
+test "a season's name matches no other season's" {
+  (id, name) = (each("1", "new"), each(" ROUND  1", "Round 10"))
+  expect setting(id, days(name, 40, 50))
+    == unless(id == "1" or name == "Round 10", "a season's name matches no other season's")
+}
+
+test "each change to a season adds an entry with its name and dates" {
+  rule = "each change to a season adds an entry with its name and dates"
+  expect broken_by("cy", :coordinator, with_round_1(), (db, _) => db.seasons.remove("1")) == rule
+
+  shorter = days("Round 1", 0, 9)
+  (logged_id, logged) = each(("1", round_1()), ("other", shorter))
+  expect broken_by("cy", :coordinator, with_round_1(), (db, tx) => {
+    db.seasons.put("1", SavedSeason { details: shorter })
+    db.log_season(edit tx, logged_id, logged, :changed)
+  }) == rule
+}
+
+test "a season's entry is in its author's name, dated today and never changed" {
+  rule = "a season's entry is in its author's name, dated today and never changed"
+  (id, author_id, dated) = (each("1", "new"), each("cy", "di"), each(-1, 0, 1))
+  entry = SeasonEntry {
+    season_id: "1",
+    author_id,
+    date: day(dated),
+    event: :changed,
+    season: round_1(),
+  }
+
+  var before = with_round_1()
+  before.season_logbook.insert("1", SeasonEntry { ..entry, event: :added })
+  expect broken_by("cy", :coordinator, before, (db, _) => db.season_logbook.put(id, entry))
+    == unless(id == "new" and author_id == "cy" and dated == 0, rule)
+  expect broken_by("cy", :coordinator, before, (db, _) => db.season_logbook.remove("1")) == rule
 }

@@ -1,0 +1,48 @@
+// The tests behind the part of `State.rules` that's about seasons. Each compares the rows before a
+// change with those after it.
+import time { Date }
+import server/saved_state { Tx }
+import ./state { State, name_key }
+
+pub fn leaves_seasons_alone(before: State, after: State) -> Bool {
+  after.seasons.all_changes(before.seasons, (_, _, _) => false)
+}
+
+// Points, offers and the all-time league are worked out from the items alone.
+pub fn keeps_seasons_from_items(before: State, after: State) -> Bool {
+  leaves_seasons_alone(before, after) or after.items.all_changes(before.items, (_, _, _) => false)
+}
+
+pub fn keeps_seasons_apart(before: State, after: State) -> Bool {
+  after.seasons.all_changes(before.seasons, (id, _, new_season) => {
+    season = new_season?.details else return true
+    after.seasons.all().to_list().all(((other_id, other)) => {
+      other_id == id
+        or other.details.last_day.day_number() < season.first_day.day_number()
+        or season.last_day.day_number() < other.details.first_day.day_number()
+    })
+  })
+}
+
+pub fn gives_out_only_free_names(before: State, after: State) -> Bool {
+  after.seasons.all_new_values(
+    before.seasons,
+    season => Text(season.details.name),
+    name => after.seasons.count_by(it => it.name, name_key(name)) == 1,
+  )
+}
+
+pub fn logs_each_change(before: State, after: State) -> Bool {
+  after.seasons.all_changes(before.seasons, (id, was, now) => {
+    season = if now is none { was?.details } else { now?.details }
+    after.season_logbook.total_change(before.season_logbook, entry => {
+      if entry.season_id == id and entry.season == season { 1 } else { 0 }
+    }) > 0
+  })
+}
+
+pub fn only_adds_signed_entries(before: State, after: State, tx: Tx, today: Date) -> Bool {
+  after.season_logbook.all_changes(before.season_logbook, (_, was, now) => {
+    was is none and now?.author_id == tx.user_id and now?.date == today
+  })
+}

@@ -1,0 +1,86 @@
+// The list of seasons, and how a coordinator sets them.
+import calls { Edit, Seen }
+import time { Date }
+import server/backend { Now, Staff, Tx, User }
+import ../share/season_stages { SeasonStage }
+import ../share/typed_text { tidied }
+import ./access
+import ./model/season { SavedSeason, Season, SeasonName }
+import ./state { State, name_key }
+
+pub data ShownSeason { key id: Text, details: Season, stage: SeasonStage, ready_on: Date }
+
+pub fn ShownSeason.new(today: Date, id: Str, saved: SavedSeason) -> ShownSeason {
+  season = saved.details
+  ShownSeason { id, details: season, stage: season.stage(today), ready_on: season.ready_on() }
+}
+
+// The latest comes first.
+export query list(_user: User, db: State, now: Now) -> List<ShownSeason> {
+  today = db.today(now)
+  db.seasons.all()
+    .map(row => ShownSeason(today, row.key(), row.value()))
+    .sorted_by(it => it.details.first_day)
+    .reversed()
+}
+
+// Returns its id.
+export mutation add(_staff: Staff, edit db: State, edit tx: Tx, details: Season) -> Text {
+  id = tx.new_id()
+  if db.seasons.has(id) { panic("a new id is never in use") }
+  season = fitted(db, id, details)
+  db.seasons.put(id, SavedSeason { details: season })
+  db.log_season(edit tx, id, season, :added)
+  id
+}
+
+export mutation change(
+  _staff: Staff,
+  edit db: State,
+  edit tx: Tx,
+  id: Text,
+  details: Edit<Season>,
+) -> Season {
+  saved = access.existing_season(db, id).details
+  season = fitted(db, id, details.over(saved))
+  if season != saved {
+    db.seasons.put(id, SavedSeason { details: season })
+    db.log_season(edit tx, id, season, :changed)
+  }
+
+  season
+}
+
+// A season as it was when someone decided what to do with it.
+pub data SeasonVersion { id: Text, details: Season }
+
+export mutation remove(_staff: Staff, edit db: State, edit tx: Tx, seen: Seen<SeasonVersion>) {
+  id = seen.value.id
+  season = access.existing_season(db, id).details
+  seen.check_unchanged(SeasonVersion { id, details: season })
+  db.seasons.remove(id)
+  db.log_season(edit tx, id, season, :removed)
+}
+
+// Tidies its name, and refuses it if it shares that or a day with a season other than `id`.
+fn fitted(db: State, id: Str, season: Season) -> Season {
+  name = SeasonName.of(tidied(season.name))
+    else fail calls.invalid("Enter a name of up to 40 characters.", field: "name")
+  own_count = if db.seasons.get(id) is some(own) and name_key(own.details.name) == name_key(name) {
+    1
+  } else {
+    0
+  }
+
+  if db.seasons.count_by(it => it.name, name_key(name)) > own_count {
+    fail calls.invalid("Another season already has that name.", field: "name")
+  }
+
+  for (other_id, other) in db.seasons.all().to_list() {
+    if other_id != id and other.details.overlaps(season) {
+      fail calls.invalid("That overlaps {other.details.name}, and seasons can't share a day.")
+    }
+  }
+
+  Season { ..season, name }
+}
