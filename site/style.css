@@ -140,6 +140,13 @@ tr:has(.me) { --row-background: color-mix(in srgb, var(--primary) 6%, var(--back
   .league tr > :nth-child(n + 5) { display: none }
 }
 
+/* Seasons */
+.season-picker { flex-wrap: nowrap }
+.season-picker > button { flex-shrink: 1; min-width: 0 }
+.season-picker > button > span { overflow: hidden; text-overflow: ellipsis }
+.season-menu a { white-space: normal; overflow-wrap: anywhere }
+.season-menu [aria-current] { font-weight: 600; color: var(--primary-text) }
+
 /* How it works */
 .steps {
   display: grid; grid-template-columns: repeat(auto-fit, minmax(15rem, 1fr)); gap: 1.5rem;

@@ -35,6 +35,10 @@ pub data ShownRepair {
   comeback: Finding?,
 }
 
+pub fn ShownRepair.passed_on(self) -> Date? {
+  if @grade is none { none } else { @inspection?.date }
+}
+
 pub spec fn ShownRepair.outcome(self) -> Outcome {
   Outcome {
     repairer_id: @repairer.id,
@@ -42,6 +46,7 @@ pub spec fn ShownRepair.outcome(self) -> Outcome {
     grade: @grade,
     points: @points,
     inherited: @inherited,
+    passed_day: if @passed_on() is some(date) { date.day_number() } else { none },
     safe_day: if @safe_on is some(date) { date.day_number() } else { none },
   }
 }

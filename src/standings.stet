@@ -47,8 +47,16 @@ export query league(_user: User, db: State, now: Now) -> League {
       == all_added_points(items)
 
   today = db.today(now)
-  repairs = all_repairs(db, today)
   proof true_standings.no_point_is_lost(items, today)
+  league_of(db, today, all_repairs(db, today))
+}
+
+// The points on offer are the whole workshop's, whichever repairs are counted.
+pub fn league_of(db: State, today: Date, repairs: [ShownRepair]) -> League {
+  proved require are_consistent(repairs)
+  claim true_standings.is_true_league(result, outcomes_shown(repairs))
+  claim result.on_offer == offers(db.items.entries(), is_retired: false)
+
   League {
     today,
     standings: standings_of(repairs),
@@ -110,7 +118,7 @@ fn logged_by(id: Text, repairs: [ShownRepair]) -> List<ShownRepair> {
   newest_first
 }
 
-fn all_repairs(db: State, today: Date) -> List<ShownRepair> {
+pub fn all_repairs(db: State, today: Date) -> List<ShownRepair> {
   claim outcomes_shown(result) == all_outcomes(db.items.entries(), today)
   claim are_consistent(result)
 
@@ -118,7 +126,7 @@ fn all_repairs(db: State, today: Date) -> List<ShownRepair> {
 }
 
 // Each person has one name throughout, and a repair has a grade if it has passed.
-spec fn are_consistent(repairs: [ShownRepair]) -> Bool {
+pub spec fn are_consistent(repairs: [ShownRepair]) -> Bool {
   every it in repairs {
     (it.grade is none) == (it.status is :waiting | :sent_back) and every other in repairs {
       if other.repairer.id == it.repairer.id { other.repairer == it.repairer }

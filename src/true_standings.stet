@@ -4,7 +4,9 @@ import time { Date }
 import ./model/item { Item }
 import ./model/outcome { Outcome, outcomes }
 import ./model/points
-import ./standings { Score, Standing }
+import ./model/season { Season }
+import ./shown { outcomes_shown }
+import ./standings { League, Score, Standing }
 
 pub spec fn all_outcomes(items: [(Text, Item)], today: Date) -> [Outcome] {
   items.flat_map(((_, item)) => outcomes(item.repairs, today))
@@ -23,6 +25,25 @@ pub spec fn offers(items: [(Text, Item)], is_retired: Bool) -> Int {
 
 pub spec fn by_repairer(all: [Outcome], id: Text) -> [Outcome] {
   all.filter(it => it.repairer_id == id)
+}
+
+// A repair belongs to the season in which it passed.
+pub spec fn belongs_to(outcome: Outcome, season: Season) -> Bool {
+  outcome.passed_day is some(day)
+    and season.first_day.day_number() <= day <= season.last_day.day_number()
+}
+
+pub spec fn outcomes_in(season: Season, all: [Outcome]) -> [Outcome] {
+  all.filter(it => belongs_to(it, season))
+}
+
+// Whether its rows, totals and ripening list hold just these repairs' points.
+pub spec fn is_true_league(league: League, all: [Outcome]) -> Bool {
+  is_true_table(league.standings, all)
+    and adds_up(league.total, all)
+    and is_permutation(outcomes_shown(league.ripening), all.filter(it => it.status is :provisional))
+    and league.standings.sum(row => row.score.secure + row.score.provisional)
+      == all.sum(it => it.held())
 }
 
 pub spec fn adds_up(score: Score, all: [Outcome]) -> Bool {

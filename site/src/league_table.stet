@@ -32,7 +32,7 @@ fn LeagueRow.new(standing: Standing) -> LeagueRow {
   }
 }
 
-pub view LeagueTable(standings: List<Standing>, my_id: Text) {
+pub view LeagueTable(standings: List<Standing>, my_id: Text, empty: Str) {
   live rows = standings.map(standing => LeagueRow(standing))
   live most_points: Scale = max(1, @rows.map(row => row.secure + row.provisional).max() else 0)
   live columns = [
@@ -45,13 +45,7 @@ pub view LeagueTable(standings: List<Standing>, my_id: Text) {
   ]
   live table = data_table.table(@rows, row => row.id, @columns)
 
-  <Table
-    table={@table}
-    label="The league"
-    class="league"
-    cards={false}
-    empty="The league begins when the first repair passes inspection."
-  >
+  <Table table={@table} label="The league" class="league" cards={false} empty={empty}>
     view cell(row, field) {
       match field {
         "name" => <Entrant row={row} is_me={row.id == my_id}/>

@@ -60,7 +60,7 @@ pub view Shell(children: view()) in Layout {
 }
 
 view NavLink(section: Str, children: view(), ...a) {
-  live is_current = (router.segments().first() else "") == section
+  live is_current = section_of(router.segments().first() else "") == section
 
   // A hole in an address can't be empty.
   live address: Href = if section.is_empty() { "/" } else { "/{section}" }
@@ -68,6 +68,11 @@ view NavLink(section: Str, children: view(), ...a) {
   <a href={@address} aria-current={if @is_current { "page" }} ...>
     children()
   </a>
+}
+
+// The seasons' screens come under Standings.
+fn section_of(segment: Str) -> Text {
+  if segment == "seasons" or segment == "all-time" { "" } else { segment }
 }
 
 view AccountLinks(me: Me) {

@@ -5,13 +5,14 @@ import ../../share/grades { Grade }
 import ./points { added_points, all_added_points, offer_after }
 import ./repair { Repair, Status }
 
-// `safe_day` is a day's number, and is none unless the repair has passed.
+// `passed_day` and `safe_day` are days' numbers, and are none unless the repair has passed.
 pub spec data Outcome {
   repairer_id: Text,
   status: Status,
   grade: Grade?,
   points: Int,
   inherited: Int,
+  passed_day: Int?,
   safe_day: Int?,
 }
 
@@ -31,6 +32,11 @@ spec fn outcome_at(repairs: [Repair], i: Int, today: Date) -> Outcome {
     grade: if repair.inspection?.verdict is some(:passed(grade)) { grade } else { none },
     points: added_points(repair, repairs[..i]) + inherited,
     inherited,
+    passed_day: if repair.has_passed() and repair.inspection is some(pass) {
+      pass.date.day_number()
+    } else {
+      none
+    },
     safe_day: if repair.has_passed() and repair.inspection is some(pass) {
       pass.date.day_number() + 31
     } else {
