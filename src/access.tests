@@ -27,6 +27,7 @@ test "each route keeps users apart" with scenarios {
     :shared("/_calls/equipment/*"),
     :shared("/_calls/logbook/*"),
     :shared("/_calls/repairs/log"),
+    :shared("/_calls/season_logbook/of_removed"),
     :shared("/_calls/season_standings/one"),
     :shared("/_calls/season_standings/opening"),
     :shared("/_calls/seasons/list"),

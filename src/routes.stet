@@ -10,6 +10,7 @@ import ./people
 import ./repairs
 import ./reset
 import ./returns
+import ./season_logbook
 import ./season_standings
 import ./seasons
 import ./standings
@@ -33,6 +34,7 @@ pub fn add(edit router: backend.Router) {
   repairs.add_routes(edit router)
   reset.add_routes(edit router)
   returns.add_routes(edit router)
+  season_logbook.add_routes(edit router)
   season_standings.add_routes(edit router)
   seasons.add_routes(edit router)
   standings.add_routes(edit router)

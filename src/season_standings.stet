@@ -3,6 +3,7 @@ import time { Date }
 import server/backend { Now, User }
 import ./access
 import ./model/season { SavedSeason, Season }
+import ./season_logbook { ShownSeasonEntry }
 import ./seasons { ShownSeason }
 import ./shown { ShownRepair, outcomes_shown }
 import ./standings { League, all_repairs, are_consistent, league_of }
@@ -10,7 +11,7 @@ import ./state { State }
 import ./true_standings { all_outcomes, is_true_league, offers, outcomes_in }
 
 // What the Standings screen shows. `season` is none for all time.
-pub data Board { season: ShownSeason?, league: League }
+pub data Board { season: ShownSeason?, league: League, entries: List<ShownSeasonEntry> = [] }
 
 // The latest season that has begun, or all time if none has.
 export query opening(_user: User, db: State, now: Now) -> Board {
@@ -40,7 +41,11 @@ fn board_of(db: State, today: Date, id: Str, saved: SavedSeason) -> Board {
   claim result.shows(db, today, saved)
 
   repairs = repairs_in(saved.details, all_repairs(db, today))
-  Board { season: ShownSeason(today, id, saved), league: league_of(db, today, repairs) }
+  Board {
+    season: ShownSeason(today, id, saved),
+    league: league_of(db, today, repairs),
+    entries: season_logbook.of_season(db, id),
+  }
 }
 
 fn repairs_in(season: Season, repairs: [ShownRepair]) -> List<ShownRepair> {

@@ -61,6 +61,12 @@ pub SeasonIndexes is store.Indexes<Text, SavedSeason> {
   }
 }
 
+pub data SeasonEntryIndexes { season: store.Index<Text> }
+
+pub SeasonEntryIndexes is store.Indexes<Text, SeasonEntry> {
+  fn add_keys(edit self, _id: Text, entry: SeasonEntry) { @season.add(entry.season_id) }
+}
+
 // Everyone who can sign in may see all of these rows. Email addresses are kept apart, by the store.
 pub type State {
   // By user id. Show these to others, and not email addresses.
@@ -70,7 +76,8 @@ pub type State {
   pub time_zone: Text = "UTC",  // the workshop's, by its IANA name
   // by id
   pub seasons: store.Table<Text, SavedSeason, store.InMemory, SeasonIndexes> = store.Table(),
-  pub season_logbook: store.Table<Text, SeasonEntry> = store.Table(),
+  pub season_logbook: store.Table<Text, SeasonEntry, store.InMemory, SeasonEntryIndexes> =
+    store.Table(),
 }
 
 pub State is store.Tables

@@ -12,6 +12,7 @@ import ./people_screen
 import ./reset_screens
 import ./return_screen
 import ./rules_screen { Steps }
+import ./seasons_screen
 import ./sign_in { SignInForm }
 import ./standings_screen
 import ./volunteer_screen

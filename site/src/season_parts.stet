@@ -2,6 +2,7 @@
 import locale
 import ../../share/season_stages { SeasonStage }
 import ../../src/model/season { Season }
+import ../../src/season_logbook { ShownSeasonEntry }
 
 pub fn dates_text(season: Season) -> Text {
   first = locale.date(season.first_day)
@@ -13,3 +14,24 @@ pub fn dates_text(season: Season) -> Text {
 }
 
 pub view StageBadge(stage: SeasonStage) { <span class="badge {stage.tone}">{stage.label}</span> }
+
+pub view SeasonLogbook(entries: List<ShownSeasonEntry>) {
+  <ul class="list logbook">
+    for line in entries {
+      <li>
+        <div>
+          <span>"{line.author} {deed(line)}"</span><small>{locale.date(line.date)}</small>
+        </div>
+      </li>
+    }
+  </ul>
+}
+
+fn deed(line: ShownSeasonEntry) -> Text {
+  season = "{line.season.name}, {dates_text(line.season)}"
+  match line.event {
+    :added => "added {season}"
+    :changed => "changed it to {season}"
+    :removed => "removed {season}"
+  }
+}

@@ -10,6 +10,7 @@ import ./league_table { LeagueTable }
 import ./parts { Stat, lasted_text }
 import ./ripening_table { RipeningTable }
 import ./season_card { SeasonCard }
+import ./season_parts { SeasonLogbook }
 import ./shell { Shell }
 
 view OpeningScreen() at "/" in Shell {
@@ -46,8 +47,11 @@ view Standings(board: Board, me: Me) {
   </header>
   <div class="row season-picker">
     <SeasonMenu name={@name} current_id={board.season?.id}/>
+    <a class="button ghost" href="/seasons">"All seasons"</a>
   </div>
-  if board.season is some(season) { <SeasonCard season={season}/> }
+  if board.season is some(season) {
+    <SeasonCard season={season} is_coordinator={me.is_coordinator}/>
+  }
   <Totals league={board.league} is_season={board.season is not none}/>
   <section>
     <hgroup>
@@ -73,6 +77,12 @@ view Standings(board: Board, me: Me) {
     </hgroup>
     <RipeningTable repairs={board.league.ripening}/>
   </section>
+  if not board.entries.is_empty() {
+    <section>
+      <h2>"Logbook"</h2>
+      <SeasonLogbook entries={board.entries}/>
+    </section>
+  }
 }
 
 view SeasonMenu(name: Text, current_id: Text?) {
