@@ -5,7 +5,7 @@ import time { Date }
 import server/backend { Tx, User }
 import ./model/item { Item }
 import ./model/repair { Repair }
-import ./model/season { SavedSeason }
+import ./model/season { SavedSeason, Season }
 import ./roles { Role }
 import ./state { State }
 
@@ -147,6 +147,16 @@ pub fn existing_item(db: State, id: Str) -> Item {
 
 pub fn existing_season(db: State, id: Str) -> SavedSeason {
   db.seasons.get(id) else fail calls.not_found("There's no such season. It may have been removed.")
+}
+
+// Only a coordinator changes a season, which `Staff` sees to, and only until it's declared.
+pub fn undeclared_season(db: State, id: Str) -> Season {
+  saved = existing_season(db, id)
+  if saved.declaration is not none {
+    fail calls.forbidden("This season has been declared, so it's final.")
+  }
+
+  saved.details
 }
 
 fn editing_refusal(actor: Actor, item: Item) -> Text? {

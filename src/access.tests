@@ -11,6 +11,7 @@ import ./model/season { Season, days }
 import ./people { invited }
 import ./repairs
 import ./reset
+import ./results { declare_season }
 import ./returns
 import ./seasons { add_season, change_season, remove_season }
 import ./shown { ShownItem }
@@ -116,10 +117,11 @@ fn set_up_users(name: Str) -> Customer {
       "/_calls/people/*", "/_calls/inspections/*", "/_calls/returns/*", "/_calls/time_zone/choices",
       "/_calls/time_zone/change", "/_calls/equipment/retire", "/_calls/equipment/bring_back",
       "/_calls/seasons/add", "/_calls/seasons/change", "/_calls/seasons/remove",
+      "/_calls/results/*",
     ],
     refused: [
       (signed_out, only_for_members),
-      (checker, "/_calls/people/* /_calls/time_zone/change"),
+      (checker, "/_calls/people/* /_calls/time_zone/change /_calls/results/*"),
       (checker, "/_calls/seasons/* except /_calls/seasons/list"),
     ],
     leavers: [(leaver, admin.new_call(Server.people.set_disabled(leaver_id, true)))],
@@ -132,6 +134,7 @@ fn set_up_seasons(name: Str) {
   (first, second) = (days("{name} 1", start, start), days("{name} 2", start + 1, start + 1))
   _ = change_season(add_season(first), first, Season { ..first, name: "{name} 0" })
   remove_season(add_season(second), second)
+  declare_season(add_season(second))
 }
 
 test "at each stage, the server refuses whatever the page doesn't offer" with scenarios {

@@ -12,10 +12,11 @@ import ./account { mailed_code, signed_in }
 import ./equipment
 import ./main { play }
 import ./model/item { Details }
+import ./model/score { Score }
 import ./names { all_names, rename }
 import ./people
 import ./reset
-import ./standings { Score }
+import ./standings
 import ./workshop { mend_new, wheelchair }
 
 const log_start: [u8] = embed "../test/old_data/state.0"

@@ -9,6 +9,7 @@ import ./logbook
 import ./people
 import ./repairs
 import ./reset
+import ./results
 import ./returns
 import ./season_logbook
 import ./season_standings
@@ -33,6 +34,7 @@ pub fn add(edit router: backend.Router) {
   people.add_routes(edit router)
   repairs.add_routes(edit router)
   reset.add_routes(edit router)
+  results.add_routes(edit router)
   returns.add_routes(edit router)
   season_logbook.add_routes(edit router)
   season_standings.add_routes(edit router)

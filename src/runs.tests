@@ -4,7 +4,8 @@ import server/scenarios { TestClient }
 import ./account { joined, signed_in }
 import ./inspections
 import ./main { play }
-import ./standings { Score }
+import ./model/score { Score }
+import ./standings
 import ./workshop { checker, look_at, mend, mend_new, pass_as, return_as, seen_by, wait_days }
 
 fn latest_points(person: TestClient, id: Str) -> Int? { look_at(person, id).repairs.last()?.points }

@@ -13,6 +13,16 @@ pub fn keeps_seasons_from_items(before: State, after: State) -> Bool {
   leaves_seasons_alone(before, after) or after.items.all_changes(before.items, (_, _, _) => false)
 }
 
+pub fn declares_only_when_ready(before: State, after: State, tx: Tx, today: Date) -> Bool {
+  after.seasons.all_changes(before.seasons, (_, _, new_season) => {
+    season = new_season else return true
+    declared = season.declaration else return true
+    declared.author_id == tx.user_id
+      and declared.date == today
+      and Int(today.day_number()) - Int(season.details.last_day.day_number()) > 30
+  })
+}
+
 pub fn keeps_seasons_apart(before: State, after: State) -> Bool {
   after.seasons.all_changes(before.seasons, (id, _, new_season) => {
     season = new_season?.details else return true

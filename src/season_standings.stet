@@ -2,16 +2,29 @@
 import time { Date }
 import server/backend { Now, User }
 import ./access
+import ./account { name_of }
+import ./model/declaration { Declaration }
 import ./model/season { SavedSeason, Season }
+import ./results { Proposal }
 import ./season_logbook { ShownSeasonEntry }
 import ./seasons { ShownSeason }
 import ./shown { ShownRepair, outcomes_shown }
-import ./standings { League, all_repairs, are_consistent, league_of }
+import ./standings { League, Standing, all_repairs, are_consistent, league_of }
 import ./state { State }
 import ./true_standings { all_outcomes, is_true_league, offers, outcomes_in }
 
 // What the Standings screen shows. `season` is none for all time.
-pub data Board { season: ShownSeason?, league: League, entries: List<ShownSeasonEntry> = [] }
+pub data Board {
+  season: ShownSeason?,
+  league: League,
+  conclusion: Conclusion = :open,
+  entries: List<ShownSeasonEntry> = [],
+}
+
+pub type Conclusion =
+  | open
+  | proposed(proposal: Proposal, winners: List<Standing>)
+  | declared(author: Text, date: Date)
 
 // The latest season that has begun, or all time if none has.
 export query opening(_user: User, db: State, now: Now) -> Board {
@@ -34,21 +47,40 @@ spec fn Board.shows(self, db: State, today: Date, saved: SavedSeason) -> Bool {
   items = db.items.entries()
   @season?.details == saved.details
     and @league.on_offer == offers(items, is_retired: false)
-    and is_true_league(@league, outcomes_in(saved.details, all_outcomes(items, today)))
+    and match saved.declaration {
+      none => is_true_league(@league, outcomes_in(saved.details, all_outcomes(items, today)))
+      some(declared) => true_standings.shows_declaration(@league, declared)
+    }
 }
 
 fn board_of(db: State, today: Date, id: Str, saved: SavedSeason) -> Board {
   claim result.shows(db, today, saved)
 
-  repairs = repairs_in(saved.details, all_repairs(db, today))
-  Board {
-    season: ShownSeason(today, id, saved),
-    league: league_of(db, today, repairs),
-    entries: season_logbook.of_season(db, id),
+  season = ShownSeason(db, today, id, saved)
+  entries = season_logbook.of_season(db, id)
+  if saved.declaration is some(declared) {
+    conclusion = Conclusion.declared(name_of(db, declared.author_id), declared.date)
+    return Board { season, league: final_league(db, today, declared), conclusion, entries }
+  }
+
+  league = league_of(db, today, repairs_in(saved.details, all_repairs(db, today)))
+  if season.stage is not :ready { return Board { season, league, entries } }
+  proposal = Proposal(id, saved.details, league)
+  winners = results.winners_of(db, results.rows_of(league.standings))
+  Board { season, league, conclusion: :proposed(proposal, winners), entries }
+}
+
+fn final_league(db: State, today: Date, declared: Declaration) -> League {
+  League {
+    today,
+    standings: results.standings_of(db, declared.rows),
+    total: declared.total,
+    on_offer: standings.points_on_offer(db),
+    ripening: [],
   }
 }
 
-fn repairs_in(season: Season, repairs: [ShownRepair]) -> List<ShownRepair> {
+pub fn repairs_in(season: Season, repairs: [ShownRepair]) -> List<ShownRepair> {
   proved require are_consistent(repairs)
   claim outcomes_shown(result) == outcomes_in(season, outcomes_shown(repairs))
   claim are_consistent(result)

@@ -6,20 +6,37 @@ import ../share/season_stages { SeasonStage }
 import ../share/typed_text { tidied }
 import ./access
 import ./model/season { SavedSeason, Season, SeasonName }
+import ./results
+import ./standings { Standing }
 import ./state { State, name_key }
 
-pub data ShownSeason { key id: Text, details: Season, stage: SeasonStage, ready_on: Date }
+pub data ShownSeason {
+  key id: Text,
+  details: Season,
+  stage: SeasonStage,
+  ready_on: Date,
+  winners: List<Standing>,  // empty until it's final
+}
 
-pub fn ShownSeason.new(today: Date, id: Str, saved: SavedSeason) -> ShownSeason {
-  season = saved.details
-  ShownSeason { id, details: season, stage: season.stage(today), ready_on: season.ready_on() }
+pub fn ShownSeason.new(db: State, today: Date, id: Str, saved: SavedSeason) -> ShownSeason {
+  ShownSeason {
+    id,
+    details: saved.details,
+    stage: saved.stage(today),
+    ready_on: saved.details.ready_on(),
+    winners: if saved.declaration is some(declared) {
+      results.winners_of(db, declared.rows)
+    } else {
+      []
+    },
+  }
 }
 
 // The latest comes first.
 export query list(_user: User, db: State, now: Now) -> List<ShownSeason> {
   today = db.today(now)
   db.seasons.all()
-    .map(row => ShownSeason(today, row.key(), row.value()))
+    .map(row => ShownSeason(db, today, row.key(), row.value()))
     .sorted_by(it => it.details.first_day)
     .reversed()
 }
@@ -41,7 +58,7 @@ export mutation change(
   id: Text,
   details: Edit<Season>,
 ) -> Season {
-  saved = access.existing_season(db, id).details
+  saved = access.undeclared_season(db, id)
   season = fitted(db, id, details.over(saved))
   if season != saved {
     db.seasons.put(id, SavedSeason { details: season })
@@ -56,7 +73,7 @@ pub data SeasonVersion { id: Text, details: Season }
 
 export mutation remove(_staff: Staff, edit db: State, edit tx: Tx, seen: Seen<SeasonVersion>) {
   id = seen.value.id
-  season = access.existing_season(db, id).details
+  season = access.undeclared_season(db, id)
   seen.check_unchanged(SeasonVersion { id, details: season })
   db.seasons.remove(id)
   db.log_season(edit tx, id, season, :removed)

@@ -6,6 +6,7 @@ import ../share/stages { Stage }
 import ./access { Action, Actor, Version }
 import ./account { name_of }
 import ./logbook { Regrade }
+import ./model/declaration { RepairId }
 import ./model/item { Details, Item }
 import ./model/outcome { Outcome, outcomes }
 import ./model/points
@@ -34,6 +35,8 @@ pub data ShownRepair {
   inspection: Finding?,
   comeback: Finding?,
 }
+
+pub fn ShownRepair.id(self) -> RepairId { RepairId { item_id: @item_id, number: @number } }
 
 pub fn ShownRepair.passed_on(self) -> Date? {
   if @grade is none { none } else { @inspection?.date }

@@ -4,19 +4,12 @@ import time { Date }
 import server/backend { Now, User }
 import ./account { name_of }
 import ./model/outcome { Outcome }
+import ./model/score { Score }
 import ./shown { Person, ShownRepair, outcomes_shown }
 import ./state { State }
 import ./true_standings {
   adds_up, all_added_points, all_outcomes, by_repairer, is_entrant, is_placed_by, is_true_table,
   offers,
-}
-
-pub data Score {
-  secure: Int = 0,
-  provisional: Int = 0,
-  lasted_count: Int = 0,
-  failed_count: Int = 0,
-  next_safe_on: Date? = none,
 }
 
 // `place` is none until they have some secure points.
@@ -61,9 +54,15 @@ pub fn league_of(db: State, today: Date, repairs: [ShownRepair]) -> League {
     today,
     standings: standings_of(repairs),
     total: score_of(repairs),
-    on_offer: db.items.all().values().sum(item => item.offer()),
+    on_offer: points_on_offer(db),
     ripening: ripening_of(repairs),
   }
+}
+
+pub fn points_on_offer(db: State) -> Int {
+  claim result == offers(db.items.entries(), is_retired: false)
+
+  db.items.all().values().sum(item => item.offer())
 }
 
 // The newest repair comes first.
@@ -204,7 +203,9 @@ fn scores_of(repairs: [ShownRepair]) -> Map<Person, Score> {
           + if id == repair.repairer.id { [repair.outcome()] } else { [] }
     }
 
-    if repair.grade is not none { scores.get_or_insert(repair.repairer, Score {}).add(repair) }
+    if repair.grade is not none {
+      add_to(edit scores.get_or_insert(repair.repairer, Score {}), repair)
+    }
   }
 
   scores
@@ -214,27 +215,27 @@ fn score_of(repairs: [ShownRepair]) -> Score {
   claim adds_up(result, outcomes_shown(repairs))
 
   var score = Score {}
-  for repair in repairs { score.add(repair) }
+  for repair in repairs { add_to(edit score, repair) }
 
   score
 }
 
-fn Score.add(edit self, repair: ShownRepair) {
+fn add_to(edit score: Score, repair: ShownRepair) {
   claim every earlier: List<Outcome> {
-    if adds_up(old self, earlier) { adds_up(self, earlier + [repair.outcome()]) }
+    if adds_up(old score, earlier) { adds_up(score, earlier + [repair.outcome()]) }
   }
 
   match repair.status {
     :secure => {
-      @secure += repair.points
-      @lasted_count += 1
+      score.secure += repair.points
+      score.lasted_count += 1
     }
     :provisional => {
       safe_on = repair.safe_on else panic("a repair that has passed has a safe date")
-      @provisional += repair.points
-      @next_safe_on = min(@next_safe_on else safe_on, safe_on)
+      score.provisional += repair.points
+      score.next_safe_on = min(score.next_safe_on else safe_on, safe_on)
     }
-    :cancelled => @failed_count += 1
+    :cancelled => score.failed_count += 1
     :waiting | :sent_back => {}
   }
 }

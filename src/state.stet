@@ -316,6 +316,18 @@ pub State is saved_state.Stored {
     )
     proved require kept_items
 
+    kept_results = tx.keeps_rule(
+      "a declared season is never changed or removed",
+      after.seasons.all_old_rows(before.seasons, season => season.declaration is none),
+    )
+    proved require kept_results
+
+    kept_declarations = tx.keeps_rule(
+      "a declaration is in its author's name, dated today and over thirty days after the last day",
+      season_rules.declares_only_when_ready(before, after, tx, today),
+    )
+    proved require kept_declarations
+
     kept_seasons_apart =
       tx.keeps_rule("no two seasons share a day", season_rules.keeps_seasons_apart(before, after))
     proved require kept_seasons_apart

@@ -1,8 +1,10 @@
 // These tests break each rule in `State.rules` on purpose. The mutations never do, so nothing else
 // would notice if a rule were weakened or removed. Each names the rule that has to refuse it, since
 // otherwise one rule could hide the loss of another.
+import ./model/declaration { Declaration }
 import ./model/item { Details }
 import ./model/repair { Inspection, Repair, came_back, day, inspected, logged_by }
+import ./model/score { Score }
 import ./model/season { days, round_1 }
 
 // The name of the first rule that an edit breaks, or none if it's allowed.
@@ -327,6 +329,37 @@ test "a change to a season changes no item" {
     db.log_season(edit tx, "1", round_1(), :added)
     db.save_item(edit tx, "1", item_with([waiting()]), :logged)
   }) == "a change to a season changes no item"
+}
+
+fn declared(author_id: Str, on_day: Int, secure: Int = 20) -> SavedSeason {
+  total = Score { secure }
+  declaration = Declaration { author_id, date: day(on_day), rows: [], total, secure_repairs: [] }
+  SavedSeason { details: round_1(), declaration }
+}
+
+test "a declared season is never changed or removed" {
+  var before = State {}
+  before.seasons.insert("1", declared("cy", 61))
+  replacement = each(
+    none,
+    some(SavedSeason { details: round_1() }),
+    some(declared("cy", 61, secure: 0)),
+    some(SavedSeason { ..declared("cy", 61), details: days("Round one", 0, 30) }),
+  )
+  expect broken_by("cy", :coordinator, before, on_day: 61, (db, tx) => {
+    if replacement is some(season) { db.seasons.put("1", season) } else { db.seasons.remove("1") }
+    db.log_season(edit tx, "1", replacement?.details else round_1(), :changed)
+  }) == "a declared season is never changed or removed"
+}
+
+test "a declaration is in its author's name, dated today and over thirty days after the last day" {
+  rule =
+    "a declaration is in its author's name, dated today and over thirty days after the last day"
+  (author_id, dated, today) = (each("cy", "di"), each(60, 61, 62), each(60, 61))
+  expect broken_by("cy", :coordinator, each(State {}, with_round_1()), today, (db, tx) => {
+    db.seasons.put("1", declared(author_id, dated))
+    db.log_season(edit tx, "1", round_1(), :declared)
+  }) == unless(author_id == "cy" and dated == 61 and today == 61, rule)
 }
 
 test "no two seasons share a day" {

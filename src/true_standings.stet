@@ -1,12 +1,14 @@
 // What the standings have to show, given the outcome of every repair. standings.stet claims these.
 // Nothing here is built, so keep it plain, and apart from the code.
 import time { Date }
+import ./model/declaration { Declaration }
 import ./model/item { Item }
 import ./model/outcome { Outcome, outcomes }
 import ./model/points
+import ./model/score { Score }
 import ./model/season { Season }
 import ./shown { outcomes_shown }
-import ./standings { League, Score, Standing }
+import ./standings { League, Standing }
 
 pub spec fn all_outcomes(items: [(Text, Item)], today: Date) -> [Outcome] {
   items.flat_map(((_, item)) => outcomes(item.repairs, today))
@@ -44,6 +46,17 @@ pub spec fn is_true_league(league: League, all: [Outcome]) -> Bool {
     and is_permutation(outcomes_shown(league.ripening), all.filter(it => it.status is :provisional))
     and league.standings.sum(row => row.score.secure + row.score.provisional)
       == all.sum(it => it.held())
+}
+
+// Whether it has the declared rows and totals, and nothing ripening.
+pub spec fn shows_declaration(league: League, declared: Declaration) -> Bool {
+  league.total == declared.total
+    and league.ripening.is_empty()
+    and league.standings.size == declared.rows.size
+    and every i in 0..declared.rows.size {
+      (row, saved) = (league.standings[i], declared.rows[i])
+      row.person.id == saved.repairer_id and row.place == saved.place and row.score == saved.score
+    }
 }
 
 pub spec fn adds_up(score: Score, all: [Outcome]) -> Bool {

@@ -4,8 +4,8 @@ import icons { Icon }
 import ../../share/ripening { provisional_days }
 import ../../src/model/item { Details }
 import ../../src/model/repair { Status }
+import ../../src/model/score { Score }
 import ../../src/shown { Person }
-import ../../src/standings { Score }
 import ./kind_icon { KindIcon }
 
 pub fn points_text(points: Int) -> Text { points.with_noun("point", "points") }

@@ -33,5 +33,6 @@ fn deed(line: ShownSeasonEntry) -> Text {
     :added => "added {season}"
     :changed => "changed it to {season}"
     :removed => "removed {season}"
+    :declared => "declared its results"
   }
 }

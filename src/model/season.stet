@@ -2,6 +2,7 @@
 import time { Date }
 import ../../share/ripening
 import ../../share/season_stages { SeasonStage }
+import ./declaration { Declaration }
 
 // A form shows the message that follows each `where`.
 pub type SeasonName = Text
@@ -49,9 +50,13 @@ pub fn Season.stage(self, today: Date) -> SeasonStage {
   if ripening.is_within_term(@last_day, today) { :ripening } else { :ready }
 }
 
-pub data SavedSeason { details: Season }
+pub data SavedSeason { details: Season, declaration: Declaration? = none }
 
-pub type SeasonEvent = added | changed | removed
+pub fn SavedSeason.stage(self, today: Date) -> SeasonStage {
+  if @declaration is none { @details.stage(today) } else { :final }
+}
+
+pub type SeasonEvent = added | changed | removed | declared
 
 // A line in the seasons' logbook. `season` is as the deed left it, or as it was when it was
 // removed.

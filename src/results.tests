@@ -1,0 +1,165 @@
+// Days are numbered from 1 March, so 19 April is day 49 and 1 May is day 61.
+import tasks
+import server/scenarios { kill, start }
+import ./account { signed_in }
+import ./main { play }
+import ./model/repair { day }
+import ./model/season { days, round_1 }
+import ./names { rename }
+import ./people { invited }
+import ./returns
+import ./season_standings { Board, invite_everyone, passed }
+import ./seasons { add_rounds, add_season, change_season, remove_season }
+import ./workshop { return_as, seen_by, wait_days }
+
+pub fn board(id: Str) -> Board { signed_in("admin").send(Server.season_standings.one(id)) }
+
+// What the coordinator's screen would send.
+fn seen_now(id: Str) -> Seen<Proposal> {
+  shown = board(id)
+  if shown.conclusion is :proposed(proposal, _) { return Seen.of(proposal) }
+  Seen.of(Proposal(id, shown.season?.details else never, shown.league))
+}
+
+fn declare_as_seen(seen: Seen<Proposal>) { signed_in("admin").send(Server.results.declare(seen)) }
+pub fn declare_season(id: Str) { declare_as_seen(seen_now(id)) }
+
+fn winners(id: Str) -> List<Text> {
+  (board(id).season?.winners else never).map(it => "{it.person.name} {it.score.secure}")
+}
+
+// Ann's Rebuild of WC-1 and Bo's Tricky repair of WC-2 pass on 20 March, which is when this ends.
+// Returns the ids of Round 1 and WC-1.
+pub fn two_repairs_pass() -> (Text, Text) {
+  invite_everyone()
+  (id, _) = add_rounds()
+  wait_days(19)
+  item_id = passed("ann", "WC-1", :rebuild)
+  _ = passed("bo", "WC-2", :tricky)
+  (id, item_id)
+}
+
+test "only a coordinator declares a season, once its last repair could be safe" with scenarios {
+  play(() => {
+    invite_everyone()
+    (id, _) = add_rounds()
+    wait_days(30)
+    _ = passed("ann", "WC-1", :tricky)
+    for pause in [0, 1, 29] {
+      wait_days(pause)
+      expect declare_season(id) fails e and e.message.contains("thirty days")
+    }
+
+    wait_days(1)
+    expect board(id).season?.stage == :ready and winners(id).is_empty()
+    expect signed_in("cy").send(Server.results.declare(seen_now(id))) fails e
+      and e.kind is :forbidden
+    declare_season(id)
+    expect board(id).season?.stage == :final and winners(id) == ["ann 20"]
+  })
+}
+
+test "a final season stays as it was, under people's current names" with scenarios {
+  play(() => {
+    invite_everyone()
+    (id, _) = add_rounds()
+    wait_days(9)
+    _ = (passed("ann", "WC-1", :tricky), passed("bo", "WC-2", :routine))
+    _ = (passed("bo", "WC-3", :routine), passed("admin", "WC-4", :quick_fix))
+    wait_days(52)
+    (seen, proposed) = (seen_now(id), board(id).league)
+    declare_as_seen(seen)
+    expect winners(id) == ["ann 20", "bo 20"] and board(id).league == proposed
+
+    final = "This season has been declared, so it's final."
+    expect change_season(id, round_1(), days("Round 1", 0, 29)) fails e and e.message == final
+    expect remove_season(id, round_1()) fails e and e.message == final
+    expect declare_as_seen(seen) fails e and e.message == final
+    expect add_season(days("Over it", -5, 0)) fails e and e.message.contains("overlaps Round 1")
+
+    rename(signed_in("bo"), "Bo B")
+    bo_id = signed_in("bo").send(Server.account.me()).id
+    signed_in("admin").send(Server.people.set_disabled(bo_id, true))
+    kill()
+    start([])
+    expect winners(id) == ["ann 20", "Bo B 20"] and board(id).league.total == proposed.total
+    expect board(id).league.standings
+        .map(it => "{it.place else 0} {it.person.name} {it.score.secure}")
+      == ["1 ann 20", "1 Bo B 20", "3 Coordinator 5"]
+  })
+}
+
+test "declaring is refused if the season or its results have changed since they were shown"
+    with scenarios {
+  play(() => {
+    (id, item_id) = two_repairs_pass()
+    wait_days(42)
+    seen = seen_now(id)
+    match each("returned", "renamed", "moved") {
+      "returned" => return_as(signed_in("cy"), item_id, 49)
+      "renamed" => _ = change_season(id, round_1(), days("Spring", 0, 30))
+      else => _ = change_season(id, round_1(), days("Round 1", 1, 30))
+    }
+
+    expect declare_as_seen(seen) fails e and e.message.contains("its results have changed")
+    expect board(id).season?.stage == :ready
+  })
+}
+
+test "nothing else that happens meanwhile stops a declaration" with scenarios {
+  play(() => {
+    (id, item_id) = two_repairs_pass()
+    _ = passed("bo", "WC-3", :tricky)
+    wait_days(42)
+    seen = seen_now(id)
+
+    // Ann now sorts after Bo. Her repair keeps its points, and one of Round 2's goes on offer.
+    rename(signed_in("ann"), "zoe")
+    return_as(signed_in("cy"), item_id, 50)
+    return_as(signed_in("cy"), passed("bo", "WC-4", :routine), 61)
+    declare_as_seen(seen)
+    expect winners(id) == ["bo 40", "zoe 40"]
+  })
+}
+
+test "if two declarations race a late return, only what was shown is declared, and only once"
+    with scenarios {
+  play(() => {
+    (id, item_id) = two_repairs_pass()
+    wait_days(42)
+    (admin, di, cy) = (signed_in("admin"), invited("di", :coordinator).0, signed_in("cy"))
+    declaring = Server.results.declare(seen_now(id))
+    recording = Server.returns.record(seen_by(cy, item_id), day(49), "Flat again")
+    simulate(only: [], () => {
+      worked = tasks.map_index(3, i => {
+        reply = match i {
+          0 => admin.post_call(declaring)
+          1 => di.post_call(declaring)
+          else => cy.post_call(recording)
+        }
+
+        reply.status() == 200
+      })
+
+      expect worked[2] and not (worked[0] and worked[1])
+      if worked[0] or worked[1] {
+        expect winners(id) == ["ann 40"]
+      } else {
+        expect board(id).conclusion is :proposed(_, [leader]) and leader.person.name == "bo"
+      }
+    })
+  })
+}
+
+test "a season is declared once, even if the server crashes or its disk fails" with scenarios {
+  play(() => {
+    (id, _) = two_repairs_pass()
+    wait_days(42)
+    same_call = signed_in("admin").with_header("idempotency-key", "the-declaration")
+    declaring = Server.results.declare(seen_now(id))
+    _ = simulate(() => same_call.post_call(declaring))
+    same_call.send(declaring)
+    expect winners(id) == ["ann 40"]
+      and board(id).entries.map(it => it.event) == [:declared, :added]
+  })
+}
