@@ -9,6 +9,7 @@
   --secure: light-dark(#1f7a55, #5fcf9c);
   --provisional: light-dark(#e9a322, #e0a63a);
   --provisional-text: light-dark(#8f5a00, #f0c060);
+  --gold: #f3cb4e;
   --workshop-green: #143a2e;
   --offer: light-dark(#6d3fc0, #c3a6ff);
 }
@@ -124,7 +125,7 @@ tr:has(.me) { --row-background: color-mix(in srgb, var(--primary) 6%, var(--back
   display: grid; flex: none; place-items: center; width: 1.7rem; height: 1.7rem;
   border-radius: 50%; font-weight: 700;
 }
-.place[data-place="1"] { background: #f3cb4e; color: #4a3500 }
+.place[data-place="1"] { background: var(--gold); color: #4a3500 }
 .place[data-place="2"] { background: #d5d9de; color: #2d3339 }
 .place[data-place="3"] { background: #e6b58c; color: #4d2708 }
 

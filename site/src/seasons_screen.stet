@@ -8,7 +8,7 @@ import ../../src/account
 import ../../src/season_logbook
 import ../../src/seasons { ShownSeason }
 import ./season_forms { NewSeasonDialog }
-import ./season_parts { SeasonLogbook, StageBadge, dates_text }
+import ./season_parts { SeasonLogbook, StageBadge, dates_text, names_text }
 import ./shell { Shell }
 
 view SeasonsScreen() at "/seasons" in Shell {
@@ -39,18 +39,32 @@ view SeasonsScreen() at "/seasons" in Shell {
   if @is_adding { <NewSeasonDialog on.close={@is_adding = false}/> }
 }
 
-pub data SeasonRow { id: Text, name: Text, first_day: Date, dates: Text, stage: SeasonStage }
+pub data SeasonRow {
+  id: Text,
+  name: Text,
+  first_day: Date,
+  dates: Text,
+  stage: SeasonStage,
+  winners: Text,
+}
 
 pub SeasonRow is fields.Fields
 
 fn SeasonRow.new(season: ShownSeason) -> SeasonRow {
-  ShownSeason { id, details, stage, .. } = season
+  ShownSeason { id, details, stage, winners, .. } = season
   SeasonRow {
     id,
     name: details.name,
     first_day: details.first_day,
     dates: dates_text(details),
     stage,
+    winners: if not winners.is_empty() {
+      names_text(winners)
+    } else if stage is :final {
+      "No winner"
+    } else {
+      "–"
+    },
   }
 }
 
@@ -60,6 +74,7 @@ view SeasonTable(seasons: List<ShownSeason>) {
     column("name", "Season", cell_class: "wrap"),
     column("first_day", "Dates"),
     column("stage", "Stage", cell_class: "card-top"),
+    column("winners", "Winners", sortable: false, cell_class: "wrap"),
   ]
   live table = data_table.table(@rows, row => row.id, @columns)
 
@@ -68,7 +83,8 @@ view SeasonTable(seasons: List<ShownSeason>) {
       match field {
         "name" => <a class="row-link name" href="/seasons/{row.id}">{row.name}</a>
         "first_day" => "{row.dates}"
-        else => <StageBadge stage={row.stage}/>
+        "stage" => <StageBadge stage={row.stage}/>
+        else => <span class="name">{row.winners}</span>
       }
     }
   </Table>

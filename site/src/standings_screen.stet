@@ -50,7 +50,7 @@ view Standings(board: Board, me: Me) {
     <a class="button ghost" href="/seasons">"All seasons"</a>
   </div>
   if board.season is some(season) {
-    <SeasonCard season={season} is_coordinator={me.is_coordinator}/>
+    <SeasonCard season={season} conclusion={board.conclusion} is_coordinator={me.is_coordinator}/>
   }
   <Totals league={board.league} is_season={board.season is not none}/>
   <section>
@@ -70,13 +70,15 @@ view Standings(board: Board, me: Me) {
       }
     />
   </section>
-  <section>
-    <hgroup>
-      <h2>"Ripening"</h2>
-      <p>"These points become secure if the item stays out for thirty days."</p>
-    </hgroup>
-    <RipeningTable repairs={board.league.ripening}/>
-  </section>
+  if board.conclusion is :open {
+    <section>
+      <hgroup>
+        <h2>"Ripening"</h2>
+        <p>"These points become secure if the item stays out for thirty days."</p>
+      </hgroup>
+      <RipeningTable repairs={board.league.ripening}/>
+    </section>
+  }
   if not board.entries.is_empty() {
     <section>
       <h2>"Logbook"</h2>

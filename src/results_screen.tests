@@ -1,0 +1,159 @@
+// Days are numbered from 1 March, so 19 April is day 49 and 1 May is day 61.
+import test_tabs { BrowserTab, css }
+import server/scenarios { wait }
+import ./account { signed_in }
+import ./main { play }
+import ./model/season { days, round_1 }
+import ./results { board, two_repairs_pass }
+import ./season_standings { invite_everyone, passed, picked_on, rows_on, stage_on }
+import ./seasons { add_rounds, change_season }
+import ./standings_screen { column_of }
+import ./workshop { mend, pass_as, return_as, wait_days }
+
+fn declare_on(tab: BrowserTab) {
+  tab.click("Declare the results")
+  tab.click("Declare it")
+}
+
+pub fn winners_on(tab: BrowserTab) -> List<Text> { tab.texts(css(".winners .name")) }
+
+fn is_forecast(tab: BrowserTab, forecast: Str) -> Bool {
+  tab.is_visible("All its repairs have had their thirty days. If it's declared now, {forecast}.")
+}
+
+test "a season can be declared from the day it's Ready, and then celebrates its winner"
+    with scenarios, test_tabs {
+  play(() => {
+    invite_everyone()
+    (id, _) = add_rounds()
+    wait_days(30)
+    _ = passed("ann", "WC-1", :tricky)
+    wait(24h * 30 + 14h + 50m)
+    tab = signed_in("admin").open_tab("/seasons/{id}")
+    expect stage_on(tab) == "Ripening" and not tab.is_visible("Declare the results")
+    wait(15m)
+    expect stage_on(tab) == "Ready" and is_forecast(tab, "ann wins with 20 points")
+    expect not signed_in("cy").open_tab("/seasons/{id}").is_visible("Declare the results")
+
+    tab.click("Declare the results")
+    expect tab.is_visible(
+      "As it stands, ann wins with 20 points. Declaring makes these results final, for good."
+    )
+    tab.click("Cancel")
+    expect stage_on(tab) == "Ready" and winners_on(tab).is_empty()
+
+    declare_on(tab)
+    expect stage_on(tab) == "Final" and winners_on(tab) == ["ann"]
+    expect tab.is_visible("Congratulations on 20 points that lasted!")
+    expect tab.is_visible("Declared by Coordinator on May 1, 2027.")
+    expect tab.count(css(".season button")) == 0
+    tab.click("Standings")
+    expect picked_on(tab) == "Round 2"
+  })
+}
+
+test "everyone in first place wins" with scenarios, test_tabs {
+  play(() => {
+    invite_everyone()
+    (id, _) = add_rounds()
+    wait_days(9)
+    _ = (passed("ann", "WC-1", :tricky), passed("bo", "WC-2", :routine))
+    _ = (passed("bo", "WC-3", :routine), passed("admin", "WC-4", :quick_fix))
+    wait_days(52)
+    tab = signed_in("admin").open_tab("/seasons/{id}")
+    expect is_forecast(tab, "ann and bo win with 20 points")
+    declare_on(tab)
+    expect winners_on(tab) == ["ann", "bo"]
+      and tab.texts(css(".stats dd")) == ["45", "0", "0", "4 of 4"]
+    expect rows_on(tab) == ["1 ann 20+0, 1 of 1", "1 bo 20+0, 2 of 2", "3 Coordinator 5+0, 1 of 1"]
+
+    tab.click("All seasons")
+    expect column_of(tab, "seasons", 3) == ["Running", "Final"]
+    expect column_of(tab, "seasons", 4) == ["–", "ann and bo"]
+  })
+}
+
+test "there's no winner if nobody has secure points" with scenarios, test_tabs {
+  play(() => {
+    invite_everyone()
+    (id, _) = add_rounds()
+    wait_days(24)
+    item_id = passed("ann", "WC-1", :tricky)
+    wait_days(9)
+    return_as(signed_in("cy"), item_id, 33)
+    wait_days(2)
+    mend(signed_in("bo"), item_id)
+    pass_as(signed_in("cy"), item_id, :routine)
+    wait_days(31)
+    tab = signed_in("admin").open_tab("/seasons/{id}")
+    expect is_forecast(tab, "there's no winner")
+    declare_on(tab)
+    expect tab.is_visible("Nobody had secure points, so there's no winner.")
+    expect rows_on(tab) == ["– ann 0+0, 0 of 1"]
+
+    // Bo leads Round 2, but hasn't won it.
+    tab.click("All seasons")
+    expect column_of(tab, "seasons", 4) == ["–", "No winner"]
+  })
+}
+
+test "a coordinator whose results change before they confirm is shown the new ones"
+    with scenarios, test_tabs {
+  play(() => {
+    (id, item_id) = two_repairs_pass()
+    wait_days(42)
+    (tab, cy) = (signed_in("admin").open_tab("/seasons/{id}"), signed_in("cy"))
+    expect is_forecast(tab, "ann wins with 40 points")
+    tab.click("Declare the results")
+
+    // The return reaches either their screen first, or the server while their call is on its way.
+    if each(true, false) {
+      return_as(cy, item_id, 49)
+      wait(5s)
+      tab.click("Declare it")
+      expect tab.screen().contains("this has changed since you opened it")
+    } else {
+      tab.set_network(:late_request(5s))
+      tab.click("Declare it")
+      return_as(cy, item_id, 49)
+      tab.set_network(:ok)
+      wait(6s)
+      expect tab.screen().contains("This season or its results have changed.")
+    }
+
+    expect stage_on(tab) == "Ready" and is_forecast(tab, "bo wins with 20 points")
+
+    _ = passed("ann", "WC-3", :rebuild)
+    wait(5s)
+    declare_on(tab)
+    expect winners_on(tab) == ["bo"] and rows_on(tab) == ["1 bo 20+0, 1 of 1", "– ann 0+0, 0 of 1"]
+  })
+}
+
+test "a season that's moved while its coordinator is confirming isn't declared"
+    with scenarios, test_tabs {
+  play(() => {
+    (id, _) = two_repairs_pass()
+    wait_days(42)
+    tab = signed_in("admin").open_tab("/seasons/{id}")
+    tab.click("Declare the results")
+    _ = change_season(id, round_1(), days("Round 1", 0, 18))
+    wait(5s)
+    tab.click("Declare it")
+    expect stage_on(tab) == "Ready" and is_forecast(tab, "there's no winner")
+  })
+}
+
+test "a season that stops being Ready while its coordinator is confirming isn't declared"
+    with scenarios, test_tabs {
+  play(() => {
+    (id, _) = two_repairs_pass()
+    wait_days(42)
+    tab = signed_in("admin").open_tab("/seasons/{id}")
+    tab.click("Declare the results")
+    _ = change_season(id, round_1(), days("Round 1", 122, 130))
+    wait(5s)
+    expect stage_on(tab) == "Upcoming" and not tab.is_visible("Declare it")
+    expect tab.screen().contains("This page changed before you could answer")
+  })
+}
