@@ -8,6 +8,7 @@ import ./access { Version }
 import ./logbook
 import ./model/item { Details, Item, Tag }
 import ./model/repair { Fault }
+import ./seasons
 import ./shown { ShownItem }
 import ./state { State }
 
@@ -47,7 +48,11 @@ export query one(user: User, db: State, now: Now, id: Text) -> ShownItem {
   claim if succeeds and db.items.row(id) is some(item) { result.shows(item, db.today(now)) }
 
   found = shown.item_of(db, access.viewer(db, user, now), id, access.existing_item(db, id))
-  ShownItem { ..found, regrades: logbook.latest_regrades(db, id) }
+  ShownItem {
+    ..found,
+    regrades: logbook.latest_regrades(db, id),
+    seasons: seasons.of_repairs(db, found.repairs),
+  }
 }
 
 export query needing_repair(user: User, db: State, now: Now) -> List<ShownItem> {

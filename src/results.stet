@@ -7,7 +7,7 @@ import ./model/declaration { Declaration, RepairId, ResultRow }
 import ./model/score { Score }
 import ./model/season { SavedSeason, Season }
 import ./season_standings { repairs_in }
-import ./shown { Person }
+import ./shown { Person, ShownRepair }
 import ./standings { League, Standing, all_repairs, league_of }
 import ./state { State }
 
@@ -62,4 +62,10 @@ pub fn standings_of(db: State, rows: [ResultRow]) -> List<Standing> {
 
 pub fn winners_of(db: State, rows: [ResultRow]) -> List<Standing> {
   standings_of(db, rows.filter(row => row.has_won()))
+}
+
+// Those of a final season's repairs that were secure and are now cancelled, or the reverse.
+pub fn changed_since(declared: Declaration, repairs: [ShownRepair]) -> List<ShownRepair> {
+  were_secure = Set.of(declared.secure_repairs)
+  repairs.filter(it => it.status == if were_secure.has(it.id()) { :cancelled } else { :secure })
 }

@@ -4,7 +4,7 @@ import server/scenarios { wait }
 import ./account { signed_in }
 import ./main { play }
 import ./model/season { days, round_1 }
-import ./results { board, two_repairs_pass }
+import ./results { two_repairs_pass }
 import ./season_standings { invite_everyone, passed, picked_on, rows_on, stage_on }
 import ./seasons { add_rounds, change_season }
 import ./standings_screen { column_of }

@@ -24,7 +24,7 @@ pub data Board {
 pub type Conclusion =
   | open
   | proposed(proposal: Proposal, winners: List<Standing>)
-  | declared(author: Text, date: Date)
+  | declared(author: Text, date: Date, changed_since: List<ShownRepair>)
 
 // The latest season that has begun, or all time if none has.
 export query opening(_user: User, db: State, now: Now) -> Board {
@@ -58,12 +58,14 @@ fn board_of(db: State, today: Date, id: Str, saved: SavedSeason) -> Board {
 
   season = ShownSeason(db, today, id, saved)
   entries = season_logbook.of_season(db, id)
+  repairs = repairs_in(saved.details, all_repairs(db, today))
   if saved.declaration is some(declared) {
-    conclusion = Conclusion.declared(name_of(db, declared.author_id), declared.date)
+    changed = results.changed_since(declared, repairs)
+    conclusion = Conclusion.declared(name_of(db, declared.author_id), declared.date, changed)
     return Board { season, league: final_league(db, today, declared), conclusion, entries }
   }
 
-  league = league_of(db, today, repairs_in(saved.details, all_repairs(db, today)))
+  league = league_of(db, today, repairs)
   if season.stage is not :ready { return Board { season, league, entries } }
   proposal = Proposal(id, saved.details, league)
   winners = results.winners_of(db, results.rows_of(league.standings))
@@ -85,5 +87,5 @@ pub fn repairs_in(season: Season, repairs: [ShownRepair]) -> List<ShownRepair> {
   claim outcomes_shown(result) == outcomes_in(season, outcomes_shown(repairs))
   claim are_consistent(result)
 
-  repairs.filter(it => it.passed_on() is some(day) and season.has_day(day))
+  repairs.filter(it => it.has_passed_in(season))
 }

@@ -7,6 +7,7 @@ import ../share/typed_text { tidied }
 import ./access
 import ./model/season { SavedSeason, Season, SeasonName }
 import ./results
+import ./shown { ShownRepair }
 import ./standings { Standing }
 import ./state { State, name_key }
 
@@ -39,6 +40,29 @@ export query list(_user: User, db: State, now: Now) -> List<ShownSeason> {
     .map(row => ShownSeason(db, today, row.key(), row.value()))
     .sorted_by(it => it.details.first_day)
     .reversed()
+}
+
+// The season of one of an item's repairs. `is_in_results` says that it was declared as secure.
+pub data RepairSeason { repair_number: Int, id: Text, name: Text, is_in_results: Bool }
+
+// A repair that passed in no season is left out.
+pub fn of_repairs(db: State, repairs: [ShownRepair]) -> List<RepairSeason> {
+  var found = List<RepairSeason>()
+  for row in db.seasons.all() {
+    season = row.read(it => it.details)  // This doesn't copy its results.
+    for repair in repairs {
+      if not repair.has_passed_in(season) { continue }
+      is_in_results = row.read(it => it.declaration?.secure_repairs.has(repair.id()) == true)
+      found.push(RepairSeason {
+        repair_number: repair.number,
+        id: row.key(),
+        name: season.name,
+        is_in_results,
+      })
+    }
+  }
+
+  found
 }
 
 // Returns its id.

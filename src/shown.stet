@@ -11,6 +11,8 @@ import ./model/item { Details, Item }
 import ./model/outcome { Outcome, outcomes }
 import ./model/points
 import ./model/repair { Status, Work }
+import ./model/season { Season }
+import ./seasons { RepairSeason }
 import ./state { State }
 
 pub data Person { id: Text, name: Text }
@@ -38,8 +40,12 @@ pub data ShownRepair {
 
 pub fn ShownRepair.id(self) -> RepairId { RepairId { item_id: @item_id, number: @number } }
 
-pub fn ShownRepair.passed_on(self) -> Date? {
+fn ShownRepair.passed_on(self) -> Date? {
   if @grade is none { none } else { @inspection?.date }
+}
+
+pub fn ShownRepair.has_passed_in(self, season: Season) -> Bool {
+  @passed_on() is some(day) and season.has_day(day)
 }
 
 pub spec fn ShownRepair.outcome(self) -> Outcome {
@@ -67,6 +73,7 @@ pub data ShownItem {
   offer: Int,
   repairs: List<ShownRepair>,
   regrades: List<Regrade> = [],  // only for the item's own screen, so that lists skip the logbook
+  seasons: List<RepairSeason> = [],  // also only for one item
   allowed: List<Action>,
   today: Date,
 }

@@ -37,7 +37,8 @@ view ItemScreen(id: Text) at "/equipment/{id}" in Shell {
       <ul class="cards">
         for repair in @item.repairs.reversed() key repair.number {
           regrade = @item.regrades.first_where(it => it.repair_number == repair.number)
-          <RepairCard repair={repair} regrade={regrade}>
+          season = @item.seasons.first_where(it => it.repair_number == repair.number)
+          <RepairCard repair={repair} regrade={regrade} season={season}>
             if repair.number == @item.repairs.size {
               if @item.allowed.has(:inspect) { <InspectionForm item={@item}/> }
               <Corrections item={@item} repair={repair}/>

@@ -5,11 +5,17 @@ import locale
 import ../../share/grades { Grade }
 import ../../share/ripening { days_since, provisional_days }
 import ../../src/logbook { Regrade }
+import ../../src/seasons { RepairSeason }
 import ../../src/shown { Finding, ShownRepair }
 import ./parts { RipeningBar, StatusBadge, points_text }
 
 // The children are its buttons.
-pub view RepairCard(repair: ShownRepair, regrade: Regrade?, children: view()) {
+pub view RepairCard(
+  repair: ShownRepair,
+  regrade: Regrade?,
+  season: RepairSeason?,
+  children: view(),
+) {
   <li class="card stack repair">
     <header class="row">
       <Avatar name={repair.repairer.name}/>
@@ -29,6 +35,7 @@ pub view RepairCard(repair: ShownRepair, regrade: Regrade?, children: view()) {
       <ul class="findings">
         <InspectionLine repair={repair} inspection={inspection} passed_as={regrade?.passed_as}/>
         if regrade is some(latest) { <RegradeLine repair={repair} regrade={latest}/> }
+        if season is some(its) { <SeasonLine season={its}/> }
         <OutcomeLine repair={repair} inspection={inspection}/>
       </ul>
     }
@@ -62,6 +69,13 @@ view RegradeLine(repair: ShownRepair, regrade: Regrade) {
   <li>
     <Icon name={icons.pencil}/>
     <div><Grading repair={repair} grade={grade} deed={deed}/></div>
+  </li>
+}
+
+view SeasonLine(season: RepairSeason) {
+  <li>
+    <Icon name={icons.calendar_range}/>
+    <p>"It belongs to " <a href="/seasons/{season.id}">{season.name}</a> "."</p>
   </li>
 }
 

@@ -7,6 +7,7 @@ import widgets/toasts
 import ../../share/ripening
 import ../../src/equipment
 import ../../src/returns
+import ../../src/seasons { RepairSeason }
 import ../../src/shown { ShownItem, ShownRepair }
 import ./layout { Field }
 import ./parts { ItemHeading, points_text }
@@ -73,7 +74,10 @@ view ReturnForm(item: ShownItem, repair: ShownRepair) {
       required
       on.input={@typed_date = value}
     />
-    if @date is some(date) and date <= item.today { <Consequence repair={repair} date={date}/> }
+    if @date is some(date) and date <= item.today {
+      season = item.seasons.first_where(it => it.repair_number == repair.number)
+      <Consequence repair={repair} season={season} date={date}/>
+    }
     <label>
       "What's wrong with it?"
       <textarea
@@ -90,7 +94,7 @@ view ReturnForm(item: ShownItem, repair: ShownRepair) {
   </form>
 }
 
-view Consequence(repair: ShownRepair, date: Date) {
+view Consequence(repair: ShownRepair, season: RepairSeason?, date: Date) {
   passed_on = repair.inspection?.date else return
   day = ripening.days_since(passed_on, date)
   points = "{repair.repairer.name}'s {points_text(repair.points)}"
@@ -101,6 +105,9 @@ view Consequence(repair: ShownRepair, date: Date) {
     <p class="alert warning">
       "That's day {day}, so {points} will be cancelled and go on offer."
       if repair.status is :secure { " They're already showing as secure, so check the date." }
+      if season is some(its) and its.is_in_results {
+        <strong>" {its.name} has been declared, and its results will stand."</strong>
+      }
     </p>
   } else {
     <p class="alert success">"That's day {day}, so {points} stay secure."</p>

@@ -26,7 +26,7 @@ pub view SeasonCard(season: ShownSeason, conclusion: Conclusion, is_coordinator:
       :proposed(_, winners) => <p class="forecast">
         "All its repairs have had their thirty days. If it's declared now, {forecast(winners)}."
       </p>
-      :declared(author, date) => {
+      :declared(author, date, _) => {
         <Winners winners={season.winners}/>
         <p class="muted">"Declared by {author} on {locale.date(date)}."</p>
       }

@@ -6,6 +6,7 @@ import ../../src/account { Me }
 import ../../src/season_standings { Board }
 import ../../src/seasons
 import ../../src/standings { League }
+import ./changed_table { ChangedTable }
 import ./league_table { LeagueTable }
 import ./parts { Stat, lasted_text }
 import ./ripening_table { RipeningTable }
@@ -77,6 +78,17 @@ view Standings(board: Board, me: Me) {
         <p>"These points become secure if the item stays out for thirty days."</p>
       </hgroup>
       <RipeningTable repairs={board.league.ripening}/>
+    </section>
+  }
+  if board.conclusion is :declared(_, _, changed) {
+    <section>
+      <hgroup>
+        <h2>"Since it was declared"</h2>
+        <p>
+          "A return can still be recorded or undone. That changes all time, but these results stand."
+        </p>
+      </hgroup>
+      <ChangedTable repairs={changed}/>
     </section>
   }
   if not board.entries.is_empty() {
