@@ -145,6 +145,7 @@ tr:has(.me) { --row-background: color-mix(in srgb, var(--primary) 6%, var(--back
 .season-picker { flex-wrap: nowrap }
 .season-picker > button { flex-shrink: 1; min-width: 0 }
 .season-picker > button > span { overflow: hidden; text-overflow: ellipsis }
+.badge.won { margin-inline-start: .6rem; background: var(--gold); color: #4a3500 }
 .season-menu a { white-space: normal; overflow-wrap: anywhere }
 .season-menu [aria-current] { font-weight: 600; color: var(--primary-text) }
 

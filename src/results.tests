@@ -1,5 +1,6 @@
 // Days are numbered from 1 March, so 19 April is day 49 and 1 May is day 61.
 import tasks
+import test_tabs { css }
 import server/scenarios { kill, start }
 import ./account { signed_in }
 import ./main { play }
@@ -59,7 +60,7 @@ test "only a coordinator declares a season, once its last repair could be safe" 
   })
 }
 
-test "a final season stays as it was, under people's current names" with scenarios {
+test "a final season stays as it was, under people's current names" with scenarios, test_tabs {
   play(() => {
     invite_everyone()
     (id, _) = add_rounds()
@@ -86,6 +87,8 @@ test "a final season stays as it was, under people's current names" with scenari
     expect board(id).league.standings
         .map(it => "{it.place else 0} {it.person.name} {it.score.secure}")
       == ["1 ann 20", "1 Bo B 20", "3 Coordinator 5"]
+    tab = signed_in("ann").open_tab("/volunteers/{bo_id}")
+    expect tab.texts(css("h1")) == ["Bo B"] and tab.texts(css(".won")) == ["Winner"]
   })
 }
 

@@ -4,11 +4,11 @@ import server/scenarios { wait }
 import ./account { signed_in }
 import ./main { play }
 import ./model/season { days, round_1 }
-import ./results { two_repairs_pass }
+import ./results { declare_season, two_repairs_pass }
 import ./season_standings { invite_everyone, passed, picked_on, rows_on, stage_on }
-import ./seasons { add_rounds, change_season }
+import ./seasons { add_rounds, add_season, change_season }
 import ./standings_screen { column_of }
-import ./workshop { mend, pass_as, return_as, wait_days }
+import ./workshop { mend, mend_new, pass_as, return_as, wait_days }
 
 fn declare_on(tab: BrowserTab) {
   tab.click("Declare the results")
@@ -155,5 +155,50 @@ test "a season that stops being Ready while its coordinator is confirming isn't 
     wait(5s)
     expect stage_on(tab) == "Upcoming" and not tab.is_visible("Declare it")
     expect tab.screen().contains("This page changed before you could answer")
+  })
+}
+
+// Each season's name, stage, place, secure points and provisional points.
+fn places_on(tab: BrowserTab) -> List<Text> {
+  names = tab.texts(css(".season-places .name"))
+  columns = [2, 3, 4, 5].map(number => column_of(tab, "season-places", number))
+  List.filled_by(names.size, i => "{names[i]}: {columns.map(it => it[i]).join(" ")}")
+}
+
+test "a volunteer's screen has each season where they have a row, and marks their wins"
+    with scenarios, test_tabs {
+  play(() => {
+    (id, item_id) = two_repairs_pass()
+    _ = add_season(days("Winter", -60, -1))
+    wait_days(12)
+    _ = passed("bo", "WC-3", :routine)
+    wait_days(31)
+    _ = passed("bo", "WC-4", :quick_fix)
+    _ = mend_new(signed_in("ann"), "WC-5")
+
+    (ann, bo) = (signed_in("ann").open_tab("/"), signed_in("bo").open_tab("/"))
+    ann.click("My repairs")
+    expect places_on(ann) == ["Round 1: Ready 1 40 0"] and ann.count(css(".won")) == 0
+
+    declare_season(id)
+    return_as(signed_in("cy"), item_id, 49)
+    ann.reload()
+    expect places_on(ann) == ["Round 1: Final 1 40 0"] and ann.texts(css(".won")) == ["Winner"]
+    expect ann.texts(css("h2")) == ["All time", "Seasons", "Repairs"]
+    expect ann.texts(css(".stats dd")) == ["0", "0", "–", "0 of 1"]
+
+    bo.click("My repairs")
+    expect places_on(bo) == ["Round 2: Running 1 10 5", "Round 1: Final 2 20 0"]
+    expect bo.count(css(".won")) == 0 and bo.texts(css(".stats dd")) == ["30", "5", "1", "2 of 2"]
+  })
+}
+
+test "How it works explains seasons" with scenarios, test_tabs {
+  play(() => {
+    tab = signed_in("admin").open_tab("/rules")
+    expect tab.texts(css(".season-stages .badge"))
+      == ["Upcoming", "Running", "Ripening", "Ready", "Final"]
+    tab.click("seasons")
+    expect tab.texts(css("h1")) == ["Seasons"]
   })
 }

@@ -1,9 +1,11 @@
 // A season's standings, which are the league's on its own repairs alone.
 import time { Date }
 import server/backend { Now, User }
+import ../share/season_stages { SeasonStage }
 import ./access
 import ./account { name_of }
-import ./model/declaration { Declaration }
+import ./model/declaration { Declaration, ResultRow }
+import ./model/score { Score }
 import ./model/season { SavedSeason, Season }
 import ./results { Proposal }
 import ./season_logbook { ShownSeasonEntry }
@@ -29,8 +31,7 @@ pub type Conclusion =
 // The latest season that has begun, or all time if none has.
 export query opening(_user: User, db: State, now: Now) -> Board {
   today = db.today(now)
-  begun = db.seasons.all().to_list().filter(((_, it)) => it.details.first_day <= today)
-  match begun.max_by(((_, it)) => it.details.first_day) {
+  match seasons.latest_first(db).first_where(((_, it)) => it.details.first_day <= today) {
     some((id, saved)) => board_of(db, today, id, saved)
     none => Board { season: none, league: league_of(db, today, all_repairs(db, today)) }
   }
@@ -80,6 +81,52 @@ fn final_league(db: State, today: Date, declared: Declaration) -> League {
     on_offer: standings.points_on_offer(db),
     ripening: [],
   }
+}
+
+// Someone's row in the season with this id.
+pub data SeasonPlace {
+  id: Text,
+  name: Text,
+  stage: SeasonStage,
+  place: Int?,
+  score: Score,
+  has_won: Bool,
+}
+
+// `repairs` are everyone's. The latest season comes first.
+pub fn places_of(
+  db: State,
+  today: Date,
+  person_id: Str,
+  repairs: [ShownRepair],
+) -> List<SeasonPlace> {
+  proved require are_consistent(repairs)
+
+  own = repairs.filter(it => it.repairer.id == person_id)
+  seasons.latest_first(db).filter_map(((id, saved)) => {
+    // This saves working out the table of a season that they have no part in.
+    if saved.declaration is none and not own.any(it => it.has_passed_in(saved.details)) {
+      return none
+    }
+
+    row = try rows_in(saved, repairs).first_where(it => it.repairer_id == person_id)
+    has_won = saved.declaration is not none and row.has_won()
+    some(SeasonPlace {
+      id,
+      name: saved.details.name,
+      stage: saved.stage(today),
+      place: row.place,
+      score: row.score,
+      has_won,
+    })
+  })
+}
+
+fn rows_in(saved: SavedSeason, repairs: [ShownRepair]) -> List<ResultRow> {
+  proved require are_consistent(repairs)
+
+  saved.declaration?.rows
+    else results.rows_of(standings.standings_of(repairs_in(saved.details, repairs)))
 }
 
 pub fn repairs_in(season: Season, repairs: [ShownRepair]) -> List<ShownRepair> {

@@ -33,13 +33,13 @@ pub fn ShownSeason.new(db: State, today: Date, id: Str, saved: SavedSeason) -> S
   }
 }
 
-// The latest comes first.
 export query list(_user: User, db: State, now: Now) -> List<ShownSeason> {
   today = db.today(now)
-  db.seasons.all()
-    .map(row => ShownSeason(db, today, row.key(), row.value()))
-    .sorted_by(it => it.details.first_day)
-    .reversed()
+  latest_first(db).map(((id, saved)) => ShownSeason(db, today, id, saved))
+}
+
+pub fn latest_first(db: State) -> List<(Text, SavedSeason)> {
+  db.seasons.all().to_list().sorted_by(((_, it)) => -Int(it.details.first_day.day_number()))
 }
 
 // The season of one of an item's repairs. `is_in_results` says that it was declared as secure.

@@ -5,6 +5,7 @@ import server/backend { Now, User }
 import ./account { name_of }
 import ./model/outcome { Outcome }
 import ./model/score { Score }
+import ./season_standings { SeasonPlace }
 import ./shown { Person, ShownRepair, outcomes_shown }
 import ./state { State }
 import ./true_standings {
@@ -65,8 +66,8 @@ pub fn points_on_offer(db: State) -> Int {
   db.items.all().values().sum(item => item.offer())
 }
 
-// The newest repair comes first.
-pub data TrackRecord { standing: Standing, repairs: List<ShownRepair> }
+// `standing` is for all time. The newest repair comes first.
+pub data TrackRecord { standing: Standing, seasons: List<SeasonPlace>, repairs: List<ShownRepair> }
 
 export query volunteer(_user: User, db: State, now: Now, id: Text) -> TrackRecord {
   spec all = all_outcomes(db.items.entries(), db.today(now))
@@ -87,9 +88,11 @@ export query volunteer(_user: User, db: State, now: Now, id: Text) -> TrackRecor
   }
 
   name = db.names.get(id) else fail calls.not_found("There's no such volunteer.")
-  repairs = all_repairs(db, db.today(now))
+  today = db.today(now)
+  repairs = all_repairs(db, today)
   TrackRecord {
     standing: standing_of(Person { id, name }, repairs),
+    seasons: season_standings.places_of(db, today, id, repairs),
     repairs: logged_by(id, repairs),
   }
 }
@@ -147,7 +150,7 @@ fn ripening_of(repairs: [ShownRepair]) -> List<ShownRepair> {
 }
 
 // Everyone who has had a repair pass. Provisional points only order those who share a place.
-fn standings_of(repairs: [ShownRepair]) -> List<Standing> {
+pub fn standings_of(repairs: [ShownRepair]) -> List<Standing> {
   proved require are_consistent(repairs)
   claim true_standings.has_each_entrant_once(result, outcomes_shown(repairs))
   claim true_standings.has_true_scores(result, outcomes_shown(repairs))

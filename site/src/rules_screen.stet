@@ -3,9 +3,11 @@ import editing { Draft }
 import icons { Icon }
 import widgets/dialog { Dialog }
 import ../../share/grades { Grade }
+import ../../share/season_stages { SeasonStage }
 import ../../src/account
 import ../../src/time_zone
 import ./parts { points_text }
+import ./season_parts { StageBadge }
 import ./shell { Shell }
 
 view RulesScreen() at "/rules" in Shell {
@@ -43,6 +45,51 @@ view RulesScreen() at "/rules" in Shell {
       </ul>
     </section>
   </div>
+  <Seasons/>
+}
+
+view Seasons() {
+  <section>
+    <h2>"Seasons"</h2>
+    <div class="columns">
+      <ul class="list season-rules">
+        <li>
+          <p>
+            "A coordinator sets the "
+            <a href="/seasons">"seasons"</a>
+            ", and each has its own standings. Every point also counts toward all time."
+          </p>
+        </li>
+        <li>
+          <p>
+            "A repair belongs to the season in which it passes inspection, whenever it was logged or comes back. Its whole worth counts there, including what it took from an offer. If it passes in no season, it counts only toward all time."
+          </p>
+        </li>
+        <li><p>"Offers and runs carry on from one season to the next."</p></li>
+        <li>
+          <p>"Everyone in first place wins. If nobody has secure points, there's no winner."</p>
+        </li>
+        <li>
+          <p>
+            "Declared results never change. A return that's recorded or undone later still acts on the repair, the offer and all time, so those points may be won again in a later season."
+          </p>
+        </li>
+      </ul>
+      <ul class="list season-stages">
+        for stage in SeasonStage.all {
+          <li><div>{meaning(stage)}</div><StageBadge stage={stage}/></li>
+        }
+      </ul>
+    </div>
+  </section>
+}
+
+table meaning(stage: SeasonStage) -> Str {
+  :upcoming => "Before its first day"
+  :running  => "From its first day through its last"
+  :ripening => "For thirty days after that, while its last repairs prove themselves"
+  :ready    => "From the next day, when a coordinator can declare its results"
+  :final    => "Once it's declared, for good"
 }
 
 pub view Steps() {

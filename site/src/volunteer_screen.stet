@@ -8,6 +8,7 @@ import ../../src/model/repair { Status }
 import ../../src/shown { ShownRepair }
 import ../../src/standings { Standing }
 import ./parts { Stat, StatusBadge, lasted_text, status_label }
+import ./season_places { PlaceTable }
 import ./shell { Shell }
 
 view VolunteerScreen(id: Text) at "/volunteers/{id}" in Shell {
@@ -19,6 +20,7 @@ view VolunteerScreen(id: Text) at "/volunteers/{id}" in Shell {
     <h1>{@standing.person.name}</h1>
     <p>"{@record.repairs.size.with_noun("repair", "repairs")} logged"</p>
   </hgroup>
+  <h2>"All time"</h2>
   <dl class="stats">
     <Stat label="Secure points" swatch="secure">{@standing.score.secure.with_commas()}</Stat>
     <Stat label="Provisional points" swatch="provisional">
@@ -29,6 +31,12 @@ view VolunteerScreen(id: Text) at "/volunteers/{id}" in Shell {
     </Stat>
     <Stat label="Repairs that lasted">{lasted_text(@standing.score)}</Stat>
   </dl>
+  if not @record.seasons.is_empty() {
+    <section>
+      <h2>"Seasons"</h2>
+      <PlaceTable places={@record.seasons}/>
+    </section>
+  }
   <section>
     <h2>"Repairs"</h2>
     <RepairTable repairs={@record.repairs}/>
