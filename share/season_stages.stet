@@ -3,6 +3,6 @@ pub table SeasonStage | label: Str | tone: Literal {
   upcoming            | "Upcoming" | ""
   running             | "Running"  | "hue-1"
   ripening            | "Ripening" | "warning"
-  ready               | "Ready"    | "hue-2"
+  ready               | "Ready"    | "hue-4"
   final               | "Final"    | "success"
 }

@@ -42,6 +42,7 @@ fieldset[name=code] { display: contents }
 .shell > header nav [aria-current] svg { color: var(--provisional) }
 .shell > header nav .badge { padding-inline: .5em; background: var(--provisional); color: #2e2000; font-weight: 700 }
 main :is(h1, h3, p, small, .name, .logbook) { overflow-wrap: anywhere } /* A name may be one long word. */
+dialog :is(h2, p) { overflow-wrap: anywhere }
 main > hgroup { margin-bottom: 1.75rem }
 .columns > .wide + section { min-width: min(18rem, 100%) }
 .card > header { margin-bottom: 0 }
@@ -146,6 +147,7 @@ tr:has(.me) { --row-background: color-mix(in srgb, var(--primary) 6%, var(--back
 .season-picker > button { flex-shrink: 1; min-width: 0 }
 .season-picker > button > span { overflow: hidden; text-overflow: ellipsis }
 .badge.won { margin-inline-start: .6rem; background: var(--gold); color: #4a3500 }
+.season-stages .badge { flex: none; justify-content: center; width: 6em }
 .season-menu a { white-space: normal; overflow-wrap: anywhere }
 .season-menu [aria-current] { font-weight: 600; color: var(--primary-text) }
 

@@ -13,8 +13,6 @@ import ./seasons { add_season }
 import ./standings_screen { column_of }
 import ./workshop { mend, mend_new, pass_as, return_as, seen_by, wait_days }
 
-const warning = "Round 1 has been declared, and its results will stand."
-
 // Each row's tag, repairer, points and what has become of it.
 fn changes_on(tab: BrowserTab) -> List<Text> {
   (tags, names) =
@@ -25,7 +23,7 @@ fn changes_on(tab: BrowserTab) -> List<Text> {
 
 fn is_warned(tab: BrowserTab, date: Str) -> Bool {
   tab.type("Came back on", date)
-  tab.texts(css("form .alert"))[0].contains(warning)
+  tab.screen().contains("results will stand")
 }
 
 test "a late return leaves the results standing, and its points can be won again"
@@ -41,6 +39,7 @@ test "a late return leaves the results standing, and its points can be won again
 
     tab = signed_in("cy").open_tab("/return?tag=WC-1")
     expect not is_warned(tab, "2027-04-20") and is_warned(tab, "2027-04-19")
+    expect tab.is_visible("Round 1 has been declared, and its results will stand.")
     tab.type("What's wrong with it?", "Flat again")
     tab.click("Record the return")
     tab.click("Round 1")

@@ -4,9 +4,10 @@ import server/scenarios { wait }
 import ./account { signed_in }
 import ./main { play }
 import ./model/season { days, round_1 }
+import ./names { rename }
 import ./results { declare_season, two_repairs_pass }
 import ./season_standings { invite_everyone, passed, picked_on, rows_on, stage_on }
-import ./seasons { add_rounds, add_season, change_season }
+import ./seasons { add_rounds, add_season, change_season, remove_season }
 import ./standings_screen { column_of }
 import ./workshop { mend, mend_new, pass_as, return_as, wait_days }
 
@@ -67,7 +68,7 @@ test "everyone in first place wins" with scenarios, test_tabs {
       and tab.texts(css(".stats dd")) == ["45", "0", "0", "4 of 4"]
     expect rows_on(tab) == ["1 ann 20+0, 1 of 1", "1 bo 20+0, 2 of 2", "3 Coordinator 5+0, 1 of 1"]
 
-    tab.click("All seasons")
+    tab.click("List of seasons")
     expect column_of(tab, "seasons", 3) == ["Running", "Final"]
     expect column_of(tab, "seasons", 4) == ["–", "ann and bo"]
   })
@@ -92,7 +93,7 @@ test "there's no winner if nobody has secure points" with scenarios, test_tabs {
     expect rows_on(tab) == ["– ann 0+0, 0 of 1"]
 
     // Bo leads Round 2, but hasn't won it.
-    tab.click("All seasons")
+    tab.click("List of seasons")
     expect column_of(tab, "seasons", 4) == ["–", "No winner"]
   })
 }
@@ -200,5 +201,44 @@ test "How it works explains seasons" with scenarios, test_tabs {
       == ["Upcoming", "Running", "Ripening", "Ready", "Final"]
     tab.click("seasons")
     expect tab.texts(css("h1")) == ["Seasons"]
+  })
+}
+
+test "each screen that shows a season fits its window, with the longest names"
+    with scenarios, test_tabs {
+  set_time_limit(3m)
+  play(() => {
+    (id, item_id) = two_repairs_pass()
+    _ = passed("bo", "WC-3", :tricky)
+    _ = change_season(id, round_1(), days("W".repeat(40), 0, 30))
+    removed = days("M".repeat(40), -9, -1)
+    remove_season(add_season(removed), removed)
+    rename(signed_in("ann"), "W".repeat(100))
+    rename(signed_in("admin"), "M".repeat(100))
+    wait_days(42)
+    tab = signed_in("admin").open_tab("/seasons/{id}")
+    tab.resize(each(390, 900, 1280), 800)
+    tab.click(css(".season-picker > button"))
+    expect not tab.overflows_horizontally(css("html, .season-menu"))
+    tab.press("escape")
+    tab.click("Declare the results")
+    expect not tab.overflows_horizontally(css("html, dialog[open]"))
+    tab.click("Declare it")
+
+    return_as(signed_in("cy"), item_id, 49)
+    ann_id = signed_in("ann").send(Server.account.me()).id
+    screens: List<Text> = [
+      "/seasons/{id}",
+      "/seasons",
+      "/volunteers/{ann_id}",
+      "/equipment/{item_id}",
+      "/return?tag=WC-2",
+      "/rules",
+    ]
+    for screen in screens {
+      tab.visit(screen)
+      if screen.starts_with("/return") { tab.type("Came back on", "2027-04-19") }
+      expect not tab.overflows_horizontally(css("html, main :has(> table)"))
+    }
   })
 }

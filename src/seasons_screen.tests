@@ -20,7 +20,7 @@ test "a coordinator is told why a season is refused" with scenarios, test_tabs {
   play(() => {
     _ = add_rounds()
     tab = signed_in("admin").open_tab("/")
-    tab.click("All seasons")
+    tab.click("List of seasons")
     tab.click("Add a season")
     refusals: [(Str, Str, Str, Str)] = [
       ("July", "2027-06-30", "2027-07-31", "That overlaps Round 2, and seasons can't share a day."),
@@ -37,7 +37,7 @@ test "a coordinator is told why a season is refused" with scenarios, test_tabs {
     submit_season(tab, "One day", "2027-07-01", "2027-07-01")
     expect picked_on(tab) == "One day" and stage_on(tab) == "Upcoming"
 
-    tab.click("All seasons")
+    tab.click("List of seasons")
     expect column_of(tab, "seasons", 1) == ["One day", "Round 2", "Round 1"]
     expect column_of(tab, "seasons", 2)
       == ["Jul 1, 2027", "Apr 1, 2027 to Jun 30, 2027", "Mar 1, 2027 to Mar 31, 2027"]

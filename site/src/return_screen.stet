@@ -105,10 +105,10 @@ view Consequence(repair: ShownRepair, season: RepairSeason?, date: Date) {
     <p class="alert warning">
       "That's day {day}, so {points} will be cancelled and go on offer."
       if repair.status is :secure { " They're already showing as secure, so check the date." }
-      if season is some(its) and its.is_in_results {
-        <strong>" {its.name} has been declared, and its results will stand."</strong>
-      }
     </p>
+    if season is some(its) and its.is_in_results {
+      <p class="alert warning">"{its.name} has been declared, and its results will stand."</p>
+    }
   } else {
     <p class="alert success">"That's day {day}, so {points} stay secure."</p>
   }

@@ -77,7 +77,7 @@ view Seasons() {
       </ul>
       <ul class="list season-stages">
         for stage in SeasonStage.all {
-          <li><div>{meaning(stage)}</div><StageBadge stage={stage}/></li>
+          <li><StageBadge stage={stage}/><div>{meaning(stage)}</div></li>
         }
       </ul>
     </div>

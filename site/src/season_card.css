@@ -16,3 +16,4 @@ p { margin: 0 }
 .title { font-size: .8rem; font-weight: 700; letter-spacing: .08em; text-transform: uppercase; color: var(--provisional-text) }
 .winners ul { gap: 0 1.5rem; margin: 0; padding: 0; list-style: none }
 .winners :global(.name) { font-size: 1.5rem; font-weight: 700 }
+.winners :global(.person .avatar) { display: inline-grid } /* On a phone too, to tell joint winners apart. */

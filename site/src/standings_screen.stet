@@ -48,12 +48,15 @@ view Standings(board: Board, me: Me) {
   </header>
   <div class="row season-picker">
     <SeasonMenu name={@name} current_id={board.season?.id}/>
-    <a class="button ghost" href="/seasons">"All seasons"</a>
+    <a class="button" href="/seasons">"List of seasons"</a>
   </div>
   if board.season is some(season) {
     <SeasonCard season={season} conclusion={board.conclusion} is_coordinator={me.is_coordinator}/>
   }
-  <Totals league={board.league} is_season={board.season is not none}/>
+  <Totals league={board.league}/>
+  if board.season is not none {
+    <p class="muted"><small>"Points on offer are the whole workshop's, as of today."</small></p>
+  }
   <section>
     <hgroup>
       <h2>"The league"</h2>
@@ -117,18 +120,13 @@ view SeasonMenu(name: Text, current_id: Text?) {
   </Menu>
 }
 
-view Totals(league: League, is_season: Bool) {
+view Totals(league: League) {
   <dl class="stats">
     <Stat label="Secure points" swatch="secure">{league.total.secure.with_commas()}</Stat>
     <Stat label="Provisional points" swatch="provisional">
       {league.total.provisional.with_commas()}
     </Stat>
-    <Stat
-      label={if is_season { "On offer, whole workshop" } else { "Points on offer" }}
-      swatch="offered"
-    >
-      {league.on_offer.with_commas()}
-    </Stat>
+    <Stat label="Points on offer" swatch="offered">{league.on_offer.with_commas()}</Stat>
     <Stat label="Repairs that lasted">{lasted_text(league.total)}</Stat>
   </dl>
 }
