@@ -1,8 +1,9 @@
-// Plays generated seasons against the server, and compares what it shows with a scorekeeper's
+// Plays generated histories against the server, and compares what it shows with a scorekeeper's
 // books. The server works points out from each item's history, but the scorekeeper moves them as
 // they happen, and undoes a step by going back a page.
 import server/scenarios { TestClient }
 import ../share/grades { Grade }
+import ../share/season_stages { SeasonStage }
 import ./account { joined, signed_in }
 import ./equipment
 import ./inspections
@@ -10,8 +11,12 @@ import ./logbook
 import ./main { play }
 import ./model/entry { Event }
 import ./model/repair { day }
+import ./model/season { Season, days }
 import ./repairs
+import ./results { declare_season }
 import ./returns
+import ./season_standings
+import ./seasons { add_season, change_season, remove_season }
 import ./workshop { checker, mend, pass_as, return_as, seen_by, wait_days, wheelchair }
 
 type Volunteer = ann | bo | di
@@ -25,15 +30,15 @@ table Pause       | days: Int {
   thirty_one_days | 31
 }
 
-// Something happens to a chair, with the choices that are given here.
-data Turn {
-  pause: Pause,
-  chair: Chair,
-  volunteer: Volunteer,
-  is_hard: Bool,
-  is_backdated: Bool,
-  luck: u8,
+// How long before it's recorded a return is dated, though never before the repair passed.
+table Lag | days: Int {
+  prompt  | 0
+  a_day   | 1
+  months  | 90
 }
+
+// Something happens to a chair, with the choices that are given here.
+data Turn { pause: Pause, chair: Chair, volunteer: Volunteer, is_hard: Bool, lag: Lag, luck: u8 }
 
 // A detour is sending a repair back, regrading it or retiring the chair.
 type Move = onward | detour | undo
@@ -58,7 +63,14 @@ type Bests = List<Int>
 
 fn no_bests() -> Bests { Volunteer.all.map(_ => 0) }
 
-data Ticket { owner: Volunteer, chair: Chair, graded: Int, inherited: Bests, passed_on_day: Int }
+data Ticket {
+  owner: Volunteer,
+  chair: Chair,
+  graded: Int,
+  inherited: Bests,
+  passed_on_day: Int,
+  page_number: Int,
+}
 
 fn Ticket.bests(self) -> Bests {
   Volunteer.all.map(it => max(@inherited[Int(it)], if it == @owner { @graded } else { 0 }))
@@ -119,10 +131,17 @@ fn Scorekeeper.add_page(edit self, turn: Turn, is_detour: Bool, cy: TestClient, 
       pass_as(cy, id, turn.grade())
       @note(chair, :inspected(:passed(turn.grade())))
       (graded, inherited) = (turn.graded_points(), replace(edit page.offer, no_bests()))
-      page.whereabouts = :out(Ticket { owner, chair, graded, inherited, passed_on_day: @today })
+      page.whereabouts = :out(Ticket {
+        owner,
+        chair,
+        graded,
+        inherited,
+        passed_on_day: @today,
+        page_number: @books[Int(chair)].size,
+      })
     }
     :out(ticket) => {
-      dated = max(ticket.passed_on_day, if turn.is_backdated { @today - 1 } else { @today })
+      dated = max(ticket.passed_on_day, @today - turn.lag.days)
       return_as(cy, id, dated)
       @note(chair, :returned(day(dated)))
       page.whereabouts = :returned
@@ -203,10 +222,13 @@ fn Scorekeeper.ripening(self) -> List<Ticket> {
   @tickets_out().filter(it => @today < it.safe_day()).sorted_by(it => it.safe_day())
 }
 
-fn Scorekeeper.score_for(self, owners: [Volunteer]) -> Score {
+fn Scorekeeper.secure_tickets(self) -> List<Ticket> {
   ripe = @tickets_out().filter(it => @today >= it.safe_day())
-  secure =
-    (Chair.all.flat_map(chair => @page(chair).banked) + ripe).filter(it => owners.has(it.owner))
+  Chair.all.flat_map(chair => @page(chair).banked) + ripe
+}
+
+fn Scorekeeper.score_for(self, owners: [Volunteer]) -> Score {
+  secure = @secure_tickets().filter(it => owners.has(it.owner))
   provisional = @ripening().filter(it => owners.has(it.owner))
   Score {
     secure: secure.sum(it => it.points()),
@@ -244,8 +266,7 @@ fn Scorekeeper.workbench(self) -> List<(Text, Int)> {
     .map(chair => (Text(chair.name), @page(chair).offer.sum()))
 }
 
-fn Scorekeeper.check_league(self, cy: TestClient) {
-  found = cy.send(Server.standings.league())
+fn Scorekeeper.check_league(self, found: League) {
   expect found.standings.map(row_of) == @rows()
   expect found.total == @score_for(Volunteer.all)
   in_service = Chair.all.map(chair => @page(chair)).filter(it => it.whereabouts is not :retired)
@@ -284,9 +305,164 @@ test "the standings agree with a scorekeeper's after every turn" (turns: [Turn; 
       keeper.today += turn.pause.days
       cy = signed_in("cy")
       keeper.take_turn(turn, cy, ids[Int(turn.chair)])
-      keeper.check_league(cy)
+      keeper.check_league(cy.send(Server.standings.league()))
     }
 
     keeper.check_other_screens(cy, ids)
+  })
+}
+
+// A season, by the scorekeeper's books. Declaring it keeps a copy of them.
+data Round { id: Text, name: Text, first: Int, last: Int, declared: Scorekeeper? = none }
+
+fn Round.details(self) -> Season { days(@name, @first, @last) }
+
+fn Round.stage(self, today: Int) -> SeasonStage {
+  if @declared is not none { return :final }
+  if today < @first { return :upcoming }
+  if today <= @last { return :running }
+  if today - @last <= 30 { :ripening } else { :ready }
+}
+
+// The books as they stand, with only the tickets that were given in this round.
+fn Scorekeeper.within(self, round: Round) -> Scorekeeper {
+  dates = List.filled_by(round.last - round.first + 1, i => round.first + i)
+  books: List<List<Page>> = Chair.all.map(chair => {
+    var page = @page(chair)
+    page.banked.retain(it => dates.has(it.passed_on_day))
+    page.cancelled.retain(it => dates.has(it.passed_on_day))
+    if page.whereabouts is :out(ticket) and not dates.has(ticket.passed_on_day) {
+      page.whereabouts = :returned
+    }
+
+    List.filled(1, page)
+  })
+
+  Scorekeeper { today: @today, books }
+}
+
+type Deed = set(first: Boundary, last: Boundary) | remove | declare | rest
+
+// Repairs often pass on these days, or on one beside them.
+table Boundary | day: Int {
+  a            | 0
+  b            | 30
+  c            | 31
+  d            | 61
+  e            | 62
+  f            | 93
+}
+
+// The coordinator does something to the round with this name, or adds it.
+data RoundTurn { name: Chair, deed: Deed }
+
+fn take_round_turn(edit rounds: List<Round>, turn: RoundTurn, keeper: Scorekeeper) {
+  (name, others) = (turn.name.name, rounds.filter(it => it.name != turn.name.name))
+  found = copy rounds.first_where(it => it.name == name)
+  is_final = found?.declared is not none
+  match (turn.deed, found) {
+    (:set(from, to), _) => {
+      var round = Round {
+        id: found?.id else "",
+        name,
+        first: min(from.day, to.day),
+        last: max(from.day, to.day),
+      }
+
+      if is_final or others.any(it => max(it.first, round.first) <= min(it.last, round.last)) {
+        expect save_round(found, round) fails e
+          and e.kind == if is_final { :forbidden } else { :invalid }
+        return
+      }
+
+      round.id = save_round(found, round)
+      rounds = others + [round]
+    }
+    (:remove, some(round)) if is_final =>
+      expect remove_season(round.id, round.details()) fails e and e.kind is :forbidden
+    (:remove, some(round)) => {
+      remove_season(round.id, round.details())
+      rounds = others
+    }
+    (:declare, some(round)) if round.stage(keeper.today) is :ready => {
+      declare_season(round.id)
+      rounds = others + [Round { ..round, declared: keeper.within(round) }]
+    }
+    (:declare, some(round)) => expect declare_season(round.id) fails e and e.kind is :forbidden
+    else => {}
+  }
+}
+
+fn save_round(saved: Round?, round: Round) -> Text {
+  was = saved else return add_season(round.details())
+  _ = change_season(was.id, was.details(), round.details())
+  was.id
+}
+
+fn Scorekeeper.check_round(self, round: Round, cy: TestClient) {
+  (board, now) = (cy.send(Server.season_standings.one(round.id)), @within(round))
+  expect board.season?.stage == round.stage(@today)
+  declared = round.declared else return now.check_league(board.league)
+  expect board.league.standings.map(row_of) == declared.rows()
+  expect board.league.total == declared.score_for(Volunteer.all)
+  most = declared.rows().map(it => it.score.secure).max() else 0
+  expect (board.season?.winners else never).map(row_of)
+    == declared.rows().filter(it => most > 0 and it.score.secure == most)
+
+  (was, is_now) = (declared.secure_tickets(), now.secure_tickets())
+  changed = was.filter(it => not is_now.has(it)).map(it => (it, false))
+    + is_now.filter(it => not was.has(it)).map(it => (it, true))
+  :declared(_, _, listed) = board.conclusion else panic("it's final")
+  expect listed
+      .map(it => "{it.details.tag} {it.repairer.name} {it.points} {it.status is :secure}")
+      .sorted()
+    == changed
+      .map(((it, is_secure)) => "{it.chair.name} {it.owner.name} {it.points()} {is_secure}")
+      .sorted()
+}
+
+fn Scorekeeper.check_places(self, rounds: [Round], cy: TestClient) {
+  for standing in cy.send(Server.standings.league()).standings {
+    expected = rounds.sorted_by(it => -it.first).filter_map(round => {
+      row = try (round.declared else @within(round)).rows()
+        .first_where(it => it.name == standing.person.name)
+      some((round.name, row.place, row.score, round.declared is not none and row.place == 1))
+    })
+
+    places = cy.send(Server.standings.volunteer(standing.person.id)).seasons
+    expect places.map(it => (it.name, it.place, it.score, it.has_won)) == expected
+  }
+}
+
+test "each season agrees with the scorekeeper's, and leaves all time alone" (
+  turns: [(Turn, RoundTurn); 16],
+) with scenarios {
+  set_time_limit(5m)
+  play(() => {
+    _ = Volunteer.all.map(volunteer => joined(volunteer.name))
+    var cy = checker("cy"), keeper = Scorekeeper {}, rounds = List<Round>()
+    ids = Chair.all.map(
+      chair => cy.send(Server.equipment.book_in(wheelchair(chair.name), "Flat tyre"))
+    )
+
+    // A round begins with a repair of each chair, so that it has something to lose.
+    take_round_turn(edit rounds, RoundTurn { name: :red, deed: :set(:a, :b) }, keeper)
+    for chair in Chair.all {
+      for _ in 0..2 {
+        keeper.add_page(Turn { ..turns[Int(chair)].0, chair }, false, cy, ids[Int(chair)])
+      }
+    }
+
+    for (turn, round_turn) in turns {
+      wait_days(turn.pause.days)
+      keeper.today += turn.pause.days
+      cy = signed_in("cy")
+      take_round_turn(edit rounds, round_turn, keeper)
+      keeper.take_turn(turn, cy, ids[Int(turn.chair)])
+      keeper.check_league(cy.send(Server.standings.league()))
+      for round in rounds { keeper.check_round(round, cy) }
+    }
+
+    keeper.check_places(rounds, cy)
   })
 }
