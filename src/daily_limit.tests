@@ -7,7 +7,10 @@ import ./account { joined, signed_in }
 import ./equipment
 import ./inspections
 import ./main { play }
+import ./model/season { days }
 import ./repairs
+import ./results { declare_season }
+import ./seasons { add_season, change_season, remove_season }
 import ./time_zone
 import ./workshop { checker, mend, mend_new, pass_as, return_as, seen_by, wheelchair }
 import ./returns
@@ -71,6 +74,22 @@ test "a checker who has reached the limit can still do a checker's work" with sc
     return_as(cy, id, 0)
     cy.send(Server.equipment.retire(seen_by(cy, id)))
     cy.send(Server.equipment.bring_back(seen_by(cy, id)))
+  })
+}
+
+test "setting and declaring seasons is neither counted nor limited" with scenarios {
+  set_time_limit(2m)
+  play(() => {
+    (admin, winter, longer) =
+      (signed_in("admin"), days("Winter", -90, -60), days("Winter", -90, -50))
+    remove_season(add_season(winter), winter)
+    _ = book_in_many(admin, 500)
+    expect book_in(admin, "WC-1") fails e and e.message == over_limit
+
+    remove_season(add_season(winter), winter)
+    id = add_season(winter)
+    _ = change_season(id, winter, longer)
+    declare_season(id)
   })
 }
 

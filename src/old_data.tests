@@ -13,9 +13,13 @@ import ./equipment
 import ./main { play }
 import ./model/item { Details }
 import ./model/score { Score }
+import ./model/season { days }
 import ./names { all_names, rename }
 import ./people
 import ./reset
+import ./results { declare_season }
+import ./season_standings
+import ./seasons { add_season }
 import ./standings
 import ./workshop { mend_new, wheelchair }
 
@@ -44,6 +48,20 @@ test "saved repairs are scored by their runs, secure ones included" with scenari
   play_on_old_data(() => {
     expect old_member("ann").send(Server.standings.league()).total
       == Score { secure: 40 + 20, lasted_count: 2, failed_count: 2 }
+  })
+}
+
+test "saved data opens with no seasons, and its repairs can win one" with scenarios {
+  play_on_old_data(() => {
+    admin = old_member("admin")
+    all_time = admin.send(Server.standings.league())
+    expect admin.send(Server.seasons.list()).is_empty()
+    expect admin.send(Server.season_standings.opening()).league == all_time
+
+    declare_season(add_season(days("January", -59, -31)))
+    winners = admin.send(Server.seasons.list())[0].winners
+    expect winners.map(it => "{it.person.name} {it.score.secure}") == ["Ann 60"]
+    expect admin.send(Server.standings.league()) == all_time
   })
 }
 

@@ -3,6 +3,9 @@ import server/scenarios { wait }
 import ./account { joined, signed_in }
 import ./inspections
 import ./main { play }
+import ./model/season { days }
+import ./results { board, declare_season }
+import ./seasons { add_season }
 import ./model/repair { day }
 import ./standings
 import ./workshop { checker, look_at, mend_new, pass_as, return_as, seen_by, wait_days }
@@ -105,5 +108,19 @@ test "a change of time zone may move the date on" with scenarios {
     admin = signed_in("admin")
     _ = admin.send(Server.time_zone.change(Edit.of("UTC", "Pacific/Auckland")))
     expect admin.send(Server.standings.league()).today == day(1)
+  })
+}
+
+test "a season is ready at the workshop's midnight, and stays final if the date turns back"
+    with scenarios {
+  play(() => {
+    // It's 22:00 in Auckland.
+    (admin, id) = (signed_in("admin"), add_season(days("January", -59, -30)))
+    _ = admin.send(Server.time_zone.change(Edit.of("UTC", "Pacific/Auckland")))
+    expect declare_season(id) fails e and e.message.contains("thirty days")
+    wait(2h)
+    declare_season(id)
+    _ = admin.send(Server.time_zone.change(Edit.of("Pacific/Auckland", "UTC")))
+    expect board(id).season?.stage == :final
   })
 }

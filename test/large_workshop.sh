@@ -1,6 +1,7 @@
 #!/bin/sh
 # Gives the built server years of work, 2,000 items with two repairs each, and checks its totals.
-# Then one volunteer logs as many of the longest repairs as they can.
+# Then one volunteer logs as many of the longest repairs as they can, and the work is counted
+# in a season, beside a thousand earlier ones.
 exec node --input-type=module <<'SCRIPT'
 import assert from "node:assert/strict";
 import { spawn } from "node:child_process";
@@ -94,6 +95,20 @@ try {
   console.timeEnd("standings");
   assert.deepEqual([league.total.provisional, league.total.failed_count, league.on_offer], [20 * itemCount, itemCount, 0]);
   assert.equal((await tom("equipment/list")).length, itemCount + 250);
+
+  // The latest has days on both sides of today, in case midnight has passed.
+  const day = offset => new Date(Date.parse(league.today) + offset * 86_400_000).toISOString().slice(0, 10);
+  const addSeason = (name, first, last) => ruth("seasons/add", { details: { name, first_day: day(first), last_day: day(last) } });
+  await addSeason("Now", -1, 1);
+  for (let i = 2; i < 1002; i++) await addSeason(`Day ${i}`, -i, -i);
+
+  console.time("season");
+  const board = await tom("season_standings/opening");
+  console.timeEnd("season");
+  assert.deepEqual([board.season.details.name, board.league.standings, board.league.total], ["Now", league.standings, league.total]);
+  assert.equal((await tom("seasons/list")).length, 1001);
+  const [{ person, score }] = league.standings;
+  assert.deepEqual((await tom("standings/volunteer", { id: person.id })).seasons.map(it => it.score), [score]);
 } finally {
   if (server.kill()) await once(server, "exit");
 }
