@@ -24,8 +24,9 @@ pub fn declares_only_when_ready(before: State, after: State, tx: Tx, today: Date
 }
 
 pub fn keeps_seasons_apart(before: State, after: State) -> Bool {
-  after.seasons.all_changes(before.seasons, (id, _, new_season) => {
+  after.seasons.all_changes(before.seasons, (id, old_season, new_season) => {
     season = new_season?.details else return true
+    if old_season?.details == season { return true }
     after.seasons.all().to_list().all(((other_id, other)) => {
       other_id == id
         or other.details.last_day.day_number() < season.first_day.day_number()

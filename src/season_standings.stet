@@ -30,6 +30,12 @@ pub type Conclusion =
 
 // The latest season that has begun, or all time if none has.
 export query opening(_user: User, db: State, now: Now) -> Board {
+  claim succeeds and match result.season {
+    some(season) =>
+      db.seasons.row(season.id) is some(saved) and result.shows(db, db.today(now), saved)
+    none => is_true_league(result.league, all_outcomes(db.items.entries(), db.today(now)))
+  }
+
   today = db.today(now)
   match seasons.latest_first(db).first_where(((_, it)) => it.details.first_day <= today) {
     some((id, saved)) => board_of(db, today, id, saved)
@@ -55,7 +61,7 @@ spec fn Board.shows(self, db: State, today: Date, saved: SavedSeason) -> Bool {
 }
 
 fn board_of(db: State, today: Date, id: Str, saved: SavedSeason) -> Board {
-  claim result.shows(db, today, saved)
+  claim result.season?.id == id and result.shows(db, today, saved)
 
   season = ShownSeason(db, today, id, saved)
   entries = season_logbook.of_season(db, id)

@@ -67,6 +67,12 @@ pub fn of_repairs(db: State, repairs: [ShownRepair]) -> List<RepairSeason> {
 
 // Returns its id.
 export mutation add(_staff: Staff, edit db: State, edit tx: Tx, details: Season) -> Text {
+  claim if succeeds {
+    db.seasons.row(result)?.details is some(saved)
+      and saved.first_day == details.first_day
+      and saved.last_day == details.last_day
+  }
+
   id = tx.new_id()
   if db.seasons.has(id) { panic("a new id is never in use") }
   season = fitted(db, id, details)
@@ -87,6 +93,11 @@ export mutation change(
   if season != saved {
     db.seasons.put(id, SavedSeason { details: season })
     db.log_season(edit tx, id, season, :changed)
+
+    // For the proof that `State.rules` keeps the seasons apart.
+    prove every (other_id, other) in db.seasons.entries() {
+      other_id == id or not other.details.overlaps(season)
+    }
   }
 
   season
@@ -117,11 +128,25 @@ fn fitted(db: State, id: Str, season: Season) -> Season {
     fail calls.invalid("Another season already has that name.", field: "name")
   }
 
-  for (other_id, other) in db.seasons.all().to_list() {
-    if other_id != id and other.details.overlaps(season) {
-      fail calls.invalid("That overlaps {other.details.name}, and seasons can't share a day.")
-    }
+  if first_overlap(db, id, season) is some(other) {
+    fail calls.invalid("That overlaps {other.name}, and seasons can't share a day.")
   }
 
   Season { ..season, name }
+}
+
+fn first_overlap(db: State, id: Str, season: Season) -> Season? {
+  claim if result is some(other) { other.overlaps(season) }
+  claim if result is none {
+    every other_id: Text {
+      if other_id != id and db.seasons.row(other_id) is some(other) {
+        not other.details.overlaps(season)
+      }
+    }
+  }
+
+  (_, found) = try db.seasons.all()
+    .to_list()
+    .first_where(((other_id, other)) => other_id != id and other.details.overlaps(season))
+  found.details
 }

@@ -47,6 +47,8 @@ test "a coordinator is told why a season is refused" with scenarios, test_tabs {
     tab.click("Change")
     submit_season(tab, "Round 1", "2027-03-01", "2027-04-01")
     expect tab.is_visible("That overlaps Round 2, and seasons can't share a day.")
+    submit_season(tab, "round 2", "2027-03-01", "2027-03-31")
+    expect tab.is_visible("Another season already has that name.")
     submit_season(tab, "Round 1", "2027-03-02", "2027-03-01")
     expect tab.is_visible("The last day can't be before the first.")
   })

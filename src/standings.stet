@@ -49,7 +49,7 @@ export query league(_user: User, db: State, now: Now) -> League {
 pub fn league_of(db: State, today: Date, repairs: [ShownRepair]) -> League {
   proved require are_consistent(repairs)
   claim true_standings.is_true_league(result, outcomes_shown(repairs))
-  claim result.on_offer == offers(db.items.entries(), is_retired: false)
+  claim result.today == today and result.on_offer == offers(db.items.entries(), is_retired: false)
 
   League {
     today,

@@ -128,6 +128,22 @@ pub fn State.log_season(
   @season_logbook.insert(tx.new_id(), entry)
 }
 
+pub spec fn State.has_separate_seasons(self) -> Bool {
+  every id: Text {
+    every other_id: Text {
+      if id != other_id
+          and @seasons.row(id) is some(one)
+          and @seasons.row(other_id) is some(other) {
+        one.details.last_day.day_number() < other.details.first_day.day_number()
+          or other.details.last_day.day_number() < one.details.first_day.day_number()
+      }
+    }
+  }
+}
+
+// Data from before there were seasons has none either.
+pub proof fn new_state_has_separate_seasons() { claim State {}.has_separate_seasons() }
+
 pub spec fn State.latest_repair(self, id: Str) -> Repair? { @items.row(id)?.repairs.last() }
 
 pub fn State.today(self, now: Moment) -> Date {
@@ -331,6 +347,9 @@ pub State is saved_state.Stored {
     kept_seasons_apart =
       tx.keeps_rule("no two seasons share a day", season_rules.keeps_seasons_apart(before, after))
     proved require kept_seasons_apart
+    if not tx.skips_proof {
+      proved require if before.has_separate_seasons() { after.has_separate_seasons() }
+    }
 
     kept_season_names = tx.keeps_rule(
       "a season's name matches no other season's",

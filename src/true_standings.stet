@@ -9,6 +9,7 @@ import ./model/score { Score }
 import ./model/season { Season }
 import ./shown { outcomes_shown }
 import ./standings { League, Standing }
+import ./state { State }
 
 pub spec fn all_outcomes(items: [(Text, Item)], today: Date) -> [Outcome] {
   items.flat_map(((_, item)) => outcomes(item.repairs, today))
@@ -57,6 +58,45 @@ pub spec fn shows_declaration(league: League, declared: Declaration) -> Bool {
       (row, saved) = (league.standings[i], declared.rows[i])
       row.person.id == saved.repairer_id and row.place == saved.place and row.score == saved.score
     }
+}
+
+pub spec fn is_true_declaration(declared: Declaration, all: [Outcome]) -> Bool {
+  any league: League {
+    is_true_league(league, all) and shows_declaration(league, declared)
+  }
+}
+
+// Whoever is first wins. So nobody wins without secure points, or is passed over for someone who
+// has no more.
+pub proof fn first_place_has_the_most_points(table: [Standing]) {
+  require has_true_places(table)
+  claim every row in table {
+    (row.place == 1)
+      == (row.score.secure > 0 and table.all(it => it.score.secure <= row.score.secure))
+  }
+}
+
+pub proof fn a_ready_season_has_ripened(items: [(Text, Item)], season: Season, today: Date) {
+  require today.day_number() > season.last_day.day_number() + 30
+  claim outcomes_in(season, all_outcomes(items, today))
+    .filter(it => it.status is :provisional)
+    .is_empty()
+
+  if items.last() is some((_, last)) {
+    a_ready_season_has_ripened(items[..items.size - 1], season, today)
+    prove every it in outcomes(last.repairs, today) {
+      not (belongs_to(it, season) and it.status is :provisional)
+    }
+  }
+}
+
+// `State.rules` keeps the seasons apart.
+pub proof fn a_repair_counts_in_one_season(db: State, outcome: Outcome, id: Text, other_id: Text) {
+  require db.has_separate_seasons()
+  claim if db.seasons.row(id) is some(season) and db.seasons.row(other_id) is some(other) {
+    id == other_id
+      or not (belongs_to(outcome, season.details) and belongs_to(outcome, other.details))
+  }
 }
 
 pub spec fn adds_up(score: Score, all: [Outcome]) -> Bool {

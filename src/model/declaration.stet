@@ -7,7 +7,7 @@ pub data ResultRow { repairer_id: Text, place: Int?, score: Score }
 
 pub fn ResultRow.has_won(self) -> Bool { @place == 1 }
 
-// `number` is counted from 1 for each item. A repair that's past its first day never loses it.
+// `number` is counted from 1 for each item. It lasts, since an inspected repair isn't removed.
 pub data RepairId { item_id: Text, number: Int }
 
 pub data Declaration {
