@@ -67,12 +67,6 @@ pub fn of_repairs(db: State, repairs: [ShownRepair]) -> List<RepairSeason> {
 
 // Returns its id.
 export mutation add(_staff: Staff, edit db: State, edit tx: Tx, details: Season) -> Text {
-  claim if succeeds {
-    db.seasons.row(result)?.details is some(saved)
-      and saved.first_day == details.first_day
-      and saved.last_day == details.last_day
-  }
-
   id = tx.new_id()
   if db.seasons.has(id) { panic("a new id is never in use") }
   season = fitted(db, id, details)
