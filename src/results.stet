@@ -61,6 +61,8 @@ export mutation declare(_staff: Staff, edit db: State, edit tx: Tx, seen: Seen<P
   )
   proof true_standings.a_ready_season_has_ripened(db.items.entries(), season, today)
   declaration = declaration_of(league, repairs, tx.user_id)
+
+  // This is the league that `is_true_declaration` asks for.
   prove is_true_league(league, its_own) and shows_declaration(league, declaration)
   db.seasons.put(id, SavedSeason { details: season, declaration })
   db.log_season(edit tx, id, season, :declared)
