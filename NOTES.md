@@ -65,7 +65,7 @@ Setting seasons:
 - A season has a name, a first day and a last day, both included. The days lie in 2000 to 2099, past or future, and the last isn't before the first. Seasons may leave gaps.
 - Its name has 1 to 40 characters, and is saved less any invisible characters and extra spaces. Two match as people's names do.
 - It can be changed or removed until it's declared. A removed season's name and days are free again.
-- Members see who added, changed, removed or declared a season, on what day, and its name and dates then. A removed season's entries stay under the list of seasons. A save that changes nothing adds none.
+- Members see who added, changed, removed or declared a season, on what day, and its name and dates then. Those entries are on the season's screen, or once it's removed, under the list of seasons. A save that changes nothing adds none.
 
 Scoring a season:
 - A repair belongs to the season in which it passed, whenever it was logged or comes back. Its whole worth counts there, including what it took from an offer. One that passed in no season counts only toward all time.
