@@ -11,9 +11,10 @@ import ./model/season { Season, days }
 import ./people { invited }
 import ./repairs
 import ./reset
-import ./results { declare_season }
+import ./results
 import ./returns
-import ./seasons { add_season, change_season, remove_season }
+import ./season_standings
+import ./seasons { SeasonVersion }
 import ./shown { ShownItem }
 import ./time_zone
 import ./workshop { look_at, mend_new, pass_as, return_as, seen_by }
@@ -109,7 +110,7 @@ fn set_up_users(name: Str) -> Customer {
   checker.send(Server.inspections.regrade(seen[1], :tricky))
   checker.send(Server.inspections.undo(seen[2]))
   checker.send(Server.equipment.bring_back(seen[3]))
-  set_up_seasons(name)
+  set_up_seasons(admin, name)
   Customer {
     people: [user],
     staff: [copy admin, copy checker],  // They may see every user's data.
@@ -129,12 +130,16 @@ fn set_up_users(name: Str) -> Customer {
 }
 
 // Each user has days of their own, since seasons can't share any.
-fn set_up_seasons(name: Str) {
+fn set_up_seasons(admin: TestClient, name: Str) {
   start = -100 * (1 + (access_test.names.find(name) else never))
   (first, second) = (days("{name} 1", start, start), days("{name} 2", start + 1, start + 1))
-  _ = change_season(add_season(first), first, Season { ..first, name: "{name} 0" })
-  remove_season(add_season(second), second)
-  declare_season(add_season(second))
+  renaming = Edit.of(first, Season { ..first, name: "{name} 0" })
+  _ = admin.send(Server.seasons.change(admin.send(Server.seasons.add(first)), renaming))
+  removed = SeasonVersion { id: admin.send(Server.seasons.add(second)), details: second }
+  admin.send(Server.seasons.remove(Seen.of(removed)))
+  board = admin.send(Server.season_standings.one(admin.send(Server.seasons.add(second))))
+  :proposed(proposal, _) = board.conclusion else panic("it's ready")
+  admin.send(Server.results.declare(Seen.of(proposal)))
 }
 
 test "at each stage, the server refuses whatever the page doesn't offer" with scenarios {
