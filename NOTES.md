@@ -1,7 +1,8 @@
 # Notes
 
 ## Open questions about the spec
-None.
+- **What should happen to a repair that was really done by the checker who passed or regraded it?** Moving it to them would leave them with a repair that they inspected themselves, so it's refused. On the day of the pass, the inspection can be undone first. After that day it can't be put right.
+- **Should an invitation be withdrawn once a repair has been moved to that person?** Withdrawing removes their name, which the logbook has to keep. So it's refused, and a coordinator disables the account instead.
 
 ## Rules that must always hold
 From the spec:
@@ -29,6 +30,13 @@ So that nobody is cheated:
 - A new or changed name matches no other account's, including an invited or disabled one.
 - Only people who were invited see anything, and only coordinators see email addresses.
 
+Moves:
+- A move changes who did one repair and what follows from that, and nothing else.
+- A move never changes secure points or declared results.
+- Every move is in the logbook, with both names.
+- Only a checker moves a repair, and only while it's awaiting inspection or its points are provisional.
+- A repair is never moved to a checker who passed or regraded it, unless that inspection was undone.
+
 Seasons:
 - Declared results never change, and a final season keeps its name and dates.
 - Nothing is declared before all of its repairs have had their thirty days.
@@ -42,7 +50,7 @@ Seasons:
 ## Other rules
 Who may do what:
 - A **volunteer** sees the standings, all equipment and every repair. They book items in and log repairs, and can reword or withdraw their own until it's inspected.
-- A **checker** is a volunteer who also inspects repairs, records returns and retires equipment.
+- A **checker** is a volunteer who also inspects and moves repairs, records returns and retires equipment.
 - A **coordinator** is a checker who also invites people, gives roles, disables accounts, runs the seasons and sets the workshop's time zone.
 - Everyone can change their own name. Two names match if they differ only in capitals, invisible characters and extra spaces. Saved duplicates stay until they're changed, and such a person can be invited again under the name that they have.
 - A coordinator who is added at start-up is called "Coordinator", or if that's taken, "Coordinator 2" and so on.
@@ -98,6 +106,13 @@ The daily limit, which is the same for every role:
 Mistakes:
 - A grade can be changed while the points are provisional. The safe date stays. The repair's card then has the pass with the grade that its checker gave, and the latest regrade with its grade, checker and date.
 - An inspection can be undone on the day it was made, and a return at any time, as long as it's still the latest step in the item's repairs.
+
+Moving a repair:
+- It can go to anyone who has an account, including an invited or disabled one. A move to whoever has it is refused, and so is one from a screen that's out of date.
+- A checker may move their own repair away, and may then inspect it. They may also move one to themselves, even if they recorded or undid a return of it that no longer stands.
+- It's then the new person's in every way, and worth what it would have been had they logged it. Its description, grade, dates and season stay, and it needs no new inspection. It can be moved again.
+- The logbook still says who logged it. The card shows its latest move, which stays if its inspection is undone. Both show people under their current names.
+- Once a repair has been moved to someone, their invitation can't be withdrawn, even if the repair has moved on.
 
 Dates:
 - A day ends at midnight in the workshop's time zone, which is UTC until a coordinator sets it.
