@@ -3,6 +3,7 @@
 import calls { Seen }
 import time { Date }
 import server/backend { Tx, User }
+import ./logbook
 import ./model/item { Item }
 import ./model/repair { Repair }
 import ./model/season { SavedSeason, Season }
@@ -27,6 +28,7 @@ pub fn viewer(db: State, user: User, now: Moment) -> Actor {
 pub type Action =
   | log_repair
   | amend_repair
+  | move_repair
   | inspect
   | regrade
   | undo_inspection
@@ -59,6 +61,7 @@ pub fn refusal(actor: Actor, item: Item, action: Action) -> Text? {
   match action {
     :log_repair => item.stage().why_no_repair()
     :amend_repair => amending_refusal(actor, item.latest())
+    :move_repair => moving_refusal(actor, item.latest())
     :inspect => judging_refusal(actor, item, inspecting_refusal)
     :regrade => judging_refusal(actor, item, repair => regrading_refusal(repair, actor.today))
     :undo_inspection => judging_refusal(actor, item, repair => undoing_refusal(repair, actor.today))
@@ -84,6 +87,8 @@ spec fn may(actor: Actor, item: Item, action: Action) -> Bool {
   match action {
     :log_repair => needs_repair
     :amend_repair => latest?.repairer_id == actor.id and inspection is none
+    :move_repair =>
+      actor.is_checker and latest?.status(actor.today) is some(:waiting | :provisional)
     :inspect => is_judge and inspection is none
     :regrade => is_judge and latest?.status(actor.today) == :provisional
     :undo_inspection => is_judge and inspection?.date == actor.today and not is_back
@@ -181,7 +186,32 @@ fn amending_refusal(actor: Actor, latest: Repair?) -> Text? {
   unless(repair.inspection is none, "That repair has been inspected, so it can't be changed.")
 }
 
-// Whatever decides a repair's points takes a checker who has no stake in them.
+// A checker may move their own repair, since theirs may be the name that was left signed in.
+fn moving_refusal(actor: Actor, latest: Repair?) -> Text? {
+  if not actor.is_checker { return only_checkers }
+  repair = latest else return no_repair
+  match repair.status(actor.today) {
+    :waiting | :provisional => none
+    :secure => "That repair's points are secure, so it can't be moved."
+    :cancelled => "That repair's points were cancelled, so it can't be moved."
+    :sent_back => "That repair was sent back, so it can't be moved."
+  }
+}
+
+// Returns why the item's latest repair may not be moved to this person, or none if it may.
+pub fn receiving_refusal(db: State, id: Str, latest: Repair, to_id: Str) -> Text? {
+  if not db.names.has(to_id) {
+    return "There's no such person. Their invitation may have been withdrawn."
+  }
+
+  if latest.repairer_id == to_id { return "It's already their repair." }
+  unless(
+    latest.inspection?.checker_id != to_id and not logbook.has_regraded_latest(db, id, to_id),
+    "They passed or regraded this repair, and nobody inspects their own.",
+  )
+}
+
+// Whatever judges a repair takes a checker who has no stake in its points.
 fn judging_refusal(actor: Actor, item: Item, repair_refusal: fn(Repair) -> Text?) -> Text? {
   if not actor.is_checker { return only_checkers }
   if item.stage() is :retired { return "This item has been retired. Bring it back first." }

@@ -8,6 +8,7 @@ import ./inspections
 import ./main { play }
 import ./model/item { Details }
 import ./model/season { Season, days }
+import ./moves
 import ./people { invited }
 import ./repairs
 import ./reset
@@ -110,6 +111,7 @@ fn set_up_users(name: Str) -> Customer {
   checker.send(Server.inspections.regrade(seen[1], :tricky))
   checker.send(Server.inspections.undo(seen[2]))
   checker.send(Server.equipment.bring_back(seen[3]))
+  checker.send(Server.moves.move(seen_by(checker, ids[2]), user.send(Server.account.me()).id))
   set_up_seasons(admin, name)
   Customer {
     people: [user],
@@ -118,7 +120,7 @@ fn set_up_users(name: Str) -> Customer {
       "/_calls/people/*", "/_calls/inspections/*", "/_calls/returns/*", "/_calls/time_zone/choices",
       "/_calls/time_zone/change", "/_calls/equipment/retire", "/_calls/equipment/bring_back",
       "/_calls/seasons/add", "/_calls/seasons/change", "/_calls/seasons/remove",
-      "/_calls/results/*",
+      "/_calls/results/*", "/_calls/moves/*",
     ],
     refused: [
       (signed_out, only_for_members),
@@ -147,14 +149,16 @@ test "at each stage, the server refuses whatever the page doesn't offer" with sc
     // Ann did the repair and is a checker too, Bo is a volunteer, and Cy is another checker.
     (ann, bo, cy) = (workshop.checker("ann"), joined("bo"), workshop.checker("cy"))
     id = mend_new(ann, "WC-1")
-    expect_only(ann, id, [:amend_repair, :edit_details, :retag])
+    expect_only(ann, id, [:amend_repair, :move_repair, :edit_details, :retag])
     expect_only(bo, id, [])
-    expect_only(cy, id, [:inspect, :edit_details, :retag])
+    expect_only(cy, id, [:move_repair, :inspect, :edit_details, :retag])
 
     pass_as(cy, id, :routine)
-    expect_only(ann, id, [:edit_details])
+    expect_only(ann, id, [:move_repair, :edit_details])
     expect_only(bo, id, [])
-    expect_only(cy, id, [:regrade, :undo_inspection, :record_return, :edit_details, :retag])
+    expect_only(cy, id, [
+      :move_repair, :regrade, :undo_inspection, :record_return, :edit_details, :retag,
+    ])
 
     return_as(cy, id, 0)
     expect_only(ann, id, [:log_repair, :edit_details, :retire])
@@ -180,6 +184,7 @@ fn attempt(person: TestClient, item: ShownItem, action: Action) {
   match action {
     :log_repair => person.send(Server.repairs.log(id, "New tyre"))
     :amend_repair => person.send(Server.repairs.withdraw(seen))
+    :move_repair => person.send(Server.moves.move(seen, moves.account_of("bo")))
     :inspect => person.send(Server.inspections.pass(seen, :routine, ""))
     :regrade => person.send(Server.inspections.regrade(seen, :rebuild))
     :undo_inspection => person.send(Server.inspections.undo(seen))

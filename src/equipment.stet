@@ -50,7 +50,7 @@ export query one(user: User, db: State, now: Now, id: Text) -> ShownItem {
   found = shown.item_of(db, access.viewer(db, user, now), id, access.existing_item(db, id))
   ShownItem {
     ..found,
-    regrades: logbook.latest_regrades(db, id),
+    regrades: logbook.history_of(db, id).regrades,
     seasons: seasons.of_repairs(db, found.repairs),
   }
 }

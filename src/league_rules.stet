@@ -3,16 +3,17 @@
 import time { Date }
 import server/saved_state { Tx }
 import ../share/tags
+import ./logbook
 import ./model/item { Item }
 import ./model/points
 import ./model/repair { Repair }
 import ./roles { Role }
 import ./state { State }
 
+// Whose repair it is can also change by a move, which has rules of its own.
 pub fn logs_only_own_work(before: State, after: State, tx: Tx) -> Bool {
   all_repair_changes(before, after, (was, now) => {
-    is_same_work =
-      was?.repairer_id == now?.repairer_id and was?.work == now?.work and was?.date == now?.date
+    is_same_work = was?.work == now?.work and was?.date == now?.date
     is_same_work or (is_absent_or_own(was, tx) and is_absent_or_own(now, tx))
   })
 }
@@ -21,6 +22,20 @@ pub fn logs_only_own_work(before: State, after: State, tx: Tx) -> Bool {
 fn is_absent_or_own(found: Repair?, tx: Tx) -> Bool {
   repair = found else return true
   repair.repairer_id == tx.user_id and repair.inspection is none
+}
+
+pub fn moves_only_open_repairs(before: State, after: State, tx: Tx, today: Date) -> Bool {
+  all_moves(before, after, (_, was, _) => {
+    tx.role >= Role.checker.rank() and was.status(today) is :waiting | :provisional
+  })
+}
+
+// Otherwise a checker could pass or regrade a repair, and then be given its points.
+pub fn moves_nothing_to_its_judge(before: State, after: State) -> Bool {
+  all_moves(before, after, (id, _, now) => {
+    now.inspection?.checker_id != now.repairer_id
+      and not logbook.has_regraded_latest(before, id, now.repairer_id)
+  })
 }
 
 pub fn is_judged_by_another_checker(before: State, after: State, tx: Tx) -> Bool {
@@ -161,6 +176,18 @@ fn all_repair_changes(before: State, after: State, rule: fn(Repair?, Repair?) ->
     every i in 0..max(repair_count(old_item), repair_count(new_item)) {
       repair_at(old_item, i) == repair_at(new_item, i)
         or rule(repair_at(old_item, i), repair_at(new_item, i))
+    }
+  })
+}
+
+// Tests each repair that has another repairer than before, along with its item's id.
+fn all_moves(before: State, after: State, rule: fn(Text, Repair, Repair) -> Bool) -> Bool {
+  after.items.all_changes(before.items, (id, old_item, new_item) => {
+    every i in 0..repair_count(old_item) {
+      match (repair_at(old_item, i), repair_at(new_item, i)) {
+        (some(was), some(now)) => was.repairer_id == now.repairer_id or rule(id, was, now)
+        else => true
+      }
     }
   })
 }

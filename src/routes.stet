@@ -6,6 +6,7 @@ import ./account_mail
 import ./equipment
 import ./inspections
 import ./logbook
+import ./moves
 import ./people
 import ./repairs
 import ./reset
@@ -31,6 +32,7 @@ pub fn add(edit router: backend.Router) {
   equipment.add_routes(edit router)
   inspections.add_routes(edit router)
   logbook.add_routes(edit router)
+  moves.add_routes(edit router)
   people.add_routes(edit router)
   repairs.add_routes(edit router)
   reset.add_routes(edit router)

@@ -218,6 +218,18 @@ pub State is saved_state.Stored {
     )
     proved require kept_own_work
 
+    kept_open_moves = tx.keeps_rule(
+      "only a checker moves a repair, and only while it's awaiting inspection or provisional",
+      league_rules.moves_only_open_repairs(before, after, tx, today),
+    )
+    proved require kept_open_moves
+
+    kept_judges_apart = tx.keeps_rule(
+      "a repair isn't moved to a checker who passed or regraded it",
+      league_rules.moves_nothing_to_its_judge(before, after),
+    )
+    proved require kept_judges_apart
+
     kept_fair_judging = tx.keeps_rule(
       "only a checker inspects a repair or records its return, and never their own",
       league_rules.is_judged_by_another_checker(before, after, tx),

@@ -85,13 +85,56 @@ test "only its repairer logs, rewords or removes a repair" {
   expect changing([], [waiting()], user_id) == expected
   expect changing([waiting()], [reworded], user_id) == expected
   expect changing([waiting()], [], user_id) == expected
-  expect changing([waiting()], [logged_by("bo")], user_id) == own_work
+  expect changing([waiting()], [Repair { ..reworded, repairer_id: "bo" }], user_id) == own_work
 }
 
 test "an inspected repair isn't reworded or removed" {
   user_id = each("ann", "cy")
   expect changing([passed()], [Repair { ..passed(), work: "New tube" }], user_id) == own_work
   expect changing([passed()], [], user_id) == own_work
+}
+
+fn with_names(take state: State) -> State {
+  var named = state
+  for id in ["ann", "bo", "cy", "di"] { named.names.insert(id, id) }
+  named
+}
+
+// Moves the latest repair of item 1, with none of the mutation's checks.
+fn move_latest(edit db: State, edit tx: saved_state.Tx, to_id: Str) {
+  item = db.items.get("1") else never
+  repair = item.latest() else never
+  moved = item.with_latest(Repair { ..repair, repairer_id: to_id })
+  db.save_item(edit tx, "1", moved, :moved(repair.repairer_id, to_id))
+}
+
+test "only a checker moves a repair, and only while it's awaiting inspection or provisional" {
+  rule = "only a checker moves a repair, and only while it's awaiting inspection or provisional"
+  (user_id, role) = (each("ann", "bo", "cy"), each(Role.volunteer, Role.checker))
+  (repair, today, is_open) = each(
+    (waiting(), 99, true),
+    (passed(), 30, true),
+    (passed(), 31, false),
+    (sent_back(), 0, false),
+    (failed(), 5, false),
+  )
+  expect broken_by(user_id, role, with_names(state_with([repair])), today, (db, tx) => {
+    move_latest(edit db, edit tx, "bo")
+  }) == unless(role is :checker and is_open, rule)
+}
+
+test "a repair isn't moved to a checker who passed or regraded it" {
+  var before = with_names(state_with([regraded()]))
+  deeds: List<(Text, Event)> = [
+    ("ann", :logged), ("cy", :inspected(:passed(:routine))), ("di", :regraded(:rebuild)),
+  ]
+  for i, (author_id, event) in deeds {
+    before.logbook.insert("{i}", Entry { item_id: "1", author_id, date: day(0), event })
+  }
+
+  to_id = each("bo", "cy", "di")
+  expect broken_by("cy", :checker, before, (db, tx) => move_latest(edit db, edit tx, to_id))
+    == unless(to_id == "bo", "a repair isn't moved to a checker who passed or regraded it")
 }
 
 const fair_judging = "only a checker inspects a repair or records its return, and never their own"

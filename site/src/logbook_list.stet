@@ -1,22 +1,21 @@
 // An item's logbook, in words.
 import locale
 import ../../src/logbook { ShownEntry }
-import ../../src/model/entry
 
 pub view LogbookList(entries: List<ShownEntry>) {
   <ul class="list logbook">
     for line in entries {
       <li>
         <div>
-          <span>"{line.author} {deed(line.event)}"</span><small>{locale.date(line.date)}</small>
+          <span>"{line.author} {deed(line)}"</span><small>{locale.date(line.date)}</small>
         </div>
       </li>
     }
   </ul>
 }
 
-fn deed(done: entry.Event) -> Text {
-  match done {
+fn deed(line: ShownEntry) -> Text {
+  match line.event {
     :booked_in => "booked it in"
     :logged => "logged a repair"
     :reworded => "reworded their repair"
@@ -30,5 +29,9 @@ fn deed(done: entry.Event) -> Text {
     :details_changed => "corrected its details"
     :retired => "retired it"
     :brought_back => "brought it back"
+    :moved(_, _) => {
+      parties = line.parties else panic("a move comes with its names")
+      "moved the repair from {parties.from} to {parties.to}"
+    }
   }
 }

@@ -16,6 +16,7 @@ pub type Event =
   | details_changed
   | retired
   | brought_back
+  | moved(from_id: Text, to_id: Text)
 
 pub data Entry { item_id: Text, author_id: Text, date: time.Date, event: Event }
 
@@ -24,4 +25,5 @@ pub table Event.is_counted(self) -> Bool {
   :booked_in or :logged or :reworded or :withdrawn or :details_changed => true
   :inspected(_) or :regraded(_) or :inspection_undone                  => false
   :returned(_) or :return_undone or :retired or :brought_back          => false
+  :moved(_, _) => false
 }
