@@ -2,14 +2,15 @@
 import calls { Edit }
 import tasks
 import test_tabs { css }
-import server/scenarios { anonymous }
-import ./account { joined, signed_in }
+import server/scenarios { anonymous, checkpoint, wait }
+import ./account { joined, mailed_code, signed_in }
 import ./inspections
 import ./logbook
 import ./main { play }
 import ./model/repair { day }
 import ./people { id_of }
 import ./repairs
+import ./reset
 import ./season_standings { passed }
 import ./standings
 import ./workshop { checker, look_at, mend, mend_new, pass_as, return_as, seen_by, wait_days }
@@ -193,6 +194,62 @@ test "of a move to a checker and that checker's pass, just one is saved" with sc
       expect (replies[1].status() == 200) == not is_moved
       expect look_at(cy, id).repairs.map(it => (it.repairer.name, it.points))
         == if is_moved { [("di", 0)] } else { [("ann", 40)] }
+    })
+  })
+}
+
+test "someone who has only been invited finds the repair when they accept" with scenarios {
+  play(() => {
+    invite_all_four()
+    (id, since) = (mend_new(signed_in("ann"), "WC-1"), checkpoint())
+    signed_in("admin").send(Server.people.invite("ed", "ed@example.com", :volunteer))
+    move_to("ed", id)
+    signed_in("admin").send(Server.people.invite("Edna", "ed@example.com", :volunteer))
+    wait(1m)
+    anonymous().send(Server.reset.set_password(mailed_code("ed", since), "a-password"))
+    expect look_at(signed_in("ed"), id).allowed == [:amend_repair]
+  })
+}
+
+test "an invitation isn't withdrawn once a repair has been moved to them"
+    with scenarios, test_tabs {
+  play(() => {
+    invite_all_four()
+    (admin, id, since) = (signed_in("admin"), passed("ann", "WC-1", :tricky), checkpoint())
+    admin.send(Server.people.invite("ed", "ed@example.com", :volunteer))
+    code = mailed_code("ed", since)
+    move_to("ed", id)
+    move_to("bo", id)
+
+    tab = admin.open_tab("/people")
+    tab.click("Manage ed@example.com")
+    tab.click("Withdraw invitation")
+    expect tab.screen().contains("the logbook needs their name. Disable their account instead.")
+    expect logbook_lines(id)[..2]
+      == ["cy moved the repair from ed to bo", "cy moved the repair from ann to ed"]
+
+    // That ends their link, as withdrawing would have.
+    admin.send(Server.people.set_disabled(account_of("ed"), true))
+    expect anonymous().send(Server.reset.set_password(code, "a-password")) fails _
+  })
+}
+
+test "of a move to someone and the end of their invitation, just one is saved" with scenarios {
+  play(() => {
+    invite_all_four()
+    (admin, cy, id) = (signed_in("admin"), signed_in("cy"), passed("ann", "WC-1", :tricky))
+    admin.send(Server.people.invite("ed", "ed@example.com", :volunteer))
+    (seen, ed_id) = (seen_by(cy, id), account_of("ed"))
+    simulate(only: [], () => {
+      replies = tasks.map_index(2, i => if i == 0 {
+        cy.post_call(Server.moves.move(seen, ed_id))
+      } else {
+        admin.post_call(Server.people.withdraw(ed_id))
+      })
+
+      is_moved = replies[0].status() == 200
+      expect replies[1].status() == if is_moved { 403 } else { 200 }
+      expect look_at(cy, id).repairs[0].repairer.name == if is_moved { "ed" } else { "ann" }
     })
   })
 }

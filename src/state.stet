@@ -44,12 +44,14 @@ pub ItemIndexes is store.Indexes<Text, Item> {
 pub data EntryIndexes {
   item: store.Index<Text>,
   counted: store.Index<(Text, Date)>,  // by author and day
+  moved_to: store.Index<Text>,
 }
 
 pub EntryIndexes is store.Indexes<Text, Entry> {
   fn add_keys(edit self, _id: Text, entry: Entry) {
     @item.add(entry.item_id)
     if entry.event.is_counted() { @counted.add((entry.author_id, entry.date)) }
+    if entry.event is :moved(_, to_id) { @moved_to.add(to_id) }
   }
 }
 
@@ -229,6 +231,24 @@ pub State is saved_state.Stored {
       league_rules.moves_nothing_to_its_judge(before, after),
     )
     proved require kept_judges_apart
+
+    kept_moves_apart = tx.keeps_rule(
+      "a move changes who did one repair, and nothing else",
+      league_rules.moves_change_nothing_else(before, after),
+    )
+    proved require kept_moves_apart
+
+    kept_move_logging = tx.keeps_rule(
+      "each move adds an entry that says from whom and to whom",
+      league_rules.logs_each_move(before, after),
+    )
+    proved require kept_move_logging
+
+    kept_moved_names = tx.keeps_rule(
+      "whoever a repair is moved to has a name, and always will",
+      league_rules.keeps_names_in_moves(before, after),
+    )
+    proved require kept_moved_names
 
     kept_fair_judging = tx.keeps_rule(
       "only a checker inspects a repair or records its return, and never their own",

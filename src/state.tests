@@ -137,6 +137,50 @@ test "a repair isn't moved to a checker who passed or regraded it" {
     == unless(to_id == "bo", "a repair isn't moved to a checker who passed or regraded it")
 }
 
+test "a move changes who did one repair, and nothing else" {
+  var before = with_names(state_with([waiting()]))
+  before.items.insert("2", tagged("WC-2"))
+  extra = each("nothing", "item", "verdict", "another item", "name", "time zone")
+  broken = broken_by("cy", :coordinator, before, (db, tx) => {
+    move_latest(edit db, edit tx, "bo")
+    item = db.items.get("1") else never
+    match extra {
+      "item" => db.items.put("1", Item { ..item, first_fault: "Bent axle" })
+      "verdict" => db.items.put("1", item.with_latest(inspected(logged_by("bo"), :sent_back)))
+      "another item" => db.save_item(edit tx, "2", tagged("WC-3"), :details_changed)
+      "name" => db.names.put("bo", "Bo B")
+      "time zone" => db.time_zone = "Asia/Tokyo"
+      else => {}
+    }
+  })
+
+  expect broken == unless(extra == "nothing", "a move changes who did one repair, and nothing else")
+}
+
+test "each move adds an entry that says from whom and to whom" {
+  event: Event =
+    each(:moved("ann", "bo"), :moved("bo", "ann"), :moved("di", "bo"), :moved("ann", "di"), :logged)
+  expect broken_by("cy", :checker, with_names(state_with([waiting()])), (db, tx) => {
+    db.save_item(edit tx, "1", item_with([logged_by("bo")]), event)
+  })
+    == unless(
+      event == :moved("ann", "bo"),
+      "each move adds an entry that says from whom and to whom",
+    )
+}
+
+test "whoever a repair is moved to has a name, and always will" {
+  rule = "whoever a repair is moved to has a name, and always will"
+  var before = with_names(state_with([waiting()]))
+  expect broken_by("cy", :checker, before, (db, tx) => move_latest(edit db, edit tx, "ed")) == rule
+
+  entry = Entry { item_id: "1", author_id: "cy", date: day(0), event: :moved("ann", "bo") }
+  before.logbook.insert("1", entry)
+  id = each("bo", "di")
+  expect broken_by("cy", :coordinator, before, (db, _) => db.names.remove(id))
+    == unless(id == "di", rule)
+}
+
 const fair_judging = "only a checker inspects a repair or records its return, and never their own"
 
 test "only a checker inspects a repair or records its return" {
