@@ -8,6 +8,7 @@ import ./equipment
 import ./inspections
 import ./main { play }
 import ./model/season { days }
+import ./moves { invite_all_four, move_to }
 import ./repairs
 import ./results { declare_season }
 import ./seasons { add_season, change_season, remove_season }
@@ -22,8 +23,8 @@ fn book_in(person: TestClient, tag: Str) -> Text {
 }
 
 // Returns the items' ids.
-fn book_in_many(person: TestClient, count: Int) -> List<Text> {
-  List.filled_by(count, i => book_in(person, "STOCK-{i}"))
+fn book_in_many(person: TestClient, count: Int, prefix: Str = "STOCK") -> List<Text> {
+  List.filled_by(count, i => book_in(person, "{prefix}-{i}"))
 }
 
 test "nobody makes more than 500 changes before the workshop's midnight" with scenarios, test_tabs {
@@ -74,6 +75,24 @@ test "a checker who has reached the limit can still do a checker's work" with sc
     return_as(cy, id, 0)
     cy.send(Server.equipment.retire(seen_by(cy, id)))
     cy.send(Server.equipment.bring_back(seen_by(cy, id)))
+  })
+}
+
+test "a move counts toward nobody's limit, and gives nothing back" with scenarios {
+  set_time_limit(3m)
+  play(() => {
+    invite_all_four()
+    (ann, bo, cy) = (signed_in("ann"), signed_in("bo"), signed_in("cy"))
+    (id, spare) = (mend_new(ann, "WC-1"), copy book_in_many(ann, 498, "ANN")[0])
+    _ = (book_in_many(bo, 500, "BO"), book_in_many(cy, 499, "CY"))
+
+    // Cy still has his last change after a move, and can move the repair again without one.
+    move_to("di", id)
+    _ = book_in(cy, "WC-2")
+    move_to("bo", id)
+    for person in [ann, bo, cy] {
+      expect mend(person, spare) fails e and e.message == over_limit
+    }
   })
 }
 

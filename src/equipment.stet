@@ -48,9 +48,11 @@ export query one(user: User, db: State, now: Now, id: Text) -> ShownItem {
   claim if succeeds and db.items.row(id) is some(item) { result.shows(item, db.today(now)) }
 
   found = shown.item_of(db, access.viewer(db, user, now), id, access.existing_item(db, id))
+  history = logbook.history_of(db, id)
   ShownItem {
     ..found,
-    regrades: logbook.history_of(db, id).regrades,
+    regrades: history.regrades,
+    moves: history.moves,
     seasons: seasons.of_repairs(db, found.repairs),
   }
 }

@@ -33,23 +33,33 @@ export query of_item(_user: User, db: State, id: Text) -> List<ShownEntry> {
 // Who last changed a repair's grade, and the grade that it had passed with.
 pub data Regrade { repair_number: Int, passed_as: Grade, author: Text, date: Date }
 
+pub data Move { repair_number: Int, parties: Parties, author: Text, date: Date }
+
 // What an item's logbook says of its repairs, and they don't save themselves.
 pub data History {
   regrades: List<Regrade>,   // each repair's latest
+  moves: List<Move>,  // each repair's latest
   regrader_ids: List<Text>,  // all who have regraded the latest repair since it passed
 }
 
-// A repair only saves its current grade, so this retraces the item's logbook.
+// A repair only saves its current grade and repairer, so this retraces the item's logbook.
 pub fn history_of(db: State, id: Str) -> History {
   // These are by repair number, since undoing can make an earlier repair the latest again.
   var passes = Map<Int, Grade>(), regrades = Map<Int, Regrade>()
-  var regrader_ids = Map<Int, List<Text>>()
+  var moves = Map<Int, Move>(), regrader_ids = Map<Int, List<Text>>()
   var repair_number = 0
   for row in db.logbook.all_with_key(it => it.item, id) {
     entry = row.value()
     match entry.event {
       :logged => repair_number += 1
-      :withdrawn => repair_number -= 1
+      :withdrawn => {
+        _ = moves.swap_remove(repair_number)
+        repair_number -= 1
+      }
+      :moved(from_id, to_id) => {
+        (parties, author) = (Parties(db, from_id, to_id), name_of(db, entry.author_id))
+        moves[repair_number] = Move { repair_number, parties, author, date: entry.date }
+      }
       :inspected(:passed(grade)) => passes[repair_number] = grade
       :inspection_undone => {
         _ = regrades.swap_remove(repair_number)
@@ -65,7 +75,7 @@ pub fn history_of(db: State, id: Str) -> History {
     }
   }
 
-  History { regrades: regrades.values(), regrader_ids: regrader_ids.get(repair_number) else [] }
+  History { regrades: regrades.values(), moves: moves.values(), regrader_ids: regrader_ids.get(repair_number) else [] }
 }
 
 pub fn has_regraded_latest(db: State, id: Str, checker_id: Str) -> Bool {

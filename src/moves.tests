@@ -36,9 +36,15 @@ pub fn all_time_rows() -> List<Text> {
   })
 }
 
-pub fn logbook_lines(id: Str) -> List<Text> {
-  signed_in("cy").open_tab("/equipment/{id}").texts(css(".logbook span"))
+// The tab is closed, since an open one would ask again each minute of a long wait.
+pub fn texts_on(id: Str, part: Str) -> List<Text> {
+  tab = signed_in("ann").open_tab("/equipment/{id}")
+  found = tab.texts(css(part))
+  tab.close()
+  found
 }
+
+pub fn logbook_lines(id: Str) -> List<Text> { texts_on(id, ".logbook span") }
 
 test "a repair that's moved before its inspection is the new person's" with scenarios, test_tabs {
   play(() => {
@@ -46,7 +52,9 @@ test "a repair that's moved before its inspection is the new person's" with scen
     (ann, bo, cy) = (signed_in("ann"), signed_in("bo"), signed_in("cy"))
     id = mend_new(ann, "WC-1")
     move_to("bo", id)
-    expect cy.open_tab("/inspections").is_visible("Mended by bo on Mar 1")
+    queue = cy.open_tab("/inspections")
+    expect queue.is_visible("Mended by bo on Mar 1")
+    queue.close()
 
     rewording = Server.repairs.reword(id, Edit.of("New tube", "New wheel"))
     expect ann.send(rewording) fails e and e.message == "That isn't your repair."

@@ -5,7 +5,7 @@ import ../share/ripening
 import ../share/stages { Stage }
 import ./access { Action, Actor, Version }
 import ./account { name_of }
-import ./logbook { Regrade }
+import ./logbook { Move, Regrade }
 import ./model/declaration { RepairId }
 import ./model/item { Details, Item }
 import ./model/outcome { Outcome, outcomes }
@@ -73,6 +73,7 @@ pub data ShownItem {
   offer: Int,
   repairs: List<ShownRepair>,
   regrades: List<Regrade> = [],  // only for the item's own screen, so that lists skip the logbook
+  moves: List<Move> = [],  // likewise
   seasons: List<RepairSeason> = [],  // also only for one item
   allowed: List<Action>,
   today: Date,

@@ -36,9 +36,10 @@ view ItemScreen(id: Text) at "/equipment/{id}" in Shell {
       if @item.repairs.is_empty() { <p class="empty">"Nobody has repaired this item yet."</p> }
       <ul class="cards">
         for repair in @item.repairs.reversed() key repair.number {
+          move = @item.moves.first_where(it => it.repair_number == repair.number)
           regrade = @item.regrades.first_where(it => it.repair_number == repair.number)
           season = @item.seasons.first_where(it => it.repair_number == repair.number)
-          <RepairCard repair={repair} regrade={regrade} season={season}>
+          <RepairCard repair={repair} move={move} regrade={regrade} season={season}>
             if repair.number == @item.repairs.size {
               if @item.allowed.has(:inspect) { <InspectionForm item={@item}/> }
               <Corrections item={@item} repair={repair}/>

@@ -4,7 +4,7 @@ import icons { Icon }
 import locale
 import ../../share/grades { Grade }
 import ../../share/ripening { days_since, provisional_days }
-import ../../src/logbook { Regrade }
+import ../../src/logbook { Move, Regrade }
 import ../../src/seasons { RepairSeason }
 import ../../src/shown { Finding, ShownRepair }
 import ./parts { RipeningBar, StatusBadge, points_text }
@@ -12,6 +12,7 @@ import ./parts { RipeningBar, StatusBadge, points_text }
 // The children are its buttons.
 pub view RepairCard(
   repair: ShownRepair,
+  move: Move?,
   regrade: Regrade?,
   season: RepairSeason?,
   children: view(),
@@ -31,15 +32,27 @@ pub view RepairCard(
       </div>
     </header>
     <p class="written">{repair.work}</p>
-    if repair.inspection is some(inspection) {
+    if move is not none or repair.inspection is not none {
       <ul class="findings">
-        <InspectionLine repair={repair} inspection={inspection} passed_as={regrade?.passed_as}/>
-        if regrade is some(latest) { <RegradeLine repair={repair} regrade={latest}/> }
-        if season is some(its) { <SeasonLine season={its}/> }
-        <OutcomeLine repair={repair} inspection={inspection}/>
+        if move is some(latest) { <MoveLine move={latest}/> }
+        if repair.inspection is some(inspection) {
+          <InspectionLine repair={repair} inspection={inspection} passed_as={regrade?.passed_as}/>
+          if regrade is some(latest) { <RegradeLine repair={repair} regrade={latest}/> }
+          if season is some(its) { <SeasonLine season={its}/> }
+          <OutcomeLine repair={repair} inspection={inspection}/>
+        }
       </ul>
     }
     children()
+  </li>
+}
+
+view MoveLine(move: Move) {
+  <li>
+    <Icon name={icons.arrow_right_left}/>
+    <p>
+      "Moved from {move.parties.from} to {move.parties.to} by {move.author} on {locale.date(move.date)}."
+    </p>
   </li>
 }
 

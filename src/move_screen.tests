@@ -1,0 +1,118 @@
+// What a repair's card says of its moves.
+import calls { Edit }
+import test_tabs { css }
+import server/scenarios { kill, start }
+import ../share/grades { Grade }
+import ./account { signed_in }
+import ./inspections
+import ./main { play }
+import ./moves { account_of, invite_all_four, logbook_lines, move_to, texts_on }
+import ./names { rename }
+import ./people
+import ./repairs
+import ./results { declare_season }
+import ./returns
+import ./season_standings { passed, rows_on }
+import ./seasons { add_rounds }
+import ./workshop { look_at, mend, mend_new, pass_as, return_as, seen_by, wait_days }
+
+fn findings_on(id: Str) -> List<Text> { texts_on(id, ".findings p") }
+
+fn moves_on(id: Str) -> List<Text> { findings_on(id).filter(line => line.starts_with("Moved")) }
+
+test "a moved repair keeps its pass and its season, which the new person wins"
+    with scenarios, test_tabs {
+  play(() => {
+    invite_all_four()
+    (first, second) = add_rounds()
+    wait_days(19)
+    id = passed("ann", "WC-1", :rebuild)
+    wait_days(16)
+    move_to("bo", id)
+    expect findings_on(id) == [
+      "Moved from ann to bo by cy on Apr 5, 2027.",
+      "Passed by cy on Mar 20, 2027. Rebuild: 40 points.",
+      "It belongs to Round 1.",
+      "Day 16 of 30. Safe on Apr 20, 2027.",
+    ]
+
+    tab = signed_in("ann").open_tab("/all-time")
+    expect rows_on(tab) == ["– bo 0+40, –"]
+    tab.visit("/seasons/{first}")
+    expect rows_on(tab) == ["– bo 0+40, –"] and tab.screen().contains("Apr 20")
+    tab.visit("/seasons/{second}")
+    expect rows_on(tab).is_empty()
+    tab.close()
+
+    wait_days(26)
+    declare_season(first)
+    expect move_to("ann", id) fails e and e.kind is :forbidden
+    winners = results.board(first).season?.winners else never
+    expect winners.map(it => "{it.person.name} {it.score.secure}") == ["bo 40"]
+  })
+}
+
+test "the card has the latest move, and the logbook has them all" with scenarios, test_tabs {
+  play(() => {
+    invite_all_four()
+    (cy, id) = (signed_in("cy"), passed("ann", "WC-1", :tricky))
+    return_as(cy, id, 0)
+    mend(signed_in("bo"), id)
+    pass_as(cy, id, :routine)
+    move_to("ann", id)
+    move_to("di", id)
+    expect findings_on(id) == [
+      "Moved from ann to di by cy on Mar 1, 2027.",
+      "Passed by cy on Mar 1, 2027. Routine: 10 points, plus 20 from the offer.",
+      "Day 0 of 30. Safe on Apr 1, 2027.",
+      "Passed by cy on Mar 1, 2027. Tricky: 20 points.",
+      "Came back on Mar 1, 2027, day 0, so its points went on offer.",
+    ]
+    expect logbook_lines(id)[..2]
+      == ["cy moved the repair from ann to di", "cy moved the repair from bo to ann"]
+  })
+}
+
+test "a move to a disabled person is shown under current names, after a restart"
+    with scenarios, test_tabs {
+  play(() => {
+    invite_all_four()
+    id = mend_new(signed_in("ann"), "WC-1")
+    signed_in("admin").send(Server.people.set_disabled(account_of("bo"), true))
+    move_to("bo", id)
+    rename(signed_in("ann"), "Ann B")
+    rename(signed_in("cy"), "Cyril")
+    kill()
+    start([])
+    expect findings_on(id) == ["Moved from Ann B to bo by Cyril on Mar 1, 2027."]
+    expect logbook_lines(id)[0] == "Cyril moved the repair from Ann B to bo"
+  })
+}
+
+test "a move stays with its own repair as later steps are undone" with scenarios, test_tabs {
+  play(() => {
+    invite_all_four()
+    (ann, bo, cy, di) = (signed_in("ann"), signed_in("bo"), signed_in("cy"), signed_in("di"))
+    id = passed("ann", "WC-1", :tricky)
+    di.send(Server.inspections.regrade(seen_by(di, id), :rebuild))
+    move_to("bo", id)
+    return_as(cy, id, 0)
+
+    // Di regraded only the first repair, so she may have the second.
+    mend(ann, id)
+    pass_as(cy, id, :routine)
+    move_to("di", id)
+    cy.send(Server.inspections.undo(seen_by(cy, id)))
+    first = "Moved from ann to bo by cy on Mar 1, 2027."
+    expect moves_on(id) == ["Moved from ann to di by cy on Mar 1, 2027.", first]
+
+    di.send(Server.repairs.withdraw(seen_by(di, id)))
+    mend(bo, id)
+    expect moves_on(id) == [first]
+
+    bo.send(Server.repairs.withdraw(seen_by(bo, id)))
+    cy.send(Server.returns.undo(seen_by(cy, id)))
+    expect moves_on(id) == [first]
+    expect move_to("di", id) fails e and e.message.contains("passed or regraded")
+  })
+}
