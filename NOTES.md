@@ -109,6 +109,7 @@ Mistakes:
 
 Moving a repair:
 - It can go to anyone who has an account, including an invited or disabled one. A move to whoever has it is refused, and so is one from a screen that's out of date.
+- Saved accounts that share a name are numbered in the list, as in "Ann (2 of 3)". To tell which is which, one of them has to change their name.
 - A checker may move their own repair away, and may then inspect it. They may also move one to themselves, even if they recorded or undid a return of it that no longer stands.
 - It's then the new person's in every way, and worth what it would have been had they logged it. Its description, grade, dates and season stay, and it needs no new inspection. It can be moved again.
 - The logbook still says who logged it. The card shows its latest move, which stays if its inspection is undone. Both show people under their current names.

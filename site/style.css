@@ -88,6 +88,8 @@ h3 a:hover { text-decoration: underline }
   fill: none; stroke: currentColor; stroke-width: 1.6; stroke-linecap: round; stroke-linejoin: round;
 }
 .corrections:not(:has(button)) { display: none }
+.person-field input { width: 100% }
+dialog [role=option] { white-space: normal; overflow-wrap: anywhere }
 .stage > .stack { flex: 1 1 16rem; --gap: .4rem }
 .stage .fault { font-size: 1.1rem }
 .points.cancelled { color: var(--muted-foreground); text-decoration: line-through }

@@ -59,7 +59,11 @@ pub fn moves_change_nothing_else(before: State, after: State) -> Bool {
 pub fn logs_each_move(before: State, after: State) -> Bool {
   all_moves(before, after, (id, was, now) => {
     after.logbook.total_change(before.logbook, entry => {
-      if entry.item_id == id and entry.event == :moved(was.repairer_id, now.repairer_id) { 1 } else { 0 }
+      if entry.item_id == id and entry.event == :moved(was.repairer_id, now.repairer_id) {
+        1
+      } else {
+        0
+      }
     }) == 1
   })
 }

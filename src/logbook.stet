@@ -25,7 +25,11 @@ export query of_item(_user: User, db: State, id: Text) -> List<ShownEntry> {
       author: name_of(db, entry.author_id),
       date: entry.date,
       event: entry.event,
-      parties: if entry.event is :moved(from_id, to_id) { Parties(db, from_id, to_id) } else { none },
+      parties: if entry.event is :moved(from_id, to_id) {
+        Parties(db, from_id, to_id)
+      } else {
+        none
+      },
     }
   })
 }
@@ -38,7 +42,7 @@ pub data Move { repair_number: Int, parties: Parties, author: Text, date: Date }
 // What an item's logbook says of its repairs, and they don't save themselves.
 pub data History {
   regrades: List<Regrade>,   // each repair's latest
-  moves: List<Move>,  // each repair's latest
+  moves: List<Move>,         // each repair's latest
   regrader_ids: List<Text>,  // all who have regraded the latest repair since it passed
 }
 
@@ -75,7 +79,11 @@ pub fn history_of(db: State, id: Str) -> History {
     }
   }
 
-  History { regrades: regrades.values(), moves: moves.values(), regrader_ids: regrader_ids.get(repair_number) else [] }
+  History {
+    regrades: regrades.values(),
+    moves: moves.values(),
+    regrader_ids: regrader_ids.get(repair_number) else [],
+  }
 }
 
 pub fn has_regraded_latest(db: State, id: Str, checker_id: Str) -> Bool {

@@ -1,8 +1,7 @@
-// What a repair's card says of its moves.
+// Moving a repair from its card, and what the card then says.
 import calls { Edit }
-import test_tabs { css }
-import server/scenarios { kill, start }
-import ../share/grades { Grade }
+import test_tabs { BrowserTab, css }
+import server/scenarios { kill, start, wait }
 import ./account { signed_in }
 import ./inspections
 import ./main { play }
@@ -114,5 +113,110 @@ test "a move stays with its own repair as later steps are undone" with scenarios
     cy.send(Server.returns.undo(seen_by(cy, id)))
     expect moves_on(id) == [first]
     expect move_to("di", id) fails e and e.message.contains("passed or regraded")
+  })
+}
+
+pub fn pick_person(tab: BrowserTab, typed: Str, name: Str) {
+  tab.type("Who did it?", typed)
+  tab.click(css("[role=option]", text: name))
+}
+
+test "a checker picks the right person by name, and confirms" with scenarios, test_tabs {
+  play(() => {
+    invite_all_four()
+    (admin, id) = (signed_in("admin"), passed("ann", "WC-1", :tricky))
+    admin.send(Server.people.invite("Ed", "ed@example.com", :volunteer))
+    admin.send(Server.people.set_disabled(account_of("bo"), true))
+    expect signed_in("ann").send(Server.moves.people()) fails e and e.kind is :forbidden
+
+    tab = signed_in("cy").open_tab("/equipment/{id}")
+    tab.click("Change repairer")
+    tab.click("Who did it?")
+    expect tab.texts(css("[role=option]")) == ["ann", "bo", "Coordinator", "cy", "di", "Ed"]
+    pick_person(tab, "b", "bo")
+    tab.click("Cancel")
+    expect tab.texts(css(".repair h3")) == ["ann"]
+
+    tab.click("Change repairer")
+    pick_person(tab, "an", "ann")
+    tab.click("Move it")
+    expect tab.is_visible("It's already their repair.")
+    pick_person(tab, "cy", "cy")
+    tab.click("Move it")
+    expect tab.is_visible("They passed or regraded this repair, and nobody inspects their own.")
+    pick_person(tab, "e", "Ed")
+    tab.click("Move it")
+    expect tab.texts(css(".repair h3")) == ["Ed"] and not tab.is_visible("Move it")
+
+    // Their own move doesn't put their screen out of date.
+    tab.click("Change repairer")
+    pick_person(tab, "b", "bo")
+    tab.click("Move it")
+    expect tab.texts(css(".repair h3")) == ["bo"]
+    expect tab.is_visible("Moved from Ed to bo by cy on Mar 1, 2027.")
+  })
+}
+
+test "only a checker has the button, and only while the repair can be moved"
+    with scenarios, test_tabs {
+  play(() => {
+    invite_all_four()
+    secure = passed("ann", "WC-1", :tricky)
+    wait_days(31)
+    (ann, cy) = (signed_in("ann"), signed_in("cy"))
+    (waiting, sent_back) = (mend_new(ann, "WC-2"), mend_new(ann, "WC-3"))
+    (provisional, cancelled) = (passed("ann", "WC-4", :tricky), passed("ann", "WC-5", :tricky))
+    cy.send(Server.inspections.send_back(seen_by(cy, sent_back), "The valve leaks"))
+    return_as(cy, cancelled, 31)
+    for id in [waiting, provisional, secure, sent_back, cancelled] {
+      expect not ann.open_tab("/equipment/{id}").is_visible("Change repairer")
+      expect cy.open_tab("/equipment/{id}").is_visible("Change repairer")
+        == (id == waiting or id == provisional)
+    }
+  })
+}
+
+test "a move is stopped if the repair was reworded since its card was opened"
+    with scenarios, test_tabs {
+  play(() => {
+    invite_all_four()
+    ann = signed_in("ann")
+    id = mend_new(ann, "WC-1")
+    (tab, is_form_open) = (signed_in("cy").open_tab("/equipment/{id}"), each(false, true))
+    if is_form_open { tab.click("Change repairer") }
+    _ = ann.send(Server.repairs.reword(id, Edit.of("New tube", "New wheel")))
+    wait(5s)
+    if not is_form_open { tab.click("Change repairer") }
+    pick_person(tab, "b", "bo")
+    tab.click("Move it")
+    expect tab.has_text(css("dialog"), "this has changed since you opened it")
+    expect logbook_lines(id).size == 3
+
+    tab.click("Move it")
+    expect look_at(ann, id).repairs.map(it => (it.repairer.name, it.work)) == [("bo", "New wheel")]
+  })
+}
+
+test "moving fits a phone, even with the longest names" with scenarios, test_tabs {
+  set_time_limit(3m)
+  play(() => {
+    invite_all_four()
+    id = passed("ann", "WC-1", :tricky)
+    for name in ["ann", "bo", "cy"] { rename(signed_in(name), name.pad_end(100, 'W')) }
+    tab = signed_in("cy").open_tab("/equipment/{id}")
+    tab.resize(each(390, 900), 800)
+    tab.click("Change repairer")
+    tab.click("Who did it?")
+    expect not tab.overflows_horizontally(css("html, dialog, [role=listbox], [role=option]"))
+    pick_person(tab, "bo", "bo".pad_end(100, 'W'))
+    tab.click("Move it")
+    expect tab.has_text(css(".findings"), "Moved from annW")
+    expect not tab.overflows_horizontally(css("html, .repair"))
+  })
+}
+
+test "How it works explains moving" with scenarios, test_tabs {
+  play(() => {
+    expect signed_in("admin").open_tab("/rules").screen().contains("a checker can move it")
   })
 }

@@ -14,6 +14,8 @@ import ./main { play }
 import ./model/item { Details }
 import ./model/score { Score }
 import ./model/season { days }
+import ./move_screen { pick_person }
+import ./moves
 import ./names { all_names, rename }
 import ./people
 import ./reset
@@ -21,7 +23,7 @@ import ./results { declare_season }
 import ./season_standings
 import ./seasons { add_season }
 import ./standings
-import ./workshop { mend_new, wheelchair }
+import ./workshop { look_at, mend_new, wheelchair }
 
 const log_start: [u8] = embed "../test/old_data/state.0"
 const log_rest: [u8] = embed "../test/old_data/state.1"
@@ -140,5 +142,24 @@ test "saved accounts share a name until it's changed" with scenarios {
     expect rename(amy, "ANN") fails e and e.message.contains("has that name")
     rename(amy, "Amy")
     expect rename(amy, "Ann") fails e and e.message.contains("has that name")
+  })
+}
+
+test "a repair can be moved to any of the saved accounts that share a name"
+    with scenarios, test_tabs {
+  play_on_old_data(() => {
+    (cy, id) = (old_member("cy"), mend_new(old_member("di"), "WC-3"))
+    everyone = cy.send(Server.moves.people())
+    expect everyone.map(it => it.name)
+      == ["Ann (1 of 3)", "Ann (2 of 3)", "Ann (3 of 3)", "Coordinator", "Cy", "Di"]
+
+    tab = cy.open_tab("/equipment/{id}")
+    tab.click("Change repairer")
+    tab.type("Who did it?", "Ann")
+    tab.press("enter")
+    expect tab.is_visible("Choose someone from the list.")
+    pick_person(tab, "An", "Ann (2 of 3)")
+    tab.click("Move it")
+    expect look_at(cy, id).repairs[0].repairer.id == everyone[1].id
   })
 }

@@ -9,11 +9,13 @@ import ../../src/inspections
 import ../../src/repairs
 import ../../src/returns
 import ../../src/shown { ShownItem, ShownRepair }
+import ./move_dialog { MoveDialog }
 import ./parts { points_text }
 
 pub view Corrections(item: ShownItem, repair: ShownRepair) {
   live decision = calls.deciding_on(item.version)
   var is_rewording = false
+  var is_moving = false
 
   fn withdraw() {
     detail = "The item goes back on the workbench."
@@ -52,6 +54,9 @@ pub view Corrections(item: ShownItem, repair: ShownRepair) {
         on.pick={await Server.inspections.regrade(@decision.seen, value)}
       />
     }
+    if item.allowed.has(:move_repair) {
+      <button class="small" on.click={@is_moving = true}>"Change repairer"</button>
+    }
     if item.allowed.has(:undo_inspection) {
       <button class="small" on.click={await undo_inspection()}>"Undo inspection"</button>
     }
@@ -61,6 +66,9 @@ pub view Corrections(item: ShownItem, repair: ShownRepair) {
   </div>
   if @is_rewording {
     <RewordDialog repair={repair} on.close={@is_rewording = false}/>
+  }
+  if @is_moving {
+    <MoveDialog repair={repair} seen={@decision.seen} on.close={@is_moving = false}/>
   }
 }
 

@@ -30,6 +30,11 @@ view RulesScreen() at "/rules" in Shell {
       <h2>"The small print"</h2>
       <ul class="list">
         <li><p>"Nobody inspects their own repair, or records its return."</p></li>
+        <li>
+          <p>
+            "If a repair was logged under the wrong person, a checker can move it with Change repairer, while it's awaiting inspection or its points are provisional. It can't go to a checker who passed or regraded it."
+          </p>
+        </li>
         <li><p>"An item holds provisional points for one repair at a time."</p></li>
         <li>
           <p>

@@ -23,7 +23,7 @@ pub data Entry { item_id: Text, author_id: Text, date: time.Date, event: Event }
 // Whether it counts toward its author's daily limit. A checker's work never does.
 pub table Event.is_counted(self) -> Bool {
   :booked_in or :logged or :reworded or :withdrawn or :details_changed => true
-  :inspected(_) or :regraded(_) or :inspection_undone                  => false
-  :returned(_) or :return_undone or :retired or :brought_back          => false
-  :moved(_, _) => false
+  :inspected(_) or :regraded(_) or :inspection_undone => false
+  :returned(_) or :return_undone or :retired or :brought_back => false
+  :moved(_, _)                                        => false
 }

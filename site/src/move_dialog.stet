@@ -1,0 +1,47 @@
+// The form in which a checker moves a repair to the person who did it.
+import calls { Seen }
+import text_search
+import widgets/combobox { Option, SearchableSelect }
+import widgets/dialog { Dialog }
+import ../../src/access { Version }
+import ../../src/moves
+import ../../src/shown { ShownRepair }
+
+pub view MoveDialog(repair: ShownRepair, seen: Seen<Version>, on.close) {
+  var search = ""
+  live people = Server.moves.people()
+  live options = @people.map(everyone => {
+    everyone
+      .filter(it => text_search.contains(it.name, @search))
+      .map(it => Option { value: it.id, label: it.name })
+  })
+
+  <Dialog aria-label="Change the repairer" on.close={on.close()}>
+    <form
+      on.submit={
+        await Server.moves.move(seen, form)
+        await on.close()
+      }
+    >
+      <h2>"Change the repairer"</h2>
+      <p>"This repair is {repair.repairer.name}'s. Its points go with it, and its dates stay."</p>
+      <label class="person-field">
+        "Who did it?"
+        <SearchableSelect
+          name="to_id"
+          options={@options}
+          placeholder="Search by name"
+          no_options="Nobody has that name."
+          not_an_option="Choose someone from the list."
+          on.search={@search = value}
+          required
+          autofocus
+        />
+      </label>
+      <footer>
+        <button type="button" on.click={on.close()}>"Cancel"</button>
+        <button class="primary">"Move it"</button>
+      </footer>
+    </form>
+  </Dialog>
+}
