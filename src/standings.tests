@@ -12,6 +12,7 @@ import ./main { play }
 import ./model/entry { Event }
 import ./model/repair { day }
 import ./model/season { Season, days }
+import ./moves
 import ./repairs
 import ./results { declare_season }
 import ./returns
@@ -37,8 +38,17 @@ table Lag | days: Int {
   months  | 90
 }
 
-// Something happens to a chair, with the choices that are given here.
-data Turn { pause: Pause, chair: Chair, volunteer: Volunteer, is_hard: Bool, lag: Lag, luck: u8 }
+// Something happens to a chair, with the choices that are given here. If there's a `new_owner`, Cy
+// first tries to move its latest repair to them.
+data Turn {
+  pause: Pause,
+  chair: Chair,
+  volunteer: Volunteer,
+  is_hard: Bool,
+  lag: Lag,
+  luck: u8,
+  new_owner: Volunteer?,
+}
 
 // A detour is sending a repair back, regrading it or retiring the chair.
 type Move = onward | detour | undo
@@ -110,6 +120,7 @@ fn Scorekeeper.note(edit self, chair: Chair, event: Event, author: Str = "cy") {
 }
 
 fn Scorekeeper.take_turn(edit self, turn: Turn, cy: TestClient, id: Str) {
+  if turn.new_owner is some(owner) { @hand_over(turn.chair, owner, cy, id) }
   move = move_for(turn.luck % 6)
   match (@page(turn.chair).whereabouts, move) {
     (:retired, _) | (_, :undo) => @undo(turn.chair, cy, id)
@@ -178,6 +189,39 @@ fn Scorekeeper.regrade(edit self, turn: Turn, ticket: Ticket, cy: TestClient, id
   if turn.graded_points() != ticket.graded { @note(turn.chair, :regraded(turn.grade())) }
   edit book = @books[Int(turn.chair)]
   book[book.size - 1].whereabouts = :out(Ticket { ..ticket, graded: turn.graded_points() })
+}
+
+// The books are rewritten as if the new owner had logged it.
+fn Scorekeeper.hand_over(edit self, chair: Chair, to: Volunteer, cy: TestClient, id: Str) {
+  moving = Server.moves.move(seen_by(cy, id), account_id(cy, to))
+  whereabouts = copy @page(chair).whereabouts
+  from = match whereabouts {
+    :logged(owner) => owner
+    :out(ticket) if @today < ticket.safe_day() => ticket.owner
+    else => {
+      expect cy.send(moving) fails e and e.kind is :forbidden
+      return
+    }
+  }
+
+  if from == to {
+    expect cy.send(moving) fails e and e.message.contains("already")
+    return
+  }
+
+  cy.send(moving)
+  @note(chair, :moved(account_id(cy, from), account_id(cy, to)))
+  edit book = @books[Int(chair)]
+  if whereabouts is :out(ticket) {
+    book[book.size - 1].whereabouts = :out(Ticket { ..ticket, owner: to })
+    book[book.size - 2].whereabouts = :logged(to)
+  } else {
+    book[book.size - 1].whereabouts = :logged(to)
+  }
+}
+
+fn account_id(cy: TestClient, volunteer: Volunteer) -> Text {
+  copy (cy.send(Server.moves.people()).first_where(it => it.name == volunteer.name) else never).id
 }
 
 fn Scorekeeper.undo(edit self, chair: Chair, cy: TestClient, id: Str) {

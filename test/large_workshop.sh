@@ -1,7 +1,7 @@
 #!/bin/sh
 # Gives the built server years of work, 2,000 items with two repairs each, and checks its totals.
 # Then one volunteer logs as many of the longest repairs as they can, and the work is counted
-# in a season, beside a thousand earlier ones.
+# in a season, beside a thousand earlier ones. Last, one repair is moved a thousand times.
 exec node --input-type=module <<'SCRIPT'
 import assert from "node:assert/strict";
 import { spawn } from "node:child_process";
@@ -109,6 +109,21 @@ try {
   assert.equal((await tom("seasons/list")).length, 1001);
   const [{ person, score }] = league.standings;
   assert.deepEqual((await tom("standings/volunteer", { id: person.id })).seasons.map(it => it.score), [score]);
+
+  const everyone = await ruth("moves/people"), tomId = (await tom("account/me")).id;
+  const { id } = (await tom("equipment/list")).find(it => it.details.tag === "WC-0");
+  const { version, repairs } = await ruth("equipment/one", { id });
+  assert.equal(everyone.length, crew.length + 2);
+  console.time("moves");
+  for (let i = 0; i <= 1000; i++) {
+    const seen = { item_id: id, revision: version.revision + i };
+    await ruth("moves/move", { seen, to_id: i % 2 ? repairs[0].repairer.id : tomId });
+  }
+  console.timeEnd("moves");
+
+  // The 10 points that failed weren't Tom's, so his grade adds all of its 20.
+  assert.equal((await tom("standings/volunteer", { id: tomId })).standing.score.provisional, 30);
+  assert.equal((await tom("logbook/of_item", { id })).length, 6 + 1001);
 } finally {
   if (server.kill()) await once(server, "exit");
 }
