@@ -121,6 +121,15 @@ pub spec fn caller_may_decide(db: State, tx: Tx, seen: Seen<Version>, action: Ac
   caller_may(db, tx, item_id, action) and db.items.row(item_id)?.revision == revision
 }
 
+// Whether the item's latest repair may be moved to this person.
+pub spec fn may_receive(db: State, id: Str, to_id: Text) -> Bool {
+  db.names.row(to_id) is not none
+    and db.latest_repair(id) is some(repair)
+    and repair.repairer_id != to_id
+    and repair.inspection?.checker_id != to_id
+    and not logbook.has_regraded_latest(db, id, to_id)
+}
+
 pub fn allowed(actor: Actor, item: Item) -> List<Action> {
   claim every action: Action { result.has(action) == may(actor, item, action) }
 
