@@ -1,6 +1,6 @@
 # Repairs That Last League
 
-A repair contest for the volunteers at an equipment charity. They log each wheelchair or walker that they mend, and a checker inspects and grades it. The points are provisional for thirty days. If the item comes back in that time, they go on offer to whoever mends it next. The league runs in seasons, each with its own standings and winners, as well as for all time. NOTES.md has the rules in full.
+A repair contest for the volunteers at an equipment charity. They log each wheelchair or walker that they mend, and a checker inspects and grades it. The points are provisional for thirty days. If the item comes back in that time, they go on offer to whoever mends it next. A checker can move a repair that was logged under the wrong person. The league runs in seasons, each with its own standings and winners, as well as for all time. NOTES.md has the rules in full.
 
 ## Starting it
 
@@ -21,6 +21,10 @@ The daily limit of 500 changes lets one member add 250 such repairs a day, so a 
 For every change to the saved data, including by a mutation that's added later (src/state.stet, src/league_rules.stet and src/season_rules.stet). No change may skip these proofs, and each rule is also checked as the server runs:
 - Only a checker inspects or regrades a repair, or records or undoes its return, and never for their own repair.
 - Only its repairer logs, rewords or withdraws a repair, and not while it has an inspection.
+- Only a checker moves a repair to another person, and only while it's awaiting inspection or its points are provisional.
+- A repair isn't moved to the checker who passed it, or to one who is found to have regraded it. Finding them in the logbook is only tested.
+- A move changes who did one repair, and no other part of it, no other repair or item, no name, no season and not the time zone.
+- Each move adds an entry that says from whom and to whom. Whoever it's moved to has a name, which is never removed.
 - An inspection is in its checker's name and dated today. A return is in its checker's name, and dated between the inspection and today.
 - An inspection is only undone on the day it was made. While it stands, only its grade can change, and only while the points are provisional.
 - A repair whose points are secure isn't regraded or removed, and what it took from an offer doesn't change. A return that's recorded late can still cancel them.
@@ -56,24 +60,28 @@ For the figures that the server sends, whatever is saved (src/standings.stet, sr
 
 For a request (src/access.stet and the mutations):
 - The permission check allows just what NOTES.md says, for each thing that can be done to an item.
-- Logging a repair of a known item, passing it, sending it back, regrading it and recording its return each succeed just when they should, and save what was asked. So the daily limit stops the first, and none of the others. For the other mutations, that's only tested.
+- Logging a repair of a known item, passing it, sending it back, regrading it and recording its return each succeed just when they should, and save what was asked. So the daily limit stops the first, and none of the others.
+- Moving a repair succeeds just when it should, whatever anyone's daily count, and gives it to the person who was asked for. It changes no declared result, and nobody gains or loses a secure repair or any of its points.
 - If declaring succeeds, it saves the season's true rows and totals. They're the ones that the coordinator's page sent, as are its name and dates, and each of its repairs has had its thirty days. That it succeeds whenever it should is only tested.
+- For the other mutations, that they succeed when they should is only tested.
 
 ### Where the proofs stop
 - They take the caller, their role and the time as given, and trust Stet's store. If the machine's clock is set back, points can become provisional again.
 - They're about calls that return. The server isn't proved free of panics, and a request that panics saves nothing.
 - The first list is about changes, so it says nothing of rows that an earlier release saved. It doesn't cover who corrects an item's kind or model, or its tag before a repair has passed.
+- They go by whose repair it is at the time. So a checker can move their own repair to someone else and then pass it, though it can't then be moved back to them.
 - An item is a record, so they can't tell if one chair has been booked in under two tags that don't match. WC-01 and WC-1 differ, as do lookalikes from other alphabets, such as a Latin C and a Cyrillic С. Names with such lookalikes differ too.
 - A repair saves its grade and not its points. A release that changes what a grade is worth, or how a run is scored, changes secure points too, but not declared results, which are saved.
 - They end at what a query returns. Nothing that the page draws is proved.
 
 ## What's only tested
 - Working out today's date in the workshop's time zone, and how many points each grade is worth.
-- Whole histories. Generated ones log, pass, send back, return, regrade, undo, withdraw and retire, and add, move, remove and declare seasons. Their scores, places, safe dates, offers, stages, winners and items' logbooks are compared with a separate scorekeeper's.
+- Whole histories. Generated ones log, pass, send back, return, regrade, move, undo, withdraw and retire, and add, move, remove and declare seasons. Their scores, places, safe dates, offers, stages, winners and items' logbooks are compared with a separate scorekeeper's.
 - Which season Standings opens on, a volunteer's places and wins in seasons, the season on a repair's card, the warning that results will stand, and the list of repairs that have changed since a declaration.
 - Which items are on the workbench and in the checkers' lists, the names and tags beside the figures, and the order of every list but the league.
 - Everything on the page. Its figures and lists are compared with answers worked out by hand. Each link in the menu is followed, and the screens that show a person's or a season's name are measured with the longest one.
 - Who gave each grade on a repair's card, which is read from the logbook. It's tried on generated histories.
+- The latest move on a repair's card, the names shown for a move, the list of people to move it to, and that a move isn't counted toward the daily limit.
 - That visitors see nothing, and only coordinators see email addresses. A scene is played twice with one address changed, and the replies to volunteers, checkers and visitors have to be the same.
 - People acting at once, lost replies, restarts, and a workshop of 2,000 items and 1,000 seasons. The menu's queries are held to a memory limit. The lists and the standings aren't (How much it holds, above).
 - Accounts and invitations.
