@@ -18,61 +18,84 @@ The standings and the inspection queue are sent whole, and a request may use 256
 The daily limit of 500 changes lets one member add 250 such repairs a day, so a coordinator has some seven weeks to disable anyone who floods them.
 
 ## What's proved
-For every change to the saved data, including by a mutation that's added later (src/state.stet, src/league_rules.stet and src/season_rules.stet). No change may skip these proofs, and each rule is also checked as the server runs:
-- Only a checker inspects or regrades a repair, or records or undoes its return, and never for their own repair.
+"Where the proofs stop", below, has the gaps that these rules share.
+
+### Every change to the saved data
+These hold for code that's added later too. No change may skip their proofs, and each is also checked as the server runs (src/state.stet, src/league_rules.stet and src/season_rules.stet).
+
+Repairs:
 - Only its repairer logs, rewords or withdraws a repair, and not while it has an inspection.
-- Only a checker moves a repair to another person, and only while it's awaiting inspection or its points are provisional.
-- A repair isn't moved to the checker who passed it, or to one who is found to have regraded it. Finding them in the logbook is only tested.
-- A move changes who did one repair, and no other part of it, no other repair or item, no name, no season and not the time zone.
-- Each move adds an entry that says from whom and to whom. Whoever it's moved to has a name, which is never removed.
+- Only a checker inspects or regrades a repair, or records or undoes its return, and never while the repair is their own.
 - An inspection is in its checker's name and dated today. A return is in its checker's name, and dated between the inspection and today.
 - An inspection is only undone on the day it was made. While it stands, only its grade can change, and only while the points are provisional.
 - A repair whose points are secure isn't regraded or removed, and what it took from an offer doesn't change. A return that's recorded late can still cancel them.
 - A repair doesn't change while another follows it.
-- Once one of an item's repairs has passed, only a checker changes its tag, and not if the latest repair is their own.
-- A new or changed tag has a letter or digit, and matches no other item's. Which spellings match is only tested.
-- Only a checker retires an item or brings it back, and it can't be retired while it's in use or awaiting inspection.
-- A new or changed name matches no other account's. Which spellings match is only tested.
-- Only a coordinator sets the time zone or someone else's name. Once an item has been booked in, a change of zone doesn't turn the date back.
-- Nobody adds more than 500 counted entries to the logbook in a day. Which deeds count is only tested.
-- Each change to an item gives it another revision, and adds an entry to its logbook, in the caller's name and dated today. No entry is changed or removed. That the entry names the right deed is only tested.
-- Only a coordinator adds, changes, removes or declares a season, and a change that does so alters no item. Points, offers and the all-time league come from the items alone.
-- No two seasons share a day, so a repair belongs to one at most.
-- A season's new or changed name matches no other season's. Which spellings match is only tested.
-- A season is only declared more than thirty days after its last day, in the caller's name and dated today. Its name, dates and results are then never changed or removed.
-- Each change to a season adds an entry with its name and dates to the seasons' logbook, in the caller's name and dated today. No entry is changed or removed. That it names the right deed is only tested.
 
-For any item's history (src/model/ and share/ripening.stet):
-- Points are provisional through the thirtieth day, and secure from the safe date.
+Moves:
+- Only a checker moves a repair to another person, and only while it's awaiting inspection or its points are provisional.
+- While its inspection stands, a repair isn't moved to a checker who passed or regraded it.
+- A move changes who did one repair. The rest of that repair stays the same, as do other repairs, items, names, seasons and the time zone.
+- Each move adds a logbook entry that says from whom and to whom.
+- A repair is only moved to someone who has a name, and they can't then be left without one. That the person it came from keeps a name is only tested.
+
+Equipment:
+- Once one of an item's repairs has passed, only a checker changes its tag, and not while the latest repair is their own.
+- A new or changed tag has a letter or digit, and matches no other item's.
+- Only a checker retires an item or brings it back, and it can't be retired while it's in use or awaiting inspection.
+- Each change to an item adds an entry to its logbook, in the name of whoever made it and dated today. No entry is changed or removed.
+- Each change to an item gives it another revision number, which is how an out-of-date screen is noticed.
+
+People and the date:
+- A new or changed name matches no other account's.
+- Only a coordinator sets the time zone or someone else's name. Once an item has been booked in, a change of zone doesn't turn the date back.
+- Nobody makes more than 500 counted changes in a day.
+
+Seasons:
+- Only a coordinator adds, changes, removes or declares a season. That alters no item, and so no points or offers.
+- No two seasons share a day, so a repair belongs to one at most.
+- A season's new or changed name matches no other season's.
+- A season is only declared more than thirty days after its last day, in the name of whoever declares it and dated today. Its name, dates and results are then never changed or removed.
+- Each change to a season adds an entry with its name and dates to the seasons' logbook, in the name of whoever made it and dated today. No entry is changed or removed.
+
+### An item's points
+These hold for any history (src/model/ and share/ripening.stet). A run is an item's passed repairs since the last one that kept its points.
+- Points are provisional through the thirtieth day, and secure from the next, which is the safe date.
 - A return dated on or before the thirtieth day cancels them, and a later one leaves them secure.
 - A repair is worth the sum of each repairer's highest grade in its run, up to and including itself. In a run, nobody's repairs add more than their highest grade.
-- The whole offer goes to the next repair that passes. Every point that a grade added is held by one repair or is on offer, exactly once. An item that's in use or retired offers nothing.
-- Only its latest repair can be provisional. That follows from each earlier repair having been sent back or returned, which is checked at run time whenever an item is made or changed.
+- The whole offer goes to the next repair that passes. Every point that a grade added is held by one repair or is on offer, exactly once. A retired item holds its offer back, and one that's in use has none.
+- Only an item's latest repair can be provisional. That follows from each earlier repair having been sent back or returned, which is checked on every change to the item.
 
-For the figures that the server sends, whatever is saved (src/standings.stet, src/season_standings.stet, src/shown.stet and src/equipment.stet):
-- An item's screen and the workbench get the item's true offer, and each repair's true status, points and safe date. The equipment list gets true offers.
-- The all-time league has one row for each person who has had a repair pass, and no others. A row has their secure and provisional points, how many of their repairs lasted and failed, and their next safe date. The totals and the points on offer are right too.
+### The figures that the server sends
+These hold whatever is saved (src/standings.stet, src/season_standings.stet, src/shown.stet and src/equipment.stet).
+- An item's screen and the workbench get the right offer, and each repair's right status, points and safe date. The equipment list gets the right offers.
+- The all-time league has one row for each person with a repair that has passed, and no others. A row has their secure and provisional points, how many of their repairs lasted and failed, and their next safe date. The totals and the points on offer are right too.
 - Places go by secure points alone, ties share a place, and someone with no secure points has none. Rows are in order of secure points, and then provisional ones.
 - Every point that a grade added is in someone's row, on offer, or held by a retired item.
 - The ripening list has just the provisional repairs. A volunteer's screen gets just their repairs, and the score and place that they have in the all-time league.
 - An undeclared season's rows, places, totals and ripening list follow those same rules, on just the repairs that passed on its days. A final season's rows and totals are the declared ones. Either way, the points on offer are the whole workshop's.
-- Picking the winners from a season's rows gives just those in first place, who are those with the most secure points, if anyone has some. That each screen gets them is only tested.
+- A season's winners are those with the most secure points, if anyone has some. Picking them from its rows is proved, and that each screen gets them is only tested.
 
-For a request (src/access.stet and the mutations):
+### What a request does
+The claims are in src/access.stet, and beside each request's code.
 - The permission check allows just what NOTES.md says, for each thing that can be done to an item.
-- Logging a repair of a known item, passing it, sending it back, regrading it and recording its return each succeed just when they should, and save what was asked. So the daily limit stops the first, and none of the others.
-- Moving a repair succeeds just when it should, whatever anyone's daily count, and gives it to the person who was asked for. It changes no declared result, and nobody gains or loses a secure repair or any of its points.
-- If declaring succeeds, it saves the season's true rows and totals. They're the ones that the coordinator's page sent, as are its name and dates, and each of its repairs has had its thirty days. That it succeeds whenever it should is only tested.
-- For the other mutations, that they succeed when they should is only tested.
+- Logging a repair of a known item succeeds just when that check and the daily limit allow it, and saves what was asked.
+- Passing, sending back, regrading, recording a return and moving each succeed just when NOTES.md allows it and the screen is up to date, and save what was asked. The daily limit stops none of them.
+- A move changes no declared result, and nobody gains or loses a secure repair or any of its points.
+- If declaring succeeds, each of the season's repairs has had its thirty days, and the right rows and totals are saved. They're the ones that the coordinator's page sent, as are its name and dates. That it succeeds whenever it should is only tested.
+
+Other requests, such as undoing, rewording or correcting details, are proved only to keep the rules for every change. It isn't proved that they make the permission check, refuse an out-of-date screen, succeed when they should or save what was asked.
 
 ### Where the proofs stop
-- They take the caller, their role and the time as given, and trust Stet's store. If the machine's clock is set back, points can become provisional again.
-- They're about calls that return. The server isn't proved free of panics, and a request that panics saves nothing.
-- The first list is about changes, so it says nothing of rows that an earlier release saved. It doesn't cover who corrects an item's kind or model, or its tag before a repair has passed.
-- They go by whose repair it is at the time. So a checker can move their own repair to someone else and then pass it, though it can't then be moved back to them.
-- An item is a record, so they can't tell if one chair has been booked in under two tags that don't match. WC-01 and WC-1 differ, as do lookalikes from other alphabets, such as a Latin C and a Cyrillic С. Names with such lookalikes differ too.
+- Several rules rely on lookups that are only tested: who regraded a repair, who has had one moved to them, which changes count toward someone's daily limit, and which tags or names match. A slip there could let a bad change through, or refuse a good one.
+- Apart from a move's, that a logbook entry says what was really done is only tested.
+- "Their own" means whose repair it is at that moment. A checker can move theirs to someone else, and then inspect it, undo its inspection, record its return or change its item's tag. They can then take it back if it can still be moved, unless a grade of theirs stands.
+- Points, results and logbook entries belong to an account, and are shown under its current name. Inviting another person at the address of someone who hasn't accepted yet gives them that account, with its points and wins.
+- Tags and names can look alike and not match, as with a Latin C and a Cyrillic С, or a name that hides a mark which reverses its letters. WC-01 and WC-1 don't match either. So one chair can be booked in twice, and two people can seem to have one name.
+- The proofs take who is asking, their role and the time as given, and trust Stet's store. If the machine's clock is set back, secure points can become provisional again, and can then be regraded or moved.
+- The server isn't proved free of panics. A request that panics fails, and saves nothing.
+- The rules for every change say nothing of what an earlier release saved. Nor do they cover who corrects an item's kind or model, or its tag before a repair has passed.
 - A repair saves its grade and not its points. A release that changes what a grade is worth, or how a run is scored, changes secure points too, but not declared results, which are saved.
-- They end at what a query returns. Nothing that the page draws is proved.
+- The proofs end at what the server sends. Nothing that the page draws is proved.
 
 ## What's only tested
 - Working out today's date in the workshop's time zone, and how many points each grade is worth.
