@@ -39,3 +39,35 @@ I saw each of these. They may be deliberate, but could hurt someone.
    - Cy moves his provisional repair of WC-1 to Bo, changes the tag, and moves it back. He logs WC-1 as new and Di passes it, so he has 80 provisional points from one chair.
 4. **What of a repair that its inspector really did?** On the day after the pass, both the move and undoing the inspection are refused, so the wrong person keeps the points. This is NOTES.md's first question.
 5. **Do the limits that were accepted earlier still suit, now that repairs can be moved?** With the machine's clock set back a day, Ann's 20 secure points were moved to Bo. "аnn" with a Cyrillic а is accepted beside "ann", and a checker picks by name alone. WC-1, WC-01 and WС-1 with a Cyrillic С are three items.
+
+## 8 January 2027, at af0404e
+I looked where the review above didn't, and found four more small bugs. The first two can give the wrong points, if the checker doesn't look over the form again.
+
+### What I tried
+- **The built server, in Chromium.** Half-filled forms after Back, a link, a reload and a lost network. One tablet with two people, two tabs and a session that ends. Dates typed by key, tags such as "A&B=1" in links, markup in a name, and the screens from 320 to 1,920 pixels wide.
+- **Seasons, in scenes.** Declaring with a lost reply, a repeat, a power cut and a full disk, and while the season was changed, removed or declared elsewhere. Late returns on days 30 and 31.
+- **Accounts and data.** README.md's way of starting, odd addresses, every time zone, and two coordinators demoting each other at once. An invitation outlasted a dead mail relay and a kill. A saved log that was cut short, damaged or removed was refused or warned of. So were a folder that was replaced in use, and a second server on one folder.
+- **Size.** With 10,000 repairs and 500 of them waiting, the standings, the queue, the equipment list and the forms each opened within three seconds. README.md gives no limit for the workbench. With every text at its longest, it works with 24,000 items and fails at 26,000.
+
+### Bugs, worst first
+1. **Back puts the grade that was chosen for one repair on someone else's.**
+   - Input: on Inspections, Cy chooses Rebuild for Ann's repair of WC-1, and goes to Workbench. Di sends that repair back, or Ann withdraws it. Bo logs "Tightened a bolt" for WC-1. Cy presses Back, and then Pass WC-1.
+   - Right: no grade is chosen, or he's told that the repair has changed. He never graded Bo's. The choice is cleared if he stays on the screen, reloads it or comes back by the menu.
+   - Seen: Bo's repair is shown with Rebuild chosen and no notice, and passes with 40 points. After a withdrawal, the item's own screen does the same.
+2. **Back can move a return from day 30 to day 31.**
+   - Input: Ann's Tricky repair passes on 1 March. At 23:50 on 31 March, Cy opens its return and describes the fault. He follows the form's link to the item, presses Back at 00:05, and records the return.
+   - Right: it's dated 31 March, and cancels the points. NOTES.md says that the date "stays put once the checker has begun to describe the fault, unless they reload the page".
+   - Seen: his description is put back, but the date is 1 April, and the line beneath it now says that the points stay secure. Ann keeps her 20, and nothing goes on offer.
+3. **Started as README.md says, an invitation's link opens a blank page.**
+   - Input: start it with README.md's `stet run --watch` line, invite someone, and open the link that's printed.
+   - Right: "Choose a password". Nobody can join in any other way.
+   - Seen: the link is to port 8080, where the page stays empty and gives no error. It works if 8080 is changed to 8081 by hand, or under plain `stet run`.
+4. **A person can have a name that shows as nothing.**
+   - Input: under Your account, save a name that's only U+200E, which is invisible. U+00AD, U+3164 and U+2800 are accepted too.
+   - Right: "Enter a name of up to 100 characters.", as a season with the name U+200E gets. NOTES.md trusts checkers because the logbook shows their steps, and a move has to be there "with both names".
+   - Seen: a nameless row in the standings, and an empty choice in Change repairer. If it's a checker, the logbook reads "moved the repair from Ann to", and the card "Passed by on Jan 8, 2027". U+200E also does as the reason for sending a repair back.
+
+### For the owner to decide
+1. **Should a mistaken return stay for good once the next repair has been sent back?** Cy records a return of the wrong chair, which cancels Ann's 40 points, and Bo logs a repair of it. Undoing the return is refused, and still is once Cy has sent Bo's repair back. That day they can undo the sending back, withdraw the repair and then undo the return, though the refusal doesn't say so. By NOTES.md's rules, there's no way from the next day.
+2. **May a checker reword someone else's repair by moving it to themselves and back?** Cy does so, and Ann's "Rebuilt the frame" becomes "Tightened a bolt" under her name. He can then grade it. The logbook has the moves and "Cy reworded their repair", but her words are gone.
+3. **Should Log a repair say whose name it's in?** On a tablet that's 768 pixels wide, the screen has only the person's initials, in its corner. The ticket's wrong names come from a shared tablet.
