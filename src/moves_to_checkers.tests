@@ -1,0 +1,142 @@
+// A checker isn't given a repair that they've judged, even if it was someone else's at the time.
+import calls { Edit }
+import server/scenarios { kill, start }
+import ./account { signed_in }
+import ./equipment
+import ./inspections
+import ./logbook
+import ./main { play }
+import ./model/item { Details }
+import ./model/repair { day }
+import ./moves { account_of, all_time_rows, invite_all_four, move_to }
+import ./returns
+import ./standings
+import ./workshop { look_at, mend, mend_new, pass_as, return_as, seen_by, wait_days, wheelchair }
+
+const undid_return = "They undid a return of this repair, so it can't be moved to them."
+
+const undid_inspection =
+  "They undid another checker's inspection of this repair, so it can't be moved to them."
+
+const changed_tag =
+  "They changed the item's tag while this was its latest repair, so it can't be moved to them."
+
+fn undo_return(name: Str, id: Str) {
+  person = signed_in(name)
+  person.send(Server.returns.undo(seen_by(person, id)))
+}
+
+fn undo_inspection(name: Str, id: Str) {
+  person = signed_in(name)
+  person.send(Server.inspections.undo(seen_by(person, id)))
+}
+
+fn set_details(name: Str, id: Str, details: Details) {
+  person = signed_in(name)
+  _ = person.send(Server.equipment.edit_details(id, Edit.of(look_at(person, id).details, details)))
+}
+
+// Di passes Cy's Rebuild, he moves it to Ann, and four days later Di records its return.
+fn returned_as_anns() -> Text {
+  (di, id) = (signed_in("di"), mend_new(signed_in("cy"), "WC-1"))
+  pass_as(di, id, :rebuild)
+  move_to("ann", id)
+  wait_days(4)
+  return_as(di, id, 4)
+  id
+}
+
+test "a repair isn't moved to a checker who undid its return" with scenarios {
+  play(() => {
+    invite_all_four()
+    (cy, id) = (signed_in("cy"), returned_as_anns())
+    undo_return("cy", id)
+    (item, entries) = (look_at(cy, id), cy.send(Server.logbook.of_item(id)))
+    for mover in ["cy", "di"] {
+      expect move_to("cy", id, mover) fails e and e.message == undid_return
+    }
+
+    kill()
+    start([])
+    expect move_to("cy", id) fails e and e.message == undid_return
+    expect look_at(cy, id) == item and cy.send(Server.logbook.of_item(id)) == entries
+    score = cy.send(Server.standings.volunteer(account_of("ann"))).standing.score
+    expect score.provisional == 40 and score.next_safe_on == day(31)
+
+    move_to("bo", id)
+    expect move_to("cy", id) fails e and e.message == undid_return
+  })
+}
+
+test "a checker can take their repair back if someone else undid its return" with scenarios {
+  play(() => {
+    invite_all_four()
+    id = returned_as_anns()
+    undo_return("di", id)
+    move_to("cy", id)
+    expect all_time_rows() == ["cy 0+40, 0 of 0"]
+  })
+}
+
+test "a repair isn't moved to a checker who undid another's inspection of it" with scenarios {
+  play(() => {
+    invite_all_four()
+    (di, id) = (signed_in("di"), mend_new(signed_in("cy"), "WC-1"))
+    pass_as(di, id, :quick_fix)
+    move_to("bo", id)
+    undo_inspection("cy", id)
+    expect move_to("cy", id) fails e and e.message == undid_inspection
+    pass_as(di, id, :tricky)
+    expect move_to("cy", id) fails e and e.message == undid_inspection
+    expect all_time_rows() == ["bo 0+20, 0 of 0"]
+  })
+}
+
+test "a repair isn't moved to a checker who changed its item's tag after a pass" with scenarios {
+  play(() => {
+    invite_all_four()
+    id = mend_new(signed_in("cy"), "WC-1")
+    pass_as(signed_in("di"), id, :rebuild)
+    move_to("bo", id)
+    set_details("cy", id, wheelchair("WC-2"))
+    expect move_to("cy", id) fails e and e.message == changed_tag
+  })
+}
+
+test "a checker can take their repair back after changing the model, or the tag before a pass"
+    with scenarios {
+  play(() => {
+    invite_all_four()
+    id = mend_new(signed_in("cy"), "WC-1")
+    move_to("bo", id)
+    set_details("cy", id, wheelchair("WC-2"))
+    move_to("cy", id)
+
+    pass_as(signed_in("di"), id, :rebuild)
+    move_to("bo", id)
+    set_details("cy", id, Details { ..wheelchair("WC-2"), model: "Action 3" })
+    move_to("cy", id)
+    expect all_time_rows() == ["cy 0+40, 0 of 0"]
+  })
+}
+
+test "a checker can take a repair after undoing their own inspection, or an earlier repair's return"
+    with scenarios {
+  play(() => {
+    invite_all_four()
+    (ann, cy, di) = (signed_in("ann"), signed_in("cy"), signed_in("di"))
+    (first, second) = (mend_new(ann, "WC-1"), mend_new(ann, "WC-2"))
+    pass_as(cy, first, :tricky)
+    undo_inspection("cy", first)
+    move_to("cy", first)
+
+    pass_as(di, second, :tricky)
+    return_as(di, second, 0)
+    undo_return("cy", second)
+    return_as(di, second, 0)
+    mend(signed_in("bo"), second)
+    move_to("cy", second)
+    expect look_at(cy, first).repairs.map(it => it.repairer.name) == ["cy"]
+    expect look_at(cy, second).repairs.map(it => it.repairer.name) == ["ann", "cy"]
+  })
+}
