@@ -4,6 +4,7 @@ import time { Date }
 import server/saved_state { Tx }
 import ../share/tags
 import ./logbook
+import ./model/entry { Event }
 import ./model/item { Item }
 import ./model/points
 import ./model/repair { Repair }
@@ -30,11 +31,11 @@ pub fn moves_only_open_repairs(before: State, after: State, tx: Tx, today: Date)
   })
 }
 
-// Otherwise a checker could pass or regrade a repair, and then be given its points.
+// Otherwise a checker could judge a repair while it's someone else's, and then be given its points.
 pub fn moves_nothing_to_its_judge(before: State, after: State) -> Bool {
   all_moves(before, after, (id, _, now) => {
     now.inspection?.checker_id != now.repairer_id
-      and not logbook.has_regraded_latest(before, id, now.repairer_id)
+      and logbook.ruling_by(before, id, now.repairer_id) is none
   })
 }
 
@@ -58,13 +59,7 @@ pub fn moves_change_nothing_else(before: State, after: State) -> Bool {
 
 pub fn logs_each_move(before: State, after: State) -> Bool {
   all_moves(before, after, (id, was, now) => {
-    after.logbook.total_change(before.logbook, entry => {
-      if entry.item_id == id and entry.event == :moved(was.repairer_id, now.repairer_id) {
-        1
-      } else {
-        0
-      }
-    }) == 1
+    adds_entry(before, after, id, :moved(was.repairer_id, now.repairer_id))
   })
 }
 
@@ -188,6 +183,20 @@ pub fn logs_each_change(before: State, after: State) -> Bool {
   })
 }
 
+// An item keeps no trace of who did these, so it's only by the logbook that a move can tell. No
+// repair but the latest ever changes.
+pub fn logs_undoing_and_retagging(before: State, after: State) -> Bool {
+  after.items.all_changes(before.items, (id, old_item, new_item) => {
+    (some(first), some(second)) = (old_item, new_item) else return true
+    (was, now) = (first.repairs.last(), second.repairs.get(first.repairs.size - 1))
+    keeps_inspection = was?.inspection is none or now?.inspection is not none
+    keeps_return = was?.comeback is none or now?.comeback is not none
+    (keeps_inspection or adds_entry(before, after, id, :inspection_undone))
+      and (keeps_return or adds_entry(before, after, id, :return_undone))
+      and (first.details.tag == second.details.tag or adds_entry(before, after, id, :retagged))
+  })
+}
+
 pub fn signs_and_dates_entries(before: State, after: State, tx: Tx, today: Date) -> Bool {
   after.logbook.all_changes(before.logbook, (_, _, new_entry) => {
     entry = new_entry else return true
@@ -229,6 +238,12 @@ fn all_moves(before: State, after: State, rule: fn(Text, Repair, Repair) -> Bool
       }
     }
   })
+}
+
+fn adds_entry(before: State, after: State, id: Text, event: Event) -> Bool {
+  after.logbook.total_change(before.logbook, entry => {
+    if entry.item_id == id and entry.event == event { 1 } else { 0 }
+  }) == 1
 }
 
 fn repair_count(item: Item?) -> Size { item?.repairs.size else 0 }

@@ -39,18 +39,22 @@ pub data Regrade { repair_number: Int, passed_as: Grade, author: Text, date: Dat
 
 pub data Move { repair_number: Int, parties: Parties, author: Text, date: Date }
 
+// Something that a checker may not do to their own repair. So once they've done it to someone
+// else's, that one isn't moved to them. A regrade stops counting if its inspection is undone.
+pub type Ruling = regraded | undid_inspection | undid_return | changed_tag
+
 // What an item's logbook says of its repairs, and they don't save themselves.
 pub data History {
-  regrades: List<Regrade>,   // each repair's latest
-  moves: List<Move>,         // each repair's latest
-  regrader_ids: List<Text>,  // all who have regraded the latest repair since it passed
+  regrades: List<Regrade>,        // each repair's latest
+  moves: List<Move>,              // each repair's latest
+  rulings: List<(Text, Ruling)>,  // those on the latest repair, after their checkers' ids
 }
 
-// A repair only saves its current grade and repairer, so this retraces the item's logbook.
+// A repair only saves how it stands now, so this retraces the item's logbook.
 pub fn history_of(db: State, id: Str) -> History {
   // These are by repair number, since undoing can make an earlier repair the latest again.
-  var passes = Map<Int, Grade>(), regrades = Map<Int, Regrade>()
-  var moves = Map<Int, Move>(), regrader_ids = Map<Int, List<Text>>()
+  var passes = Map<Int, Grade>(), inspector_ids = Map<Int, Text>(), regrades = Map<Int, Regrade>()
+  var moves = Map<Int, Move>(), rulings = Map<Int, List<(Text, Ruling)>>()
   var repair_number = 0
   for row in db.logbook.all_with_key(it => it.item, id) {
     entry = row.value()
@@ -58,23 +62,36 @@ pub fn history_of(db: State, id: Str) -> History {
       :logged => repair_number += 1
       :withdrawn => {
         _ = moves.swap_remove(repair_number)
+        _ = rulings.swap_remove(repair_number)
         repair_number -= 1
       }
       :moved(from_id, to_id) => {
         (parties, author) = (Parties(db, from_id, to_id), name_of(db, entry.author_id))
         moves[repair_number] = Move { repair_number, parties, author, date: entry.date }
       }
-      :inspected(:passed(grade)) => passes[repair_number] = grade
+      :inspected(verdict) => {
+        inspector_ids[repair_number] = entry.author_id
+        if verdict is :passed(grade) { passes[repair_number] = grade }
+      }
       :inspection_undone => {
+        _ = passes.swap_remove(repair_number)
         _ = regrades.swap_remove(repair_number)
-        _ = regrader_ids.swap_remove(repair_number)
+        edit made = rulings.get_or_insert(repair_number, [])
+        made.retain(((_, ruling)) => ruling is not :regraded)
+        if inspector_ids.get(repair_number) != entry.author_id {
+          made.push((entry.author_id, :undid_inspection))
+        }
       }
       :regraded(_) => {
         passed_as = passes.get(repair_number) else panic("a regrade follows a pass")
         author = name_of(db, entry.author_id)
         regrades[repair_number] = Regrade { repair_number, passed_as, author, date: entry.date }
-        regrader_ids.get_or_insert(repair_number, []).push(entry.author_id)
+        rulings.get_or_insert(repair_number, []).push((entry.author_id, :regraded))
       }
+      :return_undone =>
+        rulings.get_or_insert(repair_number, []).push((entry.author_id, :undid_return))
+      :retagged if not passes.is_empty() =>
+        rulings.get_or_insert(repair_number, []).push((entry.author_id, :changed_tag))
       else => {}
     }
   }
@@ -82,10 +99,15 @@ pub fn history_of(db: State, id: Str) -> History {
   History {
     regrades: regrades.values(),
     moves: moves.values(),
-    regrader_ids: regrader_ids.get(repair_number) else [],
+    rulings: rulings.get(repair_number) else [],
   }
 }
 
+// The first that this person has made on the item's latest repair, if any.
+pub fn ruling_by(db: State, id: Str, checker_id: Str) -> Ruling? {
+  history_of(db, id).rulings.first_where(((author_id, _)) => author_id == checker_id)?.1
+}
+
 pub fn has_regraded_latest(db: State, id: Str, checker_id: Str) -> Bool {
-  history_of(db, id).regrader_ids.any(it => it == checker_id)
+  history_of(db, id).rulings.has((Text(checker_id), :regraded))
 }

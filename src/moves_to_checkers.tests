@@ -1,6 +1,7 @@
 // A checker isn't given a repair that they've judged, even if it was someone else's at the time.
-import calls { Edit }
+import calls { Edit, Seen }
 import server/scenarios { kill, start }
+import ../share/grades { Grade }
 import ./account { signed_in }
 import ./equipment
 import ./inspections
@@ -9,6 +10,7 @@ import ./main { play }
 import ./model/item { Details }
 import ./model/repair { day }
 import ./moves { account_of, all_time_rows, invite_all_four, move_to }
+import ./repairs
 import ./returns
 import ./standings
 import ./workshop { look_at, mend, mend_new, pass_as, return_as, seen_by, wait_days, wheelchair }
@@ -138,5 +140,107 @@ test "a checker can take a repair after undoing their own inspection, or an earl
     move_to("cy", second)
     expect look_at(cy, first).repairs.map(it => it.repairer.name) == ["cy"]
     expect look_at(cy, second).repairs.map(it => it.repairer.name) == ["ann", "cy"]
+  })
+}
+
+type Checker = cy | di
+
+// A detour is sending a repair back or regrading it.
+type Step = onward | detour | undo | change_tag | change_model
+
+// Most steps go onward or back, so that an item has several repairs and loses some again.
+table step_for(luck: Int) -> Step {
+  0..=4 => :onward
+  5..=7 => :undo
+  8     => :detour
+  9     => :change_model
+  else  => :change_tag
+}
+
+type Progress = waiting | sent_back(Checker) | passed(Checker) | returned(Checker)
+
+// What a witness has noted about one repair. The server works it out afterwards, from the logbook.
+data Sheet {
+  progress: Progress = :waiting,
+  graders: List<Checker> = [],
+  barred: List<Checker> = [],
+}
+
+// Takes a step on an item whose repairs are all Ann's, and notes it.
+fn take_step(edit sheets: List<Sheet>, id: Str, who: Checker, step: Step) {
+  person = signed_in(who.name)
+  item = look_at(person, id)
+  (seen, last) = (Seen.of(item.version), sheets.size - 1)
+  match (step, sheets.last()?.progress) {
+    (:change_model, _) =>
+      set_details(who.name, id, Details { ..item.details, model: "Mark {item.version.revision}" })
+    (:change_tag, _) => {
+      set_details(who.name, id, wheelchair("WC-{item.version.revision}a"))
+      if sheets.any(it => it.progress is :passed(_) | :returned(_)) {
+        sheets[last].barred.push(who)
+      }
+    }
+    (:undo, some(:waiting)) => {
+      signed_in("ann").send(Server.repairs.withdraw(seen))
+      _ = sheets.pop()
+    }
+    (:undo, some(:sent_back(inspector) | :passed(inspector))) => {
+      undo_inspection(who.name, id)
+      sheets[last] = Sheet { barred: sheets[last].barred }
+      if who != inspector { sheets[last].barred.push(who) }
+    }
+    (:undo, some(:returned(inspector))) => {
+      undo_return(who.name, id)
+      sheets[last].progress = :passed(inspector)
+      sheets[last].barred.push(who)
+    }
+    (:detour, some(:waiting)) => {
+      person.send(Server.inspections.send_back(seen, "The valve leaks"))
+      sheets[last].progress = :sent_back(who)
+    }
+    (:detour, some(:passed(_))) => {
+      grade: Grade = if item.repairs[last].grade == :tricky { :rebuild } else { :tricky }
+      person.send(Server.inspections.regrade(seen, grade))
+      sheets[last].graders.push(who)
+    }
+    (_, some(:waiting)) => {
+      pass_as(person, id, :tricky)
+      sheets[last].progress = :passed(who)
+      sheets[last].graders.push(who)
+    }
+    (_, some(:passed(inspector))) => {
+      return_as(person, id, 0)
+      sheets[last].progress = :returned(inspector)
+    }
+    else => {
+      mend(signed_in("ann"), id)
+      sheets.push(Sheet {})
+    }
+  }
+}
+
+test "after any steps, a repair can go to just the checkers who haven't judged it" (
+  turns: [(Checker, u8); 20],
+) with scenarios {
+  set_time_limit(5m)
+  play(() => {
+    invite_all_four()
+    (cy, id, ann_id) = (signed_in("cy"), mend_new(signed_in("ann"), "WC-1"), account_of("ann"))
+    checker_ids = Checker.all.map(it => account_of(it.name))
+    var sheets: List<Sheet> = [Sheet {}]
+    for (who, luck) in turns {
+      take_step(edit sheets, id, who, step_for(luck % 12))
+      sheet = sheets.last() else continue
+      if sheet.progress is :sent_back(_) | :returned(_) { continue }
+      for to in Checker.all {
+        moving = Server.moves.move(seen_by(cy, id), checker_ids[Int(to)])
+        if sheet.graders.has(to) or sheet.barred.has(to) {
+          expect cy.send(moving) fails e and e.field == "to_id"
+        } else {
+          cy.send(moving)
+          cy.send(Server.moves.move(seen_by(cy, id), ann_id))
+        }
+      }
+    }
   })
 }

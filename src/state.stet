@@ -227,7 +227,7 @@ pub State is saved_state.Stored {
     proved require kept_open_moves
 
     kept_judges_apart = tx.keeps_rule(
-      "a repair isn't moved to a checker who passed or regraded it",
+      "a repair isn't moved to a checker who has judged it",
       league_rules.moves_nothing_to_its_judge(before, after),
     )
     proved require kept_judges_apart
@@ -333,6 +333,12 @@ pub State is saved_state.Stored {
       league_rules.logs_each_change(before, after),
     )
     proved require kept_logging
+
+    kept_corrections = tx.keeps_rule(
+      "undoing an inspection or a return, or changing a tag, adds an entry that says so",
+      league_rules.logs_undoing_and_retagging(before, after),
+    )
+    proved require kept_corrections
 
     kept_entries = tx.keeps_rule(
       "a logbook entry is in its author's name, and dated today",

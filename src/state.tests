@@ -44,9 +44,10 @@ fn changing(
   user_id: Str = "cy",
   role: Role = :coordinator,
   on_day: Int = 0,
+  event: Event = :logged,
 ) -> Text? {
   broken_by(user_id, role, state_with(from), on_day, (db, tx) => {
-    db.save_item(edit tx, "1", item_with(to), :logged)
+    db.save_item(edit tx, "1", item_with(to), event)
   })
 }
 
@@ -123,18 +124,22 @@ test "only a checker moves a repair, and only while it's awaiting inspection or 
   }) == unless(role is :checker and is_open, rule)
 }
 
-test "a repair isn't moved to a checker who passed or regraded it" {
+test "a repair isn't moved to a checker who has judged it" {
   var before = with_names(state_with([regraded()]))
-  deeds: List<(Text, Event)> = [
-    ("ann", :logged), ("cy", :inspected(:passed(:routine))), ("di", :regraded(:rebuild)),
-  ]
-  for i, (author_id, event) in deeds {
+  di_did: List<(Text, Event)> = each(
+    [("di", :regraded(:rebuild))],
+    [("di", :retagged)],
+    [("cy", :returned(day(0))), ("di", :return_undone)],
+    [("di", :inspection_undone), ("cy", :inspected(:passed(:rebuild)))],
+  )
+  first: List<(Text, Event)> = [("ann", :logged), ("cy", :inspected(:passed(:routine)))]
+  for i, (author_id, event) in first + di_did {
     before.logbook.insert("{i}", Entry { item_id: "1", author_id, date: day(0), event })
   }
 
   to_id = each("bo", "cy", "di")
   expect broken_by("cy", :checker, before, (db, tx) => move_latest(edit db, edit tx, to_id))
-    == unless(to_id == "bo", "a repair isn't moved to a checker who passed or regraded it")
+    == unless(to_id == "bo", "a repair isn't moved to a checker who has judged it")
 }
 
 test "a move changes who did one repair, and nothing else" {
@@ -230,8 +235,12 @@ test "a change of time zone doesn't turn the date back once an item is booked in
 
 test "an inspection is only undone on the day it was made" {
   today = each(-1, 0, 1, 29, 30)
-  expect changing([each(passed(), sent_back())], [waiting()], on_day: today)
-    == unless(today == 0, "an inspection is only undone on the day it was made")
+  expect changing(
+    [each(passed(), sent_back())],
+    [waiting()],
+    on_day: today,
+    event: :inspection_undone,
+  ) == unless(today == 0, "an inspection is only undone on the day it was made")
 }
 
 test "an inspection only changes its grade, and only while the points are provisional" {
@@ -272,11 +281,11 @@ test "a repair doesn't change once another has followed it" {
 }
 
 // The rule that someone breaks by giving an item with these repairs another tag.
-fn retagging(repairs: [Repair], user_id: Str, role: Role) -> Text? {
+fn retagging(repairs: [Repair], user_id: Str, role: Role, event: Event = :retagged) -> Text? {
   item = item_with(repairs)
   retagged = Item { ..item, details: Details { ..item.details, tag: "WC-2" } }
   broken_by(user_id, role, state_with(repairs), (db, tx) => {
-    db.save_item(edit tx, "1", retagged, :details_changed)
+    db.save_item(edit tx, "1", retagged, event)
   })
 }
 
@@ -297,7 +306,7 @@ test "a new or changed tag has a letter or digit, and matches no other item's" {
   before.items.insert("2", tagged("WC-2"))
   (id, tag) = (each("2", "new"), each("WC-1", "wc1", "---", "WC-3"))
   expect broken_by("cy", :checker, before, (db, tx) => {
-    db.save_item(edit tx, id, tagged(tag), :details_changed)
+    db.save_item(edit tx, id, tagged(tag), :retagged)
   }) == unless(tag == "WC-3", rule)
 }
 
@@ -344,6 +353,15 @@ test "each change to an item adds an entry to its logbook" {
   })
 
   expect logged_for_another_item == rule
+}
+
+test "undoing an inspection or a return, or changing a tag, adds an entry that says so" {
+  rule = "undoing an inspection or a return, or changing a tag, adds an entry that says so"
+  event: Event = each(:inspection_undone, :return_undone, :retagged, :details_changed)
+  expect changing([each(passed(), sent_back())], [waiting()], event: event)
+    == unless(event is :inspection_undone, rule)
+  expect changing([failed()], [passed()], event: event) == unless(event is :return_undone, rule)
+  expect retagging([passed()], "cy", :checker, event) == unless(event is :retagged, rule)
 }
 
 test "a logbook entry is in its author's name, and dated today" {

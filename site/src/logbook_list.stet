@@ -26,7 +26,7 @@ fn deed(line: ShownEntry) -> Text {
     :inspection_undone => "undid the inspection"
     :returned(date) => "recorded a return dated {locale.date(date)}"
     :return_undone => "undid the return"
-    :details_changed => "corrected its details"
+    :details_changed | :retagged => "corrected its details"
     :retired => "retired it"
     :brought_back => "brought it back"
     :moved(_, _) => {
