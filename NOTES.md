@@ -1,8 +1,7 @@
 # Notes
 
 ## Open questions about the spec
-- **What should happen to a repair that was really done by the checker who passed or regraded it?** Moving it to them would leave them with a repair that they inspected themselves, so it's refused. On the day of the pass, the inspection can be undone first. After that day it can't be put right.
-- **Should an invitation be withdrawn once a repair has been moved to that person?** Withdrawing removes their name, which the logbook has to keep. So it's refused, and a coordinator disables the account instead.
+- **Does a pass that was undone count as the item having passed?** A checker who changes an item's tag after a pass can't be given its latest repair. If the only pass had been undone by then, they still can, since they could have changed that tag on a repair of their own.
 
 ## Rules that must always hold
 From the spec:
@@ -35,7 +34,8 @@ Moves:
 - A move never changes secure points or declared results.
 - Every move is in the logbook, with both names.
 - Only a checker moves a repair, and only while it's awaiting inspection or its points are provisional.
-- A repair is never moved to a checker who passed or regraded it, unless that inspection was undone.
+- A repair is never moved to a checker who passed or regraded it, unless that inspection was undone. That holds even if they really did it.
+- Nobody gets a repair whose return they undid. Nor is one moved to someone who undid another checker's inspection of it, or who changed its item's tag while it was the latest repair and one of the item's repairs had passed.
 
 Seasons:
 - Declared results never change, and a final season keeps its name and dates.
@@ -110,10 +110,11 @@ Mistakes:
 Moving a repair:
 - It can go to anyone who has an account, including an invited or disabled one. A move to whoever has it is refused, and so is one from a screen that's out of date.
 - Saved accounts that share a name are numbered in the list, as in "Ann (2 of 3)". To tell which is which, one of them has to change their name.
-- A checker may move their own repair away, and may then inspect it. They may also move one to themselves, even if they recorded or undid a return of it that no longer stands.
+- A checker may move their own repair away, and may then inspect it. They may also move one to themselves, and then reword it if it's awaiting inspection. That's so even if they undid their own inspection of it, or recorded a return that someone else undid.
+- Undoing a sending back counts as undoing an inspection. What an earlier release saved counts too, apart from changes of tag, but its moves stand.
 - It's then the new person's in every way, and worth what it would have been had they logged it. Its description, grade, dates and season stay, and it needs no new inspection. It can be moved again.
 - The logbook still says who logged it. The card shows its latest move, which stays if its inspection is undone. Both show people under their current names.
-- Once a repair has been moved to someone, their invitation can't be withdrawn, even if the repair has moved on.
+- Once a repair has been moved to someone, their invitation can't be withdrawn and its address can't be corrected, even if the repair has moved on. A coordinator can disable the account.
 
 Dates:
 - A day ends at midnight in the workshop's time zone, which is UTC until a coordinator sets it.

@@ -34,6 +34,7 @@ Repairs:
 Moves:
 - Only a checker moves a repair to another person, and only while it's awaiting inspection or its points are provisional.
 - While its inspection stands, a repair isn't moved to a checker who passed or regraded it.
+- A repair isn't moved to someone who is found in the logbook to have undone its return or another checker's inspection of it, or to have changed its item's tag after a pass. Each undoing and each change of tag adds an entry that says so. Finding those entries, and which repair they're about, is only tested.
 - A move changes who did one repair. The rest of that repair stays the same, as do other repairs, items, names, seasons and the time zone.
 - Each move adds a logbook entry that says from whom and to whom.
 - A repair is only moved to someone who has a name, and they can't then be left without one. That the person it came from keeps a name is only tested.
@@ -86,9 +87,9 @@ The claims are in src/access.stet, and beside each request's code.
 Other requests, such as undoing, rewording or correcting details, are proved only to keep the rules for every change. It isn't proved that they make the permission check, refuse an out-of-date screen, succeed when they should or save what was asked.
 
 ### Where the proofs stop
-- Several rules rely on lookups that are only tested: who regraded a repair, who has had one moved to them, which changes count toward someone's daily limit, and which tags or names match. A slip there could let a bad change through, or refuse a good one.
-- Apart from a move's, that a logbook entry says what was really done is only tested.
-- "Their own" means whose repair it is at that moment. A checker can move theirs to someone else, and then inspect it, undo its inspection, record its return or change its item's tag. They can then take it back if it can still be moved, unless a grade of theirs stands.
+- Several rules rely on lookups that are only tested: who regraded or otherwise judged a repair, who has had one moved to them, which changes count toward someone's daily limit, and which tags or names match. A slip there could let a bad change through, or refuse a good one.
+- Apart from a move, an undoing or a change of tag, that a logbook entry says what was really done is only tested.
+- "Their own" means whose repair it is at that moment. A checker can move theirs to someone else, and then inspect it, undo its inspection, record its return or change its item's tag. The rules for moves then limit whether they can take it back, but nothing stops them from favouring a friend. A change of tag that an earlier release saved isn't held against them.
 - Points, results and logbook entries belong to an account, and are shown under its current name. Inviting another person at the address of someone who hasn't accepted yet gives them that account, with its points and wins.
 - Tags and names can look alike and not match, as with a Latin C and a Cyrillic С, or a name that hides a mark which reverses its letters. WC-01 and WC-1 don't match either. So one chair can be booked in twice, and two people can seem to have one name.
 - The proofs take who is asking, their role and the time as given, and trust Stet's store. If the machine's clock is set back, secure points can become provisional again, and can then be regraded or moved.
@@ -104,6 +105,7 @@ Other requests, such as undoing, rewording or correcting details, are proved onl
 - Which items are on the workbench and in the checkers' lists, the names and tags beside the figures, and the order of every list but the league.
 - Everything on the page. Its figures and lists are compared with answers worked out by hand. Each link in the menu is followed, and the screens that show a person's or a season's name are measured with the longest one.
 - Who gave each grade on a repair's card, which is read from the logbook. It's tried on generated histories.
+- Which checkers a repair may be moved to. Two of them take generated steps, and a move to each is tried after every one.
 - The latest move on a repair's card, the names shown for a move, the list of people to move it to, and that a move isn't counted toward the daily limit.
 - That visitors see nothing, and only coordinators see email addresses. A scene is played twice with one address changed, and the replies to volunteers, checkers and visitors have to be the same.
 - People acting at once, lost replies, restarts, and a workshop of 2,000 items and 1,000 seasons. The menu's queries are held to a memory limit. The lists and the standings aren't (How much it holds, above).

@@ -127,7 +127,7 @@ pub spec fn may_receive(db: State, id: Str, to_id: Text) -> Bool {
     and db.latest_repair(id) is some(repair)
     and repair.repairer_id != to_id
     and repair.inspection?.checker_id != to_id
-    and not logbook.has_regraded_latest(db, id, to_id)
+    and logbook.ruling_by(db, id, to_id) is none
 }
 
 pub fn allowed(actor: Actor, item: Item) -> List<Action> {
@@ -214,10 +214,15 @@ pub fn receiving_refusal(db: State, id: Str, latest: Repair, to_id: Str) -> Text
   }
 
   if latest.repairer_id == to_id { return "It's already their repair." }
-  unless(
-    latest.inspection?.checker_id != to_id and not logbook.has_regraded_latest(db, id, to_id),
-    "They passed or regraded this repair, and nobody inspects their own.",
-  )
+  if latest.inspection?.checker_id == to_id { return own_grade }
+  match try logbook.ruling_by(db, id, to_id) {
+    :regraded => own_grade
+    :undid_inspection =>
+      "They undid another checker's inspection of this repair, so it can't be moved to them."
+    :undid_return => "They undid a return of this repair, so it can't be moved to them."
+    :changed_tag =>
+      "They changed the item's tag while this was its latest repair, so it can't be moved to them."
+  }
 }
 
 // Whatever judges a repair takes a checker who has no stake in its points.
@@ -271,4 +276,5 @@ fn unless(is_allowed: Bool, reason: Str) -> Text? {
 }
 
 const only_checkers = "Only a checker can do that."
+const own_grade = "They passed or regraded this repair, and nobody inspects their own."
 const no_repair = "This item has no repair logged. It may have been withdrawn."

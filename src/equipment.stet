@@ -113,8 +113,10 @@ export mutation edit_details(
 ) -> Details {
   item = access.item_for(db, tx, id, :edit_details)
   details = with_free_tag(db, id, change.over(item.details))
-  if details.tag != item.details.tag { _ = access.item_for(db, tx, id, :retag) }
-  if details != item.details {
+  if details.tag != item.details.tag {
+    _ = access.item_for(db, tx, id, :retag)
+    db.save_item(edit tx, id, Item { ..item, details }, :retagged)
+  } else if details != item.details {
     db.save_item(edit tx, id, Item { ..item, details }, :details_changed)
   }
 

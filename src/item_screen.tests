@@ -8,6 +8,7 @@ import ./logbook
 import ./main { play }
 import ./repairs
 import ./workshop { checker, mend, mend_new, pass_as, return_as, seen_by, wait_days, wheelchair }
+import ./model/item { Details }
 
 test "an item's screen follows its points from one repair to the next" with scenarios, test_tabs {
   play(() => {
@@ -98,13 +99,22 @@ test "a checker puts their mistakes right, and the logbook keeps them all"
   })
 }
 
-test "the logbook has a rewording and a change of details" with scenarios {
+test "the logbook has a rewording and a change of details" with scenarios, test_tabs {
   play(() => {
     (ann, cy) = (joined("ann"), checker("cy"))
     id = mend_new(ann, "WC-1")
     _ = ann.send(Server.repairs.reword(id, Edit.of("New tube", "New tyre")))
+    frame = Details { ..wheelchair("WC-9"), kind: :walking_frame }
     _ = cy.send(Server.equipment.edit_details(id, Edit.of(wheelchair("WC-1"), wheelchair("WC-9"))))
-    expect ann.send(Server.logbook.of_item(id)).map(it => (it.author, it.event))
-      == [("cy", :details_changed), ("ann", :reworded), ("ann", :logged), ("ann", :booked_in)]
+    _ = cy.send(Server.equipment.edit_details(id, Edit.of(wheelchair("WC-9"), frame)))
+    expect ann.send(Server.logbook.of_item(id)).map(it => (it.author, it.event)) == [
+      ("cy", :details_changed),
+      ("cy", :retagged),
+      ("ann", :reworded),
+      ("ann", :logged),
+      ("ann", :booked_in),
+    ]
+    expect ann.open_tab("/equipment/{id}").texts(css(".logbook span"))[..2]
+      == ["cy corrected its details", "cy corrected its details"]
   })
 }

@@ -107,7 +107,3 @@ pub fn history_of(db: State, id: Str) -> History {
 pub fn ruling_by(db: State, id: Str, checker_id: Str) -> Ruling? {
   history_of(db, id).rulings.first_where(((author_id, _)) => author_id == checker_id)?.1
 }
-
-pub fn has_regraded_latest(db: State, id: Str, checker_id: Str) -> Bool {
-  history_of(db, id).rulings.has((Text(checker_id), :regraded))
-}

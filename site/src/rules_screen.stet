@@ -32,7 +32,7 @@ view RulesScreen() at "/rules" in Shell {
         <li><p>"Nobody inspects their own repair, or records its return."</p></li>
         <li>
           <p>
-            "If a repair was logged under the wrong person, a checker can move it with Change repairer, while it's awaiting inspection or its points are provisional. It can't go to a checker who passed or regraded it."
+            "If a repair was logged under the wrong person, a checker can move it with Change repairer, while it's awaiting inspection or its points are provisional. It can't go to a checker who passed or regraded it, undid its return or another checker's inspection of it, or changed its item's tag once the item had earned points."
           </p>
         </li>
         <li><p>"An item holds provisional points for one repair at a time."</p></li>
