@@ -25,7 +25,7 @@ fn seen_now(id: Str) -> Seen<Proposal> {
 fn declare_as_seen(seen: Seen<Proposal>) { signed_in("admin").send(Server.results.declare(seen)) }
 pub fn declare_season(id: Str) { declare_as_seen(seen_now(id)) }
 
-fn winners(id: Str) -> List<Text> {
+pub fn winners(id: Str) -> List<Text> {
   (board(id).season?.winners else never).map(it => "{it.person.name} {it.score.secure}")
 }
 

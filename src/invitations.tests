@@ -1,0 +1,63 @@
+// An invitation to an address that already has an account.
+import test_tabs
+import server/scenarios { anonymous, checkpoint, wait }
+import ./account { mailed_code, signed_in }
+import ./main { play }
+import ./moves { account_of, invite_all_four, logbook_lines, move_to }
+import ./people
+import ./reset
+import ./results { declare_season, winners }
+import ./roles { Role }
+import ./season_standings { passed }
+import ./seasons { add_rounds }
+import ./workshop { wait_days }
+
+fn invite(name: Str, email: Str, role: Role = :volunteer) {
+  signed_in("admin").send(Server.people.invite(name, email, role))
+}
+
+const belongs_to_ed = "That address is Ed's, and a repair has been moved to them. Invite anyone else at another address."
+
+test "a second invitation doesn't hand one person's win to another" with scenarios, test_tabs {
+  play(() => {
+    invite_all_four()
+    (round, _) = add_rounds()
+    invite("Ed", "home@example.com")
+    id = passed("ann", "WC-1", :rebuild)
+    move_to("home", id)
+    wait_days(61)
+    declare_season(round)
+
+    (tab, since) = (signed_in("admin").open_tab("/people"), checkpoint())
+    tab.type("Their name", "Fay")
+    tab.type("Their email", "home@example.com")
+    tab.type("Their role", "checker")
+    tab.click("Invite")
+    expect tab.is_visible(belongs_to_ed)
+    wait(1m)
+    expect since.outgoing_calls("MAIL").is_empty()
+    expect signed_in("admin")
+        .send(Server.people.list())
+        .filter(it => it.is_invited)
+        .map(it => (it.name, it.role))
+      == [("Ed", :volunteer)]
+    expect winners(round) == ["Ed 40"]
+    expect logbook_lines(id)[0] == "cy moved the repair from ann to Ed"
+
+    invite("Ed", "home@example.com")
+    anonymous().send(Server.reset.set_password(mailed_code("home", since), "a-password"))
+    expect signed_in("home").send(Server.account.me()).name == "Ed"
+  })
+}
+
+test "someone who has had no repair moved to them is renamed by a second invitation"
+    with scenarios {
+  play(() => {
+    invite("Gus", "gus@example.com")
+    id = account_of("gus")
+    invite("Angus", "gus@example.com")
+    expect signed_in("admin")
+      .send(Server.people.list())
+      .any(it => it.id == id and it.name == "Angus")
+  })
+}
