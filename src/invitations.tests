@@ -61,3 +61,41 @@ test "someone who has had no repair moved to them is renamed by a second invitat
       .any(it => it.id == id and it.name == "Angus")
   })
 }
+
+type Standing = waiting | expired | disabled | accepted
+
+test "whatever has become of someone and their repair, only their own name is invited at their address"
+    with scenarios {
+  set_time_limit(2m)
+  play(() => {
+    invite_all_four()
+    (id, since) = (passed("ann", "WC-1", :rebuild), checkpoint())
+    invite("Ed", "home@example.com")
+    (code, standing) = (mailed_code("home", since), each(Standing.all))
+    move_to("home", id)
+    if each(false, true) { move_to("bo", id) }
+    match standing {
+      :waiting => {}
+      :expired => wait_days(8)
+      :disabled => signed_in("admin").send(Server.people.set_disabled(account_of("home"), true))
+      :accepted => anonymous().send(Server.reset.set_password(code, "a-password"))
+    }
+
+    admin = signed_in("admin")
+    (everyone, refusing) = (admin.send(Server.people.list()), checkpoint())
+    for email in ["home@example.com", "HOME@Example.com"] {
+      for name in ["Fay", "Edna", "E d", "Éd", "bo"] {
+        expect invite(name, email, :coordinator) fails e and e.message == belongs_to_ed
+      }
+    }
+
+    wait(1m)
+    expect admin.send(Server.people.list()) == everyone
+    expect refusing.outgoing_calls("MAIL").is_empty()
+    match standing {
+      :waiting => expect anonymous().send(Server.reset.set_password(code, "a-password")) succeeds
+      :expired => expect invite(" ED\u{200b}", "home@example.com") succeeds
+      :disabled | :accepted => expect invite("Ed", "home@example.com") fails e and e.code == "taken"
+    }
+  })
+}

@@ -9,7 +9,7 @@ import ./model/item { Item }
 import ./model/points
 import ./model/repair { Repair }
 import ./roles { Role }
-import ./state { State }
+import ./state { State, name_key }
 
 // Whose repair it is can also change by a move, which has rules of its own.
 pub fn logs_only_own_work(before: State, after: State, tx: Tx) -> Bool {
@@ -70,6 +70,17 @@ pub fn keeps_names_in_moves(before: State, after: State) -> Bool {
     and after.names.all_changes(before.names, (id, _, new_name) => {
       new_name is not none or after.logbook.count_by(it => it.moved_to, id) == 0
     })
+}
+
+// Repairs, points and wins are shown under an account's current name, so whoever renamed it could
+// give them to someone else.
+pub fn renames_only_own_points(before: State, after: State, tx: Tx) -> Bool {
+  after.names.all_changes(before.names, (id, old_name, new_name) => {
+    (some(was), some(now)) = (old_name, new_name) else return true
+    id == tx.user_id
+      or name_key(was) == name_key(now)
+      or before.logbook.count_by(it => it.moved_to, id) == 0
+  })
 }
 
 pub fn is_judged_by_another_checker(before: State, after: State, tx: Tx) -> Bool {

@@ -250,6 +250,12 @@ pub State is saved_state.Stored {
     )
     proved require kept_moved_names
 
+    kept_holders = tx.keeps_rule(
+      "once a repair has been moved to someone, nobody else gives them a different name",
+      league_rules.renames_only_own_points(before, after, tx),
+    )
+    proved require kept_holders
+
     kept_fair_judging = tx.keeps_rule(
       "only a checker inspects a repair or records its return, and never their own",
       league_rules.is_judged_by_another_checker(before, after, tx),

@@ -186,6 +186,18 @@ test "whoever a repair is moved to has a name, and always will" {
     == unless(id == "di", rule)
 }
 
+test "once a repair has been moved to someone, nobody else gives them a different name" {
+  var before = with_names(State {})
+  entry = Entry { item_id: "1", author_id: "cy", date: day(0), event: :moved("ann", "bo") }
+  before.logbook.insert("1", entry)
+  (user_id, id, is_respelling) = (each("bo", "cy"), each("bo", "di"), each(false, true))
+  name: UserName = if is_respelling { " {id.upper_ascii()}" } else { "Fay" }
+  expect broken_by(user_id, :coordinator, before, (db, _) => db.names.put(id, name)) == unless(
+    id == "di" or user_id == "bo" or is_respelling,
+    "once a repair has been moved to someone, nobody else gives them a different name",
+  )
+}
+
 const fair_judging = "only a checker inspects a repair or records its return, and never their own"
 
 test "only a checker inspects a repair or records its return" {
