@@ -27,6 +27,7 @@ So that nobody is cheated:
 - Nobody makes more than 500 counted changes in a day.
 - Nothing in the logbook is ever changed or removed.
 - A new or changed name matches no other account's, including an invited or disabled one.
+- An invitation never gives one person's repairs, points or wins to another.
 - Only people who were invited see anything, and only coordinators see email addresses.
 
 Moves:
@@ -115,6 +116,7 @@ Moving a repair:
 - It's then the new person's in every way, and worth what it would have been had they logged it. Its description, grade, dates and season stay, and it needs no new inspection. It can be moved again.
 - The logbook still says who logged it. The card shows its latest move, which stays if its inspection is undone. Both show people under their current names.
 - Once a repair has been moved to someone, their invitation can't be withdrawn and its address can't be corrected, even if the repair has moved on. A coordinator can disable the account.
+- From then on, an invitation to their address under a name that doesn't match theirs is refused. The refusal names them, changes nothing and sends no mail. Until then, a second invitation renames someone who hasn't accepted.
 
 Dates:
 - A day ends at midnight in the workshop's time zone, which is UTC until a coordinator sets it.

@@ -212,7 +212,7 @@ test "someone who has only been invited finds the repair when they accept" with 
     (id, since) = (mend_new(signed_in("ann"), "WC-1"), checkpoint())
     signed_in("admin").send(Server.people.invite("ed", "ed@example.com", :volunteer))
     move_to("ed", id)
-    signed_in("admin").send(Server.people.invite("Edna", "ed@example.com", :volunteer))
+    signed_in("admin").send(Server.people.invite("Ed", "ed@example.com", :volunteer))
     wait(1m)
     anonymous().send(Server.reset.set_password(mailed_code("ed", since), "a-password"))
     expect look_at(signed_in("ed"), id).allowed == [:amend_repair]

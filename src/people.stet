@@ -12,7 +12,7 @@ import ./account { UserName }
 import ./account_mail
 import ./roles
 import ./roles { Role }
-import ./state { database, State }
+import ./state { database, State, name_key }
 
 // If the role went to whoever joined first, a stranger could take over a new server. If no
 // coordinator can sign in, a new ADMIN_EMAIL adds another, who can then disable the old ones.
@@ -72,9 +72,26 @@ data Invitation { name: UserName, email: Text, role: Role }
 
 Invitation is backend.Change {
   fn save(self, staff: Staff, edit db: State, edit tx: Tx) {
-    member = password_reset.invite(edit tx, @email, members.as_staff(staff), database)
+    member = password_reset.invite(edit tx, @email, members.as_staff(staff), database) catch e {
+      // Someone who has accepted or is disabled can't be invited again, but is named all the same.
+      if tx.members.by_name(@email) is some(holder) { check_same_person(db, holder.id, @name) }
+      fail e
+    }
+
+    check_same_person(db, member.id, @name)
     members.set_role(edit tx, member.id, @role.rank(), members.as_staff(staff), database)
     db.set_name(member.id, @name)
+  }
+}
+
+// A second invitation keeps the account, so under another name it would hand over their repairs.
+fn check_same_person(db: State, id: Text, name: Str) {
+  saved = db.names.get(id) else return
+  if name_key(saved) != name_key(name) and db.logbook.count_by(it => it.moved_to, id) > 0 {
+    fail calls.invalid(
+      "That address is {saved}'s, and a repair has been moved to them. Invite anyone else at another address.",
+      field: "email",
+    )
   }
 }
 
