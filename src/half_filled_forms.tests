@@ -1,12 +1,15 @@
 // What a form holds when someone comes back to it, and the workshop has moved on.
-import test_tabs { css }
-import server/scenarios
+import test_tabs { BrowserTab, css }
+import server/scenarios { wait }
 import ./account { signed_in }
 import ./inspections
 import ./main { play }
-import ./moves { invite_all_four }
+import ./move_screen { pick_person }
+import ./moves { invite_all_four, move_to }
 import ./repairs
-import ./workshop { look_at, mend_new, seen_by }
+import ./workshop { look_at, mend, mend_new, pass_as, return_as, seen_by, wheelchair }
+import ./equipment
+import ./returns
 
 fn send_back(id: Str) {
   di = signed_in("di")
@@ -38,5 +41,161 @@ test "Back doesn't put one repair's grade or note on the next" with scenarios, t
     tab.click("Pass WC-1")
     expect look_at(cy, id).repairs.last().map(it => (it.points, it.inspection?.note))
       == (5, some(""))
+  })
+}
+
+// Every form that's about one repair.
+type Form =
+  | pass_in_queue
+  | reason_in_queue
+  | pass_on_card
+  | reason_on_card
+  | its_return
+  | move
+  | reword
+
+// Opens it for Cy, in a tab that can go Forward to another screen even while a dialog is open.
+fn Form.open(self, id: Str) -> BrowserTab {
+  tab = signed_in("cy").open_tab(match self {
+    :pass_in_queue | :reason_in_queue => "/inspections"
+    :its_return => "/return?tag=WC-1"
+    else => "/equipment/{id}"
+  })
+
+  tab.click("Workbench")
+  tab.back()
+  @unfold(tab)
+  tab
+}
+
+// Presses whatever shows the form's fields, unless they're there already.
+fn Form.unfold(self, tab: BrowserTab) {
+  match self {
+    :reason_in_queue | :reason_on_card if tab.is_visible("Not ready: WC-1") =>
+      tab.click("Not ready: WC-1")
+    :move if tab.count(css("dialog")) == 0 => tab.click("Change repairer")
+    :reword if tab.count(css("dialog")) == 0 => tab.click("Reword")
+    else => {}
+  }
+}
+
+fn Form.fill(self, tab: BrowserTab) {
+  match self {
+    :pass_in_queue | :pass_on_card => {
+      tab.click("Rebuild: WC-1")
+      tab.type("Note (optional)", "Fine welding")
+    }
+    :reason_in_queue | :reason_on_card => tab.type("What still needs doing?", "The brake rubs")
+    :its_return => {
+      tab.type("Came back on", "2027-02-20")
+      tab.type("What's wrong with it?", "Brake slips")
+    }
+    :move => pick_person(tab, "b", "bo")
+    :reword => tab.type("What did you do?", "New wheel")
+  }
+}
+
+fn Form.entries(self, tab: BrowserTab) -> List<Text> {
+  match self {
+    :pass_in_queue | :pass_on_card => [
+      "{tab.count(css("input:checked"))}",
+      tab.value("Note (optional)"),
+    ]
+    :reason_in_queue | :reason_on_card => [tab.value("What still needs doing?")]
+    :its_return => [tab.value("Came back on"), tab.value("What's wrong with it?")]
+    :move => [tab.value("Who did it?")]
+    :reword => [tab.value("What did you do?")]
+  }
+}
+
+// Back follows a link or Forward. A tab that's offline gets all of the changes at once.
+type Absence = link | forward | reload | closed | offline
+
+// Leaves the screen while `meanwhile` happens, and returns to it.
+fn Absence.spend(self, edit tab: BrowserTab, meanwhile: fn()) {
+  address = tab.address()
+  match self {
+    :link if tab.count(css("dialog")) == 0 => tab.click("Workbench")
+    :link | :forward => tab.forward()
+    :closed => tab.close()
+    :reload | :offline => tab.set_network(:offline)
+  }
+
+  meanwhile()
+  if self is :reload | :offline { tab.set_network(:ok) }
+  match self {
+    :link | :forward => tab.back()
+    :closed => tab = signed_in("cy").open_tab(address)
+    :reload => tab.reload()
+    :offline => wait(2m)
+  }
+}
+
+// Adds a repair that the form can be opened for. They all have one repairer, date and description,
+// so nothing that's shown tells them apart.
+fn Form.add_repair(self, id: Str) {
+  di = signed_in("di")
+  match look_at(di, id).stage {
+    :in_use => return_as(di, id, 0)
+    :awaiting_inspection => send_back(id)
+    else => {}
+  }
+
+  mend(signed_in(@repairer()), id)
+  if self is :its_return { pass_as(di, id, :tricky) }
+}
+
+fn Form.repairer(self) -> Str {
+  if self is :reword { "cy" } else { "ann" }
+}
+
+// The repair that takes its place is the next one, one with the same number, or the one before.
+type Swap = followed | withdrawn | reinstated
+
+fn Form.swap_repair(self, id: Str, swap: Swap) {
+  di = signed_in("di")
+  if swap is not :followed {
+    if self is :its_return { di.send(Server.inspections.undo(seen_by(di, id))) }
+    withdraw(@repairer(), id)
+  }
+
+  match (swap, self) {
+    (:reinstated, :its_return) => di.send(Server.returns.undo(seen_by(di, id)))
+    (:reinstated, _) => di.send(Server.inspections.undo(seen_by(di, id)))
+    else => @add_repair(id)
+  }
+}
+
+test "nothing that was entered for one repair is filled in for another" with scenarios, test_tabs {
+  set_time_limit(5m)
+  play(() => {
+    invite_all_four()
+    form = each(Form.all)
+    id = signed_in("cy").send(Server.equipment.book_in(wheelchair("WC-1"), "Flat tyre"))
+    for _ in 0..2 { form.add_repair(id) }
+    var tab = form.open(id)
+    untouched = form.entries(tab)
+    form.fill(tab)
+
+    swap = each(Swap.all)
+    each(Absence.all).spend(edit tab, () => form.swap_repair(id, swap))
+    form.unfold(tab)
+    expect form.entries(tab) == untouched
+  })
+}
+
+test "a grade or a return's date stays with its repair if that's only moved"
+    with scenarios, test_tabs {
+  set_time_limit(2m)
+  play(() => {
+    invite_all_four()
+    form = each(Form.pass_in_queue, Form.pass_on_card, Form.its_return)
+    id = signed_in("cy").send(Server.equipment.book_in(wheelchair("WC-1"), "Flat tyre"))
+    form.add_repair(id)
+    var tab = form.open(id)
+    form.fill(tab)
+    entered = form.entries(tab)[0]
+    each(Absence.all).spend(edit tab, () => move_to("bo", id, mover: "di"))
+    expect form.entries(tab)[0] == entered
   })
 }
