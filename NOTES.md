@@ -20,6 +20,7 @@ So that nobody is cheated:
 - An inspection is only undone on the day it was made. While it stands, only its grade can change, and only while the points are provisional.
 - A repair whose points are secure is never regraded or removed, and what it took from an offer never changes.
 - A repair doesn't change while another follows it.
+- What a checker entered for one repair is never filled in for another.
 - Once an item has been booked in, a change of time zone never turns the date back.
 - Once one of an item's repairs has passed, only a checker changes its tag, and not if the latest repair is their own.
 - A new or changed tag has a letter or digit, and matches no other item's.

@@ -199,3 +199,17 @@ test "a grade or a return's date stays with its repair if that's only moved"
     expect form.entries(tab)[0] == entered
   })
 }
+
+test "a question about one repair is dropped when another takes its place"
+    with scenarios, test_tabs {
+  play(() => {
+    invite_all_four()
+    (cy, form) = (signed_in("cy"), Form.its_return)
+    id = cy.send(Server.equipment.book_in(wheelchair("WC-1"), "Flat tyre"))
+    form.add_repair(id)
+    var tab = cy.open_tab("/equipment/{id}")
+    tab.click("Undo inspection")
+    Absence.offline.spend(edit tab, () => form.swap_repair(id, :withdrawn))
+    expect not tab.is_visible("Undo it") and look_at(cy, id).stage is :in_use
+  })
+}

@@ -34,6 +34,22 @@ export query of_item(_user: User, db: State, id: Text) -> List<ShownEntry> {
   })
 }
 
+// The id of the entry that logged the item's latest repair. Its number wouldn't tell it from all
+// others, since that's used again if it's withdrawn.
+pub fn latest_repair_key(db: State, id: Str) -> Text? {
+  var withdrawn_count = 0
+  for row in db.logbook.all_with_key(it => it.item, id).reversed() {
+    match row.value().event {
+      :withdrawn => withdrawn_count += 1
+      :logged if withdrawn_count == 0 => return row.key()
+      :logged => withdrawn_count -= 1
+      else => {}
+    }
+  }
+
+  none
+}
+
 // Who last changed a repair's grade, and the grade that it had passed with.
 pub data Regrade { repair_number: Int, passed_as: Grade, author: Text, date: Date }
 

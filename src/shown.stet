@@ -72,7 +72,8 @@ pub data ShownItem {
   since: Date,
   offer: Int,
   repairs: List<ShownRepair>,
-  regrades: List<Regrade> = [],  // only for the item's own screen, so that lists skip the logbook
+  repair_key: Text?,  // The latest repair's. A form that's about it needs this as its `key`.
+  regrades: List<Regrade> = [],  // only for the item's own screen, so that lists needn't retrace the logbook
   moves: List<Move> = [],  // likewise
   seasons: List<RepairSeason> = [],  // also only for one item
   allowed: List<Action>,
@@ -97,6 +98,7 @@ pub fn item_of(db: State, viewer: Actor, id: Str, item: Item) -> ShownItem {
     since: item.stage_began(),
     offer: item.offer(),
     repairs: repairs_of(db, viewer.today, id, item),
+    repair_key: logbook.latest_repair_key(db, id),
     today: viewer.today,
     allowed: access.allowed(viewer, item),
   }

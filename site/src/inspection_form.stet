@@ -12,6 +12,7 @@ pub view InspectionForm(item: ShownItem) {
   var is_sending_back = false
 
   <form
+    key={item.repair_key}
     on.submit={
       if @is_sending_back {
         await Server.inspections.send_back(@decision.seen, form)

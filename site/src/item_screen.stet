@@ -42,7 +42,7 @@ view ItemScreen(id: Text) at "/equipment/{id}" in Shell {
           <RepairCard repair={repair} move={move} regrade={regrade} season={season}>
             if repair.number == @item.repairs.size {
               if @item.allowed.has(:inspect) { <InspectionForm item={@item}/> }
-              <Corrections item={@item} repair={repair}/>
+              <Corrections item={@item} repair={repair} key={@item.repair_key}/>
             }
           </RepairCard>
         }

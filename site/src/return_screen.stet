@@ -43,7 +43,7 @@ view ChosenItem(id: Text) {
 
   <ItemHeading id={id} details={item.details}/>
   if item.allowed.has(:record_return) {
-    <ReturnForm item={item} repair={repair}/>
+    <ReturnForm item={item} repair={repair} key={item.repair_key}/>
   } else if item.stage is :in_use {
     <p class="alert">"This was your own repair, so another checker has to record its return."</p>
   }
@@ -59,6 +59,7 @@ view ReturnForm(item: ShownItem, repair: ShownRepair) {
   live date = if @typed_date is some(typed) { Date.parse(typed) } else { @default_date }
 
   <form
+    key={item.repair_key}
     on.submit={
       id = item.id
       await Server.returns.record(@decision.seen, form)
