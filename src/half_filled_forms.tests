@@ -1,13 +1,13 @@
 // What a form holds when someone comes back to it, and the workshop has moved on.
 import test_tabs { BrowserTab, css }
 import server/scenarios { wait }
-import ./account { signed_in }
+import ./account { joined, signed_in }
 import ./inspections
 import ./main { play }
 import ./move_screen { pick_person }
 import ./moves { invite_all_four, move_to }
 import ./repairs
-import ./workshop { look_at, mend, mend_new, pass_as, return_as, seen_by, wheelchair }
+import ./workshop { checker, look_at, mend, mend_new, pass_as, return_as, seen_by, wheelchair }
 import ./equipment
 import ./returns
 
@@ -211,5 +211,27 @@ test "a question about one repair is dropped when another takes its place"
     tab.click("Undo inspection")
     Absence.offline.spend(edit tab, () => form.swap_repair(id, :withdrawn))
     expect not tab.is_visible("Undo it") and look_at(cy, id).stage is :in_use
+  })
+}
+
+// Ann's Tricky repair passes on 1 March, and Cy opens its return at 23:50 on 31 March.
+fn open_return_before_midnight() -> BrowserTab {
+  pass_as(checker("cy"), mend_new(joined("ann"), "WC-1"), :tricky)
+  wait(24h * 30 + 14h + 50m)
+  signed_in("cy").open_tab("/return?tag=WC-1")
+}
+
+test "Back after midnight leaves a return on its thirtieth day" with scenarios, test_tabs {
+  play(() => {
+    tab = open_return_before_midnight()
+    tab.type("What's wrong with it?", "Brake slips")
+    tab.click(css(".item-heading a"))
+    wait(15m)
+    tab.back()
+    expect tab.value("What's wrong with it?") == "Brake slips"
+    expect tab.value("Came back on") == "2027-03-31"
+    expect tab.has_text(css(".alert"), "That's day 30, so ann's 20 points will be cancelled")
+    tab.click("Record the return")
+    expect tab.is_visible("20 points on offer")
   })
 }
