@@ -235,3 +235,65 @@ test "Back after midnight leaves a return on its thirtieth day" with scenarios, 
     expect tab.is_visible("20 points on offer")
   })
 }
+
+// A checker's steps on a return's form. Midnight comes between the first and the second.
+type Entering = nothing | fault | date(Text) | both
+
+fn Entering.make(self, tab: BrowserTab) {
+  match self {
+    :nothing => {}
+    :fault => tab.type("What's wrong with it?", "Brake slips")
+    :date(text) => tab.type("Came back on", text)
+    :both => {
+      Entering.date("2027-03-20").make(tab)
+      Entering.fault.make(tab)
+    }
+  }
+}
+
+test "a checker who comes back to a return finds it as if they had stayed"
+    with scenarios, test_tabs {
+  set_time_limit(3m)
+  play(() => {
+    var tab = open_return_before_midnight()
+    tab.click("Workbench")
+    tab.back()
+    (before, after, date) = each(
+      (Entering.nothing, Entering.nothing, "2027-04-01"),
+      (Entering.nothing, Entering.fault, "2027-04-01"),
+      (Entering.fault, Entering.nothing, "2027-03-31"),
+      (Entering.fault, Entering.date("2027-04-01"), "2027-04-01"),
+      (Entering.date("2027-03-20"), Entering.nothing, "2027-03-20"),
+      (Entering.date("2027-03-20"), Entering.date("2027-03-31"), "2027-03-31"),
+      (Entering.both, Entering.nothing, "2027-03-20"),
+    )
+    before.make(tab)
+    if after is not :nothing { wait(15m) }
+    after.make(tab)
+    fault = tab.value("What's wrong with it?")
+
+    // They go away twice, and the first time may be over midnight.
+    absence = each(Absence.all)
+    for _ in 0..2 {
+      absence.spend(edit tab, () => wait(15m))
+      expect Form.its_return.entries(tab) == [date, fault]
+      expect tab.has_text(css(".alert"), "will be cancelled") == (date != "2027-04-01")
+    }
+
+    tab.type("What's wrong with it?", "Brake slips badly")
+    tab.click("Record the return")
+    expect tab.texts(css(".repair .badge"))
+      == [if date == "2027-04-01" { "Secure" } else { "Cancelled" }]
+  })
+}
+
+test "a return that was cancelled leaves no date behind" with scenarios, test_tabs {
+  play(() => {
+    tab = open_return_before_midnight()
+    tab.type("What's wrong with it?", "Brake slips")
+    tab.click("Cancel")
+    wait(15m)
+    tab.back()
+    expect Form.its_return.entries(tab) == ["2027-04-01", ""]
+  })
+}
