@@ -125,5 +125,5 @@ Dates:
 - The thirty days start on the day that a repair passes inspection, which is day 0. One that passes on 1 March has its thirtieth day on 31 March, and is safe on 1 April.
 - A return may be recorded any time after its date. So one that's dated day 28 and recorded on day 40 cancels points that were shown as secure. The checker is warned first, and the logbook keeps both dates.
 - A change of time zone may move the date on, which ends everyone's thirty days up to a day early and starts a new day for the daily limit. It isn't in any logbook.
-- A return's form offers today's date. That stays put once the checker has begun to describe the fault, unless they reload the page.
+- A return's form offers today's date. That stays put once the checker has begun to fill it in, and comes back with what they typed after Back or a reload. A form that they open afresh offers today's date again.
 - Once an item has been booked in, a change of time zone is refused while the date there is earlier. It can be made once that date has caught up. A zone that's a whole day behind takes two changes.

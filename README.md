@@ -105,7 +105,7 @@ Other requests, such as undoing, rewording or correcting details, are proved onl
 - Which season Standings opens on, a volunteer's places and wins in seasons, the season on a repair's card, the warning that results will stand, and the list of repairs that have changed since a declaration.
 - Which items are on the workbench and in the checkers' lists, the names and tags beside the figures, and the order of every list but the league.
 - Everything on the page. Its figures and lists are compared with answers worked out by hand. Each link in the menu is followed, and the screens that show a person's or a season's name are measured with the longest one.
-- That what was entered for one repair isn't filled in for another, in each form, after Back, a reload, a closed tab or a lost network.
+- That what was entered for one repair isn't filled in for another, in each form, after Back, a reload, a closed tab or a lost network. That a return keeps its date through those, and over midnight.
 - Who gave each grade on a repair's card, which is read from the logbook. It's tried on generated histories.
 - Which checkers a repair may be moved to. Two of them take generated steps, and a move to each is tried after every one.
 - The latest move on a repair's card, the names shown for a move, the list of people to move it to, and that a move isn't counted toward the daily limit.

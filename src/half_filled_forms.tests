@@ -224,6 +224,11 @@ fn open_return_before_midnight() -> BrowserTab {
 test "Back after midnight leaves a return on its thirtieth day" with scenarios, test_tabs {
   play(() => {
     tab = open_return_before_midnight()
+    if each(false, true) {
+      tab.type("Tag", "wc")
+      tab.click(css("[role=option]"))
+    }
+
     tab.type("What's wrong with it?", "Brake slips")
     tab.click(css(".item-heading a"))
     wait(15m)

@@ -1,5 +1,6 @@
 // Recording a return. The checker sees what it will do to the points before they save it.
 import calls
+import form_state
 import locale
 import router
 import time { Date }
@@ -58,7 +59,12 @@ view ReturnForm(item: ShownItem, repair: ShownRepair) {
   live default_date = @begun_on else item.today
   live date = if @typed_date is some(typed) { Date.parse(typed) } else { @default_date }
 
+  fn begin() {
+    if @begun_on is none { await form_state.enter("return", "begun_on", "{item.today}") }
+  }
+
   <form
+    id="return"
     key={item.repair_key}
     on.submit={
       id = item.id
@@ -67,13 +73,19 @@ view ReturnForm(item: ShownItem, repair: ShownRepair) {
       router.push("/equipment/{id}")
     }
   >
+    // Back and a reload put back fields, and not vars. This one comes first, since a typed date
+    // is only put back if its default is as it was.
+    <input name="begun_on" hidden on.input={@begun_on = Date.parse(value)}/>
     <Field
       label="Came back on"
       name="date"
       type="date"
       value="{@default_date}"
       required
-      on.input={@typed_date = value}
+      on.input={
+        @typed_date = value
+        await begin()
+      }
     />
     if @date is some(date) and date <= item.today {
       season = item.seasons.first_where(it => it.repair_number == repair.number)
@@ -85,7 +97,7 @@ view ReturnForm(item: ShownItem, repair: ShownRepair) {
         name="fault"
         required
         placeholder="Describe the fault, but don't name the borrower."
-        on.input={@begun_on = @default_date}
+        on.input={await begin()}
       ></textarea>
     </label>
     <footer>
