@@ -2,10 +2,12 @@
 import test_tabs { BrowserTab, css }
 import server/scenarios
 import ./account { signed_in }
+import ./equipment { Gap, Unseen }
 import ./main { play }
-import ./moves { invite_all_four }
+import ./model/item { Details }
+import ./moves { account_of, invite_all_four }
 import ./people
-import ./workshop { mend_new }
+import ./workshop { look_at, mend_new, wheelchair }
 
 fn offered(tab: BrowserTab, field: Str, typed: Str) -> List<Text> {
   tab.type(field, typed)
@@ -24,5 +26,48 @@ test "Change repairer finds people despite extra spaces" with scenarios, test_ta
     expect offered(tab, "Who did it?", "Ann ") == ["ann", "Ann B"]
     expect offered(tab, "Who did it?", "Mary Lee") == ["Mary Lee"]
     expect offered(tab, "Who did it?", "Zed").is_empty() and tab.is_visible("Nobody has that name.")
+  })
+}
+
+data Spelling { marks: [Unseen; 3], gaps: [Gap; 3], is_upper: Bool }
+
+// Two words, the second with a capital that few searches know.
+fn Spelling.text(self) -> Text {
+  (mark, gap) = (@marks.map(it => it.text), @gaps.map(it => it.text))
+  (first, last) = if @is_upper { ("ZOE\u{308}", "ⱢEE") } else { ("zoë", "ɫee") }
+  "{mark[0]}{gap[0]}{first}{mark[1]}{gap[1]}{last}{gap[2]}{mark[2]}"
+}
+
+test "any spelling of a name offers just that person, who can then be given the repair" (
+  saved: Spelling,
+  typed: Spelling,
+) with scenarios, test_tabs {
+  set_time_limit(2m)
+  play(() => {
+    admin = signed_in("admin")
+    admin.send(Server.people.invite(saved.text(), "zoe@example.com", :volunteer))
+    admin.send(Server.people.invite("Zoë Long", "long@example.com", :volunteer))
+    id = mend_new(admin, "WC-1")
+    tab = admin.open_tab("/equipment/{id}")
+    tab.click("Change repairer")
+    expect offered(tab, "Who did it?", typed.text().replace("\n", " ")).size == 1
+    tab.click(css("[role=option]"))
+    tab.click("Move it")
+    expect look_at(admin, id).repairs[0].repairer.id == account_of("zoe")
+  })
+}
+
+test "any spelling of a model suggests just that item" (saved: Spelling, typed: Spelling)
+    with scenarios, test_tabs {
+  set_time_limit(2m)
+  play(() => {
+    admin = signed_in("admin")
+    for (tag, model) in [("WC-1", saved.text()), ("WC-2", Text("Zoë Long"))] {
+      _ = admin.send(Server.equipment.book_in(Details { ..wheelchair(tag), model }, "Flat tyre"))
+    }
+
+    tab = admin.open_tab("/log")
+    tab.type("Tag", typed.text().replace("\n", " "))
+    expect tab.texts(css("[role=option] strong")) == ["WC-1"]
   })
 }
