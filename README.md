@@ -112,7 +112,7 @@ Other requests, such as undoing, rewording or correcting details, are proved onl
 - That visitors see nothing, and only coordinators see email addresses. A scene is played twice with one address changed, and the replies to volunteers, checkers and visitors have to be the same.
 - People acting at once, lost replies, restarts, and a workshop of 2,000 items and 1,000 seasons. The menu's queries are held to a memory limit. The lists and the standings aren't (How much it holds, above).
 - Accounts and invitations.
-- Which tags and names match, on generated spellings, and that each field and search finds an item by any spelling of its tag.
+- Which tags and names match, on generated spellings, and that each field and search finds an item by any spelling of its tag. That Change repairer finds a person by any spelling of their name.
 - That data from an earlier release opens with no seasons, and stays usable (src/old_data.tests).
 
 ## Finding your way

@@ -11,3 +11,6 @@ pub fn tidied(typed: Str) -> Text {
 
   unicode.words(visible).join(" ")
 }
+
+// Two names match if these are the same. A search looks for one of these in another.
+pub fn name_key(name: Str) -> Text { unicode.name_key(tidied(name)) }

@@ -3,13 +3,14 @@
 import time { Date }
 import server/saved_state { Tx }
 import ../share/tags
+import ../share/typed_text { name_key }
 import ./logbook
 import ./model/entry { Event }
 import ./model/item { Item }
 import ./model/points
 import ./model/repair { Repair }
 import ./roles { Role }
-import ./state { State, name_key }
+import ./state { State }
 
 // Whose repair it is can also change by a move, which has rules of its own.
 pub fn logs_only_own_work(before: State, after: State, tx: Tx) -> Bool {

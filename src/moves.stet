@@ -1,11 +1,12 @@
 // Moving a repair that was logged under the wrong person to the one who did it.
 import calls { Seen }
 import server/backend { Tx, User }
+import ../share/typed_text { name_key }
 import ./access { Version }
 import ./model/outcome { outcomes }
 import ./model/repair { Repair }
 import ./shown { Person }
-import ./state { State, name_key }
+import ./state { State }
 
 // Everyone who has an account, including the invited and the disabled, in order of name.
 export query people(user: User, db: State) -> List<Person> {

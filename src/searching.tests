@@ -38,6 +38,9 @@ fn Spelling.text(self) -> Text {
   "{mark[0]}{gap[0]}{first}{mark[1]}{gap[1]}{last}{gap[2]}{mark[2]}"
 }
 
+// A search's field can't hold a line break.
+fn Spelling.on_one_line(self) -> Text { @text().replace("\n", " ") }
+
 test "any spelling of a name offers just that person, who can then be given the repair" (
   saved: Spelling,
   typed: Spelling,
@@ -50,7 +53,7 @@ test "any spelling of a name offers just that person, who can then be given the 
     id = mend_new(admin, "WC-1")
     tab = admin.open_tab("/equipment/{id}")
     tab.click("Change repairer")
-    expect offered(tab, "Who did it?", typed.text().replace("\n", " ")).size == 1
+    expect offered(tab, "Who did it?", typed.on_one_line()).size == 1
     tab.click(css("[role=option]"))
     tab.click("Move it")
     expect look_at(admin, id).repairs[0].repairer.id == account_of("zoe")
@@ -67,7 +70,7 @@ test "any spelling of a model suggests just that item" (saved: Spelling, typed: 
     }
 
     tab = admin.open_tab("/log")
-    tab.type("Tag", typed.text().replace("\n", " "))
+    tab.type("Tag", typed.on_one_line())
     expect tab.texts(css("[role=option] strong")) == ["WC-1"]
   })
 }

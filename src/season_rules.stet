@@ -2,7 +2,8 @@
 // change with those after it.
 import time { Date }
 import server/saved_state { Tx }
-import ./state { State, name_key }
+import ../share/typed_text { name_key }
+import ./state { State }
 
 pub fn leaves_seasons_alone(before: State, after: State) -> Bool {
   after.seasons.all_changes(before.seasons, (_, _, _) => false)

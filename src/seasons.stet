@@ -3,13 +3,13 @@ import calls { Edit, Seen }
 import time { Date }
 import server/backend { Now, Staff, Tx, User }
 import ../share/season_stages { SeasonStage }
-import ../share/typed_text { tidied }
+import ../share/typed_text { name_key, tidied }
 import ./access
 import ./model/season { SavedSeason, Season, SeasonName }
 import ./results
 import ./shown { ShownRepair }
 import ./standings { Standing }
-import ./state { State, name_key }
+import ./state { State }
 
 pub data ShownSeason {
   key id: Text,

@@ -73,8 +73,9 @@ pub data ShownItem {
   offer: Int,
   repairs: List<ShownRepair>,
   repair_key: Text?,  // The latest repair's. A form that's about it needs this as its `key`.
-  regrades: List<Regrade> = [],  // only for the item's own screen, so that lists needn't retrace the logbook
-  moves: List<Move> = [],  // likewise
+  // only for the item's own screen, so that lists needn't retrace the logbook
+  regrades: List<Regrade> = [],
+  moves: List<Move> = [],            // likewise
   seasons: List<RepairSeason> = [],  // also only for one item
   allowed: List<Action>,
   today: Date,

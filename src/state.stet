@@ -3,12 +3,11 @@
 import calls
 import time { Date }
 import tzdata
-import unicode
 import server/members
 import server/saved_state
 import server/store
 import ../share/tags
-import ../share/typed_text { tidied }
+import ../share/typed_text { name_key }
 import ./league_rules
 import ./model/entry { Entry, Event }
 import ./model/item { Item }
@@ -20,9 +19,6 @@ import ./season_rules
 // A form shows the message that follows each `where`.
 pub type UserName = Text
   where not it.is_blank() and it.char_count() <= 100, "Enter a name of up to 100 characters."
-
-// Two names match if these are the same.
-pub fn name_key(name: Str) -> Text { unicode.name_key(tidied(name)) }
 
 pub data NameIndexes { name: store.Index<Text> }
 

@@ -3,16 +3,18 @@ import calls { Seen }
 import text_search
 import widgets/combobox { Option, SearchableSelect }
 import widgets/dialog { Dialog }
+import ../../share/typed_text { name_key }
 import ../../src/access { Version }
 import ../../src/moves
 import ../../src/shown { ShownRepair }
 
 pub view MoveDialog(repair: ShownRepair, seen: Seen<Version>, on.close) {
   var search = ""
+  live wanted = name_key(@search)
   live people = Server.moves.people()
   live options = @people.map(everyone => {
     everyone
-      .filter(it => text_search.contains(it.name, @search))
+      .filter(it => text_search.contains(name_key(it.name), @wanted))
       .map(it => Option { value: it.id, label: it.name })
   })
 

@@ -2,7 +2,7 @@
 import text_search
 import widgets/combobox { Combobox }
 import ../../share/tags
-import ../../share/typed_text { tidied }
+import ../../share/typed_text { name_key }
 import ../../src/equipment { ListedItem }
 import ./parts { describe }
 
@@ -30,11 +30,14 @@ pub view SeveralMatches(spellings: List<Text>) {
 }
 
 pub view TagField(edit tag: Text, suggested: List<ListedItem>, ...Combobox) {
-  live wanted = tidied(@tag)
+  live wanted = name_key(@tag)
   live wanted_key = tags.key_of(@tag)
-  live matches = suggested.filter(item => {
-    text_search.contains("{item.details.tag} {describe(item.details)}", @wanted)
-      or tags.keys_match(item.tag_key, @wanted_key)
+  live searched = suggested.map(item => {
+    (name_key("{item.details.tag} {describe(item.details)}"), copy item)
+  })
+  live matches = @searched.filter_map(((text, item)) => {
+    is_found = text_search.contains(text, @wanted) or tags.keys_match(item.tag_key, @wanted_key)
+    if is_found { some(copy item) } else { none }
   })
 
   <div>
