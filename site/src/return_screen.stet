@@ -59,7 +59,9 @@ view ReturnForm(item: ShownItem, repair: ShownRepair) {
   live default_date = @begun_on else item.today
   live date = if @typed_date is some(typed) { Date.parse(typed) } else { @default_date }
 
-  fn begin() {
+  action begin() {
+    skip if running
+
     if @begun_on is none { await form_state.enter("return", "begun_on", "{item.today}") }
   }
 
@@ -75,7 +77,7 @@ view ReturnForm(item: ShownItem, repair: ShownRepair) {
   >
     // Back and a reload put back fields, and not vars. This one comes first, since a typed date
     // is only put back if its default is as it was.
-    <input name="begun_on" hidden on.input={@begun_on = Date.parse(value)}/>
+    <input name="begun_on" aria-label="Begun on" hidden on.input={@begun_on = Date.parse(value)}/>
     <Field
       label="Came back on"
       name="date"
@@ -84,7 +86,7 @@ view ReturnForm(item: ShownItem, repair: ShownRepair) {
       required
       on.input={
         @typed_date = value
-        await begin()
+        begin()
       }
     />
     if @date is some(date) and date <= item.today {
@@ -97,7 +99,7 @@ view ReturnForm(item: ShownItem, repair: ShownRepair) {
         name="fault"
         required
         placeholder="Describe the fault, but don't name the borrower."
-        on.input={await begin()}
+        on.input={begin()}
       ></textarea>
     </label>
     <footer>
