@@ -69,7 +69,7 @@ pub fn of_repairs(db: State, repairs: [ShownRepair]) -> List<RepairSeason> {
 export mutation add(_staff: Staff, edit db: State, edit tx: Tx, details: Season) -> Text {
   id = tx.new_id()
   if db.seasons.has(id) { panic("a new id is never in use") }
-  season = fitted(db, id, details)
+  season = fitted_as_new(db, id, details)
   db.seasons.put(id, SavedSeason { details: season })
   db.log_season(edit tx, id, season, :added)
   id
@@ -127,6 +127,16 @@ fn fitted(db: State, id: Str, season: Season) -> Season {
   }
 
   Season { ..season, name }
+}
+
+// The proof that `State.rules` keeps the seasons' names apart needs this claim for `add`. On
+// `fitted` itself, it would hide what the proofs for `change` need.
+fn fitted_as_new(db: State, id: Str, season: Season) -> Season {
+  claim if succeeds and db.seasons.row(id) is none {
+    db.seasons.count_by(it => it.name, name_key(result.name)) == 0
+  }
+
+  fitted(db, id, season)
 }
 
 fn first_overlap(db: State, id: Str, season: Season) -> Season? {
