@@ -1,5 +1,6 @@
 // A checker isn't given a repair that they've judged, even if it was someone else's at the time.
 import calls { Edit, Seen }
+import tasks
 import server/scenarios { kill, start }
 import ../share/grades { Grade }
 import ./account { signed_in }
@@ -242,5 +243,27 @@ test "after any steps, a repair can go to just the checkers who haven't judged i
         }
       }
     }
+  })
+}
+
+test "of a move to a checker and their change of its tag, just one is saved" with scenarios {
+  play(() => {
+    invite_all_four()
+    (cy, di, id) = (signed_in("cy"), signed_in("di"), mend_new(signed_in("ann"), "WC-1"))
+    pass_as(di, id, :rebuild)
+    (seen, cy_id) = (seen_by(di, id), account_of("cy"))
+    retagging = Server.equipment.edit_details(id, Edit.of(wheelchair("WC-1"), wheelchair("WC-2")))
+    simulate(only: [], () => {
+      replies = tasks.map_index(2, i => if i == 0 {
+        di.post_call(Server.moves.move(seen, cy_id))
+      } else {
+        cy.post_call(retagging)
+      })
+
+      (is_moved, item) = (replies[0].status() == 200, look_at(di, id))
+      expect (replies[1].status() == 200) == not is_moved
+      expect "{item.repairs[0].repairer.name} {item.details.tag}"
+        == if is_moved { "cy WC-1" } else { "ann WC-2" }
+    })
   })
 }
