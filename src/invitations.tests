@@ -3,6 +3,7 @@ import test_tabs
 import server/scenarios { anonymous, checkpoint, wait }
 import ./account { mailed_code, signed_in }
 import ./main { play }
+import ./move_screen { pick_person }
 import ./moves { account_of, invite_all_four, logbook_lines, move_to }
 import ./people
 import ./reset
@@ -10,7 +11,7 @@ import ./results { declare_season, winners }
 import ./roles { Role }
 import ./season_standings { passed }
 import ./seasons { add_rounds }
-import ./workshop { wait_days }
+import ./workshop { look_at, wait_days }
 
 fn invite(name: Str, email: Str, role: Role = :volunteer) {
   signed_in("admin").send(Server.people.invite(name, email, role))
@@ -97,5 +98,26 @@ test "whatever has become of someone and their repair, only their own name is in
       :expired => expect invite(" ED\u{200b}", "home@example.com") succeeds
       :disabled | :accepted => expect invite("Ed", "home@example.com") fails e and e.code == "taken"
     }
+  })
+}
+
+test "a checker who has picked someone doesn't move a repair to whoever is invited in their place"
+    with scenarios, test_tabs {
+  play(() => {
+    invite_all_four()
+    (cy, id) = (signed_in("cy"), passed("ann", "WC-1", :rebuild))
+    invite("Ed", "home@example.com")
+    tab = cy.open_tab("/equipment/{id}")
+    tab.click("Change repairer")
+    pick_person(tab, "e", "Ed")
+    invite("Fay", "home@example.com")
+    wait(5s)
+    tab.click("Move it")
+    expect look_at(cy, id).repairs[0].repairer.name == "ann"
+    expect tab.is_visible("Their name has changed. Choose again.")
+
+    pick_person(tab, "f", "Fay")
+    tab.click("Move it")
+    expect look_at(cy, id).repairs[0].repairer.name == "Fay"
   })
 }
