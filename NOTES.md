@@ -112,6 +112,7 @@ Mistakes:
 Moving a repair:
 - It can go to anyone who has an account, including an invited or disabled one. A move to whoever has it is refused, and so is one from a screen that's out of date.
 - The list is searched by any part of a name. That ignores capitals, accents, invisible characters and extra spaces, in the name and in what's typed. So do a Tag field's suggestions.
+- If the page learns that the person who was picked now has a different name, the checker has to pick again.
 - Saved accounts that share a name are numbered in the list, as in "Ann (2 of 3)". To tell which is which, one of them has to change their name.
 - A checker may move their own repair away, and may then inspect it. They may also move one to themselves, and then reword it if it's awaiting inspection. That's so even if they undid their own inspection of it, or recorded a return that someone else undid.
 - Undoing a sending back counts as undoing an inspection. What an earlier release saved counts too, apart from changes of tag, but its moves stand.

@@ -15,13 +15,25 @@ pub view MoveDialog(repair: ShownRepair, seen: Seen<Version>, on.close) {
   live options = @people.map(everyone => {
     everyone
       .filter(it => text_search.contains(name_key(it.name), @wanted))
-      .map(it => Option { value: it.id, label: it.name })
+      .map(it => Option { value: "{it.id} {name_key(it.name)}", label: it.name })
   })
+
+  // A choice has the name that was picked too, since a second invitation may have given that
+  // account to someone else.
+  fn move(to_id: Text) {
+    (id, picked_key) = to_id.cut(' ')
+    if @people?.any(it => it.id == id and name_key(it.name) != picked_key) == true {
+      fail calls.invalid("Their name has changed. Choose again.", field: "to_id")
+    }
+
+    await Server.moves.move(seen, id)
+  }
 
   <Dialog aria-label="Change the repairer" on.close={on.close()}>
     <form
       on.submit={
-        await Server.moves.move(seen, form)
+        // allow(unchecked-edit): the field starts empty, and `seen` notices a change to the item.
+        await move(form)
         await on.close()
       }
     >
