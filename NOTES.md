@@ -114,9 +114,9 @@ Moving a repair:
 - The list is searched by any part of a name. That ignores capitals, accents, invisible characters and extra spaces, in the name and in what's typed. So do a Tag field's suggestions.
 - If the page learns that the person who was picked now has a different name, the checker has to pick again.
 - Saved accounts that share a name are numbered in the list, as in "Ann (2 of 3)". To tell which is which, one of them has to change their name.
+- A moved repair is the new person's in every way, and worth what it would have been had they logged it. Its description, grade, dates and season stay, and it needs no new inspection. It can be moved again.
 - A checker may move their own repair away, and may then inspect it. They may also move one to themselves, and then reword it if it's awaiting inspection. That's so even if they undid their own inspection of it, or recorded a return that someone else undid.
-- Undoing a sending back counts as undoing an inspection. What an earlier release saved counts too, apart from changes of tag, but its moves stand.
-- It's then the new person's in every way, and worth what it would have been had they logged it. Its description, grade, dates and season stay, and it needs no new inspection. It can be moved again.
+- Undoing a sending back counts as undoing an inspection. Undoings that an earlier release saved count too, but its changes of tag don't, and its moves stand.
 - The logbook still says who logged it. The card shows its latest move, which stays if its inspection is undone. Both show people under their current names.
 - Once a repair has been moved to someone, their invitation can't be withdrawn and its address can't be corrected, even if the repair has moved on. A coordinator can disable the account.
 - From then on, an invitation to their address under a name that doesn't match theirs is refused. The refusal names them, changes nothing and sends no mail. Until then, a second invitation renames someone who hasn't accepted.

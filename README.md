@@ -91,6 +91,7 @@ Other requests, such as undoing, rewording or correcting details, are proved onl
 - Several rules rely on lookups that are only tested: who regraded or otherwise judged a repair, who has had one moved to them, which changes count toward someone's daily limit, and which tags or names match. A slip there could let a bad change through, or refuse a good one.
 - Apart from a move, an undoing or a change of tag, that a logbook entry says what was really done is only tested.
 - "Their own" means whose repair it is at that moment. A checker can move theirs to someone else, and then inspect it, undo its inspection, record its return or change its item's tag. The rules for moves then limit whether they can take it back, but nothing stops them from favouring a friend. A change of tag that an earlier release saved isn't held against them.
+- A move names an account. If a second invitation renames it before the checker's page has heard of that, the repair goes to it under its new name, and has to be moved again.
 - Points, results and logbook entries belong to an account, and are shown under its current name. Whoever can read the mail at its address can choose its password, and then its name.
 - Tags and names can look alike and not match, as with a Latin C and a Cyrillic С, or a name that hides a mark which reverses its letters. WC-01 and WC-1 don't match either. So one chair can be booked in twice, and two people can seem to have one name.
 - The proofs take who is asking, their role and the time as given, and trust Stet's store. If the machine's clock is set back, secure points can become provisional again, and can then be regraded or moved.

@@ -73,10 +73,12 @@ pub data ShownItem {
   offer: Int,
   repairs: List<ShownRepair>,
   repair_key: Text?,  // The latest repair's. A form that's about it needs this as its `key`.
-  // only for the item's own screen, so that lists needn't retrace the logbook
+
+  // These three are only for the item's own screen, so that lists needn't work them out.
   regrades: List<Regrade> = [],
-  moves: List<Move> = [],            // likewise
-  seasons: List<RepairSeason> = [],  // also only for one item
+  moves: List<Move> = [],
+  seasons: List<RepairSeason> = [],
+
   allowed: List<Action>,
   today: Date,
 }
