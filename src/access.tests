@@ -2,14 +2,14 @@ import calls { Edit }
 import server/access_test { Customer }
 import server/scenarios { Reply, TestClient, anonymous, checkpoint }
 import server/two_worlds
-import ./account { joined, mailed_code, signed_in }
+import ./account
 import ./equipment
 import ./inspections
 import ./main { play }
 import ./model/item { Details }
 import ./model/season { Season, days }
 import ./moves
-import ./people { invited }
+import ./people
 import ./repairs
 import ./reset
 import ./results
@@ -18,7 +18,10 @@ import ./season_standings
 import ./seasons { SeasonVersion }
 import ./shown { ShownItem }
 import ./time_zone
-import ./workshop { look_at, mend_new, pass_as, return_as, seen_by }
+import ./workshop {
+  account_of, checker, invited, joined, look_at, mailed_code, mend_new, pass_as, return_as, seen_by,
+  signed_in,
+}
 
 // This fails if a user can see or change what's another's, or use what's above their role. It finds
 // each export by itself, so what the whole workshop shares has to be listed.
@@ -60,7 +63,7 @@ test "a member's work doesn't give away their email address, even to a checker" 
 
   // Outsiders would repeat Ann's own sign-in, password and all, so the scene has Bo guess at it.
   two_worlds.run(play, except: ["POST /_calls/account/sign_in"], worlds => {
-    (admin, bo, cy) = (signed_in("admin"), joined("bo"), workshop.checker("cy"))
+    (admin, bo, cy) = (signed_in("admin"), joined("bo"), checker("cy"))
     id = mend_new(bo, "WC-1")
     _ = admin.send(Server.time_zone.change(Edit.of("UTC", "Europe/London")))
     _ = worlds.secretly_either(
@@ -147,7 +150,7 @@ fn set_up_seasons(admin: TestClient, name: Str) {
 test "at each stage, the server refuses whatever the page doesn't offer" with scenarios {
   play(() => {
     // Ann did the repair and is a checker too, Bo is a volunteer, and Cy is another checker.
-    (ann, bo, cy) = (workshop.checker("ann"), joined("bo"), workshop.checker("cy"))
+    (ann, bo, cy) = (checker("ann"), joined("bo"), checker("cy"))
     id = mend_new(ann, "WC-1")
     expect_only(ann, id, [:amend_repair, :move_repair, :edit_details, :retag])
     expect_only(bo, id, [])
@@ -184,7 +187,7 @@ fn attempt(person: TestClient, item: ShownItem, action: Action) {
   match action {
     :log_repair => person.send(Server.repairs.log(id, "New tyre"))
     :amend_repair => person.send(Server.repairs.withdraw(seen))
-    :move_repair => person.send(Server.moves.move(seen, moves.account_of("bo")))
+    :move_repair => person.send(Server.moves.move(seen, account_of("bo")))
     :inspect => person.send(Server.inspections.pass(seen, :routine, ""))
     :regrade => person.send(Server.inspections.regrade(seen, :rebuild))
     :undo_inspection => person.send(Server.inspections.undo(seen))

@@ -1,17 +1,15 @@
 // Days are numbered from 1 March, so 19 April is day 49 and 1 May is day 61.
 import test_tabs { BrowserTab, css }
 import server/scenarios
-import ./account { signed_in }
 import ./inspections
 import ./main { play }
 import ./model/season { days }
-import ./results { declare_season, two_repairs_pass }
-import ./results_screen { winners_on }
 import ./returns
-import ./season_standings { invite_everyone, pick, rows_on }
-import ./seasons { add_season }
-import ./standings_screen { column_of }
-import ./workshop { mend, mend_new, pass_as, return_as, seen_by, wait_days }
+import ./screens { column_of, pick, rows_on, winners_on }
+import ./workshop {
+  add_season, declare_season, invite_everyone, mend, mend_new, pass_as, return_as, seen_by,
+  signed_in, two_repairs_pass, wait_days,
+}
 
 // Each row's tag, repairer, points and what has become of it.
 fn changes_on(tab: BrowserTab) -> List<Text> {

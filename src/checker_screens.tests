@@ -1,8 +1,7 @@
 import test_tabs { css }
 import server/scenarios { wait }
-import ./account { joined, signed_in }
 import ./main { play }
-import ./workshop { checker, look_at, mend, mend_new, pass_as, wait_days }
+import ./workshop { checker, joined, look_at, mend, mend_new, pass_as, signed_in, wait_days }
 
 test "a checker works through the queue, apart from their own repair" with scenarios, test_tabs {
   play(() => {

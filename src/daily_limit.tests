@@ -3,18 +3,17 @@ import calls { Edit }
 import tasks
 import test_tabs
 import server/scenarios { TestClient, kill, start, wait }
-import ./account { joined, signed_in }
 import ./equipment
 import ./inspections
 import ./main { play }
 import ./model/season { days }
-import ./moves { invite_all_four, move_to }
 import ./repairs
-import ./results { declare_season }
-import ./seasons { add_season, change_season, remove_season }
-import ./time_zone
-import ./workshop { checker, mend, mend_new, pass_as, return_as, seen_by, wheelchair }
 import ./returns
+import ./time_zone
+import ./workshop {
+  add_season, change_season, checker, declare_season, invite_all_four, joined, mend, mend_new,
+  move_to, pass_as, remove_season, return_as, seen_by, signed_in, wheelchair,
+}
 
 const over_limit = "That would take you over the limit of 500 changes a day. Try again tomorrow."
 

@@ -2,12 +2,15 @@ import tasks
 import test_tabs { css }
 import server/backend
 import server/scenarios
-import ./account { joined, signed_in }
+import ./account
 import ./main { play }
 import ./model/repair { Repair, day, inspected, logged_by }
-import ./workshop { checker, look_at, mend, mend_new, pass_as, return_as, seen_by, wheelchair }
-import ./standings
 import ./returns
+import ./spellings { Gap, Unseen }
+import ./standings
+import ./workshop {
+  checker, joined, look_at, mend, mend_new, pass_as, return_as, seen_by, signed_in, wheelchair,
+}
 
 test "a volunteer books an item in, and everyone sees it" with scenarios, test_tabs {
   play(() => {
@@ -34,29 +37,6 @@ test "no two items have the same tag, however it's typed" with scenarios {
         and e.message == "Another item already has that tag."
     }
   })
-}
-
-pub table Unseen     | text: Str {
-  nothing            | ""
-  zero_width_space   | "\u{200b}"
-  joiner             | "\u{200d}"
-  word_joiner        | "\u{2060}"
-  byte_order_mark    | "\u{feff}"
-  soft_hyphen        | "\u{ad}"
-  direction_mark     | "\u{200e}"
-  direction_override | "\u{202d}"
-  variation_selector | "\u{fe0f}"
-  filler             | "\u{3164}"
-  control            | "\u{1}"
-}
-
-pub table Gap | text: Str {
-  space       | " "
-  double      | "  "
-  no_break    | "\u{a0}"
-  thin        | "\u{2009}"
-  tab         | "\t"
-  new_line    | "\n"
 }
 
 test "a tag is saved and compared as it reads" (marks: [Unseen; 4], gaps: [Gap; 3]) with scenarios {

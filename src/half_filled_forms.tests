@@ -1,15 +1,16 @@
 // What a form holds when someone comes back to it, and the workshop has moved on.
 import test_tabs { BrowserTab, css }
 import server/scenarios { wait }
-import ./account { joined, signed_in }
+import ./equipment
 import ./inspections
 import ./main { play }
-import ./move_screen { pick_person }
-import ./moves { invite_all_four, move_to }
 import ./repairs
-import ./workshop { checker, look_at, mend, mend_new, pass_as, return_as, seen_by, wheelchair }
-import ./equipment
 import ./returns
+import ./screens { pick_person }
+import ./workshop {
+  checker, invite_all_four, joined, look_at, mend, mend_new, move_to, pass_as, return_as, seen_by,
+  signed_in, wheelchair,
+}
 
 fn send_back(id: Str) {
   di = signed_in("di")

@@ -1,11 +1,12 @@
 import tasks
 import server/scenarios
-import ./account { joined, signed_in }
 import ./main { play }
 import ./model/repair { day }
-import ./people { invited }
-import ./workshop { checker, look_at, mend, mend_new, pass_as, seen_by, wait_days }
+import ./people
 import ./repairs
+import ./workshop {
+  checker, invited, joined, look_at, mend, mend_new, pass_as, seen_by, signed_in, wait_days,
+}
 
 test "points are provisional through the thirtieth day after the inspection" with scenarios {
   play(() => {

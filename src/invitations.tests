@@ -1,17 +1,16 @@
 // An invitation to an address that already has an account.
 import test_tabs
 import server/scenarios { anonymous, checkpoint, wait }
-import ./account { mailed_code, signed_in }
+import ./account
 import ./main { play }
-import ./move_screen { pick_person }
-import ./moves { account_of, invite_all_four, logbook_lines, move_to }
 import ./people
 import ./reset
-import ./results { declare_season, winners }
 import ./roles { Role }
-import ./season_standings { passed }
-import ./seasons { add_rounds }
-import ./workshop { look_at, wait_days }
+import ./screens { logbook_lines, pick_person }
+import ./workshop {
+  account_of, add_rounds, declare_season, invite_all_four, look_at, mailed_code, move_to, passed,
+  signed_in, wait_days, winners,
+}
 
 fn invite(name: Str, email: Str, role: Role = :volunteer) {
   signed_in("admin").send(Server.people.invite(name, email, role))

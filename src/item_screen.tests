@@ -1,14 +1,15 @@
 import calls { Edit }
 import test_tabs { css }
 import server/scenarios
-import ./account { joined }
 import ./equipment
 import ./inspections
 import ./logbook
 import ./main { play }
-import ./repairs
-import ./workshop { checker, mend, mend_new, pass_as, return_as, seen_by, wait_days, wheelchair }
 import ./model/item { Details }
+import ./repairs
+import ./workshop {
+  checker, joined, mend, mend_new, pass_as, return_as, seen_by, wait_days, wheelchair,
+}
 
 test "an item's screen follows its points from one repair to the next" with scenarios, test_tabs {
   play(() => {

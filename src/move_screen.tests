@@ -1,19 +1,18 @@
 // Moving a repair from its card, and what the card then says.
 import calls { Edit }
-import test_tabs { BrowserTab, css }
+import test_tabs { css }
 import server/scenarios { kill, start, wait }
-import ./account { signed_in }
 import ./inspections
 import ./main { play }
-import ./moves { account_of, invite_all_four, logbook_lines, move_to, texts_on }
-import ./names { rename }
+import ./moves
 import ./people
 import ./repairs
-import ./results { declare_season }
 import ./returns
-import ./season_standings { passed, rows_on }
-import ./seasons { add_rounds }
-import ./workshop { look_at, mend, mend_new, pass_as, return_as, seen_by, wait_days }
+import ./screens { logbook_lines, pick_person, rows_on, texts_on }
+import ./workshop {
+  account_of, add_rounds, board, declare_season, invite_all_four, look_at, mend, mend_new, move_to,
+  pass_as, passed, rename, return_as, seen_by, signed_in, wait_days,
+}
 
 fn findings_on(id: Str) -> List<Text> { texts_on(id, ".findings p") }
 
@@ -46,7 +45,7 @@ test "a moved repair keeps its pass and its season, which the new person wins"
     wait_days(26)
     declare_season(first)
     expect move_to("ann", id) fails e and e.kind is :forbidden
-    winners = results.board(first).season?.winners else never
+    winners = board(first).season?.winners else never
     expect winners.map(it => "{it.person.name} {it.score.secure}") == ["bo 40"]
   })
 }
@@ -114,11 +113,6 @@ test "a move stays with its own repair as later steps are undone" with scenarios
     expect moves_on(id) == [first]
     expect move_to("di", id) fails e and e.message.contains("passed or regraded")
   })
-}
-
-pub fn pick_person(tab: BrowserTab, typed: Str, name: Str) {
-  tab.type("Who did it?", typed)
-  tab.click(css("[role=option]", text: name))
 }
 
 test "a checker picks the right person by name, and confirms" with scenarios, test_tabs {

@@ -1,50 +1,21 @@
 // Days are numbered from 1 March, so 1 April is day 31.
 import calls { Edit }
 import tasks
-import test_tabs { css }
+import test_tabs
 import server/scenarios { anonymous, checkpoint, wait }
-import ./account { joined, mailed_code, signed_in }
 import ./inspections
 import ./logbook
 import ./main { play }
 import ./model/repair { day }
-import ./people { id_of }
+import ./people
 import ./repairs
 import ./reset
-import ./season_standings { passed }
+import ./screens { logbook_lines }
 import ./standings
-import ./workshop { checker, look_at, mend, mend_new, pass_as, return_as, seen_by, wait_days }
-
-// Ann and Bo are volunteers, and Cy and Di are checkers.
-pub fn invite_all_four() {
-  _ = (joined("ann"), joined("bo"), checker("cy"), checker("di"))
+import ./workshop {
+  account_of, all_time_rows, invite_all_four, look_at, mailed_code, mend, mend_new, move_to,
+  pass_as, passed, return_as, seen_by, signed_in, wait_days,
 }
-
-pub fn account_of(name: Str) -> Text { id_of(signed_in("admin"), name) }
-
-// This signs in again, so it works after any wait.
-pub fn move_to(name: Str, id: Str, mover: Str = "cy") {
-  person = signed_in(mover)
-  person.send(Server.moves.move(seen_by(person, id), account_of(name)))
-}
-
-// Each row's name, secure and provisional points, and how many of its repairs lasted.
-pub fn all_time_rows() -> List<Text> {
-  signed_in("cy").send(Server.standings.league()).standings.map(row => {
-    (score, decided) = (row.score, row.score.lasted_count + row.score.failed_count)
-    "{row.person.name} {score.secure}+{score.provisional}, {score.lasted_count} of {decided}"
-  })
-}
-
-// The tab is closed, since an open one would ask again each minute of a long wait.
-pub fn texts_on(id: Str, part: Str) -> List<Text> {
-  tab = signed_in("ann").open_tab("/equipment/{id}")
-  found = tab.texts(css(part))
-  tab.close()
-  found
-}
-
-pub fn logbook_lines(id: Str) -> List<Text> { texts_on(id, ".logbook span") }
 
 test "a repair that's moved before its inspection is the new person's" with scenarios, test_tabs {
   play(() => {

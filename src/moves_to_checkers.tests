@@ -3,18 +3,20 @@ import calls { Edit, Seen }
 import tasks
 import server/scenarios { kill, start }
 import ../share/grades { Grade }
-import ./account { signed_in }
 import ./equipment
 import ./inspections
 import ./logbook
 import ./main { play }
 import ./model/item { Details }
 import ./model/repair { day }
-import ./moves { account_of, all_time_rows, invite_all_four, move_to }
+import ./moves
 import ./repairs
 import ./returns
 import ./standings
-import ./workshop { look_at, mend, mend_new, pass_as, return_as, seen_by, wait_days, wheelchair }
+import ./workshop {
+  account_of, all_time_rows, invite_all_four, look_at, mend, mend_new, move_to, pass_as, passed,
+  return_as, seen_by, signed_in, wait_days, wheelchair,
+}
 
 const undid_return = "They undid a return of this repair, so it can't be moved to them."
 

@@ -2,21 +2,14 @@
 import calls { Edit }
 import tasks
 import test_tabs
-import server/scenarios { TestClient, start }
-import ./account { signed_in }
-import ./equipment { Gap, Unseen }
+import server/scenarios { start }
+import ./account
 import ./main { play }
-import ./people { invited }
+import ./people
+import ./spellings { Gap, Unseen }
+import ./workshop { all_names, invited, rename, signed_in }
 
 const taken = "Someone else already has that name."
-
-pub fn rename(person: TestClient, name: Str) {
-  _ = person.send(Server.account.rename(Edit.of(person.send(Server.account.me()).name, name)))
-}
-
-pub fn all_names(admin: TestClient) -> List<Text> {
-  admin.send(Server.people.list()).map(it => it.name).sorted()
-}
 
 test "a name can't be taken until its owner gives it up" with scenarios, test_tabs {
   play(() => {

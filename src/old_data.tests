@@ -8,28 +8,28 @@
 import calls { Edit }
 import test_tabs { css }
 import server/scenarios { TestClient, anonymous, checkpoint }
-import ./account { mailed_code, signed_in }
 import ./equipment
 import ./main { play }
 import ./model/item { Details }
 import ./model/score { Score }
 import ./model/season { days }
-import ./move_screen { pick_person }
 import ./moves
-import ./names { all_names, rename }
 import ./people
 import ./reset
-import ./results { declare_season }
+import ./screens { pick_person }
 import ./season_standings
-import ./seasons { add_season }
+import ./seasons
 import ./standings
-import ./workshop { look_at, mend_new, wheelchair }
+import ./workshop {
+  add_season, all_names, declare_season, look_at, mailed_code, mend_new, rename, signed_in,
+  wheelchair,
+}
 
 const log_start: [u8] = embed "../test/old_data/state.0"
 const log_rest: [u8] = embed "../test/old_data/state.1"
 const log_end: [u8] = embed "../test/old_data/state.end"
 
-pub fn play_on_old_data(scene: fn()) {
+fn play_on_old_data(scene: fn()) {
   files: [(Str, [u8])] = [
     ("data/state.0", log_start),
     ("data/state.1", log_rest),
@@ -39,7 +39,7 @@ pub fn play_on_old_data(scene: fn()) {
 }
 
 // A scene can't check a real password's hash, so they choose their password again.
-pub fn old_member(name: Str) -> TestClient {
+fn old_member(name: Str) -> TestClient {
   since = checkpoint()
   anonymous().send(Server.reset.send_link("{name}@example.com"))
   anonymous().send(Server.reset.set_password(mailed_code(name, since), "a-password"))

@@ -2,12 +2,13 @@
 import test_tabs { css }
 import server/scenarios
 import ../share/grades { Grade }
-import ./account { joined }
 import ./inspections
 import ./main { play }
 import ./repairs
-import ./workshop { checker, look_at, mend, mend_new, pass_as, return_as, seen_by, wait_days }
 import ./returns
+import ./workshop {
+  checker, joined, look_at, mend, mend_new, pass_as, return_as, seen_by, wait_days,
+}
 
 test "a card has the pass as it was given, and then the latest regrade" with scenarios, test_tabs {
   play(() => {

@@ -1,8 +1,7 @@
 import tasks
 import server/scenarios { kill, start }
-import ./account { joined }
 import ./main { play }
-import ./workshop { look_at, mend, mend_new, seen_by, wheelchair }
+import ./workshop { joined, look_at, mend, mend_new, seen_by, wheelchair }
 
 test "of three people who log a repair of one item at once, just one succeeds" with scenarios {
   play(() => {

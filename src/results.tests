@@ -2,42 +2,16 @@
 import tasks
 import test_tabs { css }
 import server/scenarios { kill, start }
-import ./account { signed_in }
+import ./account
 import ./main { play }
 import ./model/repair { day }
 import ./model/season { days, round_1 }
-import ./names { rename }
-import ./people { invited }
+import ./people
 import ./returns
-import ./season_standings { Board, invite_everyone, passed }
-import ./seasons { add_rounds, add_season, change_season, remove_season }
-import ./workshop { return_as, seen_by, wait_days }
-
-pub fn board(id: Str) -> Board { signed_in("admin").send(Server.season_standings.one(id)) }
-
-// What the coordinator's screen would send.
-fn seen_now(id: Str) -> Seen<Proposal> {
-  shown = board(id)
-  if shown.conclusion is :proposed(proposal, _) { return Seen.of(proposal) }
-  Seen.of(Proposal(id, shown.season?.details else never, shown.league))
-}
-
-fn declare_as_seen(seen: Seen<Proposal>) { signed_in("admin").send(Server.results.declare(seen)) }
-pub fn declare_season(id: Str) { declare_as_seen(seen_now(id)) }
-
-pub fn winners(id: Str) -> List<Text> {
-  (board(id).season?.winners else never).map(it => "{it.person.name} {it.score.secure}")
-}
-
-// Ann's Rebuild of WC-1 and Bo's Tricky repair of WC-2 pass on 20 March, which is when this ends.
-// Returns the ids of Round 1 and WC-1.
-pub fn two_repairs_pass() -> (Text, Text) {
-  invite_everyone()
-  (id, _) = add_rounds()
-  wait_days(19)
-  item_id = passed("ann", "WC-1", :rebuild)
-  _ = passed("bo", "WC-2", :tricky)
-  (id, item_id)
+import ./workshop {
+  add_rounds, add_season, board, change_season, declare_as_seen, declare_season, invite_everyone,
+  invited, passed, remove_season, rename, return_as, seen_by, seen_now, signed_in, two_repairs_pass,
+  wait_days, winners,
 }
 
 test "only a coordinator declares a season, once its last repair could be safe" with scenarios {

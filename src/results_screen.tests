@@ -1,22 +1,19 @@
 // Days are numbered from 1 March, so 19 April is day 49 and 1 May is day 61.
 import test_tabs { BrowserTab, css }
 import server/scenarios { wait }
-import ./account { signed_in }
+import ./account
 import ./main { play }
 import ./model/season { days, round_1 }
-import ./names { rename }
-import ./results { declare_season, two_repairs_pass }
-import ./season_standings { invite_everyone, passed, picked_on, rows_on, stage_on }
-import ./seasons { add_rounds, add_season, change_season, remove_season }
-import ./standings_screen { column_of }
-import ./workshop { mend, mend_new, pass_as, return_as, wait_days }
+import ./screens { column_of, picked_on, rows_on, stage_on, winners_on }
+import ./workshop {
+  add_rounds, add_season, change_season, declare_season, invite_everyone, mend, mend_new, pass_as,
+  passed, remove_season, rename, return_as, signed_in, two_repairs_pass, wait_days,
+}
 
 fn declare_on(tab: BrowserTab) {
   tab.click("Declare the results")
   tab.click("Declare it")
 }
-
-pub fn winners_on(tab: BrowserTab) -> List<Text> { tab.texts(css(".winners .name")) }
 
 fn is_forecast(tab: BrowserTab, forecast: Str) -> Bool {
   tab.is_visible("All its repairs have had their thirty days. If it's declared now, {forecast}.")

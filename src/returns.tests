@@ -1,12 +1,13 @@
 import tasks
 import server/scenarios { TestClient, kill, start }
-import ./account { joined, signed_in }
 import ./inspections
 import ./main { play }
 import ./model/repair { Status, day }
 import ./repairs
-import ./workshop { checker, look_at, mend, mend_new, pass_as, return_as, seen_by, wait_days }
 import ./standings
+import ./workshop {
+  checker, joined, look_at, mend, mend_new, pass_as, return_as, seen_by, signed_in, wait_days,
+}
 
 // Each repair's status and points, and then what's on offer.
 fn points_of(person: TestClient, id: Str) -> (List<(Status, Int)>, Int) {

@@ -1,12 +1,13 @@
 // What an item's repairs are worth when the same people mend it again.
 import test_tabs { css }
 import server/scenarios { TestClient }
-import ./account { joined, signed_in }
 import ./inspections
 import ./main { play }
 import ./model/score { Score }
 import ./standings
-import ./workshop { checker, look_at, mend, mend_new, pass_as, return_as, seen_by, wait_days }
+import ./workshop {
+  checker, joined, look_at, mend, mend_new, pass_as, return_as, seen_by, signed_in, wait_days,
+}
 
 fn latest_points(person: TestClient, id: Str) -> Int? { look_at(person, id).repairs.last()?.points }
 

@@ -1,13 +1,12 @@
 // What's typed finds a name as it reads, however either was spelled.
 import test_tabs { BrowserTab, css }
 import server/scenarios
-import ./account { signed_in }
-import ./equipment { Gap, Unseen }
+import ./equipment
 import ./main { play }
 import ./model/item { Details }
-import ./moves { account_of, invite_all_four }
 import ./people
-import ./workshop { look_at, mend_new, wheelchair }
+import ./spellings { Gap, Unseen }
+import ./workshop { account_of, invite_all_four, look_at, mend_new, signed_in, wheelchair }
 
 fn offered(tab: BrowserTab, field: Str, typed: Str) -> List<Text> {
   tab.type(field, typed)

@@ -1,41 +1,13 @@
 // Days are numbered from 1 March, so 1 April is day 31 and 1 May is day 61.
-import test_tabs { BrowserTab, css }
+import test_tabs { css }
 import server/scenarios { anonymous, wait }
 import ../share/grades { Grade }
-import ./account { joined, signed_in }
 import ./main { play }
-import ./model/season { days, round_1 }
-import ./seasons { add_rounds, add_season, change_season, remove_season }
-import ./standings_screen { column_of }
-import ./workshop { checker, mend, mend_new, pass_as, return_as, wait_days }
-
-// Ann and Bo are volunteers, and Cy is a checker.
-pub fn invite_everyone() { _ = (joined("ann"), joined("bo"), checker("cy")) }
-
-// Cy passes their repair of a new wheelchair. Returns its id.
-pub fn passed(name: Str, tag: Str, grade: Grade) -> Text {
-  id = mend_new(signed_in(name), tag)
-  pass_as(signed_in("cy"), id, grade)
-  id
-}
-
-// Each row's place, name, secure points, provisional points and how many lasted.
-pub fn rows_on(tab: BrowserTab) -> List<Text> {
-  (places, names) = (tab.texts(css(".league .place")), tab.texts(css(".league .name")))
-  (secure, provisional) = (column_of(tab, "league", 3), column_of(tab, "league", 4))
-  lasted = column_of(tab, "league", 6)
-  List.filled_by(
-    names.size,
-    i => "{places[i]} {names[i]} {secure[i]}+{provisional[i]}, {lasted[i]}",
-  )
-}
-
-pub fn picked_on(tab: BrowserTab) -> Text { tab.texts(css(".season-picker > button")).join("") }
-pub fn stage_on(tab: BrowserTab) -> Text { tab.texts(css(".season .badge")).join("") }
-
-pub fn pick(tab: BrowserTab, name: Str) {
-  tab.click(css(".season-picker > button"))
-  tab.click(css(".season-menu a", text: name))
+import ./model/season { days }
+import ./screens { column_of, pick, picked_on, rows_on, stage_on }
+import ./workshop {
+  add_rounds, add_season, change_season, invite_everyone, joined, mend, mend_new, pass_as, passed,
+  remove_season, return_as, signed_in, wait_days,
 }
 
 test "a repair belongs to the season in which it passed" with scenarios, test_tabs {

@@ -1,24 +1,10 @@
 import tasks
-import server/scenarios { Reply, TestClient, anonymous }
-import ./account { joined, signed_in }
+import server/scenarios { Reply, anonymous }
 import ./main { play }
 import ./model/season { days, round_1, round_2 }
-import ./people { invited }
-import ./workshop { checker }
-
-// Each of these signs in again, so it works after any wait.
-pub fn add_season(details: Season) -> Text { signed_in("admin").send(Server.seasons.add(details)) }
-
-pub fn change_season(id: Str, from: Season, to: Season) -> Season {
-  signed_in("admin").send(Server.seasons.change(id, Edit.of(from, to)))
+import ./workshop {
+  add_rounds, add_season, change_season, checker, invited, joined, remove_season, signed_in,
 }
-
-pub fn remove_season(id: Str, details: Season) {
-  signed_in("admin").send(Server.seasons.remove(Seen.of(SeasonVersion { id, details })))
-}
-
-// Returns the ids of Round 1 and Round 2.
-pub fn add_rounds() -> (Text, Text) { (add_season(round_1()), add_season(round_2())) }
 
 fn listed() -> List<Season> {
   signed_in("admin").send(Server.seasons.list()).map(it => it.details)

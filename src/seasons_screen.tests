@@ -1,13 +1,9 @@
 import test_tabs { BrowserTab, css }
 import server/scenarios
-import ./account { joined, signed_in }
 import ./main { play }
 import ./model/season { days, round_1 }
-import ./people { invited }
-import ./season_standings { picked_on, stage_on }
-import ./seasons { add_rounds, add_season, change_season }
-import ./standings_screen { column_of }
-import ./workshop { checker, wait_days }
+import ./screens { column_of, picked_on, stage_on }
+import ./workshop { add_rounds, add_season, checker, invited, joined, signed_in, wait_days }
 
 fn submit_season(tab: BrowserTab, name: Str, first_day: Str, last_day: Str) {
   tab.type("Name", name)

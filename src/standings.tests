@@ -4,7 +4,6 @@
 import server/scenarios { TestClient }
 import ../share/grades { Grade }
 import ../share/season_stages { SeasonStage }
-import ./account { joined, signed_in }
 import ./equipment
 import ./inspections
 import ./logbook
@@ -14,11 +13,12 @@ import ./model/repair { day }
 import ./model/season { Season, days }
 import ./moves
 import ./repairs
-import ./results { declare_season }
 import ./returns
 import ./season_standings
-import ./seasons { add_season, change_season, remove_season }
-import ./workshop { checker, mend, pass_as, return_as, seen_by, wait_days, wheelchair }
+import ./workshop {
+  add_season, change_season, checker, declare_season, joined, mend, pass_as, remove_season,
+  return_as, seen_by, signed_in, wait_days, wheelchair,
+}
 
 type Volunteer = ann | bo | di
 type Chair = red | blue

@@ -1,18 +1,16 @@
 import calls { Edit }
-import test_tabs { BrowserTab, css }
+import test_tabs { css }
 import server/scenarios { wait }
-import ./account { joined, signed_in }
+import ./account
 import ./inspections
 import ./main { play }
-import ./workshop { checker, mend, mend_new, pass_as, return_as, seen_by, wait_days }
-
-// The text of a table's column, which is counted from 1.
-pub fn column_of(tab: BrowserTab, table_class: Str, number: Int) -> List<Text> {
-  tab.texts(css(".{table_class} tbody tr > :nth-child({number})"))
+import ./screens { column_of }
+import ./workshop {
+  checker, joined, mend, mend_new, pass_as, return_as, seen_by, signed_in, wait_days,
 }
 
 // Plays 35 days, which ends on 5 April.
-pub fn play_a_month() {
+fn play_a_month() {
   (ann, bo, di, ed, cy) = (joined("ann"), joined("bo"), joined("di"), joined("ed"), checker("cy"))
   (failed, late, unclaimed) =
     (mend_new(ann, "FAILED"), mend_new(bo, "LATE"), mend_new(ann, "UNCLAIMED"))

@@ -2,12 +2,10 @@
 import calls { Edit }
 import test_tabs { css }
 import server/scenarios
-import ./account { joined, signed_in }
 import ./equipment
 import ./main { play }
 import ./model/item { Tag }
-import ./workshop { checker, look_at, mend_new, pass_as, wheelchair }
-import ./people
+import ./workshop { checker, invited, joined, look_at, mend_new, pass_as, signed_in, wheelchair }
 
 const taken = "Another item already has that tag."
 const unreadable = "Enter a tag with a letter or a digit in it."
@@ -117,7 +115,7 @@ test "two tags are the same just if they have the same letters and digits in the
 test "wherever a tag is typed, any spelling finds its item" with scenarios, test_tabs {
   set_time_limit(2m)
   play(() => {
-    ((ann, ann_id), cy) = (people.invited("ann"), checker("cy"))
+    ((ann, ann_id), cy) = (invited("ann"), checker("cy"))
     for tag in ["WC-1", "WC-2"] { pass_as(cy, mend_new(ann, tag), :tricky) }
     spellings = ["wc1", "W.C. 1", "ＷＣ–１"]
     tab = cy.open_tab("/log")

@@ -1,14 +1,14 @@
 import test_tabs
 import server/scenarios { wait }
-import ./account { joined, signed_in }
 import ./inspections
 import ./main { play }
-import ./model/season { days }
-import ./results { board, declare_season }
-import ./seasons { add_season }
 import ./model/repair { day }
+import ./model/season { days }
 import ./standings
-import ./workshop { checker, look_at, mend_new, pass_as, return_as, seen_by, wait_days }
+import ./workshop {
+  add_season, board, checker, declare_season, joined, look_at, mend_new, pass_as, return_as,
+  seen_by, signed_in, wait_days,
+}
 
 test "the thirtieth day ends at the workshop's midnight" with scenarios, test_tabs {
   play(() => {

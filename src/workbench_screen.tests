@@ -1,9 +1,10 @@
 import test_tabs { css }
 import server/scenarios { wait }
-import ./account { joined }
 import ./equipment
 import ./main { play }
-import ./workshop { checker, look_at, mend, mend_new, pass_as, return_as, wait_days, wheelchair }
+import ./workshop {
+  checker, joined, look_at, mend, mend_new, pass_as, return_as, wait_days, wheelchair,
+}
 
 test "the workbench has offers first, and then what has waited longest" with scenarios, test_tabs {
   play(() => {

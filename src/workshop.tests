@@ -1,18 +1,86 @@
-// The steps that scenes share. Each makes the call that the page would.
-import calls { Seen }
-import server/scenarios { TestClient, wait }
+// The steps that scenes share. Each makes the call that the page would, and screens.tests has those
+// that use a tab. A step that isn't given a client signs in again, so it works after any wait.
+//
+// `Server.FILE.NAME(…)` makes a call. A client's `send` sends it and returns the result, or fails
+// as it would on the page. `post_call` returns the whole reply.
+import calls { Edit, Seen }
+import server/scenarios {
+  Checkpoint, TestClient, anonymous, as_user, becomes_true, checkpoint, last_as_reply, wait,
+}
 import ../share/grades { Grade }
 import ./access { Version }
+import ./account
 import ./equipment
 import ./inspections
 import ./model/item { Details, Tag }
 import ./model/repair { day }
-import ./people { invited }
+import ./model/season { Season, round_1, round_2 }
+import ./moves
+import ./people
 import ./repairs
+import ./reset
+import ./results { Proposal }
 import ./returns
+import ./roles { Role }
+import ./season_standings { Board }
+import ./seasons { SeasonVersion }
 import ./shown { ShownItem }
+import ./standings
+
+// People
+
+// The settings in `play` add a coordinator, who is `signed_in("admin")`.
+pub fn signed_in(name: Str) -> TestClient {
+  signing_in = Server.account.sign_in("{name}@example.com", "a-password")
+  as_user(name).with_login(anonymous().post_call(signing_in))
+}
+
+// Returns the code in the newest mail to them, which starts with that or with a link that ends in
+// it.
+pub fn mailed_code(name: Str, since: Checkpoint) -> Text {
+  to_them: Text = "MAIL {name.lower_ascii()}@example.com"
+  expect becomes_true(20s, () => not since.outgoing_calls(to_them).is_empty())
+  line = copy last_as_reply(since.outgoing_calls(to_them)).body.lines()[0]
+  Text(line.cut('#').1 else line)
+}
+
+// Returns someone whom the coordinator has invited, and their account's id.
+pub fn invited(name: Str, role: Role = :volunteer) -> (TestClient, Text) {
+  (admin, since) = (signed_in("admin"), checkpoint())
+  admin.send(Server.people.invite(name, "{name.lower_ascii()}@example.com", role))
+  anonymous().send(Server.reset.set_password(mailed_code(name, since), "a-password"))
+  (signed_in(name), id_of(admin, name))
+}
+
+pub fn joined(name: Str) -> TestClient { invited(name).0 }
 
 pub fn checker(name: Str) -> TestClient { invited(name, :checker).0 }
+
+// Ann and Bo are volunteers, and Cy is a checker.
+pub fn invite_everyone() { _ = (joined("ann"), joined("bo"), checker("cy")) }
+
+// Ann and Bo are volunteers, and Cy and Di are checkers.
+pub fn invite_all_four() {
+  _ = (joined("ann"), joined("bo"), checker("cy"), checker("di"))
+}
+
+pub fn id_of(staff: TestClient, name: Str) -> Text {
+  everyone = staff.send(Server.people.list())
+  copy (everyone.first_where(it => it.email == "{name.lower_ascii()}@example.com")
+    else panic("not listed")).id
+}
+
+pub fn account_of(name: Str) -> Text { id_of(signed_in("admin"), name) }
+
+pub fn rename(person: TestClient, name: Str) {
+  _ = person.send(Server.account.rename(Edit.of(person.send(Server.account.me()).name, name)))
+}
+
+pub fn all_names(admin: TestClient) -> List<Text> {
+  admin.send(Server.people.list()).map(it => it.name).sorted()
+}
+
+// Items and repairs
 
 pub fn wheelchair(tag: Tag) -> Details { Details { tag, kind: :manual_wheelchair, model: "" } }
 
@@ -33,8 +101,75 @@ pub fn pass_as(inspector: TestClient, id: Str, grade: Grade) {
   inspector.send(Server.inspections.pass(seen_by(inspector, id), grade, ""))
 }
 
+// Cy passes their repair of a new wheelchair. Returns its id.
+pub fn passed(name: Str, tag: Str, grade: Grade) -> Text {
+  id = mend_new(signed_in(name), tag)
+  pass_as(signed_in("cy"), id, grade)
+  id
+}
+
 pub fn return_as(inspector: TestClient, id: Str, on_day: Int) {
   inspector.send(Server.returns.record(seen_by(inspector, id), day(on_day), "Flat again"))
 }
+
+pub fn move_to(name: Str, id: Str, mover: Str = "cy") {
+  person = signed_in(mover)
+  person.send(Server.moves.move(seen_by(person, id), account_of(name)))
+}
+
+// Each row's name, secure and provisional points, and how many of its repairs lasted.
+pub fn all_time_rows() -> List<Text> {
+  signed_in("cy").send(Server.standings.league()).standings.map(row => {
+    (score, decided) = (row.score, row.score.lasted_count + row.score.failed_count)
+    "{row.person.name} {score.secure}+{score.provisional}, {score.lasted_count} of {decided}"
+  })
+}
+
+// Seasons
+
+pub fn add_season(details: Season) -> Text { signed_in("admin").send(Server.seasons.add(details)) }
+
+// Returns the ids of Round 1 and Round 2.
+pub fn add_rounds() -> (Text, Text) { (add_season(round_1()), add_season(round_2())) }
+
+pub fn change_season(id: Str, from: Season, to: Season) -> Season {
+  signed_in("admin").send(Server.seasons.change(id, Edit.of(from, to)))
+}
+
+pub fn remove_season(id: Str, details: Season) {
+  signed_in("admin").send(Server.seasons.remove(Seen.of(SeasonVersion { id, details })))
+}
+
+pub fn board(id: Str) -> Board { signed_in("admin").send(Server.season_standings.one(id)) }
+
+// What the coordinator's screen would send.
+pub fn seen_now(id: Str) -> Seen<Proposal> {
+  shown = board(id)
+  if shown.conclusion is :proposed(proposal, _) { return Seen.of(proposal) }
+  Seen.of(Proposal(id, shown.season?.details else never, shown.league))
+}
+
+pub fn declare_as_seen(seen: Seen<Proposal>) {
+  signed_in("admin").send(Server.results.declare(seen))
+}
+
+pub fn declare_season(id: Str) { declare_as_seen(seen_now(id)) }
+
+pub fn winners(id: Str) -> List<Text> {
+  (board(id).season?.winners else never).map(it => "{it.person.name} {it.score.secure}")
+}
+
+// Ann's Rebuild of WC-1 and Bo's Tricky repair of WC-2 pass on 20 March, which is when this ends.
+// Returns the ids of Round 1 and WC-1.
+pub fn two_repairs_pass() -> (Text, Text) {
+  invite_everyone()
+  (id, _) = add_rounds()
+  wait_days(19)
+  item_id = passed("ann", "WC-1", :rebuild)
+  _ = passed("bo", "WC-2", :tricky)
+  (id, item_id)
+}
+
+// Time
 
 pub fn wait_days(count: Int) { wait(24h * count) }
