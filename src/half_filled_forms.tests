@@ -40,6 +40,13 @@ test "Back doesn't put one repair's grade or note on the next" with scenarios, t
     expect look_at(cy, id).stage is :awaiting_inspection
     tab.click("Quick fix: WC-1")
     tab.click("Pass WC-1")
+
+    // The item's screen has two queries. If Back brings the logbook first, the new repair comes as
+    // a change to a screen that's already open, which stops one press.
+    if not is_queue and tab.screen().contains("this has changed since you opened it") {
+      tab.click("Pass WC-1")
+    }
+
     expect look_at(cy, id).repairs.last().map(it => (it.points, it.inspection?.note))
       == (5, some(""))
   })
