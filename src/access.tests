@@ -19,7 +19,7 @@ import ./seasons { SeasonVersion }
 import ./shown { ShownItem }
 import ./time_zone
 import ./workshop {
-  account_of, checker, invited, joined, look_at, mailed_code, mend_new, pass_as, return_as, seen_by,
+  account_of, checker, joined, look_at, mailed_code, mend_new, pass_as, return_as, seen_by,
   signed_in,
 }
 
@@ -46,7 +46,8 @@ test "each route keeps users apart" with scenarios {
 test "only a coordinator can tell what a member's email address is" with scenarios {
   set_time_limit(5m)
   two_worlds.run(play, worlds => {
-    (admin, (bo, _)) = (signed_in("admin"), invited("bo"))
+    (admin, bo) = (signed_in("admin"), joined("bo"))
+    _ = admin.send(Server.people.list())  // so that the outsiders have ids to try
     expect bo.send(Server.time_zone.change(Edit.of("UTC", "Asia/Tokyo"))) fails _
     _ = worlds.secretly_either(
       owner: admin,
@@ -64,6 +65,7 @@ test "a member's work doesn't give away their email address, even to a checker" 
   // Outsiders would repeat Ann's own sign-in, password and all, so the scene has Bo guess at it.
   two_worlds.run(play, except: ["POST /_calls/account/sign_in"], worlds => {
     (admin, bo, cy) = (signed_in("admin"), joined("bo"), checker("cy"))
+    _ = admin.send(Server.people.list())  // so that the outsiders have ids to try
     id = mend_new(bo, "WC-1")
     _ = admin.send(Server.time_zone.change(Edit.of("UTC", "Europe/London")))
     _ = worlds.secretly_either(
@@ -100,8 +102,8 @@ fn set_up_users(name: Str) -> Customer {
   joined(name).send(Server.account.change_password("a-password", "a-password"))
   (user, signed_out, admin) = (signed_in(name), joined("old-{name}"), signed_in("admin"))
   expect signed_out.post("/_calls/sign_out", "").status() == 204
-  ((checker, _), (leaver, leaver_id)) =
-    (invited("checker-{name}", :checker), invited("left-{name}", :checker))
+  (checker, leaver) = (joined("checker-{name}", :checker), joined("left-{name}", :checker))
+  leaver_id = account_of("left-{name}")
   id = mend_new(user, "{name}-1")
   _ = user.send(Server.repairs.reword(id, Edit.of("New tube", "New tyre")))
   ids = [2, 3, 4, 5].map(number => mend_new(leaver, "{name}-{number}"))

@@ -11,8 +11,8 @@ import ./repairs
 import ./returns
 import ./time_zone
 import ./workshop {
-  add_season, change_season, checker, declare_season, invite_all_four, joined, mend, mend_new,
-  move_to, pass_as, remove_season, return_as, seen_by, signed_in, wheelchair,
+  add_season, change_season, checker, declare_season, invite_everyone, joined, mend, mend_new,
+  move_to, pass_as, remove_season, return_as, seen_by, set_details, signed_in, wheelchair,
 }
 
 const over_limit = "That would take you over the limit of 500 changes a day. Try again tomorrow."
@@ -80,7 +80,7 @@ test "a checker who has reached the limit can still do a checker's work" with sc
 test "a move counts toward nobody's limit, and gives nothing back" with scenarios {
   set_time_limit(3m)
   play(() => {
-    invite_all_four()
+    invite_everyone()
     (ann, bo, cy) = (signed_in("ann"), signed_in("bo"), signed_in("cy"))
     (id, spare) = (mend_new(ann, "WC-1"), copy book_in_many(ann, 498, "ANN")[0])
     _ = (book_in_many(bo, 500, "BO"), book_in_many(cy, 499, "CY"))
@@ -123,12 +123,12 @@ test "each kind of change counts, unless it's refused or changes nothing" with s
     mend(admin, withdrawn)
     admin.send(Server.repairs.withdraw(seen_by(admin, withdrawn)))
     id = mend_new(admin, "WC-1")
-    _ = retag(admin, id, "WC-1", "WC-2")
+    _ = set_details(admin, id, wheelchair("WC-2"))
 
     // These don't.
     expect book_in(admin, "WC-2") fails e and e.field == "tag"
     _ = admin.send(Server.repairs.reword(mended, Edit.of("New wheel", "New wheel")))
-    _ = retag(admin, id, "WC-2", "WC-2")
+    _ = set_details(admin, id, wheelchair("WC-2"))
     admin.send(Server.equipment.retire(seen_by(admin, retired)))
 
     // That leaves three, however many are sent at once.
@@ -139,13 +139,9 @@ test "each kind of change counts, unless it's refused or changes nothing" with s
     expect replies.count(reply => reply.status() == 200) == 3
     expect replies.count(reply => reply.contains(over_limit)) == 5
     expect mend(admin, withdrawn) fails e and e.message == over_limit
-    expect retag(admin, id, "WC-2", "WC-3") fails e and e.message == over_limit
+    expect set_details(admin, id, wheelchair("WC-3")) fails e and e.message == over_limit
     expect admin.send(Server.repairs.withdraw(seen_by(admin, id))) fails e
       and e.message == over_limit
-    expect retag(admin, id, "WC-2", "WC-2") == "WC-2"
+    expect set_details(admin, id, wheelchair("WC-2")) == wheelchair("WC-2")
   })
-}
-
-fn retag(person: TestClient, id: Str, from: Str, to: Str) -> Text {
-  person.send(Server.equipment.edit_details(id, Edit.of(wheelchair(from), wheelchair(to)))).tag
 }

@@ -9,7 +9,8 @@ import ./returns
 import ./spellings { Gap, Unseen }
 import ./standings
 import ./workshop {
-  checker, joined, look_at, mend, mend_new, pass_as, return_as, seen_by, signed_in, wheelchair,
+  checker, joined, look_at, mend, mend_new, pass_as, return_as, seen_by, set_details, signed_in,
+  wheelchair,
 }
 
 test "a volunteer books an item in, and everyone sees it" with scenarios, test_tabs {
@@ -107,7 +108,7 @@ test "an item that has earned points can still have its details corrected"
     (ann, cy) = (joined("ann"), checker("cy"))
     id = mend_new(ann, "WC-1")
     pass_as(cy, id, :rebuild)
-    _ = cy.send(Server.equipment.edit_details(id, Edit.of(wheelchair("WC-1"), wheelchair("WC-9"))))
+    _ = set_details(cy, id, wheelchair("WC-9"))
 
     tab = ann.open_tab("/equipment/{id}")
     tab.click("Edit details")

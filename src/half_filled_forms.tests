@@ -8,7 +8,7 @@ import ./repairs
 import ./returns
 import ./screens { pick_person }
 import ./workshop {
-  checker, invite_all_four, joined, look_at, mend, mend_new, move_to, pass_as, return_as, seen_by,
+  checker, invite_everyone, joined, look_at, mend, mend_new, move_to, pass_as, return_as, seen_by,
   signed_in, wheelchair,
 }
 
@@ -24,7 +24,7 @@ fn withdraw(name: Str, id: Str) {
 
 test "Back doesn't put one repair's grade or note on the next" with scenarios, test_tabs {
   play(() => {
-    invite_all_four()
+    invite_everyone()
     (cy, id, is_queue) = (signed_in("cy"), mend_new(signed_in("ann"), "WC-1"), each(true, false))
     tab = if is_queue { cy.open_tab("/inspections") } else { cy.open_tab("/equipment/{id}") }
     tab.click("Rebuild: WC-1")
@@ -177,7 +177,7 @@ fn Form.swap_repair(self, id: Str, swap: Swap) {
 test "nothing that was entered for one repair is filled in for another" with scenarios, test_tabs {
   set_time_limit(5m)
   play(() => {
-    invite_all_four()
+    invite_everyone()
     form = each(Form.all)
     id = signed_in("cy").send(Server.equipment.book_in(wheelchair("WC-1"), "Flat tyre"))
     for _ in 0..2 { form.add_repair(id) }
@@ -196,7 +196,7 @@ test "a grade or a return's date stays with its repair if that's only moved"
     with scenarios, test_tabs {
   set_time_limit(2m)
   play(() => {
-    invite_all_four()
+    invite_everyone()
     form = each(Form.pass_in_queue, Form.pass_on_card, Form.its_return)
     id = signed_in("cy").send(Server.equipment.book_in(wheelchair("WC-1"), "Flat tyre"))
     form.add_repair(id)
@@ -211,7 +211,7 @@ test "a grade or a return's date stays with its repair if that's only moved"
 test "a question about one repair is dropped when another takes its place"
     with scenarios, test_tabs {
   play(() => {
-    invite_all_four()
+    invite_everyone()
     (cy, form) = (signed_in("cy"), Form.its_return)
     id = cy.send(Server.equipment.book_in(wheelchair("WC-1"), "Flat tyre"))
     form.add_repair(id)

@@ -5,7 +5,7 @@ import ./model/repair { day }
 import ./people
 import ./repairs
 import ./workshop {
-  checker, invited, joined, look_at, mend, mend_new, pass_as, seen_by, signed_in, wait_days,
+  account_of, checker, joined, look_at, mend, mend_new, pass_as, seen_by, signed_in, wait_days,
 }
 
 test "points are provisional through the thirtieth day after the inspection" with scenarios {
@@ -24,7 +24,7 @@ test "points are provisional through the thirtieth day after the inspection" wit
 
 test "nobody inspects their own repair, not even a coordinator" with scenarios {
   play(() => {
-    (ann, _) = invited("ann", each(:checker, :coordinator))
+    ann = joined("ann", each(:checker, :coordinator))
     id = mend_new(ann, "WC-1")
     for call in [
       Server.inspections.pass(seen_by(ann, id), :rebuild, ""),
@@ -46,8 +46,8 @@ test "nobody inspects their own repair, not even a coordinator" with scenarios {
 
 test "someone who is no longer a checker can't inspect" with scenarios {
   play(() => {
-    (id, (cy, cy_id)) = (mend_new(joined("ann"), "WC-1"), invited("cy", :checker))
-    signed_in("admin").send(Server.people.set_role(cy_id, :volunteer))
+    (id, cy) = (mend_new(joined("ann"), "WC-1"), checker("cy"))
+    signed_in("admin").send(Server.people.set_role(account_of("cy"), :volunteer))
     expect pass_as(cy, id, :routine) fails e and e.message == "Only a checker can do that."
   })
 }

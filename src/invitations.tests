@@ -8,7 +8,7 @@ import ./reset
 import ./roles { Role }
 import ./screens { logbook_lines, pick_person }
 import ./workshop {
-  account_of, add_rounds, declare_season, invite_all_four, look_at, mailed_code, move_to, passed,
+  account_of, add_rounds, declare_season, invite_everyone, look_at, mailed_code, move_to, passed,
   signed_in, wait_days, winners,
 }
 
@@ -20,7 +20,7 @@ const belongs_to_ed = "That address is Ed's, and a repair has been moved to them
 
 test "a second invitation doesn't hand one person's win to another" with scenarios, test_tabs {
   play(() => {
-    invite_all_four()
+    invite_everyone()
     (round, _) = add_rounds()
     invite("Ed", "home@example.com")
     id = passed("ann", "WC-1", :rebuild)
@@ -68,7 +68,7 @@ test "whatever has become of someone and their repair, only their own name is in
     with scenarios {
   set_time_limit(2m)
   play(() => {
-    invite_all_four()
+    invite_everyone()
     (id, since) = (passed("ann", "WC-1", :rebuild), checkpoint())
     invite("Ed", "home@example.com")
     (code, standing) = (mailed_code("home", since), each(Standing.all))
@@ -103,7 +103,7 @@ test "whatever has become of someone and their repair, only their own name is in
 test "a checker who has picked someone doesn't move a repair to whoever is invited in their place"
     with scenarios, test_tabs {
   play(() => {
-    invite_all_four()
+    invite_everyone()
     (cy, id) = (signed_in("cy"), passed("ann", "WC-1", :rebuild))
     invite("Ed", "home@example.com")
     tab = cy.open_tab("/equipment/{id}")

@@ -1,14 +1,13 @@
 import calls { Edit }
 import test_tabs { css }
 import server/scenarios
-import ./equipment
 import ./inspections
 import ./logbook
 import ./main { play }
 import ./model/item { Details }
 import ./repairs
 import ./workshop {
-  checker, joined, mend, mend_new, pass_as, return_as, seen_by, wait_days, wheelchair,
+  checker, joined, mend, mend_new, pass_as, return_as, seen_by, set_details, wait_days, wheelchair,
 }
 
 test "an item's screen follows its points from one repair to the next" with scenarios, test_tabs {
@@ -106,8 +105,8 @@ test "the logbook has a rewording and a change of details" with scenarios, test_
     id = mend_new(ann, "WC-1")
     _ = ann.send(Server.repairs.reword(id, Edit.of("New tube", "New tyre")))
     frame = Details { ..wheelchair("WC-9"), kind: :walking_frame }
-    _ = cy.send(Server.equipment.edit_details(id, Edit.of(wheelchair("WC-1"), wheelchair("WC-9"))))
-    _ = cy.send(Server.equipment.edit_details(id, Edit.of(wheelchair("WC-9"), frame)))
+    _ = set_details(cy, id, wheelchair("WC-9"))
+    _ = set_details(cy, id, frame)
     expect ann.send(Server.logbook.of_item(id)).map(it => (it.author, it.event)) == [
       ("cy", :details_changed),
       ("cy", :retagged),

@@ -10,7 +10,7 @@ import ./repairs
 import ./returns
 import ./screens { logbook_lines, pick_person, rows_on, texts_on }
 import ./workshop {
-  account_of, add_rounds, board, declare_season, invite_all_four, look_at, mend, mend_new, move_to,
+  account_of, add_rounds, board, declare_season, invite_everyone, look_at, mend, mend_new, move_to,
   pass_as, passed, rename, return_as, seen_by, signed_in, wait_days,
 }
 
@@ -21,7 +21,7 @@ fn moves_on(id: Str) -> List<Text> { findings_on(id).filter(line => line.starts_
 test "a moved repair keeps its pass and its season, which the new person wins"
     with scenarios, test_tabs {
   play(() => {
-    invite_all_four()
+    invite_everyone()
     (first, second) = add_rounds()
     wait_days(19)
     id = passed("ann", "WC-1", :rebuild)
@@ -52,7 +52,7 @@ test "a moved repair keeps its pass and its season, which the new person wins"
 
 test "the card has the latest move, and the logbook has them all" with scenarios, test_tabs {
   play(() => {
-    invite_all_four()
+    invite_everyone()
     (cy, id) = (signed_in("cy"), passed("ann", "WC-1", :tricky))
     return_as(cy, id, 0)
     mend(signed_in("bo"), id)
@@ -74,7 +74,7 @@ test "the card has the latest move, and the logbook has them all" with scenarios
 test "a move to a disabled person is shown under current names, after a restart"
     with scenarios, test_tabs {
   play(() => {
-    invite_all_four()
+    invite_everyone()
     id = mend_new(signed_in("ann"), "WC-1")
     signed_in("admin").send(Server.people.set_disabled(account_of("bo"), true))
     move_to("bo", id)
@@ -89,7 +89,7 @@ test "a move to a disabled person is shown under current names, after a restart"
 
 test "a move stays with its own repair as later steps are undone" with scenarios, test_tabs {
   play(() => {
-    invite_all_four()
+    invite_everyone()
     (ann, bo, cy, di) = (signed_in("ann"), signed_in("bo"), signed_in("cy"), signed_in("di"))
     id = passed("ann", "WC-1", :tricky)
     di.send(Server.inspections.regrade(seen_by(di, id), :rebuild))
@@ -117,7 +117,7 @@ test "a move stays with its own repair as later steps are undone" with scenarios
 
 test "a checker picks the right person by name, and confirms" with scenarios, test_tabs {
   play(() => {
-    invite_all_four()
+    invite_everyone()
     (admin, id) = (signed_in("admin"), passed("ann", "WC-1", :tricky))
     admin.send(Server.people.invite("Ed", "ed@example.com", :volunteer))
     admin.send(Server.people.set_disabled(account_of("bo"), true))
@@ -154,7 +154,7 @@ test "a checker picks the right person by name, and confirms" with scenarios, te
 test "only a checker has the button, and only while the repair can be moved"
     with scenarios, test_tabs {
   play(() => {
-    invite_all_four()
+    invite_everyone()
     secure = passed("ann", "WC-1", :tricky)
     wait_days(31)
     (ann, cy) = (signed_in("ann"), signed_in("cy"))
@@ -173,7 +173,7 @@ test "only a checker has the button, and only while the repair can be moved"
 test "a move is stopped if the repair was reworded since its card was opened"
     with scenarios, test_tabs {
   play(() => {
-    invite_all_four()
+    invite_everyone()
     ann = signed_in("ann")
     id = mend_new(ann, "WC-1")
     (tab, is_form_open) = (signed_in("cy").open_tab("/equipment/{id}"), each(false, true))
@@ -194,7 +194,7 @@ test "a move is stopped if the repair was reworded since its card was opened"
 test "moving fits a phone, even with the longest names" with scenarios, test_tabs {
   set_time_limit(3m)
   play(() => {
-    invite_all_four()
+    invite_everyone()
     id = passed("ann", "WC-1", :tricky)
     for name in ["ann", "bo", "cy"] { rename(signed_in(name), name.pad_end(100, 'W')) }
     tab = signed_in("cy").open_tab("/equipment/{id}")

@@ -13,13 +13,13 @@ import ./reset
 import ./screens { logbook_lines }
 import ./standings
 import ./workshop {
-  account_of, all_time_rows, invite_all_four, look_at, mailed_code, mend, mend_new, move_to,
+  account_of, all_time_rows, invite_everyone, look_at, mailed_code, mend, mend_new, move_to,
   pass_as, passed, return_as, seen_by, signed_in, wait_days,
 }
 
 test "a repair that's moved before its inspection is the new person's" with scenarios, test_tabs {
   play(() => {
-    invite_all_four()
+    invite_everyone()
     (ann, bo, cy) = (signed_in("ann"), signed_in("bo"), signed_in("cy"))
     id = mend_new(ann, "WC-1")
     move_to("bo", id)
@@ -51,7 +51,7 @@ test "a repair that's moved before its inspection is the new person's" with scen
 
 test "a repair can be moved through its thirtieth day, and not once it's secure" with scenarios {
   play(() => {
-    invite_all_four()
+    invite_everyone()
     id = passed("ann", "WC-1", :tricky)
     wait_days(30)
     move_to("bo", id)
@@ -64,7 +64,7 @@ test "a repair can be moved through its thirtieth day, and not once it's secure"
 
 test "a repair that was sent back or cancelled can't be moved" with scenarios {
   play(() => {
-    invite_all_four()
+    invite_everyone()
     (cy, sent_back) = (signed_in("cy"), mend_new(signed_in("ann"), "WC-1"))
     cy.send(Server.inspections.send_back(seen_by(cy, sent_back), "The valve leaks"))
     expect move_to("bo", sent_back) fails e
@@ -79,7 +79,7 @@ test "a repair that was sent back or cancelled can't be moved" with scenarios {
 
 test "a moved repair is worth what it would have been had they logged it" with scenarios {
   play(() => {
-    invite_all_four()
+    invite_everyone()
     (cy, id) = (signed_in("cy"), passed("ann", "WC-1", :tricky))
     wait_days(4)
     return_as(cy, id, 4)
@@ -96,7 +96,7 @@ test "a moved repair is worth what it would have been had they logged it" with s
 
 test "a moved repair that comes back counts against the new person" with scenarios {
   play(() => {
-    invite_all_four()
+    invite_everyone()
     (cy, id) = (signed_in("cy"), passed("ann", "WC-1", :tricky))
     move_to("bo", id)
     wait_days(9)
@@ -111,7 +111,7 @@ test "a moved repair that comes back counts against the new person" with scenari
 
 test "a refused move says why, and changes nothing" with scenarios {
   play(() => {
-    invite_all_four()
+    invite_everyone()
     (ann, cy) = (signed_in("ann"), signed_in("cy"))
     id = mend_new(ann, "WC-1")
     stale = Server.moves.move(seen_by(cy, id), account_of("bo"))
@@ -136,7 +136,7 @@ const own_grade = "They passed or regraded this repair, and nobody inspects thei
 
 test "a repair isn't moved to a checker who passed or regraded it" with scenarios {
   play(() => {
-    invite_all_four()
+    invite_everyone()
     (cy, di, id) = (signed_in("cy"), signed_in("di"), passed("ann", "WC-1", :routine))
     di.send(Server.inspections.regrade(seen_by(di, id), :rebuild))
     cy.send(Server.inspections.regrade(seen_by(cy, id), :tricky))
@@ -159,7 +159,7 @@ test "a repair isn't moved to a checker who passed or regraded it" with scenario
 
 test "of a move to a checker and that checker's pass, just one is saved" with scenarios {
   play(() => {
-    invite_all_four()
+    invite_everyone()
     (cy, di, id) = (signed_in("cy"), signed_in("di"), mend_new(signed_in("ann"), "WC-1"))
     (seen, di_id) = (seen_by(cy, id), account_of("di"))
     simulate(only: [], () => {
@@ -179,7 +179,7 @@ test "of a move to a checker and that checker's pass, just one is saved" with sc
 
 test "someone who has only been invited finds the repair when they accept" with scenarios {
   play(() => {
-    invite_all_four()
+    invite_everyone()
     (id, since) = (mend_new(signed_in("ann"), "WC-1"), checkpoint())
     signed_in("admin").send(Server.people.invite("ed", "ed@example.com", :volunteer))
     move_to("ed", id)
@@ -193,7 +193,7 @@ test "someone who has only been invited finds the repair when they accept" with 
 test "an invitation isn't withdrawn once a repair has been moved to them"
     with scenarios, test_tabs {
   play(() => {
-    invite_all_four()
+    invite_everyone()
     (admin, id, since) = (signed_in("admin"), passed("ann", "WC-1", :tricky), checkpoint())
     admin.send(Server.people.invite("ed", "ed@example.com", :volunteer))
     code = mailed_code("ed", since)
@@ -215,7 +215,7 @@ test "an invitation isn't withdrawn once a repair has been moved to them"
 
 test "of a move to someone and the end of their invitation, just one is saved" with scenarios {
   play(() => {
-    invite_all_four()
+    invite_everyone()
     (admin, cy, id) = (signed_in("admin"), signed_in("cy"), passed("ann", "WC-1", :tricky))
     admin.send(Server.people.invite("ed", "ed@example.com", :volunteer))
     (seen, ed_id) = (seen_by(cy, id), account_of("ed"))

@@ -14,8 +14,8 @@ import ./repairs
 import ./returns
 import ./standings
 import ./workshop {
-  account_of, all_time_rows, invite_all_four, look_at, mend, mend_new, move_to, pass_as, passed,
-  return_as, seen_by, signed_in, wait_days, wheelchair,
+  account_of, all_time_rows, invite_everyone, look_at, mend, mend_new, move_to, pass_as, passed,
+  return_as, seen_by, set_details, signed_in, wait_days, wheelchair,
 }
 
 const undid_return = "They undid a return of this repair, so it can't be moved to them."
@@ -36,11 +36,6 @@ fn undo_inspection(name: Str, id: Str) {
   person.send(Server.inspections.undo(seen_by(person, id)))
 }
 
-fn set_details(name: Str, id: Str, details: Details) {
-  person = signed_in(name)
-  _ = person.send(Server.equipment.edit_details(id, Edit.of(look_at(person, id).details, details)))
-}
-
 // Di passes Cy's Rebuild, he moves it to Ann, and four days later Di records its return.
 fn returned_as_anns() -> Text {
   (di, id) = (signed_in("di"), mend_new(signed_in("cy"), "WC-1"))
@@ -53,7 +48,7 @@ fn returned_as_anns() -> Text {
 
 test "a repair isn't moved to a checker who undid its return" with scenarios {
   play(() => {
-    invite_all_four()
+    invite_everyone()
     (cy, id) = (signed_in("cy"), returned_as_anns())
     undo_return("cy", id)
     (item, entries) = (look_at(cy, id), cy.send(Server.logbook.of_item(id)))
@@ -75,7 +70,7 @@ test "a repair isn't moved to a checker who undid its return" with scenarios {
 
 test "a checker can take their repair back if someone else undid its return" with scenarios {
   play(() => {
-    invite_all_four()
+    invite_everyone()
     id = returned_as_anns()
     undo_return("di", id)
     move_to("cy", id)
@@ -85,7 +80,7 @@ test "a checker can take their repair back if someone else undid its return" wit
 
 test "a repair isn't moved to a checker who undid another's inspection of it" with scenarios {
   play(() => {
-    invite_all_four()
+    invite_everyone()
     (di, id) = (signed_in("di"), mend_new(signed_in("cy"), "WC-1"))
     pass_as(di, id, :quick_fix)
     move_to("bo", id)
@@ -99,11 +94,11 @@ test "a repair isn't moved to a checker who undid another's inspection of it" wi
 
 test "a repair isn't moved to a checker who changed its item's tag after a pass" with scenarios {
   play(() => {
-    invite_all_four()
+    invite_everyone()
     id = mend_new(signed_in("cy"), "WC-1")
     pass_as(signed_in("di"), id, :rebuild)
     move_to("bo", id)
-    set_details("cy", id, wheelchair("WC-2"))
+    _ = set_details(signed_in("cy"), id, wheelchair("WC-2"))
     expect move_to("cy", id) fails e and e.message == changed_tag
   })
 }
@@ -111,15 +106,15 @@ test "a repair isn't moved to a checker who changed its item's tag after a pass"
 test "a checker can take their repair back after changing the model, or the tag before a pass"
     with scenarios {
   play(() => {
-    invite_all_four()
+    invite_everyone()
     id = mend_new(signed_in("cy"), "WC-1")
     move_to("bo", id)
-    set_details("cy", id, wheelchair("WC-2"))
+    _ = set_details(signed_in("cy"), id, wheelchair("WC-2"))
     move_to("cy", id)
 
     pass_as(signed_in("di"), id, :rebuild)
     move_to("bo", id)
-    set_details("cy", id, Details { ..wheelchair("WC-2"), model: "Action 3" })
+    _ = set_details(signed_in("cy"), id, Details { ..wheelchair("WC-2"), model: "Action 3" })
     move_to("cy", id)
     expect all_time_rows() == ["cy 0+40, 0 of 0"]
   })
@@ -128,7 +123,7 @@ test "a checker can take their repair back after changing the model, or the tag 
 test "a checker can take a repair after undoing their own inspection, or an earlier repair's return"
     with scenarios {
   play(() => {
-    invite_all_four()
+    invite_everyone()
     (ann, cy, di) = (signed_in("ann"), signed_in("cy"), signed_in("di"))
     (first, second) = (mend_new(ann, "WC-1"), mend_new(ann, "WC-2"))
     pass_as(cy, first, :tricky)
@@ -176,9 +171,9 @@ fn take_step(edit sheets: List<Sheet>, id: Str, who: Checker, step: Step) {
   (seen, last) = (Seen.of(item.version), sheets.size - 1)
   match (step, sheets.last()?.progress) {
     (:change_model, _) =>
-      set_details(who.name, id, Details { ..item.details, model: "Mark {item.version.revision}" })
+      _ = set_details(person, id, Details { ..item.details, model: "Mark {item.version.revision}" })
     (:change_tag, _) => {
-      set_details(who.name, id, wheelchair("WC-{item.version.revision}a"))
+      _ = set_details(person, id, wheelchair("WC-{item.version.revision}a"))
       if sheets.any(it => it.progress is :passed(_) | :returned(_)) {
         sheets[last].barred.push(who)
       }
@@ -227,7 +222,7 @@ test "after any steps, a repair can go to just the checkers who haven't judged i
 ) with scenarios {
   set_time_limit(5m)
   play(() => {
-    invite_all_four()
+    invite_everyone()
     (cy, id, ann_id) = (signed_in("cy"), mend_new(signed_in("ann"), "WC-1"), account_of("ann"))
     checker_ids = Checker.all.map(it => account_of(it.name))
     var sheets: List<Sheet> = [Sheet {}]
@@ -250,7 +245,7 @@ test "after any steps, a repair can go to just the checkers who haven't judged i
 
 test "of a move to a checker and their change of its tag, just one is saved" with scenarios {
   play(() => {
-    invite_all_four()
+    invite_everyone()
     (cy, di, id) = (signed_in("cy"), signed_in("di"), mend_new(signed_in("ann"), "WC-1"))
     pass_as(di, id, :rebuild)
     (seen, cy_id) = (seen_by(di, id), account_of("cy"))

@@ -7,14 +7,13 @@ import ./account
 import ./main { play }
 import ./people
 import ./spellings { Gap, Unseen }
-import ./workshop { all_names, invited, rename, signed_in }
+import ./workshop { account_of, all_names, checker, joined, rename, signed_in }
 
 const taken = "Someone else already has that name."
 
 test "a name can't be taken until its owner gives it up" with scenarios, test_tabs {
   play(() => {
-    ((ann, _), (bo, _), (cy, _), (_, di_id)) =
-      (invited("Ann"), invited("Bo"), invited("Cy", :checker), invited("Di", :checker))
+    (ann, bo, cy, _) = (joined("Ann"), joined("Bo"), checker("Cy"), checker("Di"))
     admin = signed_in("admin")
     office = admin.open_tab("/people")
     office.type("Their name", " ANN ")
@@ -24,7 +23,7 @@ test "a name can't be taken until its owner gives it up" with scenarios, test_ta
     expect all_names(admin) == ["Ann", "Bo", "Coordinator", "Cy", "Di"]
 
     expect rename(cy, "di") fails e and e.message == taken
-    admin.send(Server.people.set_disabled(di_id, true))
+    admin.send(Server.people.set_disabled(account_of("di"), true))
     tab = cy.open_tab("/account")
     tab.type("Your name in the standings", "di")
     tab.click("Save name")
@@ -65,7 +64,7 @@ test "no spelling of a name is given to a second account" (
 test "of two people who take one name at once, just one gets it" with scenarios {
   play(() => {
     names: List<Text> = ["ann", "bo"]
-    crew = names.map(name => invited(name).0)
+    crew = names.map(name => joined(name))
     simulate(only: [], () => {
       replies = tasks.map_index(2, i => {
         crew[i].post_call(Server.account.rename(Edit.of(names[i], "Sam")))

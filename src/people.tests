@@ -6,7 +6,9 @@ import ./main { play }
 import ./people
 import ./reset
 import ./standings
-import ./workshop { id_of, invited, mailed_code, mend_new, pass_as, signed_in, wait_days }
+import ./workshop {
+  account_of, checker, joined, mailed_code, mend_new, pass_as, signed_in, wait_days,
+}
 
 test "a coordinator invites another, demotes them, and disables them" with scenarios, test_tabs {
   play(() => {
@@ -31,7 +33,7 @@ test "a coordinator invites another, demotes them, and disables them" with scena
 
 test "a checker can't invite, promote or disable anyone" with scenarios {
   play(() => {
-    ((ann, _), _) = (invited("ann", :checker), invited("bo", :checker))
+    (ann, _) = (checker("ann"), checker("bo"))
     inviting = Server.people.invite("cy", "cy@example.com", :checker)
     expect ann.send(inviting) fails e and e.kind is :forbidden
     for person in signed_in("admin").send(Server.people.list()) {
@@ -44,8 +46,8 @@ test "a checker can't invite, promote or disable anyone" with scenarios {
 
 test "a coordinator can disable another, even the first, but not themselves" with scenarios {
   play(() => {
-    ((ann, ann_id), first) = (invited("ann", :coordinator), signed_in("admin"))
-    ann.send(Server.people.set_disabled(id_of(ann, "admin"), true))
+    (ann, first, ann_id) = (joined("ann", :coordinator), signed_in("admin"), account_of("ann"))
+    ann.send(Server.people.set_disabled(account_of("admin"), true))
     expect first.send(Server.people.list()) fails e and e.kind is :signed_out
     expect ann.send(Server.people.set_disabled(ann_id, true)) fails e and e.kind is :forbidden
   })
@@ -53,9 +55,9 @@ test "a coordinator can disable another, even the first, but not themselves" wit
 
 test "someone who has left keeps their name, their points and their place" with scenarios {
   play(() => {
-    ((ann, ann_id), admin) = (invited("ann"), signed_in("admin"))
+    (ann, admin, ann_id) = (joined("ann"), signed_in("admin"), account_of("ann"))
     pass_as(admin, mend_new(ann, "WC-1"), :tricky)
-    pass_as(admin, mend_new(invited("bo").0, "WC-2"), :routine)
+    pass_as(admin, mend_new(joined("bo"), "WC-2"), :routine)
     admin.send(Server.people.set_disabled(ann_id, true))
     expect admin.send(Server.people.withdraw(ann_id)) fails _
     expect ripened_standings() == [("ann", 20, some(1)), ("bo", 10, some(2))]
@@ -64,7 +66,7 @@ test "someone who has left keeps their name, their points and their place" with 
 
 test "taking someone's name doesn't take their points" with scenarios {
   play(() => {
-    ((ann, _), (bo, _), admin) = (invited("ann"), invited("bo"), signed_in("admin"))
+    (ann, bo, admin) = (joined("ann"), joined("bo"), signed_in("admin"))
     pass_as(admin, mend_new(ann, "WC-1"), :tricky)
     pass_as(admin, mend_new(bo, "WC-2"), :routine)
     _ = ann.send(Server.account.rename(Edit.of("ann", "annie")))
@@ -85,7 +87,7 @@ test "a withdrawn invitation lets nobody in" with scenarios {
     (admin, since) = (signed_in("admin"), checkpoint())
     admin.send(Server.people.invite("ann", "ann@example.com", :checker))
     code = mailed_code("ann", since)
-    admin.send(Server.people.withdraw(id_of(admin, "ann")))
+    admin.send(Server.people.withdraw(account_of("ann")))
     expect anonymous().send(Server.reset.set_password(code, "a-password")) fails _
     expect anonymous().send(Server.account.sign_in("ann@example.com", "a-password")) fails _
   })

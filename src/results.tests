@@ -10,7 +10,7 @@ import ./people
 import ./returns
 import ./workshop {
   add_rounds, add_season, board, change_season, declare_as_seen, declare_season, invite_everyone,
-  invited, passed, remove_season, rename, return_as, seen_by, seen_now, signed_in, two_repairs_pass,
+  joined, passed, remove_season, rename, return_as, seen_by, seen_now, signed_in, two_repairs_pass,
   wait_days, winners,
 }
 
@@ -104,14 +104,14 @@ test "if two declarations race a late return, only what was shown is declared, a
   play(() => {
     (id, item_id) = two_repairs_pass()
     wait_days(42)
-    (admin, di, cy) = (signed_in("admin"), invited("di", :coordinator).0, signed_in("cy"))
+    (admin, ed, cy) = (signed_in("admin"), joined("ed", :coordinator), signed_in("cy"))
     declaring = Server.results.declare(seen_now(id))
     recording = Server.returns.record(seen_by(cy, item_id), day(49), "Flat again")
     simulate(only: [], () => {
       worked = tasks.map_index(3, i => {
         reply = match i {
           0 => admin.post_call(declaring)
-          1 => di.post_call(declaring)
+          1 => ed.post_call(declaring)
           else => cy.post_call(recording)
         }
 

@@ -6,7 +6,8 @@ import ./model/repair { Status, day }
 import ./repairs
 import ./standings
 import ./workshop {
-  checker, joined, look_at, mend, mend_new, pass_as, return_as, seen_by, signed_in, wait_days,
+  checker, invite_everyone, joined, look_at, mend, mend_new, pass_as, passed, return_as, seen_by,
+  signed_in, wait_days,
 }
 
 // Each repair's status and points, and then what's on offer.
@@ -15,16 +16,10 @@ fn points_of(person: TestClient, id: Str) -> (List<(Status, Int)>, Int) {
   (item.repairs.map(repair => (repair.status, repair.points)), item.offer)
 }
 
-// Ann mends a wheelchair, and Cy passes it for 20 points. Returns Cy and the wheelchair's id.
-fn passed_wheelchair() -> (TestClient, Text) {
-  (id, cy) = (mend_new(joined("ann"), "WC-1"), checker("cy"))
-  pass_as(cy, id, :tricky)
-  (cy, id)
-}
-
 test "a return cancels points if it's dated by day 30, however late it's recorded" with scenarios {
   play(() => {
-    (_, id) = passed_wheelchair()
+    invite_everyone()
+    id = passed("ann", "WC-1", :tricky)
     wait_days(40)
     (cy, dated) = (signed_in("cy"), each(0, 30, 31, 40))
     expect points_of(cy, id) == ([(:secure, 20)], 0)
@@ -41,7 +36,8 @@ test "a return cancels points if it's dated by day 30, however late it's recorde
 
 test "cancelled points go to the next repair that passes, even after a restart" with scenarios {
   play(() => {
-    ((cy, id), bo) = (passed_wheelchair(), joined("bo"))
+    invite_everyone()
+    (bo, cy, id) = (signed_in("bo"), signed_in("cy"), passed("ann", "WC-1", :tricky))
     return_as(cy, id, 0)
     mend(bo, id)
     kill()
@@ -55,8 +51,9 @@ test "cancelled points go to the next repair that passes, even after a restart" 
 
 test "an item that holds provisional points takes no second repair" with scenarios {
   play(() => {
-    (_, id) = passed_wheelchair()
-    expect mend(joined("bo"), id) fails e
+    invite_everyone()
+    id = passed("ann", "WC-1", :tricky)
+    expect mend(signed_in("bo"), id) fails e
       and e.message.contains("Ask a checker to record its return")
   })
 }
@@ -64,7 +61,8 @@ test "an item that holds provisional points takes no second repair" with scenari
 test "a return isn't dated in the future or before the inspection, or recorded twice"
     with scenarios {
   play(() => {
-    (cy, id) = passed_wheelchair()
+    invite_everyone()
+    (cy, id) = (signed_in("cy"), passed("ann", "WC-1", :tricky))
     expect return_as(cy, id, each(1, 1_000_000)) fails e and e.message.contains("in the future")
     expect return_as(cy, id, -1) fails e and e.message.contains("before the repair passed")
     return_as(cy, id, 0)
@@ -93,7 +91,8 @@ test "a return is recorded or undone only by a checker who didn't do the repair"
 test "if a return is undone just as the next repair is logged, only one of them happens"
     with scenarios {
   play(() => {
-    ((cy, id), bo) = (passed_wheelchair(), joined("bo"))
+    invite_everyone()
+    (bo, cy, id) = (signed_in("bo"), signed_in("cy"), passed("ann", "WC-1", :tricky))
     return_as(cy, id, 0)
     undoing = Server.returns.undo(seen_by(cy, id))
     simulate(only: [], () => {
@@ -119,7 +118,8 @@ test "if a return is undone just as the next repair is logged, only one of them 
 
 test "a return is saved once, even if the server crashes or its disk fails" with scenarios {
   play(() => {
-    (cy, id) = passed_wheelchair()
+    invite_everyone()
+    (cy, id) = (signed_in("cy"), passed("ann", "WC-1", :tricky))
     same_call = cy.with_header("idempotency-key", "the-return")
     recording = Server.returns.record(seen_by(cy, id), day(0), "Flat again")
     _ = simulate(() => same_call.post_call(recording))

@@ -6,7 +6,7 @@ import ./main { play }
 import ./model/item { Details }
 import ./people
 import ./spellings { Gap, Unseen }
-import ./workshop { account_of, invite_all_four, look_at, mend_new, signed_in, wheelchair }
+import ./workshop { account_of, invite_everyone, look_at, mend_new, signed_in, wheelchair }
 
 fn offered(tab: BrowserTab, field: Str, typed: Str) -> List<Text> {
   tab.type(field, typed)
@@ -15,7 +15,7 @@ fn offered(tab: BrowserTab, field: Str, typed: Str) -> List<Text> {
 
 test "Change repairer finds people despite extra spaces" with scenarios, test_tabs {
   play(() => {
-    invite_all_four()
+    invite_everyone()
     admin = signed_in("admin")
     admin.send(Server.people.invite("Ann B", "annb@example.com", :volunteer))
     admin.send(Server.people.invite("Mary  Lee", "mary@example.com", :volunteer))

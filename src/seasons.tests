@@ -3,7 +3,7 @@ import server/scenarios { Reply, anonymous }
 import ./main { play }
 import ./model/season { days, round_1, round_2 }
 import ./workshop {
-  add_rounds, add_season, change_season, checker, invited, joined, remove_season, signed_in,
+  add_rounds, add_season, change_season, checker, joined, remove_season, signed_in,
 }
 
 fn listed() -> List<Season> {
@@ -102,7 +102,7 @@ test "a season isn't changed or removed from a screen that's out of date" with s
 
 test "if two coordinators claim a day or a name at once, only one gets it" with scenarios {
   play(() => {
-    coordinators = [signed_in("admin"), invited("di", :coordinator).0]
+    coordinators = [signed_in("admin"), joined("di", :coordinator)]
     wanted = [round_1(), each(days("Spring", 30, 60), days("round 1", 40, 60))]
     simulate(only: [], () => {
       statuses =

@@ -3,7 +3,7 @@ import server/scenarios
 import ./main { play }
 import ./model/season { days, round_1 }
 import ./screens { column_of, picked_on, stage_on }
-import ./workshop { add_rounds, add_season, checker, invited, joined, signed_in, wait_days }
+import ./workshop { add_rounds, add_season, checker, joined, signed_in, wait_days }
 
 fn submit_season(tab: BrowserTab, name: Str, first_day: Str, last_day: Str) {
   tab.type("Name", name)
@@ -64,7 +64,7 @@ test "members see who added, changed and removed a season" with scenarios, test_
     (id, ann) = (add_season(days("Trial", 0, 9)), joined("ann"))
     _ = add_season(days("Other", 40, 50))
     wait_days(2)
-    office = invited("di", :coordinator).0.open_tab("/")
+    office = joined("di", :coordinator).open_tab("/")
     for _ in 0..2 {
       office.click("Change")
       submit_season(office, "Trial", "2027-03-01", "2027-03-20")

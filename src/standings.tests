@@ -16,8 +16,8 @@ import ./repairs
 import ./returns
 import ./season_standings
 import ./workshop {
-  add_season, change_season, checker, declare_season, joined, mend, pass_as, remove_season,
-  return_as, seen_by, signed_in, wait_days, wheelchair,
+  account_of, add_season, change_season, checker, declare_season, joined, mend, pass_as,
+  remove_season, return_as, seen_by, signed_in, wait_days, wheelchair,
 }
 
 type Volunteer = ann | bo | di
@@ -193,7 +193,7 @@ fn Scorekeeper.regrade(edit self, turn: Turn, ticket: Ticket, cy: TestClient, id
 
 // The books are rewritten as if the new owner had logged it.
 fn Scorekeeper.hand_over(edit self, chair: Chair, to: Volunteer, cy: TestClient, id: Str) {
-  moving = Server.moves.move(seen_by(cy, id), account_id(cy, to))
+  moving = Server.moves.move(seen_by(cy, id), account_of(to.name))
   whereabouts = copy @page(chair).whereabouts
   from = match whereabouts {
     :logged(owner) => owner
@@ -210,7 +210,7 @@ fn Scorekeeper.hand_over(edit self, chair: Chair, to: Volunteer, cy: TestClient,
   }
 
   cy.send(moving)
-  @note(chair, :moved(account_id(cy, from), account_id(cy, to)))
+  @note(chair, :moved(account_of(from.name), account_of(to.name)))
   edit book = @books[Int(chair)]
   if whereabouts is :out(ticket) {
     book[book.size - 1].whereabouts = :out(Ticket { ..ticket, owner: to })
@@ -218,10 +218,6 @@ fn Scorekeeper.hand_over(edit self, chair: Chair, to: Volunteer, cy: TestClient,
   } else {
     book[book.size - 1].whereabouts = :logged(to)
   }
-}
-
-fn account_id(cy: TestClient, volunteer: Volunteer) -> Text {
-  copy (cy.send(Server.moves.people()).first_where(it => it.name == volunteer.name) else never).id
 }
 
 fn Scorekeeper.undo(edit self, chair: Chair, cy: TestClient, id: Str) {

@@ -5,7 +5,7 @@ import server/scenarios
 import ./equipment
 import ./main { play }
 import ./model/item { Tag }
-import ./workshop { checker, invited, joined, look_at, mend_new, pass_as, signed_in, wheelchair }
+import ./workshop { account_of, checker, joined, look_at, mend_new, pass_as, signed_in, wheelchair }
 
 const taken = "Another item already has that tag."
 const unreadable = "Enter a tag with a letter or a digit in it."
@@ -115,7 +115,7 @@ test "two tags are the same just if they have the same letters and digits in the
 test "wherever a tag is typed, any spelling finds its item" with scenarios, test_tabs {
   set_time_limit(2m)
   play(() => {
-    ((ann, ann_id), cy) = (invited("ann"), checker("cy"))
+    (ann, cy, ann_id) = (joined("ann"), checker("cy"), account_of("ann"))
     for tag in ["WC-1", "WC-2"] { pass_as(cy, mend_new(ann, tag), :tricky) }
     spellings = ["wc1", "W.C. 1", "ＷＣ–１"]
     tab = cy.open_tab("/log")

@@ -44,33 +44,27 @@ pub fn mailed_code(name: Str, since: Checkpoint) -> Text {
   Text(line.cut('#').1 else line)
 }
 
-// Returns someone whom the coordinator has invited, and their account's id.
-pub fn invited(name: Str, role: Role = :volunteer) -> (TestClient, Text) {
-  (admin, since) = (signed_in("admin"), checkpoint())
-  admin.send(Server.people.invite(name, "{name.lower_ascii()}@example.com", role))
+// Someone whom the coordinator has invited, and who has accepted and signed in.
+pub fn joined(name: Str, role: Role = :volunteer) -> TestClient {
+  since = checkpoint()
+  signed_in("admin").send(Server.people.invite(name, "{name.lower_ascii()}@example.com", role))
   anonymous().send(Server.reset.set_password(mailed_code(name, since), "a-password"))
-  (signed_in(name), id_of(admin, name))
+  signed_in(name)
 }
 
-pub fn joined(name: Str) -> TestClient { invited(name).0 }
-
-pub fn checker(name: Str) -> TestClient { invited(name, :checker).0 }
-
-// Ann and Bo are volunteers, and Cy is a checker.
-pub fn invite_everyone() { _ = (joined("ann"), joined("bo"), checker("cy")) }
+pub fn checker(name: Str) -> TestClient { joined(name, :checker) }
 
 // Ann and Bo are volunteers, and Cy and Di are checkers.
-pub fn invite_all_four() {
+pub fn invite_everyone() {
   _ = (joined("ann"), joined("bo"), checker("cy"), checker("di"))
 }
 
-pub fn id_of(staff: TestClient, name: Str) -> Text {
-  everyone = staff.send(Server.people.list())
-  copy (everyone.first_where(it => it.email == "{name.lower_ascii()}@example.com")
+// The id of the account with this mailbox, whatever its name is now.
+pub fn account_of(mailbox: Str) -> Text {
+  everyone = signed_in("admin").send(Server.people.list())
+  copy (everyone.first_where(it => it.email == "{mailbox.lower_ascii()}@example.com")
     else panic("not listed")).id
 }
-
-pub fn account_of(name: Str) -> Text { id_of(signed_in("admin"), name) }
 
 pub fn rename(person: TestClient, name: Str) {
   _ = person.send(Server.account.rename(Edit.of(person.send(Server.account.me()).name, name)))
@@ -88,6 +82,10 @@ pub fn look_at(person: TestClient, id: Str) -> ShownItem { person.send(Server.eq
 
 pub fn seen_by(person: TestClient, id: Str) -> Seen<Version> {
   Seen.of(look_at(person, id).version)
+}
+
+pub fn set_details(person: TestClient, id: Str, details: Details) -> Details {
+  person.send(Server.equipment.edit_details(id, Edit.of(look_at(person, id).details, details)))
 }
 
 // Logs a repair of a new wheelchair, and returns the wheelchair's id.
