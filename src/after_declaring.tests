@@ -1,14 +1,12 @@
 // Days are numbered from 1 March, so 19 April is day 49 and 1 May is day 61.
 import test_tabs { BrowserTab, css }
 import server/scenarios
-import ./inspections
 import ./main { play }
 import ./model/season { days }
-import ./returns
 import ./screens { column_of, pick, rows_on, winners_on }
 import ./workshop {
-  add_season, declare_season, invite_everyone, mend, mend_new, pass_as, return_as, seen_by,
-  signed_in, two_repairs_pass, wait_days,
+  add_season, declare_season, invite_everyone, mend, mend_new, pass_as, return_as, send_back_as,
+  signed_in, two_repairs_pass, undo_return, wait_days,
 }
 
 // Each row's tag, repairer, points and what has become of it.
@@ -74,7 +72,7 @@ test "undoing a return leaves the results standing too" with scenarios, test_tab
     wait_days(1)
 
     cy = signed_in("cy")
-    cy.send(Server.returns.undo(seen_by(cy, item_id)))
+    undo_return(cy, item_id)
     tab = cy.open_tab("/all-time")
     expect rows_on(tab) == ["1 ann 40+0, 1 of 1", "2 bo 20+0, 1 of 1"]
     pick(tab, "Round 1")
@@ -103,7 +101,7 @@ test "a passed repair's card names its season, if it has one" with scenarios, te
       wait_days(1)
     }
 
-    cy.send(Server.inspections.send_back(seen_by(cy, id), "The valve leaks"))
+    send_back_as(cy, id)
     tab = ann.open_tab("/equipment/{id}")
     named = [1, 2, 3, 4].map(i => tab.texts(css(".repair:nth-child({i}) .findings a")).join(""))
     expect named == ["", "Third", "", "First"]

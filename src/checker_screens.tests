@@ -1,7 +1,9 @@
 import test_tabs { css }
 import server/scenarios { wait }
 import ./main { play }
-import ./workshop { checker, joined, look_at, mend, mend_new, pass_as, signed_in, wait_days }
+import ./workshop {
+  checker, joined, look_at, mend, mend_new, pass_as, signed_in, wait_days, wait_until_late_on,
+}
 
 test "a checker works through the queue, apart from their own repair" with scenarios, test_tabs {
   play(() => {
@@ -56,7 +58,7 @@ test "a checker is shown what a return's date will do" with scenarios, test_tabs
 test "a return form that's left open overnight moves on to the new day" with scenarios, test_tabs {
   play(() => {
     pass_as(checker("cy"), mend_new(joined("ann"), "WC-1"), :tricky)
-    wait(24h * 30 + 14h + 50m)
+    wait_until_late_on(30)
     tab = signed_in("cy").open_tab("/return?tag=WC-1")
     expect tab.value("Came back on") == "2027-03-31"
     wait(15m)
@@ -69,7 +71,7 @@ test "a return that's begun on the thirtieth day and saved after midnight cancel
     with scenarios, test_tabs {
   play(() => {
     pass_as(checker("cy"), mend_new(joined("ann"), "WC-1"), :tricky)
-    wait(24h * 30 + 14h + 50m)
+    wait_until_late_on(30)
     tab = signed_in("cy").open_tab("/return?tag=WC-1")
     tab.type("What's wrong with it?", "Flat again")
     wait(15m)
@@ -84,7 +86,7 @@ test "once a return is begun, it's saved with the date and the outcome that were
   play(() => {
     id = mend_new(joined("ann"), "WC-1")
     pass_as(checker("cy"), id, :tricky)
-    wait(24h * 30 + 14h + 55m)
+    wait_until_late_on(30, to_midnight: 5m)
     cy = signed_in("cy")
     tab = cy.open_tab("/return?tag=WC-1")
 

@@ -4,26 +4,21 @@ import tasks
 import test_tabs
 import server/scenarios { TestClient, kill, start, wait }
 import ./equipment
-import ./inspections
 import ./main { play }
 import ./model/season { days }
 import ./repairs
-import ./returns
 import ./time_zone
 import ./workshop {
-  add_season, change_season, checker, declare_season, invite_everyone, joined, mend, mend_new,
-  move_to, pass_as, remove_season, return_as, seen_by, set_details, signed_in, wheelchair,
+  add_season, book_in_new, change_season, checker, declare_season, invite_everyone, joined, mend,
+  mend_new, move_to, pass_as, regrade_as, remove_season, return_as, seen_by, send_back_as,
+  set_details, signed_in, undo_inspection, undo_return, wheelchair, withdraw_repair,
 }
 
 const over_limit = "That would take you over the limit of 500 changes a day. Try again tomorrow."
 
-fn book_in(person: TestClient, tag: Str) -> Text {
-  person.send(Server.equipment.book_in(wheelchair(tag), "Flat tyre"))
-}
-
 // Returns the items' ids.
 fn book_in_many(person: TestClient, count: Int, prefix: Str = "STOCK") -> List<Text> {
-  List.filled_by(count, i => book_in(person, "{prefix}-{i}"))
+  List.filled_by(count, i => book_in_new(person, "{prefix}-{i}"))
 }
 
 test "nobody makes more than 500 changes before the workshop's midnight" with scenarios, test_tabs {
@@ -42,7 +37,7 @@ test "nobody makes more than 500 changes before the workshop's midnight" with sc
     kill()
     start([])
     expect ann.send(rewording) fails e and e.message == over_limit
-    _ = book_in(bo, "WC-1")
+    _ = book_in_new(bo, "WC-1")
 
     tab = ann.open_tab("/equipment/{id}")
     tab.click("Reword")
@@ -63,14 +58,14 @@ test "a checker who has reached the limit can still do a checker's work" with sc
   play(() => {
     (ann, cy) = (joined("ann"), checker("cy"))
     (id, _) = (mend_new(ann, "WC-1"), book_in_many(cy, 500))
-    expect book_in(cy, "WC-2") fails e and e.message == over_limit
+    expect book_in_new(cy, "WC-2") fails e and e.message == over_limit
 
-    cy.send(Server.inspections.send_back(seen_by(cy, id), "The valve leaks"))
-    cy.send(Server.inspections.undo(seen_by(cy, id)))
+    send_back_as(cy, id)
+    undo_inspection(cy, id)
     pass_as(cy, id, :routine)
-    cy.send(Server.inspections.regrade(seen_by(cy, id), :tricky))
+    regrade_as(cy, id, :tricky)
     return_as(cy, id, 0)
-    cy.send(Server.returns.undo(seen_by(cy, id)))
+    undo_return(cy, id)
     return_as(cy, id, 0)
     cy.send(Server.equipment.retire(seen_by(cy, id)))
     cy.send(Server.equipment.bring_back(seen_by(cy, id)))
@@ -87,7 +82,7 @@ test "a move counts toward nobody's limit, and gives nothing back" with scenario
 
     // Cy still has his last change after a move, and can move the repair again without one.
     move_to("di", id)
-    _ = book_in(cy, "WC-2")
+    _ = book_in_new(cy, "WC-2")
     move_to("bo", id)
     for person in [ann, bo, cy] {
       expect mend(person, spare) fails e and e.message == over_limit
@@ -102,7 +97,7 @@ test "setting and declaring seasons is neither counted nor limited" with scenari
       (signed_in("admin"), days("Winter", -90, -60), days("Winter", -90, -50))
     remove_season(add_season(winter), winter)
     _ = book_in_many(admin, 500)
-    expect book_in(admin, "WC-1") fails e and e.message == over_limit
+    expect book_in_new(admin, "WC-1") fails e and e.message == over_limit
 
     remove_season(add_season(winter), winter)
     id = add_season(winter)
@@ -121,12 +116,12 @@ test "each kind of change counts, unless it's refused or changes nothing" with s
     mend(admin, mended)
     _ = admin.send(Server.repairs.reword(mended, Edit.of("New tyre", "New wheel")))
     mend(admin, withdrawn)
-    admin.send(Server.repairs.withdraw(seen_by(admin, withdrawn)))
+    withdraw_repair(admin, withdrawn)
     id = mend_new(admin, "WC-1")
     _ = set_details(admin, id, wheelchair("WC-2"))
 
     // These don't.
-    expect book_in(admin, "WC-2") fails e and e.field == "tag"
+    expect book_in_new(admin, "WC-2") fails e and e.field == "tag"
     _ = admin.send(Server.repairs.reword(mended, Edit.of("New wheel", "New wheel")))
     _ = set_details(admin, id, wheelchair("WC-2"))
     admin.send(Server.equipment.retire(seen_by(admin, retired)))
@@ -140,8 +135,7 @@ test "each kind of change counts, unless it's refused or changes nothing" with s
     expect replies.count(reply => reply.contains(over_limit)) == 5
     expect mend(admin, withdrawn) fails e and e.message == over_limit
     expect set_details(admin, id, wheelchair("WC-3")) fails e and e.message == over_limit
-    expect admin.send(Server.repairs.withdraw(seen_by(admin, id))) fails e
-      and e.message == over_limit
+    expect withdraw_repair(admin, id) fails e and e.message == over_limit
     expect set_details(admin, id, wheelchair("WC-2")) == wheelchair("WC-2")
   })
 }

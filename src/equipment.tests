@@ -5,12 +5,11 @@ import server/scenarios
 import ./account
 import ./main { play }
 import ./model/repair { Repair, day, inspected, logged_by }
-import ./returns
 import ./spellings { Gap, Unseen }
 import ./standings
 import ./workshop {
-  checker, joined, look_at, mend, mend_new, pass_as, return_as, seen_by, set_details, signed_in,
-  wheelchair,
+  book_in_new, checker, joined, look_at, mend, mend_new, pass_as, return_as, seen_by, set_details,
+  signed_in, undo_return, wheelchair,
 }
 
 test "a volunteer books an item in, and everyone sees it" with scenarios, test_tabs {
@@ -32,10 +31,9 @@ test "a volunteer books an item in, and everyone sees it" with scenarios, test_t
 test "no two items have the same tag, however it's typed" with scenarios {
   play(() => {
     ann = joined("ann")
-    _ = ann.send(Server.equipment.book_in(wheelchair("WC-1"), "Flat tyre"))
+    _ = book_in_new(ann, "WC-1")
     for tag in ["WC-1", "wc-1", " WC-1\u{a0}"] {
-      expect ann.send(Server.equipment.book_in(wheelchair(tag), "Flat tyre")) fails e
-        and e.message == "Another item already has that tag."
+      expect book_in_new(ann, tag) fails e and e.message == "Another item already has that tag."
     }
   })
 }
@@ -135,8 +133,7 @@ test "a retired item leaves the workbench, and brings its offer back with it"
     expect ann.send(Server.equipment.needing_repair()).is_empty()
     expect ann.send(Server.standings.league()).on_offer == 0
     expect mend(ann, id) fails e and e.message.contains("has been retired")
-    expect cy.send(Server.returns.undo(seen_by(cy, id))) fails e
-      and e.message.contains("has been retired")
+    expect undo_return(cy, id) fails e and e.message.contains("has been retired")
     expect ann.send(Server.equipment.bring_back(seen_by(ann, id))) fails e and e.kind is :forbidden
 
     tab.click("Bring it back")

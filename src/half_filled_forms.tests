@@ -1,25 +1,13 @@
 // What a form holds when someone comes back to it, and the workshop has moved on.
 import test_tabs { BrowserTab, css }
 import server/scenarios { wait }
-import ./equipment
-import ./inspections
 import ./main { play }
 import ./repairs
-import ./returns
 import ./screens { pick_person }
 import ./workshop {
-  checker, invite_everyone, joined, look_at, mend, mend_new, move_to, pass_as, return_as, seen_by,
-  signed_in, wheelchair,
-}
-
-fn send_back(id: Str) {
-  di = signed_in("di")
-  di.send(Server.inspections.send_back(seen_by(di, id), "The valve leaks"))
-}
-
-fn withdraw(name: Str, id: Str) {
-  person = signed_in(name)
-  person.send(Server.repairs.withdraw(seen_by(person, id)))
+  book_in_new, checker, invite_everyone, joined, look_at, mend, mend_new, move_to, pass_as,
+  return_as, send_back_as, signed_in, undo_inspection, undo_return, wait_until_late_on,
+  withdraw_repair,
 }
 
 test "Back doesn't put one repair's grade or note on the next" with scenarios, test_tabs {
@@ -30,7 +18,7 @@ test "Back doesn't put one repair's grade or note on the next" with scenarios, t
     tab.click("Rebuild: WC-1")
     tab.type("Note (optional)", "Fine welding")
     tab.click("Workbench")
-    if is_queue { send_back(id) } else { withdraw("ann", id) }
+    if is_queue { send_back_as(signed_in("di"), id) } else { withdraw_repair(signed_in("ann"), id) }
     signed_in("bo").send(Server.repairs.log(id, "Tightened a bolt"))
 
     tab.back()
@@ -145,7 +133,7 @@ fn Form.add_repair(self, id: Str) {
   di = signed_in("di")
   match look_at(di, id).stage {
     :in_use => return_as(di, id, 0)
-    :awaiting_inspection => send_back(id)
+    :awaiting_inspection => send_back_as(di, id)
     else => {}
   }
 
@@ -163,13 +151,13 @@ type Swap = followed | withdrawn | reinstated
 fn Form.swap_repair(self, id: Str, swap: Swap) {
   di = signed_in("di")
   if swap is not :followed {
-    if self is :its_return { di.send(Server.inspections.undo(seen_by(di, id))) }
-    withdraw(@repairer(), id)
+    if self is :its_return { undo_inspection(di, id) }
+    withdraw_repair(signed_in(@repairer()), id)
   }
 
   match (swap, self) {
-    (:reinstated, :its_return) => di.send(Server.returns.undo(seen_by(di, id)))
-    (:reinstated, _) => di.send(Server.inspections.undo(seen_by(di, id)))
+    (:reinstated, :its_return) => undo_return(di, id)
+    (:reinstated, _) => undo_inspection(di, id)
     else => @add_repair(id)
   }
 }
@@ -179,7 +167,7 @@ test "nothing that was entered for one repair is filled in for another" with sce
   play(() => {
     invite_everyone()
     form = each(Form.all)
-    id = signed_in("cy").send(Server.equipment.book_in(wheelchair("WC-1"), "Flat tyre"))
+    id = book_in_new(signed_in("cy"), "WC-1")
     for _ in 0..2 { form.add_repair(id) }
     var tab = form.open(id)
     untouched = form.entries(tab)
@@ -198,7 +186,7 @@ test "a grade or a return's date stays with its repair if that's only moved"
   play(() => {
     invite_everyone()
     form = each(Form.pass_in_queue, Form.pass_on_card, Form.its_return)
-    id = signed_in("cy").send(Server.equipment.book_in(wheelchair("WC-1"), "Flat tyre"))
+    id = book_in_new(signed_in("cy"), "WC-1")
     form.add_repair(id)
     var tab = form.open(id)
     form.fill(tab)
@@ -213,7 +201,7 @@ test "a question about one repair is dropped when another takes its place"
   play(() => {
     invite_everyone()
     (cy, form) = (signed_in("cy"), Form.its_return)
-    id = cy.send(Server.equipment.book_in(wheelchair("WC-1"), "Flat tyre"))
+    id = book_in_new(cy, "WC-1")
     form.add_repair(id)
     var tab = cy.open_tab("/equipment/{id}")
     tab.click("Undo inspection")
@@ -225,7 +213,7 @@ test "a question about one repair is dropped when another takes its place"
 // Ann's Tricky repair passes on 1 March, and Cy opens its return at 23:50 on 31 March.
 fn open_return_before_midnight() -> BrowserTab {
   pass_as(checker("cy"), mend_new(joined("ann"), "WC-1"), :tricky)
-  wait(24h * 30 + 14h + 50m)
+  wait_until_late_on(30)
   signed_in("cy").open_tab("/return?tag=WC-1")
 }
 

@@ -5,7 +5,8 @@ import ./model/repair { day }
 import ./people
 import ./repairs
 import ./workshop {
-  account_of, checker, joined, look_at, mend, mend_new, pass_as, seen_by, signed_in, wait_days,
+  account_of, checker, joined, look_at, mend, mend_new, pass_as, regrade_as, seen_by, send_back_as,
+  signed_in, undo_inspection, wait_days, withdraw_repair,
 }
 
 test "points are provisional through the thirtieth day after the inspection" with scenarios {
@@ -80,9 +81,8 @@ test "a repair that's sent back needs a reason, earns nothing, and stays on reco
     id = mend_new(ann, "WC-1")
     expect cy.send(Server.inspections.send_back(seen_by(cy, id), " ")) fails e
       and e.message == "Say what still needs doing."
-    cy.send(Server.inspections.send_back(seen_by(cy, id), "The valve leaks"))
-    expect ann.send(Server.repairs.withdraw(seen_by(ann, id))) fails e
-      and e.message.contains("has been inspected")
+    send_back_as(cy, id)
+    expect withdraw_repair(ann, id) fails e and e.message.contains("has been inspected")
     mend(ann, id)
     expect look_at(ann, id).repairs.map(it => (it.status, it.points))
       == [(:sent_back, 0), (:waiting, 0)]
@@ -93,17 +93,16 @@ test "an inspection is undone only that day, and regraded only until it's safe" 
   play(() => {
     (id, cy) = (mend_new(joined("ann"), "WC-1"), checker("cy"))
     pass_as(cy, id, :rebuild)
-    cy.send(Server.inspections.undo(seen_by(cy, id)))
+    undo_inspection(cy, id)
     pass_as(cy, id, :routine)
     wait_days(1)
-    expect cy.send(Server.inspections.undo(seen_by(cy, id))) fails e
-      and e.message.contains("on the day")
-    cy.send(Server.inspections.regrade(seen_by(cy, id), :tricky))
+    expect undo_inspection(cy, id) fails e and e.message.contains("on the day")
+    regrade_as(cy, id, :tricky)
     expect look_at(cy, id).repairs.map(it => (it.points, it.safe_on)) == [(20, some(day(31)))]
 
     wait_days(30)
     later = signed_in("cy")
-    expect later.send(Server.inspections.regrade(seen_by(later, id), :quick_fix)) fails e
+    expect regrade_as(later, id, :quick_fix) fails e
       and e.message.contains("while its points are provisional")
   })
 }

@@ -1,13 +1,13 @@
 import calls { Edit }
 import test_tabs { css }
 import server/scenarios
-import ./inspections
 import ./logbook
 import ./main { play }
 import ./model/item { Details }
 import ./repairs
 import ./workshop {
-  checker, joined, mend, mend_new, pass_as, return_as, seen_by, set_details, wait_days, wheelchair,
+  checker, joined, mend, mend_new, pass_as, return_as, send_back_as, set_details, wait_days,
+  wheelchair,
 }
 
 test "an item's screen follows its points from one repair to the next" with scenarios, test_tabs {
@@ -18,7 +18,7 @@ test "an item's screen follows its points from one repair to the next" with scen
     wait_days(5)
     return_as(cy, id, 4)
     mend(ann, id)
-    cy.send(Server.inspections.send_back(seen_by(cy, id), "The valve leaks"))
+    send_back_as(cy, id)
     mend(bo, id)
     pass_as(cy, id, :quick_fix)
     wait_days(6)

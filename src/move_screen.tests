@@ -2,16 +2,15 @@
 import calls { Edit }
 import test_tabs { css }
 import server/scenarios { kill, start, wait }
-import ./inspections
 import ./main { play }
 import ./moves
 import ./people
 import ./repairs
-import ./returns
 import ./screens { logbook_lines, pick_person, rows_on, texts_on }
 import ./workshop {
   account_of, add_rounds, board, declare_season, invite_everyone, look_at, mend, mend_new, move_to,
-  pass_as, passed, rename, return_as, seen_by, signed_in, wait_days,
+  pass_as, passed, regrade_as, rename, return_as, send_back_as, signed_in, undo_inspection,
+  undo_return, wait_days, withdraw_repair,
 }
 
 fn findings_on(id: Str) -> List<Text> { texts_on(id, ".findings p") }
@@ -92,7 +91,7 @@ test "a move stays with its own repair as later steps are undone" with scenarios
     invite_everyone()
     (ann, bo, cy, di) = (signed_in("ann"), signed_in("bo"), signed_in("cy"), signed_in("di"))
     id = passed("ann", "WC-1", :tricky)
-    di.send(Server.inspections.regrade(seen_by(di, id), :rebuild))
+    regrade_as(di, id, :rebuild)
     move_to("bo", id)
     return_as(cy, id, 0)
 
@@ -100,16 +99,16 @@ test "a move stays with its own repair as later steps are undone" with scenarios
     mend(ann, id)
     pass_as(cy, id, :routine)
     move_to("di", id)
-    cy.send(Server.inspections.undo(seen_by(cy, id)))
+    undo_inspection(cy, id)
     first = "Moved from ann to bo by cy on Mar 1, 2027."
     expect moves_on(id) == ["Moved from ann to di by cy on Mar 1, 2027.", first]
 
-    di.send(Server.repairs.withdraw(seen_by(di, id)))
+    withdraw_repair(di, id)
     mend(bo, id)
     expect moves_on(id) == [first]
 
-    bo.send(Server.repairs.withdraw(seen_by(bo, id)))
-    cy.send(Server.returns.undo(seen_by(cy, id)))
+    withdraw_repair(bo, id)
+    undo_return(cy, id)
     expect moves_on(id) == [first]
     expect move_to("di", id) fails e and e.message.contains("passed or regraded")
   })
@@ -160,7 +159,7 @@ test "only a checker has the button, and only while the repair can be moved"
     (ann, cy) = (signed_in("ann"), signed_in("cy"))
     (waiting, sent_back) = (mend_new(ann, "WC-2"), mend_new(ann, "WC-3"))
     (provisional, cancelled) = (passed("ann", "WC-4", :tricky), passed("ann", "WC-5", :tricky))
-    cy.send(Server.inspections.send_back(seen_by(cy, sent_back), "The valve leaks"))
+    send_back_as(cy, sent_back)
     return_as(cy, cancelled, 31)
     for id in [waiting, provisional, secure, sent_back, cancelled] {
       expect not ann.open_tab("/equipment/{id}").is_visible("Change repairer")

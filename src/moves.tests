@@ -14,7 +14,8 @@ import ./screens { logbook_lines }
 import ./standings
 import ./workshop {
   account_of, all_time_rows, invite_everyone, look_at, mailed_code, mend, mend_new, move_to,
-  pass_as, passed, return_as, seen_by, signed_in, wait_days,
+  pass_as, passed, regrade_as, return_as, seen_by, send_back_as, signed_in, undo_inspection,
+  wait_days, withdraw_repair,
 }
 
 test "a repair that's moved before its inspection is the new person's" with scenarios, test_tabs {
@@ -29,8 +30,7 @@ test "a repair that's moved before its inspection is the new person's" with scen
 
     rewording = Server.repairs.reword(id, Edit.of("New tube", "New wheel"))
     expect ann.send(rewording) fails e and e.message == "That isn't your repair."
-    expect ann.send(Server.repairs.withdraw(seen_by(ann, id))) fails e
-      and e.message == "That isn't your repair."
+    expect withdraw_repair(ann, id) fails e and e.message == "That isn't your repair."
     expect bo.send(rewording) == "New wheel"
 
     wait_days(1)
@@ -66,7 +66,7 @@ test "a repair that was sent back or cancelled can't be moved" with scenarios {
   play(() => {
     invite_everyone()
     (cy, sent_back) = (signed_in("cy"), mend_new(signed_in("ann"), "WC-1"))
-    cy.send(Server.inspections.send_back(seen_by(cy, sent_back), "The valve leaks"))
+    send_back_as(cy, sent_back)
     expect move_to("bo", sent_back) fails e
       and e.message == "That repair was sent back, so it can't be moved."
 
@@ -138,15 +138,15 @@ test "a repair isn't moved to a checker who passed or regraded it" with scenario
   play(() => {
     invite_everyone()
     (cy, di, id) = (signed_in("cy"), signed_in("di"), passed("ann", "WC-1", :routine))
-    di.send(Server.inspections.regrade(seen_by(di, id), :rebuild))
-    cy.send(Server.inspections.regrade(seen_by(cy, id), :tricky))
+    regrade_as(di, id, :rebuild)
+    regrade_as(cy, id, :tricky)
     for mover in ["cy", "di", "admin"] {
       expect move_to("cy", id, mover) fails e and e.message == own_grade
       expect move_to("di", id, mover) fails e and e.message == own_grade
     }
 
     // Once the inspection is undone, either may have it, and then it takes the other to pass it.
-    cy.send(Server.inspections.undo(seen_by(cy, id)))
+    undo_inspection(cy, id)
     move_to("di", id)
     move_to("cy", id)
     expect pass_as(cy, id, :tricky) fails e and e.message.contains("your own repair")

@@ -1,21 +1,19 @@
 // A checker isn't given a repair that they've judged, even if it was someone else's at the time.
-import calls { Edit, Seen }
+import calls { Edit }
 import tasks
 import server/scenarios { kill, start }
 import ../share/grades { Grade }
 import ./equipment
-import ./inspections
 import ./logbook
 import ./main { play }
 import ./model/item { Details }
 import ./model/repair { day }
 import ./moves
-import ./repairs
-import ./returns
 import ./standings
 import ./workshop {
   account_of, all_time_rows, invite_everyone, look_at, mend, mend_new, move_to, pass_as, passed,
-  return_as, seen_by, set_details, signed_in, wait_days, wheelchair,
+  regrade_as, return_as, seen_by, send_back_as, set_details, signed_in, undo_inspection,
+  undo_return, wait_days, wheelchair, withdraw_repair,
 }
 
 const undid_return = "They undid a return of this repair, so it can't be moved to them."
@@ -25,16 +23,6 @@ const undid_inspection =
 
 const changed_tag =
   "They changed the item's tag while this was its latest repair, so it can't be moved to them."
-
-fn undo_return(name: Str, id: Str) {
-  person = signed_in(name)
-  person.send(Server.returns.undo(seen_by(person, id)))
-}
-
-fn undo_inspection(name: Str, id: Str) {
-  person = signed_in(name)
-  person.send(Server.inspections.undo(seen_by(person, id)))
-}
 
 // Di passes Cy's Rebuild, he moves it to Ann, and four days later Di records its return.
 fn returned_as_anns() -> Text {
@@ -50,7 +38,7 @@ test "a repair isn't moved to a checker who undid its return" with scenarios {
   play(() => {
     invite_everyone()
     (cy, id) = (signed_in("cy"), returned_as_anns())
-    undo_return("cy", id)
+    undo_return(cy, id)
     (item, entries) = (look_at(cy, id), cy.send(Server.logbook.of_item(id)))
     for mover in ["cy", "di"] {
       expect move_to("cy", id, mover) fails e and e.message == undid_return
@@ -72,7 +60,7 @@ test "a checker can take their repair back if someone else undid its return" wit
   play(() => {
     invite_everyone()
     id = returned_as_anns()
-    undo_return("di", id)
+    undo_return(signed_in("di"), id)
     move_to("cy", id)
     expect all_time_rows() == ["cy 0+40, 0 of 0"]
   })
@@ -84,7 +72,7 @@ test "a repair isn't moved to a checker who undid another's inspection of it" wi
     (di, id) = (signed_in("di"), mend_new(signed_in("cy"), "WC-1"))
     pass_as(di, id, :quick_fix)
     move_to("bo", id)
-    undo_inspection("cy", id)
+    undo_inspection(signed_in("cy"), id)
     expect move_to("cy", id) fails e and e.message == undid_inspection
     pass_as(di, id, :tricky)
     expect move_to("cy", id) fails e and e.message == undid_inspection
@@ -127,12 +115,12 @@ test "a checker can take a repair after undoing their own inspection, or an earl
     (ann, cy, di) = (signed_in("ann"), signed_in("cy"), signed_in("di"))
     (first, second) = (mend_new(ann, "WC-1"), mend_new(ann, "WC-2"))
     pass_as(cy, first, :tricky)
-    undo_inspection("cy", first)
+    undo_inspection(cy, first)
     move_to("cy", first)
 
     pass_as(di, second, :tricky)
     return_as(di, second, 0)
-    undo_return("cy", second)
+    undo_return(cy, second)
     return_as(di, second, 0)
     mend(signed_in("bo"), second)
     move_to("cy", second)
@@ -168,7 +156,7 @@ data Sheet {
 fn take_step(edit sheets: List<Sheet>, id: Str, who: Checker, step: Step) {
   person = signed_in(who.name)
   item = look_at(person, id)
-  (seen, last) = (Seen.of(item.version), sheets.size - 1)
+  last = sheets.size - 1
   match (step, sheets.last()?.progress) {
     (:change_model, _) =>
       _ = set_details(person, id, Details { ..item.details, model: "Mark {item.version.revision}" })
@@ -179,26 +167,26 @@ fn take_step(edit sheets: List<Sheet>, id: Str, who: Checker, step: Step) {
       }
     }
     (:undo, some(:waiting)) => {
-      signed_in("ann").send(Server.repairs.withdraw(seen))
+      withdraw_repair(signed_in("ann"), id)
       _ = sheets.pop()
     }
     (:undo, some(:sent_back(inspector) | :passed(inspector))) => {
-      undo_inspection(who.name, id)
+      undo_inspection(person, id)
       sheets[last] = Sheet { barred: sheets[last].barred }
       if who != inspector { sheets[last].barred.push(who) }
     }
     (:undo, some(:returned(inspector))) => {
-      undo_return(who.name, id)
+      undo_return(person, id)
       sheets[last].progress = :passed(inspector)
       sheets[last].barred.push(who)
     }
     (:detour, some(:waiting)) => {
-      person.send(Server.inspections.send_back(seen, "The valve leaks"))
+      send_back_as(person, id)
       sheets[last].progress = :sent_back(who)
     }
     (:detour, some(:passed(_))) => {
       grade: Grade = if item.repairs[last].grade == :tricky { :rebuild } else { :tricky }
-      person.send(Server.inspections.regrade(seen, grade))
+      regrade_as(person, id, grade)
       sheets[last].graders.push(who)
     }
     (_, some(:waiting)) => {

@@ -2,12 +2,10 @@
 import test_tabs { css }
 import server/scenarios
 import ../share/grades { Grade }
-import ./inspections
 import ./main { play }
-import ./repairs
-import ./returns
 import ./workshop {
-  checker, joined, look_at, mend, mend_new, pass_as, return_as, seen_by, wait_days,
+  checker, joined, look_at, mend, mend_new, pass_as, regrade_as, return_as, send_back_as,
+  undo_inspection, undo_return, wait_days, withdraw_repair,
 }
 
 test "a card has the pass as it was given, and then the latest regrade" with scenarios, test_tabs {
@@ -16,9 +14,9 @@ test "a card has the pass as it was given, and then the latest regrade" with sce
     id = mend_new(ann, "WC-1")
     pass_as(cy, id, :quick_fix)
     wait_days(2)
-    di.send(Server.inspections.regrade(seen_by(di, id), :tricky))
+    regrade_as(di, id, :tricky)
     wait_days(1)
-    di.send(Server.inspections.regrade(seen_by(di, id), :rebuild))
+    regrade_as(di, id, :rebuild)
 
     tab = ann.open_tab("/equipment/{id}")
     expect tab.texts(css(".findings p")) == [
@@ -39,10 +37,10 @@ test "a pass that was undone and withdrawn leaves no mark on the repair before i
     return_as(cy, id, 0)
     mend(ann, id)
     pass_as(cy, id, :tricky)
-    cy.send(Server.inspections.undo(seen_by(cy, id)))
-    ann.send(Server.repairs.withdraw(seen_by(ann, id)))
-    cy.send(Server.returns.undo(seen_by(cy, id)))
-    di.send(Server.inspections.regrade(seen_by(di, id), :routine))
+    undo_inspection(cy, id)
+    withdraw_repair(ann, id)
+    undo_return(cy, id)
+    regrade_as(di, id, :routine)
     expect ann.open_tab("/equipment/{id}").texts(css(".findings p"))[..2] == [
       "Passed as Quick fix by cy on Mar 1, 2027.",
       "Regraded by di on Mar 1, 2027. Routine: 10 points.",
@@ -91,15 +89,10 @@ test "each grade on a card is one that its checker gave that repair, on that day
       }
 
       (judge, item) = (checkers[Int(turn.checker)], look_at(ann, id))
-      (seen, mark) =
-        (seen_by(judge, id), Mark { checker: turn.checker, grade: turn.grade, day: today })
+      mark = Mark { checker: turn.checker, grade: turn.grade, day: today }
       match (item.stage, turn.move) {
         (:awaiting_inspection, :other_way) => {
-          if turn.is_next_day {
-            judge.send(Server.inspections.send_back(seen, "Try again"))
-          } else {
-            ann.send(Server.repairs.withdraw(seen))
-          }
+          if turn.is_next_day { send_back_as(judge, id) } else { withdraw_repair(ann, id) }
 
           mend(ann, id)
         }
@@ -108,11 +101,11 @@ test "each grade on a card is one that its checker gave that repair, on that day
           marks = [mark]
         }
         (_, :regrade) => {
-          judge.send(Server.inspections.regrade(seen, turn.grade))
+          regrade_as(judge, id, turn.grade)
           if marks.last()?.grade != turn.grade { marks.push(mark) }
         }
         (_, :other_way) if marks[0].day == today => {
-          judge.send(Server.inspections.undo(seen))
+          undo_inspection(judge, id)
           marks.clear()
         }
         else => {

@@ -8,6 +8,7 @@ import ./screens { column_of, picked_on, rows_on, stage_on, winners_on }
 import ./workshop {
   add_rounds, add_season, change_season, declare_season, invite_everyone, mend, mend_new, pass_as,
   passed, remove_season, rename, return_as, signed_in, two_repairs_pass, wait_days,
+  wait_until_late_on,
 }
 
 fn declare_on(tab: BrowserTab) {
@@ -26,7 +27,7 @@ test "a season can be declared from the day it's Ready, and then celebrates its 
     (id, _) = add_rounds()
     wait_days(30)
     _ = passed("ann", "WC-1", :tricky)
-    wait(24h * 30 + 14h + 50m)
+    wait_until_late_on(60)
     tab = signed_in("admin").open_tab("/seasons/{id}")
     expect stage_on(tab) == "Ripening" and not tab.is_visible("Declare the results")
     wait(15m)

@@ -1,13 +1,12 @@
 import tasks
 import server/scenarios { TestClient, kill, start }
-import ./inspections
 import ./main { play }
 import ./model/repair { Status, day }
 import ./repairs
 import ./standings
 import ./workshop {
   checker, invite_everyone, joined, look_at, mend, mend_new, pass_as, passed, return_as, seen_by,
-  signed_in, wait_days,
+  signed_in, undo_inspection, undo_return, wait_days,
 }
 
 // Each repair's status and points, and then what's on offer.
@@ -68,8 +67,7 @@ test "a return isn't dated in the future or before the inspection, or recorded t
     return_as(cy, id, 0)
     expect return_as(cy, id, 0) fails e
       and e.message == "This item is already back in the workshop."
-    expect cy.send(Server.inspections.undo(seen_by(cy, id))) fails e
-      and e.message.contains("has come back")
+    expect undo_inspection(cy, id) fails e and e.message.contains("has come back")
   })
 }
 
@@ -81,10 +79,8 @@ test "a return is recorded or undone only by a checker who didn't do the repair"
     expect return_as(bo, id, 0) fails e and e.message == "Only a checker can do that."
     expect return_as(di, id, 0) fails e and e.message.contains("your own repair")
     return_as(cy, id, 0)
-    expect bo.send(Server.returns.undo(seen_by(bo, id))) fails e
-      and e.message == "Only a checker can do that."
-    expect di.send(Server.returns.undo(seen_by(di, id))) fails e
-      and e.message.contains("your own repair")
+    expect undo_return(bo, id) fails e and e.message == "Only a checker can do that."
+    expect undo_return(di, id) fails e and e.message.contains("your own repair")
   })
 }
 

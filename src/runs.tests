@@ -1,12 +1,12 @@
 // What an item's repairs are worth when the same people mend it again.
 import test_tabs { css }
 import server/scenarios { TestClient }
-import ./inspections
 import ./main { play }
 import ./model/score { Score }
 import ./standings
 import ./workshop {
-  checker, joined, look_at, mend, mend_new, pass_as, return_as, seen_by, signed_in, wait_days,
+  checker, joined, look_at, mend, mend_new, pass_as, regrade_as, return_as, send_back_as, signed_in,
+  wait_days,
 }
 
 fn latest_points(person: TestClient, id: Str) -> Int? { look_at(person, id).repairs.last()?.points }
@@ -54,18 +54,18 @@ test "a grade adds only its excess over its repairer's best in the run" with sce
     wait_days(5)
     return_as(cy, id, 10)
     mend(ann, id)
-    cy.send(Server.inspections.send_back(seen_by(cy, id), "The valve leaks"))
+    send_back_as(cy, id)
     expect look_at(cy, id).offer == 30
 
     mend(ann, id)
     pass_as(cy, id, :quick_fix)
     expect latest_points(cy, id) == 30
-    cy.send(Server.inspections.regrade(seen_by(cy, id), :rebuild))
+    regrade_as(cy, id, :rebuild)
     expect latest_points(cy, id) == 50
     tab = ann.open_tab("/equipment/{id}")
     expect tab.screen().contains("Rebuild: 20 of its 40 points, plus 30 from the offer.")
     expect tab.is_visible("The grade added only 20, since ann's own 20 was already in the offer.")
-    cy.send(Server.inspections.regrade(seen_by(cy, id), :routine))
+    regrade_as(cy, id, :routine)
     expect latest_points(cy, id) == 30
   })
 }

@@ -7,7 +7,7 @@ import ./model/season { days }
 import ./screens { column_of, pick, picked_on, rows_on, stage_on }
 import ./workshop {
   add_rounds, add_season, change_season, invite_everyone, joined, mend, mend_new, pass_as, passed,
-  remove_season, return_as, signed_in, wait_days,
+  remove_season, return_as, signed_in, wait_days, wait_until_late_on,
 }
 
 test "a repair belongs to the season in which it passed" with scenarios, test_tabs {
@@ -92,7 +92,7 @@ test "Standings opens on the latest season that has begun, whenever it was added
     with scenarios, test_tabs {
   play(() => {
     id = add_season(days("Tomorrow", 1, 1))
-    wait(14h + 50m)
+    wait_until_late_on(0)
     tab = joined("ann").open_tab("/")
     expect picked_on(tab) == "All time"
     pick(tab, "Tomorrow")

@@ -16,8 +16,8 @@ import ./repairs
 import ./returns
 import ./season_standings
 import ./workshop {
-  account_of, add_season, change_season, checker, declare_season, joined, mend, pass_as,
-  remove_season, return_as, seen_by, signed_in, wait_days, wheelchair,
+  account_of, add_season, book_in_new, change_season, checker, declare_season, joined, mend,
+  pass_as, remove_season, return_as, seen_by, send_back_as, signed_in, wait_days,
 }
 
 type Volunteer = ann | bo | di
@@ -134,7 +134,7 @@ fn Scorekeeper.add_page(edit self, turn: Turn, is_detour: Bool, cy: TestClient, 
   var page = @page(chair)
   match copy page.whereabouts {
     :logged(_) if is_detour => {
-      cy.send(Server.inspections.send_back(seen_by(cy, id), "Try again"))
+      send_back_as(cy, id)
       @note(chair, :inspected(:sent_back))
       page.whereabouts = :sent_back(@today)
     }
@@ -336,9 +336,7 @@ test "the standings agree with a scorekeeper's after every turn" (turns: [Turn; 
   play(() => {
     _ = Volunteer.all.map(volunteer => joined(volunteer.name))
     var cy = checker("cy"), keeper = Scorekeeper {}
-    ids = Chair.all.map(
-      chair => cy.send(Server.equipment.book_in(wheelchair(chair.name), "Flat tyre"))
-    )
+    ids = Chair.all.map(chair => book_in_new(cy, chair.name))
     for chair in Chair.all { keeper.note(chair, :booked_in) }
     for turn in turns {
       wait_days(turn.pause.days)
@@ -481,9 +479,7 @@ test "each season agrees with the scorekeeper's, and leaves all time alone" (
   play(() => {
     _ = Volunteer.all.map(volunteer => joined(volunteer.name))
     var cy = checker("cy"), keeper = Scorekeeper {}, rounds = List<Round>()
-    ids = Chair.all.map(
-      chair => cy.send(Server.equipment.book_in(wheelchair(chair.name), "Flat tyre"))
-    )
+    ids = Chair.all.map(chair => book_in_new(cy, chair.name))
 
     // A round begins with a repair of each chair, so that it has something to lose.
     take_round_turn(edit rounds, RoundTurn { name: :red, deed: :set(:a, :b) }, keeper)

@@ -2,11 +2,11 @@ import calls { Edit }
 import test_tabs { css }
 import server/scenarios { wait }
 import ./account
-import ./inspections
 import ./main { play }
 import ./screens { column_of }
 import ./workshop {
-  checker, joined, mend, mend_new, pass_as, return_as, seen_by, signed_in, wait_days,
+  checker, joined, mend, mend_new, pass_as, return_as, send_back_as, signed_in, wait_days,
+  wait_until_late_on,
 }
 
 // Plays 35 days, which ends on 5 April.
@@ -62,7 +62,7 @@ test "the standings keep secure and provisional points apart" with scenarios, te
 test "points ripen at midnight on a screen that's left open" with scenarios, test_tabs {
   play(() => {
     pass_as(checker("cy"), mend_new(joined("ann"), "WC-1"), :tricky)
-    wait(24h * 30 + 14h + 50m)
+    wait_until_late_on(30)
     tab = signed_in("ann").open_tab("/")
     expect tab.texts(css(".stats dd")) == ["0", "20", "0", "–"]
     wait(15m)
@@ -141,7 +141,7 @@ test "each screen that shows a name fits its window, with the longest name"
     _ = ann.send(Server.account.rename(Edit.of("ann", "W".repeat(100))))
     (id, sent_back, _) = (mend_new(ann, "WC-1"), mend_new(ann, "WC-2"), mend_new(ann, "WC-3"))
     pass_as(admin, id, :tricky)
-    admin.send(Server.inspections.send_back(seen_by(admin, sent_back), "The valve leaks"))
+    send_back_as(admin, sent_back)
     screens: List<Text> = [
       "/",
       "/workbench",

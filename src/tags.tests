@@ -5,7 +5,9 @@ import server/scenarios
 import ./equipment
 import ./main { play }
 import ./model/item { Tag }
-import ./workshop { account_of, checker, joined, look_at, mend_new, pass_as, signed_in, wheelchair }
+import ./workshop {
+  account_of, book_in_new, checker, joined, look_at, mend_new, pass_as, signed_in, wheelchair,
+}
 
 const taken = "Another item already has that tag."
 const unreadable = "Enter a tag with a letter or a digit in it."
@@ -16,15 +18,11 @@ test "WC1 is WC-1, and WC-01 isn't" with scenarios, test_tabs {
     id = mend_new(ann, "WC-1")
     pass_as(cy, id, :tricky)
     for tag in ["WC1", "wc 1", "WC–1", "ＷＣ-1"] {
-      expect bo.send(Server.equipment.book_in(wheelchair(tag), "Flat tyre")) fails e
-        and e.message == taken
+      expect book_in_new(bo, tag) fails e and e.message == taken
     }
 
-    expect bo.send(Server.equipment.book_in(wheelchair("---"), "Flat tyre")) fails e
-      and e.message == unreadable
-    for tag in ["WC-01", "WC-11"] {
-      _ = bo.send(Server.equipment.book_in(wheelchair(tag), "Flat tyre"))
-    }
+    expect book_in_new(bo, "---") fails e and e.message == unreadable
+    for tag in ["WC-01", "WC-11"] { _ = book_in_new(bo, tag) }
 
     desk = cy.open_tab("/return")
     desk.type("Tag", "wc1")
@@ -95,8 +93,7 @@ test "two tags are the same just if they have the same letters and digits in the
     admin = signed_in("admin")
     _ = mend_new(admin, spelled(symbols, first))
     (same, spare) = (spelled(symbols, second), mend_new(admin, "SPARE"))
-    expect admin.send(Server.equipment.book_in(wheelchair(same), "Flat tyre")) fails e
-      and e.message == taken
+    expect book_in_new(admin, same) fails e and e.message == taken
     expect mend_new(admin, same) fails e and e.message == taken
     retagging = Edit.of(wheelchair("SPARE"), wheelchair(same))
     expect admin.send(Server.equipment.edit_details(spare, retagging)) fails e

@@ -1,13 +1,12 @@
 import test_tabs
 import server/scenarios { wait }
-import ./inspections
 import ./main { play }
 import ./model/repair { day }
 import ./model/season { days }
 import ./standings
 import ./workshop {
-  add_season, board, checker, declare_season, joined, look_at, mend_new, pass_as, return_as,
-  seen_by, signed_in, wait_days,
+  add_season, board, checker, declare_season, joined, look_at, mend_new, pass_as, regrade_as,
+  return_as, signed_in, undo_inspection, wait_days, wait_until_late_on,
 }
 
 test "the thirtieth day ends at the workshop's midnight" with scenarios, test_tabs {
@@ -22,7 +21,7 @@ test "the thirtieth day ends at the workshop's midnight" with scenarios, test_ta
     // The clocks go forward meanwhile, so 31 March ends at 23:00 UTC.
     id = mend_new(joined("ann"), "WC-1")
     pass_as(checker("cy"), id, :routine)
-    wait(24h * 30 + 13h + 55m)
+    wait_until_late_on(30, to_midnight: 1h + 5m)
     expect look_at(signed_in("ann"), id).repairs[0].status is :provisional
     wait(10m)
     expect look_at(signed_in("ann"), id).repairs[0].status is :secure
@@ -51,7 +50,7 @@ test "a change of time zone doesn't make secure points provisional again" with s
 
     wait(1h)
     expect admin.send(moving) == "Pacific/Honolulu"
-    expect admin.send(Server.inspections.regrade(seen_by(admin, id), :quick_fix)) fails e
+    expect regrade_as(admin, id, :quick_fix) fails e
       and e.message.contains("while its points are provisional")
     expect look_at(admin, id).repairs.map(it => (it.status, it.points)) == [(:secure, 40)]
   })
@@ -77,8 +76,7 @@ test "a change of time zone doesn't let yesterday's inspection be undone" with s
     wait_days(1)
     admin = signed_in("admin")
     _ = admin.post_call(Server.time_zone.change(Edit.of("UTC", "Pacific/Honolulu")))
-    expect admin.send(Server.inspections.undo(seen_by(admin, id))) fails e
-      and e.message.contains("on the day")
+    expect undo_inspection(admin, id) fails e and e.message.contains("on the day")
   })
 }
 

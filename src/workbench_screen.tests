@@ -3,7 +3,7 @@ import server/scenarios { wait }
 import ./equipment
 import ./main { play }
 import ./workshop {
-  checker, joined, look_at, mend, mend_new, pass_as, return_as, wait_days, wheelchair,
+  book_in_new, checker, joined, look_at, mend, mend_new, pass_as, return_as, wait_days, wheelchair,
 }
 
 test "the workbench has offers first, and then what has waited longest" with scenarios, test_tabs {
@@ -74,7 +74,7 @@ test "a repair is saved as it was typed, whatever its tag was on the way"
   play(() => {
     ann = joined("ann")
     _ = mend_new(ann, "WAITING")
-    _ = ann.send(Server.equipment.book_in(wheelchair("BROKEN"), "Flat tyre"))
+    _ = book_in_new(ann, "BROKEN")
     tab = ann.open_tab("/log?tag=NEW")
     tab.type("Kind", "Wheeled walker")
     tab.type("Make and model", "Topro Troja")
@@ -100,7 +100,7 @@ test "someone who is beaten to a repair is told, and keeps what they typed"
     with scenarios, test_tabs {
   play(() => {
     (ann, bo) = (joined("ann"), joined("bo"))
-    id = ann.send(Server.equipment.book_in(wheelchair("WC-1"), "Flat tyre"))
+    id = book_in_new(ann, "WC-1")
     tab = ann.open_tab("/log")
     tab.type("Tag", "wc")
     tab.click(css("[role=option]"))

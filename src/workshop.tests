@@ -88,12 +88,21 @@ pub fn set_details(person: TestClient, id: Str, details: Details) -> Details {
   person.send(Server.equipment.edit_details(id, Edit.of(look_at(person, id).details, details)))
 }
 
+// Books in a new wheelchair, and returns its id.
+pub fn book_in_new(person: TestClient, tag: Tag) -> Text {
+  person.send(Server.equipment.book_in(wheelchair(tag), "Flat tyre"))
+}
+
 // Logs a repair of a new wheelchair, and returns the wheelchair's id.
 pub fn mend_new(volunteer: TestClient, tag: Tag) -> Text {
   volunteer.send(Server.repairs.log_for_new_item(wheelchair(tag), "Flat tyre", "New tube"))
 }
 
 pub fn mend(volunteer: TestClient, id: Str) { volunteer.send(Server.repairs.log(id, "New tyre")) }
+
+pub fn withdraw_repair(volunteer: TestClient, id: Str) {
+  volunteer.send(Server.repairs.withdraw(seen_by(volunteer, id)))
+}
 
 pub fn pass_as(inspector: TestClient, id: Str, grade: Grade) {
   inspector.send(Server.inspections.pass(seen_by(inspector, id), grade, ""))
@@ -106,8 +115,24 @@ pub fn passed(name: Str, tag: Str, grade: Grade) -> Text {
   id
 }
 
+pub fn send_back_as(inspector: TestClient, id: Str) {
+  inspector.send(Server.inspections.send_back(seen_by(inspector, id), "The valve leaks"))
+}
+
+pub fn regrade_as(inspector: TestClient, id: Str, grade: Grade) {
+  inspector.send(Server.inspections.regrade(seen_by(inspector, id), grade))
+}
+
+pub fn undo_inspection(inspector: TestClient, id: Str) {
+  inspector.send(Server.inspections.undo(seen_by(inspector, id)))
+}
+
 pub fn return_as(inspector: TestClient, id: Str, on_day: Int) {
   inspector.send(Server.returns.record(seen_by(inspector, id), day(on_day), "Flat again"))
+}
+
+pub fn undo_return(inspector: TestClient, id: Str) {
+  inspector.send(Server.returns.undo(seen_by(inspector, id)))
 }
 
 pub fn move_to(name: Str, id: Str, mover: Str = "cy") {
@@ -171,3 +196,8 @@ pub fn two_repairs_pass() -> (Text, Text) {
 // Time
 
 pub fn wait_days(count: Int) { wait(24h * count) }
+
+// Waits until shortly before this day ends in UTC. The day that a scene starts on is day 0.
+pub fn wait_until_late_on(number: Int, to_midnight: Duration = 10m) {
+  wait(day(number + 1).start_of_day() - to_midnight - Clock.now())
+}
