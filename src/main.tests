@@ -2,8 +2,11 @@
 import server/scenarios
 import ./workshop { joined }  // so that stet eval has it
 
-// Starts the server and runs a scene.
-pub fn play(files: [(Str, [u8])] = [], scene: fn()) {
+// Starts the server on an empty disk, and runs a scene. `stet eval` starts its lines with this, but
+// only while the scene is its one parameter.
+pub fn play(scene: fn()) { play_with_files([], scene) }
+
+pub fn play_with_files(files: [(Str, [u8])], scene: fn()) {
   settings: [Str] = [
     "ADMIN_EMAIL=admin@example.com",
     "ADMIN_PASSWORD=a-password",

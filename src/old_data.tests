@@ -9,7 +9,7 @@ import calls { Edit }
 import test_tabs { css }
 import server/scenarios { TestClient, anonymous, checkpoint }
 import ./equipment
-import ./main { play }
+import ./main { play_with_files }
 import ./model/item { Details }
 import ./model/score { Score }
 import ./model/season { days }
@@ -35,7 +35,7 @@ fn play_on_old_data(scene: fn()) {
     ("data/state.1", log_rest),
     ("data/state.end", log_end),
   ]
-  play(files: files, scene)
+  play_with_files(files, scene)
 }
 
 // A scene can't check a real password's hash, so they choose their password again.
