@@ -1,8 +1,8 @@
 import test_tabs { open_tab }
-import server/scenarios { Reply, anonymous, checkpoint }
+import server/scenarios { Reply, anonymous, checkpoint, wait }
 import ./main { play }
 import ./screens { sign_in_by_form }
-import ./workshop { joined, mailed_code, signed_in }
+import ./workshop { book_in_new, joined, look_at, mailed_code, signed_in }
 
 fn post_join(name: Str, code: Text?) -> Reply {
   anonymous().post_call(Server.account.join(name, "{name}@example.com", "a-password", code))
@@ -19,6 +19,25 @@ test "signing in takes the right password, which its owner can change" with scen
     tab.type("New password", "another-password")
     tab.click("Change password")
     expect tab.is_visible("Your password has been changed.")
+  })
+}
+
+test "someone whose session ends signs in again, and finds what they typed"
+    with scenarios, test_tabs {
+  play(() => {
+    ann = joined("ann")
+    id = book_in_new(ann, "WC-1")
+    wait(24h * 30 - 10m)
+    tab = ann.open_tab("/log?tag=WC-1")
+    tab.type("What did you do?", "New tyre")
+    wait(20m)
+    expect tab.is_visible("Your session has ended.")
+
+    sign_in_by_form(tab, "ann", "a-password")
+    expect tab.value("What did you do?") == "New tyre"
+    tab.click("Send for inspection")
+    expect look_at(signed_in("admin"), id).repairs.map(it => (it.repairer.name, it.work))
+      == [("ann", "New tyre")]
   })
 }
 

@@ -129,6 +129,37 @@ test "a checker can take a repair after undoing their own inspection, or an earl
   })
 }
 
+test "a pass that was undone doesn't hold a change of tag against a checker" with scenarios {
+  play(() => {
+    invite_everyone()
+    (cy, di, id) = (signed_in("cy"), signed_in("di"), mend_new(signed_in("ann"), "WC-1"))
+    pass_as(di, id, :tricky)
+    undo_inspection(di, id)
+    _ = set_details(cy, id, wheelchair("WC-2"))
+    move_to("cy", id)
+    expect look_at(cy, id).repairs.map(it => it.repairer.name) == ["cy"]
+  })
+}
+
+test "a change of tag only counts against the repair that was the latest then" with scenarios {
+  play(() => {
+    invite_everyone()
+    (bo, cy, di) = (signed_in("bo"), signed_in("cy"), signed_in("di"))
+    id = mend_new(signed_in("ann"), "WC-1")
+    pass_as(di, id, :tricky)
+    return_as(di, id, 0)
+    mend(bo, id)
+    _ = set_details(cy, id, wheelchair("WC-2"))
+    expect move_to("cy", id) fails e and e.message == changed_tag
+
+    withdraw_repair(bo, id)
+    mend(bo, id)
+    move_to("cy", id)
+    pass_as(di, id, :routine)
+    expect all_time_rows() == ["cy 0+30, 0 of 0", "ann 0+0, 0 of 1"]
+  })
+}
+
 type Checker = cy | di
 
 // A detour is sending a repair back or regrading it.

@@ -1,13 +1,15 @@
 import calls { Edit }
-import test_tabs { open_tab }
+import test_tabs { css, open_tab }
 import server/scenarios { anonymous, checkpoint }
 import ./account
 import ./main { play }
 import ./people
 import ./reset
+import ./screens { sign_in_by_form }
 import ./standings
 import ./workshop {
-  account_of, checker, joined, mailed_code, mend_new, pass_as, signed_in, wait_days,
+  account_of, checker, invite_everyone, joined, mailed_code, mend_new, pass_as, passed, signed_in,
+  wait_days,
 }
 
 test "a coordinator invites another, demotes them, and disables them" with scenarios, test_tabs {
@@ -61,6 +63,25 @@ test "someone who has left keeps their name, their points and their place" with 
     admin.send(Server.people.set_disabled(ann_id, true))
     expect admin.send(Server.people.withdraw(ann_id)) fails _
     expect ripened_standings() == [("ann", 20, some(1)), ("bo", 10, some(2))]
+  })
+}
+
+test "someone who is disabled and then enabled has their password and their points"
+    with scenarios, test_tabs {
+  play(() => {
+    invite_everyone()
+    _ = passed("ann", "WC-1", :tricky)
+    (office, tab) = (signed_in("admin").open_tab("/people"), open_tab("/"))
+    office.click("Manage ann@example.com")
+    office.click("Disable account")
+    sign_in_by_form(tab, "ann", "a-password")
+    expect tab.is_visible("That account has been disabled.")
+
+    office.click("Manage ann@example.com")
+    office.click("Enable account")
+    sign_in_by_form(tab, "ann", "a-password")
+    tab.click("My repairs")
+    expect tab.texts(css(".stats dd"))[..2] == ["0", "20"]
   })
 }
 

@@ -34,6 +34,23 @@ test "only a coordinator declares a season, once its last repair could be safe" 
   })
 }
 
+test "seasons can be declared in any order" with scenarios {
+  play(() => {
+    invite_everyone()
+    (first, second) = add_rounds()
+    _ = passed("ann", "WC-1", :tricky)
+    wait_days(31)
+    _ = passed("bo", "WC-2", :routine)
+    wait_days(121)
+    expect "{board(second).league.today}" == "2027-07-31"
+
+    declare_season(second)
+    expect winners(second) == ["bo 10"] and board(first).season?.stage == :ready
+    declare_season(first)
+    expect winners(first) == ["ann 20"]
+  })
+}
+
 test "a final season stays as it was, under people's current names" with scenarios, test_tabs {
   play(() => {
     invite_everyone()

@@ -1,12 +1,14 @@
 import tasks
 import server/scenarios { TestClient, kill, start }
+import ./logbook
 import ./main { play }
 import ./model/repair { Status, day }
 import ./repairs
 import ./standings
 import ./workshop {
-  checker, invite_everyone, joined, look_at, mend, mend_new, pass_as, passed, return_as, seen_by,
-  signed_in, undo_inspection, undo_return, wait_days,
+  all_time_rows, checker, invite_everyone, joined, look_at, mend, mend_new, pass_as, passed,
+  return_as, seen_by, send_back_as, signed_in, undo_inspection, undo_return, wait_days,
+  withdraw_repair,
 }
 
 // Each repair's status and points, and then what's on offer.
@@ -81,6 +83,24 @@ test "a return is recorded or undone only by a checker who didn't do the repair"
     return_as(cy, id, 0)
     expect undo_return(bo, id) fails e and e.message == "Only a checker can do that."
     expect undo_return(di, id) fails e and e.message.contains("your own repair")
+  })
+}
+
+test "a return can be undone once every later step has been" with scenarios {
+  play(() => {
+    invite_everyone()
+    (bo, cy, id) = (signed_in("bo"), signed_in("cy"), passed("ann", "WC-1", :rebuild))
+    return_as(cy, id, 0)
+    mend(bo, id)
+    send_back_as(cy, id)
+    expect undo_return(cy, id) fails e and e.message.contains("another repair has been logged")
+
+    undo_inspection(cy, id)
+    withdraw_repair(bo, id)
+    undo_return(cy, id)
+    expect all_time_rows() == ["ann 0+40, 0 of 0"]
+    expect cy.send(Server.standings.league()).on_offer == 0
+    expect cy.send(Server.logbook.of_item(id)).size == 9
   })
 }
 

@@ -6,7 +6,7 @@ import ./main { play }
 import ./model/item { Details }
 import ./people
 import ./spellings { Gap, Unseen }
-import ./workshop { account_of, invite_everyone, look_at, mend_new, signed_in, wheelchair }
+import ./workshop { account_of, invite_everyone, look_at, mend_new, rename, signed_in, wheelchair }
 
 fn offered(tab: BrowserTab, field: Str, typed: Str) -> List<Text> {
   tab.type(field, typed)
@@ -25,6 +25,23 @@ test "Change repairer finds people despite extra spaces" with scenarios, test_ta
     expect offered(tab, "Who did it?", "Ann ") == ["ann", "Ann B"]
     expect offered(tab, "Who did it?", "Mary Lee") == ["Mary Lee"]
     expect offered(tab, "Who did it?", "Zed").is_empty() and tab.is_visible("Nobody has that name.")
+  })
+}
+
+test "names that differ in an accent are two people's, and one search offers both"
+    with scenarios, test_tabs {
+  play(() => {
+    invite_everyone()
+    rename(signed_in("bo"), "Zoë")
+    rename(signed_in("di"), "Zoe")
+    (cy, id) = (signed_in("cy"), mend_new(signed_in("ann"), "WC-1"))
+    tab = cy.open_tab("/equipment/{id}")
+    tab.click("Change repairer")
+    expect offered(tab, "Who did it?", "zoe") == ["Zoe", "Zoë"]
+    tab.click(css("[role=option]", text: "Zoë"))
+    tab.click("Move it")
+    expect look_at(cy, id).repairs.map(it => (it.repairer.id, it.repairer.name))
+      == [(account_of("bo"), "Zoë")]
   })
 }
 

@@ -5,8 +5,13 @@ import ./model/repair { day }
 import ./model/season { days }
 import ./standings
 import ./workshop {
-  add_season, board, checker, declare_season, joined, look_at, mend_new, pass_as, regrade_as,
-  return_as, signed_in, undo_inspection, wait_days, wait_until_late_on,
+  add_season, board, checker, declare_season, invite_everyone, joined, look_at, mend_new, pass_as,
+  passed, regrade_as, return_as, signed_in, undo_inspection, wait_days, wait_until_late_on,
+}
+
+fn set_zone(name: Str) {
+  admin = signed_in("admin")
+  _ = admin.send(Server.time_zone.change(Edit.of(admin.send(Server.time_zone.current()), name)))
 }
 
 test "the thirtieth day ends at the workshop's midnight" with scenarios, test_tabs {
@@ -96,6 +101,19 @@ test "a change of time zone may only turn the date back until an item is booked 
     if has_item { _ = mend_new(admin, "WC-1") }
     _ = admin.post_call(Server.time_zone.change(Edit.of("UTC", "Pacific/Honolulu")))
     expect admin.send(Server.standings.league()).today == day(if has_item { 0 } else { -1 })
+  })
+}
+
+test "a zone that's a whole day behind takes two changes" with scenarios {
+  play(() => {
+    invite_everyone()
+    set_zone("Pacific/Kiritimati")
+    _ = passed("ann", "WC-1", :tricky)
+    expect set_zone("Pacific/Honolulu") fails e and e.message.contains("date is earlier there")
+    set_zone("UTC")
+    wait(1h)
+    set_zone("Pacific/Honolulu")
+    expect signed_in("ann").send(Server.standings.league()).today == day(0)
   })
 }
 
