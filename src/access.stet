@@ -3,11 +3,11 @@
 import calls { Seen }
 import time { Date }
 import server/backend { Tx, User }
-import ./logbook
 import ./model/item { Item }
 import ./model/repair { Repair }
 import ./model/season { SavedSeason, Season }
 import ./roles { Role }
+import ./rulings
 import ./state { State }
 
 pub fn is_checker(rank: Int) -> Bool { rank >= Role.checker.rank() }
@@ -127,7 +127,7 @@ pub spec fn may_receive(db: State, id: Str, to_id: Text) -> Bool {
     and db.latest_repair(id) is some(repair)
     and repair.repairer_id != to_id
     and repair.inspection?.checker_id != to_id
-    and logbook.ruling_by(db, id, to_id) is none
+    and rulings.first_by(db, id, to_id) is none
 }
 
 pub fn allowed(actor: Actor, item: Item) -> List<Action> {
@@ -215,7 +215,7 @@ pub fn receiving_refusal(db: State, id: Str, latest: Repair, to_id: Str) -> Text
 
   if latest.repairer_id == to_id { return "It's already their repair." }
   if latest.inspection?.checker_id == to_id { return own_grade }
-  match try logbook.ruling_by(db, id, to_id) {
+  match try rulings.first_by(db, id, to_id) {
     :regraded => own_grade
     :undid_inspection =>
       "They undid another checker's inspection of this repair, so it can't be moved to them."

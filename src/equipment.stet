@@ -11,6 +11,7 @@ import ./model/repair { Fault }
 import ./seasons
 import ./shown { ShownItem }
 import ./state { State }
+import ./trails
 
 pub data ListedItem {
   key id: Text,
@@ -48,11 +49,15 @@ export query one(user: User, db: State, now: Now, id: Text) -> ShownItem {
   claim if succeeds and db.items.row(id) is some(item) { result.shows(item, db.today(now)) }
 
   found = shown.item_of(db, access.viewer(db, user, now), id, access.existing_item(db, id))
-  history = logbook.history_of(db, id)
+  history = trails.of_item(db, id)
   ShownItem {
     ..found,
-    regrades: history.regrades,
-    moves: history.moves,
+    regrades: List
+      .filled_by(history.size, i => logbook.latest_regrade(db, i + 1, history[i]))
+      .filter_map(it => it),
+    moves: List
+      .filled_by(history.size, i => logbook.latest_move(db, i + 1, history[i]))
+      .filter_map(it => it),
     seasons: seasons.of_repairs(db, found.repairs),
   }
 }

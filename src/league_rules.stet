@@ -4,12 +4,12 @@ import time { Date }
 import server/saved_state { Tx }
 import ../share/tags
 import ../share/typed_text { name_key }
-import ./logbook
 import ./model/entry { Event }
 import ./model/item { Item }
 import ./model/points
 import ./model/repair { Repair }
 import ./roles { Role }
+import ./rulings
 import ./state { State }
 
 // Whose repair it is can also change by a move, which has rules of its own.
@@ -36,7 +36,7 @@ pub fn moves_only_open_repairs(before: State, after: State, tx: Tx, today: Date)
 pub fn moves_nothing_to_its_judge(before: State, after: State) -> Bool {
   all_moves(before, after, (id, _, now) => {
     now.inspection?.checker_id != now.repairer_id
-      and logbook.ruling_by(before, id, now.repairer_id) is none
+      and rulings.first_by(before, id, now.repairer_id) is none
   })
 }
 

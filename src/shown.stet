@@ -14,6 +14,7 @@ import ./model/repair { Status, Work }
 import ./model/season { Season }
 import ./seasons { RepairSeason }
 import ./state { State }
+import ./trails
 
 pub data Person { id: Text, name: Text }
 
@@ -101,7 +102,7 @@ pub fn item_of(db: State, viewer: Actor, id: Str, item: Item) -> ShownItem {
     since: item.stage_began(),
     offer: item.offer(),
     repairs: repairs_of(db, viewer.today, id, item),
-    repair_key: logbook.latest_repair_key(db, id),
+    repair_key: trails.latest(db, id)?.key,
     today: viewer.today,
     allowed: access.allowed(viewer, item),
   }
