@@ -3,6 +3,7 @@ import server/access_test { Customer }
 import server/scenarios { Reply, TestClient, anonymous, checkpoint }
 import server/two_worlds
 import ./account
+import ./cards { Card }
 import ./equipment
 import ./inspections
 import ./main { play }
@@ -184,7 +185,7 @@ fn expect_only(person: TestClient, id: Str, offered: [Action]) {
   }
 }
 
-fn attempt(person: TestClient, item: ShownItem, action: Action) {
+fn attempt(person: TestClient, item: ShownItem<Card>, action: Action) {
   (id, seen) = (item.id, Seen.of(item.version))
   match action {
     :log_repair => person.send(Server.repairs.log(id, "New tyre"))

@@ -2,7 +2,7 @@ import test_tabs { open_tab }
 import server/scenarios { Reply, anonymous, checkpoint, wait }
 import ./main { play }
 import ./screens { sign_in_by_form }
-import ./workshop { book_in_new, joined, look_at, mailed_code, signed_in }
+import ./workshop { book_in_new, joined, mailed_code, repairs_seen, signed_in }
 
 fn post_join(name: Str, code: Text?) -> Reply {
   anonymous().post_call(Server.account.join(name, "{name}@example.com", "a-password", code))
@@ -36,7 +36,7 @@ test "someone whose session ends signs in again, and finds what they typed"
     sign_in_by_form(tab, "ann", "a-password")
     expect tab.value("What did you do?") == "New tyre"
     tab.click("Send for inspection")
-    expect look_at(signed_in("admin"), id).repairs.map(it => (it.repairer.name, it.work))
+    expect repairs_seen(signed_in("admin"), id).map(it => (it.repairer.name, it.work))
       == [("ann", "New tyre")]
   })
 }

@@ -2,7 +2,8 @@ import test_tabs { css }
 import server/scenarios { wait }
 import ./main { play }
 import ./workshop {
-  checker, joined, look_at, mend, mend_new, pass_as, signed_in, wait_days, wait_until_late_on,
+  checker, joined, look_at, mend, mend_new, pass_as, repairs_seen, signed_in, wait_days,
+  wait_until_late_on,
 }
 
 test "a checker works through the queue, apart from their own repair" with scenarios, test_tabs {
@@ -18,7 +19,7 @@ test "a checker works through the queue, apart from their own repair" with scena
     expect look_at(cy, first).stage is :awaiting_inspection  // No grade has been chosen.
     tab.click("Tricky: WC-1")
     tab.click("Pass WC-1")
-    expect look_at(cy, first).repairs[0].points == 20
+    expect repairs_seen(cy, first)[0].points == 20
 
     tab.click("Not ready: WC-3")
     tab.click("Send WC-3 back")
@@ -103,7 +104,7 @@ test "once a return is begun, it's saved with the date and the outcome that were
     expect tab.has_text(css(".alert"), "will be cancelled") == will_cancel
     tab.click("Record the return")
 
-    repair = copy look_at(cy, id).repairs[0]
+    repair = copy repairs_seen(cy, id)[0]
     expect repair.comeback.map(it => "{it.date}") == shown_date
     expect (repair.status is :cancelled) == will_cancel
   })

@@ -5,13 +5,11 @@ import ../share/stages { Stage }
 import ../share/tags
 import ../share/typed_text { tidied }
 import ./access { Version }
-import ./logbook
+import ./cards { Card }
 import ./model/item { Details, Item, Tag }
 import ./model/repair { Fault }
-import ./seasons
-import ./shown { ShownItem }
+import ./shown { ShownItem, ShownRepair, are_true_figures }
 import ./state { State }
-import ./trails
 
 pub data ListedItem {
   key id: Text,
@@ -44,27 +42,21 @@ export query list(_user: User, db: State) -> List<ListedItem> {
   db.items.all().map(row => ListedItem(row.key(), row.value()))
 }
 
-export query one(user: User, db: State, now: Now, id: Text) -> ShownItem {
+export query one(user: User, db: State, now: Now, id: Text) -> ShownItem<Card> {
   claim succeeds == (db.items.row(id) is not none)
-  claim if succeeds and db.items.row(id) is some(item) { result.shows(item, db.today(now)) }
-
-  found = shown.item_of(db, access.viewer(db, user, now), id, access.existing_item(db, id))
-  history = trails.of_item(db, id)
-  ShownItem {
-    ..found,
-    regrades: List
-      .filled_by(history.size, i => logbook.latest_regrade(db, i + 1, history[i]))
-      .filter_map(it => it),
-    moves: List
-      .filled_by(history.size, i => logbook.latest_move(db, i + 1, history[i]))
-      .filter_map(it => it),
-    seasons: seasons.of_repairs(db, found.repairs),
+  claim if succeeds and db.items.row(id) is some(item) {
+    are_true_figures(result.offer, result.repairs.map(card => card.repair), item, db.today(now))
   }
+
+  (viewer, item) = (access.viewer(db, user, now), access.existing_item(db, id))
+  repairs = shown.repairs_of(db, viewer.today, id, item)
+  shown.item_of(db, viewer, id, item, cards.of_item(db, id, repairs))
 }
 
-export query needing_repair(user: User, db: State, now: Now) -> List<ShownItem> {
+export query needing_repair(user: User, db: State, now: Now) -> List<ShownItem<ShownRepair>> {
   claim succeeds and every it in result {
-    db.items.row(it.id) is some(item) and it.shows(item, db.today(now))
+    db.items.row(it.id) is some(item)
+      and are_true_figures(it.offer, it.repairs, item, db.today(now))
   }
 
   in_stage(user, db, now, :needs_repair).sorted_by(item => -item.offer)
@@ -83,11 +75,14 @@ export query count_to_inspect(user: User, db: State, now: Now) -> Int {
 }
 
 // Those that have waited longest come first.
-pub fn in_stage(user: User, db: State, now: Moment, stage: Stage) -> List<ShownItem> {
+pub fn in_stage(user: User, db: State, now: Moment, stage: Stage) -> List<ShownItem<ShownRepair>> {
   viewer = access.viewer(db, user, now)
   db.items
     .all_with_key(it => it.stage, stage.name)
-    .map(row => shown.item_of(db, viewer, row.key(), row.value()))
+    .map(row => {
+      (id, item) = (row.key(), row.value())
+      shown.item_of(db, viewer, id, item, shown.repairs_of(db, viewer.today, id, item))
+    })
     .sorted_by(item => item.since)
 }
 

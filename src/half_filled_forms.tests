@@ -6,8 +6,8 @@ import ./repairs
 import ./screens { pick_person }
 import ./workshop {
   book_in_new, checker, invite_everyone, joined, look_at, mend, mend_new, move_to, pass_as,
-  return_as, send_back_as, signed_in, undo_inspection, undo_return, wait_until_late_on,
-  withdraw_repair,
+  repairs_seen, return_as, send_back_as, signed_in, undo_inspection, undo_return,
+  wait_until_late_on, withdraw_repair,
 }
 
 test "Back doesn't put one repair's grade or note on the next" with scenarios, test_tabs {
@@ -35,8 +35,7 @@ test "Back doesn't put one repair's grade or note on the next" with scenarios, t
       tab.click("Pass WC-1")
     }
 
-    expect look_at(cy, id).repairs.last().map(it => (it.points, it.inspection?.note))
-      == (5, some(""))
+    expect repairs_seen(cy, id).last().map(it => (it.points, it.inspection?.note)) == (5, some(""))
   })
 }
 

@@ -5,10 +5,10 @@ import ../share/grades { Grade }
 import ./access { Version }
 import ./equipment
 import ./model/repair { Inspection, Remark, Repair, Verdict }
-import ./shown { ShownItem }
+import ./shown { ShownItem, ShownRepair }
 import ./state { State }
 
-export query queue(user: User, db: State, now: Now) -> List<ShownItem> {
+export query queue(user: User, db: State, now: Now) -> List<ShownItem<ShownRepair>> {
   access.require_checker(user)
   equipment.in_stage(user, db, now, :awaiting_inspection)
 }

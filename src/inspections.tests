@@ -5,8 +5,8 @@ import ./model/repair { day }
 import ./people
 import ./repairs
 import ./workshop {
-  account_of, checker, joined, look_at, mend, mend_new, pass_as, regrade_as, seen_by, send_back_as,
-  signed_in, undo_inspection, wait_days, withdraw_repair,
+  account_of, checker, joined, mend, mend_new, pass_as, regrade_as, repairs_seen, seen_by,
+  send_back_as, signed_in, undo_inspection, wait_days, withdraw_repair,
 }
 
 test "points are provisional through the thirtieth day after the inspection" with scenarios {
@@ -16,10 +16,10 @@ test "points are provisional through the thirtieth day after the inspection" wit
     wait_days(2)
     pass_as(cy, id, :tricky)
     wait_days(30)
-    repair = copy look_at(signed_in("ann"), id).repairs[0]
+    repair = copy repairs_seen(signed_in("ann"), id)[0]
     expect repair.status is :provisional and repair.points == 20 and repair.safe_on == day(33)
     wait_days(1)
-    expect look_at(signed_in("ann"), id).repairs[0].status is :secure
+    expect repairs_seen(signed_in("ann"), id)[0].status is :secure
   })
 }
 
@@ -84,7 +84,7 @@ test "a repair that's sent back needs a reason, earns nothing, and stays on reco
     send_back_as(cy, id)
     expect withdraw_repair(ann, id) fails e and e.message.contains("has been inspected")
     mend(ann, id)
-    expect look_at(ann, id).repairs.map(it => (it.status, it.points))
+    expect repairs_seen(ann, id).map(it => (it.status, it.points))
       == [(:sent_back, 0), (:waiting, 0)]
   })
 }
@@ -98,7 +98,7 @@ test "an inspection is undone only that day, and regraded only until it's safe" 
     wait_days(1)
     expect undo_inspection(cy, id) fails e and e.message.contains("on the day")
     regrade_as(cy, id, :tricky)
-    expect look_at(cy, id).repairs.map(it => (it.points, it.safe_on)) == [(20, some(day(31)))]
+    expect repairs_seen(cy, id).map(it => (it.points, it.safe_on)) == [(20, some(day(31)))]
 
     wait_days(30)
     later = signed_in("cy")

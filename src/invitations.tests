@@ -8,8 +8,8 @@ import ./reset
 import ./roles { Role }
 import ./screens { logbook_lines, pick_person }
 import ./workshop {
-  account_of, add_rounds, declare_season, invite_everyone, look_at, mailed_code, move_to, passed,
-  signed_in, wait_days, winners,
+  account_of, add_rounds, declare_season, invite_everyone, mailed_code, move_to, passed,
+  repairs_seen, signed_in, wait_days, winners,
 }
 
 fn invite(name: Str, email: Str, role: Role = :volunteer) {
@@ -112,11 +112,11 @@ test "a checker who has picked someone doesn't move a repair to whoever is invit
     invite("Fay", "home@example.com")
     wait(5s)
     tab.click("Move it")
-    expect look_at(cy, id).repairs[0].repairer.name == "ann"
+    expect repairs_seen(cy, id)[0].repairer.name == "ann"
     expect tab.is_visible("Their name has changed. Choose again.")
 
     pick_person(tab, "f", "Fay")
     tab.click("Move it")
-    expect look_at(cy, id).repairs[0].repairer.name == "Fay"
+    expect repairs_seen(cy, id)[0].repairer.name == "Fay"
   })
 }

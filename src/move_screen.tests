@@ -8,8 +8,8 @@ import ./people
 import ./repairs
 import ./screens { logbook_lines, pick_person, rows_on, texts_on }
 import ./workshop {
-  account_of, add_rounds, board, declare_season, invite_everyone, look_at, mend, mend_new, move_to,
-  pass_as, passed, regrade_as, rename, return_as, send_back_as, signed_in, undo_inspection,
+  account_of, add_rounds, board, declare_season, invite_everyone, mend, mend_new, move_to, pass_as,
+  passed, regrade_as, rename, repairs_seen, return_as, send_back_as, signed_in, undo_inspection,
   undo_return, wait_days, withdraw_repair,
 }
 
@@ -186,7 +186,7 @@ test "a move is stopped if the repair was reworded since its card was opened"
     expect logbook_lines(id).size == 3
 
     tab.click("Move it")
-    expect look_at(ann, id).repairs.map(it => (it.repairer.name, it.work)) == [("bo", "New wheel")]
+    expect repairs_seen(ann, id).map(it => (it.repairer.name, it.work)) == [("bo", "New wheel")]
   })
 }
 

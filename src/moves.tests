@@ -14,8 +14,8 @@ import ./screens { logbook_lines }
 import ./standings
 import ./workshop {
   account_of, all_time_rows, invite_everyone, look_at, mailed_code, mend, mend_new, move_to,
-  pass_as, passed, regrade_as, return_as, seen_by, send_back_as, signed_in, undo_inspection,
-  wait_days, withdraw_repair,
+  pass_as, passed, regrade_as, repairs_seen, return_as, seen_by, send_back_as, signed_in,
+  undo_inspection, wait_days, withdraw_repair,
 }
 
 test "a repair that's moved before its inspection is the new person's" with scenarios, test_tabs {
@@ -171,7 +171,7 @@ test "of a move to a checker and that checker's pass, just one is saved" with sc
 
       is_moved = replies[0].status() == 200
       expect (replies[1].status() == 200) == not is_moved
-      expect look_at(cy, id).repairs.map(it => (it.repairer.name, it.points))
+      expect repairs_seen(cy, id).map(it => (it.repairer.name, it.points))
         == if is_moved { [("di", 0)] } else { [("ann", 40)] }
     })
   })
@@ -228,7 +228,7 @@ test "of a move to someone and the end of their invitation, just one is saved" w
 
       is_moved = replies[0].status() == 200
       expect replies[1].status() == if is_moved { 403 } else { 200 }
-      expect look_at(cy, id).repairs[0].repairer.name == if is_moved { "ed" } else { "ann" }
+      expect repairs_seen(cy, id)[0].repairer.name == if is_moved { "ed" } else { "ann" }
     })
   })
 }

@@ -12,8 +12,8 @@ import ./moves
 import ./standings
 import ./workshop {
   account_of, all_time_rows, invite_everyone, look_at, mend, mend_new, move_to, pass_as, passed,
-  regrade_as, return_as, seen_by, send_back_as, set_details, signed_in, undo_inspection,
-  undo_return, wait_days, wheelchair, withdraw_repair,
+  regrade_as, repairs_seen, return_as, seen_by, send_back_as, set_details, signed_in,
+  undo_inspection, undo_return, wait_days, wheelchair, withdraw_repair,
 }
 
 const undid_return = "They undid a return of this repair, so it can't be moved to them."
@@ -124,8 +124,8 @@ test "a checker can take a repair after undoing their own inspection, or an earl
     return_as(di, second, 0)
     mend(signed_in("bo"), second)
     move_to("cy", second)
-    expect look_at(cy, first).repairs.map(it => it.repairer.name) == ["cy"]
-    expect look_at(cy, second).repairs.map(it => it.repairer.name) == ["ann", "cy"]
+    expect repairs_seen(cy, first).map(it => it.repairer.name) == ["cy"]
+    expect repairs_seen(cy, second).map(it => it.repairer.name) == ["ann", "cy"]
   })
 }
 
@@ -137,7 +137,7 @@ test "a pass that was undone doesn't hold a change of tag against a checker" wit
     undo_inspection(di, id)
     _ = set_details(cy, id, wheelchair("WC-2"))
     move_to("cy", id)
-    expect look_at(cy, id).repairs.map(it => it.repairer.name) == ["cy"]
+    expect repairs_seen(cy, id).map(it => it.repairer.name) == ["cy"]
   })
 }
 
@@ -216,7 +216,7 @@ fn take_step(edit sheets: List<Sheet>, id: Str, who: Checker, step: Step) {
       sheets[last].progress = :sent_back(who)
     }
     (:detour, some(:passed(_))) => {
-      grade: Grade = if item.repairs[last].grade == :tricky { :rebuild } else { :tricky }
+      grade: Grade = if item.repairs[last].repair.grade == :tricky { :rebuild } else { :tricky }
       regrade_as(person, id, grade)
       sheets[last].graders.push(who)
     }
@@ -278,7 +278,7 @@ test "of a move to a checker and their change of its tag, just one is saved" wit
 
       (is_moved, item) = (replies[0].status() == 200, look_at(di, id))
       expect (replies[1].status() == 200) == not is_moved
-      expect "{item.repairs[0].repairer.name} {item.details.tag}"
+      expect "{item.repairs[0].repair.repairer.name} {item.details.tag}"
         == if is_moved { "cy WC-1" } else { "ann WC-2" }
     })
   })

@@ -21,7 +21,7 @@ import ./season_standings
 import ./seasons
 import ./standings
 import ./workshop {
-  add_season, all_names, declare_season, look_at, mailed_code, mend_new, rename, signed_in,
+  add_season, all_names, declare_season, mailed_code, mend_new, rename, repairs_seen, signed_in,
   wheelchair,
 }
 
@@ -160,6 +160,6 @@ test "a repair can be moved to any of the saved accounts that share a name"
     expect tab.is_visible("Choose someone from the list.")
     pick_person(tab, "An", "Ann (2 of 3)")
     tab.click("Move it")
-    expect look_at(cy, id).repairs[0].repairer.id == everyone[1].id
+    expect repairs_seen(cy, id)[0].repairer.id == everyone[1].id
   })
 }

@@ -1,7 +1,7 @@
 import tasks
 import server/scenarios { kill, start }
 import ./main { play }
-import ./workshop { joined, look_at, mend, mend_new, seen_by, wheelchair }
+import ./workshop { joined, look_at, mend, mend_new, repairs_seen, seen_by, wheelchair }
 
 test "of three people who log a repair of one item at once, just one succeeds" with scenarios {
   play(() => {
@@ -12,7 +12,7 @@ test "of three people who log a repair of one item at once, just one succeeds" w
       expect replies.count(reply => reply.contains("already waiting for inspection")) == 2
     })
 
-    expect look_at(crew[0], id).repairs.size == 1
+    expect repairs_seen(crew[0], id).size == 1
   })
 }
 
@@ -24,7 +24,7 @@ test "a repair is logged once, even if it's sent again after the server is kille
     kill()
     start([])
     expect mend_new(same_call, "WC-1") == id
-    expect look_at(ann, id).repairs.map(repair => repair.status) == [:waiting]
+    expect repairs_seen(ann, id).map(repair => repair.status) == [:waiting]
   })
 }
 
@@ -35,7 +35,7 @@ test "only its repairer can reword or withdraw a repair" with scenarios {
     rewording = Server.repairs.reword(id, Edit.of("New tube", "New tube and rim tape"))
     expect bo.send(rewording) fails e and e.message == "That isn't your repair."
     _ = ann.send(rewording)
-    expect look_at(bo, id).repairs[0].work == "New tube and rim tape"
+    expect repairs_seen(bo, id)[0].work == "New tube and rim tape"
 
     withdrawal = Server.repairs.withdraw(seen_by(ann, id))
     expect bo.send(withdrawal) fails e and e.message == "That isn't your repair."

@@ -14,7 +14,7 @@ import ./workshop {
 // Each repair's status and points, and then what's on offer.
 fn points_of(person: TestClient, id: Str) -> (List<(Status, Int)>, Int) {
   item = look_at(person, id)
-  (item.repairs.map(repair => (repair.status, repair.points)), item.offer)
+  (item.repairs.map(card => (card.repair.status, card.repair.points)), item.offer)
 }
 
 test "a return cancels points if it's dated by day 30, however late it's recorded" with scenarios {

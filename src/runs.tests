@@ -5,11 +5,11 @@ import ./main { play }
 import ./model/score { Score }
 import ./standings
 import ./workshop {
-  checker, joined, look_at, mend, mend_new, pass_as, regrade_as, return_as, send_back_as, signed_in,
-  wait_days,
+  checker, joined, look_at, mend, mend_new, pass_as, regrade_as, repairs_seen, return_as,
+  send_back_as, signed_in, wait_days,
 }
 
-fn latest_points(person: TestClient, id: Str) -> Int? { look_at(person, id).repairs.last()?.points }
+fn latest_points(person: TestClient, id: Str) -> Int? { repairs_seen(person, id).last()?.points }
 
 fn total_score() -> Score { signed_in("ann").send(Server.standings.league()).total }
 

@@ -6,7 +6,9 @@ import ./main { play }
 import ./model/item { Details }
 import ./people
 import ./spellings { Gap, Unseen }
-import ./workshop { account_of, invite_everyone, look_at, mend_new, rename, signed_in, wheelchair }
+import ./workshop {
+  account_of, invite_everyone, mend_new, rename, repairs_seen, signed_in, wheelchair,
+}
 
 fn offered(tab: BrowserTab, field: Str, typed: Str) -> List<Text> {
   tab.type(field, typed)
@@ -40,7 +42,7 @@ test "names that differ in an accent are two people's, and one search offers bot
     expect offered(tab, "Who did it?", "zoe") == ["Zoe", "Zoë"]
     tab.click(css("[role=option]", text: "Zoë"))
     tab.click("Move it")
-    expect look_at(cy, id).repairs.map(it => (it.repairer.id, it.repairer.name))
+    expect repairs_seen(cy, id).map(it => (it.repairer.id, it.repairer.name))
       == [(account_of("bo"), "Zoë")]
   })
 }
@@ -72,7 +74,7 @@ test "any spelling of a name offers just that person, who can then be given the 
     expect offered(tab, "Who did it?", typed.on_one_line()).size == 1
     tab.click(css("[role=option]"))
     tab.click("Move it")
-    expect look_at(admin, id).repairs[0].repairer.id == account_of("zoe")
+    expect repairs_seen(admin, id)[0].repairer.id == account_of("zoe")
   })
 }
 

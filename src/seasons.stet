@@ -42,23 +42,18 @@ pub fn latest_first(db: State) -> List<(Text, SavedSeason)> {
   db.seasons.all().to_list().sorted_by(((_, it)) => -Int(it.details.first_day.day_number()))
 }
 
-// The season of one of an item's repairs. `is_in_results` says that it was declared as secure.
-pub data RepairSeason { repair_number: Int, id: Text, name: Text, is_in_results: Bool }
+// The season that a repair belongs to. `is_in_results` says that it was declared as secure.
+pub data RepairSeason { id: Text, name: Text, is_in_results: Bool }
 
-// A repair that passed in no season is left out.
-pub fn of_repairs(db: State, repairs: [ShownRepair]) -> List<RepairSeason> {
-  var found = List<RepairSeason>()
+// There's one for each repair, which is none unless it passed in a season.
+pub fn of_repairs(db: State, repairs: [ShownRepair]) -> List<RepairSeason?> {
+  var found: List<RepairSeason?> = List.filled(repairs.size, none)
   for row in db.seasons.all() {
     season = row.read(it => it.details)  // This doesn't copy its results.
-    for repair in repairs {
+    for i, repair in repairs {
       if not repair.has_passed_in(season) { continue }
       is_in_results = row.read(it => it.declaration?.secure_repairs.has(repair.id()) == true)
-      found.push(RepairSeason {
-        repair_number: repair.number,
-        id: row.key(),
-        name: season.name,
-        is_in_results,
-      })
+      found[i] = RepairSeason { id: row.key(), name: season.name, is_in_results }
     }
   }
 

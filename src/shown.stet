@@ -5,14 +5,12 @@ import ../share/ripening
 import ../share/stages { Stage }
 import ./access { Action, Actor, Version }
 import ./account { name_of }
-import ./logbook { Move, Regrade }
 import ./model/declaration { RepairId }
 import ./model/item { Details, Item }
 import ./model/outcome { Outcome, outcomes }
 import ./model/points
 import ./model/repair { Status, Work }
 import ./model/season { Season }
-import ./seasons { RepairSeason }
 import ./state { State }
 import ./trails
 
@@ -63,7 +61,9 @@ pub spec fn ShownRepair.outcome(self) -> Outcome {
 
 pub spec fn outcomes_shown(repairs: [ShownRepair]) -> [Outcome] { repairs.map(it => it.outcome()) }
 
-pub data ShownItem {
+// `R` is how its repairs are shown: each is a `ShownRepair` in a list, or a `Card` on its own
+// screen.
+pub data ShownItem<R> {
   key id: Text,
   version: Version,
   details: Details,
@@ -72,25 +72,25 @@ pub data ShownItem {
   fault: Text,
   since: Date,
   offer: Int,
-  repairs: List<ShownRepair>,
+  repairs: List<R>,
   repair_key: Text?,  // The latest repair's. A form that's about it needs this as its `key`.
-
-  // These three are only for the item's own screen, so that lists needn't work them out.
-  regrades: List<Regrade> = [],
-  moves: List<Move> = [],
-  seasons: List<RepairSeason> = [],
-
   allowed: List<Action>,
   today: Date,
 }
 
-// Whether it has the item's offer, and each repair's status, points and safe date.
-pub spec fn ShownItem.shows(self, item: Item, today: Date) -> Bool {
-  @offer == item.offer() and outcomes_shown(@repairs) == outcomes(item.repairs, today)
+// Whether these are the item's offer, and each repair's status, points and safe date.
+pub spec fn are_true_figures(offer: Int, repairs: [ShownRepair], item: Item, today: Date) -> Bool {
+  offer == item.offer() and outcomes_shown(repairs) == outcomes(item.repairs, today)
 }
 
-pub fn item_of(db: State, viewer: Actor, id: Str, item: Item) -> ShownItem {
-  claim result.id == id and result.shows(item, viewer.today)
+pub fn item_of<R>(
+  db: State,
+  viewer: Actor,
+  id: Str,
+  item: Item,
+  take repairs: List<R>,
+) -> ShownItem<R> {
+  claim result.id == id and result.offer == item.offer() and identical(result.repairs, repairs)
 
   ShownItem {
     id,
@@ -101,7 +101,7 @@ pub fn item_of(db: State, viewer: Actor, id: Str, item: Item) -> ShownItem {
     fault: item.latest_fault(),
     since: item.stage_began(),
     offer: item.offer(),
-    repairs: repairs_of(db, viewer.today, id, item),
+    repairs,
     repair_key: trails.latest(db, id)?.key,
     today: viewer.today,
     allowed: access.allowed(viewer, item),

@@ -6,7 +6,7 @@ import ./equipment
 import ./main { play }
 import ./model/item { Tag }
 import ./workshop {
-  account_of, book_in_new, checker, joined, look_at, mend_new, pass_as, signed_in, wheelchair,
+  account_of, book_in_new, checker, joined, mend_new, pass_as, repairs_seen, signed_in, wheelchair,
 }
 
 const taken = "Another item already has that tag."
@@ -35,7 +35,7 @@ test "WC1 is WC-1, and WC-01 isn't" with scenarios, test_tabs {
     bench.type("What did you do?", "New tyre")
     bench.click("Send for inspection")
     expect bench.address() == "/equipment/{id}" and bench.texts(css("h1")) == ["WC-1"]
-    expect look_at(bo, id).repairs.map(it => it.repairer.name) == ["ann", "bo"]
+    expect repairs_seen(bo, id).map(it => it.repairer.name) == ["ann", "bo"]
   })
 }
 

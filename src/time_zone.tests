@@ -5,8 +5,8 @@ import ./model/repair { day }
 import ./model/season { days }
 import ./standings
 import ./workshop {
-  add_season, board, checker, declare_season, invite_everyone, joined, look_at, mend_new, pass_as,
-  passed, regrade_as, return_as, signed_in, undo_inspection, wait_days, wait_until_late_on,
+  add_season, board, checker, declare_season, invite_everyone, joined, mend_new, pass_as, passed,
+  regrade_as, repairs_seen, return_as, signed_in, undo_inspection, wait_days, wait_until_late_on,
 }
 
 fn set_zone(name: Str) {
@@ -27,9 +27,9 @@ test "the thirtieth day ends at the workshop's midnight" with scenarios, test_ta
     id = mend_new(joined("ann"), "WC-1")
     pass_as(checker("cy"), id, :routine)
     wait_until_late_on(30, to_midnight: 1h + 5m)
-    expect look_at(signed_in("ann"), id).repairs[0].status is :provisional
+    expect repairs_seen(signed_in("ann"), id)[0].status is :provisional
     wait(10m)
-    expect look_at(signed_in("ann"), id).repairs[0].status is :secure
+    expect repairs_seen(signed_in("ann"), id)[0].status is :secure
   })
 }
 
@@ -57,7 +57,7 @@ test "a change of time zone doesn't make secure points provisional again" with s
     expect admin.send(moving) == "Pacific/Honolulu"
     expect regrade_as(admin, id, :quick_fix) fails e
       and e.message.contains("while its points are provisional")
-    expect look_at(admin, id).repairs.map(it => (it.status, it.points)) == [(:secure, 40)]
+    expect repairs_seen(admin, id).map(it => (it.status, it.points)) == [(:secure, 40)]
   })
 }
 
@@ -90,7 +90,7 @@ test "a change of time zone doesn't stop a return from being recorded" with scen
     (id, cy) = (mend_new(joined("ann"), "WC-1"), checker("cy"))
     pass_as(cy, id, :rebuild)
     _ = signed_in("admin").post_call(Server.time_zone.change(Edit.of("UTC", "Pacific/Honolulu")))
-    expect look_at(cy, id).repairs[0].day == 0
+    expect repairs_seen(cy, id)[0].day == 0
     return_as(cy, id, 0)
   })
 }

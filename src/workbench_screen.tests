@@ -3,7 +3,8 @@ import server/scenarios { wait }
 import ./equipment
 import ./main { play }
 import ./workshop {
-  book_in_new, checker, joined, look_at, mend, mend_new, pass_as, return_as, wait_days, wheelchair,
+  book_in_new, checker, joined, look_at, mend, mend_new, pass_as, repairs_seen, return_as,
+  wait_days, wheelchair,
 }
 
 test "the workbench has offers first, and then what has waited longest" with scenarios, test_tabs {
@@ -86,7 +87,7 @@ test "a repair is saved as it was typed, whatever its tag was on the way"
     tab.click("Send for inspection")
 
     item = look_at(ann, tab.address().cut_last('/').1 else never)
-    expect item.details.tag == tag and item.repairs.map(it => it.work) == ["New cables"]
+    expect item.details.tag == tag and item.repairs.map(it => it.repair.work) == ["New cables"]
     if tag == "NEW" {
       expect item.details.kind is :wheeled_walker and item.details.model == "Topro Troja"
       expect item.fault == "The brakes slip"
@@ -111,6 +112,6 @@ test "someone who is beaten to a repair is told, and keeps what they typed"
     wait(10s)
     expect tab.is_visible("A repair of this item is already waiting for inspection.")
     expect tab.value("What did you do?") == "Patched it" and tab.is_disabled("Send for inspection")
-    expect look_at(ann, id).repairs.map(repair => repair.repairer.name) == ["bo"]
+    expect repairs_seen(ann, id).map(repair => repair.repairer.name) == ["bo"]
   })
 }

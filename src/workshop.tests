@@ -10,6 +10,7 @@ import server/scenarios {
 import ../share/grades { Grade }
 import ./access { Version }
 import ./account
+import ./cards { Card }
 import ./equipment
 import ./inspections
 import ./model/item { Details, Tag }
@@ -24,7 +25,7 @@ import ./returns
 import ./roles { Role }
 import ./season_standings { Board }
 import ./seasons { SeasonVersion }
-import ./shown { ShownItem }
+import ./shown { ShownItem, ShownRepair }
 import ./standings
 
 // People
@@ -78,7 +79,13 @@ pub fn all_names(admin: TestClient) -> List<Text> {
 
 pub fn wheelchair(tag: Tag) -> Details { Details { tag, kind: :manual_wheelchair, model: "" } }
 
-pub fn look_at(person: TestClient, id: Str) -> ShownItem { person.send(Server.equipment.one(id)) }
+pub fn look_at(person: TestClient, id: Str) -> ShownItem<Card> {
+  person.send(Server.equipment.one(id))
+}
+
+pub fn repairs_seen(person: TestClient, id: Str) -> List<ShownRepair> {
+  look_at(person, id).repairs.map(card => card.repair)
+}
 
 pub fn seen_by(person: TestClient, id: Str) -> Seen<Version> {
   Seen.of(look_at(person, id).version)

@@ -117,7 +117,7 @@ try {
   console.time("moves");
   for (let i = 0; i <= 1000; i++) {
     const seen = { item_id: id, revision: version.revision + i };
-    await ruth("moves/move", { seen, to_id: i % 2 ? repairs[0].repairer.id : tomId });
+    await ruth("moves/move", { seen, to_id: i % 2 ? repairs[0].repair.repairer.id : tomId });
   }
   console.timeEnd("moves");
 

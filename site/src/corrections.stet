@@ -5,6 +5,7 @@ import icons { Icon }
 import widgets/dialog { Dialog }
 import widgets/menus
 import ../../share/grades { Grade }
+import ../../src/cards { Card }
 import ../../src/inspections
 import ../../src/repairs
 import ../../src/returns
@@ -12,7 +13,7 @@ import ../../src/shown { ShownItem, ShownRepair }
 import ./move_dialog { MoveDialog }
 import ./parts { points_text }
 
-pub view Corrections(item: ShownItem, repair: ShownRepair) {
+pub view Corrections(item: ShownItem<Card>, repair: ShownRepair) {
   live decision = calls.deciding_on(item.version)
   var is_rewording = false
   var is_moving = false

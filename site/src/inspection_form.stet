@@ -6,7 +6,7 @@ import ../../src/inspections
 import ../../src/shown { ShownItem }
 import ./parts { points_text }
 
-pub view InspectionForm(item: ShownItem) {
+pub view InspectionForm<R: Copy + Owned>(item: ShownItem<R>) {
   live decision = calls.deciding_on(item.version)
   live tag = item.details.tag
   var is_sending_back = false

@@ -2,7 +2,7 @@
 import icons { Icon }
 import locale
 import ../../src/inspections
-import ../../src/shown { ShownItem }
+import ../../src/shown { ShownItem, ShownRepair }
 import ./inspection_form { InspectionForm }
 import ./parts { ItemHeading, Offer }
 import ./shell { Shell }
@@ -26,7 +26,7 @@ view InspectionsScreen() at "/inspections" in Shell {
   </ul>
 }
 
-view WaitingRepair(item: ShownItem) {
+view WaitingRepair(item: ShownItem<ShownRepair>) {
   repair = item.repairs.last() else return
 
   <li class="card stack">

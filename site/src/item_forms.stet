@@ -4,6 +4,7 @@ import icons { Icon }
 import widgets/dialog { Dialog }
 import widgets/toasts
 import ../../share/kinds { Kind }
+import ../../src/cards { Card }
 import ../../src/equipment
 import ../../src/shown { ShownItem }
 import ./layout { Field }
@@ -49,7 +50,7 @@ pub view NewItemFields() {
   </label>
 }
 
-pub view DetailsDialog(item: ShownItem, on.close) {
+pub view DetailsDialog(item: ShownItem<Card>, on.close) {
   var draft = Draft.of(item.details)
   live may_retag = item.allowed.has(:retag)
 

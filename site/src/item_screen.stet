@@ -2,6 +2,7 @@
 import calls
 import icons { Icon }
 import locale
+import ../../src/cards { Card }
 import ../../src/equipment
 import ../../src/logbook
 import ../../src/shown { ShownItem }
@@ -35,14 +36,11 @@ view ItemScreen(id: Text) at "/equipment/{id}" in Shell {
       <h2>"Repairs"</h2>
       if @item.repairs.is_empty() { <p class="empty">"Nobody has repaired this item yet."</p> }
       <ul class="cards">
-        for repair in @item.repairs.reversed() key repair.number {
-          move = @item.moves.first_where(it => it.repair_number == repair.number)
-          regrade = @item.regrades.first_where(it => it.repair_number == repair.number)
-          season = @item.seasons.first_where(it => it.repair_number == repair.number)
-          <RepairCard repair={repair} move={move} regrade={regrade} season={season}>
-            if repair.number == @item.repairs.size {
+        for card in @item.repairs.reversed() key card.repair.number {
+          <RepairCard card={card}>
+            if card.repair.number == @item.repairs.size {
               if @item.allowed.has(:inspect) { <InspectionForm item={@item}/> }
-              <Corrections item={@item} repair={repair} key={@item.repair_key}/>
+              <Corrections item={@item} repair={card.repair} key={@item.repair_key}/>
             }
           </RepairCard>
         }
@@ -59,7 +57,7 @@ view ItemScreen(id: Text) at "/equipment/{id}" in Shell {
   </div>
 }
 
-view ItemButtons(item: ShownItem) {
+view ItemButtons(item: ShownItem<Card>) {
   live decision = calls.deciding_on(item.version)
   var is_editing = false
 
@@ -81,7 +79,7 @@ view ItemButtons(item: ShownItem) {
   }
 }
 
-view CurrentStage(item: ShownItem) {
+view CurrentStage(item: ShownItem<Card>) {
   <div class="card row stage">
     <div class="stack">
       <p>

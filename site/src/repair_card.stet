@@ -4,19 +4,15 @@ import icons { Icon }
 import locale
 import ../../share/grades { Grade }
 import ../../share/ripening { days_since, provisional_days }
-import ../../src/logbook { Move, Regrade }
+import ../../src/cards { Card, Move, Regrade }
 import ../../src/seasons { RepairSeason }
 import ../../src/shown { Finding, ShownRepair }
 import ./parts { RipeningBar, StatusBadge, points_text }
 
 // The children are its buttons.
-pub view RepairCard(
-  repair: ShownRepair,
-  move: Move?,
-  regrade: Regrade?,
-  season: RepairSeason?,
-  children: view(),
-) {
+pub view RepairCard(card: Card, children: view()) {
+  Card { repair, move, regrade, season } = card
+
   <li class="card stack repair">
     <header class="row">
       <Avatar name={repair.repairer.name}/>

@@ -6,10 +6,10 @@ import router
 import time { Date }
 import widgets/toasts
 import ../../share/ripening
+import ../../src/cards { Card }
 import ../../src/equipment
 import ../../src/returns
-import ../../src/seasons { RepairSeason }
-import ../../src/shown { ShownItem, ShownRepair }
+import ../../src/shown { ShownItem }
 import ./layout { Field }
 import ./parts { ItemHeading, points_text }
 import ./shell { Shell }
@@ -40,17 +40,17 @@ view ChosenItem(id: Text) {
   live found = Server.equipment.one(id)
 
   item = @found else return
-  repair = item.repairs.last() else return
+  card = item.repairs.last() else return
 
   <ItemHeading id={id} details={item.details}/>
   if item.allowed.has(:record_return) {
-    <ReturnForm item={item} repair={repair} key={item.repair_key}/>
+    <ReturnForm item={item} card={card} key={item.repair_key}/>
   } else if item.stage is :in_use {
     <p class="alert">"This was your own repair, so another checker has to record its return."</p>
   }
 }
 
-view ReturnForm(item: ShownItem, repair: ShownRepair) {
+view ReturnForm(item: ShownItem<Card>, card: Card) {
   live decision = calls.deciding_on(item.version)
   var typed_date: Text? = none
 
@@ -90,8 +90,7 @@ view ReturnForm(item: ShownItem, repair: ShownRepair) {
       }
     />
     if @date is some(date) and date <= item.today {
-      season = item.seasons.first_where(it => it.repair_number == repair.number)
-      <Consequence repair={repair} season={season} date={date}/>
+      <Consequence card={card} date={date}/>
     }
     <label>
       "What's wrong with it?"
@@ -109,7 +108,8 @@ view ReturnForm(item: ShownItem, repair: ShownRepair) {
   </form>
 }
 
-view Consequence(repair: ShownRepair, season: RepairSeason?, date: Date) {
+view Consequence(card: Card, date: Date) {
+  Card { repair, season, .. } = card
   passed_on = repair.inspection?.date else return
   day = ripening.days_since(passed_on, date)
   points = "{repair.repairer.name}'s {points_text(repair.points)}"

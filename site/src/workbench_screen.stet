@@ -2,7 +2,7 @@
 import icons { Icon }
 import locale
 import ../../src/equipment
-import ../../src/shown { ShownItem }
+import ../../src/shown { ShownItem, ShownRepair }
 import ./item_forms { BookInButton }
 import ./parts { ItemHeading, Offer }
 import ./shell { Shell }
@@ -27,7 +27,7 @@ view WorkbenchScreen() at "/workbench" in Shell {
   </ul>
 }
 
-view BenchCard(item: ShownItem) {
+view BenchCard(item: ShownItem<ShownRepair>) {
   <li class="card stack" class.has-offer={item.offer > 0}>
     <ItemHeading id={item.id} details={item.details}/>
     <p class="written">{item.fault}</p>
