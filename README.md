@@ -21,7 +21,7 @@ The daily limit of 500 changes lets one member add 250 such repairs a day, so a 
 "Where the proofs stop", below, has the gaps that these rules share.
 
 ### Every change to the saved data
-These hold for code that's added later too. No change may skip their proofs, and each is also checked as the server runs (src/state.stet, src/league_rules.stet and src/season_rules.stet).
+These hold for code that's added later too. No change may skip their proofs, and each is also checked as the server runs (src/state.stet and src/rules/).
 
 Repairs:
 - Only its repairer logs, rewords or withdraws a repair, and not while it has an inspection.

@@ -8,13 +8,18 @@ import server/saved_state
 import server/store
 import ../share/tags
 import ../share/typed_text { name_key }
-import ./league_rules
 import ./model/entry { Entry, Event }
 import ./model/item { Item }
-import ./roles { Role }
 import ./model/repair { Repair }
 import ./model/season { SavedSeason, Season, SeasonEntry, SeasonEvent }
-import ./season_rules
+import ./roles { Role }
+import ./rules/item_rules
+import ./rules/logbook_rules
+import ./rules/move_rules
+import ./rules/name_rules
+import ./rules/repair_rules
+import ./rules/season_rules
+import ./rules/time_zone_rules
 
 // A form shows the message that follows each `where`.
 pub type UserName = Text
@@ -180,12 +185,18 @@ pub State is saved_state.Stored {
   staff_role = Role.coordinator.rank()  // The lowest rank for an export that takes `Staff`.
 
   // This runs after every change, whichever mutation, job or sign-up made it. If a rule is broken,
-  // nothing is saved.
+  // nothing is saved. The longer tests are in rules/, and compare the rows before the change with
+  // those after it. None calls access.stet, so that a slip there can't get past them too.
+  //
+  // This has to be one function. Only here is a `proved require` proved of each change that the
+  // program makes. In a helper it would have to hold for any two states.
   fn rules(before: State, after: State, edit tx: saved_state.Tx) {
     // A new table won't compile until it's listed here. Give it a rule, or write `name: _`.
     State { names, items: _, logbook, time_zone, seasons: _, season_logbook: _ } = after
     is_coordinator = tx.role >= Role.coordinator.rank()
     today = before.today(tx.now)
+
+    // ---- People's names ----
 
     only_own_name = names.all_changes(before.names, (member_id, _, _) => member_id == tx.user_id)
     kept_names = tx.keeps_rule(
@@ -204,125 +215,143 @@ pub State is saved_state.Stored {
     )
     proved require kept_unique_names
 
+    kept_recipient_names = tx.keeps_rule(
+      "once a repair has been moved to someone, nobody else gives them a different name",
+      name_rules.protects_recipients_from_renaming(before, after, tx),
+    )
+    proved require kept_recipient_names
+
+    // ---- The time zone ----
+
     kept_time_zone = tx.keeps_rule(
       "only a coordinator sets the time zone",
       time_zone == before.time_zone or is_coordinator,
     )
     proved require kept_time_zone
 
+    kept_past_days = tx.keeps_rule(
+      "a change of time zone doesn't turn the date back once an item is booked in",
+      time_zone_rules.keeps_past_days_over(before, after, tx, today),
+    )
+    proved require kept_past_days
+
+    // ---- Who may do what to a repair ----
+
     kept_own_work = tx.keeps_rule(
       "only its repairer logs, rewords or removes a repair, and not once it's inspected",
-      league_rules.logs_only_own_work(before, after, tx),
+      repair_rules.logs_only_own_work(before, after, tx),
     )
     proved require kept_own_work
 
-    kept_open_moves = tx.keeps_rule(
-      "only a checker moves a repair, and only while it's awaiting inspection or provisional",
-      league_rules.moves_only_open_repairs(before, after, tx, today),
-    )
-    proved require kept_open_moves
-
-    kept_judges_apart = tx.keeps_rule(
-      "a repair isn't moved to a checker who has judged it",
-      league_rules.moves_nothing_to_its_judge(before, after),
-    )
-    proved require kept_judges_apart
-
-    kept_moves_apart = tx.keeps_rule(
-      "a move changes who did one repair, and nothing else",
-      league_rules.moves_change_nothing_else(before, after),
-    )
-    proved require kept_moves_apart
-
-    kept_move_logging = tx.keeps_rule(
-      "each move adds an entry that says from whom and to whom",
-      league_rules.logs_each_move(before, after),
-    )
-    proved require kept_move_logging
-
-    kept_moved_names = tx.keeps_rule(
-      "whoever a repair is moved to has a name, and always will",
-      league_rules.keeps_names_in_moves(before, after),
-    )
-    proved require kept_moved_names
-
-    kept_holders = tx.keeps_rule(
-      "once a repair has been moved to someone, nobody else gives them a different name",
-      league_rules.renames_only_own_points(before, after, tx),
-    )
-    proved require kept_holders
-
     kept_fair_judging = tx.keeps_rule(
       "only a checker inspects a repair or records its return, and never their own",
-      league_rules.is_judged_by_another_checker(before, after, tx),
+      repair_rules.is_judged_by_another_checker(before, after, tx),
     )
     proved require kept_fair_judging
 
     kept_inspections = tx.keeps_rule(
       "an inspection is in its checker's name, and dated the day it's recorded",
-      league_rules.signs_and_dates_inspections(before, after, tx, today),
+      repair_rules.signs_and_dates_inspections(before, after, tx, today),
     )
     proved require kept_inspections
 
     kept_returns = tx.keeps_rule(
       "a return is in its checker's name, and dated between the inspection and today",
-      league_rules.signs_and_dates_returns(before, after, tx, today),
+      repair_rules.signs_and_dates_returns(before, after, tx, today),
     )
     proved require kept_returns
 
+    // ---- What can no longer change in a repair ----
+
     kept_secure_grades = tx.keeps_rule(
       "a secure repair isn't regraded or removed",
-      league_rules.keeps_secure_grades(before, after, today),
+      repair_rules.keeps_secure_grades(before, after, today),
     )
     proved require kept_secure_grades
 
     kept_secure_points = tx.keeps_rule(
       "a secure repair's points stay the same, including any that it took from an offer",
-      league_rules.keeps_secure_points(before, after, today),
+      repair_rules.keeps_secure_points(before, after, today),
     )
     proved require kept_secure_points
 
-    kept_past_days = tx.keeps_rule(
-      "a change of time zone doesn't turn the date back once an item is booked in",
-      league_rules.keeps_past_days_over(before, after, tx, today),
-    )
-    proved require kept_past_days
-
     kept_earlier_repairs = tx.keeps_rule(
       "a repair doesn't change once another has followed it",
-      league_rules.keeps_earlier_repairs(before, after),
+      repair_rules.keeps_earlier_repairs(before, after),
     )
     proved require kept_earlier_repairs
 
     kept_same_day_undoing = tx.keeps_rule(
       "an inspection is only undone on the day it was made",
-      league_rules.undoes_inspections_that_day(before, after, today),
+      repair_rules.undoes_inspections_that_day(before, after, today),
     )
     proved require kept_same_day_undoing
 
     kept_verdicts = tx.keeps_rule(
       "an inspection only changes its grade, and only while the points are provisional",
-      league_rules.only_regrades_provisional_points(before, after, today),
+      repair_rules.only_regrades_provisional_points(before, after, today),
     )
     proved require kept_verdicts
 
+    // ---- Moves ----
+
+    kept_open_moves = tx.keeps_rule(
+      "only a checker moves a repair, and only while it's awaiting inspection or provisional",
+      move_rules.moves_only_open_repairs(before, after, tx, today),
+    )
+    proved require kept_open_moves
+
+    kept_judges_apart = tx.keeps_rule(
+      "a repair isn't moved to a checker who has judged it",
+      move_rules.moves_nothing_to_its_judge(before, after),
+    )
+    proved require kept_judges_apart
+
+    kept_moves_apart = tx.keeps_rule(
+      "a move changes who did one repair, and nothing else",
+      move_rules.moves_change_nothing_else(before, after),
+    )
+    proved require kept_moves_apart
+
+    kept_move_logging = tx.keeps_rule(
+      "each move adds an entry that says from whom and to whom",
+      move_rules.logs_each_move(before, after),
+    )
+    proved require kept_move_logging
+
+    kept_moved_names = tx.keeps_rule(
+      "whoever a repair is moved to has a name, and always will",
+      move_rules.keeps_names_in_moves(before, after),
+    )
+    proved require kept_moved_names
+
+    // ---- Items ----
+
     kept_tags = tx.keeps_rule(
       "once a repair has passed, only a checker who didn't do the latest one changes the tag",
-      league_rules.keeps_points_with_their_tag(before, after, tx),
+      item_rules.keeps_points_with_their_tag(before, after, tx),
     )
     proved require kept_tags
 
     kept_unique_tags = tx.keeps_rule(
       "a new or changed tag has a letter or digit, and matches no other item's",
-      league_rules.gives_out_only_free_tags(before, after),
+      item_rules.gives_out_only_free_tags(before, after),
     )
     proved require kept_unique_tags
 
     kept_retirements = tx.keeps_rule(
       "only a checker retires an item or brings it back, and only one that needs repair is retired",
-      league_rules.retires_only_broken_items(before, after, tx),
+      item_rules.retires_only_broken_items(before, after, tx),
     )
     proved require kept_retirements
+
+    kept_revisions = tx.keeps_rule(
+      "each change to an item gives it another revision",
+      item_rules.revises_each_change(before, after),
+    )
+    proved require kept_revisions
+
+    // ---- The logbook and the daily limit ----
 
     kept_logbook = tx.keeps_rule(
       "the logbook is never changed",
@@ -332,33 +361,29 @@ pub State is saved_state.Stored {
 
     kept_logging = tx.keeps_rule(
       "each change to an item adds an entry to its logbook",
-      league_rules.logs_each_change(before, after),
+      logbook_rules.logs_each_change(before, after),
     )
     proved require kept_logging
 
     kept_corrections = tx.keeps_rule(
       "undoing an inspection or a return, or changing a tag, adds an entry that says so",
-      league_rules.logs_undoing_and_retagging(before, after),
+      logbook_rules.logs_undoing_and_retagging(before, after),
     )
     proved require kept_corrections
 
     kept_entries = tx.keeps_rule(
       "a logbook entry is in its author's name, and dated today",
-      league_rules.signs_and_dates_entries(before, after, tx, today),
+      logbook_rules.signs_and_dates_entries(before, after, tx, today),
     )
     proved require kept_entries
 
     kept_daily_limit = tx.keeps_rule(
       "nobody makes more than 500 counted changes in a day",
-      league_rules.keeps_to_daily_limit(before, after),
+      logbook_rules.keeps_to_daily_limit(before, after),
     )
     proved require kept_daily_limit
 
-    kept_revisions = tx.keeps_rule(
-      "each change to an item gives it another revision",
-      league_rules.revises_each_change(before, after),
-    )
-    proved require kept_revisions
+    // ---- Seasons ----
 
     kept_season_roles = tx.keeps_rule(
       "only a coordinator changes a season",
@@ -366,11 +391,11 @@ pub State is saved_state.Stored {
     )
     proved require kept_season_roles
 
-    kept_items = tx.keeps_rule(
+    kept_seasons_from_items = tx.keeps_rule(
       "a change to a season changes no item",
       season_rules.keeps_seasons_from_items(before, after),
     )
-    proved require kept_items
+    proved require kept_seasons_from_items
 
     kept_results = tx.keeps_rule(
       "a declared season is never changed or removed",

@@ -1,9 +1,8 @@
-// The tests behind the part of `State.rules` that's about seasons. Each compares the rows before a
-// change with those after it.
+// The tests behind the rules on seasons and their logbook.
 import time { Date }
 import server/saved_state { Tx }
-import ../share/typed_text { name_key }
-import ./state { State }
+import ../../share/typed_text { name_key }
+import ../state { State }
 
 pub fn leaves_seasons_alone(before: State, after: State) -> Bool {
   after.seasons.all_changes(before.seasons, (_, _, _) => false)
