@@ -10,6 +10,7 @@ import ./model/item { Details, Item, Tag }
 import ./model/repair { Fault }
 import ./shown { ShownItem, ShownRepair, are_true_figures }
 import ./state { State }
+import ./uniqueness { another_has }
 
 pub data ListedItem {
   key id: Text,
@@ -148,8 +149,7 @@ fn with_free_tag(db: State, id: Str, details: Details) -> Details {
     fail calls.invalid("Enter a tag with a letter or a digit in it.", field: "tag")
   }
 
-  own_count = if saved_tag is some(own) and tags.key_of(own) == wanted { 1 } else { 0 }
-  if db.items.count_by(it => it.tag, wanted) > own_count {
+  if another_has(db.items, it => it.tag, wanted, id) {
     fail calls.invalid("Another item already has that tag.", field: "tag")
   }
 

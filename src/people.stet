@@ -24,14 +24,14 @@ pub fn add_first_coordinator() {
     database,
     Role.coordinator.rank(),
     (draft, admin) => {
-      draft.state.names.insert(admin.id, unused_coordinator_name(draft.state))
+      draft.state.names.insert(admin.id, unused_coordinator_name(draft.state, admin.id))
     },
   )
 }
 
-fn unused_coordinator_name(db: State) -> UserName {
+fn unused_coordinator_name(db: State, id: Str) -> UserName {
   var name: UserName = "Coordinator", number = 1
-  while db.has_name(name) {
+  while db.is_name_taken(id, name) {
     number += 1
     name = "Coordinator {number}"
   }

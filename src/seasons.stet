@@ -10,6 +10,7 @@ import ./results
 import ./shown { ShownRepair }
 import ./standings { Standing }
 import ./state { State }
+import ./uniqueness { another_has }
 
 pub data ShownSeason {
   key id: Text,
@@ -64,7 +65,7 @@ pub fn of_repairs(db: State, repairs: [ShownRepair]) -> List<RepairSeason?> {
 export mutation add(_staff: Staff, edit db: State, edit tx: Tx, details: Season) -> Text {
   id = tx.new_id()
   if db.seasons.has(id) { panic("a new id is never in use") }
-  season = fitted_as_new(db, id, details)
+  season = with_free_name_and_days(db, id, details)
   db.seasons.put(id, SavedSeason { details: season })
   db.log_season(edit tx, id, season, :added)
   id
@@ -78,7 +79,7 @@ export mutation change(
   details: Edit<Season>,
 ) -> Season {
   saved = access.undeclared_season(db, id)
-  season = fitted(db, id, details.over(saved))
+  season = with_free_name_and_days(db, id, details.over(saved))
   if season != saved {
     db.seasons.put(id, SavedSeason { details: season })
     db.log_season(edit tx, id, season, :changed)
@@ -104,16 +105,10 @@ export mutation remove(_staff: Staff, edit db: State, edit tx: Tx, seen: Seen<Se
 }
 
 // Tidies its name, and refuses it if it shares that or a day with a season other than `id`.
-fn fitted(db: State, id: Str, season: Season) -> Season {
+fn with_free_name_and_days(db: State, id: Str, season: Season) -> Season {
   name = SeasonName.of(tidied(season.name))
     else fail calls.invalid("Enter a name of up to 40 characters.", field: "name")
-  own_count = if db.seasons.get(id) is some(own) and name_key(own.details.name) == name_key(name) {
-    1
-  } else {
-    0
-  }
-
-  if db.seasons.count_by(it => it.name, name_key(name)) > own_count {
+  if another_has(db.seasons, it => it.name, name_key(name), id) {
     fail calls.invalid("Another season already has that name.", field: "name")
   }
 
@@ -122,16 +117,6 @@ fn fitted(db: State, id: Str, season: Season) -> Season {
   }
 
   Season { ..season, name }
-}
-
-// The proof that `State.rules` keeps the seasons' names apart needs this claim for `add`. On
-// `fitted` itself, it would hide what the proofs for `change` need.
-fn fitted_as_new(db: State, id: Str, season: Season) -> Season {
-  claim if succeeds and db.seasons.row(id) is none {
-    db.seasons.count_by(it => it.name, name_key(result.name)) == 0
-  }
-
-  fitted(db, id, season)
 }
 
 fn first_overlap(db: State, id: Str, season: Season) -> Season? {

@@ -20,6 +20,7 @@ import ./rules/name_rules
 import ./rules/repair_rules
 import ./rules/season_rules
 import ./rules/time_zone_rules
+import ./uniqueness { another_has }
 
 // A form shows the message that follows each `where`.
 pub type UserName = Text
@@ -88,14 +89,13 @@ pub State is store.Tables
 // An old name that's left alone is kept, whatever it matches.
 pub fn State.set_name(edit self, user_id: Str, name: UserName) {
   if @names.get(user_id) == name { return }
-  @names.remove(user_id)  // so that they can respell their own
-  if @has_name(name) { fail calls.invalid("Someone else already has that name.") }
+  if @is_name_taken(user_id, name) { fail calls.invalid("Someone else already has that name.") }
 
   @names.put(user_id, name)
 }
 
-pub fn State.has_name(self, name: Str) -> Bool {
-  @names.count_by(it => it.name, name_key(name)) > 0
+pub fn State.is_name_taken(self, user_id: Str, name: Str) -> Bool {
+  another_has(@names, it => it.name, name_key(name), user_id)
 }
 
 const daily_limit = 500
