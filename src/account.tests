@@ -1,12 +1,8 @@
 import test_tabs { open_tab }
-import server/scenarios { Reply, anonymous, checkpoint, wait }
+import server/scenarios { anonymous, checkpoint, wait }
 import ./main { play }
 import ./screens { sign_in_by_form }
-import ./workshop { book_in_new, joined, mailed_code, repairs_seen, signed_in }
-
-fn post_join(name: Str, code: Text?) -> Reply {
-  anonymous().post_call(Server.account.join(name, "{name}@example.com", "a-password", code))
-}
+import ./workshop { book_in_new, joined, repairs_seen, signed_in }
 
 test "signing in takes the right password, which its owner can change" with scenarios, test_tabs {
   play(() => {
@@ -41,13 +37,13 @@ test "someone whose session ends signs in again, and finds what they typed"
   })
 }
 
-test "nobody joins without the code that was mailed to their address" with scenarios {
+test "a request to join is refused, with or without a code" with scenarios {
   play(() => {
-    since = checkpoint()
-    _ = post_join("ann", none)
-    code = if anyone_may_join { mailed_code("ann", since) } else { "" }
-    refusal = if anyone_may_join { "That code is wrong" } else { "You need an invitation" }
-    expect post_join("bo", code).contains(refusal)
+    (since, who) = (checkpoint(), `"name":"bo","email":"bo@example.com","password":"a-password"`)
+    reply = anonymous().post("/_calls/account/join", "\{{who}{each("", `,"code":"k7qm"`)}}")
+    expect reply.status() == 403 and reply.text_at("message") == "You need an invitation to join."
+    wait(1m)
+    expect since.outgoing_calls("MAIL").is_empty()
     expect anonymous().send(Server.account.sign_in("bo@example.com", "a-password")) fails _
   })
 }
