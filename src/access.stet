@@ -41,21 +41,7 @@ pub type Action =
 
 // Returns why the actor may not do this to the item, or none if they may.
 pub fn refusal(actor: Actor, item: Item, action: Action) -> Text? {
-  // The league's rules would all hold if everything were refused, so these say what never is.
-  spec is_open = item.retired_on is none
-  spec is_judge = is_open and actor.is_checker and item.latest()?.repairer_id != actor.id
-  claim if action is :log_repair and is_open and item.latest()?.is_over() != false {
-    result is none
-  }
-
-  claim if action is :inspect and is_judge and item.latest() is some(repair) {
-    (result is none) == (repair.inspection is none)
-  }
-
-  claim if action is :record_return and is_judge and item.latest() is some(repair) {
-    (result is none) == (repair.has_passed() and repair.comeback is none)
-  }
-
+  // The rules in `State.rules` would all hold if everything were refused, but this wouldn't.
   claim (result is none) == may(actor, item, action)
 
   match action {

@@ -38,7 +38,7 @@ fn unused_coordinator_name(db: State, id: Str) -> UserName {
   name
 }
 
-pub data Person {
+pub data ListedAccount {
   key id: Text,
   name: Text,
   email: Text,
@@ -48,8 +48,8 @@ pub data Person {
   may_change: Bool,
 }
 
-export query list(staff: Staff) -> List<Person> {
-  database.members().list().items.map(member => Person {
+export query list(staff: Staff) -> List<ListedAccount> {
+  database.members().list().items.map(member => ListedAccount {
     id: member.id,
     name: account.name_of(database.state(), member.id),
     email: member.name,

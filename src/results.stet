@@ -87,7 +87,7 @@ pub fn rows_of(standings: [Standing]) -> List<ResultRow> {
 }
 
 // People appear under their current names.
-pub fn standings_of(db: State, rows: [ResultRow]) -> List<Standing> {
+pub fn with_names(db: State, rows: [ResultRow]) -> List<Standing> {
   rows.map(row => Standing {
     person: Person { id: row.repairer_id, name: name_of(db, row.repairer_id) },
     place: row.place,
@@ -99,7 +99,7 @@ pub fn winners_of(db: State, rows: [ResultRow]) -> List<Standing> {
   claim result.map(it => it.person.id)
     == rows.filter(row => row.place == 1).map(row => row.repairer_id)
 
-  standings_of(db, rows.filter(row => row.has_won()))
+  with_names(db, rows.filter(row => row.has_won()))
 }
 
 // Those of a final season's repairs that were secure and are now cancelled, or the reverse.

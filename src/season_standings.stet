@@ -82,7 +82,7 @@ fn board_of(db: State, today: Date, id: Str, saved: SavedSeason) -> Board {
 fn final_league(db: State, today: Date, declared: Declaration) -> League {
   League {
     today,
-    standings: results.standings_of(db, declared.rows),
+    standings: results.with_names(db, declared.rows),
     total: declared.total,
     on_offer: standings.points_on_offer(db),
     ripening: [],

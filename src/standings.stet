@@ -93,7 +93,7 @@ export query volunteer(_user: User, db: State, now: Now, id: Text) -> TrackRecor
   TrackRecord {
     standing: standing_of(Person { id, name }, repairs),
     seasons: season_standings.places_of(db, today, id, repairs),
-    repairs: logged_by(id, repairs),
+    repairs: credited_to(id, repairs),
   }
 }
 
@@ -110,7 +110,8 @@ fn standing_of(person: Person, repairs: [ShownRepair]) -> Standing {
   Standing { person, place: none, score: Score {} }
 }
 
-fn logged_by(id: Text, repairs: [ShownRepair]) -> List<ShownRepair> {
+// The repairs that are theirs now, whoever logged them.
+fn credited_to(id: Text, repairs: [ShownRepair]) -> List<ShownRepair> {
   claim is_permutation(outcomes_shown(result), by_repairer(outcomes_shown(repairs), id))
 
   newest_first = repairs.filter(it => it.repairer.id == id).sorted_by(it => it.date).reversed()

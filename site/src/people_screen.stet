@@ -3,7 +3,7 @@ import avatar { Avatar }
 import icons { Icon }
 import widgets/menus { Menu, MenuItem }
 import widgets/toasts
-import ../../src/people { Person }
+import ../../src/people { ListedAccount }
 import ../../src/roles { Role }
 import ./layout { Field }
 import ./shell { Shell }
@@ -53,7 +53,7 @@ view InvitationForm() {
   </form>
 }
 
-view PersonRow(person: Person) {
+view PersonRow(person: ListedAccount) {
   <li tabindex="-1">
     <Avatar name={person.name}/>
     <div>{person.name}<small>{person.email}</small></div>

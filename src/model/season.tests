@@ -4,7 +4,7 @@ pub fn days(name: SeasonName, first: Int, last: Int) -> Season {
   Season { name, first_day: day(first), last_day: day(last) }
 }
 
-// These are the ticket's: 1 to 31 March, and 1 April to 30 June.
+// These run from 1 to 31 March, and from 1 April to 30 June.
 pub fn round_1() -> Season { days("Round 1", 0, 30) }
 pub fn round_2() -> Season { days("Round 2", 31, 121) }
 
