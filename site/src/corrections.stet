@@ -10,6 +10,7 @@ import ../../src/inspections
 import ../../src/repairs
 import ../../src/returns
 import ../../src/shown { ShownItem, ShownRepair }
+import ./layout { DialogFooter }
 import ./move_dialog { MoveDialog }
 import ./parts { points_text }
 
@@ -100,10 +101,7 @@ view RewordDialog(repair: ShownRepair, on.close) {
       <label>
         "What did you do?" <textarea rows="4" value={edit @draft} required autofocus></textarea>
       </label>
-      <footer>
-        <button type="button" on.click={on.close()}>"Cancel"</button>
-        <button class="primary">"Save"</button>
-      </footer>
+      <DialogFooter submit="Save" on.cancel={on.close()}/>
     </form>
   </Dialog>
 }

@@ -2,15 +2,14 @@
 import fields
 import extra/data_table { DataTable, FilterOption, Query, column }
 import ../../share/stages { Stage }
-import ../../share/tags
 import ../../src/equipment { ListedItem }
 import ./item_forms { BookInButton }
 import ./shell { Shell }
+import ./tag_column { TagCell, TagSearch, tag_column }
 
 pub data EquipmentRow {
   id: Text,
-  tag: Text,
-  tag_as_searched: Text,  // the search itself, if that's a spelling of the tag
+  tag: TagCell,
   kind: Text,
   model: Text,
   stage: Stage,
@@ -20,12 +19,11 @@ pub data EquipmentRow {
 
 pub EquipmentRow is fields.Fields
 
-fn EquipmentRow.new(item: ListedItem, search: Str, search_key: Str) -> EquipmentRow {
+fn EquipmentRow.new(item: ListedItem, search: TagSearch) -> EquipmentRow {
   details = item.details
   EquipmentRow {
     id: item.id,
-    tag: details.tag,
-    tag_as_searched: if tags.keys_match(item.tag_key, search_key) { search } else { "" },
+    tag: search.cell(details.tag, item.tag_key),
     kind: details.kind.label,
     model: details.model,
     stage: item.stage,
@@ -37,12 +35,11 @@ fn EquipmentRow.new(item: ListedItem, search: Str, search_key: Str) -> Equipment
 view EquipmentScreen() at "/equipment" in Shell {
   live items = await Server.equipment.list()
   var query = Query {}
-  live search = @query.search
-  live search_key = tags.key_of(@search)
-  live rows = @items.map(item => EquipmentRow(item, @search, @search_key))
+  live search = TagSearch(@query.search)
+  live rows = @items.map(item => EquipmentRow(item, @search))
   live statuses = Stage.all.map(it => FilterOption { value: it.name, label: it.label })
   live columns = [
-    column("tag", "Tag", also_shows: ["tag_as_searched"]),
+    tag_column("Tag"),
     column("kind", "Kind", filter: true),
     column("model", "Make and model"),
     column("stage", "Status", options: @statuses, cell_class: "card-top"),
@@ -54,7 +51,7 @@ view EquipmentScreen() at "/equipment" in Shell {
     row => row.id,
     @columns,
     @query,
-    default_sort: "tag",
+    default_sort: "tag.text",
     on.query: @query = value,
   )
 
@@ -71,7 +68,7 @@ view EquipmentScreen() at "/equipment" in Shell {
   >
     view cell(row, field) {
       match field {
-        "tag" => <a class="row-link" href="/equipment/{row.id}">{row.tag}</a>
+        "tag.text" => <a class="row-link" href="/equipment/{row.id}">{row.tag.text}</a>
         "stage" => <span class="badge {row.stage.tone}">{row.stage.label}</span>
         "offer" => if row.offer > 0 { <span class="offer">"+{row.offer}"</span> } else { "–" }
         else => "{@table.cell_text(row, field)}"

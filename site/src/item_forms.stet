@@ -7,7 +7,7 @@ import ../../share/kinds { Kind }
 import ../../src/cards { Card }
 import ../../src/equipment
 import ../../src/shown { ShownItem }
-import ./layout { Field }
+import ./layout { DialogFooter, Field }
 
 pub view BookInButton() {
   var is_open = false
@@ -28,10 +28,7 @@ view BookInDialog(on.close) {
       <h2>"New item"</h2>
       <Field label="Tag" name="tag" placeholder="WC-104" required autocomplete="off" autofocus/>
       <NewItemFields/>
-      <footer>
-        <button type="button" on.click={on.close()}>"Cancel"</button>
-        <button class="primary">"Book it in"</button>
-      </footer>
+      <DialogFooter submit="Book it in" on.cancel={on.close()}/>
     </form>
   </Dialog>
 }
@@ -72,10 +69,7 @@ pub view DetailsDialog(item: ShownItem<Card>, on.close) {
       }
       <label>"Kind" <select value={edit @draft.kind}><KindOptions/></select></label>
       <Field label="Make and model" value={edit @draft.model}/>
-      <footer>
-        <button type="button" on.click={on.close()}>"Cancel"</button>
-        <button class="primary">"Save"</button>
-      </footer>
+      <DialogFooter submit="Save" on.cancel={on.close()}/>
     </form>
   </Dialog>
 }

@@ -10,7 +10,7 @@ import ./corrections { Corrections }
 import ./inspection_form { InspectionForm }
 import ./item_forms { DetailsDialog }
 import ./kind_icon { KindIcon }
-import ./logbook_list { LogbookList }
+import ./logbooks { ItemLogbook }
 import ./parts { Offer, describe }
 import ./repair_card { RepairCard }
 import ./shell { Shell }
@@ -52,7 +52,7 @@ view ItemScreen(id: Text) at "/equipment/{id}" in Shell {
     </section>
     <section>
       <h2>"Logbook"</h2>
-      <LogbookList entries={@entries}/>
+      <ItemLogbook entries={@entries}/>
     </section>
   </div>
 }

@@ -19,3 +19,11 @@ pub view VisitorLayout(children: view()) in Layout { <main class="flow narrow">c
 // An input and its label. If what's typed is refused, Stet puts the reason after the label, inside
 // the div.
 pub view Field(label: Str, ...input) {<div><label>{label} <input .../></label></div>}
+
+// Ends the form in a dialog. `submit` is the label of the button that sends it.
+pub view DialogFooter(submit: Str, on.cancel) {
+  <footer>
+    <button type="button" on.click={on.cancel()}>"Cancel"</button>
+    <button class="primary">{submit}</button>
+  </footer>
+}

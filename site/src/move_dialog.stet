@@ -7,6 +7,7 @@ import ../../share/typed_text { name_key }
 import ../../src/access { Version }
 import ../../src/moves
 import ../../src/shown { ShownRepair }
+import ./layout { DialogFooter }
 
 pub view MoveDialog(repair: ShownRepair, seen: Seen<Version>, on.close) {
   var search = ""
@@ -52,10 +53,7 @@ pub view MoveDialog(repair: ShownRepair, seen: Seen<Version>, on.close) {
           autofocus
         />
       </label>
-      <footer>
-        <button type="button" on.click={on.close()}>"Cancel"</button>
-        <button class="primary">"Move it"</button>
-      </footer>
+      <DialogFooter submit="Move it" on.cancel={on.close()}/>
     </form>
   </Dialog>
 }

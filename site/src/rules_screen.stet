@@ -6,6 +6,7 @@ import ../../share/grades { Grade }
 import ../../share/season_stages { SeasonStage }
 import ../../src/account
 import ../../src/time_zone
+import ./layout { DialogFooter }
 import ./parts { points_text }
 import ./season_parts { StageBadge }
 import ./shell { Shell }
@@ -159,10 +160,7 @@ view ZoneDialog(zone: Text, on.close) {
           for name in (@choices else [zone]) { <option value={name}>{name}</option> }
         </select>
       </label>
-      <footer>
-        <button type="button" on.click={on.close()}>"Cancel"</button>
-        <button class="primary">"Save"</button>
-      </footer>
+      <DialogFooter submit="Save" on.cancel={on.close()}/>
     </form>
   </Dialog>
 }

@@ -3,7 +3,7 @@ import editing { Draft }
 import router
 import widgets/dialog { Dialog }
 import ../../src/seasons { ShownSeason }
-import ./layout { Field }
+import ./layout { DialogFooter, Field }
 
 pub view NewSeasonDialog(on.close) {
   <Dialog aria-label="New season" on.close={on.close()}>
@@ -25,10 +25,7 @@ pub view NewSeasonDialog(on.close) {
       <Field label="First day" name="first_day" type="date" required/>
       <Field label="Last day" name="last_day" type="date" required/>
       <p class="muted">{days_hint}</p>
-      <footer>
-        <button type="button" on.click={on.close()}>"Cancel"</button>
-        <button class="primary">"Add it"</button>
-      </footer>
+      <DialogFooter submit="Add it" on.cancel={on.close()}/>
     </form>
   </Dialog>
 }
@@ -50,10 +47,7 @@ pub view ChangeSeasonDialog(season: ShownSeason, on.close) {
       <Field label="First day" value={edit @draft.first_day} type="date" required/>
       <Field label="Last day" value={edit @draft.last_day} type="date" required/>
       <p class="muted">{days_hint}</p>
-      <footer>
-        <button type="button" on.click={on.close()}>"Cancel"</button>
-        <button class="primary">"Save"</button>
-      </footer>
+      <DialogFooter submit="Save" on.cancel={on.close()}/>
     </form>
   </Dialog>
 }

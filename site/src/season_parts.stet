@@ -2,7 +2,6 @@
 import locale
 import ../../share/season_stages { SeasonStage }
 import ../../src/model/season { Season }
-import ../../src/season_logbook { ShownSeasonEntry }
 import ../../src/standings { Standing }
 
 pub fn dates_text(season: Season) -> Text {
@@ -22,25 +21,3 @@ pub fn names_text(standings: [Standing]) -> Text {
 }
 
 pub view StageBadge(stage: SeasonStage) { <span class="badge {stage.tone}">{stage.label}</span> }
-
-pub view SeasonLogbook(entries: List<ShownSeasonEntry>) {
-  <ul class="list logbook">
-    for line in entries {
-      <li>
-        <div>
-          <span>"{line.author} {deed(line)}"</span><small>{locale.date(line.date)}</small>
-        </div>
-      </li>
-    }
-  </ul>
-}
-
-fn deed(line: ShownSeasonEntry) -> Text {
-  season = "{line.season.name}, {dates_text(line.season)}"
-  match line.event {
-    :added => "added {season}"
-    :changed => "changed it to {season}"
-    :removed => "removed {season}"
-    :declared => "declared its results"
-  }
-}

@@ -7,8 +7,9 @@ import ../../share/season_stages { SeasonStage }
 import ../../src/account
 import ../../src/season_logbook
 import ../../src/seasons { ShownSeason }
+import ./logbooks { SeasonLogbook }
 import ./season_forms { NewSeasonDialog }
-import ./season_parts { SeasonLogbook, StageBadge, dates_text, names_text }
+import ./season_parts { StageBadge, dates_text, names_text }
 import ./shell { Shell }
 
 view SeasonsScreen() at "/seasons" in Shell {

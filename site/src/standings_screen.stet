@@ -8,10 +8,10 @@ import ../../src/seasons
 import ../../src/standings { League }
 import ./changed_table { ChangedTable }
 import ./league_table { LeagueTable }
+import ./logbooks { SeasonLogbook }
 import ./parts { Stat, lasted_text }
 import ./ripening_table { RipeningTable }
 import ./season_card { SeasonCard }
-import ./season_parts { SeasonLogbook }
 import ./shell { Shell }
 
 view OpeningScreen() at "/" in Shell {

@@ -10,6 +10,7 @@ import ../../src/standings { Standing }
 import ./parts { Stat, StatusBadge, lasted_text, status_label }
 import ./season_places { PlaceTable }
 import ./shell { Shell }
+import ./tag_column { TagCell, TagSearch, tag_column }
 
 view VolunteerScreen(id: Text) at "/volunteers/{id}" in Shell {
   live record = await Server.standings.volunteer(id)
@@ -46,8 +47,7 @@ view VolunteerScreen(id: Text) at "/volunteers/{id}" in Shell {
 pub data RepairRow {
   item_id: Text,
   number: Int,
-  tag: Text,
-  tag_as_searched: Text,  // the search itself, if that's a spelling of the tag
+  tag: TagCell,
   work: Text,
   date: Date,
   status: Status,
@@ -57,31 +57,20 @@ pub data RepairRow {
 
 pub RepairRow is fields.Fields
 
-fn RepairRow.new(repair: ShownRepair, search: Str, search_key: Str) -> RepairRow {
+fn RepairRow.new(repair: ShownRepair, search: TagSearch) -> RepairRow {
   ShownRepair { item_id, number, details, work, date, status, points, .. } = repair
   safe_on = if status is :cancelled { none } else { repair.safe_on }
-  tag_as_searched = if tags.keys_match(tags.key_of(details.tag), search_key) { search } else { "" }
-  RepairRow {
-    item_id,
-    number,
-    tag: details.tag,
-    tag_as_searched,
-    work,
-    date,
-    status,
-    points,
-    safe_on,
-  }
+  tag = search.cell(details.tag, tags.key_of(details.tag))
+  RepairRow { item_id, number, tag, work, date, status, points, safe_on }
 }
 
 view RepairTable(repairs: List<ShownRepair>) {
   var query = Query {}
-  live search = @query.search
-  live search_key = tags.key_of(@search)
-  live rows = repairs.map(repair => RepairRow(repair, @search, @search_key))
+  live search = TagSearch(@query.search)
+  live rows = repairs.map(repair => RepairRow(repair, @search))
   live statuses = Status.all.map(it => FilterOption { value: it.name, label: status_label(it) })
   live columns = [
-    column("tag", "Item", also_shows: ["tag_as_searched"]),
+    tag_column("Item"),
     column("work", "Work", sortable: false, cell_class: "wrap wide-only"),
     column("date", "Logged"),
     column("status", "Status", options: @statuses, cell_class: "card-top"),
@@ -104,7 +93,7 @@ view RepairTable(repairs: List<ShownRepair>) {
   >
     view cell(row, field) {
       match field {
-        "tag" => <a class="row-link" href="/equipment/{row.item_id}">{row.tag}</a>
+        "tag.text" => <a class="row-link" href="/equipment/{row.item_id}">{row.tag.text}</a>
         "date" => "{locale.date(row.date)}"
         "status" => <StatusBadge status={row.status}/>
         "points" => if row.points > 0 {
