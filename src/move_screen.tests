@@ -134,6 +134,7 @@ test "a checker picks the right person by name, and confirms" with scenarios, te
     pick_person(tab, "an", "ann")
     tab.click("Move it")
     expect tab.is_visible("It's already their repair.")
+    expect tab.attribute("Who did it?", "aria-invalid") == "true"
     pick_person(tab, "cy", "cy")
     tab.click("Move it")
     expect tab.is_visible("They passed or regraded this repair, and nobody inspects their own.")

@@ -6,8 +6,28 @@ import widgets/dialog { Dialog }
 import ../../share/typed_text { name_key }
 import ../../src/access { Version }
 import ../../src/moves
-import ../../src/shown { ShownRepair }
+import ../../src/shown { Person, ShownRepair }
 import ./layout { DialogFooter }
+
+// An account, and the name that it had when it was picked. A second invitation may since have given
+// it to someone else.
+data Choice { id: Text, name_key: Text }
+
+fn Choice.new(person: Person) -> Choice {
+  Choice { id: person.id, name_key: name_key(person.name) }
+}
+
+// An option's value has to be text. An id has no space in it.
+Choice is Shown {
+  fn text(self) -> Text { "{@id} {@name_key}" }
+}
+
+Choice is FromText {
+  fn read(text: Str) -> Choice? {
+    (id, rest) = text.cut(' ')
+    Choice { id, name_key: try rest }
+  }
+}
 
 pub view MoveDialog(repair: ShownRepair, seen: Seen<Version>, on.close) {
   var search = ""
@@ -16,18 +36,18 @@ pub view MoveDialog(repair: ShownRepair, seen: Seen<Version>, on.close) {
   live options = @people.map(everyone => {
     everyone
       .filter(it => text_search.contains(name_key(it.name), @wanted))
-      .map(it => Option { value: "{it.id} {name_key(it.name)}", label: it.name })
+      .map(it => Option { value: "{Choice(it)}", label: it.name })
   })
 
-  // A choice has the name that was picked too, since a second invitation may have given that
-  // account to someone else.
-  fn move(to_id: Text) {
-    (id, picked_key) = to_id.cut(' ')
-    if @people?.any(it => it.id == id and name_key(it.name) != picked_key) == true {
-      fail calls.invalid("Their name has changed. Choose again.", field: "to_id")
+  fn move(choice: Choice) {
+    if @people?.any(it => it.id == choice.id and Choice(it) != choice) == true {
+      fail calls.invalid("Their name has changed. Choose again.", field: "choice")
     }
 
-    await Server.moves.move(seen, id)
+    await Server.moves.move(seen, choice.id) catch error {
+      if error.field == "to_id" { fail calls.invalid(error.message, field: "choice") }
+      fail error
+    }
   }
 
   <Dialog aria-label="Change the repairer" on.close={on.close()}>
@@ -43,7 +63,7 @@ pub view MoveDialog(repair: ShownRepair, seen: Seen<Version>, on.close) {
       <label class="person-field">
         "Who did it?"
         <SearchableSelect
-          name="to_id"
+          name="choice"
           options={@options}
           placeholder="Search by name"
           no_options="Nobody has that name."

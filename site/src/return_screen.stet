@@ -1,6 +1,5 @@
 // Recording a return. The checker sees what it will do to the points before they save it.
 import calls
-import form_state
 import locale
 import router
 import time { Date }
@@ -10,8 +9,8 @@ import ../../src/cards { Card }
 import ../../src/equipment
 import ../../src/returns
 import ../../src/shown { ShownItem }
-import ./layout { Field }
 import ./parts { ItemHeading, points_text }
+import ./return_date { ReturnDateField, return_date }
 import ./shell { Shell }
 import ./tag_field { SeveralMatches, TagField, look_up }
 
@@ -52,18 +51,7 @@ view ChosenItem(id: Text) {
 
 view ReturnForm(item: ShownItem<Card>, card: Card) {
   live decision = calls.deciding_on(item.version)
-  var typed_date: Text? = none
-
-  // The item was back by the day that the checker began to describe it, even if midnight follows.
-  var begun_on: Date? = none
-  live default_date = @begun_on else item.today
-  live date = if @typed_date is some(typed) { Date.parse(typed) } else { @default_date }
-
-  action begin() {
-    skip if running
-
-    if @begun_on is none { await form_state.enter("return", "begun_on", "{item.today}") }
-  }
+  live date = return_date(item.today)
 
   <form
     id="return"
@@ -75,30 +63,15 @@ view ReturnForm(item: ShownItem<Card>, card: Card) {
       router.push("/equipment/{id}")
     }
   >
-    // Back and a reload put back fields, and not vars. This one comes first, since a typed date
-    // is only put back if its default is as it was.
-    <input name="begun_on" aria-label="Begun on" hidden on.input={@begun_on = Date.parse(value)}/>
-    <Field
-      label="Came back on"
-      name="date"
-      type="date"
-      value="{@default_date}"
-      required
-      on.input={
-        @typed_date = value
-        begin()
-      }
-    />
-    if @date is some(date) and date <= item.today {
-      <Consequence card={card} date={date}/>
-    }
+    <ReturnDateField date={@date}/>
+    if @date.chosen is some(day) and day <= item.today { <Consequence card={card} date={day}/> }
     <label>
       "What's wrong with it?"
       <textarea
         name="fault"
         required
         placeholder="Describe the fault, but don't name the borrower."
-        on.input={begin()}
+        on.input={@date.begin()}
       ></textarea>
     </label>
     <footer>
