@@ -149,7 +149,7 @@ fn with_free_tag(db: State, id: Str, details: Details) -> Details {
     fail calls.invalid("Enter a tag with a letter or a digit in it.", field: "tag")
   }
 
-  if another_has(db.items, it => it.tag, wanted, id) {
+  if another_has(db.items, it => it.tag, wanted, id, own => tags.key_of(own.details.tag)) {
     fail calls.invalid("Another item already has that tag.", field: "tag")
   }
 

@@ -5,6 +5,7 @@ import server/backend { Tx, User }
 import ../share/stages { Stage }
 import ./access { Version }
 import ./equipment { ListedItem }
+import ./model/points
 import ./model/repair { Fault, Repair, Return }
 import ./state { State }
 
@@ -28,6 +29,7 @@ export mutation record(edit db: State, edit tx: Tx, seen: Seen<Version>, date: D
 
   (id, item) = access.seen_item_for(db, tx, seen, :record_return)
   repair = item.latest() else never
+  prove repair.has_passed() and repair.comeback is none and repair.repairer_id != tx.user_id
   if date > db.today(tx.now) {
     fail calls.invalid("A return can't be dated in the future.", field: "date")
   }
@@ -40,7 +42,17 @@ export mutation record(edit db: State, edit tx: Tx, seen: Seen<Version>, date: D
   }
 
   comeback = Return { checker_id: tx.user_id, date, fault }
-  db.save_item(edit tx, id, item.with_latest(Repair { ..repair, comeback }), :returned(date))
+  returned = item.with_latest(Repair { ..repair, comeback })
+
+  // For the proof that `State.rules` keeps secure points: no repair's worth depends on its return.
+  prove every i in 0..item.repairs.size {
+    (was, now) = (item.repairs, returned.repairs)
+    now[i].has_passed() == was[i].has_passed()
+      and points.added_points(now[i], now[..i]) == points.added_points(was[i], was[..i])
+      and points.offer_after(now[..i]) == points.offer_after(was[..i])
+  }
+
+  db.save_item(edit tx, id, returned, :returned(date))
 }
 
 export mutation undo(edit db: State, edit tx: Tx, seen: Seen<Version>) {

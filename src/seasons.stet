@@ -108,7 +108,7 @@ export mutation remove(_staff: Staff, edit db: State, edit tx: Tx, seen: Seen<Se
 fn with_free_name_and_days(db: State, id: Str, season: Season) -> Season {
   name = SeasonName.of(tidied(season.name))
     else fail calls.invalid("Enter a name of up to 40 characters.", field: "name")
-  if another_has(db.seasons, it => it.name, name_key(name), id) {
+  if another_has(db.seasons, it => it.name, name_key(name), id, own => name_key(own.details.name)) {
     fail calls.invalid("Another season already has that name.", field: "name")
   }
 

@@ -95,7 +95,7 @@ pub fn State.set_name(edit self, user_id: Str, name: UserName) {
 }
 
 pub fn State.is_name_taken(self, user_id: Str, name: Str) -> Bool {
-  another_has(@names, it => it.name, name_key(name), user_id)
+  another_has(@names, it => it.name, name_key(name), user_id, own => name_key(own))
 }
 
 const daily_limit = 500

@@ -38,6 +38,12 @@ pub fn Item.with_latest(self, repair: Repair) -> Item {
   // Each repair still follows the same ones, and so takes the same offer.
   claim every i in 0..@repairs.size { identical(result.repairs[..i], @repairs[..i]) }
 
+  // These save the proofs of `State.rules` from working out what has changed, once for each rule.
+  claim identical(result, Item { ..self, repairs: result.repairs })
+  claim result.repairs.size == @repairs.size
+    and identical(result.repairs[@repairs.size - 1], repair)
+  claim every i in 0..@repairs.size - 1 { identical(result.repairs[i], @repairs[i]) }
+
   var repairs = copy @repairs
   repairs[repairs.size - 1] = repair
   Item { ..self, repairs }
