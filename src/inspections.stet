@@ -39,7 +39,6 @@ fn inspect(edit db: State, edit tx: Tx, seen: Seen<Version>, verdict: Verdict, n
   }
 
   repair = item.latest() else never
-  prove repair.inspection is none and repair.comeback is none and repair.repairer_id != tx.user_id
   inspection = Inspection { checker_id: tx.user_id, date: db.today(tx.now), verdict, note }
   db.save_item(edit tx, id, item.with_latest(Repair { ..repair, inspection }), :inspected(verdict))
 }

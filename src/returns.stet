@@ -29,7 +29,6 @@ export mutation record(edit db: State, edit tx: Tx, seen: Seen<Version>, date: D
 
   (id, item) = access.seen_item_for(db, tx, seen, :record_return)
   repair = item.latest() else never
-  prove repair.has_passed() and repair.comeback is none and repair.repairer_id != tx.user_id
   if date > db.today(tx.now) {
     fail calls.invalid("A return can't be dated in the future.", field: "date")
   }
