@@ -68,7 +68,7 @@ Names and tags:
 
 Repairs and points:
 - A repair can only be logged for an item that needs one. If it's out in use, a checker records its return first.
-- A repair that's sent back earns nothing, and leaves any offer standing. The checker has to say why.
+- A repair that's sent back earns nothing, and leaves any offer standing. The checker has to give a reason, though by a known fault it can be invisible.
 - Runs are counted for every saved repair, however old or secure. If a grade adds less than its worth, the repair's card says how much and why.
 - Points taken from an offer are provisional again. If that repair fails too, they go back on offer with any that it added.
 - A regrade leaves the safe date alone. The card then has the pass with the grade that its checker gave, and the latest regrade with its grade, checker and date.
