@@ -77,6 +77,11 @@ export query count_to_inspect(user: User, db: State, now: Now) -> Int {
 
 // Those that have waited longest come first.
 pub fn in_stage(user: User, db: State, now: Moment, stage: Stage) -> List<ShownItem<ShownRepair>> {
+  claim every it in result {
+    db.items.row(it.id) is some(item)
+      and are_true_figures(it.offer, it.repairs, item, db.today(now))
+  }
+
   viewer = access.viewer(db, user, now)
   db.items
     .all_with_key(it => it.stage, stage.name)
